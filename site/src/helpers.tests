@@ -1,3 +1,5 @@
+import ./area { Area }
+import ./mark { Mark }
 import ./head { Head, Row }
 
 // This head is small enough to work out by hand. Its black nozzles are at depths 0, 2, 4 and 6, and
@@ -10,4 +12,17 @@ pub fn tiny_head() -> Head {
     row_gap: 10,
     rows: [Row { ink: :black, nozzles: 4 }, Row { ink: :cyan, nozzles: 3, offset: 1 }],
   }
+}
+
+// Draws an area as text, with the last digit of its nozzle's number for each dot.
+pub fn sketch(marks: [Mark], area: Area) -> Text {
+  var lines = List.filled(area.height, List<Text>.filled(area.width, "."))
+  for mark in marks {
+    for x in mark.x..mark.end() {
+      edit dot = lines[mark.y - area.y][x - area.x]
+      dot = if dot == "." { "{(mark.nozzle.index + 1) % 10}" } else { "!" }
+    }
+  }
+
+  lines.map(line => line.join("")).join("\n")
 }

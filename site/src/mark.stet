@@ -1,0 +1,24 @@
+import ./area { Area }
+import ./head { Nozzle }
+
+// A run of dots that one nozzle prints, starting at (x, y) and going right. Everything on a chart
+// is made of these, so every dot knows its nozzle.
+pub data Mark { nozzle: Nozzle, x: Int, y: Int, length: Int } where length >= 1
+
+// This is just past the mark's last dot.
+pub fn Mark.end(self) -> Int { @x + @length }
+
+pub fn Mark.is_inside(self, area: Area) -> Bool {
+  area.x <= @x and @end() <= area.right() and area.y <= @y < area.bottom()
+}
+
+// Two marks are separate if there's bare paper between them. Meeting at a corner isn't enough.
+pub spec fn are_separate(a: Mark, b: Mark) -> Bool {
+  a.y + 1 < b.y or b.y + 1 < a.y or a.x + a.length < b.x or b.x + b.length < a.x
+}
+
+pub spec fn are_all_separate(marks: [Mark]) -> Bool {
+  every later in 0..marks.size {
+    every earlier in 0..later { are_separate(marks[earlier], marks[later]) }
+  }
+}

@@ -1,0 +1,21 @@
+import json { Json }
+import ./head { Head, RowIndex }
+
+// The rows that a block prints with. Each gets a panel of the block, side by side.
+pub type RowChoice = every_row | only(RowIndex)
+pub RowChoice is Json
+
+pub fn RowChoice.has(self, row: Int) -> Bool {
+  match self {
+    :every_row => true
+    :only(chosen) => chosen == row
+  }
+}
+
+pub fn RowChoice.panel_count(self, head: Head) -> Int {
+  if self is :every_row { head.rows.size } else { 1 }
+}
+
+pub fn RowChoice.panel_of(self, row: Int) -> Int {
+  if self is :every_row { row } else { 0 }
+}

@@ -1,0 +1,102 @@
+// The nozzle check. In one pass of the head, each nozzle prints a dash at its own depth, one step
+// to the right of the nozzle above it.
+import json { Json }
+import ./area { Area }
+import ./head { Head, Nozzle }
+import ./mark { Mark, are_all_separate, are_separate }
+import ./row_choice { RowChoice }
+
+// A step needs one dot for its dash, and one for the gap after it.
+const narrowest_step = 2
+
+pub type Steps = Int where 2 <= it <= 32, "A staircase has 2 to 32 steps."
+
+pub data Staircase is Json { rows: RowChoice = :every_row, steps: Steps = 8 }
+
+fn Staircase.column_count(self, head: Head) -> Int { @rows.panel_count(head) * @steps }
+
+fn Staircase.column_of(self, nozzle: Nozzle) -> Int {
+  @rows.panel_of(nozzle.row) * @steps + nozzle.index % @steps
+}
+
+pub fn Staircase.least_width(self, head: Head) -> Int { @column_count(head) * narrowest_step }
+
+// A staircase is full if it uses every row, and has room for the whole head.
+pub fn Staircase.is_full(self, head: Head, area: Area) -> Bool {
+  @rows is :every_row and area.width >= @least_width(head) and area.height >= head.swath()
+}
+
+fn Staircase.step_width(self, head: Head, area: Area) -> Int {
+  max(area.width / @column_count(head), narrowest_step)
+}
+
+fn Staircase.dash(self, head: Head, area: Area, nozzle: Nozzle) -> Mark {
+  step = @step_width(head, area)
+  Mark {
+    nozzle,
+    x: area.x + @column_of(nozzle) * step,
+    y: area.y + head.depth_of(nozzle),
+    length: step - 1,
+  }
+}
+
+// Nozzles can't be squeezed together, so a block that's too small leaves out the dashes that don't
+// fit in it.
+pub fn Staircase.marks(self, head: Head, area: Area) -> List<Mark> {
+  // A full staircase gives every nozzle exactly one mark, and no two marks ever touch.
+  claim if @is_full(head, area) {
+    every nozzle: Nozzle {
+      if head.has(nozzle) { result.count(mark => mark.nozzle == nozzle) == 1 }
+    }
+  }
+
+  claim are_all_separate(result)
+  claim every mark in result { head.has(mark.nozzle) and mark.is_inside(area) }
+
+  // Each mark is where its nozzle really is when the top of the head is at the top of the block.
+  claim every mark in result {
+    mark.y == area.y + head.rows[mark.nozzle.row].offset + mark.nozzle.index * head.pitch
+  }
+
+  nozzles = head.nozzles()
+  var marks = List<Mark>()
+  for at, nozzle in nozzles {
+    invariant are_all_separate(marks)
+    invariant every mark in marks {
+      head.has(mark.nozzle)
+        and @rows.has(mark.nozzle.row)
+        and nozzles[..at].has(mark.nozzle)
+        and mark == @dash(head, area, mark.nozzle)
+    }
+
+    invariant if @is_full(head, area) {
+      every other: Nozzle {
+        marks.count(mark => mark.nozzle == other) == nozzles[..at].count(it => it == other)
+      }
+    }
+
+    if not @rows.has(nozzle.row) { continue }
+    dash = @dash(head, area, nozzle)
+    proof dash_fits_if_full(self, head, area, nozzle)
+    prove every mark in marks { are_separate(mark, dash) } by {
+      dashes_are_separate(self, head, area, mark.nozzle, nozzle)
+    }
+
+    if dash.is_inside(area) { marks.push(dash) }
+  }
+
+  marks
+}
+
+proof fn dash_fits_if_full(stairs: Staircase, head: Head, area: Area, nozzle: Nozzle) {
+  require head.has(nozzle)
+  claim if stairs.is_full(head, area) { stairs.dash(head, area, nozzle).is_inside(area) }
+}
+
+// Dashes in different columns have a gap between them, and those in one column are a whole flight
+// of steps apart.
+proof fn dashes_are_separate(stairs: Staircase, head: Head, area: Area, a: Nozzle, b: Nozzle) {
+  require head.has(a) and head.has(b) and a != b
+  require stairs.rows.has(a.row) and stairs.rows.has(b.row)
+  claim are_separate(stairs.dash(head, area, a), stairs.dash(head, area, b))
+}

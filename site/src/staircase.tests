@@ -1,0 +1,40 @@
+import ./helpers { sketch, tiny_head }
+
+test "each row has a panel, where its nozzles step down and to the right" {
+  area = Area { x: 5, y: 9, width: 19, height: 7 }
+  expect sketch(Staircase { steps: 3 }.marks(tiny_head(), area), area) == """
+    11.................
+    .........11........
+    ...22..............
+    ............22.....
+    ......33...........
+    ...............33..
+    44.................
+    """
+}
+
+test "a staircase for one row has the whole width" {
+  area = Area { x: 0, y: 0, width: 8, height: 7 }
+  marks = Staircase { rows: :only(1), steps: 2 }.marks(tiny_head(), area)
+  expect marks.map(mark => (mark.nozzle.row, mark.x, mark.y, mark.length))
+    == [(1, 0, 1, 3), (1, 4, 3, 3), (1, 0, 5, 3)]
+}
+
+test "a block that's too small drops the dashes that don't fit" {
+  area = Area { x: 0, y: 0, width: 8, height: 4 }
+  expect sketch(Staircase { steps: 3 }.marks(tiny_head(), area), area) == """
+    1.......
+    ......1.
+    ..2.....
+    ........
+    """
+}
+
+test "a staircase is full from the smallest size that holds the head" {
+  (stairs, head) = (Staircase { steps: 3 }, tiny_head())
+  smallest = Area { x: 0, y: 0, width: 12, height: 7 }
+  expect stairs.is_full(head, smallest)
+  expect not stairs.is_full(head, Area { ..smallest, width: 11 })
+  expect not stairs.is_full(head, Area { ..smallest, height: 6 })
+  expect not Staircase { rows: :only(0), steps: 3 }.is_full(head, smallest)
+}
