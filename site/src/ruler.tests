@@ -1,0 +1,53 @@
+import ./helpers { sketch, tiny_head }
+
+type Length = Int where 1 <= it <= 600
+
+const across = Ruler { reference: 0, compared: 1 }
+const down = Ruler { reference: 0, compared: 1, direction: :down }
+
+// Where a row's ticks begin along a ruler that's too thin for numerals.
+fn tick_starts(ruler: Ruler, length: Length, row: Int) -> List<Int> {
+  is_across = ruler.direction == :across
+  (width, height) = if is_across { (length, 2) } else { (2, length) }
+  marks = ruler.marks(tiny_head(), Area { x: 0, y: 0, width, height })
+  places = marks.filter(it => it.nozzle.row == row).map(it => if is_across { it.x } else { it.y })
+  places.filter(place => not places.has(place - 1))
+}
+
+test "the ticks are numbered, and only the pair at 0 lines up" {
+  area = Area { x: 4, y: 6, width: 56, height: 30 }
+  lines = sketch(across.marks(tiny_head(), area), area)
+  expect [0, 2, 4, 6, 8, 10, 21, 22].map(at => lines.lines()[at]).join("\n") == """
+    ...........11............111111................11.......
+    .........2222............22..22..............2222.......
+    .333333....33............33..33................33.......
+    ...........44............44..44................44.......
+    .........111111..........111111..............111111.....
+    ........................................................
+    .......33..................33..................33.......
+    ........33.................33.................33........
+    """
+}
+
+test "when a row lands some dots off, just the pair with that number lines up" (length: Length) {
+  if length < tick_width { return }
+  ruler = each(across, down)
+  (reference, compared) = (tick_starts(ruler, length, 0), tick_starts(ruler, length, 1))
+  reach = reference.size / 2
+  expect reach == ruler.reach(Area { x: 0, y: 0, width: length, height: length })
+  for error in -reach..=reach {
+    lined_up = compared.map(start => start + error).filter(start => reference.has(start))
+    expect lined_up == [reference[reach + error]]
+  }
+}
+
+test "a longer ruler reaches further" {
+  reaches = [55, 56, 216, 2000].map(width => across.reach(Area { x: 0, y: 0, width, height: 40 }))
+  expect reaches == [0, 1, 5, 9]
+}
+
+test "a dot reads as the nearest pair of ticks" {
+  area = Area { x: 100, y: 300, width: 96, height: 56 }
+  expect [107, 128, 147, 166, 185].map(x => across.reading_at(area, x, 0)) == [-2, -1, 0, 1, 2]
+  expect [307, 328, 346].map(y => down.reading_at(area, 0, y)) == [-1, 0, 1]
+}
