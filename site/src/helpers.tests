@@ -1,3 +1,7 @@
+import ./block { Block }
+import ./solid { Solid }
+import ./staircase { Staircase }
+import ./ruler { Ruler }
 import ./area { Area }
 import ./mark { Mark }
 import ./head { Head, Row }
@@ -25,4 +29,17 @@ pub fn sketch(marks: [Mark], area: Area) -> Text {
   }
 
   lines.map(line => line.join("")).join("\n")
+}
+
+// For the tiny head, this is full from 8 by 7 dots.
+pub fn staircase_at(x: Int, y: Int, width: Int, height: Int) -> Block {
+  Block { pattern: :staircase(Staircase { steps: 2 }), area: Area { x, y, width, height } }
+}
+
+pub fn solid_at(x: Int, y: Int, width: Int, height: Int) -> Block {
+  Block { pattern: :solid(Solid {}), area: Area { x, y, width, height } }
+}
+
+pub fn ruler_at(x: Int, y: Int, width: Int, height: Int) -> Block {
+  Block { pattern: :ruler(Ruler { reference: 0, compared: 1 }), area: Area { x, y, width, height } }
 }

@@ -12,6 +12,11 @@ pub fn Mark.is_inside(self, area: Area) -> Bool {
   area.x <= @x and @end() <= area.right() and area.y <= @y < area.bottom()
 }
 
+// Whether the mark is on the area, or right beside it.
+pub fn Mark.touches(self, area: Area) -> Bool {
+  area.x <= @end() and @x <= area.right() and area.y - 1 <= @y <= area.bottom()
+}
+
 // Two marks are separate if there's bare paper between them. Meeting at a corner isn't enough.
 pub spec fn are_separate(a: Mark, b: Mark) -> Bool {
   a.y + 1 < b.y or b.y + 1 < a.y or a.x + a.length < b.x or b.x + b.length < a.x

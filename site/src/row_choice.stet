@@ -19,3 +19,10 @@ pub fn RowChoice.panel_count(self, head: Head) -> Int {
 pub fn RowChoice.panel_of(self, row: Int) -> Int {
   if self is :every_row { row } else { 0 }
 }
+
+pub fn RowChoice.suits(self, head: Head) -> Bool {
+  match self {
+    :every_row => true
+    :only(row) => row < head.rows.size
+  }
+}

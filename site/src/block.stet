@@ -1,0 +1,34 @@
+import json { Json }
+import ./area { Area }
+import ./head { Head }
+import ./mark { Mark, are_all_separate }
+import ./ruler { Ruler }
+import ./solid { Solid }
+import ./staircase { Staircase }
+
+pub type Pattern = staircase(Staircase) | solid(Solid) | ruler(Ruler)
+pub Pattern is Json { tag = :member("kind") }
+
+// A block stores no dots. They're worked out from its area and the head, so they can't be stale.
+pub data Block is Json { pattern: Pattern, area: Area }
+
+// Whether the head has every row that the pattern asks for.
+pub fn Pattern.suits(self, head: Head) -> Bool {
+  match self {
+    :staircase(stairs) => stairs.rows.suits(head)
+    :solid(patch) => patch.rows.suits(head)
+    :ruler(ruler) => ruler.reference < head.rows.size and ruler.compared < head.rows.size
+  }
+}
+
+pub fn Block.marks(self, head: Head) -> List<Mark> {
+  require @pattern.suits(head)
+  claim every mark in result { head.has(mark.nozzle) and mark.is_inside(@area) }
+  claim if @pattern is :staircase(_) { are_all_separate(result) }
+
+  match @pattern {
+    :staircase(stairs) => stairs.marks(head, @area)
+    :solid(patch) => patch.marks(head, @area)
+    :ruler(ruler) => ruler.marks(head, @area)
+  }
+}

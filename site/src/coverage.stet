@@ -1,0 +1,107 @@
+// How often each nozzle fires, and whether the chart would show that it had failed.
+import ./head { Nozzle }
+import ./layer { Layer, is_clear, stands_alone }
+import ./mark { Mark }
+
+pub table Standing | label: Str {
+  tested           | "Tested"
+  blended          | "Fires, but untested"
+  idle             | "Never fires"
+}
+
+pub type Coverage { drops: Map<Nozzle, Int>, tested: Set<Nozzle> }
+
+pub fn Coverage.new(layers: [Layer]) -> Coverage {
+  claim every nozzle: Nozzle {
+    result.firings(nozzle) == layers.sum(layer => dots_of(layer.marks, nozzle))
+  }
+
+  claim every nozzle: Nozzle {
+    (result.standing(nozzle) == :tested) == any at in 0..layers.size { tests(layers, at, nozzle) }
+  }
+
+  Coverage { drops: count_drops(layers), tested: find_tested(layers) }
+}
+
+// A nozzle fires once for each dot.
+pub fn Coverage.firings(self, nozzle: Nozzle) -> Int { @drops.get(nozzle) else 0 }
+
+pub fn Coverage.standing(self, nozzle: Nozzle) -> Standing {
+  if @tested.has(nozzle) { return :tested }
+  if @firings(nozzle) > 0 { :blended } else { :idle }
+}
+
+spec fn dots_of(marks: [Mark], nozzle: Nozzle) -> Int {
+  marks.sum(mark => if mark.nozzle == nozzle { mark.length } else { 0 })
+}
+
+// A layer tests a nozzle if it's a staircase, and has a dash of that nozzle's that no other block
+// touches.
+spec fn tests(layers: [Layer], at: Int, nozzle: Nozzle) -> Bool {
+  layers[at].block.pattern is :staircase(_)
+    and any mark in layers[at].marks { mark.nozzle == nozzle and is_clear(layers, at, mark) }
+}
+
+fn count_drops(layers: [Layer]) -> Map<Nozzle, Int> {
+  var drops = Map<Nozzle, Int>()
+  for at, layer in layers {
+    invariant every nozzle: Nozzle {
+      (drops.get(nozzle) else 0) == layers[..at].sum(done => dots_of(done.marks, nozzle))
+    }
+
+    spec before = drops
+    for position, mark in layer.marks {
+      invariant every nozzle: Nozzle {
+        (drops.get(nozzle) else 0)
+          == (before.get(nozzle) else 0) + dots_of(layer.marks[..position], nozzle)
+      }
+
+      drops.get_or_insert(mark.nozzle, 0) += mark.length
+    }
+  }
+
+  drops
+}
+
+fn find_tested(layers: [Layer]) -> Set<Nozzle> {
+  var tested = Set<Nozzle>()
+  for at, layer in layers {
+    invariant every nozzle: Nozzle {
+      tested.has(nozzle) == any done in 0..at { tests(layers, done, nozzle) }
+    }
+
+    if layer.block.pattern is not :staircase(_) { continue }
+    spec before = tested
+    for position, mark in layer.marks {
+      invariant every nozzle: Nozzle {
+        tested.has(nozzle)
+          == (before.has(nozzle) or any done in layer.marks[..position] {
+            done.nozzle == nozzle and is_clear(layers, at, done)
+          })
+      }
+
+      if is_clear(layers, at, mark) { tested.add(mark.nozzle) }
+    }
+  }
+
+  tested
+}
+
+// A nozzle that fires only within solid patches is never counted as individually tested.
+pub proof fn solid_patches_test_nothing(layers: [Layer], nozzle: Nozzle) {
+  require every layer in layers {
+    layer.block.pattern is :solid(_) or every mark in layer.marks { mark.nozzle != nozzle }
+  }
+
+  claim Coverage(layers).standing(nozzle) != :tested
+}
+
+// Nobody is told that a nozzle is tested when other ink could hide its failure.
+pub proof fn a_tested_nozzle_would_be_missed(layers: [Layer], nozzle: Nozzle) {
+  require Coverage(layers).standing(nozzle) == :tested
+  claim any at, layer in layers {
+    any position, mark in layer.marks {
+      mark.nozzle == nozzle and stands_alone(layers, at, position)
+    }
+  }
+}

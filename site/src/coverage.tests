@@ -1,0 +1,45 @@
+import ./block { Block }
+import ./helpers { ruler_at, solid_at, staircase_at, tiny_head }
+
+fn coverage_of(blocks: [Block]) -> Coverage {
+  Coverage(blocks.map(block => Layer(tiny_head(), block)))
+}
+
+// The first letter of each nozzle's standing, from K-1 to K-4 and then C-1 to C-3.
+fn standings(blocks: [Block]) -> Text {
+  coverage = coverage_of(blocks)
+  tiny_head().nozzles().map(nozzle => "{coverage.standing(nozzle).name[..1]}").join("")
+}
+
+test "on an empty page, nothing fires" { expect standings([]) == "iiiiiii" }
+
+test "a full staircase tests every nozzle, and a short one only those that it reaches" {
+  expect standings([staircase_at(0, 0, 16, 7)]) == "ttttttt"
+  expect standings([staircase_at(0, 0, 16, 5)]) == "tttitti"
+}
+
+test "solid patches and rulers fire nozzles without testing them" {
+  expect standings([solid_at(0, 0, 10, 8)]) == "bbbbbbb"
+  expect standings([solid_at(0, 0, 10, 1)]) == "biiibii"
+  expect standings([ruler_at(0, 0, 60, 40)]) == "bbbbbbb"
+}
+
+test "a dash stops counting as soon as another block touches it, even at a corner" {
+  // K-3's dash is from (10, 14) to (12, 14).
+  stairs = staircase_at(10, 10, 16, 7)
+  expect standings([stairs, solid_at(0, 15, 9, 8)]) == "ttttttt"
+  expect standings([stairs, solid_at(0, 16, 10, 8)]) == "ttttttt"
+  expect standings([stairs, solid_at(0, 15, 10, 8)]) == "ttbtttt"
+  expect standings([solid_at(0, 0, 40, 40), stairs]) == "bbbbbbb"
+  expect standings([stairs, stairs]) == "bbbbbbb"
+}
+
+test "one clear dash is enough" {
+  hidden = [staircase_at(0, 0, 16, 7), solid_at(0, 0, 16, 7), staircase_at(0, 20, 16, 2)]
+  expect standings(hidden) == "tbbbtbb"
+}
+
+test "firings are added up over all the blocks" {
+  coverage = coverage_of([staircase_at(0, 0, 16, 5), solid_at(0, 20, 10, 3)])
+  expect tiny_head().nozzles().map(nozzle => coverage.firings(nozzle)) == [13, 8, 3, 0, 13, 8, 0]
+}

@@ -1,0 +1,35 @@
+import ./block { Block }
+import ./head { Head }
+import ./mark { Mark, are_all_separate, are_separate }
+
+// What one block prints. A page's layers are in the order of its blocks.
+pub type Layer { pub readonly block: Block, pub readonly marks: List<Mark> }
+  claim every mark in @marks { mark.is_inside(@block.area) }
+  claim if @block.pattern is :staircase(_) { are_all_separate(@marks) }
+
+pub fn Layer.new(head: Head, block: Block) -> Layer {
+  require block.pattern.suits(head)
+  claim result.block == block and result.marks == block.marks(head)
+
+  Layer { block, marks: block.marks(head) }
+}
+
+// Whether a mark of the layer at `own` has bare paper between it and every other block.
+pub fn is_clear(layers: [Layer], own: Int, mark: Mark) -> Bool {
+  claim result == every at, layer in layers { at == own or not mark.touches(layer.block.area) }
+
+  for at, layer in layers {
+    if at != own and mark.touches(layer.block.area) { return false }
+  }
+
+  true
+}
+
+// Whether no other mark on the whole page touches this one, so that its absence would be seen.
+pub spec fn stands_alone(layers: [Layer], own: Int, position: Int) -> Bool {
+  every at, layer in layers {
+    every place, other in layer.marks {
+      (at == own and place == position) or are_separate(layers[own].marks[position], other)
+    }
+  }
+}
