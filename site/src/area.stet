@@ -12,3 +12,7 @@ pub data Area is Json { x: Position, y: Position, width: Extent, height: Extent 
 // These two are just past the area's last dot.
 pub fn Area.right(self) -> Int { @x + @width }
 pub fn Area.bottom(self) -> Int { @y + @height }
+
+pub data Paper is Json { width: Extent, height: Extent }
+
+pub fn Paper.holds(self, area: Area) -> Bool { area.right() <= @width and area.bottom() <= @height }

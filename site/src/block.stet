@@ -1,6 +1,6 @@
 import json { Json }
 import ./area { Area }
-import ./head { Head }
+import ./head { Head, RowIndex, renumbered }
 import ./mark { Mark, are_all_separate }
 import ./ruler { Ruler }
 import ./solid { Solid }
@@ -18,6 +18,20 @@ pub fn Pattern.suits(self, head: Head) -> Bool {
     :staircase(stairs) => stairs.rows.suits(head)
     :solid(patch) => patch.rows.suits(head)
     :ruler(ruler) => ruler.reference < head.rows.size and ruler.compared < head.rows.size
+  }
+}
+
+// The same pattern once a row has left the head, or none if it can't do without that row.
+pub fn Pattern.without_row(self, row: RowIndex) -> Pattern? {
+  match self {
+    :staircase(stairs) =>
+      Pattern.staircase(Staircase { ..stairs, rows: try stairs.rows.without_row(row) })
+    :solid(patch) => Pattern.solid(Solid { rows: try patch.rows.without_row(row) })
+    :ruler(ruler) => {
+      reference = try renumbered(ruler.reference, row)
+      compared = try renumbered(ruler.compared, row)
+      Pattern.ruler(Ruler { ..ruler, reference, compared })
+    }
   }
 }
 

@@ -103,3 +103,9 @@ pub fn Head.nozzle_name(self, nozzle: Nozzle) -> Text {
 }
 
 pub fn Head.millimeters(self, dots: Int) -> F64 { F64(dots) * 25.4 / F64(@dpi) }
+
+// A row's index once another has been removed, or none if it's the one that went.
+pub fn renumbered(row: RowIndex, removed: RowIndex) -> RowIndex? {
+  if row == removed { return none }
+  if row > removed { row - 1 } else { row }
+}

@@ -1,5 +1,5 @@
 import json { Json }
-import ./head { Head, RowIndex }
+import ./head { Head, RowIndex, renumbered }
 
 // The rows that a block prints with. Each gets a panel of the block, side by side.
 pub type RowChoice = every_row | only(RowIndex)
@@ -24,5 +24,13 @@ pub fn RowChoice.suits(self, head: Head) -> Bool {
   match self {
     :every_row => true
     :only(row) => row < head.rows.size
+  }
+}
+
+// The same choice once a row has left the head, or none if that was the chosen row.
+pub fn RowChoice.without_row(self, removed: RowIndex) -> RowChoice? {
+  match self {
+    :every_row => RowChoice.every_row
+    :only(row) => RowChoice.only(try renumbered(row, removed))
   }
 }

@@ -1,0 +1,96 @@
+// The whole document: a head, a page of blocks, and the nozzles that a real print showed to be
+// missing.
+import json { Json }
+import ./area { Extent, Paper }
+import ./block { Block }
+import ./head { Head, Nozzle, RowIndex, renumbered }
+import ./layer { Layer }
+
+// Every dash is compared with every block at each step of a drag, which this keeps quick.
+pub const max_blocks = 40
+
+pub type Chart {
+  pub readonly head: Head,
+  pub readonly paper: Paper,
+  pub readonly blocks: List<Block> = [],
+  pub readonly missing: List<Nozzle> = [],
+}
+  claim @blocks.size <= max_blocks
+  claim every block in @blocks { @paper.holds(block.area) and block.pattern.suits(@head) }
+  claim every nozzle in @missing { @head.has(nozzle) }
+
+pub Chart is Json
+
+pub fn Chart.new(head: Head, paper: Paper) -> Chart { Chart { head, paper } }
+
+pub fn Chart.layers(self) -> List<Layer> {
+  claim result.size == @blocks.size
+  claim every at, layer in result {
+    layer.block == @blocks[at] and layer.marks == @blocks[at].marks(@head)
+  }
+
+  @blocks.map(block => Layer(@head, block))
+}
+
+fn Chart.accepts(self, block: Block) -> Bool {
+  @paper.holds(block.area) and block.pattern.suits(@head)
+}
+
+pub fn Chart.add(edit self, block: Block) {
+  require @blocks.size < max_blocks and @accepts(block)
+
+  @blocks.push(block)
+}
+
+pub fn Chart.replace(edit self, at: Int, block: Block) {
+  require 0 <= at < @blocks.size and @accepts(block)
+
+  @blocks[at] = block
+}
+
+pub fn Chart.remove(edit self, at: Int) { _ = @blocks.remove(at) }
+
+pub fn Chart.clear_blocks(edit self) { @blocks.clear() }
+
+// The page never shrinks so far as to cut off a block.
+pub fn Chart.set_paper(edit self, wanted: Paper) {
+  var paper = wanted
+  for block in @blocks {
+    paper.width = max(paper.width, block.area.right())
+    paper.height = max(paper.height, block.area.bottom())
+  }
+
+  @paper = paper
+}
+
+// Blocks and findings that need a row or a nozzle that the new head lacks are dropped.
+pub fn Chart.set_head(edit self, head: Head) {
+  @blocks.retain(block => block.pattern.suits(head))
+  @missing.retain(nozzle => head.has(nozzle))
+  @head = head
+}
+
+// The blocks and findings of the other rows stay with those rows.
+pub fn Chart.remove_row(edit self, row: RowIndex) {
+  require row < @head.rows.size and @head.rows.size > 1
+
+  var head = copy @head
+  _ = head.rows.remove(row)
+  blocks = @blocks.filter_map(it => some(Block { ..it, pattern: try it.pattern.without_row(row) }))
+  missing = @missing.filter_map(it => some(Nozzle { ..it, row: try renumbered(it.row, row) }))
+  @blocks = blocks
+  @missing = missing
+  @head = head
+}
+
+pub fn Chart.set_missing(edit self, nozzle: Nozzle, is_missing: Bool) {
+  require @head.has(nozzle)
+  claim every other: Nozzle {
+    @missing.has(other) == if other == nozzle { is_missing } else { (old @missing).has(other) }
+  }
+
+  @missing.retain(other => other != nozzle)
+  if is_missing { @missing.push(nozzle) }
+}
+
+pub fn Chart.clear_missing(edit self) { @missing.clear() }

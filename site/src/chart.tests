@@ -1,0 +1,66 @@
+import ./area { Area }
+import ./block { Pattern }
+import ./head { Row }
+import ./helpers { ruler_at, solid_at, staircase_at, tiny_head }
+import ./ruler { Ruler }
+import ./solid { Solid }
+
+fn sample() -> Chart {
+  var chart = Chart(tiny_head(), Paper { width: 100, height: 80 })
+  chart.add(staircase_at(0, 0, 16, 7))
+  chart.add(solid_at(50, 10, 20, 8))
+  chart.add(ruler_at(0, 30, 60, 30))
+  chart.set_missing(Nozzle { row: 0, index: 3 }, true)
+  chart
+}
+
+test "the page shrinks only as far as its blocks" {
+  var chart = sample()
+  chart.set_paper(Paper { width: 5, height: 70 })
+  expect chart.paper == Paper { width: 70, height: 70 }
+}
+
+test "a nozzle that the head no longer has isn't missing" {
+  var chart = sample(), head = tiny_head()
+  head.rows[0].nozzles = 3
+  chart.set_head(head)
+  expect chart.missing.is_empty() and chart.blocks.size == 3
+}
+
+test "removing a row takes its own blocks and findings, and the rest follow their rows" {
+  var head = tiny_head()
+  head.rows.push(Row { ink: :yellow, nozzles: 2 })
+  var chart = Chart(head, Paper { width: 9, height: 9 })
+  patterns: List<Pattern> = [
+    :solid(Solid { rows: :only(1) }),
+    :solid(Solid { rows: :only(2) }),
+    :ruler(Ruler { reference: 0, compared: 1 }),
+    :ruler(Ruler { reference: 2, compared: 0 }),
+  ]
+  for pattern in patterns {
+    chart.add(Block { pattern, area: Area { x: 0, y: 0, width: 9, height: 9 } })
+  }
+
+  chart.set_missing(Nozzle { row: 1, index: 0 }, true)
+  chart.set_missing(Nozzle { row: 2, index: 1 }, true)
+
+  chart.remove_row(1)
+  expect chart.blocks.map(block => block.pattern)
+    == [:solid(Solid { rows: :only(1) }), :ruler(Ruler { reference: 1, compared: 0 })]
+  expect chart.missing.map(nozzle => chart.head.nozzle_name(nozzle)) == ["Y-2"]
+}
+
+test "a chart reads back from JSON" {
+  expect json.try_decode<Chart>(json.encode(sample())) == sample()
+}
+
+test "a file that breaks a rule isn't read" {
+  (good, bad) = each(
+    (`"x":50`, `"x":90`),
+    (`"x":50`, `"x":50.5`),
+    (`"compared":1`, `"compared":2`),
+    (`"index":3`, `"index":4`),
+    (`"steps":2`, `"steps":1`),
+  )
+  expect json.try_decode<Chart>(json.encode(sample()).replace(good, bad)) is none
+}
