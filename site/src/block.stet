@@ -35,6 +35,10 @@ pub fn Pattern.without_row(self, row: RowIndex) -> Pattern? {
   }
 }
 
+pub fn Block.is_full_staircase(self, head: Head) -> Bool {
+  @pattern is :staircase(stairs) and stairs.is_full(head, @area)
+}
+
 pub fn Block.marks(self, head: Head) -> List<Mark> {
   require @pattern.suits(head)
   claim every mark in result { head.has(mark.nozzle) and mark.is_inside(@area) }

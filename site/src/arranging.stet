@@ -1,0 +1,88 @@
+// Finding room for blocks, and keeping them fitted to the head.
+import ./area { Area, Extent, Paper, max_extent }
+import ./block { Block, Pattern }
+import ./chart { Chart }
+import ./head { Head }
+import ./standard_layout { margin, standard_blocks }
+
+const smallest_paper = Paper { width: 1, height: 1 }
+
+pub fn standard_chart(head: Head) -> Chart {
+  var chart = Chart(head, smallest_paper)
+  lay_out(edit chart)
+  chart
+}
+
+// Replaces the blocks with the standard ones, on a page that just holds them.
+pub fn lay_out(edit chart: Chart) {
+  chart.clear_blocks()
+  chart.set_paper(smallest_paper)
+  for block in standard_blocks(chart.head) {
+    make_room(edit chart, block.area)
+    chart.add(block)
+  }
+}
+
+pub fn has_standard_layout(chart: Chart) -> Bool {
+  standard = standard_chart(chart.head)
+  chart.blocks == standard.blocks and chart.paper == standard.paper
+}
+
+// Makes a change to the head, and has the blocks follow it. The standard layout is made afresh. In
+// any other, each staircase that was full grows if it has to, so that it stays full.
+pub fn change_head(edit chart: Chart, make_change: fn(edit Chart)) {
+  (was_standard, old_head) = (has_standard_layout(chart), copy chart.head)
+  make_change(edit chart)
+  if was_standard { return lay_out(edit chart) }
+  for at in 0..chart.blocks.size {
+    was_full = chart.blocks[at].is_full_staircase(old_head)
+    if was_full and not chart.blocks[at].is_full_staircase(chart.head) {
+      fit_staircase(edit chart, at)
+    }
+  }
+}
+
+// Makes a staircase as tall as the head, and wide enough for its steps.
+pub fn fit_staircase(edit chart: Chart, at: Int) {
+  block = chart.blocks[at]
+  :staircase(stairs) = block.pattern else return
+  (width, height) = (max(block.area.width, stairs.least_width(chart.head)), chart.head.swath())
+  (x, y) = (min(block.area.x, max_extent - width), min(block.area.y, max_extent - height))
+  area = Area { x, y, width, height }
+  make_room(edit chart, area)
+  chart.replace(at, Block { ..block, area })
+}
+
+// Adds a block in the first free place, and makes the page larger if that's needed.
+pub fn place(edit chart: Chart, pattern: Pattern, width: Extent, height: Extent) {
+  area = free_area(chart, width, height) else Area { x: 0, y: 0, width, height }
+  make_room(edit chart, area)
+  chart.add(Block { pattern, area })
+}
+
+fn free_area(chart: Chart, width: Extent, height: Extent) -> Area? {
+  lefts = ([margin] + chart.blocks.map(block => block.area.right() + margin)).sorted()
+  tops = ([margin] + chart.blocks.map(block => block.area.bottom() + margin)).sorted()
+  widest = min(max(chart.paper.width, margin + width), max_extent)
+  for y in tops {
+    for x in lefts {
+      if x + width > widest or y + height > max_extent { continue }
+      area = Area { x, y, width, height }
+      if not chart.blocks.any(block => is_crowding(block.area, area)) { return area }
+    }
+  }
+
+  none
+}
+
+fn is_crowding(a: Area, b: Area) -> Bool {
+  is_near_across = a.x < b.right() + margin and b.x < a.right() + margin
+  is_near_across and a.y < b.bottom() + margin and b.y < a.bottom() + margin
+}
+
+fn make_room(edit chart: Chart, area: Area) {
+  var paper = copy chart.paper
+  if area.right() > paper.width { paper.width = min(area.right() + margin, max_extent) }
+  if area.bottom() > paper.height { paper.height = min(area.bottom() + margin, max_extent) }
+  chart.set_paper(paper)
+}

@@ -1,0 +1,73 @@
+import ./coverage { Coverage }
+import ./head { Row }
+import ./helpers { solid_at, staircase_at, tiny_head }
+import ./presets
+import ./solid { Solid }
+
+fn tests_every_nozzle(chart: Chart) -> Bool {
+  coverage = Coverage(chart.layers())
+  chart.head.nozzles().all(nozzle => coverage.standing(nozzle) == :tested)
+}
+
+fn chart_of(blocks: [Block]) -> Chart {
+  var chart = Chart(tiny_head(), Paper { width: 200, height: 100 })
+  for block in blocks { chart.add(block) }
+  chart
+}
+
+fn largest_head() -> Head {
+  Head {
+    ..tiny_head(),
+    pitch: 8,
+    rows: List.filled(8, Row { ink: :cyan, nozzles: 512, offset: 1000 }),
+  }
+}
+
+test "the standard chart tests every nozzle of any head" (head: Head) {
+  expect tests_every_nozzle(standard_chart(head))
+}
+
+test "the standard chart suits the presets and the largest head, and has no blocks that crowd" {
+  for head in presets.all.map(preset => preset.head) + [largest_head()] {
+    chart = standard_chart(head)
+    expect tests_every_nozzle(chart)
+    for at, block in chart.blocks {
+      expect not chart.blocks[..at].any(other => is_crowding(block.area, other.area))
+    }
+  }
+}
+
+test "the standard layout follows the head" {
+  var chart = standard_chart(tiny_head())
+  change_head(edit chart, it => it.set_head(largest_head()))
+  expect chart == standard_chart(largest_head())
+}
+
+test "in a layout of one's own, a full staircase stays full and other blocks are left alone" {
+  var chart = chart_of([staircase_at(5, 90, 8, 7), staircase_at(100, 0, 8, 6)])
+  change_head(edit chart, it => it.set_head(largest_head()))
+  expect chart.blocks == [staircase_at(5, 90, 32, 5089), staircase_at(100, 0, 8, 6)]
+  expect chart.paper == Paper { width: 200, height: 90 + 5089 + 28 }
+}
+
+test "a staircase moves up if even the longest page has no room below it" {
+  var chart = chart_of([])
+  chart.set_paper(Paper { width: 200, height: 7200 })
+  chart.add(staircase_at(0, 7000, 32, 7))
+  change_head(edit chart, it => it.set_head(largest_head()))
+  expect chart.blocks == [staircase_at(0, 7200 - 5089, 32, 5089)]
+}
+
+test "new blocks go beside the others, and then below them on a longer page" {
+  var chart = chart_of([])
+  for _ in 0..3 { place(edit chart, :solid(Solid {}), 60, 40) }
+  expect chart.blocks
+    == [solid_at(28, 28, 60, 40), solid_at(116, 28, 60, 40), solid_at(28, 96, 60, 40)]
+  expect chart.paper == Paper { width: 200, height: 164 }
+}
+
+test "a block that fits nowhere goes in the corner" {
+  var chart = chart_of([])
+  place(edit chart, :solid(Solid {}), 7200, 7200)
+  expect chart.blocks == [solid_at(0, 0, 7200, 7200)]
+}

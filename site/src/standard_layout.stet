@@ -1,0 +1,59 @@
+// The chart that the builder proposes for a head. A full staircase runs along the top. Under it are
+// a solid patch, and rulers that compare each row with the first.
+import ./area { Area }
+import ./block { Block }
+import ./head { Head }
+import ./ruler { Ruler }
+import ./solid { Solid }
+import ./staircase { Staircase }
+
+// The bare paper that's left round each block.
+pub const margin = 28
+
+pub const ruler_length = 216
+pub const ruler_depth = 60
+const narrowest_patch = 224
+const shortest_patch = 2 * ruler_depth + margin
+const panel_width = 160
+
+pub fn standard_blocks(head: Head) -> List<Block> {
+  least_width = narrowest_patch + 2 * ruler_length + ruler_depth + 3 * margin
+  width = max(least_width, panel_width * head.rows.size)
+  top = head.swath() + 2 * margin
+  rulers = standard_rulers(head, margin + width, top)
+  patch_end = if rulers.first() is some(ruler) { ruler.area.x - margin } else { margin + width }
+
+  stairs = Area { x: margin, y: margin, width, height: head.swath() }
+  patch = Area { x: margin, y: top, width: patch_end - margin, height: lower_height(head) }
+  [
+    Block { pattern: :staircase(Staircase {}), area: stairs },
+    Block { pattern: :solid(Solid {}), area: patch },
+  ] + rulers
+}
+
+// The rulers that measure across are in two columns, and the blocks beside them are as tall.
+fn lower_height(head: Head) -> Int {
+  max(head.rows.size / 2 * (ruler_depth + margin) - margin, shortest_patch)
+}
+
+fn standard_rulers(head: Head, right: Int, top: Int) -> List<Block> {
+  compared_count = head.rows.size - 1
+  if compared_count == 0 { return [] }
+  left = right - ruler_depth - min(compared_count, 2) * (ruler_length + margin)
+
+  var rulers = List<Block>()
+  for at in 0..compared_count {
+    (x, y) = (left + at % 2 * (ruler_length + margin), top + at / 2 * (ruler_depth + margin))
+    rulers.push(Block {
+      pattern: :ruler(Ruler { reference: 0, compared: at + 1 }),
+      area: Area { x, y, width: ruler_length, height: ruler_depth },
+    })
+  }
+
+  rulers.push(Block {
+    pattern: :ruler(Ruler { reference: 0, compared: compared_count, direction: :down }),
+    area: Area { x: right - ruler_depth, y: top, width: ruler_depth, height: lower_height(head) },
+  })
+
+  rulers
+}
