@@ -1,0 +1,19 @@
+.app {
+  display: grid;
+  grid-template:
+    "bar bar" auto
+    "side stage" minmax(16rem, 1fr)
+    "side coverage" auto / auto minmax(0, 1fr);
+  height: 100dvh;
+}
+
+.bar {
+  grid-area: bar;
+  display: flex;
+  align-items: center;
+  gap: 0.6rem;
+  padding: 0.55rem 1rem;
+  border-bottom: 1px solid var(--border);
+}
+
+h1 { margin: 0 auto 0 0; font-size: 1rem; }

@@ -1,0 +1,23 @@
+import test_tabs { BrowserTab, css, open_tab, wait }
+
+pub fn open_builder() -> BrowserTab {
+  tab = open_tab("/")
+  wait(100ms)
+  tab
+}
+
+// Where the middle of a dot is, in pixels from the corner of the stage.
+pub fn pixel_of(tab: BrowserTab, x: F64, y: F64) -> (F64, F64) {
+  (stage, paper) = (tab.bounding_box(css("#surface")), tab.bounding_box(css(".paper")))
+  dots = tab.attribute(css(".paper"), "data-width")?.to_float() else panic("there's no page")
+  scale = paper.width / dots
+  (paper.x - stage.x + (x + 0.5) * scale, paper.y - stage.y + (y + 0.5) * scale)
+}
+
+// The color that's painted at a dot, or "paper" if there's none.
+pub fn ink_at(tab: BrowserTab, x: Int, y: Int) -> Text {
+  wait(50ms)
+  (left, top) = pixel_of(tab, F64(x), F64(y))
+  color = tab.color_at(css("#ink"), left, top)
+  if color.a == 0 { "paper" } else { "#{color.r.hex(2)}{color.g.hex(2)}{color.b.hex(2)}" }
+}

@@ -1,0 +1,63 @@
+// The page as it will print, to pan and zoom.
+import browser
+import extra/gestures
+import extra/zoomable/buttons
+import ./editor
+import ./painter { paint }
+import ./viewport
+
+var pointers = gestures.Pointers()
+
+fn watch_size(element: HTMLElement) {
+  ResizeObserver(_ => viewport.set_size(F64(element.client_width), F64(element.client_height)))
+    .observe(element)
+}
+
+fn press(event: PointerEvent) { @pointers.press(event) }
+
+fn move(event: PointerEvent) {
+  if @pointers.move(event) is some(motion) { viewport.follow(motion) }
+}
+
+fn lift(event: PointerEvent) { @pointers.lift(event) }
+
+fn interrupt(event: PointerEvent) { @pointers.cancel(event) }
+
+pub view Stage() {
+  task repaint {
+    restart on editor.current, viewport.placement, viewport.width, viewport.height
+
+    await next_draw()
+    canvas = document.element("canvas#ink")
+    paint(canvas, editor.current, editor.layers, viewport.placement)
+  }
+
+  live place = viewport.placement
+
+  <section class="stage" aria-label="Test page">
+    <div
+      id="surface"
+      on.mount={watch_size(element)}
+      on.pointerdown={press(event)}
+      on.pointermove={move(event)}
+      on.pointerup={lift(event)}
+      on.pointercancel={interrupt(event)}
+      on.wheel.prevent={viewport.follow(gestures.wheel(event, always_zooms: true))}
+    >
+      <div
+        class="paper"
+        data-width={editor.current.paper.width}
+        style.left="{@place.x}px"
+        style.top="{@place.y}px"
+        style.width="{F64(editor.current.paper.width) * @place.scale}px"
+        style.height="{F64(editor.current.paper.height) * @place.scale}px"
+      ></div>
+      <canvas id="ink" role="img" aria-label="The chart's dots"></canvas>
+    </div>
+    <buttons.Buttons
+      can_zoom_in={viewport.can_zoom_in}
+      can_zoom_out={viewport.can_zoom_out}
+      on.zoom={viewport.zoom(value)}
+    />
+  </section>
+}
