@@ -1,3 +1,5 @@
+import widgets/tooltips
+import ./coverage_panel { CoveragePanel }
 import ./stage { Stage }
 
 view Page() {
@@ -7,5 +9,7 @@ view Page() {
       <h1>"Printhead Test Page Builder"</h1>
     </header>
     <Stage/>
+    <CoveragePanel/>
+    <tooltips.Tooltips/>
   </main>
 }

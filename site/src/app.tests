@@ -19,3 +19,14 @@ test "zooming in doubles the page, and zooming out fits it again" {
   tab.click("Zoom out")
   expect tab.bounding_box(css(".paper")) == whole
 }
+
+test "the sample tests all its nozzles, and their firings are counted" {
+  tab = open_builder()
+  expect tab.texts(css(".coverage h2")) == ["240 of 240 nozzles tested"]
+  expect tab.texts(css(".legend li")) == ["Tested 240", "Fires, but untested 0", "Never fires 0"]
+
+  // Cyan has 48 dashes of 19 dots, a stripe of 45 by 148, and 11 ticks of 2 by 23.
+  expect tab.texts(css(".total"))[2] == "8,078"
+  expect tab.count(css(`[data-tip="C-1: 199 dots. Tested."]`)) == 1
+  expect tab.count(css(`[data-tip="C-48: 19 dots. Tested."]`)) == 1
+}

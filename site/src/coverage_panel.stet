@@ -1,0 +1,43 @@
+// How much of the head the chart tests.
+import ./coverage { Standing }
+import ./editor
+import ./nozzle_map { NozzleMap, Symbol }
+import ./report { untested_runs }
+
+const most_runs_named = 6
+
+pub view CoveragePanel() {
+  live tested = editor.entries.count(entry => entry.standing == :tested)
+  live total = editor.entries.size
+
+  <section class="coverage" aria-label="Nozzle coverage">
+    <div class="summary">
+      <h2 class.success={@tested == @total} class.warning={@tested < @total} aria-live="polite">
+        <strong>{@tested.with_commas()}</strong>
+        <span>" of {@total.with_noun("nozzle", "nozzles")} tested"</span>
+      </h2>
+      <Verdict/>
+      <ul class="legend">
+        for standing in Standing.all {
+          count = editor.entries.count(entry => entry.standing == standing)
+          <li><Symbol standing={standing}/>"{standing.label} "<b>{count.with_commas()}</b></li>
+        }
+      </ul>
+    </div>
+    <NozzleMap/>
+  </section>
+}
+
+view Verdict() {
+  live runs = untested_runs(editor.current.head, editor.entries)
+
+  <p class="verdict muted">
+    if @runs.is_empty() {
+      "Each has a separate mark of its own."
+    } else if @runs.size <= most_runs_named {
+      "Untested: {@runs.join(", ")}."
+    } else {
+      "Untested: {@runs[..most_runs_named].join(", ")} and more."
+    }
+  </p>
+}

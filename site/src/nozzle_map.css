@@ -1,0 +1,58 @@
+.map { display: flex; flex-direction: column; gap: 3px; }
+header { display: flex; justify-content: space-between; gap: 1rem; font-size: 0.75rem; }
+
+.map-row {
+  flex: 1 0 1.4rem;
+  max-height: 3.5rem;
+  display: grid;
+  grid-template-columns: 2rem minmax(0, 1fr) 4rem;
+  font-size: 0.75rem;
+  line-height: 1;
+}
+
+.map-row b, .total { align-self: end; color: var(--foreground); }
+.total { text-align: right; font-variant-numeric: tabular-nums; }
+
+.nozzles { display: flex; }
+
+.nozzle {
+  position: relative;
+  flex: 0 1 2.5rem;
+  min-width: 0;
+  display: flex;
+  align-items: end;
+  justify-content: center;
+  padding-bottom: 2px;
+}
+
+.nozzle i {
+  position: absolute;
+  bottom: 12px;
+  width: min(4px, 70%);
+  border-radius: 1px;
+  background: currentColor;
+  opacity: 0.4;
+}
+
+.nozzle::after, .symbol::after {
+  content: "";
+  box-sizing: border-box;
+  width: min(8px, 80%);
+  height: 8px;
+  border-radius: 4px;
+}
+
+.dense .nozzle::after { border-radius: 0; }
+
+.symbol { display: grid; place-items: center; width: 14px; height: 14px; border-radius: 3px; }
+
+.tested::after { background: currentColor; }
+.blended::after, .idle::after { box-shadow: inset 0 0 0 1px currentColor; }
+.blended::after { background: linear-gradient(transparent 50%, currentColor 50%); }
+.blended { background: light-dark(#fff0c2, #463a16); }
+.idle { background: light-dark(#ffd9b3, #5a3417); }
+
+/* Black ink would vanish on a dark panel. */
+@media (prefers-color-scheme: dark) {
+  .nozzles { color: oklch(from currentColor max(l, 0.72) c h); }
+}
