@@ -17,3 +17,10 @@
 }
 
 h1 { margin: 0 auto 0 0; font-size: 1rem; }
+
+aside {
+  grid-area: side;
+  width: 22rem;
+  overflow-y: auto;
+  border-right: 1px solid var(--border);
+}

@@ -1,5 +1,7 @@
+import widgets/toasts
 import widgets/tooltips
 import ./coverage_panel { CoveragePanel }
+import ./head_panel { HeadPanel }
 import ./stage { Stage }
 
 view Page() {
@@ -8,8 +10,10 @@ view Page() {
       <img src="/icon.svg" alt="" width="28" height="28"/>
       <h1>"Printhead Test Page Builder"</h1>
     </header>
+    <aside><HeadPanel/></aside>
     <Stage/>
     <CoveragePanel/>
+    <toasts.ToastList/>
     <tooltips.Tooltips/>
   </main>
 }

@@ -5,7 +5,7 @@ import json { Json }
 pub const max_extent = 7200
 
 pub type Position = Int where 0 <= it <= max_extent
-pub type Extent = Int where 1 <= it <= max_extent, "A size is 1 to 7,200 dots."
+pub type Extent = Int where 1 <= it <= max_extent
 
 pub data Area is Json { x: Position, y: Position, width: Extent, height: Extent }
 

@@ -6,14 +6,19 @@ import json { Json }
 
 pub const max_rows = 8
 pub const max_nozzles = 512
+pub const max_offset = 1000
+pub const max_pitch = 8
+pub const max_row_gap = 500
+pub const min_dpi = 50
+pub const max_dpi = 2400
 
 pub type RowIndex = Int where 0 <= it < max_rows
 pub type NozzleIndex = Int where 0 <= it < max_nozzles
-pub type NozzleCount = Int where 1 <= it <= max_nozzles, "A row has 1 to 512 nozzles."
-pub type Offset = Int where 0 <= it <= 1000, "An offset is 0 to 1,000 dots."
-pub type Pitch = Int where 1 <= it <= 8, "Nozzles are 1 to 8 dots apart."
-pub type RowGap = Int where 1 <= it <= 500, "Rows are 1 to 500 dots apart."
-pub type Dpi = Int where 50 <= it <= 2400, "The resolution is 50 to 2,400 dpi."
+pub type NozzleCount = Int where 1 <= it <= max_nozzles
+pub type Offset = Int where 0 <= it <= max_offset
+pub type Pitch = Int where 1 <= it <= max_pitch
+pub type RowGap = Int where 1 <= it <= max_row_gap
+pub type Dpi = Int where min_dpi <= it <= max_dpi
 
 pub table Ink   | label: Str      | code: Str | color: Literal {
   black         | "Black"         | "K"       | "#20242c"

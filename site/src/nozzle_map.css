@@ -2,7 +2,7 @@
 header { display: flex; justify-content: space-between; gap: 1rem; font-size: 0.75rem; }
 
 .map-row {
-  flex: 1 0 1.4rem;
+  flex: 1 0 clamp(1.2rem, 3.6vh, 2rem);
   max-height: 3.5rem;
   display: grid;
   grid-template-columns: 2rem minmax(0, 1fr) 4rem;

@@ -21,3 +21,10 @@ pub fn ink_at(tab: BrowserTab, x: Int, y: Int) -> Text {
   color = tab.color_at(css("#ink"), left, top)
   if color.a == 0 { "paper" } else { "#{color.r.hex(2)}{color.g.hex(2)}{color.b.hex(2)}" }
 }
+
+pub fn enter(tab: BrowserTab, field: Str, text: Str) {
+  tab.type(field, text)
+  tab.press("enter")
+}
+
+pub fn tally(tab: BrowserTab) -> Text { tab.texts(css(".coverage h2")).join("") }

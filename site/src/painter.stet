@@ -47,11 +47,10 @@ pub fn paint(canvas: HTMLCanvasElement, chart: Chart, layers: [Layer], placement
 // thinner one would look like a weak nozzle.
 fn paint_line(pen: CanvasRenderingContext2D, mark: Mark, place: Placement, is_dash: Bool = false) {
   left = (place.x + F64(mark.x) * place.scale).round()
-  right = (place.x + F64(mark.end()) * place.scale).round()
   top = (place.y + F64(mark.y) * place.scale).round()
   bottom = (place.y + F64(mark.y + 1) * place.scale).round()
   thickness = if is_dash { place.scale.ceil() } else { bottom - top }
-  pen.fill_rect(left, top, max(right - left, 1.0), max(thickness, 1.0))
+  pen.fill_rect(left, top, (F64(mark.length) * place.scale).ceil(), max(thickness, 1.0))
 }
 
 // The pen's dashes have no length, so their round ends make a drop at each dot.

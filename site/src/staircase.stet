@@ -9,7 +9,11 @@ import ./row_choice { RowChoice }
 // A step needs one dot for its dash, and one for the gap after it.
 const narrowest_step = 2
 
-pub type Steps = Int where 2 <= it <= 32, "A staircase has 2 to 32 steps."
+// With a single step, nozzles that are one dot apart would print dashes that touch.
+pub const min_steps = 2
+pub const max_steps = 32
+
+pub type Steps = Int where min_steps <= it <= max_steps
 
 pub data Staircase is Json { rows: RowChoice = :every_row, steps: Steps = 8 }
 

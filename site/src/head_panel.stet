@@ -1,0 +1,149 @@
+// The form that describes the head.
+import icons { Icon }
+import widgets/menus
+import widgets/toasts
+import ./arranging { change_head, standard_chart }
+import ./editor
+import ./head {
+  Head, Ink, Row, max_dpi, max_nozzles, max_offset, max_pitch, max_row_gap, max_rows, min_dpi,
+}
+import ./head_drawing { HeadDrawing }
+import ./presets
+import ./whole_number { WholeNumber }
+
+fn describe(make_change: fn(edit Head)) {
+  var head = copy editor.current.head
+  make_change(edit head)
+  editor.change(chart => change_head(edit chart, it => it.set_head(head)))
+}
+
+// The new row is like the last, but has an ink that the head hasn't got yet.
+fn add_row(edit head: Head) {
+  ink = Ink.all.first_where(it => not head.rows.any(row => row.ink == it)) else :black
+  head.rows.push(Row { ..head.rows[head.rows.size - 1], ink })
+}
+
+fn remove_row(row: Int) {
+  (name, block_count) = (editor.current.head.row_name(row), editor.current.blocks.size)
+  editor.change(chart => change_head(edit chart, it => it.remove_row(row)))
+  lost = block_count - editor.current.blocks.size
+  if lost > 0 {
+    toasts.show("Removed row {name}, and {lost.with_noun("block", "blocks")} that needed it.")
+  }
+}
+
+pub view HeadPanel() {
+  live head = editor.current.head
+
+  <section class="group">
+    <header><h2>"Describe the head"</h2><PresetMenu/></header>
+    <HeadDrawing head={@head}/>
+    <div class="fields">
+      <label class="wide-field">
+        "Name"
+        <input maxlength="60" value={@head.name} on.change={describe(it => it.name = copy value)}/>
+      </label>
+      <label>
+        "Dots per inch"
+        <WholeNumber
+          label="Dots per inch"
+          number={@head.dpi}
+          least={min_dpi}
+          most={max_dpi}
+          on.change={describe(it => it.dpi = value)}
+        />
+      </label>
+      <label data-tip="Dots from one nozzle to the next in its row">
+        "Nozzle pitch"
+        <WholeNumber
+          label="Nozzle pitch"
+          number={@head.pitch}
+          least={1}
+          most={max_pitch}
+          on.change={describe(it => it.pitch = value)}
+        />
+      </label>
+      <label data-tip="Dots from one row to the next">
+        "Row spacing"
+        <WholeNumber
+          label="Row spacing"
+          number={@head.row_gap}
+          least={1}
+          most={max_row_gap}
+          on.change={describe(it => it.row_gap = value)}
+        />
+      </label>
+    </div>
+    <p class="note" id="head-facts">
+      "Nozzles are {(@head.millimeters(@head.pitch) * 1000.0).to_fixed(0)} µm apart. "
+      "One pass covers {@head.swath().with_noun("dot", "dots")}, "
+      "or {@head.millimeters(@head.swath()).to_fixed(1)} mm."
+    </p>
+  </section>
+  <section class="group">
+    <header>
+      <h2>"Rows"</h2>
+      <button class="small" disabled={@head.rows.size == max_rows} on.click={describe(add_row)}>
+        <Icon name={icons.plus}/>"Add a row"
+      </button>
+    </header>
+    <div class="rows" tabindex="-1">
+      <div class="head-row note" aria-hidden="true">
+        <span></span><span>"Ink"</span><span>"Nozzles"</span>
+        <span data-tip="Dots from the top of the head to the row's first nozzle">"Offset"</span>
+      </div>
+      for at, row in @head.rows key at {
+        <RowFields at={at} row={row} name={@head.row_name(at)} is_alone={@head.rows.size == 1}/>
+      }
+    </div>
+  </section>
+}
+
+view RowFields(at: Int, row: Row, name: Str, is_alone: Bool) {
+  <div class="head-row">
+    <b style.border-color={row.ink.color}>{name}</b>
+    <select
+      aria-label="Ink of {name}"
+      value={row.ink}
+      on.change={describe(it => it.rows[at].ink = value)}
+    >
+      for ink in Ink.all { <option value={ink.name}>{ink.label}</option> }
+    </select>
+    <WholeNumber
+      label="Nozzles in {name}"
+      number={row.nozzles}
+      least={1}
+      most={max_nozzles}
+      on.change={describe(it => it.rows[at].nozzles = value)}
+    />
+    <WholeNumber
+      label="Offset of {name}"
+      number={row.offset}
+      least={0}
+      most={max_offset}
+      on.change={describe(it => it.rows[at].offset = value)}
+    />
+    <button
+      class="ghost icon small"
+      aria-label="Remove row {name}"
+      disabled={is_alone}
+      on.click={remove_row(at)}
+    >
+      <Icon name={icons.x}/>
+    </button>
+  </div>
+}
+
+view PresetMenu() {
+  <menus.Menu class="small">
+    view label() { "Samples" <Icon name={icons.chevron_down}/> }
+    for preset in presets.all key preset.head.name {
+      <menus.MenuItem
+        aria-label={preset.head.name}
+        on.click={editor.open(standard_chart(preset.head))}
+      >
+        <span class="two-lines">{preset.head.name}<small>{preset.summary}</small></span>
+      </menus.MenuItem>
+    }
+  </menus.Menu>
+}
