@@ -3,7 +3,7 @@
   grid-template:
     "bar bar" auto
     "side stage" minmax(16rem, 1fr)
-    "side coverage" auto / auto minmax(0, 1fr);
+    "side coverage" auto / 22rem minmax(0, 1fr);
   height: 100dvh;
 }
 
@@ -17,10 +17,3 @@
 }
 
 h1 { margin: 0 auto 0 0; font-size: 1rem; }
-
-aside {
-  grid-area: side;
-  width: 22rem;
-  overflow-y: auto;
-  border-right: 1px solid var(--border);
-}

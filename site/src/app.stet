@@ -2,10 +2,10 @@ import icons { Icon }
 import widgets/toasts
 import widgets/tooltips
 import ./coverage_panel { CoveragePanel }
-import ./head_panel { HeadPanel }
 import ./commands
 import ./editor
 import ./icon_button { IconButton }
+import ./sidebar { Sidebar }
 import ./stage { Stage }
 
 view Page() {
@@ -20,7 +20,7 @@ view Page() {
         <Icon name={icons.redo_2}/>
       </IconButton>
     </header>
-    <aside><HeadPanel/></aside>
+    <Sidebar/>
     <Stage/>
     <CoveragePanel/>
     <toasts.ToastList/>

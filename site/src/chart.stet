@@ -52,15 +52,22 @@ pub fn Chart.remove(edit self, at: Int) { _ = @blocks.remove(at) }
 
 pub fn Chart.clear_blocks(edit self) { @blocks.clear() }
 
-// The page never shrinks so far as to cut off a block.
-pub fn Chart.set_paper(edit self, wanted: Paper) {
-  var paper = wanted
+pub fn Chart.smallest_paper(self) -> Paper {
+  claim every block in @blocks { result.holds(block.area) }
+
+  var paper = Paper { width: 1, height: 1 }
   for block in @blocks {
     paper.width = max(paper.width, block.area.right())
     paper.height = max(paper.height, block.area.bottom())
   }
 
-  @paper = paper
+  paper
+}
+
+// The page never shrinks so far as to cut off a block.
+pub fn Chart.set_paper(edit self, wanted: Paper) {
+  least = @smallest_paper()
+  @paper = Paper { width: max(wanted.width, least.width), height: max(wanted.height, least.height) }
 }
 
 // Blocks and findings that need a row or a nozzle that the new head lacks are dropped.

@@ -28,3 +28,12 @@ pub fn enter(tab: BrowserTab, field: Str, text: Str) {
 }
 
 pub fn tally(tab: BrowserTab) -> Text { tab.texts(css(".coverage h2")).join("") }
+
+// How many nozzles are tested, fire without being tested, and never fire.
+pub fn legend(tab: BrowserTab) -> List<Text> { tab.texts(css(".legend b")) }
+
+pub fn open_layout() -> BrowserTab {
+  tab = open_builder()
+  tab.click("Layout")
+  tab
+}

@@ -1,0 +1,25 @@
+import widgets/tabs
+import ./head_panel { HeadPanel }
+import ./layout_panel { LayoutPanel }
+import ./mode { Mode }
+
+pub view Sidebar() {
+  <aside>
+    <tabs.Tabs
+      id="modes"
+      class="modes"
+      aria-label="Steps"
+      items={Mode.all}
+      selected={mode.current}
+      on.select={mode.choose(value)}
+    >
+      view label(it) { {it.label} }
+    </tabs.Tabs>
+    <tabs.Panel id="modes" class="panel">
+      match mode.current {
+        :head => <HeadPanel/>
+        :layout => <LayoutPanel/>
+      }
+    </tabs.Panel>
+  </aside>
+}
