@@ -25,3 +25,14 @@
 
 .two-lines { display: grid; text-align: left; line-height: 1.3; }
 .two-lines small { font-weight: normal; color: var(--muted-foreground); }
+
+.advice {
+  margin: 0;
+  padding: 0.5rem 0.65rem;
+  border-radius: 6px;
+  background: var(--secondary);
+  font-size: 0.8rem;
+  line-height: 1.4;
+}
+
+.advice.caution { background: var(--warning-soft); color: var(--warning); }

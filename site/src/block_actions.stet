@@ -1,8 +1,9 @@
 // What can be done to the blocks, by a button or a key.
-import ./arranging { place }
-import ./block { Pattern }
+import ./arranging { fit_staircase, place }
+import ./block { Block, Pattern }
 import ./chart { max_blocks }
 import ./editor
+import ./grip { Grip }
 import ./ruler { Ruler }
 import ./solid { Solid }
 import ./staircase { Staircase }
@@ -27,4 +28,31 @@ pub fn add_solid() {
 pub fn add_ruler() {
   ruler = Ruler { reference: 0, compared: editor.current.head.rows.size - 1 }
   add(:ruler(ruler), ruler_length, ruler_depth)
+}
+
+// The rest act on the selected block.
+
+pub fn duplicate() {
+  block = copy editor.current.blocks[editor.selected else return]
+  add(block.pattern, block.area.width, block.area.height)
+}
+
+pub fn remove() {
+  at = editor.selected else return
+  editor.change(chart => chart.remove(at))
+}
+
+pub fn set_pattern(pattern: Pattern) {
+  at = editor.selected else return
+  editor.change(chart => chart.replace(at, Block { ..chart.blocks[at], pattern }))
+}
+
+pub fn nudge(grip: Grip, dx: Int, dy: Int) {
+  at = editor.selected else return
+  editor.change(chart => chart.drag(at, grip, dx, dy))
+}
+
+pub fn fit_to_head() {
+  at = editor.selected else return
+  editor.change(chart => fit_staircase(edit chart, at))
 }

@@ -3,6 +3,7 @@
 import json { Json }
 import ./area { Extent, Paper }
 import ./block { Block }
+import ./grip { Grip }
 import ./head { Head, Nozzle, RowIndex, renumbered }
 import ./layer { Layer }
 
@@ -46,6 +47,10 @@ pub fn Chart.replace(edit self, at: Int, block: Block) {
   require 0 <= at < @blocks.size and @accepts(block)
 
   @blocks[at] = block
+}
+
+pub fn Chart.drag(edit self, at: Int, grip: Grip, dx: Int, dy: Int) {
+  @blocks[at].area = grip.drag(@blocks[at].area, dx, dy, @paper)
 }
 
 pub fn Chart.remove(edit self, at: Int) { _ = @blocks.remove(at) }

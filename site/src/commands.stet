@@ -1,20 +1,44 @@
 // The keyboard's shortcuts.
 import widgets/shortcuts { Command }
+import ./block_actions
 import ./editor
+import ./grip { Grip }
+import ./mode
 
-pub type Action = undo | redo
+pub type Action = undo | redo | duplicate | remove | deselect | nudge(Grip, Int, Int)
 
-const all: List<Command<Action>> = [
-  Command { id: Action.undo, label: "Undo", keys: "mod+z" },
-  Command { id: Action.redo, label: "Redo", keys: "mod+shift+z" },
+const anywhere: List<Command<Action>> = [
+  Command { id: :undo, label: "Undo", keys: "mod+z" },
+  Command { id: :redo, label: "Redo", keys: "mod+shift+z" },
+]
+
+const on_a_block: List<Command<Action>> = [
+  Command { id: :nudge(:body, -1, 0), label: "Move left by a dot", keys: "left" },
+  Command { id: :nudge(:body, 1, 0), label: "Move right", keys: "right" },
+  Command { id: :nudge(:body, 0, -1), label: "Move up", keys: "up" },
+  Command { id: :nudge(:body, 0, 1), label: "Move down", keys: "down" },
+  Command { id: :duplicate, label: "Duplicate", keys: "d" },
+  Command { id: :remove, label: "Delete", keys: "delete" },
+  Command { id: :remove, label: "Delete", keys: "backspace" },
+  Command { id: :deselect, label: "Let go", keys: "escape" },
 ]
 
 var listener = shortcuts.Listener()
 
+live available = if mode.current == :layout and editor.selected is not none {
+  on_a_block + anywhere
+} else {
+  anywhere
+}
+
 pub fn press(event: KeyEvent) {
-  pressed = @listener.press(event, all) else return
+  pressed = @listener.press(event, @available) else return
   match pressed {
     :undo => editor.undo()
     :redo => editor.redo()
+    :duplicate => block_actions.duplicate()
+    :remove => block_actions.remove()
+    :deselect => editor.select(none)
+    :nudge(grip, dx, dy) => block_actions.nudge(grip, dx, dy)
   }
 }

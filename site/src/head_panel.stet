@@ -43,36 +43,29 @@ pub view HeadPanel() {
         "Name"
         <input maxlength="60" value={@head.name} on.change={describe(it => it.name = copy value)}/>
       </label>
-      <label>
-        "Dots per inch"
-        <WholeNumber
-          label="Dots per inch"
-          number={@head.dpi}
-          least={min_dpi}
-          most={max_dpi}
-          on.change={describe(it => it.dpi = value)}
-        />
-      </label>
-      <label data-tip="Dots from one nozzle to the next in its row">
-        "Nozzle pitch"
-        <WholeNumber
-          label="Nozzle pitch"
-          number={@head.pitch}
-          least={1}
-          most={max_pitch}
-          on.change={describe(it => it.pitch = value)}
-        />
-      </label>
-      <label data-tip="Dots from one row to the next">
-        "Row spacing"
-        <WholeNumber
-          label="Row spacing"
-          number={@head.row_gap}
-          least={1}
-          most={max_row_gap}
-          on.change={describe(it => it.row_gap = value)}
-        />
-      </label>
+      <WholeNumber
+        name="Dots per inch"
+        number={@head.dpi}
+        least={min_dpi}
+        most={max_dpi}
+        on.change={describe(it => it.dpi = value)}
+      />
+      <WholeNumber
+        name="Nozzle pitch"
+        number={@head.pitch}
+        least={1}
+        most={max_pitch}
+        on.change={describe(it => it.pitch = value)}
+        data-tip="Dots from one nozzle to the next in its row"
+      />
+      <WholeNumber
+        name="Row spacing"
+        number={@head.row_gap}
+        least={1}
+        most={max_row_gap}
+        on.change={describe(it => it.row_gap = value)}
+        data-tip="Dots from one row to the next"
+      />
     </div>
     <p class="note" id="head-facts">
       "Nozzles are {(@head.millimeters(@head.pitch) * 1000.0).to_fixed(0)} µm apart. "
@@ -110,14 +103,16 @@ view RowFields(at: Int, row: Row, name: Str, is_alone: Bool) {
       for ink in Ink.all { <option value={ink.name}>{ink.label}</option> }
     </select>
     <WholeNumber
-      label="Nozzles in {name}"
+      name="Nozzles in {name}"
+      hides_label={true}
       number={row.nozzles}
       least={1}
       most={max_nozzles}
       on.change={describe(it => it.rows[at].nozzles = value)}
     />
     <WholeNumber
-      label="Offset of {name}"
+      name="Offset of {name}"
+      hides_label={true}
       number={row.offset}
       least={0}
       most={max_offset}

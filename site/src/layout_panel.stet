@@ -5,11 +5,13 @@ import ./arranging { has_standard_layout, lay_out }
 import ./block_actions
 import ./chart { max_blocks }
 import ./editor
+import ./inspector { Inspector }
 import ./whole_number { WholeNumber }
 import ./wording { block_name, rows_used }
 
 pub view LayoutPanel() {
   <Palette/>
+  if editor.selected is some(at) { <Inspector at={at} key={at}/> }
   <BlockList/>
   <PaperFields/>
 }
@@ -98,26 +100,20 @@ view PaperFields() {
 
   <section class="group">
     <div class="fields">
-      <label>
-        "Page width"
-        <WholeNumber
-          label="Page width"
-          number={@paper.width}
-          least={@least.width}
-          most={max_extent}
-          on.change={resize(value, @paper.height)}
-        />
-      </label>
-      <label>
-        "Page height"
-        <WholeNumber
-          label="Page height"
-          number={@paper.height}
-          least={@least.height}
-          most={max_extent}
-          on.change={resize(@paper.width, value)}
-        />
-      </label>
+      <WholeNumber
+        name="Page width"
+        number={@paper.width}
+        least={@least.width}
+        most={max_extent}
+        on.change={resize(value, @paper.height)}
+      />
+      <WholeNumber
+        name="Page height"
+        number={@paper.height}
+        least={@least.height}
+        most={max_extent}
+        on.change={resize(@paper.width, value)}
+      />
     </div>
     <p class="note" id="paper-facts">
       "Sizes are in dots. At {@head.dpi} dpi, the page is "

@@ -37,3 +37,8 @@ pub fn open_layout() -> BrowserTab {
   tab.click("Layout")
   tab
 }
+
+// The selected block's left, top, width and height.
+pub fn selected_area(tab: BrowserTab) -> Text {
+  ["Left", "Top", "Width", "Height"].map(field => tab.value(field)).join(" ")
+}

@@ -8,7 +8,7 @@ pub view Sidebar() {
     <tabs.Tabs
       id="modes"
       class="modes"
-      aria-label="Steps"
+      aria-label="Jobs"
       items={Mode.all}
       selected={mode.current}
       on.select={mode.choose(value)}
