@@ -38,7 +38,7 @@ pub fn press(event: KeyEvent) {
     :redo => editor.redo()
     :duplicate => block_actions.duplicate()
     :remove => block_actions.remove()
-    :deselect => editor.select(none)
+    :deselect => if editor.is_dragging { editor.cancel_drag() } else { editor.select(none) }
     :nudge(grip, dx, dy) => block_actions.nudge(grip, dx, dy)
   }
 }

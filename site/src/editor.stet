@@ -4,8 +4,12 @@ import extra/undo as versions
 import ./arranging { standard_chart }
 import ./chart { Chart }
 import ./coverage { Coverage }
+import ./grip { Grip }
 import ./presets
 import ./report { list_nozzles }
+
+// A block that's being dragged, and how many dots it has been dragged by.
+data Drag { at: Int, grip: Grip, dx: Int = 0, dy: Int = 0 }
 
 live saved = storage.slot("chart", standard_chart(presets.all[0].head), on.outside_change: forget())
 
@@ -13,11 +17,14 @@ var history = versions.History<Chart>.new()
 
 // This is a position in the chart's list of blocks.
 var chosen: Int? = none
+var drag: Drag? = none
 
-pub live current = @saved.value
+// A drag shows at once, but isn't saved until it ends.
+pub live current = with_drag(@saved.value, @drag)
 pub live layers = @current.layers()
 pub live entries = list_nozzles(@current, Coverage(@layers))
 pub live selected: Int? = if @chosen is some(at) and at < @current.blocks.size { at } else { none }
+pub live is_dragging = @drag is not none
 pub live can_undo = @history.can_undo()
 pub live can_redo = @history.can_redo()
 
@@ -42,7 +49,28 @@ pub fn redo() {
 
 pub fn select(at: Int?) { @chosen = at }
 
+pub fn begin_drag(at: Int, grip: Grip) {
+  @chosen = at
+  @drag = Drag { at, grip }
+}
+
+pub fn drag_by(dx: Int, dy: Int) { @drag = @drag.map(it => Drag { ..it, dx, dy }) }
+
+pub fn finish_drag() {
+  held = @drag.take() else return
+  change(chart => chart.drag(held.at, held.grip, held.dx, held.dy))
+}
+
+pub fn cancel_drag() { @drag = none }
+
+fn with_drag(take chart: Chart, held: Drag?) -> Chart {
+  if held is some(it) { chart.drag(it.at, it.grip, it.dx, it.dy) }
+  chart
+}
+
 fn keep(chart: Chart) {
+  cancel_drag()
+
   // Once blocks have come or gone, the selected position may be another block's.
   if chart.blocks.size != @saved.value.blocks.size { @chosen = none }
   @saved.set(chart)
@@ -50,6 +78,7 @@ fn keep(chart: Chart) {
 
 // Another tab has changed the chart, and Undo would erase its work.
 fn forget() {
+  cancel_drag()
   @history.clear()
   @chosen = none
 }

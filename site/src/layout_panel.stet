@@ -11,8 +11,8 @@ import ./wording { block_name, rows_used }
 
 pub view LayoutPanel() {
   <Palette/>
-  if editor.selected is some(at) { <Inspector at={at} key={at}/> }
   <BlockList/>
+  if editor.selected is some(at) { <Inspector at={at} key={at}/> }
   <PaperFields/>
 }
 

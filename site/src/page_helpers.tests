@@ -42,3 +42,8 @@ pub fn open_layout() -> BrowserTab {
 pub fn selected_area(tab: BrowserTab) -> Text {
   ["Left", "Top", "Width", "Height"].map(field => tab.value(field)).join(" ")
 }
+
+pub fn point_at_dot(tab: BrowserTab, x: F64, y: F64) {
+  (left, top) = pixel_of(tab, x, y)
+  tab.point_at(css("#surface"), left, top)
+}

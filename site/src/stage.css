@@ -9,6 +9,7 @@
   position: absolute;
   inset: 0;
   overflow: clip;
+  isolation: isolate;
   touch-action: none;
   user-select: none;
 }

@@ -3,25 +3,15 @@ import browser
 import extra/gestures
 import extra/zoomable/buttons
 import ./editor
+import ./frames { Frames }
 import ./painter { paint }
+import ./pointing
 import ./viewport
-
-var pointers = gestures.Pointers()
 
 fn watch_size(element: HTMLElement) {
   ResizeObserver(_ => viewport.set_size(F64(element.client_width), F64(element.client_height)))
     .observe(element)
 }
-
-fn press(event: PointerEvent) { @pointers.press(event) }
-
-fn move(event: PointerEvent) {
-  if @pointers.move(event) is some(motion) { viewport.follow(motion) }
-}
-
-fn lift(event: PointerEvent) { @pointers.lift(event) }
-
-fn interrupt(event: PointerEvent) { @pointers.cancel(event) }
 
 pub view Stage() {
   task repaint {
@@ -38,10 +28,10 @@ pub view Stage() {
     <div
       id="surface"
       on.mount={watch_size(element)}
-      on.pointerdown={press(event)}
-      on.pointermove={move(event)}
-      on.pointerup={lift(event)}
-      on.pointercancel={interrupt(event)}
+      on.pointerdown={pointing.press(event)}
+      on.pointermove={pointing.move(event)}
+      on.pointerup={pointing.lift(event)}
+      on.pointercancel={pointing.interrupt(event)}
       on.wheel.prevent={viewport.follow(gestures.wheel(event, always_zooms: true))}
     >
       <div
@@ -53,6 +43,7 @@ pub view Stage() {
         style.height="{F64(editor.current.paper.height) * @place.scale}px"
       ></div>
       <canvas id="ink" role="img" aria-label="The chart's dots"></canvas>
+      <Frames on.grab={pointing.grab(value.0, value.1)}/>
     </div>
     <buttons.Buttons
       can_zoom_in={viewport.can_zoom_in}

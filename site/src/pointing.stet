@@ -1,0 +1,51 @@
+// What the pointer does on the stage. It drags a block that it has grabbed, or else moves the view.
+import extra/gestures
+import ./editor
+import ./grip { Grip, snap }
+import ./mode
+import ./viewport
+
+const main_button = 0
+const menu_button = 2
+
+var pointers = gestures.Pointers()
+
+// A block's frame hears of a press just before the stage does, and leaves word here.
+var grabbed: (Int, Grip)? = none
+
+// Where the drag began, in dots. Pixels wouldn't do, since the view can zoom meanwhile.
+var origin = (0.0, 0.0)
+
+pub fn grab(at: Int, grip: Grip) { @grabbed = (at, grip) }
+
+pub fn press(event: PointerEvent) {
+  held = @grabbed.take()
+  if event.button == menu_button { return }
+  @pointers.press(event)
+
+  // A second finger turns a drag into a pinch.
+  editor.cancel_drag()
+  if @pointers.count() > 1 or event.button != main_button or event.shift { return }
+
+  (at, grip) = held else return editor.select(none)
+  mode.choose(:layout)
+  @origin = viewport.placement.point_under(event.x, event.y)
+  editor.begin_drag(at, grip)
+}
+
+pub fn move(event: PointerEvent) {
+  motion = @pointers.move(event) else return
+  if not editor.is_dragging { return viewport.follow(motion) }
+  (x, y) = viewport.placement.point_under(event.x, event.y)
+  editor.drag_by(snap(x - @origin.0), snap(y - @origin.1))
+}
+
+pub fn lift(event: PointerEvent) {
+  @pointers.lift(event)
+  editor.finish_drag()
+}
+
+pub fn interrupt(event: PointerEvent) {
+  @pointers.cancel(event)
+  editor.cancel_drag()
+}
