@@ -8,6 +8,12 @@ pub data Mark { nozzle: Nozzle, x: Int, y: Int, length: Int } where length >= 1
 // This is just past the mark's last dot.
 pub fn Mark.end(self) -> Int { @x + @length }
 
+pub fn Mark.middle(self) -> Int { @x + @length / 2 }
+
+pub fn Mark.nearest_x(self, x: Int) -> Int { x.clamp(@x, @end() - 1) }
+
+pub fn Mark.covers(self, x: Int, y: Int) -> Bool { y == @y and @x <= x < @end() }
+
 pub fn Mark.is_inside(self, area: Area) -> Bool {
   area.x <= @x and @end() <= area.right() and area.y <= @y < area.bottom()
 }

@@ -1,0 +1,30 @@
+import ./block { Block }
+import ./helpers { solid_at, staircase_at, tiny_head }
+
+fn layers_of(blocks: [Block]) -> List<Layer> { blocks.map(block => Layer(tiny_head(), block)) }
+
+fn name_near(layers: [Layer], x: Int, y: Int, reach: Int) -> Text? {
+  nearest_mark(layers, x, y, reach).map(hit => tiny_head().nozzle_name(hit.mark.nozzle))
+}
+
+test "a click finds the nearest mark within its reach" {
+  // K-4's dash is from (10, 6) to (18, 6), and C-3's from (20, 5) to (28, 5).
+  layers = layers_of([staircase_at(0, 0, 40, 7)])
+  expect name_near(layers, 18, 6, 0) == "K-4"
+  expect name_near(layers, 19, 6, 0) is none
+  expect name_near(layers, 20, 6, 9) == "C-3"
+  expect name_near(layers, 12, 10, 4) == "K-4"
+  expect name_near(layers, 12, 10, 3) is none
+}
+
+test "where blocks overlap, the top one is traced and the other's nozzle is known too" {
+  layers = layers_of([staircase_at(0, 0, 40, 7), solid_at(0, 6, 20, 4)])
+  expect name_near(layers, 12, 6, 5) == "C-1"
+  expect nozzles_at(layers, 12, 6).map(it => tiny_head().nozzle_name(it)) == ["K-4", "C-1"]
+}
+
+test "a nozzle's best mark is a separate one, if it has any" {
+  layers = layers_of([solid_at(0, 20, 20, 6), staircase_at(0, 0, 40, 3)])
+  places = [1, 2, 3].map(index => best_mark(layers, Nozzle { row: 0, index })?.at)
+  expect places == [some(1), some(0), none]
+}
