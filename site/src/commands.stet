@@ -4,8 +4,17 @@ import ./block_actions
 import ./editor
 import ./grip { Grip }
 import ./mode
+import ./tracer
 
-pub type Action = undo | redo | duplicate | remove | deselect | nudge(Grip, Int, Int)
+pub type Action =
+  | undo
+  | redo
+  | duplicate
+  | remove
+  | deselect
+  | nudge(Grip, Int, Int)
+  | step(rows: Int, nozzles: Int)
+  | stop_tracing
 
 const anywhere: List<Command<Action>> = [
   Command { id: :undo, label: "Undo", keys: "mod+z" },
@@ -23,12 +32,20 @@ const on_a_block: List<Command<Action>> = [
   Command { id: :deselect, label: "Let go", keys: "escape" },
 ]
 
+const on_a_nozzle: List<Command<Action>> = [
+  Command { id: :step(0, -1), label: "Previous nozzle", keys: "up" },
+  Command { id: :step(0, 1), label: "Next nozzle", keys: "down" },
+  Command { id: :step(-1, 0), label: "Previous row", keys: "left" },
+  Command { id: :step(1, 0), label: "Next row", keys: "right" },
+  Command { id: :stop_tracing, label: "Let go", keys: "escape" },
+]
+
 var listener = shortcuts.Listener()
 
-live available = if mode.current == :layout and editor.selected is not none {
-  on_a_block + anywhere
-} else {
-  anywhere
+live available = match mode.current {
+  :layout if editor.selected is not none => on_a_block + anywhere
+  :trace if tracer.traced is not none => on_a_nozzle + anywhere
+  else => anywhere
 }
 
 pub fn press(event: KeyEvent) {
@@ -40,5 +57,7 @@ pub fn press(event: KeyEvent) {
     :remove => block_actions.remove()
     :deselect => if editor.is_dragging { editor.cancel_drag() } else { editor.select(none) }
     :nudge(grip, dx, dy) => block_actions.nudge(grip, dx, dy)
+    :step(rows, nozzles) => tracer.step(rows, nozzles)
+    :stop_tracing => tracer.clear()
   }
 }

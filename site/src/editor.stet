@@ -22,7 +22,8 @@ var drag: Drag? = none
 // A drag shows at once, but isn't saved until it ends.
 pub live current = with_drag(@saved.value, @drag)
 pub live layers = @current.layers()
-pub live entries = list_nozzles(@current, Coverage(@layers))
+pub live counts = Coverage(@layers)
+pub live entries = list_nozzles(@current, @counts)
 pub live selected: Int? = if @chosen is some(at) and at < @current.blocks.size { at } else { none }
 pub live is_dragging = @drag is not none
 pub live can_undo = @history.can_undo()

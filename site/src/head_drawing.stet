@@ -1,5 +1,5 @@
 // The face of the head, laid on its side. Distances along the rows are to scale.
-import ./head { Head }
+import ./head { Head, Nozzle }
 
 const width = 300.0
 const left = 34.0
@@ -11,7 +11,7 @@ fn pixels_per_dot(head: Head) -> F64 { min((width - left - right) / F64(head.swa
 
 fn row_y(row: Int) -> F64 { rim + F64(row) * row_height }
 
-pub view HeadDrawing(head: Head) {
+pub view HeadDrawing(head: Head, ringed: Nozzle? = none) {
   live scale = pixels_per_dot(head)
   live spacing = F64(head.pitch) * @scale
   live height = row_y(head.rows.size - 1) + rim
@@ -31,6 +31,14 @@ pub view HeadDrawing(head: Head) {
         stroke={row.ink.color}
         stroke-width={(@spacing * 0.7).clamp(1.2, 6.0)}
         stroke-dasharray="0 {@spacing}"
+      />
+    }
+    if ringed is some(nozzle) {
+      <circle
+        class="ring"
+        cx={left + F64(head.depth_of(nozzle)) * @scale}
+        cy={row_y(nozzle.row)}
+        r="5"
       />
     }
   </svg>

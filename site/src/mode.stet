@@ -2,6 +2,7 @@
 pub table Mode | label: Str {
   head         | "Head"
   layout       | "Layout"
+  trace        | "Trace"
 }
 
 pub var current = Mode.head

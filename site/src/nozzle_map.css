@@ -23,7 +23,11 @@ header { display: flex; justify-content: space-between; gap: 1rem; font-size: 0.
   align-items: end;
   justify-content: center;
   padding-bottom: 2px;
+  cursor: pointer;
 }
+
+.nozzle:hover, .traced { z-index: 1; border-radius: 3px; outline: 1px solid var(--ring); }
+.nozzle.traced { outline-width: 2px; }
 
 .nozzle i {
   position: absolute;

@@ -2,6 +2,7 @@
 import ./coverage { Standing }
 import ./editor
 import ./report { Entry }
+import ./tracer
 
 pub view NozzleMap() {
   live head = editor.current.head
@@ -31,6 +32,8 @@ view Cell(entry: Entry, name: Str, busiest: Int) {
   <span
     class="nozzle {entry.standing.name}"
     data-tip="{name}: {entry.firings.with_noun("dot", "dots")}. {entry.standing.label}."
+    class.traced={tracer.traced == entry.nozzle}
+    on.click={tracer.show(entry.nozzle)}
   >
     <i style.height="{(entry.firings * 55).ceil_div(busiest)}%"></i>
   </span>

@@ -47,3 +47,18 @@ pub fn point_at_dot(tab: BrowserTab, x: F64, y: F64) {
   (left, top) = pixel_of(tab, x, y)
   tab.point_at(css("#surface"), left, top)
 }
+
+pub fn click_dot(tab: BrowserTab, x: F64, y: F64) {
+  point_at_dot(tab, x, y)
+  tab.pointer_down()
+  tab.pointer_up()
+}
+
+pub fn open_trace() -> BrowserTab {
+  tab = open_builder()
+  tab.click("Trace")
+  tab
+}
+
+// The name of the traced nozzle, or nothing.
+pub fn traced_name(tab: BrowserTab) -> Text { tab.texts(css(".identity h2")).join("") }

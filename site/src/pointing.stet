@@ -3,6 +3,7 @@ import extra/gestures
 import ./editor
 import ./grip { Grip, snap }
 import ./mode
+import ./tracer
 import ./viewport
 
 const main_button = 0
@@ -34,6 +35,7 @@ pub fn press(event: PointerEvent) {
 }
 
 pub fn move(event: PointerEvent) {
+  tracer.hover((event.x, event.y))
   motion = @pointers.move(event) else return
   if not editor.is_dragging { return viewport.follow(motion) }
   (x, y) = viewport.placement.point_under(event.x, event.y)
@@ -41,7 +43,8 @@ pub fn move(event: PointerEvent) {
 }
 
 pub fn lift(event: PointerEvent) {
-  @pointers.lift(event)
+  is_click = @pointers.lift(event)
+  if is_click and mode.current == :trace { tracer.click(event.x, event.y) }
   editor.finish_drag()
 }
 

@@ -2,6 +2,7 @@ import widgets/tabs
 import ./head_panel { HeadPanel }
 import ./layout_panel { LayoutPanel }
 import ./mode { Mode }
+import ./trace_panel { TracePanel }
 
 pub view Sidebar() {
   <aside>
@@ -19,6 +20,7 @@ pub view Sidebar() {
       match mode.current {
         :head => <HeadPanel/>
         :layout => <LayoutPanel/>
+        :trace => <TracePanel/>
       }
     </tabs.Panel>
   </aside>

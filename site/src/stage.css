@@ -14,6 +14,8 @@
   user-select: none;
 }
 
+.tracing { cursor: crosshair; }
+
 .paper {
   position: absolute;
   background: white;

@@ -2,10 +2,13 @@
 import browser
 import extra/gestures
 import extra/zoomable/buttons
+import ./callout { Callout }
 import ./editor
 import ./frames { Frames }
+import ./mode
 import ./painter { paint }
 import ./pointing
+import ./tracer
 import ./viewport
 
 fn watch_size(element: HTMLElement) {
@@ -27,11 +30,13 @@ pub view Stage() {
   <section class="stage" aria-label="Test page">
     <div
       id="surface"
+      class.tracing={mode.current == :trace}
       on.mount={watch_size(element)}
       on.pointerdown={pointing.press(event)}
       on.pointermove={pointing.move(event)}
       on.pointerup={pointing.lift(event)}
       on.pointercancel={pointing.interrupt(event)}
+      on.pointerleave={tracer.hover(none)}
       on.wheel.prevent={viewport.follow(gestures.wheel(event, always_zooms: true))}
     >
       <div
@@ -43,7 +48,11 @@ pub view Stage() {
         style.height="{F64(editor.current.paper.height) * @place.scale}px"
       ></div>
       <canvas id="ink" role="img" aria-label="The chart's dots"></canvas>
-      <Frames on.grab={pointing.grab(value.0, value.1)}/>
+      if mode.current != :trace { <Frames on.grab={pointing.grab(value.0, value.1)}/> }
+      <Callout answer={tracer.answer} is_chosen={true}/>
+      if tracer.hovered?.nozzle != tracer.traced {
+        <Callout answer={tracer.hovered} is_chosen={false}/>
+      }
     </div>
     <buttons.Buttons
       can_zoom_in={viewport.can_zoom_in}

@@ -1,7 +1,10 @@
 // Going from a place on the page to a nozzle, and back.
+import ./area { max_extent }
 import ./head { Nozzle }
 import ./layer { Layer, is_clear, stands_alone }
 import ./mark { Mark }
+
+pub type Reach = Int where 0 <= it <= max_extent
 
 // A mark, and the position of its layer.
 pub data Hit { at: Int, mark: Mark }
@@ -15,7 +18,7 @@ fn distance_squared(mark: Mark, x: Int, y: Int) -> Int {
 }
 
 // The mark that's nearest to a dot, if any is within reach. Of several, it's the one on top.
-pub fn nearest_mark(layers: [Layer], x: Int, y: Int, reach: Int) -> Hit? {
+pub fn nearest_mark(layers: [Layer], x: Int, y: Int, reach: Reach) -> Hit? {
   claim if result is some(hit) {
     0 <= hit.at < layers.size
       and layers[hit.at].marks.has(hit.mark)
@@ -52,7 +55,7 @@ pub fn nearest_mark(layers: [Layer], x: Int, y: Int, reach: Int) -> Hit? {
 }
 
 // A mark that was nearer than this would be a better answer.
-spec fn to_beat(answer: Hit?, x: Int, y: Int, reach: Int) -> Int {
+spec fn to_beat(answer: Hit?, x: Int, y: Int, reach: Reach) -> Int {
   if answer is some(hit) { distance_squared(hit.mark, x, y) } else { reach * reach + 1 }
 }
 
@@ -63,7 +66,7 @@ pub proof fn a_separate_mark_traces_to_its_nozzle(
   position: Int,
   x: Int,
   y: Int,
-  reach: Int,
+  reach: Reach,
 ) {
   require 0 <= at < layers.size and 0 <= position < layers[at].marks.size
   require stands_alone(layers, at, position) and layers[at].marks[position].covers(x, y)

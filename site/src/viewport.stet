@@ -4,7 +4,12 @@ import ./editor
 
 // A scale is in pixels for each dot.
 const largest_scale = 32.0
+
+// The share of the stage that's left bare on each side of a whole page.
 const padding = 0.05
+
+// A dot within this many pixels of the stage's edge counts as out of view.
+const edge = 40.0
 
 pub var width = 0.0
 pub var height = 0.0
@@ -45,6 +50,12 @@ pub fn follow(motion: Motion) {
 
 pub fn zoom(factor: F64) {
   follow(Motion { x: @width / 2.0, y: @height / 2.0, scale: factor })
+}
+
+pub fn bring_into_view(x: Int, y: Int) {
+  (left, top) = (@placement.x + F64(x) * @placement.scale, @placement.y + F64(y) * @placement.scale)
+  if edge <= left <= @width - edge and edge <= top <= @height - edge { return }
+  follow(Motion { x: 0.0, y: 0.0, dx: @width / 2.0 - left, dy: @height / 2.0 - top })
 }
 
 // A page that has changed its size may no longer reach the part that was in view.

@@ -1,12 +1,17 @@
-// What the page calls a block, and says about it.
+// What the page calls a block, and says about a block or a mark.
 import ./block { Block, Pattern }
 import ./head { Head }
 import ./layer { Layer, is_clear }
 import ./row_choice { RowChoice }
 import ./ruler { Ruler }
 import ./staircase { Staircase }
+import ./tracing { Hit, nozzles_at }
+
+const needs_two_rows = "A ruler needs two different rows to compare."
 
 pub data Advice { text: Text, is_warning: Bool = false }
+
+fn warning(text: Str) -> Advice { Advice { text, is_warning: true } }
 
 fn kind_name(pattern: Pattern) -> Str {
   match pattern {
@@ -61,7 +66,7 @@ fn staircase_advice(head: Head, layers: [Layer], at: Int, stairs: Staircase) -> 
     faults.push("Another block touches {touched.with_noun("mark", "marks")}, which can't count.")
   }
 
-  if not faults.is_empty() { return Advice { text: faults.join(" "), is_warning: true } }
+  if not faults.is_empty() { return warning(faults.join(" ")) }
   match stairs.rows {
     :every_row => Advice { text: "It's full: every nozzle has one separate mark." }
     :only(row) => Advice { text: "Every nozzle of row {head.row_name(row)} has one separate mark." }
@@ -70,10 +75,45 @@ fn staircase_advice(head: Head, layers: [Layer], at: Int, stairs: Staircase) -> 
 
 fn ruler_advice(ruler: Ruler, reach: Int) -> Advice {
   if ruler.reference == ruler.compared {
-    Advice { text: "A ruler needs two different rows to compare.", is_warning: true }
+    warning(needs_two_rows)
   } else if reach == 0 {
-    Advice { text: "It's too short to measure anything.", is_warning: true }
+    warning("It's too short to measure anything.")
   } else {
     Advice { text: "It measures an error of up to {reach.with_noun("dot", "dots")} each way." }
+  }
+}
+
+// How much a traced dot says about its nozzle. `x` is the dot's place along the mark.
+pub fn trace_advice(head: Head, layers: [Layer], found: Hit?, x: Int) -> Advice {
+  hit = found else return warning("This nozzle never fires, so the chart can't show it failing.")
+  sharing = nozzles_at(layers, x, hit.mark.y).map(nozzle => head.nozzle_name(nozzle))
+  if sharing.size > 1 {
+    return warning("Blocks overlap here, so {sharing.join(" and ")} print on the same dot.")
+  }
+
+  block = layers[hit.at].block
+  match block.pattern {
+    :staircase(_) if hit.is_separate(layers) => Advice {
+      text: "This mark is separate, so only this nozzle can leave it blank.",
+    }
+    :staircase(_) => warning("Another block touches this mark, so it doesn't test its nozzle.")
+    :solid(_) => warning("Lines in a solid patch run together. Confirm the nozzle on a staircase.")
+    :ruler(ruler) => ruler_reading(head, ruler, ruler.reading_at(block.area, x, hit.mark.y))
+  }
+}
+
+fn ruler_reading(head: Head, ruler: Ruler, number: Int) -> Advice {
+  if ruler.reference == ruler.compared { return warning(needs_two_rows) }
+  way = match ruler.direction {
+    :across => if number < 0 { "left of" } else { "right of" }
+    :down => if number < 0 { "above" } else { "below" }
+  }
+
+  microns = (head.millimeters(number.abs()) * 1000.0).to_fixed(0)
+  error = "lands {number.abs().with_noun("dot", "dots")} ({microns} µm) {way}"
+  finding = if number == 0 { "is aligned with" } else { error }
+  (compared, reference) = (head.row_name(ruler.compared), head.row_name(ruler.reference))
+  Advice {
+    text: "If the ticks at {number} line up on your print, {compared} {finding} {reference}.",
   }
 }

@@ -1,0 +1,65 @@
+// What's known about the traced nozzle.
+import icons { Icon }
+import ./editor
+import ./head_drawing { HeadDrawing }
+import ./icon_button { IconButton }
+import ./tracer { Answer }
+import ./wording { block_name, trace_advice }
+
+pub view TracePanel() {
+  <section class="group">
+    if tracer.answer is some(answer) {
+      <Identity answer={answer}/>
+      <HeadDrawing head={editor.current.head} ringed={answer.nozzle}/>
+      <Facts answer={answer}/>
+    } else {
+      <header><h2>"Trace a mark"</h2></header>
+      <p class="note">
+        "Hold your print beside the chart. Where the print has a gap, click the mark that should be there to find its nozzle."
+      </p>
+      <HeadDrawing head={editor.current.head}/>
+    }
+  </section>
+}
+
+view Identity(answer: Answer) {
+  live head = editor.current.head
+  live nozzle = answer.nozzle
+  live row = @head.rows[@nozzle.row]
+
+  <header>
+    <div class="identity" style.border-color={@row.ink.color} role="status">
+      <h2>{@head.nozzle_name(@nozzle)}</h2>
+      <p class="note">
+        "{@row.ink.label}, row {@nozzle.row + 1}, nozzle {@nozzle.index + 1} of {@row.nozzles}"
+      </p>
+    </div>
+    <IconButton label="Previous nozzle" disabled={@nozzle.index == 0} on.click={tracer.step(0, -1)}>
+      <Icon name={icons.chevron_up}/>
+    </IconButton>
+    <IconButton
+      label="Next nozzle"
+      disabled={@nozzle.index == @row.nozzles - 1}
+      on.click={tracer.step(0, 1)}
+    >
+      <Icon name={icons.chevron_down}/>
+    </IconButton>
+  </header>
+}
+
+view Facts(answer: Answer) {
+  live head = editor.current.head
+  live said = trace_advice(@head, editor.layers, answer.hit, answer.x)
+
+  <dl class="facts">
+    <dt>"On the head"</dt>
+    <dd>"{@head.millimeters(@head.depth_of(answer.nozzle)).to_fixed(2)} mm from the top"</dd>
+    <dt>"Fires"</dt>
+    <dd>{editor.counts.firings(answer.nozzle).with_noun("time", "times")}</dd>
+    if answer.hit is some(hit) {
+      <dt>"Mark"</dt>
+      <dd>"{block_name(editor.current.blocks, hit.at)}, at {answer.x}, {hit.mark.y}"</dd>
+    }
+  </dl>
+  <p class="advice" class.caution={@said.is_warning}>{@said.text}</p>
+}

@@ -1,0 +1,75 @@
+import test_tabs { css }
+import ./page_helpers { click_dot, open_layout, open_trace, point_at_dot, traced_name }
+
+with test_tabs
+
+test "a click near a dash identifies its nozzle, and one on bare paper lets go" {
+  tab = open_trace()
+
+  // Magenta's panel begins at 508, and its 20th nozzle is on the fourth step, 76 dots down.
+  click_dot(tab, 578.0, 107.0)
+  expect tab.texts(css(".identity")) == ["M-20 Magenta, row 4, nozzle 20 of 48"]
+  expect tab.texts(css(".facts dd"))
+    == ["6.43 mm from the top", "199 times", "Staircase 1, at 578, 104"]
+  expect tab.is_visible("This mark is separate, so only this nozzle can leave it blank.")
+  expect tab.texts(css(".callout.chosen")) == ["M-20"]
+  click_dot(tab, 5.0, 5.0)
+  expect traced_name(tab) == ""
+}
+
+test "the drawing rings the traced nozzle" {
+  tab = open_trace()
+  click_dot(tab, 195.0, 30.0)
+  expect traced_name(tab) == "K2-1"
+  row = css(".head line:nth-of-type(2)")
+  expect tab.attribute(css(".ring"), "cx") == tab.attribute(row, "x1")
+  expect tab.attribute(css(".ring"), "cy") == tab.attribute(row, "y1")
+}
+
+test "the pointer names the mark that it's over, at any zoom, and dragging moves no block" {
+  tab = open_trace()
+  tab.click("Zoom in")
+  point_at_dot(tab, 400.0, 200.0)
+  tab.pointer_down()
+  point_at_dot(tab, 350.0, 260.0)
+  tab.pointer_up()
+  expect traced_name(tab) == "" and tab.is_disabled("Undo")
+  point_at_dot(tab, 578.0, 104.0)
+  expect tab.texts(css(".callout")) == ["M-20"]
+  tab.hover("Trace")
+  expect tab.count(css(".callout")) == 0
+}
+
+test "a line of a solid patch is traced, with a warning" {
+  tab = open_trace()
+  click_dot(tab, 140.0, 289.0)
+  expect traced_name(tab) == "C-11"
+  expect tab.is_visible("Lines in a solid patch run together. Confirm the nozzle on a staircase.")
+}
+
+test "a ruler's tick says what it means" {
+  tab = open_trace()
+  click_dot(tab, 691.0, 270.0)
+  expect tab.is_visible(
+    "If the ticks at 3 line up on your print, C lands 3 dots (254 µm) right of K1."
+  )
+  click_dot(tab, 795.0, 298.0)
+  expect tab.is_visible("If the ticks at -1 line up on your print, Y lands 1 dot (85 µm) above K1.")
+}
+
+test "the arrows step through the nozzles, and stop at the ends" {
+  tab = open_trace()
+  click_dot(tab, 35.0, 28.0)
+  for key in ["up", "left", "down", "right", "right"] { tab.press(key) }
+  tab.click("Next nozzle")
+  expect traced_name(tab) == "C-3"
+  expect tab.is_visible("Staircase 1, at 397, 36")
+}
+
+test "a nozzle that's picked from the map may have no mark" {
+  tab = open_layout()
+  tab.click("Clear")
+  tab.click(css(`[data-tip^="Y-7:"]`))
+  expect traced_name(tab) == "Y-7"
+  expect tab.is_visible("This nozzle never fires, so the chart can't show it failing.")
+}

@@ -1,0 +1,75 @@
+// The nozzle that's being traced. Only the question is stored, so the answer follows the chart.
+import ./area { max_extent }
+import ./editor
+import ./head { Nozzle }
+import ./mode
+import ./tracing { Hit, best_mark, nearest_mark }
+import ./viewport
+
+// How far a click may be from a mark.
+const reach_pixels = 14.0
+
+type Question = nothing | spot(x: Int, y: Int) | nozzle(Nozzle)
+
+// A nozzle that never fires has no mark.
+pub data Answer { nozzle: Nozzle, hit: Hit?, x: Int }
+
+var question = Question.nothing
+var pointer: (F64, F64)? = none
+
+pub live answer: Answer? = if mode.current == :trace { answer_to(@question) } else { none }
+pub live traced = @answer?.nozzle
+
+// This is what a click would find.
+pub live hovered: Answer? = if mode.current == :trace and @pointer is some((left, top)) {
+  answer_to(question_at(left, top))
+} else {
+  none
+}
+
+fn answer_to(asked: Question) -> Answer? {
+  match asked {
+    :nothing => none
+    :spot(x, y) => {
+      hit = try nearest_mark(editor.layers, x, y, 0)
+      Answer { nozzle: hit.mark.nozzle, hit, x }
+    }
+    :nozzle(nozzle) => {
+      if not editor.current.head.has(nozzle) { return none }
+      hit = best_mark(editor.layers, nozzle)
+      Answer { nozzle, hit, x: hit.map(it => it.mark.middle()) else 0 }
+    }
+  }
+}
+
+// The dot of a mark that's nearest to a pixel of the stage.
+fn question_at(left: F64, top: F64) -> Question {
+  (across, down) = viewport.placement.point_under(left, top)
+  x = across.floor().to_int_clamped(-max_extent, 2 * max_extent)
+  y = down.floor().to_int_clamped(-max_extent, 2 * max_extent)
+  reach = (reach_pixels / viewport.placement.scale).ceil().to_int_clamped(1, max_extent)
+  hit = nearest_mark(editor.layers, x, y, reach) else return :nothing
+  :spot(hit.mark.nearest_x(x), hit.mark.y)
+}
+
+pub fn click(left: F64, top: F64) { @question = question_at(left, top) }
+
+pub fn hover(pixel: (F64, F64)?) { @pointer = pixel }
+
+pub fn clear() { @question = :nothing }
+
+pub fn show(nozzle: Nozzle) {
+  mode.choose(:trace)
+  @question = :nozzle(nozzle)
+  if best_mark(editor.layers, nozzle) is some(hit) {
+    viewport.bring_into_view(hit.mark.middle(), hit.mark.y)
+  }
+}
+
+// Moves to a neighbor, by rows and by nozzles.
+pub fn step(rows: Int, nozzles: Int) {
+  from = @traced else return
+  row = (from.row + rows).clamp(0, editor.current.head.rows.size - 1)
+  index = (from.index + nozzles).clamp(0, editor.current.head.rows[row].nozzles - 1)
+  show(Nozzle { row, index })
+}
