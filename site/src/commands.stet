@@ -14,6 +14,7 @@ pub type Action =
   | deselect
   | nudge(Grip, Int, Int)
   | step(rows: Int, nozzles: Int)
+  | toggle_missing
   | stop_tracing
 
 const anywhere: List<Command<Action>> = [
@@ -37,6 +38,7 @@ const on_a_nozzle: List<Command<Action>> = [
   Command { id: :step(0, 1), label: "Next nozzle", keys: "down" },
   Command { id: :step(-1, 0), label: "Previous row", keys: "left" },
   Command { id: :step(1, 0), label: "Next row", keys: "right" },
+  Command { id: :toggle_missing, label: "Mark as missing or working", keys: "m" },
   Command { id: :stop_tracing, label: "Let go", keys: "escape" },
 ]
 
@@ -58,6 +60,7 @@ pub fn press(event: KeyEvent) {
     :deselect => if editor.is_dragging { editor.cancel_drag() } else { editor.select(none) }
     :nudge(grip, dx, dy) => block_actions.nudge(grip, dx, dy)
     :step(rows, nozzles) => tracer.step(rows, nozzles)
+    :toggle_missing => tracer.toggle_missing()
     :stop_tracing => tracer.clear()
   }
 }

@@ -56,6 +56,18 @@ header { display: flex; justify-content: space-between; gap: 1rem; font-size: 0.
 .blended { background: light-dark(#fff0c2, #463a16); }
 .idle { background: light-dark(#ffd9b3, #5a3417); }
 
+.nozzle.missing { border-radius: 3px; background: var(--destructive-soft); color: var(--destructive); }
+
+.nozzle.missing::after {
+  flex: none;
+  width: 10px;
+  height: 10px;
+  margin-bottom: -1px;
+  border-radius: 0;
+  background: currentColor;
+  clip-path: polygon(20% 0, 50% 30%, 80% 0, 100% 20%, 70% 50%, 100% 80%, 80% 100%, 50% 70%, 20% 100%, 0 80%, 30% 50%, 0 20%);
+}
+
 /* Black ink would vanish on a dark panel. */
 @media (prefers-color-scheme: dark) {
   .nozzles { color: oklch(from currentColor max(l, 0.72) c h); }

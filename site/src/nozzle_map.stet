@@ -32,6 +32,7 @@ view Cell(entry: Entry, name: Str, busiest: Int) {
   <span
     class="nozzle {entry.standing.name}"
     data-tip="{name}: {entry.firings.with_noun("dot", "dots")}. {entry.standing.label}."
+    class.missing={entry.is_missing}
     class.traced={tracer.traced == entry.nozzle}
     on.click={tracer.show(entry.nozzle)}
   >

@@ -18,11 +18,11 @@ fn watch_size(element: HTMLElement) {
 
 pub view Stage() {
   task repaint {
-    restart on editor.current, viewport.placement, viewport.width, viewport.height
+    restart on editor.current, tracer.traced, viewport.placement, viewport.width, viewport.height
 
     await next_draw()
     canvas = document.element("canvas#ink")
-    paint(canvas, editor.current, editor.layers, viewport.placement)
+    paint(canvas, viewport.placement)
   }
 
   live place = viewport.placement

@@ -1,8 +1,10 @@
 // What's known about the traced nozzle.
 import icons { Icon }
 import ./editor
+import ./findings { Findings, MissingButton }
 import ./head_drawing { HeadDrawing }
 import ./icon_button { IconButton }
+import ./loupe { Loupe }
 import ./tracer { Answer }
 import ./wording { block_name, trace_advice }
 
@@ -11,6 +13,8 @@ pub view TracePanel() {
     if tracer.answer is some(answer) {
       <Identity answer={answer}/>
       <HeadDrawing head={editor.current.head} ringed={answer.nozzle}/>
+      if answer.hit is some(hit) { <Loupe x={answer.x} y={hit.mark.y}/> }
+      <MissingButton/>
       <Facts answer={answer}/>
     } else {
       <header><h2>"Trace a mark"</h2></header>
@@ -20,6 +24,7 @@ pub view TracePanel() {
       <HeadDrawing head={editor.current.head}/>
     }
   </section>
+  <Findings/>
 }
 
 view Identity(answer: Answer) {

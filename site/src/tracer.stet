@@ -19,6 +19,7 @@ var pointer: (F64, F64)? = none
 
 pub live answer: Answer? = if mode.current == :trace { answer_to(@question) } else { none }
 pub live traced = @answer?.nozzle
+pub live is_missing = @traced is some(nozzle) and editor.current.missing.has(nozzle)
 
 // This is what a click would find.
 pub live hovered: Answer? = if mode.current == :trace and @pointer is some((left, top)) {
@@ -72,4 +73,9 @@ pub fn step(rows: Int, nozzles: Int) {
   row = (from.row + rows).clamp(0, editor.current.head.rows.size - 1)
   index = (from.index + nozzles).clamp(0, editor.current.head.rows[row].nozzles - 1)
   show(Nozzle { row, index })
+}
+
+pub fn toggle_missing() {
+  nozzle = @traced else return
+  editor.change(chart => chart.set_missing(nozzle, not chart.missing.has(nozzle)))
 }

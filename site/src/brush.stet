@@ -1,0 +1,88 @@
+// Draws marks on a canvas, at any zoom.
+import browser
+import extra/gestures { Placement }
+import ./mark { Mark }
+
+// From this many pixels for each dot, a mark is drawn as the round drops that it's made of.
+const drop_scale = 5.0
+
+// A drop spreads a little beyond its own dot.
+const drop_size = 1.1
+
+// Everything here is in the screen's own pixels, of which there are `ratio` to a CSS pixel.
+pub type Brush {
+  pen: CanvasRenderingContext2D,
+  place: Placement,
+  width: F64,
+  height: F64,
+  ratio: F64,
+}
+
+pub fn Brush.on_blank(canvas: HTMLCanvasElement, placement: Placement) -> Brush? {
+  ratio = window.device_pixel_ratio
+  (width, height) = (F64(canvas.client_width) * ratio, F64(canvas.client_height) * ratio)
+
+  // Setting a canvas's size wipes it.
+  canvas.width = width.round().to_int_clamped(1, 16_384)
+  canvas.height = height.round().to_int_clamped(1, 16_384)
+
+  place = Placement {
+    x: placement.x * ratio,
+    y: placement.y * ratio,
+    scale: placement.scale * ratio,
+  }
+
+  pen = try canvas.get_context("2d")
+  pen.line_cap = :round
+  pen.line_width = place.scale * drop_size
+  pen.set_line_dash([0.0, place.scale])
+  Brush { pen, place, width, height, ratio }
+}
+
+fn Brush.left_of(self, x: F64) -> F64 { @place.x + x * @place.scale }
+fn Brush.top_of(self, y: Int) -> F64 { @place.y + F64(y) * @place.scale }
+
+pub fn Brush.can_see(self, mark: Mark) -> Bool {
+  @top_of(mark.y + 1) >= 0.0 and @top_of(mark.y) <= @height
+}
+
+pub fn Brush.dip(self, color: Str) {
+  @pen.fill_style = color
+  @pen.stroke_style = color
+}
+
+// Edges fall on whole pixels, so a patch has no seams. But dashes are all equally thick, since a
+// thinner one would look like a weak nozzle.
+pub fn Brush.draw(self, mark: Mark, is_dash: Bool = false) {
+  if @place.scale >= drop_scale * @ratio { return @draw_drops(mark) }
+  top = @top_of(mark.y).round()
+  thickness = if is_dash { @place.scale.ceil() } else { @top_of(mark.y + 1).round() - top }
+  length = (F64(mark.length) * @place.scale).ceil()
+  @pen.fill_rect(@left_of(F64(mark.x)).round(), top, length, max(thickness, 1.0))
+}
+
+// The pen's dashes have no length, so their round ends make a drop at each dot.
+fn Brush.draw_drops(self, mark: Mark) {
+  first = max(F64(mark.x), (-@place.x / @place.scale).floor())
+  last = min(F64(mark.end() - 1), ((@width - @place.x) / @place.scale).ceil())
+  if first > last { return }
+  y = @top_of(mark.y) + @place.scale / 2.0
+  @pen.begin_path()
+  @pen.move_to(@left_of(first + 0.5), y)
+  @pen.line_to(@left_of(last + 1.0), y)
+  @pen.stroke()
+}
+
+// Leaves the marks' places blank, with a border. Marks that touch share one.
+pub fn Brush.outline(self, marks: [Mark], color: Str) {
+  @cover(marks, color, 3.5 * @ratio)
+  @cover(marks, "white", 2.0 * @ratio)
+}
+
+fn Brush.cover(self, marks: [Mark], color: Str, rim: F64) {
+  @dip(color)
+  for mark in marks {
+    (left, top) = (@left_of(F64(mark.x)).round() - rim, @top_of(mark.y).round() - rim)
+    @pen.fill_rect(left, top, F64(mark.length) * @place.scale + 2.0 * rim, @place.scale + 2.0 * rim)
+  }
+}

@@ -1,0 +1,42 @@
+import test_tabs { css, wait }
+import ./page_helpers { click_dot, ink_at, open_trace, traced_name }
+
+with test_tabs
+
+test "a missing nozzle is listed, and leaves its streak in the solid patch" {
+  tab = open_trace()
+  click_dot(tab, 578.0, 104.0)
+  tab.click("Mark as missing")
+  click_dot(tab, 497.0, 216.0)
+  tab.press("m")
+  tab.reload()
+  tab.click("Trace")
+  expect tab.texts(css(".findings button")) == ["C-48", "M-20"]
+  expect tab.has_text(css("#losses"), "That's 2 nozzles, and 218 dots of this chart.")
+  expect tab.count(css(`.missing[data-tip^="M-20:"]`)) == 1 and tab.count(css(".missing")) == 2
+
+  // M-20 prints the patch's lines 323 to 326.
+  expect [320, 325, 329].map(y => ink_at(tab, 185, y)) == ["#e0218a", "paper", "#e0218a"]
+  expect ink_at(tab, 140, 325) == "#009fdf"
+}
+
+test "a finding can be taken back, or all of them cleared" {
+  tab = open_trace()
+  click_dot(tab, 578.0, 104.0)
+  for key in ["m", "down", "m"] { tab.press(key) }
+  tab.click(css(".findings button", text: "M-20"))
+  expect traced_name(tab) == "M-20"
+  tab.click("Mark as working")
+  expect tab.texts(css(".findings button")) == ["M-21"]
+  tab.click("Clear")
+  expect tab.count(css(".missing")) == 0
+}
+
+test "the loupe is centered on the traced dot" {
+  tab = open_trace()
+  click_dot(tab, 578.0, 107.0)
+  wait(50ms)
+  loupe = tab.bounding_box(css("#loupe"))
+  middle = tab.color_at(css("#loupe"), loupe.width / 2.0, loupe.height / 2.0)
+  expect (middle.r, middle.g, middle.b) == (0xe0, 0x21, 0x8a)
+}
