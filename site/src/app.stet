@@ -4,6 +4,7 @@ import widgets/tooltips
 import ./coverage_panel { CoveragePanel }
 import ./commands
 import ./editor
+import ./files { ExportMenu, OpenButton }
 import ./icon_button { IconButton }
 import ./sidebar { Sidebar }
 import ./stage { Stage }
@@ -19,6 +20,8 @@ view Page() {
       <IconButton label="Redo" disabled={not editor.can_redo} on.click={editor.redo()}>
         <Icon name={icons.redo_2}/>
       </IconButton>
+      <OpenButton/>
+      <ExportMenu/>
     </header>
     <Sidebar/>
     <Stage/>

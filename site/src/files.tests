@@ -1,0 +1,64 @@
+import test_tabs { BrowserTab, TestFile, css, wait }
+import ./page_helpers { click_dot, enter, open_builder, open_layout, open_trace, tally }
+
+with test_tabs
+
+fn exported(tab: BrowserTab, title: Str) -> TestFile {
+  tab.click("Export")
+  tab.click(title)
+  wait(100ms)
+  tab.downloads().last() else panic("nothing was downloaded")
+}
+
+test "every dot is exported, even those of a missing nozzle" {
+  tab = open_trace()
+  click_dot(tab, 578.0, 104.0)
+  tab.press("m")
+  tab.click("Export")
+  expect tab.is_visible("CSV of 44,704 dots, each with its nozzle")
+  tab.press("escape")
+
+  dots = exported(tab, "Dot coordinates")
+  expect dots.name == "Kestrel-dots.csv" and dots.text().lines().size == 1 + 44_704
+  expect dots.text().contains("\n578,104,magenta,M,20,530,28\n")
+  expect exported(tab, "Runs of dots").text().contains("\n568,104,magenta,M,20,520,28,19\n")
+  expect exported(tab, "Nozzle report").text().contains("\nmagenta,M,20,199,true,true\n")
+}
+
+test "the report doesn't count a nozzle in a solid patch as tested" {
+  tab = open_layout()
+  tab.click("Staircase 1")
+  tab.click("Delete")
+  expect exported(tab, "Nozzle report").text().contains("\nmagenta,M,20,180,false,false\n")
+}
+
+test "a chart with too many dots to list can still be exported as runs" {
+  tab = open_layout()
+  for field in ["Page width", "Page height"] { enter(tab, field, "7200") }
+  tab.click("Clear")
+  tab.click("Add a solid patch")
+  enter(tab, "Width", "7000")
+  enter(tab, "Height", "600")
+  expect exported(tab, "Runs of dots").text().lines().size == 1 + 5 * 600
+  tab.click("Export")
+  expect tab.is_disabled("Dot coordinates")
+  expect tab.is_visible("4,200,000 dots are too many to list. Export runs.")
+}
+
+test "a chart file opens again, and opening can be undone" {
+  tab = open_layout()
+  tab.add_file("mine.json", "application/json", exported(tab, "Chart file").body)
+  tab.click("Clear")
+  tab.type(css("input[type=file]"), "mine.json")
+  expect tally(tab) == "240 of 240 nozzles tested"
+  tab.click("Undo")
+  expect tally(tab) == "0 of 240 nozzles tested"
+}
+
+test "any other file is turned down" {
+  tab = open_builder()
+  tab.add_file("notes.json", "application/json", "[1, 2]".bytes)
+  tab.type(css("input[type=file]"), "notes.json")
+  expect tab.is_visible("notes.json isn't a chart file that this page can open.")
+  expect tab.is_disabled("Undo")
+}

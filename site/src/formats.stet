@@ -1,0 +1,56 @@
+// The CSV files that a chart exports as. No field holds typed text, so none needs quoting.
+import ./head { Head, Nozzle }
+import ./layer { Layer }
+import ./mark { Mark }
+import ./report { Entry }
+
+const dot_columns = "x,y,ink,row,nozzle,head_x,head_y"
+
+fn nozzle_fields(head: Head, nozzle: Nozzle) -> Text {
+  "{head.rows[nozzle.row].ink.name},{head.row_name(nozzle.row)},{nozzle.index + 1}"
+}
+
+// Where the top of the head's first row has to be, for a mark's nozzle to be over its first dot.
+fn head_position(head: Head, mark: Mark) -> (Int, Int) {
+  (mark.x - mark.nozzle.row * head.row_gap, mark.y - head.depth_of(mark.nozzle))
+}
+
+// This has a line for each time that a nozzle fires.
+pub fn dots_csv(head: Head, layers: [Layer]) -> Text {
+  var csv = "{dot_columns}\n"
+  for layer in layers {
+    for mark in layer.marks {
+      nozzle = nozzle_fields(head, mark.nozzle)
+      (head_x, head_y) = head_position(head, mark)
+      for dot in 0..mark.length {
+        csv.add("{mark.x + dot},{mark.y},{nozzle},{head_x + dot},{head_y}\n")
+      }
+    }
+  }
+
+  csv
+}
+
+// This has a line for each mark, which is that of its first dot and then its length.
+pub fn runs_csv(head: Head, layers: [Layer]) -> Text {
+  var csv = "{dot_columns},length\n"
+  for layer in layers {
+    for mark in layer.marks {
+      nozzle = nozzle_fields(head, mark.nozzle)
+      (head_x, head_y) = head_position(head, mark)
+      csv.add("{mark.x},{mark.y},{nozzle},{head_x},{head_y},{mark.length}\n")
+    }
+  }
+
+  csv
+}
+
+pub fn nozzles_csv(head: Head, entries: [Entry]) -> Text {
+  var csv = "ink,row,nozzle,firings,tested,missing\n"
+  for entry in entries {
+    nozzle = nozzle_fields(head, entry.nozzle)
+    csv.add("{nozzle},{entry.firings},{entry.standing == :tested},{entry.is_missing}\n")
+  }
+
+  csv
+}
