@@ -8,6 +8,7 @@
 }
 
 .summary { display: flex; flex-direction: column; gap: 0.3rem; }
+.summary button { margin-top: auto; }
 
 h2 { margin: 0; font-size: 0.9rem; line-height: 1.2; }
 h2 strong { font-size: 1.8rem; letter-spacing: -0.02em; }

@@ -2,11 +2,13 @@
 import ./coverage { Standing }
 import ./editor
 import ./nozzle_map { NozzleMap, Symbol }
+import ./nozzle_table { NozzleTable }
 import ./report { untested_runs }
 
 const most_runs_named = 6
 
 pub view CoveragePanel() {
+  var shows_table = false
   live tested = editor.entries.count(entry => entry.standing == :tested)
   live total = editor.entries.size
 
@@ -23,9 +25,11 @@ pub view CoveragePanel() {
           <li><Symbol standing={standing}/>"{standing.label} "<b>{count.with_commas()}</b></li>
         }
       </ul>
+      <button class="small" on.click={@shows_table = true}>"List all nozzles"</button>
     </div>
     <NozzleMap/>
   </section>
+  if @shows_table { <NozzleTable on.close={@shows_table = false}/> }
 }
 
 view Verdict() {
