@@ -5,11 +5,14 @@ import ./coverage_panel { CoveragePanel }
 import ./commands
 import ./editor
 import ./files { ExportMenu, OpenButton }
+import ./help { Help }
 import ./icon_button { IconButton }
 import ./sidebar { Sidebar }
 import ./stage { Stage }
 
 view Page() {
+  var shows_help = false
+
   <main class="app" on.keydown={commands.press(event)}>
     <header class="bar">
       <img src="/icon.svg" alt="" width="28" height="28"/>
@@ -20,12 +23,16 @@ view Page() {
       <IconButton label="Redo" disabled={not editor.can_redo} on.click={editor.redo()}>
         <Icon name={icons.redo_2}/>
       </IconButton>
+      <IconButton label="Help" on.click={@shows_help = true}>
+        <Icon name={icons.circle_question_mark}/>
+      </IconButton>
       <OpenButton/>
       <ExportMenu/>
     </header>
     <Sidebar/>
     <Stage/>
     <CoveragePanel/>
+    if @shows_help { <Help on.close={@shows_help = false}/> }
     <toasts.ToastList/>
     <tooltips.Tooltips/>
   </main>

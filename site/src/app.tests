@@ -30,3 +30,27 @@ test "the sample tests all its nozzles, and their firings are counted" {
   expect tab.count(css(`[data-tip="C-1: 199 dots. Tested."]`)) == 1
   expect tab.count(css(`[data-tip="C-48: 19 dots. Tested."]`)) == 1
 }
+
+test "the first screen leads to tracing, and to the help" {
+  tab = open_builder()
+  tab.click("Trace it to its nozzle")
+  expect tab.is_visible("Trace a mark")
+  tab.click("Help")
+  expect tab.is_visible("Mark as missing or working")
+  tab.click("Close")
+  expect tab.count(css("dialog")) == 0
+}
+
+test "each panel fits a phone" {
+  tab = open_builder()
+  tab.resize(360, 740)
+  for panel in ["Head", "Layout", "Ruler 1", "Trace"] {
+    tab.click(panel)
+    expect not tab.overflows_horizontally(css("html"))
+  }
+}
+
+test "random use never breaks the page" {
+  set_time_limit(120s)
+  open_builder().run_random_steps(60)
+}

@@ -17,12 +17,12 @@ pub type Action =
   | toggle_missing
   | stop_tracing
 
-const anywhere: List<Command<Action>> = [
+pub const anywhere: List<Command<Action>> = [
   Command { id: :undo, label: "Undo", keys: "mod+z" },
   Command { id: :redo, label: "Redo", keys: "mod+shift+z" },
 ]
 
-const on_a_block: List<Command<Action>> = [
+pub const on_a_block: List<Command<Action>> = [
   Command { id: :nudge(:body, -1, 0), label: "Move left by a dot", keys: "left" },
   Command { id: :nudge(:body, 1, 0), label: "Move right", keys: "right" },
   Command { id: :nudge(:body, 0, -1), label: "Move up", keys: "up" },
@@ -33,7 +33,7 @@ const on_a_block: List<Command<Action>> = [
   Command { id: :deselect, label: "Let go", keys: "escape" },
 ]
 
-const on_a_nozzle: List<Command<Action>> = [
+pub const on_a_nozzle: List<Command<Action>> = [
   Command { id: :step(0, -1), label: "Previous nozzle", keys: "up" },
   Command { id: :step(0, 1), label: "Next nozzle", keys: "down" },
   Command { id: :step(-1, 0), label: "Previous row", keys: "left" },

@@ -20,3 +20,8 @@ h2 span { color: var(--foreground); }
 .legend { display: grid; gap: 0.15rem; margin: 0; padding: 0; font-size: 0.8rem; }
 .legend li { display: flex; align-items: center; gap: 0.5rem; margin: 0; }
 .legend b { margin-left: auto; font-variant-numeric: tabular-nums; }
+
+@media (max-width: 40rem) {
+  .coverage { grid-template-columns: minmax(0, 1fr); }
+  .verdict { height: auto; }
+}

@@ -45,16 +45,23 @@ action open(file: File) {
 }
 
 pub view OpenButton() {
-  <uploads.FileButton accept=".json" multiple={false} on.files={for file in value { open(file) }}>
-    <Icon name={icons.folder_open}/>"Open"
+  <uploads.FileButton
+    aria-label="Open"
+    accept=".json"
+    multiple={false}
+    on.files={for file in value { open(file) }}
+  >
+    <Icon name={icons.folder_open}/><span class="wide-only">"Open"</span>
   </uploads.FileButton>
 }
 
 pub view ExportMenu() {
   live dots = editor.entries.sum(entry => entry.firings)
 
-  <menus.Menu class="primary">
-    view label() { <Icon name={icons.download}/>"Export" }
+  <menus.Menu class="primary" aria-label="Export">
+    view label() {
+      <Icon name={icons.download}/><span class="wide-only">"Export"</span>
+    }
     <Choice kind={:dots} title="Dot coordinates" is_disabled={@dots > most_dots_listed}>
       if @dots > most_dots_listed {
         "{@dots.with_commas()} dots are too many to list. Export runs."

@@ -18,7 +18,8 @@ pub view Findings() {
     </header>
     if @missing.is_empty() {
       <p class="note">
-        "None yet. A nozzle that you mark as missing drops out of the chart on the screen, so you can check that it matches your print."
+        "None yet. A nozzle that you mark as missing drops out of the chart on the screen, so you "
+        "can check that it matches your print."
       </p>
     } else {
       <div class="row findings" style.gap="0.3rem">

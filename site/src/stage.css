@@ -2,12 +2,13 @@
   --grid: light-dark(#c9cfda, #2b303a);
   grid-area: stage;
   position: relative;
+  display: grid;
+  grid-template-rows: auto 1fr;
   background: radial-gradient(var(--grid) 1px, transparent 1.2px) 0 0 / 16px 16px, light-dark(#e6e9ef, #14161b);
 }
 
 #surface {
-  position: absolute;
-  inset: 0;
+  position: relative;
   overflow: clip;
   isolation: isolate;
   touch-action: none;

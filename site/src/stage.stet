@@ -5,6 +5,7 @@ import extra/zoomable/buttons
 import ./callout { Callout }
 import ./editor
 import ./frames { Frames }
+import ./hint { Hint }
 import ./mode
 import ./painter { paint }
 import ./pointing
@@ -28,6 +29,7 @@ pub view Stage() {
   live place = viewport.placement
 
   <section class="stage" aria-label="Test page">
+    <Hint/>
     <div
       id="surface"
       class.tracing={mode.current == :trace}

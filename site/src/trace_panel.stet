@@ -19,7 +19,8 @@ pub view TracePanel() {
     } else {
       <header><h2>"Trace a mark"</h2></header>
       <p class="note">
-        "Hold your print beside the chart. Where the print has a gap, click the mark that should be there to find its nozzle."
+        "Hold your print beside the chart. Where the print has a gap, click the mark that should "
+        "be there to find its nozzle."
       </p>
       <HeadDrawing head={editor.current.head}/>
     }

@@ -1,0 +1,45 @@
+import widgets/shortcuts
+import ./commands
+import ./popup { Popup }
+
+pub view Help(on.close) {
+  <Popup title="How it works" on.close={on.close()}>
+    <div class="help">
+      <div>
+        <h3>"The head"</h3>
+        <p>
+          "It travels across the page, and its rows of nozzles run down the page. So each nozzle "
+          "draws a level line. Pitch, spacing and offsets are in dots."
+        </p>
+        <h3>"Staircases"</h3>
+        <p>
+          "Each nozzle prints one dash, with bare paper all round it. Only such a dash counts as "
+          "a test, and only while no other block touches it."
+        </p>
+        <h3>"Solid patches"</h3>
+        <p>
+          "Each row fills a stripe, in several passes. A dead nozzle leaves a streak, but it's "
+          "hard to tell whose."
+        </p>
+        <h3>"Rulers"</h3>
+        <p>
+          "Two rows each print a line of ticks. On your print, the number where they line up is "
+          "the error between those rows, in dots."
+        </p>
+        <h3>"Exported dots"</h3>
+        <p>
+          "Coordinates count from 0 at the page's top left. Each dot also has head_x and head_y, "
+          "which say where the top of the head is when it fires, measured at the first row."
+        </p>
+      </div>
+      <div>
+        <h3>"Anywhere"</h3>
+        <shortcuts.Sheet commands={commands.anywhere}/>
+        <h3>"With a block selected"</h3>
+        <shortcuts.Sheet commands={commands.on_a_block}/>
+        <h3>"With a nozzle traced"</h3>
+        <shortcuts.Sheet commands={commands.on_a_nozzle}/>
+      </div>
+    </div>
+  </Popup>
+}
