@@ -23,7 +23,7 @@
 
 .note { margin: 0; font-size: 0.8rem; line-height: 1.4; color: var(--muted-foreground); }
 
-.two-lines { display: grid; text-align: left; line-height: 1.3; }
+.two-lines { display: grid; padding-block: 0.3rem; text-align: left; line-height: 1.3; }
 .two-lines small { font-weight: normal; color: var(--muted-foreground); }
 
 .advice {
@@ -36,3 +36,7 @@
 }
 
 .advice.caution { background: var(--warning-soft); color: var(--warning); }
+
+/* An element's color is an ink's. Black would vanish on a dark panel, so it's lightened there. */
+.inked { --ink: light-dark(currentColor, oklch(from currentColor max(l, 0.72) c h)); }
+.swatch { flex: none; align-self: stretch; width: 4px; border-radius: 2px; background: var(--ink); }

@@ -1,6 +1,7 @@
 // Draws marks on a canvas, at any zoom.
 import browser
 import extra/gestures { Placement }
+import ./block { Pattern }
 import ./mark { Mark }
 
 // From this many pixels for each dot, a mark is drawn as the round drops that it's made of.
@@ -51,14 +52,23 @@ pub fn Brush.dip(self, color: Str) {
   @pen.stroke_style = color
 }
 
-// Edges fall on whole pixels, so a patch has no seams. But dashes are all equally thick, since a
-// thinner one would look like a weak nozzle.
-pub fn Brush.draw(self, mark: Mark, is_dash: Bool = false) {
+pub fn Brush.draw(self, mark: Mark, pattern: Pattern) {
   if @place.scale >= drop_scale * @ratio { return @draw_drops(mark) }
-  top = @top_of(mark.y).round()
-  thickness = if is_dash { @place.scale.ceil() } else { @top_of(mark.y + 1).round() - top }
-  length = (F64(mark.length) * @place.scale).ceil()
-  @pen.fill_rect(@left_of(F64(mark.x)).round(), top, length, max(thickness, 1.0))
+  (left, top) = (@left_of(F64(mark.x)), @top_of(mark.y))
+  length = F64(mark.length) * @place.scale
+  match pattern {
+    // Dashes are all equally thick, since a thinner one would look like a weak nozzle.
+    :staircase(_) => @pen.fill_rect(left, top.round(), length, @place.scale.ceil())
+
+    // Small numerals can't be read if they're rounded to whole pixels.
+    :ruler(_) if @place.scale < 1.0 => @pen.fill_rect(left, top, length, @place.scale)
+
+    // Other lines meet on whole pixels, so that there are no seams between them.
+    else => {
+      thickness = max(@top_of(mark.y + 1).round() - top.round(), 1.0)
+      @pen.fill_rect(left, top.round(), length, thickness)
+    }
+  }
 }
 
 // The pen's dashes have no length, so their round ends make a drop at each dot.

@@ -38,10 +38,13 @@ view Verdict() {
   <p class="verdict muted">
     if @runs.is_empty() {
       "Each has a separate mark of its own."
-    } else if @runs.size <= most_runs_named {
-      "Untested: {@runs.join(", ")}."
     } else {
-      "Untested: {@runs[..most_runs_named].join(", ")} and more."
+      "Untested: "
+      for at, run in @runs[..min(@runs.size, most_runs_named)] key at {
+        if at > 0 { ", " }
+        <span>{run}</span>
+      }
+      if @runs.size > most_runs_named { " and more." } else { "." }
     }
   </p>
 }

@@ -3,9 +3,9 @@
 
 .head-row {
   display: grid;
-  grid-template-columns: 2.3rem minmax(0, 1fr) 4rem 4rem 1.6rem;
+  grid-template-columns: 2rem minmax(0, 1fr) 3.6rem 3.6rem 1.4rem;
   gap: 0.3rem;
   align-items: center;
 }
 
-.head-row b { padding-left: 0.4rem; border-left: 4px solid; font-size: 0.8rem; }
+.head-row b { display: flex; gap: 0.4rem; font-size: 0.8rem; }

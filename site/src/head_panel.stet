@@ -94,7 +94,7 @@ pub view HeadPanel() {
 
 view RowFields(at: Int, row: Row, name: Str, is_alone: Bool) {
   <div class="head-row">
-    <b style.border-color={row.ink.color}>{name}</b>
+    <b><span class="inked swatch" style.color={row.ink.color}></span>{name}</b>
     <select
       aria-label="Ink of {name}"
       value={row.ink}

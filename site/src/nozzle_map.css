@@ -2,7 +2,7 @@
 header { display: flex; justify-content: space-between; gap: 1rem; font-size: 0.75rem; }
 
 .map-row {
-  flex: 1 0 clamp(1.2rem, 3.6vh, 2rem);
+  flex: 1 0 clamp(1.2rem, 3.3vh, 2rem);
   max-height: 3.5rem;
   display: grid;
   grid-template-columns: 2rem minmax(0, 1fr) 4rem;
@@ -13,7 +13,7 @@ header { display: flex; justify-content: space-between; gap: 1rem; font-size: 0.
 .map-row b, .total { align-self: end; color: var(--foreground); }
 .total { text-align: right; font-variant-numeric: tabular-nums; }
 
-.nozzles { display: flex; }
+.nozzles { display: flex; color: var(--ink); }
 
 .nozzle {
   position: relative;
@@ -46,7 +46,8 @@ header { display: flex; justify-content: space-between; gap: 1rem; font-size: 0.
   border-radius: 4px;
 }
 
-.dense .nozzle::after { border-radius: 0; }
+/* Nozzles that are too close to tell apart join into a band. */
+.dense .nozzle:not(.missing)::after, .dense .nozzle i { width: 100%; border-radius: 0; box-shadow: none; }
 
 .symbol { display: grid; place-items: center; width: 14px; height: 14px; border-radius: 3px; }
 
@@ -56,7 +57,7 @@ header { display: flex; justify-content: space-between; gap: 1rem; font-size: 0.
 .blended { background: light-dark(#fff0c2, #463a16); }
 .idle { background: light-dark(#ffd9b3, #5a3417); }
 
-.nozzle.missing { border-radius: 3px; background: var(--destructive-soft); color: var(--destructive); }
+.nozzle.missing { z-index: 1; border-radius: 3px; background: var(--destructive-soft); color: var(--destructive); }
 
 .nozzle.missing::after {
   flex: none;
@@ -66,9 +67,4 @@ header { display: flex; justify-content: space-between; gap: 1rem; font-size: 0.
   border-radius: 0;
   background: currentColor;
   clip-path: polygon(20% 0, 50% 30%, 80% 0, 100% 20%, 70% 50%, 100% 80%, 80% 100%, 50% 70%, 20% 100%, 0 80%, 30% 50%, 0 20%);
-}
-
-/* Black ink would vanish on a dark panel. */
-@media (prefers-color-scheme: dark) {
-  .nozzles { color: oklch(from currentColor max(l, 0.72) c h); }
 }

@@ -15,7 +15,7 @@ pub view NozzleMap() {
     </header>
     for at, row in @head.rows key at {
       entries = editor.entries.filter(entry => entry.nozzle.row == at)
-      <div class="map-row" style.color={row.ink.color}>
+      <div class="map-row inked" style.color={row.ink.color}>
         <b>{@head.row_name(at)}</b>
         <div class="nozzles" class.dense={row.nozzles > 100} aria-hidden="true">
           for index, entry in entries key index {

@@ -35,9 +35,7 @@ fn print(brush: Brush, layer: Layer, marks: [Mark]) {
   for at, row in editor.current.head.rows {
     brush.dip(row.ink.color)
     for mark in marks {
-      if mark.nozzle.row == at {
-        brush.draw(mark, is_dash: layer.block.pattern is :staircase(_))
-      }
+      if mark.nozzle.row == at { brush.draw(mark, layer.block.pattern) }
     }
   }
 }

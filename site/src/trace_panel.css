@@ -1,4 +1,4 @@
-.identity { margin-right: auto; padding-left: 0.65rem; border-left: 5px solid; }
+.identity { margin-right: auto; padding-left: 0.4rem; }
 .identity h2 { font-size: 1.6rem; line-height: 1.15; letter-spacing: -0.01em; }
 
 .facts { display: grid; grid-template-columns: auto 1fr; gap: 0.15rem 1rem; margin: 0; font-size: 0.8rem; }

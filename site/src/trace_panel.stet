@@ -34,7 +34,8 @@ view Identity(answer: Answer) {
   live row = @head.rows[@nozzle.row]
 
   <header>
-    <div class="identity" style.border-color={@row.ink.color} role="status">
+    <span class="inked swatch" style.color={@row.ink.color}></span>
+    <div class="identity" role="status">
       <h2>{@head.nozzle_name(@nozzle)}</h2>
       <p class="note">
         "{@row.ink.label}, row {@nozzle.row + 1}, nozzle {@nozzle.index + 1} of {@row.nozzles}"
