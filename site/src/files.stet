@@ -7,7 +7,7 @@ import widgets/menus
 import widgets/toasts
 import ./chart { Chart }
 import ./editor
-import ./formats { dots_csv, nozzles_csv, runs_csv }
+import ./formats { nozzles_csv, runs_csv, write_dots_csv }
 
 // A list of this many dots is about 150 MB, and a much longer one could crash the tab.
 const most_dots_listed = 4_000_000
@@ -21,15 +21,16 @@ table Download | ending: Str {
 
 fn download(kind: Download) {
   head = editor.current.head
-  text = match kind {
-    :dots => dots_csv(head, editor.layers)
-    :runs => runs_csv(head, editor.layers)
-    :nozzles => nozzles_csv(head, editor.entries)
-    :chart => json.encode(editor.current)
+  var parts = List<Blob>()
+  match kind {
+    :dots => write_dots_csv(head, editor.layers, piece => parts.push(Blob([piece])))
+    :runs => parts.push(Blob([runs_csv(head, editor.layers)]))
+    :nozzles => parts.push(Blob([nozzles_csv(head, editor.entries)]))
+    :chart => parts.push(Blob([json.encode(editor.current)]))
   }
 
   name = if head.name.is_blank() { "head" } else { head.name.trim() }
-  Files.download(File([text], "{name}-{kind.ending}"))
+  Files.download(File(parts, "{name}-{kind.ending}"))
 }
 
 action open(file: File) {

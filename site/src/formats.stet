@@ -15,20 +15,27 @@ fn head_position(head: Head, mark: Mark) -> (Int, Int) {
   (mark.x - mark.nozzle.row * head.row_gap, mark.y - head.depth_of(mark.nozzle))
 }
 
-// This has a line for each time that a nozzle fires.
-pub fn dots_csv(head: Head, layers: [Layer]) -> Text {
-  var csv = "{dot_columns}\n"
+// This has a line for each time that a nozzle fires. That can be millions, so the text is handed
+// over in pieces.
+pub fn write_dots_csv(head: Head, layers: [Layer], write: fn(Str), piece_lines: Int = 5000) {
+  var piece = "{dot_columns}\n", lines = 0
   for layer in layers {
     for mark in layer.marks {
-      nozzle = nozzle_fields(head, mark.nozzle)
-      (head_x, head_y) = head_position(head, mark)
-      for dot in 0..mark.length {
-        csv.add("{mark.x + dot},{mark.y},{nozzle},{head_x + dot},{head_y}\n")
-      }
+      piece.add(dot_lines(head, mark))
+      lines += mark.length
+      if lines < piece_lines { continue }
+      write(replace(edit piece, ""))
+      lines = 0
     }
   }
 
-  csv
+  write(piece)
+}
+
+fn dot_lines(head: Head, mark: Mark) -> Text {
+  (head_x, head_y) = head_position(head, mark)
+  (middle, end) = (",{mark.y},{nozzle_fields(head, mark.nozzle)},", ",{head_y}\n")
+  List.filled_by(mark.length, dot => "{mark.x + dot}{middle}{head_x + dot}{end}").join("")
 }
 
 // This has a line for each mark, which is that of its first dot and then its length.

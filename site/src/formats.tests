@@ -5,7 +5,10 @@ test "each dot has its place, its nozzle, and the head's place" {
     Layer(tiny_head(), staircase_at(5, 20, 12, 2)),
     Layer(tiny_head(), solid_at(40, 0, 2, 2)),
   ]
-  expect dots_csv(tiny_head(), layers).lines() == [
+  var csv = ""
+  piece_lines = each(1, 3, 100)
+  write_dots_csv(tiny_head(), layers, piece => csv.add(piece), piece_lines: piece_lines)
+  expect csv.lines() == [
     "x,y,ink,row,nozzle,head_x,head_y",
     "5,20,black,K,1,5,20",
     "6,20,black,K,1,6,20",
