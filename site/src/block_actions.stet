@@ -8,21 +8,37 @@ import ./ruler { Ruler }
 import ./solid { Solid }
 import ./staircase { Staircase }
 import ./standard_layout { ruler_depth, ruler_length }
+import ./viewport
+
+// A new block is this wide for each row of the head.
+const panel_width = 96
+const stripe_width = 40
 
 pub live can_add = editor.current.blocks.size < max_blocks
+
+// Selects a block that may be outside the part of the page that's in view.
+pub fn show(at: Int) {
+  editor.select(at)
+  area = editor.current.blocks[at].area
+  viewport.bring_into_view(area.x + area.width / 2, area.y + area.height / 2)
+}
 
 fn add(pattern: Pattern, width: Int, height: Int) {
   if not @can_add { return }
   editor.change(chart => place(edit chart, pattern, width, height))
-  editor.select(editor.current.blocks.size - 1)
+  show(editor.current.blocks.size - 1)
 }
 
 pub fn add_staircase() {
-  add(:staircase(Staircase {}), 96 * editor.current.head.rows.size, editor.current.head.swath())
+  add(
+    :staircase(Staircase {}),
+    panel_width * editor.current.head.rows.size,
+    editor.current.head.swath(),
+  )
 }
 
 pub fn add_solid() {
-  add(:solid(Solid {}), 40 * editor.current.head.rows.size, ruler_depth)
+  add(:solid(Solid {}), stripe_width * editor.current.head.rows.size, ruler_depth)
 }
 
 pub fn add_ruler() {

@@ -82,7 +82,7 @@ view BlockList() {
           class="plain"
           aria-label={name}
           aria-pressed={editor.selected == at}
-          on.click={editor.select(at)}
+          on.click={block_actions.show(at)}
         >
           "{name} "<small class="muted">{rows_used(editor.current.head, block.pattern)}</small>
         </button>

@@ -58,3 +58,10 @@ test "a page stops taking blocks at its limit" {
   for _ in 7..40 { tab.click("Add a solid patch") }
   expect tab.is_disabled("Add a ruler") and tab.is_visible("A page holds up to 40 blocks.")
 }
+
+test "a block that's chosen from the list is brought into view" {
+  tab = open_layout()
+  for _ in 0..2 { tab.click("Zoom in") }
+  tab.click("Ruler 5")
+  expect tab.bounding_box(css(".frame.selected")).overlaps(tab.bounding_box(css("#surface")))
+}
