@@ -11,6 +11,16 @@ test "the first screen has a chart for a sample head" {
   expect inks == ["#20242c", "#20242c", "#009fdf", "#e0218a", "#e8b400", "paper"]
 }
 
+test "dashes are painted on their own dots, as lines and then as drops" {
+  tab = open_builder()
+  for _ in 0..each(2, 3) { tab.click("Zoom in") }
+
+  // C-44's dash is from (408, 200) to (426, 200).
+  dots = [(408, 200), (426, 200), (407, 200), (427, 200), (417, 199), (417, 201)]
+  expect dots.map(((x, y)) => ink_at(tab, x, y))
+    == ["#009fdf", "#009fdf", "paper", "paper", "paper", "paper"]
+}
+
 test "zooming in doubles the page, and zooming out fits it again" {
   tab = open_builder()
   whole = tab.bounding_box(css(".paper"))

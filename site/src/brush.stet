@@ -61,12 +61,12 @@ pub fn Brush.draw(self, mark: Mark, pattern: Pattern) {
     :staircase(_) => @pen.fill_rect(left, top.round(), length, @place.scale.ceil())
 
     // Small numerals can't be read if they're rounded to whole pixels.
-    :ruler(_) if @place.scale < 1.0 => @pen.fill_rect(left, top, length, @place.scale)
+    :ruler(_) if @place.scale < 0.8 => @pen.fill_rect(left, top, length, @place.scale)
 
     // Other lines meet on whole pixels, so that there are no seams between them.
     else => {
       thickness = max(@top_of(mark.y + 1).round() - top.round(), 1.0)
-      @pen.fill_rect(left, top.round(), length, thickness)
+      @pen.fill_rect(left.round(), top.round(), length.ceil(), thickness)
     }
   }
 }

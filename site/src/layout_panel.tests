@@ -65,3 +65,12 @@ test "a block that's chosen from the list is brought into view" {
   tab.click("Ruler 5")
   expect tab.bounding_box(css(".frame.selected")).overlaps(tab.bounding_box(css("#surface")))
 }
+
+test "removing a row says how many blocks went with it" {
+  tab = open_layout()
+  tab.click("Add a ruler")
+  tab.click("Head")
+  tab.click("Remove row Y")
+  expect tab.is_visible("Removed row Y, and 3 blocks that needed it.")
+  expect tab.count(css(".frame")) == 5
+}

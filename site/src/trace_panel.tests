@@ -1,5 +1,5 @@
 import test_tabs { css }
-import ./page_helpers { click_dot, open_layout, open_trace, point_at_dot, traced_name }
+import ./page_helpers { click_dot, enter, open_layout, open_trace, point_at_dot, traced_name }
 
 with test_tabs
 
@@ -72,4 +72,17 @@ test "a nozzle that's picked from the map may have no mark" {
   tab.click(css(`[data-tip^="Y-7:"]`))
   expect traced_name(tab) == "Y-7"
   expect tab.is_visible("This nozzle never fires, so the chart can't show it failing.")
+}
+
+test "a trace says when another block spoils the mark" {
+  tab = open_layout()
+  tab.click("Solid patch 1")
+  enter(tab, "Width", "10")
+  enter(tab, "Top", "28")
+  tab.click("Trace")
+  click_dot(tab, 44.0, 60.0)
+  expect traced_name(tab) == "K1-9"
+  expect tab.is_visible("Another block touches this mark, so it doesn't test its nozzle.")
+  click_dot(tab, 32.5, 60.0)
+  expect tab.is_visible("Blocks overlap here, so K1-9 and C-9 print on the same dot.")
 }
