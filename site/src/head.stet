@@ -58,10 +58,6 @@ pub fn Head.nozzles(self) -> List<Nozzle> {
 
   var nozzles = List<Nozzle>()
   for row in 0..@rows.size {
-    invariant every nozzle: Nozzle {
-      nozzles.count(it => it == nozzle) == if @has(nozzle) and nozzle.row < row { 1 } else { 0 }
-    }
-
     for index in 0..@rows[row].nozzles {
       invariant every nozzle: Nozzle {
         is_done = nozzle.row < row or (nozzle.row == row and nozzle.index < index)

@@ -65,7 +65,6 @@ pub fn Staircase.marks(self, head: Head, area: Area) -> List<Mark> {
   nozzles = head.nozzles()
   var marks = List<Mark>()
   for at, nozzle in nozzles {
-    invariant are_all_separate(marks)
     invariant every mark in marks {
       head.has(mark.nozzle)
         and @rows.has(mark.nozzle.row)
@@ -81,7 +80,6 @@ pub fn Staircase.marks(self, head: Head, area: Area) -> List<Mark> {
 
     if not @rows.has(nozzle.row) { continue }
     dash = @dash(head, area, nozzle)
-    proof dash_fits_if_full(self, head, area, nozzle)
     prove every mark in marks { are_separate(mark, dash) } by {
       dashes_are_separate(self, head, area, mark.nozzle, nozzle)
     }
@@ -90,11 +88,6 @@ pub fn Staircase.marks(self, head: Head, area: Area) -> List<Mark> {
   }
 
   marks
-}
-
-proof fn dash_fits_if_full(stairs: Staircase, head: Head, area: Area, nozzle: Nozzle) {
-  require head.has(nozzle)
-  claim if stairs.is_full(head, area) { stairs.dash(head, area, nozzle).is_inside(area) }
 }
 
 // Dashes in different columns have a gap between them, and those in one column are a whole flight

@@ -33,12 +33,9 @@ pub fn nearest_mark(layers: [Layer], x: Int, y: Int, reach: Reach) -> Hit? {
   for at, layer in layers {
     invariant least
       == if nearest is some(hit) { distance_squared(hit.mark, x, y) } else { reach * reach }
-    invariant least <= reach * reach
 
     spec before = to_beat(nearest, x, y, reach)
     for position, mark in layer.marks {
-      invariant least
-        == if nearest is some(hit) { distance_squared(hit.mark, x, y) } else { reach * reach }
       invariant least <= reach * reach and to_beat(nearest, x, y, reach) <= before
       invariant every done in layer.marks[..position] {
         distance_squared(done, x, y) >= to_beat(nearest, x, y, reach)
