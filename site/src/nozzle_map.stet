@@ -28,10 +28,13 @@ pub view NozzleMap() {
   </div>
 }
 
+// A cell is a shortcut for the pointer. By keyboard or screen reader, the table of nozzles does its
+// job.
 view Cell(entry: Entry, name: Str, busiest: Int) {
   <span
     class="nozzle {entry.standing.name}"
     data-tip="{name}: {entry.firings.with_noun("dot", "dots")}. {entry.standing.label}."
+    role="presentation"
     class.missing={entry.is_missing}
     class.traced={tracer.traced == entry.nozzle}
     on.click={tracer.show(entry.nozzle)}
