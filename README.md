@@ -23,7 +23,7 @@ A head has up to 8 rows of 512 nozzles, and a page up to 40 blocks and 7,200 dot
 
 These are proved, for every head and layout:
 
-- **A full staircase gives every nozzle exactly one separate mark.** Full means that it uses every row, and is large enough for the head. In any staircase, no two marks touch, even at a corner, and each is at its nozzle's true height. (staircase.stet)
+- **A full staircase gives every nozzle exactly one separate mark.** Full means that it uses every row, is as tall as the head, and has two dots of width for each step. In any staircase, no two marks touch, even at a corner, and each is at its nozzle's true height. (staircase.stet)
 - **A nozzle that fires only within solid patches is never counted as individually tested.** A nozzle counts just when it has a staircase mark that no other block's rectangle touches, so rulers don't count either. A tested nozzle therefore has a mark that no other ink on the page touches. (coverage.stet)
 - A nozzle's count of firings is the number of dots in its marks. (coverage.stet)
 - **Blocks are on whole dots, and their marks are generated from where they are now.** Positions are whole numbers by their type, and a chart stores no marks. Every block is on the page, and its marks are inside it and belong to nozzles that the head has. (chart.stet, block.stet)
@@ -31,7 +31,7 @@ These are proved, for every head and layout:
 
 These are only tested:
 
-- The pointer is turned into the right dot, a drag rounds to the nearest one, and the screen is redrawn as a block moves or resizes.
+- The pointer is turned into the right dot, its distance from a mark is measured rightly, a drag rounds to the nearest dot, and the screen is redrawn as a block moves or resizes.
 - The figures, lists and drawings on the screen, and the exported files, show what the rules worked out.
 - A solid patch prints each of its dots once, with the right nozzle. On a ruler, just the right pair of ticks lines up for each error that it can measure.
 - The standard layout tests every nozzle, and a full staircase stays full when the head changes. One that grows may run under another block, and the map then shows those nozzles as untested.

@@ -43,6 +43,7 @@ pub fn Block.marks(self, head: Head) -> List<Mark> {
   require @pattern.suits(head)
   claim every mark in result { head.has(mark.nozzle) and mark.is_inside(@area) }
   claim if @pattern is :staircase(_) { are_all_separate(result) }
+  claim if @pattern is :staircase(stairs) { result == stairs.marks(head, @area) }
 
   match @pattern {
     :staircase(stairs) => stairs.marks(head, @area)

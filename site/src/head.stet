@@ -84,7 +84,9 @@ pub fn Head.swath(self) -> Int {
     if @has(nozzle) { @depth_of(nozzle) < result }
   }
 
-  var swath = 1
+  claim any row in @rows { result == row.offset + (row.nozzles - 1) * @pitch + 1 }
+
+  var swath = 0
   for row in @rows {
     swath = max(swath, row.offset + (row.nozzles - 1) * @pitch + 1)
   }

@@ -20,6 +20,15 @@ pub fn Mark.is_inside(self, area: Area) -> Bool {
 
 // Whether the mark is on the area, or right beside it.
 pub fn Mark.touches(self, area: Area) -> Bool {
+  spec nearest_line = Mark {
+    ..self,
+    x: area.x,
+    y: @y.clamp(area.y, area.bottom() - 1),
+    length: area.width,
+  }
+
+  claim result == not are_separate(self, nearest_line)
+
   area.x <= @end() and @x <= area.right() and area.y - 1 <= @y <= area.bottom()
 }
 

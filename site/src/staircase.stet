@@ -27,6 +27,13 @@ pub fn Staircase.least_width(self, head: Head) -> Int { @column_count(head) * na
 
 // A staircase is full if it uses every row, and has room for the whole head.
 pub fn Staircase.is_full(self, head: Head, area: Area) -> Bool {
+  spec is_wide_enough = area.width >= 2 * @steps * head.rows.size
+  spec is_tall_enough = every row in head.rows {
+    row.offset + (row.nozzles - 1) * head.pitch < area.height
+  }
+
+  claim if @rows is :every_row and is_wide_enough and is_tall_enough { result }
+
   @rows is :every_row and area.width >= @least_width(head) and area.height >= head.swath()
 }
 
