@@ -41,6 +41,14 @@ test "the sample tests all its nozzles, and their firings are counted" {
   expect tab.count(css(`[data-tip="C-48: 19 dots. Tested."]`)) == 1
 }
 
+test "a nozzle's bar is in proportion to its firings" {
+  tab = open_builder()
+
+  // C-12 fires 199 times like C-1, and 88 more for the ruler's ticks.
+  heights = ["C-12", "C-1"].map(name => tab.bounding_box(css("[data-tip^='{name}:'] i")).height)
+  expect (heights[0] / heights[1] - 287.0 / 199.0).abs() < 0.1
+}
+
 test "the first screen leads to tracing, and to the help" {
   tab = open_builder()
   tab.click("Trace it to its nozzle")

@@ -25,6 +25,19 @@ test "every dot is exported, even those of a missing nozzle" {
   expect exported(tab, "Nozzle report").text().contains("\nmagenta,M,20,199,true,true\n")
 }
 
+test "the export follows the rows' spacing, and a staircase's place and steps" {
+  tab = open_builder()
+  enter(tab, "Row spacing", "10")
+  tab.click("Layout")
+  tab.click("Staircase 1")
+  enter(tab, "Top", "3")
+  enter(tab, "Left", "7")
+  enter(tab, "Steps", "4")
+
+  // Magenta's panel is 480 dots in, and M-20 is on the last of its steps of 40.
+  expect exported(tab, "Runs of dots").text().contains("\n607,79,magenta,M,20,577,3,39\n")
+}
+
 test "the report doesn't count a nozzle in a solid patch as tested" {
   tab = open_layout()
   tab.click("Staircase 1")

@@ -1,5 +1,5 @@
-import test_tabs { css, wait }
-import ./page_helpers { click_dot, ink_at, open_trace, traced_name }
+import test_tabs { BrowserTab, css, wait }
+import ./page_helpers { click_dot, ink_at, open_trace, pixel_of, traced_name }
 
 with test_tabs
 
@@ -39,4 +39,24 @@ test "the loupe is centered on the traced dot" {
   loupe = tab.bounding_box(css("#loupe"))
   middle = tab.color_at(css("#loupe"), loupe.width / 2.0, loupe.height / 2.0)
   expect (middle.r, middle.g, middle.b) == (0xe0, 0x21, 0x8a)
+}
+
+test "the traced dash is outlined in blue, and a missing one is blank with a red outline" {
+  tab = open_trace()
+  click_dot(tab, 417.0, 200.0)
+  expect colors_around(tab, 417.0, 200.0).has((0x3b, 0x5b, 0xdb))
+  tab.press("m")
+  tab.press("escape")
+  colors = colors_around(tab, 417.0, 200.0)
+  expect colors.has((0xe0, 0x31, 0x31)) and not colors.has((0x00, 0x9f, 0xdf))
+}
+
+// The colors of the pixels just above and below a dot.
+fn colors_around(tab: BrowserTab, x: F64, y: F64) -> List<(Int, Int, Int)> {
+  wait(50ms)
+  (left, top) = pixel_of(tab, x, y)
+  List.filled_by(11, step => {
+    color = tab.color_at(css("#ink"), left, top + F64(step - 5))
+    (color.r, color.g, color.b)
+  })
 }

@@ -50,3 +50,13 @@ test "a sample brings its own chart" {
   expect tally(tab) == "180 of 180 nozzles tested"
   expect tab.value("Offset of Y") == "180"
 }
+
+test "the drawing has a dot for each nozzle of a row" {
+  tab = open_builder()
+  enter(tab, "Nozzles in C", "20")
+  line = css(".head line:nth-of-type(3)")
+  numbers = ["x1", "x2", "stroke-dasharray"].filter_map(
+    name => (try tab.attribute(line, name)).words().list().last()?.to_float()
+  )
+  expect ((numbers[1] - numbers[0]) / numbers[2]).ceil() == 20.0
+}

@@ -1,5 +1,7 @@
 import test_tabs { css }
-import ./page_helpers { click_dot, enter, open_layout, open_trace, point_at_dot, traced_name }
+import ./page_helpers {
+  click_dot, enter, open_layout, open_trace, pixel_of, point_at_dot, traced_name,
+}
 
 with test_tabs
 
@@ -13,6 +15,11 @@ test "a click near a dash identifies its nozzle, and one on bare paper lets go" 
     == ["6.43 mm from the top", "199 times", "Staircase 1, at 578, 104"]
   expect tab.is_visible("This mark is separate, so only this nozzle can leave it blank.")
   expect tab.texts(css(".callout.chosen")) == ["M-20"]
+  (stage, callout) = (tab.bounding_box(css("#surface")), tab.bounding_box(css(".callout.chosen")))
+  (left, top) = pixel_of(tab, 578.0, 104.0)
+  expect (stage.x + left - callout.x - callout.width / 2.0).abs() < 1.0
+  expect 5.0 < stage.y + top - callout.y - callout.height < 15.0
+
   click_dot(tab, 5.0, 5.0)
   expect traced_name(tab) == ""
 }
