@@ -32,7 +32,7 @@ pub fn Staircase.is_full(self, head: Head, area: Area) -> Bool {
     row.offset + (row.nozzles - 1) * head.pitch < area.height
   }
 
-  claim if @rows is :every_row and is_wide_enough and is_tall_enough { result }
+  claim result == (@rows is :every_row and is_wide_enough and is_tall_enough)
 
   @rows is :every_row and area.width >= @least_width(head) and area.height >= head.swath()
 }
@@ -51,6 +51,18 @@ fn Staircase.dash(self, head: Head, area: Area, nozzle: Nozzle) -> Mark {
   }
 }
 
+pub spec fn Staircase.is_for(self, head: Head, nozzle: Nozzle) -> Bool {
+  head.has(nozzle) and (@rows == :every_row or @rows == :only(nozzle.row))
+}
+
+// A dash fits if the block reaches down to its nozzle, and across to its step when each step before
+// that is two dots wide.
+pub spec fn Staircase.has_room_for(self, head: Head, area: Area, nozzle: Nozzle) -> Bool {
+  panels_before = if @rows == :every_row { nozzle.row } else { 0 }
+  head.rows[nozzle.row].offset + nozzle.index * head.pitch < area.height
+    and 2 * (panels_before * @steps + nozzle.index % @steps) < area.width
+}
+
 // Nozzles can't be squeezed together, so a block that's too small leaves out the dashes that don't
 // fit in it.
 pub fn Staircase.marks(self, head: Head, area: Area) -> List<Mark> {
@@ -63,6 +75,12 @@ pub fn Staircase.marks(self, head: Head, area: Area) -> List<Mark> {
 
   claim are_all_separate(result)
   claim every mark in result { head.has(mark.nozzle) and mark.is_inside(area) }
+
+  // In any staircase, a nozzle of its rows has one mark if that fits, and no other nozzle has any.
+  claim every nozzle: Nozzle {
+    is_due = @is_for(head, nozzle) and @has_room_for(head, area, nozzle)
+    result.count(mark => mark.nozzle == nozzle) == if is_due { 1 } else { 0 }
+  }
 
   // Each mark is where its nozzle really is when the top of the head is at the top of the block.
   claim every mark in result {
@@ -79,10 +97,10 @@ pub fn Staircase.marks(self, head: Head, area: Area) -> List<Mark> {
         and mark == @dash(head, area, mark.nozzle)
     }
 
-    invariant if @is_full(head, area) {
-      every other: Nozzle {
-        marks.count(mark => mark.nozzle == other) == nozzles[..at].count(it => it == other)
-      }
+    invariant every other: Nozzle {
+      is_due = @is_for(head, other) and @has_room_for(head, area, other)
+      marks.count(mark => mark.nozzle == other)
+        == if is_due { nozzles[..at].count(it => it == other) } else { 0 }
     }
 
     if not @rows.has(nozzle.row) { continue }
@@ -91,6 +109,7 @@ pub fn Staircase.marks(self, head: Head, area: Area) -> List<Mark> {
       dashes_are_separate(self, head, area, mark.nozzle, nozzle)
     }
 
+    proof dash_fits(self, head, area, nozzle)
     if dash.is_inside(area) { marks.push(dash) }
   }
 
@@ -103,4 +122,9 @@ proof fn dashes_are_separate(stairs: Staircase, head: Head, area: Area, a: Nozzl
   require head.has(a) and head.has(b) and a != b
   require stairs.rows.has(a.row) and stairs.rows.has(b.row)
   claim are_separate(stairs.dash(head, area, a), stairs.dash(head, area, b))
+}
+
+proof fn dash_fits(stairs: Staircase, head: Head, area: Area, nozzle: Nozzle) {
+  require stairs.is_for(head, nozzle)
+  claim stairs.dash(head, area, nozzle).is_inside(area) == stairs.has_room_for(head, area, nozzle)
 }

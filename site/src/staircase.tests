@@ -38,3 +38,10 @@ test "a staircase is full from the smallest size that holds the head" {
   expect not stairs.is_full(head, Area { ..smallest, height: 6 })
   expect not Staircase { rows: :only(0), steps: 3 }.is_full(head, smallest)
 }
+
+test "a staircase of one row that's too small keeps each dash that fits" {
+  (stairs, area) =
+    (Staircase { rows: :only(1), steps: 3 }, Area { x: 0, y: 0, width: 3, height: 6 })
+  expect stairs.marks(tiny_head(), area).map(mark => (mark.nozzle.row, mark.x, mark.y, mark.length))
+    == [(1, 0, 1, 1), (1, 2, 3, 1)]
+}
