@@ -68,7 +68,10 @@ fn staircase_advice(head: Head, layers: [Layer], at: Int, stairs: Staircase) -> 
 
   if not faults.is_empty() { return warning(faults.join(" ")) }
   match stairs.rows {
-    :every_row => Advice { text: "It's full: every nozzle has one separate mark." }
+    :every_row if stairs.is_full(head, layers[at].block.area) => Advice {
+      text: "It's full: every nozzle has one separate mark.",
+    }
+    :every_row => Advice { text: "Every nozzle has one separate mark." }
     :only(row) => Advice { text: "Every nozzle of row {head.row_name(row)} has one separate mark." }
   }
 }
