@@ -13,6 +13,11 @@ pub data Area is Json { x: Position, y: Position, width: Extent, height: Extent 
 pub fn Area.right(self) -> Int { @x + @width }
 pub fn Area.bottom(self) -> Int { @y + @height }
 
+// Whether there's bare paper between two areas. Meeting at a corner isn't enough.
+pub spec fn are_apart(a: Area, b: Area) -> Bool {
+  a.x + a.width < b.x or b.x + b.width < a.x or a.y + a.height < b.y or b.y + b.height < a.y
+}
+
 pub data Paper is Json { width: Extent, height: Extent }
 
 pub fn Paper.holds(self, area: Area) -> Bool { area.right() <= @width and area.bottom() <= @height }

@@ -1,7 +1,7 @@
 // The whole document: a head, a page of blocks, and the nozzles that a real print showed to be
 // missing.
 import json { Json }
-import ./area { Extent, Paper }
+import ./area { Extent, Paper, are_apart }
 import ./block { Block }
 import ./grip { Grip }
 import ./head { Head, Nozzle, RowIndex, renumbered }
@@ -31,6 +31,13 @@ pub fn Chart.layers(self) -> List<Layer> {
   }
 
   @blocks.map(block => Layer(@head, block))
+}
+
+// Whether the block at `own` is a full staircase that no other block touches.
+pub spec fn Chart.has_clear_staircase_at(self, own: Int) -> Bool {
+  0 <= own < @blocks.size
+    and @blocks[own].is_full_staircase(@head)
+    and every at, block in @blocks { at == own or are_apart(@blocks[own].area, block.area) }
 }
 
 fn Chart.accepts(self, block: Block) -> Bool {

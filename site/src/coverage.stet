@@ -1,6 +1,7 @@
 // How often each nozzle fires, and whether the chart would show that it had failed.
+import ./area { are_apart }
 import ./head { Nozzle }
-import ./layer { Layer, is_clear, stands_alone }
+import ./layer { Layer, has_paper_round_it, is_clear, never_fires, stands_alone }
 import ./mark { Mark }
 
 pub table Standing | label: Str {
@@ -20,6 +21,22 @@ pub fn Coverage.new(layers: [Layer]) -> Coverage {
     (result.standing(nozzle) == :tested) == any at in 0..layers.size { tests(layers, at, nozzle) }
   }
 
+  // "Never fires" means that it has no mark, and so no firings.
+  claim every nozzle: Nozzle {
+    (result.standing(nozzle) == :idle) == never_fires(layers, nozzle)
+  }
+
+  claim every nozzle: Nozzle {
+    (result.standing(nozzle) == :idle) == (result.firings(nozzle) == 0)
+  }
+
+  prove every nozzle: Nozzle {
+    layers.sum(layer => dots_of(layer.marks, nozzle)) >= 0
+      and (layers.sum(layer => dots_of(layer.marks, nozzle)) == 0) == never_fires(layers, nozzle)
+  } by {
+    every_mark_fires(layers, nozzle)
+  }
+
   Coverage { drops: count_drops(layers), tested: find_tested(layers) }
 }
 
@@ -32,14 +49,17 @@ pub fn Coverage.standing(self, nozzle: Nozzle) -> Standing {
 }
 
 spec fn dots_of(marks: [Mark], nozzle: Nozzle) -> Int {
+  claim result >= 0 and (result == 0) == every mark in marks { mark.nozzle != nozzle }
+
   marks.sum(mark => if mark.nozzle == nozzle { mark.length } else { 0 })
 }
 
 // A layer tests a nozzle if it's a staircase, and has a dash of that nozzle's that no other block
 // touches.
 spec fn tests(layers: [Layer], at: Int, nozzle: Nozzle) -> Bool {
-  layers[at].block.pattern is :staircase(_)
-    and any mark in layers[at].marks { mark.nozzle == nozzle and is_clear(layers, at, mark) }
+  layers[at].block.pattern is :staircase(_) and any mark in layers[at].marks {
+    mark.nozzle == nozzle and has_paper_round_it(layers, at, mark)
+  }
 }
 
 fn count_drops(layers: [Layer]) -> Map<Nozzle, Int> {
@@ -76,7 +96,7 @@ fn find_tested(layers: [Layer]) -> Set<Nozzle> {
       invariant every nozzle: Nozzle {
         tested.has(nozzle)
           == (before.has(nozzle) or any done in layer.marks[..position] {
-            done.nozzle == nozzle and is_clear(layers, at, done)
+            done.nozzle == nozzle and has_paper_round_it(layers, at, done)
           })
       }
 
@@ -96,6 +116,19 @@ pub proof fn solid_patches_test_nothing(layers: [Layer], nozzle: Nozzle) {
   claim Coverage(layers).standing(nozzle) != :tested
 }
 
+// Every dash counts in a staircase that no other block touches.
+pub proof fn a_clear_staircase_tests_its_nozzles(layers: [Layer], own: Int) {
+  require 0 <= own < layers.size and layers[own].block.pattern is :staircase(_)
+  require every at, layer in layers {
+    at == own or are_apart(layers[own].block.area, layer.block.area)
+  }
+
+  claim every mark in layers[own].marks { Coverage(layers).standing(mark.nozzle) == :tested }
+
+  prove every mark in layers[own].marks { has_paper_round_it(layers, own, mark) }
+  prove every mark in layers[own].marks { tests(layers, own, mark.nozzle) }
+}
+
 // Nobody is told that a nozzle is tested when other ink could hide its failure.
 pub proof fn a_tested_nozzle_would_be_missed(layers: [Layer], nozzle: Nozzle) {
   require Coverage(layers).standing(nozzle) == :tested
@@ -104,4 +137,9 @@ pub proof fn a_tested_nozzle_would_be_missed(layers: [Layer], nozzle: Nozzle) {
       mark.nozzle == nozzle and stands_alone(layers, at, position)
     }
   }
+}
+
+proof fn every_mark_fires(layers: [Layer], nozzle: Nozzle) {
+  spec firings = layers.sum(layer => dots_of(layer.marks, nozzle))
+  claim firings >= 0 and (firings == 0) == never_fires(layers, nozzle)
 }

@@ -1,5 +1,5 @@
 import ./block { Block }
-import ./head { Head }
+import ./head { Head, Nozzle }
 import ./mark { Mark, are_all_separate, are_separate }
 
 // What one block prints. A page's layers are in the order of its blocks.
@@ -17,6 +17,7 @@ pub fn Layer.new(head: Head, block: Block) -> Layer {
 // Whether a mark of the layer at `own` has bare paper between it and every other block.
 pub fn is_clear(layers: [Layer], own: Int, mark: Mark) -> Bool {
   claim result == every at, layer in layers { at == own or not mark.touches(layer.block.area) }
+  claim result == has_paper_round_it(layers, own, mark)
 
   for at, layer in layers {
     if at != own and mark.touches(layer.block.area) { return false }
@@ -25,11 +26,21 @@ pub fn is_clear(layers: [Layer], own: Int, mark: Mark) -> Bool {
   true
 }
 
+pub spec fn has_paper_round_it(layers: [Layer], own: Int, mark: Mark) -> Bool {
+  every at, layer in layers { at == own or mark.is_apart_from(layer.block.area) }
+}
+
 // Whether no other mark on the whole page touches this one, so that its absence would be seen.
 pub spec fn stands_alone(layers: [Layer], own: Int, position: Int) -> Bool {
   every at, layer in layers {
     every place, other in layer.marks {
       (at == own and place == position) or are_separate(layers[own].marks[position], other)
     }
+  }
+}
+
+pub spec fn never_fires(layers: [Layer], nozzle: Nozzle) -> Bool {
+  every layer in layers {
+    every mark in layer.marks { mark.nozzle != nozzle }
   }
 }

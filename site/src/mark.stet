@@ -32,6 +32,10 @@ pub fn Mark.touches(self, area: Area) -> Bool {
   area.x <= @end() and @x <= area.right() and area.y - 1 <= @y <= area.bottom()
 }
 
+pub spec fn Mark.is_apart_from(self, area: Area) -> Bool {
+  @x + @length < area.x or area.x + area.width < @x or @y + 1 < area.y or area.y + area.height < @y
+}
+
 // Two marks are separate if there's bare paper between them. Meeting at a corner isn't enough.
 pub spec fn are_separate(a: Mark, b: Mark) -> Bool {
   a.y + 1 < b.y or b.y + 1 < a.y or a.x + a.length < b.x or b.x + b.length < a.x

@@ -116,6 +116,30 @@ pub fn Staircase.marks(self, head: Head, area: Area) -> List<Mark> {
   marks
 }
 
+pub spec fn Staircase.gives_each_one_mark(self, head: Head, marks: [Mark]) -> Bool {
+  every nozzle: Nozzle {
+    if @is_for(head, nozzle) { marks.count(mark => mark.nozzle == nozzle) == 1 }
+  }
+}
+
+// How many nozzles of its rows get no mark.
+pub fn Staircase.count_left_out(self, head: Head, area: Area) -> Size {
+  claim result
+    == head.nozzles().count(it => @is_for(head, it) and not @has_room_for(head, area, it))
+  claim (result == 0) == @gives_each_one_mark(head, @marks(head, area))
+
+  nozzles = head.nozzles()
+  prove every nozzle in nozzles {
+    if @rows.has(nozzle.row) {
+      @dash(head, area, nozzle).is_inside(area) == @has_room_for(head, area, nozzle)
+    }
+  } by {
+    dash_fits(self, head, area, nozzle)
+  }
+
+  nozzles.count(it => @rows.has(it.row) and not @dash(head, area, it).is_inside(area))
+}
+
 // Dashes in different columns have a gap between them, and those in one column are a whole flight
 // of steps apart.
 proof fn dashes_are_separate(stairs: Staircase, head: Head, area: Area, a: Nozzle, b: Nozzle) {

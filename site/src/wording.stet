@@ -44,6 +44,15 @@ fn choice_name(head: Head, rows: RowChoice) -> Text {
 
 // How well a block does its job.
 pub fn advice(head: Head, layers: [Layer], at: Int) -> Advice {
+  spec layer = layers[at]
+  spec area = layer.block.area
+  spec is_untouched = every mark in layer.marks { is_clear(layers, at, mark) }
+
+  // It says that every nozzle of a staircase's rows has one separate mark just when that's so.
+  claim if layer.block.pattern is :staircase(stairs) and layer.marks == stairs.marks(head, area) {
+    result.is_warning != (stairs.gives_each_one_mark(head, layer.marks) and is_untouched)
+  }
+
   block = layers[at].block
   match block.pattern {
     :staircase(stairs) => staircase_advice(head, layers, at, stairs)
@@ -53,9 +62,9 @@ pub fn advice(head: Head, layers: [Layer], at: Int) -> Advice {
 }
 
 fn staircase_advice(head: Head, layers: [Layer], at: Int, stairs: Staircase) -> Advice {
-  marks = layers[at].marks
-  left_out = head.nozzles().count(nozzle => stairs.rows.has(nozzle.row)) - marks.size
-  touched = marks.count(mark => not is_clear(layers, at, mark))
+  area = layers[at].block.area
+  left_out = stairs.count_left_out(head, area)
+  touched = layers[at].marks.count(mark => not is_clear(layers, at, mark))
 
   var faults = List<Text>()
   if left_out > 0 {
@@ -68,7 +77,7 @@ fn staircase_advice(head: Head, layers: [Layer], at: Int, stairs: Staircase) -> 
 
   if not faults.is_empty() { return warning(faults.join(" ")) }
   match stairs.rows {
-    :every_row if stairs.is_full(head, layers[at].block.area) => Advice {
+    :every_row if stairs.is_full(head, area) => Advice {
       text: "It's full: every nozzle has one separate mark.",
     }
     :every_row => Advice { text: "Every nozzle has one separate mark." }
