@@ -1,7 +1,7 @@
 import json { Json }
 import ./area { Area }
 import ./head { Head, RowIndex, renumbered }
-import ./mark { Mark, are_all_separate }
+import ./mark { Mark, are_all_separate, have_different_nozzles }
 import ./ruler { Ruler }
 import ./solid { Solid }
 import ./staircase { Staircase }
@@ -42,7 +42,7 @@ pub fn Block.is_full_staircase(self, head: Head) -> Bool {
 pub fn Block.marks(self, head: Head) -> List<Mark> {
   require @pattern.suits(head)
   claim every mark in result { head.has(mark.nozzle) and mark.is_inside(@area) }
-  claim if @pattern is :staircase(_) { are_all_separate(result) }
+  claim if @pattern is :staircase(_) { are_all_separate(result) and have_different_nozzles(result) }
   claim if @pattern is :staircase(stairs) { result == stairs.marks(head, @area) }
 
   match @pattern {

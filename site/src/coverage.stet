@@ -56,7 +56,7 @@ spec fn dots_of(marks: [Mark], nozzle: Nozzle) -> Int {
 
 // A layer tests a nozzle if it's a staircase, and has a dash of that nozzle's that no other block
 // touches.
-spec fn tests(layers: [Layer], at: Int, nozzle: Nozzle) -> Bool {
+pub spec fn tests(layers: [Layer], at: Int, nozzle: Nozzle) -> Bool {
   layers[at].block.pattern is :staircase(_) and any mark in layers[at].marks {
     mark.nozzle == nozzle and has_paper_round_it(layers, at, mark)
   }

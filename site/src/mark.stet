@@ -41,6 +41,12 @@ pub spec fn are_separate(a: Mark, b: Mark) -> Bool {
   a.y + 1 < b.y or b.y + 1 < a.y or a.x + a.length < b.x or b.x + b.length < a.x
 }
 
+pub spec fn have_different_nozzles(marks: [Mark]) -> Bool {
+  every later in 0..marks.size {
+    every earlier in 0..later { marks[earlier].nozzle != marks[later].nozzle }
+  }
+}
+
 pub spec fn are_all_separate(marks: [Mark]) -> Bool {
   every later in 0..marks.size {
     every earlier in 0..later { are_separate(marks[earlier], marks[later]) }

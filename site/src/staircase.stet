@@ -3,7 +3,7 @@
 import json { Json }
 import ./area { Area }
 import ./head { Head, Nozzle }
-import ./mark { Mark, are_all_separate, are_separate }
+import ./mark { Mark, are_all_separate, are_separate, have_different_nozzles }
 import ./row_choice { RowChoice }
 
 // A step needs one dot for its dash, and one for the gap after it.
@@ -73,7 +73,7 @@ pub fn Staircase.marks(self, head: Head, area: Area) -> List<Mark> {
     }
   }
 
-  claim are_all_separate(result)
+  claim are_all_separate(result) and have_different_nozzles(result)
   claim every mark in result { head.has(mark.nozzle) and mark.is_inside(area) }
 
   // In any staircase, a nozzle of its rows has one mark if that fits, and no other nozzle has any.

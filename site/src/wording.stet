@@ -97,6 +97,20 @@ fn ruler_advice(ruler: Ruler, reach: Int) -> Advice {
 
 // How much a traced dot says about its nozzle. `x` is the dot's place along the mark.
 pub fn trace_advice(head: Head, layers: [Layer], found: Hit?, x: Int) -> Advice {
+  // For a dot of a dash, it says "This mark is separate" just when that dash tests its nozzle.
+  claim if found is some(dash) and dash.is_in(layers) and dash.mark.covers(x, dash.mark.y) {
+    if layers[dash.at].block.pattern is :staircase(_) {
+      result.is_warning != dash.is_separate(layers)
+    }
+  }
+
+  // A line of a solid patch is never passed off as a test.
+  claim if found is some(line)
+      and line.is_in(layers)
+      and layers[line.at].block.pattern is :solid(_) {
+    result.is_warning
+  }
+
   hit = found else return warning("This nozzle never fires, so the chart can't show it failing.")
   sharing = nozzles_at(layers, x, hit.mark.y).map(nozzle => head.nozzle_name(nozzle))
   if sharing.size > 1 {
