@@ -14,6 +14,11 @@ pub fn Mark.nearest_x(self, x: Int) -> Int { x.clamp(@x, @end() - 1) }
 
 pub fn Mark.covers(self, x: Int, y: Int) -> Bool { y == @y and @x <= x < @end() }
 
+// How many of the marks print on a dot.
+pub spec fn drops_on(marks: [Mark], x: Int, y: Int) -> Int {
+  marks.count(mark => mark.y == y and mark.x <= x < mark.x + mark.length)
+}
+
 pub fn Mark.is_inside(self, area: Area) -> Bool {
   area.x <= @x and @end() <= area.right() and area.y <= @y < area.bottom()
 }

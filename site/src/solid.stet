@@ -2,7 +2,7 @@
 import json { Json }
 import ./area { Area }
 import ./head { Head, Nozzle }
-import ./mark { Mark }
+import ./mark { Mark, drops_on }
 import ./row_choice { RowChoice }
 
 pub data Solid is Json { rows: RowChoice = :every_row }
@@ -16,20 +16,58 @@ pub fn nozzle_for_line(head: Head, row: Int, line: Int) -> Nozzle {
   require 0 <= row < head.rows.size and line >= 0
   claim head.has(result) and result.row == row
 
+  // A line is printed by the nozzle that's on it or just above, once the paper has moved on.
+  spec band = head.rows[row].nozzles * head.pitch
+  claim 0 <= line % band - result.index * head.pitch < head.pitch
+
   Nozzle { row, index: line / head.pitch % head.rows[row].nozzles }
 }
 
+// Where a stripe begins, and the one before it ends. The stripes share the width evenly.
+fn stripe_edge(area: Area, panel: Int, panels: Int) -> Int { area.x + area.width * panel / panels }
+
 pub fn Solid.marks(self, head: Head, area: Area) -> List<Mark> {
+  require @rows.suits(head)
   claim every mark in result { head.has(mark.nozzle) and mark.is_inside(area) }
+
+  // Each dot of the patch is printed exactly once.
+  claim every x in area.x..area.x + area.width {
+    every y in area.y..area.y + area.height { drops_on(result, x, y) == 1 }
+  }
+
+  // Each line is the right nozzle's, in the stripe of a row that the patch uses.
+  claim every mark in result {
+    row = mark.nozzle.row
+    mark.nozzle == nozzle_for_line(head, row, mark.y - area.y) and match @rows {
+      :every_row => mark.x == area.x + area.width * row / head.rows.size
+      :only(chosen) => row == chosen
+    }
+  }
 
   panels = @rows.panel_count(head)
   var marks = List<Mark>()
   for row in 0..head.rows.size {
+    invariant every x in area.x..area.x + area.width {
+      done = match @rows {
+        :every_row => row
+        :only(chosen) => if chosen < row { 1 } else { 0 }
+      }
+
+      every y in area.y..area.y + area.height {
+        drops_on(marks, x, y) == if x < stripe_edge(area, done, panels) { 1 } else { 0 }
+      }
+    }
+
     panel = @rows.panel_of(row)
-    left = area.x + area.width * panel / panels
-    right = area.x + area.width * (panel + 1) / panels
+    (left, right) = (stripe_edge(area, panel, panels), stripe_edge(area, panel + 1, panels))
     if not @rows.has(row) or left == right { continue }
     for line in 0..area.height {
+      invariant every x in area.x..area.x + area.width {
+        every y in area.y..area.y + area.height {
+          drops_on(marks, x, y) == if x < left or (x < right and y < area.y + line) { 1 } else { 0 }
+        }
+      }
+
       nozzle = nozzle_for_line(head, row, line)
       marks.push(Mark { nozzle, x: left, y: area.y + line, length: right - left })
     }

@@ -29,3 +29,8 @@ test "every dot of a patch is printed exactly once" (head: Head, width: Small, h
   drawn = sketch(Solid {}.marks(head, area), area)
   expect not drawn.has('.') and not drawn.has('!')
 }
+
+test "a patch that's narrower than its rows is still filled" {
+  marks = Solid {}.marks(tiny_head(), Area { x: 4, y: 0, width: 1, height: 2 })
+  expect marks.map(mark => (mark.nozzle.row, mark.x, mark.y)) == [(1, 4, 0), (1, 4, 1)]
+}
