@@ -28,6 +28,13 @@ fn Ruler.length(self, area: Area) -> Int {
   if @direction == :across { area.width } else { area.height }
 }
 
+fn Ruler.depth(self, area: Area) -> Int {
+  if @direction == :across { area.height } else { area.width }
+}
+
+// Each row's ticks need a dot of the ruler's depth.
+pub fn Ruler.has_room_for_both_rows(self, area: Area) -> Bool { @depth(area) >= 2 }
+
 // The ticks go from -reach to reach, so a longer ruler can measure a larger error.
 pub fn Ruler.reach(self, area: Area) -> Numeral {
   ((@length(area) - 2 * margin) / (2 * least_spacing)).clamp(0, longest_reach)
@@ -70,11 +77,8 @@ fn Ruler.label(self, number: Numeral, along: Int) -> List<Stroke> {
 fn Ruler.strokes(self, area: Area) -> List<(RowIndex, Stroke)> {
   claim every (row, _) in result { row == @reference or row == @compared }
 
-  (depth, label_depth) = match @direction {
-    :across => (area.height, numeral_height + numeral_gap)
-    :down => (area.width, widest_numeral + numeral_gap)
-  }
-
+  depth = @depth(area)
+  label_depth = numeral_gap + if @direction == :across { numeral_height } else { widest_numeral }
   has_labels = depth >= label_depth + 2 * shortest_tick
   start = if has_labels { label_depth } else { 0 }
   length = max((depth - start) / 2, 1)

@@ -1,4 +1,5 @@
 // What the page calls a block, and says about a block or a mark.
+import ./area { Area }
 import ./block { Block, Pattern }
 import ./head { Head }
 import ./layer { Layer, is_clear }
@@ -8,6 +9,7 @@ import ./staircase { Staircase }
 import ./tracing { Hit, nozzles_at }
 
 const needs_two_rows = "A ruler needs two different rows to compare."
+const too_thin = "It's too thin to hold both rows' ticks."
 
 pub data Advice { text: Text, is_warning: Bool = false }
 
@@ -57,7 +59,7 @@ pub fn advice(head: Head, layers: [Layer], at: Int) -> Advice {
   match block.pattern {
     :staircase(stairs) => staircase_advice(head, layers, at, stairs)
     :solid(_) => Advice { text: "A patch shows streaks, but tests no nozzle by itself." }
-    :ruler(ruler) => ruler_advice(ruler, ruler.reach(block.area))
+    :ruler(ruler) => ruler_advice(ruler, block.area)
   }
 }
 
@@ -85,11 +87,14 @@ fn staircase_advice(head: Head, layers: [Layer], at: Int, stairs: Staircase) -> 
   }
 }
 
-fn ruler_advice(ruler: Ruler, reach: Int) -> Advice {
+fn ruler_advice(ruler: Ruler, area: Area) -> Advice {
+  reach = ruler.reach(area)
   if ruler.reference == ruler.compared {
     warning(needs_two_rows)
   } else if reach == 0 {
     warning("It's too short to measure anything.")
+  } else if not ruler.has_room_for_both_rows(area) {
+    warning(too_thin)
   } else {
     Advice { text: "It measures an error of up to {reach.with_noun("dot", "dots")} each way." }
   }
@@ -124,12 +129,13 @@ pub fn trace_advice(head: Head, layers: [Layer], found: Hit?, x: Int) -> Advice 
     }
     :staircase(_) => warning("Another block touches this mark, so it doesn't test its nozzle.")
     :solid(_) => warning("Lines in a solid patch run together. Confirm the nozzle on a staircase.")
+    :ruler(ruler) if ruler.reference == ruler.compared => warning(needs_two_rows)
+    :ruler(ruler) if not ruler.has_room_for_both_rows(block.area) => warning(too_thin)
     :ruler(ruler) => ruler_reading(head, ruler, ruler.reading_at(block.area, x, hit.mark.y))
   }
 }
 
 fn ruler_reading(head: Head, ruler: Ruler, number: Int) -> Advice {
-  if ruler.reference == ruler.compared { return warning(needs_two_rows) }
   way = match ruler.direction {
     :across => if number < 0 { "left of" } else { "right of" }
     :down => if number < 0 { "above" } else { "below" }

@@ -1,5 +1,5 @@
-import ./area { Area }
 import ./helpers { ruler_at, solid_at, staircase_at, tiny_head }
+import ./tracing { nearest_mark }
 
 // What the page says about the first block.
 fn said_of(blocks: [Block]) -> Advice {
@@ -22,4 +22,39 @@ test "a staircase of one row answers only for that row" {
     == Advice { text: "Every nozzle of row C has one separate mark." }
   expect said_of([Block { pattern, area: Area { ..area, height: 5 } }, solid_at(0, 2, 2, 1)])
     == warning("There's no room for 1 mark. Another block touches 2 marks, which can't count.")
+}
+
+test "a ruler that has no room for its compared row's ticks doesn't claim to measure" {
+  expect said_of([ruler_at(0, 0, 216, 1)]) == warning("It's too thin to hold both rows' ticks.")
+  expect said_of([ruler_at(0, 0, 216, 2)])
+    == Advice { text: "It measures an error of up to 5 dots each way." }
+
+  pattern = Pattern.ruler(Ruler { reference: 0, compared: 1, direction: :down })
+  expect said_of([Block { pattern, area: Area { x: 0, y: 0, width: 1, height: 216 } }])
+    == warning("It's too thin to hold both rows' ticks.")
+}
+
+// What the page says about a dot of the only block.
+fn traced_at(block: Block, x: Int, y: Int) -> Text {
+  layers = [Layer(tiny_head(), block)]
+  trace_advice(tiny_head(), layers, nearest_mark(layers, x, y, 0), x).text
+}
+
+test "a tick has a reading only if there's another row's to compare it with" {
+  ruler = ruler_at(0, 0, 216, 2)
+  expect traced_at(ruler, 7, 0)
+    == "If the ticks at -5 line up on your print, C lands 5 dots (500 µm) left of K."
+  expect traced_at(ruler, 107, 1) == "If the ticks at 0 line up on your print, C is aligned with K."
+  expect traced_at(ruler_at(0, 0, 216, 1), 7, 0) == "It's too thin to hold both rows' ticks."
+  expect traced_at(Block { ..ruler, pattern: :ruler(Ruler { reference: 1, compared: 1 }) }, 7, 0)
+    == "A ruler needs two different rows to compare."
+}
+
+test "a ruler that measures down reads above and below" {
+  pattern = Pattern.ruler(Ruler { reference: 1, compared: 0, direction: :down })
+  ruler = Block { pattern, area: Area { x: 0, y: 0, width: 2, height: 56 } }
+  expect traced_at(ruler, 0, 7)
+    .ends_with("at -1 line up on your print, K lands 1 dot (100 µm) above C.")
+  expect traced_at(ruler, 1, 46)
+    .ends_with("at 1 line up on your print, K lands 1 dot (100 µm) below C.")
 }
