@@ -44,6 +44,8 @@ pub fn Block.marks(self, head: Head) -> List<Mark> {
   claim every mark in result { head.has(mark.nozzle) and mark.is_inside(@area) }
   claim if @pattern is :staircase(_) { are_all_separate(result) and have_different_nozzles(result) }
   claim if @pattern is :staircase(stairs) { result == stairs.marks(head, @area) }
+  claim if @pattern is :solid(patch) { result == patch.marks(head, @area) }
+  claim if @pattern is :ruler(ruler) { result == ruler.marks(head, @area) }
 
   match @pattern {
     :staircase(stairs) => stairs.marks(head, @area)

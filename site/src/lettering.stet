@@ -1,7 +1,5 @@
 // The small numerals that the head prints beside a ruler's ticks.
-
-// A filled rectangle, measured from the corner of whatever it's part of.
-pub data Stroke { x: Int, y: Int, width: Int, height: Int } where width >= 1
+import ./stroke { Stroke }
 
 pub type Numeral = Int where -9 <= it <= 9
 
@@ -11,9 +9,12 @@ const cell = 2
 pub const numeral_height = 5 * cell
 pub const widest_numeral = 7 * cell
 
-const minus = "... ... ### ... ..."
+// Five lines of three cells, with spaces between them.
+type Picture = Text where it.size == 19
 
-const digits: List<Text> = [
+const minus: Picture = "... ... ### ... ..."
+
+const digits: List<Picture> = [
   "### #.# #.# #.# ###",
   ".#. ##. .#. .#. ###",
   "### ..# ### #.. ###",
@@ -32,11 +33,17 @@ pub fn numeral_width(number: Numeral) -> Int {
 
 // The strokes of a number whose top left corner is at (x, y).
 pub fn numeral(number: Numeral, x: Int, y: Int) -> List<Stroke> {
+  claim every stroke in result {
+    stroke.ends_by(x + numeral_width(number) + cell, y + numeral_height)
+  }
+
   if number >= 0 { return glyph(digits[number], x, y) }
   glyph(minus, x, y) + glyph(digits[-number], x + 4 * cell, y)
 }
 
-fn glyph(picture: Str, x: Int, y: Int) -> List<Stroke> {
+fn glyph(picture: Picture, x: Int, y: Int) -> List<Stroke> {
+  claim every stroke in result { stroke.ends_by(x + 4 * cell, y + numeral_height) }
+
   var strokes = List<Stroke>()
   for at, symbol in picture.bytes {
     if symbol != '#' { continue }

@@ -19,6 +19,12 @@ pub spec fn drops_on(marks: [Mark], x: Int, y: Int) -> Int {
   marks.count(mark => mark.y == y and mark.x <= x < mark.x + mark.length)
 }
 
+pub spec fn row_prints_on(marks: [Mark], row: Int, x: Int, y: Int) -> Bool {
+  any mark in marks {
+    mark.nozzle.row == row and mark.y == y and mark.x <= x < mark.x + mark.length
+  }
+}
+
 pub fn Mark.is_inside(self, area: Area) -> Bool {
   area.x <= @x and @end() <= area.right() and area.y <= @y < area.bottom()
 }

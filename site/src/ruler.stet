@@ -4,9 +4,11 @@
 import json { Json }
 import ./area { Area }
 import ./head { Head, RowIndex }
-import ./lettering { Numeral, Stroke, numeral, numeral_height, numeral_width, widest_numeral }
-import ./mark { Mark }
-import ./solid { nozzle_for_line }
+import ./lettering { Numeral, numeral, numeral_height, numeral_width, widest_numeral }
+import ./mark { Mark, row_prints_on }
+import ./stroke { Stroke, fill }
+
+part vernier
 
 const longest_reach = 9
 const tick_width = 2
@@ -40,6 +42,11 @@ pub fn Ruler.reach(self, area: Area) -> Numeral {
   ((@length(area) - 2 * margin) / (2 * least_spacing)).clamp(0, longest_reach)
 }
 
+// The least ruler that measures has the ticks from -1 to 1, and a line for each row.
+pub spec fn Ruler.can_measure(self, area: Area) -> Bool {
+  @length(area) >= 56 and @depth(area) >= 2
+}
+
 // Where the reference row's tick begins, along the ruler.
 fn Ruler.tick_at(self, area: Area, number: Int) -> Int {
   spacing = (@length(area) - 2 * margin) / max(2 * @reach(area), 1)
@@ -48,9 +55,25 @@ fn Ruler.tick_at(self, area: Area, number: Int) -> Int {
 
 // The number of the ticks that are nearest to a dot of the page.
 pub fn Ruler.reading_at(self, area: Area, x: Int, y: Int) -> Int {
+  // Any dot of either row's tick reads as that tick's number.
+  spec place = if @direction == :across { x - area.x } else { y - area.y }
+  claim every side: Side {
+    every tick: Numeral {
+      if @is_on_tick(area, side, tick, place) { result == tick }
+    }
+  }
+
+  proof ticks_are_spaced(self, area)
   along = if @direction == :across { x - area.x } else { y - area.y }
-  var nearest = 0
-  for number in -@reach(area)..=@reach(area) {
+  var nearest: Numeral = 0
+  for number in -@reach(area)..@reach(area) + 1 {
+    invariant nearest.abs() <= @reach(area)
+    invariant every side: Side {
+      every tick: Numeral {
+        if tick < number and @is_on_tick(area, side, tick, along) { nearest == tick }
+      }
+    }
+
     distance = (@tick_at(area, number) - along).abs()
     if distance < (@tick_at(area, nearest) - along).abs() { nearest = number }
   }
@@ -73,23 +96,42 @@ fn Ruler.label(self, number: Numeral, along: Int) -> List<Stroke> {
   }
 }
 
-// Each stroke comes with the row that prints it. A thin ruler does without numerals.
+// The depth that the numerals take up. A thin ruler does without them.
+fn Ruler.label_depth(self, area: Area) -> Int {
+  needed = numeral_gap + if @direction == :across { numeral_height } else { widest_numeral }
+  if @depth(area) >= needed + 2 * shortest_tick { needed } else { 0 }
+}
+
+fn Ruler.tick_length(self, area: Area) -> Int { max((@depth(area) - @label_depth(area)) / 2, 1) }
+
+// Each stroke comes with the row that prints it.
 fn Ruler.strokes(self, area: Area) -> List<(RowIndex, Stroke)> {
   claim every (row, _) in result { row == @reference or row == @compared }
+  claim @draws_ticks(area, result, @reach(area) + 1)
+  claim if @can_measure(area) {
+    every (_, stroke) in result { @is_whole_or_a_label(area, stroke) }
+  }
 
-  depth = @depth(area)
-  label_depth = numeral_gap + if @direction == :across { numeral_height } else { widest_numeral }
-  has_labels = depth >= label_depth + 2 * shortest_tick
-  start = if has_labels { label_depth } else { 0 }
-  length = max((depth - start) / 2, 1)
-
+  (start, length) = (@label_depth(area), @tick_length(area))
   var strokes = List<(RowIndex, Stroke)>()
-  for number in -@reach(area)..=@reach(area) {
+  for number in -@reach(area)..@reach(area) + 1 {
+    invariant @draws_ticks(area, strokes, number)
+
     along = @tick_at(area, number)
+    prove if @can_measure(area) {
+      0 <= min(along, along - number) and max(along, along - number) + tick_width <= @length(area)
+    } by {
+      ticks_are_inside(self, area, number)
+    }
+
     strokes.push((@reference, @tick(along, start, length)))
     strokes.push((@compared, @tick(along - number, start + length, length)))
-    if not has_labels { continue }
-    for stroke in @label(number, along) { strokes.push((@reference, stroke)) }
+    if start == 0 { continue }
+    for stroke in @label(number, along) {
+      invariant @draws_ticks(area, strokes, number + 1)
+
+      strokes.push((@reference, stroke))
+    }
   }
 
   strokes
@@ -98,15 +140,14 @@ fn Ruler.strokes(self, area: Area) -> List<(RowIndex, Stroke)> {
 pub fn Ruler.marks(self, head: Head, area: Area) -> List<Mark> {
   require @reference < head.rows.size and @compared < head.rows.size
   claim every mark in result { head.has(mark.nozzle) and mark.is_inside(area) }
-
-  var marks = List<Mark>()
-  for (row, stroke) in @strokes(area) {
-    for line in max(stroke.y, 0)..stroke.y + stroke.height {
-      nozzle = nozzle_for_line(head, row, line)
-      mark = Mark { nozzle, x: area.x + stroke.x, y: area.y + line, length: stroke.width }
-      if mark.is_inside(area) { marks.push(mark) }
-    }
+  claim every mark in result {
+    mark.nozzle.row == @reference or mark.nozzle.row == @compared
   }
 
+  claim if @can_measure(area) { @measures(area, result) }
+
+  marks = fill(head, area, @strokes(area))
+  prove if @can_measure(area) { @prints_ticks(area, marks) }
+  prove if @can_measure(area) { @measures(area, marks) } by { ticks_measure(self, area, marks) }
   marks
 }

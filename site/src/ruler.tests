@@ -51,3 +51,22 @@ test "a dot reads as the nearest pair of ticks" {
   expect [107, 128, 147, 166, 185].map(x => across.reading_at(area, x, 0)) == [-2, -1, 0, 1, 2]
   expect [307, 328, 346].map(y => down.reading_at(area, 0, y)) == [-1, 0, 1]
 }
+
+test "each tick has its own numeral beside it" {
+  (ruler, area) = each(
+    (across, Area { x: 0, y: 0, width: 376, height: 30 }),
+    (down, Area { x: 0, y: 0, width: 34, height: 376 }),
+  )
+
+  // The tick for 0 is on dots 187 and 188, and the ticks are 20 apart.
+  var numerals = List<(RowIndex, Stroke)>()
+  for number in -9..=9 {
+    (middle, width) = (188 + 20 * number, if number < 0 { 14 } else { 6 })
+    (x, y) = if ruler == across { (middle - width / 2, 0) } else { (14 - width, middle - 5) }
+    for stroke in numeral(number, x, y) { numerals.push((0, stroke)) }
+  }
+
+  marks = ruler.marks(tiny_head(), area)
+  expect marks.filter(mark => if ruler == across { mark.y < 14 } else { mark.x < 18 })
+    == fill(tiny_head(), area, numerals)
+}

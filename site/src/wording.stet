@@ -55,6 +55,11 @@ pub fn advice(head: Head, layers: [Layer], at: Int) -> Advice {
     result.is_warning != (stairs.gives_each_one_mark(head, layer.marks) and is_untouched)
   }
 
+  // It says that a ruler measures just when that has two rows, and the room to compare them.
+  claim if layer.block.pattern is :ruler(ruler) {
+    result.is_warning != (ruler.reference != ruler.compared and ruler.can_measure(area))
+  }
+
   block = layers[at].block
   match block.pattern {
     :staircase(stairs) => staircase_advice(head, layers, at, stairs)

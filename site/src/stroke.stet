@@ -1,0 +1,71 @@
+import ./area { Area }
+import ./head { Head, RowIndex }
+import ./mark { Mark }
+import ./solid { nozzle_for_line }
+
+// A filled rectangle, measured from the corner of whatever it's part of.
+pub data Stroke { x: Int, y: Int, width: Int, height: Int } where width >= 1
+
+pub spec fn Stroke.covers(self, x: Int, y: Int) -> Bool {
+  @x <= x < @x + @width and @y <= y < @y + @height
+}
+
+pub spec fn Stroke.ends_by(self, right: Int, bottom: Int) -> Bool {
+  @x + @width <= right and @y + @height <= bottom
+}
+
+// Prints each stroke with its row. One that sticks out at the side of the area is left out.
+pub fn fill(head: Head, area: Area, strokes: [(RowIndex, Stroke)]) -> List<Mark> {
+  proved require every (row, _) in strokes { row < head.rows.size }
+  claim every mark in result { head.has(mark.nozzle) and mark.is_inside(area) }
+  claim every mark in result {
+    mark.nozzle == nozzle_for_line(head, mark.nozzle.row, mark.y - area.y)
+  }
+
+  claim every mark in result {
+    any (row, stroke) in strokes { is_line_of(mark, area, row, stroke) }
+  }
+
+  claim every (row, stroke) in strokes {
+    is_filled(result, area, row, stroke, stroke.y + stroke.height)
+  }
+
+  var marks = List<Mark>()
+  for at, (row, stroke) in strokes {
+    invariant every (done_row, done) in strokes[..at] {
+      is_filled(marks, area, done_row, done, done.y + done.height)
+    }
+
+    for line in max(stroke.y, 0)..stroke.y + stroke.height {
+      invariant every (done_row, done) in strokes[..at] {
+        is_filled(marks, area, done_row, done, done.y + done.height)
+      }
+
+      invariant is_filled(marks, area, row, stroke, line)
+
+      nozzle = nozzle_for_line(head, row, line)
+      mark = Mark { nozzle, x: area.x + stroke.x, y: area.y + line, length: stroke.width }
+      if mark.is_inside(area) { marks.push(mark) }
+    }
+  }
+
+  marks
+}
+
+spec fn is_line_of(mark: Mark, area: Area, row: Int, stroke: Stroke) -> Bool {
+  mark.nozzle.row == row
+    and mark.x == area.x + stroke.x
+    and mark.length == stroke.width
+    and stroke.y <= mark.y - area.y < stroke.y + stroke.height
+}
+
+// Whether the marks have each line of the stroke that's due, down to just above `end`.
+spec fn is_filled(marks: [Mark], area: Area, row: Int, stroke: Stroke, end: Int) -> Bool {
+  stroke.x < 0
+    or stroke.x + stroke.width > area.width
+    or every line in max(stroke.y, 0)..min(end, area.height) {
+      any mark in marks {
+        is_line_of(mark, area, row, stroke) and mark.y == area.y + line
+      }
+    }
+}
