@@ -48,7 +48,7 @@ pub fn Coverage.standing(self, nozzle: Nozzle) -> Standing {
   if @firings(nozzle) > 0 { :blended } else { :idle }
 }
 
-spec fn dots_of(marks: [Mark], nozzle: Nozzle) -> Int {
+pub spec fn dots_of(marks: [Mark], nozzle: Nozzle) -> Int {
   claim result >= 0 and (result == 0) == every mark in marks { mark.nozzle != nozzle }
 
   marks.sum(mark => if mark.nozzle == nozzle { mark.length } else { 0 })

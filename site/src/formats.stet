@@ -1,8 +1,11 @@
 // The CSV files that a chart exports as. No field holds typed text, so none needs quoting.
+import ./coverage { Coverage, dots_of }
 import ./head { Head, Nozzle }
 import ./layer { Layer }
 import ./mark { Mark }
 import ./report { Entry }
+
+part exported
 
 const dot_columns = "x,y,ink,row,nozzle,head_x,head_y"
 
@@ -12,6 +15,10 @@ fn nozzle_fields(head: Head, nozzle: Nozzle) -> Text {
 
 // Where the top of the head's first row has to be, for a mark's nozzle to be over its first dot.
 fn head_position(head: Head, mark: Mark) -> (Int, Int) {
+  spec nozzle = mark.nozzle
+  claim result.0 + nozzle.row * head.row_gap == mark.x
+  claim result.1 + head.rows[nozzle.row].offset + nozzle.index * head.pitch == mark.y
+
   (mark.x - mark.nozzle.row * head.row_gap, mark.y - head.depth_of(mark.nozzle))
 }
 
@@ -33,13 +40,22 @@ pub fn write_dots_csv(head: Head, layers: [Layer], write: fn(Str), piece_lines: 
 }
 
 fn dot_lines(head: Head, mark: Mark) -> Text {
+  claim result == dots_in(mark).map(dot => dot_line(head, dot)).join("")
+
   (head_x, head_y) = head_position(head, mark)
   (middle, end) = (",{mark.y},{nozzle_fields(head, mark.nozzle)},", ",{head_y}\n")
-  List.filled_by(mark.length, dot => "{mark.x + dot}{middle}{head_x + dot}{end}").join("")
+  lines = List.filled_by(mark.length, dot => "{mark.x + dot}{middle}{head_x + dot}{end}")
+  prove every at, line in lines { line == dot_line(head, dots_in(mark)[at]) }
+  prove lines == dots_in(mark).map(dot => dot_line(head, dot))
+  lines.join("")
 }
 
 // This has a line for each mark, which is that of its first dot and then its length.
 pub fn runs_csv(head: Head, layers: [Layer]) -> Text {
+  claim result
+    == "{dot_columns},length\n"
+      + layers.flat_map(layer => layer.marks.flat_map(mark => run_line(head, mark)))
+
   var csv = "{dot_columns},length\n"
   for layer in layers {
     for mark in layer.marks {

@@ -18,13 +18,18 @@ pub fn small_chart(seed: u32) -> Chart {
   }
 
   (pitch, row_gap) = (1 + dice.below(3), 1 + dice.below(30))
-  var chart = Chart(Head { name: "", dpi: 300, pitch, row_gap, rows }, Paper { width: 130, height: 130 })
+  var chart =
+    Chart(Head { name: "", dpi: 300, pitch, row_gap, rows }, Paper { width: 130, height: 130 })
   for _ in 0..dice.below(5) {
     (row, other) = (dice.below(rows.size), dice.below(rows.size))
     choice: RowChoice = if dice.below(3) == 0 { :only(row) } else { :every_row }
     pattern: Pattern = match dice.below(4) {
       0 => :solid(Solid { rows: choice })
-      1 => :ruler(Ruler { reference: row, compared: other, direction: Direction.all[dice.below(2)] })
+      1 => :ruler(Ruler {
+        reference: row,
+        compared: other,
+        direction: Direction.all[dice.below(2)],
+      })
       else => :staircase(Staircase { rows: choice, steps: 2 + dice.below(4) })
     }
 

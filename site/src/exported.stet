@@ -1,0 +1,51 @@
+part of formats
+
+// What the exported files have to hold.
+spec data Dot { nozzle: Nozzle, x: Int, y: Int }
+
+spec fn dots_in(mark: Mark) -> List<Dot> {
+  range_list(0, mark.length).map(at => Dot { nozzle: mark.nozzle, x: mark.x + at, y: mark.y })
+}
+
+spec fn dot_fields(head: Head, dot: Dot) -> [u8] {
+  head_x = dot.x - dot.nozzle.row * head.row_gap
+  head_y = dot.y - head.rows[dot.nozzle.row].offset - dot.nozzle.index * head.pitch
+  "{dot.x},{dot.y},{nozzle_fields(head, dot.nozzle)},{head_x},{head_y}"
+}
+
+spec fn dot_line(head: Head, dot: Dot) -> [u8] { dot_fields(head, dot) + "\n" }
+
+spec fn run_line(head: Head, mark: Mark) -> [u8] {
+  dot_fields(head, Dot { nozzle: mark.nozzle, x: mark.x, y: mark.y }) + ",{mark.length}\n"
+}
+
+// A nozzle has as many dots in the runs as it has firings in the report.
+pub proof fn the_dots_are_the_firings(layers: [Layer], nozzle: Nozzle) {
+  claim dots_on(layers).count(dot => dot.nozzle == nozzle) == Coverage(layers).firings(nozzle)
+
+  count_in_layers(layers, nozzle)
+}
+
+spec fn dots_on(layers: [Layer]) -> List<Dot> {
+  layers.flat_map(layer => layer.marks.flat_map(dots_in))
+}
+
+proof fn count_in_layers(layers: [Layer], nozzle: Nozzle) {
+  claim dots_on(layers).count(dot => dot.nozzle == nozzle)
+    == layers.sum(layer => dots_of(layer.marks, nozzle))
+
+  if layers.last() is some(last) {
+    count_in_layers(layers[..layers.size - 1], nozzle)
+    count_in_marks(last.marks, nozzle)
+  }
+}
+
+proof fn count_in_marks(marks: [Mark], nozzle: Nozzle) {
+  claim marks.flat_map(dots_in).count(dot => dot.nozzle == nozzle) == dots_of(marks, nozzle)
+
+  if marks.last() is some(last) {
+    count_in_marks(marks[..marks.size - 1], nozzle)
+    prove dots_in(last).count(dot => dot.nozzle == nozzle)
+      == if last.nozzle == nozzle { last.length } else { 0 }
+  }
+}
