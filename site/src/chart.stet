@@ -44,23 +44,39 @@ fn Chart.accepts(self, block: Block) -> Bool {
   @paper.holds(block.area) and block.pattern.suits(@head)
 }
 
+spec fn Chart.differs_only_in_blocks(self, other: Chart) -> Bool {
+  @head == other.head and @paper == other.paper and @missing == other.missing
+}
+
 pub fn Chart.add(edit self, block: Block) {
   require @blocks.size < max_blocks and @accepts(block)
+  claim @blocks == old @blocks + [block] and @differs_only_in_blocks(old self)
 
   @blocks.push(block)
 }
 
 pub fn Chart.replace(edit self, at: Int, block: Block) {
   require 0 <= at < @blocks.size and @accepts(block)
+  claim @blocks == (old @blocks).with_item_at(at, block) and @differs_only_in_blocks(old self)
 
   @blocks[at] = block
 }
 
 pub fn Chart.drag(edit self, at: Int, grip: Grip, dx: Int, dy: Int) {
+  require 0 <= at < @blocks.size
+  spec held = old @blocks[at]
+  claim @blocks
+    == (old @blocks).with_item_at(at, Block { ..held, area: grip.drag(held.area, dx, dy, @paper) })
+  claim @differs_only_in_blocks(old self)
+
   @blocks[at].area = grip.drag(@blocks[at].area, dx, dy, @paper)
 }
 
-pub fn Chart.remove(edit self, at: Int) { _ = @blocks.remove(at) }
+pub fn Chart.remove(edit self, at: Int) {
+  claim @blocks == (old @blocks).without(at) and @differs_only_in_blocks(old self)
+
+  _ = @blocks.remove(at)
+}
 
 pub fn Chart.clear_blocks(edit self) { @blocks.clear() }
 

@@ -27,6 +27,21 @@ pub fn Grip.drag(self, area: Area, dx: Int, dy: Int, paper: Paper) -> Area {
   claim if self == :body { result.width == area.width and result.height == area.height }
   claim if dx == 0 and dy == 0 { result == area }
 
+  // The edges that are held follow the pointer as far as they can, and the others stay put.
+  claim if self == :body {
+    result.x == max(0, min(area.x + dx, paper.width - area.width))
+      and result.y == max(0, min(area.y + dy, paper.height - area.height))
+  } else {
+    left = area.x + if self is :top_left | :left | :bottom_left { dx } else { 0 }
+    right = area.right() + if self is :top_right | :right | :bottom_right { dx } else { 0 }
+    top = area.y + if self is :top_left | :top | :top_right { dy } else { 0 }
+    bottom = area.bottom() + if self is :bottom_left | :bottom | :bottom_right { dy } else { 0 }
+    result.x == max(0, min(left, area.right() - 1))
+      and result.right() == max(area.x + 1, min(right, paper.width))
+      and result.y == max(0, min(top, area.bottom() - 1))
+      and result.bottom() == max(area.y + 1, min(bottom, paper.height))
+  }
+
   (x, width) = @across.drag(area.x, area.width, dx, paper.width)
   (y, height) = @down.drag(area.y, area.height, dy, paper.height)
   Area { x, y, width, height }
