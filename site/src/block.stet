@@ -1,6 +1,6 @@
 import json { Json }
 import ./area { Area }
-import ./head { Head, RowIndex, renumbered }
+import ./head { Head, RowIndex, former_row, renumbered }
 import ./mark { Mark, are_all_separate, have_different_nozzles }
 import ./ruler { Ruler }
 import ./solid { Solid }
@@ -23,6 +23,9 @@ pub fn Pattern.suits(self, head: Head) -> Bool {
 
 // The same pattern once a row has left the head, or none if it can't do without that row.
 pub fn Pattern.without_row(self, row: RowIndex) -> Pattern? {
+  claim (result is none) == @names_row(row)
+  claim if result is some(pattern) { pattern.stands_for(self, row) }
+
   match self {
     :staircase(stairs) =>
       Pattern.staircase(Staircase { ..stairs, rows: try stairs.rows.without_row(row) })
@@ -32,6 +35,27 @@ pub fn Pattern.without_row(self, row: RowIndex) -> Pattern? {
       compared = try renumbered(ruler.compared, row)
       Pattern.ruler(Ruler { ..ruler, reference, compared })
     }
+  }
+}
+
+pub spec fn Pattern.names_row(self, row: RowIndex) -> Bool {
+  match self {
+    :staircase(stairs) => stairs.rows == :only(row)
+    :solid(patch) => patch.rows == :only(row)
+    :ruler(ruler) => ruler.reference == row or ruler.compared == row
+  }
+}
+
+// Whether this prints what `former` did, with the same rows, before another was removed.
+pub spec fn Pattern.stands_for(self, former: Pattern, removed: Int) -> Bool {
+  match (self, former) {
+    (:staircase(now), :staircase(was)) =>
+      now.steps == was.steps and now.rows.stands_for(was.rows, removed)
+    (:solid(now), :solid(was)) => now.rows.stands_for(was.rows, removed)
+    (:ruler(now), :ruler(was)) => now.direction == was.direction
+      and former_row(now.reference, removed) == was.reference
+      and former_row(now.compared, removed) == was.compared
+    else => false
   }
 }
 

@@ -4,7 +4,7 @@ import json { Json }
 import ./area { Extent, Paper, are_apart }
 import ./block { Block }
 import ./grip { Grip }
-import ./head { Head, Nozzle, RowIndex, renumbered }
+import ./head { Head, Nozzle, RowIndex, former_row, renumbered }
 import ./layer { Layer }
 
 // Every dash is compared with every block at each step of a drag, which this keeps quick.
@@ -100,6 +100,12 @@ pub fn Chart.set_paper(edit self, wanted: Paper) {
 
 // Blocks and findings that need a row or a nozzle that the new head lacks are dropped.
 pub fn Chart.set_head(edit self, head: Head) {
+  claim @head == head and @paper == old @paper
+  claim @blocks == (old @blocks).filter(block => block.pattern.suits(head))
+  claim every nozzle: Nozzle {
+    @missing.has(nozzle) == ((old @missing).has(nozzle) and head.has(nozzle))
+  }
+
   @blocks.retain(block => block.pattern.suits(head))
   @missing.retain(nozzle => head.has(nozzle))
   @head = head
@@ -108,6 +114,23 @@ pub fn Chart.set_head(edit self, head: Head) {
 // The blocks and findings of the other rows stay with those rows.
 pub fn Chart.remove_row(edit self, row: RowIndex) {
   require row < @head.rows.size and @head.rows.size > 1
+  claim @head.rows == (old @head.rows).without(row)
+  claim @head == Head { ..old @head, rows: @head.rows } and @paper == old @paper
+
+  // A nozzle is missing just if it was before, under its row's former number.
+  claim every nozzle: Nozzle {
+    @missing.has(nozzle) == any was in old @missing {
+      was.row == former_row(nozzle.row, row) and was.index == nozzle.index
+    }
+  }
+
+  // Just the blocks that named the row go. The others keep their order, their places and their
+  // rows.
+  spec kept = (old @blocks).filter(block => not block.pattern.names_row(row))
+  claim @blocks.size == kept.size
+  claim every at, block in @blocks {
+    block.area == kept[at].area and block.pattern.stands_for(kept[at].pattern, row)
+  }
 
   var head = copy @head
   _ = head.rows.remove(row)

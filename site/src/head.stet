@@ -112,3 +112,8 @@ pub fn renumbered(row: RowIndex, removed: RowIndex) -> RowIndex? {
   if row == removed { return none }
   if row > removed { row - 1 } else { row }
 }
+
+// The index that a row had before another was removed.
+pub spec fn former_row(row: Int, removed: Int) -> Int {
+  if row < removed { row } else { row + 1 }
+}

@@ -1,5 +1,5 @@
 import json { Json }
-import ./head { Head, RowIndex, renumbered }
+import ./head { Head, RowIndex, former_row, renumbered }
 
 // The rows that a block prints with. Each gets a panel of the block, side by side.
 pub type RowChoice = every_row | only(RowIndex)
@@ -32,5 +32,13 @@ pub fn RowChoice.without_row(self, removed: RowIndex) -> RowChoice? {
   match self {
     :every_row => RowChoice.every_row
     :only(row) => RowChoice.only(try renumbered(row, removed))
+  }
+}
+
+// Whether this means the rows that `former` did, before another was removed.
+pub spec fn RowChoice.stands_for(self, former: RowChoice, removed: Int) -> Bool {
+  match self {
+    :every_row => former == :every_row
+    :only(row) => former is :only(was) and was == former_row(row, removed)
   }
 }
