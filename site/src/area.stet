@@ -20,4 +20,6 @@ pub spec fn are_apart(a: Area, b: Area) -> Bool {
 
 pub data Paper is Json { width: Extent, height: Extent }
 
+pub const largest_paper = Paper { width: max_extent, height: max_extent }
+
 pub fn Paper.holds(self, area: Area) -> Bool { area.right() <= @width and area.bottom() <= @height }

@@ -2,7 +2,7 @@
 import ./area { Area, Extent, Paper, max_extent }
 import ./block { Block, Pattern }
 import ./chart { Chart }
-import ./head { Head }
+import ./head { Head, Nozzle }
 import ./standard_layout { margin, standard_blocks }
 
 const smallest_paper = Paper { width: 1, height: 1 }
@@ -15,9 +15,18 @@ pub fn standard_chart(head: Head) -> Chart {
 
 // Replaces the blocks with the standard ones, on a page that just holds them.
 pub fn lay_out(edit chart: Chart) {
+  // So it tests every nozzle, as report.stet proves.
+  claim chart.has_clear_staircase_at(0)
+  claim chart.head == old chart.head and chart.missing == old chart.missing
+  claim never panics
+
   chart.clear_blocks()
   chart.set_paper(smallest_paper)
-  for block in standard_blocks(chart.head) {
+  blocks = standard_blocks(chart.head)
+  for at, block in blocks {
+    invariant chart.blocks == blocks[..at]
+    invariant chart.head == old chart.head and chart.missing == old chart.missing
+
     make_room(edit chart, block.area)
     chart.add(block)
   }
@@ -33,8 +42,25 @@ pub fn has_standard_layout(chart: Chart) -> Bool {
 pub fn change_head(edit chart: Chart, make_change: fn(edit Chart)) {
   (was_standard, old_head) = (has_standard_layout(chart), copy chart.head)
   make_change(edit chart)
-  if was_standard { return lay_out(edit chart) }
+  if was_standard { lay_out(edit chart) } else { keep_staircases_full(edit chart, old_head) }
+}
+
+fn keep_staircases_full(edit chart: Chart, old_head: Head) {
+  claim chart.head == old chart.head and chart.missing == old chart.missing
+  claim chart.blocks.size == old chart.blocks.size
+  claim every at, was in old chart.blocks { follows(chart.blocks[at], chart.head, was, old_head) }
+
   for at in 0..chart.blocks.size {
+    invariant chart.head == old chart.head and chart.missing == old chart.missing
+    invariant chart.blocks.size == old chart.blocks.size
+    invariant every place, was in old chart.blocks {
+      if place < at {
+        follows(chart.blocks[place], chart.head, was, old_head)
+      } else {
+        chart.blocks[place] == was
+      }
+    }
+
     was_full = chart.blocks[at].is_full_staircase(old_head)
     if was_full and not chart.blocks[at].is_full_staircase(chart.head) {
       fit_staircase(edit chart, at)
@@ -42,8 +68,31 @@ pub fn change_head(edit chart: Chart, make_change: fn(edit Chart)) {
   }
 }
 
+// A staircase that was full still is, and any other block is as it was.
+spec fn follows(block: Block, head: Head, was: Block, old_head: Head) -> Bool {
+  if was.is_full_staircase(old_head) {
+    block.pattern == was.pattern and block.is_full_staircase(head)
+  } else {
+    block == was
+  }
+}
+
 // Makes a staircase as tall as the head, and wide enough for its steps.
 pub fn fit_staircase(edit chart: Chart, at: Int) {
+  claim chart.head == old chart.head and chart.missing == old chart.missing
+  claim chart.blocks == (old chart.blocks).with_item_at(at, Block {
+    ..old chart.blocks[at],
+    area: chart.blocks[at].area,
+  })
+
+  claim if chart.blocks[at].pattern is :staircase(fitted) {
+    every nozzle: Nozzle {
+      if fitted.is_for(chart.head, nozzle) {
+        fitted.has_room_for(chart.head, chart.blocks[at].area, nozzle)
+      }
+    }
+  }
+
   block = chart.blocks[at]
   :staircase(stairs) = block.pattern else return
   (width, height) = (max(block.area.width, stairs.least_width(chart.head)), chart.head.swath())

@@ -2,6 +2,7 @@ import ./coverage { Coverage }
 import ./head { Row }
 import ./helpers { solid_at, staircase_at, tiny_head }
 import ./presets
+import ./small_charts { small_chart }
 import ./solid { Solid }
 
 fn tests_every_nozzle(chart: Chart) -> Bool {
@@ -70,4 +71,21 @@ test "a block that fits nowhere goes in the corner" {
   var chart = chart_of([])
   place(edit chart, :solid(Solid {}), 7200, 7200)
   expect chart.blocks == [solid_at(0, 0, 7200, 7200)]
+}
+
+test "a new head keeps any chart's full staircases, and its findings" (seed: u32, head: Head) {
+  var before = small_chart(seed)
+  is_standard = each(false, true)
+  if is_standard { lay_out(edit before) }
+
+  var after = copy before
+  change_head(edit after, it => it.set_head(head))
+  expect after.head == head and after.missing == before.missing.filter(it => head.has(it))
+  for at, block in before.blocks.filter(it => it.pattern.suits(head)) {
+    if block.is_full_staircase(before.head) {
+      expect after.blocks[at].is_full_staircase(head)
+    } else if not is_standard {
+      expect after.blocks[at] == block
+    }
+  }
 }

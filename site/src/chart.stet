@@ -94,6 +94,10 @@ pub fn Chart.smallest_paper(self) -> Paper {
 
 // The page never shrinks so far as to cut off a block.
 pub fn Chart.set_paper(edit self, wanted: Paper) {
+  claim identical(self, Chart { ..old self, paper: @paper })
+  claim @paper.width >= wanted.width and @paper.height >= wanted.height
+  claim if every block in @blocks { wanted.holds(block.area) } { @paper == wanted }
+
   least = @smallest_paper()
   @paper = Paper { width: max(wanted.width, least.width), height: max(wanted.height, least.height) }
 }

@@ -1,6 +1,6 @@
 // The chart that the builder proposes for a head. A full staircase runs along the top. Under it are
 // a solid patch, and rulers that compare each row with the first.
-import ./area { Area }
+import ./area { Area, are_apart, largest_paper }
 import ./block { Block }
 import ./head { Head }
 import ./ruler { Ruler }
@@ -17,6 +17,12 @@ const shortest_patch = 2 * ruler_depth + margin
 const panel_width = 160
 
 pub fn standard_blocks(head: Head) -> List<Block> {
+  claim 2 <= result.size <= 2 + head.rows.size and result[0].is_full_staircase(head)
+  claim every at, block in result { at == 0 or are_apart(result[0].area, block.area) }
+  claim every block in result {
+    block.pattern.suits(head) and largest_paper.holds(block.area)
+  }
+
   least_width = narrowest_patch + 2 * ruler_length + ruler_depth + 3 * margin
   width = max(least_width, panel_width * head.rows.size)
   top = head.swath() + 2 * margin
