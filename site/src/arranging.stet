@@ -1,7 +1,7 @@
 // Finding room for blocks, and keeping them fitted to the head.
-import ./area { Area, Extent, Paper, max_extent }
+import ./area { Area, Extent, Paper, are_apart, max_extent }
 import ./block { Block, Pattern }
-import ./chart { Chart }
+import ./chart { Chart, max_blocks }
 import ./head { Head, Nozzle }
 import ./standard_layout { margin, standard_blocks }
 
@@ -46,6 +46,7 @@ pub fn change_head(edit chart: Chart, make_change: fn(edit Chart)) {
 }
 
 fn keep_staircases_full(edit chart: Chart, old_head: Head) {
+  claim never panics
   claim chart.head == old chart.head and chart.missing == old chart.missing
   claim chart.blocks.size == old chart.blocks.size
   claim every at, was in old chart.blocks { follows(chart.blocks[at], chart.head, was, old_head) }
@@ -79,6 +80,8 @@ spec fn follows(block: Block, head: Head, was: Block, old_head: Head) -> Bool {
 
 // Makes a staircase as tall as the head, and wide enough for its steps.
 pub fn fit_staircase(edit chart: Chart, at: Int) {
+  require 0 <= at < chart.blocks.size
+  claim never panics
   claim chart.head == old chart.head and chart.missing == old chart.missing
   claim chart.blocks == (old chart.blocks).with_item_at(at, Block {
     ..old chart.blocks[at],
@@ -104,12 +107,20 @@ pub fn fit_staircase(edit chart: Chart, at: Int) {
 
 // Adds a block in the first free place, and makes the page larger if that's needed.
 pub fn place(edit chart: Chart, pattern: Pattern, width: Extent, height: Extent) {
+  require chart.blocks.size < max_blocks and pattern.suits(chart.head)
+  claim never panics
+
   area = free_area(chart, width, height) else Area { x: 0, y: 0, width, height }
   make_room(edit chart, area)
   chart.add(Block { pattern, area })
 }
 
 fn free_area(chart: Chart, width: Extent, height: Extent) -> Area? {
+  // A new block that finds room spoils no other's marks.
+  claim if result is some(area) {
+    every block in chart.blocks { are_apart(block.area, area) }
+  }
+
   lefts = ([margin] + chart.blocks.map(block => block.area.right() + margin)).sorted()
   tops = ([margin] + chart.blocks.map(block => block.area.bottom() + margin)).sorted()
   widest = min(max(chart.paper.width, margin + width), max_extent)

@@ -65,6 +65,7 @@ pub fn Block.is_full_staircase(self, head: Head) -> Bool {
 
 pub fn Block.marks(self, head: Head) -> List<Mark> {
   require @pattern.suits(head)
+  claim never panics
   claim every mark in result { head.has(mark.nozzle) and mark.is_inside(@area) }
   claim if @pattern is :staircase(_) { are_all_separate(result) and have_different_nozzles(result) }
   claim if @pattern is :staircase(stairs) { result == stairs.marks(head, @area) }

@@ -25,6 +25,7 @@ pub Chart is Json
 pub fn Chart.new(head: Head, paper: Paper) -> Chart { Chart { head, paper } }
 
 pub fn Chart.layers(self) -> List<Layer> {
+  claim never panics
   claim result.size == @blocks.size
   claim every at, layer in result {
     layer.block == @blocks[at] and layer.marks == @blocks[at].marks(@head)
@@ -118,6 +119,7 @@ pub fn Chart.set_head(edit self, head: Head) {
 // The blocks and findings of the other rows stay with those rows.
 pub fn Chart.remove_row(edit self, row: RowIndex) {
   require row < @head.rows.size and @head.rows.size > 1
+  claim never panics
   claim @head.rows == (old @head.rows).without(row)
   claim @head == Head { ..old @head, rows: @head.rows } and @paper == old @paper
 

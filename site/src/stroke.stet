@@ -1,10 +1,13 @@
-import ./area { Area }
+import ./area { Area, Extent, max_extent }
 import ./head { Head, RowIndex }
 import ./mark { Mark }
 import ./solid { nozzle_for_line }
 
+// A stroke may stick out of its block, but not far.
+pub type Distance = Int where -max_extent <= it <= 2 * max_extent
+
 // A filled rectangle, measured from the corner of whatever it's part of.
-pub data Stroke { x: Int, y: Int, width: Int, height: Int } where width >= 1
+pub data Stroke { x: Distance, y: Distance, width: Extent, height: Extent }
 
 pub spec fn Stroke.covers(self, x: Int, y: Int) -> Bool {
   @x <= x < @x + @width and @y <= y < @y + @height
