@@ -3,6 +3,7 @@ import ./block { Pattern }
 import ./head { Row }
 import ./helpers { ruler_at, solid_at, staircase_at, tiny_head }
 import ./ruler { Ruler }
+import ./small_charts { small_chart }
 import ./solid { Solid }
 
 fn sample() -> Chart {
@@ -52,6 +53,19 @@ test "removing a row takes its own blocks and findings, and the rest follow thei
 
 test "a chart reads back from JSON" {
   expect json.try_decode<Chart>(json.encode(sample())) == sample()
+}
+
+test "any chart reads back from JSON" (seed: u32) {
+  chart = small_chart(seed)
+  expect json.try_decode<Chart>(json.encode(chart)) == chart
+}
+
+test "a file may have 40 blocks, and no more" {
+  extra = each(37, 38)
+  blocks = "{json.encode(solid_at(0, 0, 1, 1))},".repeat(extra)
+  file = json.encode(sample()).replace(`"blocks":[`, `"blocks":[` + blocks)
+  expect json.try_decode<Chart>(file).map(it => it.blocks.size)
+    == if extra == 37 { some(40) } else { none }
 }
 
 test "a file that breaks a rule isn't read" {

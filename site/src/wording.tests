@@ -1,4 +1,5 @@
 import ./helpers { ruler_at, solid_at, staircase_at, tiny_head }
+import ./small_charts { small_chart }
 import ./tracing { nearest_mark }
 
 // What the page says about the first block.
@@ -57,4 +58,24 @@ test "a ruler that measures down reads above and below" {
     .ends_with("at -1 line up on your print, K lands 1 dot (100 µm) above C.")
   expect traced_at(ruler, 1, 46)
     .ends_with("at 1 line up on your print, K lands 1 dot (100 µm) below C.")
+}
+
+test "any staircase's advice has the right figures, and the right row" (seed: u32) {
+  chart = small_chart(seed)
+  (head, layers) = (chart.head, chart.layers())
+  for at, layer in layers {
+    :staircase(stairs) = layer.block.pattern else continue
+    said = advice(head, layers, at).text
+    (due, promise) = match stairs.rows {
+      :every_row => (head.rows.sum(row => row.nozzles), "nozzle has one separate mark.")
+      :only(row) => (head.rows[row].nozzles, "of row {head.row_name(row)} has one separate mark.")
+    }
+
+    left_out = due - layer.marks.size
+    touched = layer.marks.count(mark => not is_clear(layers, at, mark))
+    expect said.contains("no room for {left_out} mark") == (left_out > 0)
+    expect said.contains("touches {touched} mark") == (touched > 0)
+    expect said.ends_with(promise) == (left_out + touched == 0)
+    expect said.starts_with("It's full") == (touched == 0 and layer.block.is_full_staircase(head))
+  }
 }
