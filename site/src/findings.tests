@@ -32,6 +32,26 @@ test "a finding can be taken back, or all of them cleared" {
   expect tab.count(css(".missing")) == 0
 }
 
+test "findings follow their rows when one is removed, in any layout, and Undo brings them back" {
+  tab = open_trace()
+  for name in ["K2-5", "C-48", "M-20"] {
+    tab.click(css("[data-tip^='{name}:']"))
+    tab.click("Mark as missing")
+  }
+
+  if each(false, true) {
+    tab.click("Layout")
+    tab.click("Add a ruler")
+  }
+
+  tab.click("Head")
+  tab.click("Remove row C")
+  tab.click("Trace")
+  expect tab.texts(css(".findings button")) == ["K2-5", "M-20"]
+  tab.press("ctrl+z")
+  expect tab.texts(css(".findings button")) == ["K2-5", "C-48", "M-20"]
+}
+
 test "the loupe is centered on the traced dot" {
   tab = open_trace()
   click_dot(tab, 578.0, 107.0)

@@ -44,6 +44,8 @@ test "a ruler says what it can measure" {
   tab = open_layout()
   tab.click("Ruler 2")
   expect tab.is_visible("It measures an error of up to 5 dots each way.")
+  enter(tab, "Height", "1")
+  expect tab.texts(css(".advice.caution")) == ["It's too thin to hold both rows' ticks."]
   tab.type("Measure", "Down")
   enter(tab, "Height", "50")
   expect tab.is_visible("It's too short to measure anything.")

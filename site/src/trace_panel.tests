@@ -81,6 +81,25 @@ test "a nozzle that's picked from the map may have no mark" {
   expect tab.is_visible("This nozzle never fires, so the chart can't show it failing.")
 }
 
+test "a nozzle that has left the head is no longer traced" {
+  tab = open_trace()
+  tab.click(css(`[data-tip^="C-48:"]`))
+  tab.click("Head")
+  enter(tab, "Nozzles in C", "47")
+  tab.click("Trace")
+  expect traced_name(tab) == "" and tab.is_visible("Trace a mark")
+}
+
+test "a nozzle whose first dash is hidden is shown by its clear one" {
+  tab = open_layout()
+  tab.click("Add a staircase")
+  tab.click("Solid patch 1")
+  enter(tab, "Top", "28")
+  tab.click(css(`[data-tip^="K1-1:"][data-tip$="Tested."]`))
+  expect tab.texts(css(".facts dd"))[2] == "Staircase 2, at 33, 423"
+  expect tab.is_visible("This mark is separate, so only this nozzle can leave it blank.")
+}
+
 test "a trace says when another block spoils the mark" {
   tab = open_layout()
   tab.click("Solid patch 1")
