@@ -25,7 +25,6 @@ pub fn lay_out(edit chart: Chart) {
   blocks = standard_blocks(chart.head)
   for at, block in blocks {
     invariant chart.blocks == blocks[..at]
-    invariant chart.head == old chart.head and chart.missing == old chart.missing
 
     make_room(edit chart, block.area)
     chart.add(block)
@@ -52,8 +51,6 @@ fn keep_staircases_full(edit chart: Chart, old_head: Head) {
   claim every at, was in old chart.blocks { follows(chart.blocks[at], chart.head, was, old_head) }
 
   for at in 0..chart.blocks.size {
-    invariant chart.head == old chart.head and chart.missing == old chart.missing
-    invariant chart.blocks.size == old chart.blocks.size
     invariant every place, was in old chart.blocks {
       if place < at {
         follows(chart.blocks[place], chart.head, was, old_head)

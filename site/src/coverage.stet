@@ -124,9 +124,6 @@ pub proof fn a_clear_staircase_tests_its_nozzles(layers: [Layer], own: Int) {
   }
 
   claim every mark in layers[own].marks { Coverage(layers).standing(mark.nozzle) == :tested }
-
-  prove every mark in layers[own].marks { has_paper_round_it(layers, own, mark) }
-  prove every mark in layers[own].marks { tests(layers, own, mark.nozzle) }
 }
 
 // Nobody is told that a nozzle is tested when other ink could hide its failure.

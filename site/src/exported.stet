@@ -43,9 +43,5 @@ proof fn count_in_layers(layers: [Layer], nozzle: Nozzle) {
 proof fn count_in_marks(marks: [Mark], nozzle: Nozzle) {
   claim marks.flat_map(dots_in).count(dot => dot.nozzle == nozzle) == dots_of(marks, nozzle)
 
-  if marks.last() is some(last) {
-    count_in_marks(marks[..marks.size - 1], nozzle)
-    prove dots_in(last).count(dot => dot.nozzle == nozzle)
-      == if last.nozzle == nozzle { last.length } else { 0 }
-  }
+  if marks.last() is some(last) { count_in_marks(marks[..marks.size - 1], nozzle) }
 }

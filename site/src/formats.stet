@@ -46,7 +46,6 @@ fn dot_lines(head: Head, mark: Mark) -> Text {
   (middle, end) = (",{mark.y},{nozzle_fields(head, mark.nozzle)},", ",{head_y}\n")
   lines = List.filled_by(mark.length, dot => "{mark.x + dot}{middle}{head_x + dot}{end}")
   prove every at, line in lines { line == dot_line(head, dots_in(mark)[at]) }
-  prove lines == dots_in(mark).map(dot => dot_line(head, dot))
   lines.join("")
 }
 

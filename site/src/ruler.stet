@@ -63,11 +63,9 @@ pub fn Ruler.reading_at(self, area: Area, x: Int, y: Int) -> Int {
     }
   }
 
-  proof ticks_are_spaced(self, area)
   along = if @direction == :across { x - area.x } else { y - area.y }
   var nearest: Numeral = 0
   for number in -@reach(area)..@reach(area) + 1 {
-    invariant nearest.abs() <= @reach(area)
     invariant every side: Side {
       every tick: Numeral {
         if tick < number and @is_on_tick(area, side, tick, along) { nearest == tick }
@@ -147,6 +145,8 @@ pub fn Ruler.marks(self, head: Head, area: Area) -> List<Mark> {
   claim if @can_measure(area) { @measures(area, result) }
 
   marks = fill(head, area, @strokes(area))
+
+  // The seam has every tick and nothing else, so the rest follows from where the ticks are.
   prove if @can_measure(area) { @prints_ticks(area, marks) }
   prove if @can_measure(area) { @measures(area, marks) } by { ticks_measure(self, area, marks) }
   marks

@@ -30,22 +30,12 @@ pub fn fill(head: Head, area: Area, strokes: [(RowIndex, Stroke)]) -> List<Mark>
   }
 
   claim every (row, stroke) in strokes {
-    is_filled(result, area, row, stroke, stroke.y + stroke.height)
+    is_filled(result, area, row, stroke)
   }
 
   var marks = List<Mark>()
-  for at, (row, stroke) in strokes {
-    invariant every (done_row, done) in strokes[..at] {
-      is_filled(marks, area, done_row, done, done.y + done.height)
-    }
-
+  for (row, stroke) in strokes {
     for line in max(stroke.y, 0)..stroke.y + stroke.height {
-      invariant every (done_row, done) in strokes[..at] {
-        is_filled(marks, area, done_row, done, done.y + done.height)
-      }
-
-      invariant is_filled(marks, area, row, stroke, line)
-
       nozzle = nozzle_for_line(head, row, line)
       mark = Mark { nozzle, x: area.x + stroke.x, y: area.y + line, length: stroke.width }
       if mark.is_inside(area) { marks.push(mark) }
@@ -62,11 +52,11 @@ spec fn is_line_of(mark: Mark, area: Area, row: Int, stroke: Stroke) -> Bool {
     and stroke.y <= mark.y - area.y < stroke.y + stroke.height
 }
 
-// Whether the marks have each line of the stroke that's due, down to just above `end`.
-spec fn is_filled(marks: [Mark], area: Area, row: Int, stroke: Stroke, end: Int) -> Bool {
+// Whether the marks have each line of the stroke that's within the area.
+spec fn is_filled(marks: [Mark], area: Area, row: Int, stroke: Stroke) -> Bool {
   stroke.x < 0
     or stroke.x + stroke.width > area.width
-    or every line in max(stroke.y, 0)..min(end, area.height) {
+    or every line in max(stroke.y, 0)..min(stroke.y + stroke.height, area.height) {
       any mark in marks {
         is_line_of(mark, area, row, stroke) and mark.y == area.y + line
       }

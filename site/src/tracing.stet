@@ -84,7 +84,6 @@ pub proof fn a_separate_mark_traces_to_its_nozzle(
 
   // The mark is at no distance, so whichever is found has to cover the dot too.
   prove gap_squared(layers[at].marks[position], x, y) == 0
-  prove nearest_mark(layers, x, y, reach) is some(hit) and hit.mark.covers(x, y)
 }
 
 // Whether this is a mark that tests its nozzle.
@@ -101,12 +100,9 @@ pub fn best_mark(layers: [Layer], nozzle: Nozzle) -> Hit? {
 
   var first: Hit? = none
   for at, layer in layers {
-    invariant (first is none) == never_fires(layers[..at], nozzle)
     invariant if first is some(kept) {
       kept.is_in(layers) and kept.mark.nozzle == nozzle and not kept.is_separate(layers)
     }
-
-    invariant every done in 0..at { not tests(layers, done, nozzle) }
 
     mark = layer.marks.first_where(it => it.nozzle == nozzle) else continue
     hit = Hit { at, mark }

@@ -75,19 +75,7 @@ proof fn ticks_are_inside(ruler: Ruler, area: Area, number: Numeral) {
   claim margin - 1 <= ruler.tick_at(area, number) - number < ruler.length(area) - margin
 }
 
-proof fn ticks_are_spaced(ruler: Ruler, area: Area) {
-  claim every a: Numeral {
-    every b: Numeral {
-      if ruler.reach(area) >= 1 and a < b {
-        ruler.tick_at(area, a) + least_spacing <= ruler.tick_at(area, b)
-      }
-    }
-  }
-}
-
 proof fn ticks_measure(ruler: Ruler, area: Area, marks: [Mark]) {
   require 1 <= ruler.reach(area) and ruler.prints_ticks(area, marks)
   claim ruler.measures(area, marks)
-
-  ticks_are_spaced(ruler, area)
 }
