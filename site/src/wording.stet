@@ -1,5 +1,4 @@
 // What the page calls a block, and says about a block or a mark.
-import ./area { Area }
 import ./block { Block, Pattern }
 import ./head { Head }
 import ./layer { Layer, is_clear }
@@ -55,16 +54,17 @@ pub fn advice(head: Head, layers: [Layer], at: Int) -> Advice {
     result.is_warning != (stairs.gives_each_one_mark(head, layer.marks) and is_untouched)
   }
 
-  // It says that a ruler measures just when that has two rows, and the room to compare them.
+  // It says that a ruler measures just when that has two rows and room for them, and isn't hidden.
   claim if layer.block.pattern is :ruler(ruler) {
-    result.is_warning != (ruler.reference != ruler.compared and ruler.can_measure(area))
+    result.is_warning
+      != (ruler.reference != ruler.compared and ruler.can_measure(area) and is_untouched)
   }
 
   block = layers[at].block
   match block.pattern {
     :staircase(stairs) => staircase_advice(head, layers, at, stairs)
     :solid(_) => Advice { text: "A patch shows streaks, but tests no nozzle by itself." }
-    :ruler(ruler) => ruler_advice(ruler, block.area)
+    :ruler(ruler) => ruler_advice(layers, at, ruler)
   }
 }
 
@@ -92,7 +92,8 @@ fn staircase_advice(head: Head, layers: [Layer], at: Int, stairs: Staircase) -> 
   }
 }
 
-fn ruler_advice(ruler: Ruler, area: Area) -> Advice {
+fn ruler_advice(layers: [Layer], at: Int, ruler: Ruler) -> Advice {
+  area = layers[at].block.area
   reach = ruler.reach(area)
   if ruler.reference == ruler.compared {
     warning(needs_two_rows)
@@ -100,6 +101,8 @@ fn ruler_advice(ruler: Ruler, area: Area) -> Advice {
     warning("It's too short to measure anything.")
   } else if not ruler.has_room_for_both_rows(area) {
     warning(too_thin)
+  } else if layers[at].marks.any(mark => not is_clear(layers, at, mark)) {
+    warning("Another block touches its marks, and may hide them.")
   } else {
     Advice { text: "It measures an error of up to {reach.with_noun("dot", "dots")} each way." }
   }

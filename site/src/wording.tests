@@ -1,3 +1,4 @@
+import ./area { Area }
 import ./helpers { ruler_at, solid_at, staircase_at, tiny_head }
 import ./small_charts { small_chart }
 import ./tracing { nearest_mark }
@@ -33,6 +34,13 @@ test "a ruler that has no room for its compared row's ticks doesn't claim to mea
   pattern = Pattern.ruler(Ruler { reference: 0, compared: 1, direction: :down })
   expect said_of([Block { pattern, area: Area { x: 0, y: 0, width: 1, height: 216 } }])
     == warning("It's too thin to hold both rows' ticks.")
+}
+
+test "a ruler that another block may hide doesn't claim to measure" {
+  ruler = ruler_at(0, 0, 216, 2)
+  expect said_of([ruler, solid_at(0, 0, 216, 2)])
+    == warning("Another block touches its marks, and may hide them.")
+  expect not said_of([ruler, solid_at(0, 3, 216, 2)]).is_warning
 }
 
 // What the page says about a dot of the only block.
