@@ -21,20 +21,67 @@ A head has up to 8 rows of 512 nozzles, and a page up to 40 blocks and 7,200 dot
 
 ## The rules that it keeps
 
-These are proved, for every head and layout:
+### Proved, for every head and layout
 
-- **A full staircase gives every nozzle exactly one separate mark.** Full means that it uses every row, is as tall as the head, and has two dots of width for each step. In any staircase, no two marks touch, even at a corner, and each is at its nozzle's true height. (staircase.stet)
-- **A nozzle that fires only within solid patches is never counted as individually tested.** A nozzle counts just when it has a staircase mark that no other block's rectangle touches, so rulers don't count either. A tested nozzle therefore has a mark that no other ink on the page touches. (coverage.stet)
-- A nozzle's count of firings is the number of dots in its marks. (coverage.stet)
-- **Blocks are on whole dots, and their marks are generated from where they are now.** Positions are whole numbers by their type, and a chart stores no marks. Every block is on the page, and its marks are inside it and belong to nozzles that the head has. (chart.stet, block.stet)
-- Tracing a dot finds the nearest mark within reach, if there is one. Any dot of a separate mark traces to that mark's nozzle. (tracing.stet)
+**Staircases** (staircase.stet)
 
-These are only tested:
+- **A full staircase gives every nozzle exactly one separate mark.** Full means that it uses every row, is as tall as the head, and has two dots of width for each step.
+- In any staircase, a nozzle of its rows has one mark if that fits, and no other nozzle has any. No two marks touch, even at a corner, and each is at its nozzle's true height.
 
-- The pointer is turned into the right dot, its distance from a mark is measured rightly, a drag rounds to the nearest dot, and the screen is redrawn as a block moves or resizes.
-- The figures, lists and drawings on the screen, and the exported files, show what the rules worked out.
-- A solid patch prints each of its dots once, with the right nozzle. On a ruler, just the right pair of ticks lines up for each error that it can measure.
-- The standard layout tests every nozzle, and a full staircase stays full when the head changes. One that grows may run under another block, and the map then shows those nozzles as untested.
+**Coverage** (coverage.stet, report.stet)
+
+- **A nozzle that fires only within solid patches is never counted as individually tested.** A nozzle counts just when it has a staircase mark that no other block's rectangle touches, so rulers don't count either. A tested nozzle therefore has a mark that no other ink on the page touches.
+- On a chart with a full staircase that no other block touches, every nozzle is reported as tested. The standard layout always has one. (arranging.stet)
+- A nozzle's count of firings is the number of dots in its marks, and it "never fires" just when that's 0.
+
+**Solid patches and rulers** (solid.stet, ruler.stet, vernier.stet)
+
+- A patch prints each of its dots once, with the right nozzle of its stripe's row. One that has fewer dots of width than rows is still filled, so some rows get no stripe.
+- Take a ruler that's at least 56 dots long and 2 deep. For each error within its reach, one pair of ticks lines up, and any dot of that pair reads as that error. Nothing is proved of a larger error.
+
+**Blocks** (chart.stet, block.stet, grip.stet, arranging.stet)
+
+- **Blocks are on whole dots, and their marks are generated from where they are now.** Positions are whole numbers by their type, and a chart stores no marks. Every block is on the page, and its marks are inside it and belong to nozzles that the head has.
+- In a drag, the edges that are held move by the distance dragged, until they meet the page's edge or leave one dot. Nothing else in the chart changes.
+- When a row is removed, just its own missing nozzles and the blocks that name it go, and the rest stay with their rows.
+- When a layout of your own is fitted to a changed head, each full staircase stays full, and no other block moves. One that grows may run under another block, and the map then shows those nozzles as untested.
+- No chart can crash the generating of its marks, the standard layout, or the placing or fitting of a block.
+
+**Tracing** (tracing.stet)
+
+- Tracing a dot finds the nearest mark within reach, if there is one. Any dot of a separate mark traces to that mark's nozzle.
+- If a trace calls a mark separate, no other ink touches it, and its nozzle counts as tested. The mark that's shown for a nozzle is its own. It's a separate one just when the nozzle is tested, and there's none just when it never fires.
+
+**Warnings** (wording.stet)
+
+- A staircase has no warning just when each nozzle of its rows has one mark, and no other block touches any. A ruler has none just when it has two different rows, is large enough to measure, and no other block touches its marks.
+- A traced dash has no warning just when it's separate, and a traced line of a patch always has one.
+
+**Exports** (formats.stet, exported.stet)
+
+- The file of runs has one line for each mark, and each mark gives one line for each of its dots. In every line, the head's position puts the nozzle over its dot. A nozzle has as many of those dots as it has firings.
+
+The proofs stop at the values that these rules return. None covers a view, a handler, or what those pass to a rule.
+
+### Checked as it runs
+
+- A chart from a file or from the browser's storage is turned down if it breaks a limit, has a block off the page, or names a row or a nozzle that its head lacks.
+- A handler that offered such a block, or removed the last row, would be stopped with the chart unchanged.
+
+### Only tested
+
+On generated charts:
+
+- The three CSV files are read back, and agree with each other and with the chart. This covers what the proofs leave out: the names of inks, rows and nozzles, the joining of the dots' lines into a file, and the text of the nozzle report.
+- The words and figures of a staircase's advice, and the list of untested nozzles.
+- A change of the head leads to the fitting that's proved above, or to a new standard layout.
+- A chart file reads back as the same chart.
+
+On examples:
+
+- The pointer is turned into the right dot, a drag rounds to the nearest dot, and the screen is redrawn as a block moves or resizes. Where marks overlap, the top one is traced.
+- The figures, lists and drawings on the screen, and the downloads, show what the rules worked out.
+- A ruler's numerals, the reach that its length gives it, and the words of its advice and its readings.
 - Saving, opening, Undo, two tabs at once, and drags that are interrupted.
 
 ## The code
@@ -43,7 +90,8 @@ It's all in site/src.
 
 | | |
 |-|-|
-| The rules, with no state | head, area, mark, row_choice, staircase, solid, ruler, lettering, block, layer, chart, coverage, tracing, grip, arranging, standard_layout, presets, report, wording, formats |
+| The rules, with no state | head, area, mark, row_choice, staircase, solid, ruler, stroke, lettering, block, layer, chart, coverage, tracing, grip, arranging, standard_layout, presets, report, wording, formats |
+| What rulers and exports have to do, for their proofs | vernier, exported |
 | The state, and what changes it | editor, tracer, viewport, mode, pointing, block_actions, commands |
 | The views | app and the rest. painter and brush draw on the canvas |
 
