@@ -45,7 +45,7 @@ A head has up to 8 rows of 512 nozzles, and a page up to 40 blocks and 7,200 dot
 - In a drag, the edges that are held move by the distance dragged, until they meet the page's edge or leave one dot. Nothing else in the chart changes.
 - When a row is removed, just its own missing nozzles and the blocks that name it go, and the rest stay with their rows.
 - When a layout of your own is fitted to a changed head, each full staircase stays full, and no other block moves. One that grows may run under another block, and the map then shows those nozzles as untested.
-- No chart can crash the generating of its marks, the standard layout, or the placing or fitting of a block.
+- No chart can crash the generating of its marks, the standard layout, the fitting of a staircase, or the placing of a block on a page that has fewer than 40.
 
 **Tracing** (tracing.stet)
 

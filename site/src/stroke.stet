@@ -29,9 +29,7 @@ pub fn fill(head: Head, area: Area, strokes: [(RowIndex, Stroke)]) -> List<Mark>
     any (row, stroke) in strokes { is_line_of(mark, area, row, stroke) }
   }
 
-  claim every (row, stroke) in strokes {
-    is_filled(result, area, row, stroke)
-  }
+  claim every (row, stroke) in strokes { is_filled(result, area, row, stroke) }
 
   var marks = List<Mark>()
   for (row, stroke) in strokes {
