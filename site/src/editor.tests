@@ -1,5 +1,6 @@
+import json
 import test_tabs { open_blank_tab, wait }
-import ./page_helpers { enter, open_builder, tally }
+import ./page_helpers { click_dot, enter, open_builder, tally }
 
 with test_tabs
 
@@ -37,4 +38,12 @@ test "a saved chart that can't be read gives way to the sample" {
   tab.store(:local, "chart", `{"head":1}`)
   tab.visit("/")
   expect tally(tab) == "240 of 240 nozzles tested"
+}
+
+test "a click in a tab that slept through another's save doesn't erase that" {
+  tab = open_builder()
+  tab.store(:local, "chart", json.encode(standard_chart(presets.all[2].head)), is_heard: false)
+  click_dot(tab, 100.0, 300.0)
+  tab.reload()
+  expect tally(tab) == "180 of 180 nozzles tested"
 }
