@@ -1,5 +1,5 @@
 import json
-import test_tabs { open_blank_tab, wait }
+import test_tabs { css, open_blank_tab, wait }
 import ./page_helpers { click_dot, enter, open_builder, tally }
 
 with test_tabs
@@ -45,5 +45,45 @@ test "a click in a tab that slept through another's save doesn't erase that" {
   tab.store(:local, "chart", json.encode(standard_chart(presets.all[2].head)), is_heard: false)
   click_dot(tab, 100.0, 300.0)
   tab.reload()
+  expect tally(tab) == "180 of 180 nozzles tested"
+}
+
+type Edit = field | remove_row | add_block | delete_block | mark_missing | undo | redo
+
+test "whatever is done to a chart that's out of date, the newer one is kept and shown" {
+  set_time_limit(120s)
+  tab = open_builder()
+  for count in ["50", "60"] { enter(tab, "Nozzles in C", count) }
+  tab.click("Undo")
+
+  // This has none of the rows or blocks that the tab is showing.
+  var newer = standard_chart(presets.all[1].head)
+  newer.clear_blocks()
+  tab.store(:local, "chart", json.encode(newer), is_heard: false)
+
+  match Edit.all[each(0..Edit.all.size)] {
+    :field => enter(tab, "Nozzles in Y", "9")
+    :remove_row => tab.click("Remove row Y")
+    :add_block => for target in ["Layout", "Add a ruler"] { tab.click(target) }
+    :delete_block => for target in ["Layout", "Ruler 5", "Delete"] { tab.click(target) }
+    :mark_missing => {
+      tab.click(css(`[data-tip^="Y-7:"]`))
+      tab.click("Mark as missing")
+    }
+    :undo => tab.click("Undo")
+    :redo => tab.click("Redo")
+  }
+
+  expect tab.stored(:local, "chart") == json.encode(newer)
+  expect tally(tab) == "0 of 32 nozzles tested"
+  expect tab.is_disabled("Undo") and tab.is_disabled("Redo")
+  expect tab.count(css("[data-kind]")) == 1
+  expect tab.is_visible("Another tab had changed the chart. Here's the new one, so try that again.")
+}
+
+test "opening a chart over a save that was missed can be undone" {
+  tab = open_builder()
+  tab.store(:local, "chart", json.encode(standard_chart(presets.all[2].head)), is_heard: false)
+  for target in ["Samples", "Wren", "Undo"] { tab.click(target) }
   expect tally(tab) == "180 of 180 nozzles tested"
 }
