@@ -25,7 +25,7 @@ pub fn show(at: Int) {
 
 fn add(pattern: Pattern, width: Int, height: Int) {
   if not @can_add { return }
-  editor.change(chart => place(edit chart, pattern, width, height))
+  if not editor.change(chart => place(edit chart, pattern, width, height)) { return }
   show(editor.current.blocks.size - 1)
 }
 

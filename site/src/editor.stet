@@ -1,6 +1,7 @@
 // The chart that's open, and all that follows from it.
 import storage
 import extra/undo as versions
+import widgets/toasts
 import ./arranging { standard_chart }
 import ./chart { Chart }
 import ./coverage { Coverage }
@@ -29,22 +30,26 @@ pub live is_dragging = @drag is not none
 pub live can_undo = @history.can_undo()
 pub live can_redo = @history.can_redo()
 
-// Makes a change as one step for Undo, and saves it.
-pub fn change(make_change: fn(edit Chart)) {
-  var next = copy @saved.value
+// Makes a change as one step for Undo, and saves it. Returns false if the chart was out of date.
+pub fn change(make_change: fn(edit Chart)) -> ignorable Bool {
+  var next = chart_to_edit() else return false
   @history.change(edit next, make_change)
   keep(next)
+  true
 }
 
-pub fn open(chart: Chart) { change(it => it = copy chart) }
+pub fn open(chart: Chart) {
+  catch_up()
+  change(it => it = copy chart)
+}
 
 pub fn undo() {
-  var next = copy @saved.value
+  var next = chart_to_edit() else return
   if @history.undo(edit next) { keep(next) }
 }
 
 pub fn redo() {
-  var next = copy @saved.value
+  var next = chart_to_edit() else return
   if @history.redo(edit next) { keep(next) }
 }
 
@@ -67,6 +72,25 @@ pub fn cancel_drag() { @drag = none }
 fn with_drag(take chart: Chart, held: Drag?) -> Chart {
   if held is some(it) { chart.drag(it.at, it.grip, it.dx, it.dy) }
   chart
+}
+
+// An edit names rows and blocks by their positions, so it only suits the chart that's on show.
+fn chart_to_edit() -> Chart? {
+  if not catch_up() { return @saved.value }
+  toasts.show(
+    "Another tab had changed the chart. Here's the new one, so try that again.",
+    kind: :warning,
+  )
+  none
+}
+
+// A tab that was frozen may have missed another's save. Returns whether this one had.
+fn catch_up() -> ignorable Bool {
+  shown = copy @saved.value
+  @saved.read_again()
+  if @saved.value == shown { return false }
+  forget()
+  true
 }
 
 fn keep(chart: Chart) {

@@ -53,7 +53,7 @@ type Edit = field | remove_row | add_block | delete_block | mark_missing | undo 
 test "whatever is done to a chart that's out of date, the newer one is kept and shown" {
   set_time_limit(120s)
   tab = open_builder()
-  for count in ["50", "60"] { enter(tab, "Nozzles in C", count) }
+  for _ in 0..2 { tab.click("Add a row") }
   tab.click("Undo")
 
   // This has none of the rows or blocks that the tab is showing.

@@ -25,7 +25,7 @@ fn add_row(edit head: Head) {
 
 fn remove_row(row: Int) {
   (name, block_count) = (editor.current.head.row_name(row), editor.current.blocks.size)
-  editor.change(chart => change_head(edit chart, it => it.remove_row(row)))
+  if not editor.change(chart => change_head(edit chart, it => it.remove_row(row))) { return }
   lost = block_count - editor.current.blocks.size
   if lost > 0 {
     toasts.show("Removed row {name}, and {lost.with_noun("block", "blocks")} that needed it.")
