@@ -1,5 +1,5 @@
 import test_tabs { css }
-import ./page_helpers { enter, ink_at, legend, open_layout, selected_area }
+import ./page_helpers { enter, ink_at, legend, open_layout, selected_area, tap_dot }
 
 with test_tabs
 
@@ -84,6 +84,15 @@ test "a half-typed number goes to its own block when another is chosen" {
   tab.type("Width", "100")
   tab.click("Ruler 2")
   expect tab.value("Width") == "216"
+  tab.click("Ruler 1")
+  expect tab.value("Width") == "100"
+}
+
+test "a half-typed number is kept when a finger taps the bare page" {
+  tab = open_layout()
+  tab.click("Ruler 1")
+  tab.type("Width", "100")
+  tap_dot(tab, 5.0, 5.0)
   tab.click("Ruler 1")
   expect tab.value("Width") == "100"
 }

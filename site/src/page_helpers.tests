@@ -54,6 +54,12 @@ pub fn click_dot(tab: BrowserTab, x: F64, y: F64) {
   tab.pointer_up()
 }
 
+pub fn tap_dot(tab: BrowserTab, x: F64, y: F64) {
+  (left, top) = pixel_of(tab, x, y)
+  tab.finger_down(css("#surface"), left, top)
+  tab.finger_up()
+}
+
 pub fn open_trace() -> BrowserTab {
   tab = open_builder()
   tab.click("Trace")
