@@ -1,6 +1,7 @@
 import test_tabs { BrowserTab, css, wait }
 import ./page_helpers {
-  ink_at, open_builder, open_layout, pixel_of, point_at_dot, selected_area, tally,
+  click_dot, ink_at, open_builder, open_layout, pixel_of, point_at_dot, selected_area, tally,
+  tap_dot,
 }
 
 with test_tabs
@@ -84,5 +85,24 @@ test "a touch that's interrupted, or becomes a pinch, moves no block" {
     expect tab.bounding_box(css(".paper")).width > 2.0 * whole.width
   }
 
+  expect selected_area(tab) == patch_at_rest
+}
+
+test "wherever the page is pressed, and by whatever, what was typed goes to its own field" {
+  set_time_limit(120s)
+  tab = open_builder()
+  is_finger = each(false, true)
+  (path, field): (List<Text>, Str) = each((["Head"], "Name"), (["Layout", "Ruler 1"], "Width"))
+
+  // These are on bare paper, on another block, and on Ruler 1 itself.
+  for at, (x, y) in [(5.0, 5.0), (100.0, 300.0), (300.0, 270.0)] {
+    for target in path { tab.click(target) }
+    tab.type(field, "10{at}")
+    if is_finger { tap_dot(tab, x, y) } else { click_dot(tab, x, y) }
+    for target in path { tab.click(target) }
+    expect tab.value(field) == "10{at}"
+  }
+
+  for target in ["Layout", "Solid patch 1"] { tab.click(target) }
   expect selected_area(tab) == patch_at_rest
 }
