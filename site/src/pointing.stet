@@ -1,4 +1,5 @@
 // What the pointer does on the stage. It drags a block that it has grabbed, or else moves the view.
+import browser
 import extra/gestures
 import ./editor
 import ./grip { Grip, snap }
@@ -27,6 +28,12 @@ pub fn press(event: PointerEvent) {
   // A second finger turns a drag into a pinch.
   editor.cancel_drag()
   if @pointers.count() > 1 or event.button != main_button or event.shift { return }
+
+  // A finger leaves the focus in a field, which would be removed before it reported what was typed.
+  // So this touch only ends the typing.
+  if document.query_selector("aside input:focus") is some(field) and (event.touch or event.pen) {
+    return field.blur()
+  }
 
   (at, grip) = held else return editor.select(none)
   mode.choose(:layout)
