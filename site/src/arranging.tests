@@ -67,6 +67,13 @@ test "new blocks go beside the others, and then below them on a longer page" {
   expect chart.paper == Paper { width: 200, height: 164 }
 }
 
+test "a second staircase for a tall head goes beside the first, on a wider page" {
+  var chart = standard_chart(largest_head())
+  place(edit chart, copy chart.blocks[0].pattern, 768, 5089)
+  expect tests_every_nozzle(chart)
+  expect chart.blocks.last()?.area == Area { x: 1336, y: 28, width: 768, height: 5089 }
+}
+
 test "a block that fits nowhere goes in the corner" {
   var chart = chart_of([])
   place(edit chart, :solid(Solid {}), 7200, 7200)
