@@ -106,10 +106,27 @@ pub fn fit_staircase(edit chart: Chart, at: Int) {
 pub fn place(edit chart: Chart, pattern: Pattern, width: Extent, height: Extent) {
   require chart.blocks.size < max_blocks and pattern.suits(chart.head)
   claim never panics
+  claim chart.head == old chart.head and chart.missing == old chart.missing
+
+  spec others = old chart.blocks
+  claim chart.blocks.size == others.size + 1 and chart.blocks[..others.size] == others
+  claim chart.blocks.last() is some(added)
+    and (added.pattern, added.area.width, added.area.height) == (pattern, width, height)
+
+  // It spoils no other block's marks, if the largest page has room to their right or below them.
+  claim if has_room_past(others, width, height) {
+    every other in others { are_apart(other.area, chart.blocks[others.size].area) }
+  }
 
   area = free_area(chart, width, height) else Area { x: 0, y: 0, width, height }
   make_room(edit chart, area)
   chart.add(Block { pattern, area })
+}
+
+spec fn has_room_past(blocks: [Block], width: Int, height: Int) -> Bool {
+  fits_beside = every block in blocks { block.area.right() + margin + width <= max_extent }
+  fits_below = every block in blocks { block.area.bottom() + margin + height <= max_extent }
+  margin + max(width, height) <= max_extent and (fits_beside or fits_below)
 }
 
 fn free_area(chart: Chart, width: Extent, height: Extent) -> Area? {
