@@ -118,7 +118,10 @@ pub fn place(edit chart: Chart, pattern: Pattern, width: Extent, height: Extent)
     every other in others { are_apart(other.area, chart.blocks[others.size].area) }
   }
 
-  area = free_area(chart, width, height) else Area { x: 0, y: 0, width, height }
+  // The page gets wider only if it can't get long enough.
+  area = free_area(chart, width, height, min(max(chart.paper.width, margin + width), max_extent))
+    else free_area(chart, width, height, max_extent)
+    else Area { x: 0, y: 0, width, height }
   make_room(edit chart, area)
   chart.add(Block { pattern, area })
 }
@@ -129,17 +132,39 @@ spec fn has_room_past(blocks: [Block], width: Int, height: Int) -> Bool {
   margin + max(width, height) <= max_extent and (fits_beside or fits_below)
 }
 
-fn free_area(chart: Chart, width: Extent, height: Extent) -> Area? {
+fn free_area(chart: Chart, width: Extent, height: Extent, widest: Extent) -> Area? {
   // A new block that finds room spoils no other's marks.
   claim if result is some(area) {
     every block in chart.blocks { are_apart(block.area, area) }
   }
 
+  claim if widest == max_extent and has_room_past(chart.blocks, width, height) {
+    result is not none
+  }
+
   lefts = ([margin] + chart.blocks.map(block => block.area.right() + margin)).sorted()
   tops = ([margin] + chart.blocks.map(block => block.area.bottom() + margin)).sorted()
-  widest = min(max(chart.paper.width, margin + width), max_extent)
-  for y in tops {
-    for x in lefts {
+
+  // If there's room past the blocks, the search can't get beyond one of these two corners.
+  spec far_left = lefts[lefts.size - 1]
+  spec far_top = tops[tops.size - 1]
+  prove lefts.has(margin) and tops.has(margin)
+  prove every block in chart.blocks { block.area.right() + margin <= far_left }
+  prove every block in chart.blocks { block.area.bottom() + margin <= far_top }
+  spec fits_beside = far_left + width <= widest and margin + height <= max_extent
+  spec fits_below = margin + width <= widest and far_top + height <= max_extent
+  prove if widest == max_extent and has_room_past(chart.blocks, width, height) {
+    fits_beside or fits_below
+  }
+
+  for row, y in tops {
+    invariant not (fits_beside and tops[..row].has(margin))
+    invariant not (fits_below and tops[..row].has(far_top))
+
+    for column, x in lefts {
+      invariant not (fits_beside and y == margin and lefts[..column].has(far_left))
+      invariant not (fits_below and y == far_top and lefts[..column].has(margin))
+
       if x + width > widest or y + height > max_extent { continue }
       area = Area { x, y, width, height }
       if not chart.blocks.any(block => is_crowding(block.area, area)) { return area }
