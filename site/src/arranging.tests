@@ -51,6 +51,13 @@ test "in a layout of one's own, a full staircase stays full and other blocks are
   expect chart.paper == Paper { width: 200, height: 90 + 5089 + 28 }
 }
 
+test "a staircase that has to get wider keeps the height that it was given" {
+  var chart = chart_of([staircase_at(5, 5, 8, 50)]), head = tiny_head()
+  head.rows.push(Row { ink: :yellow, nozzles: 2 })
+  change_head(edit chart, it => it.set_head(head))
+  expect chart.blocks == [staircase_at(5, 5, 12, 50)]
+}
+
 test "a staircase moves up if even the longest page has no room below it" {
   var chart = chart_of([])
   chart.set_paper(Paper { width: 200, height: 7200 })
