@@ -69,10 +69,20 @@ fn keep_staircases_full(edit chart: Chart, old_head: Head) {
 // A staircase that was full still is, and any other block is as it was.
 spec fn follows(block: Block, head: Head, was: Block, old_head: Head) -> Bool {
   if was.is_full_staircase(old_head) {
-    block.pattern == was.pattern and block.is_full_staircase(head)
+    block.pattern == was.pattern
+      and block.is_full_staircase(head)
+      and if was.is_full_staircase(head) { block == was } else { has_grown(block.area, was.area) }
   } else {
     block == was
   }
+}
+
+// It's no smaller either way, and its corner has moved only as far as the largest page demands.
+spec fn has_grown(area: Area, was: Area) -> Bool {
+  area.width >= was.width
+    and area.height >= was.height
+    and area.x == min(was.x, max_extent - area.width)
+    and area.y == min(was.y, max_extent - area.height)
 }
 
 // Makes a staircase as tall as the head, and wide enough for its steps.
