@@ -61,7 +61,7 @@ fn keep_staircases_full(edit chart: Chart, old_head: Head) {
 
     was_full = chart.blocks[at].is_full_staircase(old_head)
     if was_full and not chart.blocks[at].is_full_staircase(chart.head) {
-      fit_staircase(edit chart, at)
+      fit_staircase(edit chart, at, least_height: chart.blocks[at].area.height)
     }
   }
 }
@@ -85,8 +85,8 @@ spec fn has_grown(area: Area, was: Area) -> Bool {
     and area.y == min(was.y, max_extent - area.height)
 }
 
-// Makes a staircase as tall as the head, and wide enough for its steps.
-pub fn fit_staircase(edit chart: Chart, at: Int) {
+// Makes a staircase as tall as the head, or else `least_height`, and wide enough for its steps.
+pub fn fit_staircase(edit chart: Chart, at: Int, least_height: Extent = 1) {
   require 0 <= at < chart.blocks.size
   claim never panics
   claim chart.head == old chart.head and chart.missing == old chart.missing
@@ -105,7 +105,8 @@ pub fn fit_staircase(edit chart: Chart, at: Int) {
 
   block = chart.blocks[at]
   :staircase(stairs) = block.pattern else return
-  (width, height) = (max(block.area.width, stairs.least_width(chart.head)), chart.head.swath())
+  width = max(block.area.width, stairs.least_width(chart.head))
+  height = max(least_height, chart.head.swath())
   (x, y) = (min(block.area.x, max_extent - width), min(block.area.y, max_extent - height))
   area = Area { x, y, width, height }
   make_room(edit chart, area)
