@@ -43,6 +43,11 @@ test "a ruler that another block may hide doesn't claim to measure" {
   expect not said_of([ruler, solid_at(0, 3, 216, 2)]).is_warning
 }
 
+test "a patch that's too narrow for one of its rows says so" {
+  expect said_of([solid_at(0, 0, 1, 9)]) == warning("It's too narrow, so there's no stripe for K.")
+  expect not said_of([solid_at(0, 0, 2, 9)]).is_warning
+}
+
 // What the page says about a dot of the only block.
 fn traced_at(block: Block, x: Int, y: Int) -> Text {
   layers = [Layer(tiny_head(), block)]
