@@ -60,6 +60,15 @@ pub fn advice(head: Head, layers: [Layer], at: Int) -> Advice {
       != (ruler.reference != ruler.compared and ruler.can_measure(area) and is_untouched)
   }
 
+  // It says that a patch shows streaks just when each of its rows prints in it.
+  claim if layer.block.pattern is :solid(patch) {
+    result.is_warning != every row in 0..head.rows.size {
+      if patch.rows == :every_row or patch.rows == :only(row) {
+        any mark in layer.marks { mark.nozzle.row == row }
+      }
+    }
+  }
+
   block = layers[at].block
   match block.pattern {
     :staircase(stairs) => staircase_advice(head, layers, at, stairs)
