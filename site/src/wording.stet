@@ -72,7 +72,7 @@ pub fn advice(head: Head, layers: [Layer], at: Int) -> Advice {
   block = layers[at].block
   match block.pattern {
     :staircase(stairs) => staircase_advice(head, layers, at, stairs)
-    :solid(_) => Advice { text: "A patch shows streaks, but tests no nozzle by itself." }
+    :solid(patch) => patch_advice(head, layers[at], patch.rows)
     :ruler(ruler) => ruler_advice(layers, at, ruler)
   }
 }
@@ -98,6 +98,21 @@ fn staircase_advice(head: Head, layers: [Layer], at: Int, stairs: Staircase) -> 
     }
     :every_row => Advice { text: "Every nozzle has one separate mark." }
     :only(row) => Advice { text: "Every nozzle of row {head.row_name(row)} has one separate mark." }
+  }
+}
+
+fn patch_advice(head: Head, layer: Layer, rows: RowChoice) -> Advice {
+  var left_out = List<Text>()
+  for row in 0..head.rows.size {
+    if rows.has(row) and not layer.marks.any(mark => mark.nozzle.row == row) {
+      left_out.push(head.row_name(row))
+    }
+  }
+
+  if left_out.is_empty() {
+    Advice { text: "A patch shows streaks, but tests no nozzle by itself." }
+  } else {
+    warning("It's too narrow, so there's no stripe for {left_out.join(", ")}.")
   }
 }
 
