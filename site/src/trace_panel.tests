@@ -90,6 +90,13 @@ test "a nozzle that has left the head is no longer traced" {
   expect traced_name(tab) == "" and tab.is_visible("Trace a mark")
 }
 
+test "removing a row doesn't turn the traced nozzle into another" {
+  tab = open_trace()
+  tab.click(css(`[data-tip^="M-20:"]`))
+  for target in ["Head", "Remove row C", "Trace"] { tab.click(target) }
+  expect traced_name(tab) == "" and tab.is_visible("Trace a mark")
+}
+
 test "a nozzle whose first dash is hidden is shown by its clear one" {
   tab = open_layout()
   tab.click("Add a staircase")
