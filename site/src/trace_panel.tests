@@ -1,6 +1,6 @@
 import test_tabs { css }
 import ./page_helpers {
-  click_dot, enter, open_layout, open_trace, pixel_of, point_at_dot, traced_name,
+  click_dot, enter, open_builder, open_layout, open_trace, pixel_of, point_at_dot, traced_name,
 }
 
 with test_tabs
@@ -95,6 +95,27 @@ test "removing a row doesn't turn the traced nozzle into another" {
   tab.click(css(`[data-tip^="M-20:"]`))
   for target in ["Head", "Remove row C", "Trace"] { tab.click(target) }
   expect traced_name(tab) == "" and tab.is_visible("Trace a mark")
+}
+
+type HeadChange = pitch | row_removed | sample | undo
+
+test "any change of the head lets go of a trace, whether it began with a mark or a nozzle" {
+  set_time_limit(120s)
+  tab = open_builder()
+  for target in ["Add a row", "Trace"] { tab.click(target) }
+  if each(true, false) { click_dot(tab, 355.0, 60.0) } else { tab.click(css(`[data-tip^="C-9:"]`)) }
+  expect traced_name(tab) == "C-9"
+
+  tab.click("Head")
+  match HeadChange.all[each(0..HeadChange.all.size)] {
+    :pitch => enter(tab, "Nozzle pitch", "2")
+    :row_removed => tab.click("Remove row K1")
+    :sample => for target in ["Samples", "Macaw"] { tab.click(target) }
+    :undo => tab.click("Undo")
+  }
+
+  tab.click("Trace")
+  expect traced_name(tab) == ""
 }
 
 test "a nozzle whose first dash is hidden is shown by its clear one" {
