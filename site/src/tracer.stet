@@ -79,3 +79,10 @@ pub fn toggle_missing() {
   nozzle = @traced else return
   editor.change(chart => chart.set_missing(nozzle, not chart.missing.has(nozzle)))
 }
+
+// With another head, the same dot or the same position in the head may be another nozzle's.
+task let_go {
+  restart on editor.current.head
+
+  clear()
+}
