@@ -1,4 +1,8 @@
-import test_tabs { BrowserTab, css, wait }
+import json
+import test_tabs { BrowserTab, css, open_blank_tab, wait }
+import ./arranging { standard_chart }
+import ./head { Nozzle, NozzleIndex }
+import ./presets
 import ./page_helpers { click_dot, ink_at, open_trace, pixel_of, traced_name }
 
 with test_tabs
@@ -79,4 +83,35 @@ fn colors_around(tab: BrowserTab, x: F64, y: F64) -> List<(Int, Int, Int)> {
     color = tab.color_at(css("#ink"), left, top + F64(step - 5))
     (color.r, color.g, color.b)
   })
+}
+
+// Opens the Macaw's chart, with these of its black nozzles missing.
+fn open_macaw_without(indexes: [NozzleIndex]) -> BrowserTab {
+  var chart = standard_chart(presets.all[3].head)
+  for index in indexes { chart.set_missing(Nozzle { row: 0, index }, true) }
+  tab = open_blank_tab()
+  tab.store(:local, "chart", json.encode(chart))
+  tab.visit("/")
+  tab
+}
+
+// How many blank lines there are at `x` in the Macaw's patch, which is on lines 415 to 738.
+fn count_streaks(tab: BrowserTab, x: F64) -> Int {
+  wait(100ms)
+  ((left, top), (_, bottom)) = (pixel_of(tab, x, 420.0), pixel_of(tab, x, 730.0))
+  height = (bottom - top).to_int() else panic("the patch isn't drawn")
+  var streaks = 0, was_blank = false
+  for down in 0..height {
+    is_blank = tab.color_at(css("#ink"), left, top + F64(down)).a == 0
+    if is_blank and not was_blank { streaks += 1 }
+    was_blank = is_blank
+  }
+
+  streaks
+}
+
+test "a missing nozzle's streak shows on a phone" {
+  tab = open_macaw_without([50])
+  tab.resize(390, 800)
+  expect count_streaks(tab, 70.0) == 1
 }
