@@ -115,3 +115,11 @@ test "a missing nozzle's streak shows on a phone" {
   tab.resize(390, 800)
   expect count_streaks(tab, 70.0) == 1
 }
+
+test "at any size, each missing nozzle leaves one streak, in its own row's stripe" {
+  set_time_limit(120s)
+  tab = open_macaw_without([9, 22, 36, 51, 67, 84, 102, 121, 141])
+  (width, height) = each((390, 800), (700, 800), (1280, 800))
+  tab.resize(width, height)
+  expect (count_streaks(tab, 70.0), count_streaks(tab, 160.0)) == (9, 0)
+}
