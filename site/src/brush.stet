@@ -47,6 +47,11 @@ pub fn Brush.can_see(self, mark: Mark) -> Bool {
   @top_of(mark.y + 1) >= 0.0 and @top_of(mark.y) <= @height
 }
 
+// The line of pixels where a mark that can be seen begins.
+pub fn Brush.pixel_line(self, mark: Mark) -> Int {
+  @top_of(mark.y).round().to_int() else panic("the mark is nowhere near the canvas")
+}
+
 pub fn Brush.dip(self, color: Str) {
   @pen.fill_style = color
   @pen.stroke_style = color

@@ -15,12 +15,17 @@ pub fn paint(canvas: HTMLCanvasElement, placement: Placement) {
   (missing, traced) = (Set.of(editor.current.missing), tracer.traced)
   for layer in editor.layers {
     marks = layer.marks.filter(mark => brush.can_see(mark))
-    print(brush, layer, marks.filter(mark => not missing.has(mark.nozzle)))
+    gaps = marks.filter(mark => missing.has(mark.nozzle))
+    if layer.block.pattern is :solid(_) {
+      // Several lines can share a line of pixels, and the others mustn't fill in a streak there.
+      streaks = Set.of(gaps.map(gap => (gap.nozzle.row, brush.pixel_line(gap))))
+      print(brush, layer, marks.filter(it => not streaks.has((it.nozzle.row, brush.pixel_line(it)))))
+    } else {
+      print(brush, layer, marks.filter(mark => not missing.has(mark.nozzle)))
+    }
 
     // A streak in a patch is plain to see, but a gap in a staircase is easily overlooked.
-    if layer.block.pattern is :staircase(_) {
-      brush.outline(marks.filter(mark => missing.has(mark.nozzle)), missing_color)
-    }
+    if layer.block.pattern is :staircase(_) { brush.outline(gaps, missing_color) }
   }
 
   nozzle = traced else return
