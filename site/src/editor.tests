@@ -33,11 +33,12 @@ test "the builder goes on working when nothing can be saved" {
   expect tally(tab) == "254 of 254 nozzles tested"
 }
 
-test "a saved chart that can't be read gives way to the sample" {
+test "a saved chart that can't be read gives way to the sample, and the page says so" {
   tab = open_blank_tab()
   tab.store(:local, "chart", `{"head":1}`)
   tab.visit("/")
   expect tally(tab) == "240 of 240 nozzles tested"
+  expect tab.is_visible("The chart that was saved here can't be read, so this is a sample.")
 }
 
 test "a click in a tab that slept through another's save doesn't erase that" {

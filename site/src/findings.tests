@@ -3,7 +3,7 @@ import test_tabs { BrowserTab, css, open_blank_tab, wait }
 import ./arranging { standard_chart }
 import ./head { Nozzle, NozzleIndex }
 import ./presets
-import ./page_helpers { click_dot, ink_at, open_trace, pixel_of, traced_name }
+import ./page_helpers { click_dot, enter, ink_at, open_trace, pixel_of, traced_name }
 
 with test_tabs
 
@@ -54,6 +54,14 @@ test "findings follow their rows when one is removed, in any layout, and Undo br
   expect tab.texts(css(".findings button")) == ["K2-5", "M-20"]
   tab.press("ctrl+z")
   expect tab.texts(css(".findings button")) == ["K2-5", "C-48", "M-20"]
+}
+
+test "a slip in a row's count says that it took a finding" {
+  tab = open_trace()
+  tab.click(css(`[data-tip^="C-40:"]`))
+  for target in ["Mark as missing", "Head"] { tab.click(target) }
+  enter(tab, "Nozzles in C", "4")
+  expect tab.is_visible("That took 1 nozzle off your list of missing ones. Undo brings it back.")
 }
 
 test "the loupe is centered on the traced dot" {
