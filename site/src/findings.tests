@@ -64,6 +64,20 @@ test "a slip in a row's count says that it took a finding" {
   expect tab.is_visible("That took 1 nozzle off your list of missing ones. Undo brings it back.")
 }
 
+test "any change of the head says how many findings it took, if it took any" {
+  set_time_limit(120s)
+  tab = open_macaw_without([3, 100, 179])
+  steps: List<Text> = each(["Remove row K"], ["Remove row C"], ["Samples", "Wren"], [])
+  if steps.is_empty() { enter(tab, "Nozzles in K", "100") }
+  for target in steps { tab.click(target) }
+
+  warnings = tab.texts(css(`[data-kind="warning"]`))
+  tab.click("Trace")
+  lost = 3 - tab.count(css(".findings button"))
+  expect warnings.size == min(lost, 1)
+  expect warnings.all(text => text.contains("That took {lost} nozzles off"))
+}
+
 test "the loupe is centered on the traced dot" {
   tab = open_trace()
   click_dot(tab, 578.0, 107.0)
