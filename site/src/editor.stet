@@ -107,3 +107,13 @@ fn forget() {
   @history.clear()
   @chosen = none
 }
+
+task report_unreadable {
+  run while @saved.is_unreadable
+
+  toasts.show(
+    "The chart that was saved here can't be read, so this is a sample.",
+    kind: :error,
+    duration: 0s,
+  )
+}

@@ -61,7 +61,7 @@ test "a slip in a row's count says that it took a finding" {
   tab.click(css(`[data-tip^="C-40:"]`))
   for target in ["Mark as missing", "Head"] { tab.click(target) }
   enter(tab, "Nozzles in C", "4")
-  expect tab.is_visible("That took 1 nozzle off your list of missing ones. Undo brings it back.")
+  expect tab.is_visible("That took 1 nozzle off your list of missing ones. Undo restores the list.")
 }
 
 test "any change of the head says how many findings it took, if it took any" {

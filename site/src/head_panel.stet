@@ -3,6 +3,7 @@ import icons { Icon }
 import widgets/menus
 import widgets/toasts
 import ./arranging { change_head, standard_chart }
+import ./chart { Chart }
 import ./editor
 import ./head {
   Head, Ink, Row, max_dpi, max_nozzles, max_offset, max_pitch, max_row_gap, max_rows, min_dpi,
@@ -11,10 +12,33 @@ import ./head_drawing { HeadDrawing }
 import ./presets
 import ./whole_number { WholeNumber }
 
+// Returns whether the change was made.
+fn refit(make_change: fn(edit Chart)) -> ignorable Bool {
+  findings = editor.current.missing.size
+  if not editor.change(chart => change_head(edit chart, make_change)) { return false }
+  report_lost_findings(findings - editor.current.missing.size)
+  true
+}
+
+fn open_sample(head: Head) {
+  report_lost_findings(editor.current.missing.size)
+  editor.open(standard_chart(head))
+}
+
+// Their list is on another panel, where nobody would see them go.
+fn report_lost_findings(lost: Int) {
+  if lost == 0 { return }
+  nozzles = lost.with_noun("nozzle", "nozzles")
+  toasts.show(
+    "That took {nozzles} off your list of missing ones. Undo restores the list.",
+    kind: :warning,
+  )
+}
+
 fn describe(make_change: fn(edit Head)) {
   var head = copy editor.current.head
   make_change(edit head)
-  editor.change(chart => change_head(edit chart, it => it.set_head(head)))
+  refit(chart => chart.set_head(head))
 }
 
 // The new row is like the last, but has an ink that the head hasn't got yet.
@@ -25,7 +49,7 @@ fn add_row(edit head: Head) {
 
 fn remove_row(row: Int) {
   (name, block_count) = (editor.current.head.row_name(row), editor.current.blocks.size)
-  if not editor.change(chart => change_head(edit chart, it => it.remove_row(row))) { return }
+  if not refit(chart => chart.remove_row(row)) { return }
   lost = block_count - editor.current.blocks.size
   if lost > 0 {
     toasts.show("Removed row {name}, and {lost.with_noun("block", "blocks")} that needed it.")
@@ -133,10 +157,7 @@ view PresetMenu() {
   <menus.Menu class="small">
     view label() { "Samples" <Icon name={icons.chevron_down}/> }
     for preset in presets.all key preset.head.name {
-      <menus.MenuItem
-        aria-label={preset.head.name}
-        on.click={editor.open(standard_chart(preset.head))}
-      >
+      <menus.MenuItem aria-label={preset.head.name} on.click={open_sample(preset.head)}>
         <span class="two-lines">{preset.head.name}<small>{preset.summary}</small></span>
       </menus.MenuItem>
     }
