@@ -1,5 +1,5 @@
 import test_tabs { css }
-import ./page_helpers { open_trace }
+import ./page_helpers { click_dot, open_builder, open_trace, traced_name }
 
 with test_tabs
 
@@ -18,4 +18,38 @@ test "the keyboard can move round an enlarged page" {
   before = tab.bounding_box(css(".paper"))
   tab.press("shift+right")
   expect tab.bounding_box(css(".paper")).x < before.x
+}
+
+test "a typed place tells all that a click there does, in each kind of block" {
+  set_time_limit(120s)
+  tab = open_trace()
+  (x, y) = each((578, 107), (140, 289), (795, 298))
+  answer = css(".identity, .facts, .advice, .callout.chosen")
+  tab.type("Left", "{x}")
+  tab.type("Top", "{y}")
+  tab.press("enter")
+  typed = tab.texts(answer)
+
+  tab.press("escape")
+  expect traced_name(tab) == ""
+  click_dot(tab, F64(x), F64(y))
+  expect typed.size == 4 and tab.texts(answer) == typed
+}
+
+test "Shift and an arrow move the view that way in each panel, and change nothing" {
+  set_time_limit(120s)
+  tab = open_builder()
+  path: List<Text> = each(["Head"], ["Layout", "Ruler 1"], [css(`[data-tip^="C-20:"]`)])
+  for target in path + ["Zoom in"] { tab.click(target) }
+
+  for (key, across, down) in [
+    ("left", 80.0, 0.0), ("up", 0.0, 80.0), ("right", -80.0, 0.0), ("down", 0.0, -80.0),
+  ] {
+    before = tab.bounding_box(css(".paper"))
+    tab.press("shift+{key}")
+    after = tab.bounding_box(css(".paper"))
+    expect ((after.x - before.x).round(), (after.y - before.y).round()) == (across, down)
+  }
+
+  expect tab.is_disabled("Undo")
 }
