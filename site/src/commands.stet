@@ -5,10 +5,12 @@ import ./editor
 import ./grip { Grip }
 import ./mode
 import ./tracer
+import ./viewport
 
 pub type Action =
   | undo
   | redo
+  | pan(across: Int, down: Int)
   | duplicate
   | remove
   | deselect
@@ -20,6 +22,10 @@ pub type Action =
 pub const anywhere: List<Command<Action>> = [
   Command { id: :undo, label: "Undo", keys: "mod+z" },
   Command { id: :redo, label: "Redo", keys: "mod+shift+z" },
+  Command { id: :pan(-1, 0), label: "Look left, when zoomed in", keys: "shift+left" },
+  Command { id: :pan(1, 0), label: "Look right", keys: "shift+right" },
+  Command { id: :pan(0, -1), label: "Look up", keys: "shift+up" },
+  Command { id: :pan(0, 1), label: "Look down", keys: "shift+down" },
 ]
 
 pub const on_a_block: List<Command<Action>> = [
@@ -55,6 +61,7 @@ pub fn press(event: KeyEvent) {
   match pressed {
     :undo => editor.undo()
     :redo => editor.redo()
+    :pan(across, down) => viewport.pan(across, down)
     :duplicate => block_actions.duplicate()
     :remove => block_actions.remove()
     :deselect => if editor.is_dragging { editor.cancel_drag() } else { editor.select(none) }

@@ -6,6 +6,7 @@ import ./head_drawing { HeadDrawing }
 import ./icon_button { IconButton }
 import ./loupe { Loupe }
 import ./tracer { Answer }
+import ./whole_number { WholeNumber }
 import ./wording { block_name, trace_advice }
 
 pub view TracePanel() {
@@ -26,6 +27,37 @@ pub view TracePanel() {
     }
   </section>
   <Findings/>
+  <PlaceForm/>
+}
+
+// This is the keyboard's way to point at a mark.
+view PlaceForm() {
+  var x = 0
+  var y = 0
+  live paper = editor.current.paper
+
+  <form class="group" on.submit={tracer.show_nearest(@x, @y)}>
+    <header>
+      <h2>"Trace a place, in dots"</h2>
+      <button class="small" disabled={editor.current.blocks.is_empty()}>"Find its mark"</button>
+    </header>
+    <div class="fields">
+      <WholeNumber
+        name="Left"
+        number={@x}
+        least={0}
+        most={@paper.width - 1}
+        on.change={@x = value}
+      />
+      <WholeNumber
+        name="Top"
+        number={@y}
+        least={0}
+        most={@paper.height - 1}
+        on.change={@y = value}
+      />
+    </div>
+  </form>
 }
 
 view Identity(answer: Answer) {

@@ -3,7 +3,7 @@ import ./area { max_extent }
 import ./editor
 import ./head { Nozzle }
 import ./mode
-import ./tracing { Hit, best_mark, nearest_mark }
+import ./tracing { Hit, Reach, best_mark, nearest_mark }
 import ./viewport
 
 // How far a click may be from a mark.
@@ -49,11 +49,21 @@ fn question_at(left: F64, top: F64) -> Question {
   x = across.floor().to_int_clamped(-max_extent, 2 * max_extent)
   y = down.floor().to_int_clamped(-max_extent, 2 * max_extent)
   reach = (reach_pixels / viewport.placement.scale).ceil().to_int_clamped(1, max_extent)
+  question_near(x, y, reach)
+}
+
+fn question_near(x: Int, y: Int, reach: Reach) -> Question {
   hit = nearest_mark(editor.layers, x, y, reach) else return :nothing
   :spot(hit.mark.nearest_x(x), hit.mark.y)
 }
 
 pub fn click(left: F64, top: F64) { @question = question_at(left, top) }
+
+// A typed place is often a guess, so this looks much further than a click does.
+pub fn show_nearest(x: Int, y: Int) {
+  @question = question_near(x, y, max_extent)
+  if @question is :spot(left, top) { viewport.bring_into_view(left, top) }
+}
 
 pub fn hover(pixel: (F64, F64)?) { @pointer = pixel }
 

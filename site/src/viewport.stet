@@ -11,6 +11,9 @@ const padding = 0.05
 // A dot within this many pixels of the stage's edge counts as out of view.
 const edge = 40.0
 
+// A key moves the view by this many pixels.
+const pan_step = 80.0
+
 pub var width = 0.0
 pub var height = 0.0
 
@@ -50,6 +53,10 @@ pub fn follow(motion: Motion) {
 
 pub fn zoom(factor: F64) {
   follow(Motion { x: @width / 2.0, y: @height / 2.0, scale: factor })
+}
+
+pub fn pan(across: Int, down: Int) {
+  follow(Motion { x: 0.0, y: 0.0, dx: -F64(across) * pan_step, dy: -F64(down) * pan_step })
 }
 
 pub fn bring_into_view(x: Int, y: Int) {
