@@ -9,7 +9,8 @@ pub view Help(on.close) {
         <h3>"The head"</h3>
         <p>
           "It travels across the page, and its rows of nozzles run down the page. So each nozzle "
-          "draws a level line. Pitch, spacing and offsets are in dots."
+          "draws a level line. Pitch, spacing and offsets are in dots. A row's offset is how far "
+          "its first nozzle is below the top of the head."
         </p>
         <h3>"Staircases"</h3>
         <p>
@@ -24,7 +25,8 @@ pub view Help(on.close) {
         <h3>"Rulers"</h3>
         <p>
           "Two rows each print a line of ticks. On your print, the number where they line up is "
-          "the error between those rows, in dots."
+          "the error between those rows, in dots. Count from the end to check that they're "
+          "partners: a much larger error lines a tick up with its neighbor's, and reads wrongly."
         </p>
         <h3>"Exported dots"</h3>
         <p>
