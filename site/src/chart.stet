@@ -79,7 +79,11 @@ pub fn Chart.remove(edit self, at: Int) {
   _ = @blocks.remove(at)
 }
 
-pub fn Chart.clear_blocks(edit self) { @blocks.clear() }
+pub fn Chart.clear_blocks(edit self) {
+  claim @blocks.is_empty() and @differs_only_in_blocks(old self)
+
+  @blocks.clear()
+}
 
 pub fn Chart.smallest_paper(self) -> Paper {
   claim every block in @blocks { result.holds(block.area) }
@@ -149,6 +153,7 @@ pub fn Chart.remove_row(edit self, row: RowIndex) {
 
 pub fn Chart.set_missing(edit self, nozzle: Nozzle, is_missing: Bool) {
   require @head.has(nozzle)
+  claim identical(self, Chart { ..old self, missing: @missing })
   claim every other: Nozzle {
     @missing.has(other) == if other == nozzle { is_missing } else { (old @missing).has(other) }
   }
@@ -157,4 +162,8 @@ pub fn Chart.set_missing(edit self, nozzle: Nozzle, is_missing: Bool) {
   if is_missing { @missing.push(nozzle) }
 }
 
-pub fn Chart.clear_missing(edit self) { @missing.clear() }
+pub fn Chart.clear_missing(edit self) {
+  claim identical(self, Chart { ..old self, missing: [] })
+
+  @missing.clear()
+}

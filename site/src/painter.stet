@@ -19,7 +19,11 @@ pub fn paint(canvas: HTMLCanvasElement, placement: Placement) {
     if layer.block.pattern is :solid(_) {
       // Several lines can share a line of pixels, and the others mustn't fill in a streak there.
       streaks = Set.of(gaps.map(gap => (gap.nozzle.row, brush.pixel_line(gap))))
-      print(brush, layer, marks.filter(it => not streaks.has((it.nozzle.row, brush.pixel_line(it)))))
+      print(
+        brush,
+        layer,
+        marks.filter(it => not streaks.has((it.nozzle.row, brush.pixel_line(it)))),
+      )
     } else {
       print(brush, layer, marks.filter(mark => not missing.has(mark.nozzle)))
     }
