@@ -1,7 +1,9 @@
 import ./area { Area }
 import ./block { Pattern }
+import ./coverage { Coverage }
 import ./head { Row }
 import ./helpers { ruler_at, solid_at, staircase_at, tiny_head }
+import ./report { list_nozzles }
 import ./ruler { Ruler }
 import ./small_charts { small_chart }
 import ./solid { Solid }
@@ -77,4 +79,31 @@ test "a file that breaks a rule isn't read" {
     (`"steps":2`, `"steps":1`),
   )
   expect json.try_decode<Chart>(json.encode(sample()).replace(good, bad)) is none
+}
+
+// This is written out, so that it goes on standing for the files that people already have.
+const sample_file = `{"head":{"name":"Tiny","dpi":254,"pitch":2,"row_gap":10,"rows":[`
+  + `{"ink":"black","nozzles":4,"offset":0},{"ink":"cyan","nozzles":3,"offset":1}]},`
+  + `"paper":{"width":100,"height":80},"blocks":[`
+  + `{"pattern":{"kind":"staircase","rows":"every_row","steps":2},`
+  + `"area":{"x":0,"y":0,"width":16,"height":7}},`
+  + `{"pattern":{"kind":"solid","rows":{"only":1}},"area":{"x":50,"y":10,"width":20,"height":8}},`
+  + `{"pattern":{"kind":"ruler","reference":0,"compared":1,"direction":"across"},`
+  + `"area":{"x":0,"y":30,"width":60,"height":30}}],"missing":[{"row":0,"index":3}]}`
+
+test "a file that was exported earlier still opens" {
+  var chart = sample()
+  chart.replace(1, Block { ..chart.blocks[1], pattern: :solid(Solid { rows: :only(1) }) })
+  expect json.try_decode<Chart>(sample_file) == chart
+}
+
+test "a file with any digit changed is turned down, or gives a chart that works" (number: u16) {
+  for at, byte in sample_file.bytes {
+    if not byte.is_digit() { continue }
+    damaged = "{sample_file[..at]}{number}{sample_file[at + 1..]}"
+    chart = json.try_decode<Chart>(damaged) else continue
+    layers = chart.layers()
+    expect list_nozzles(chart, Coverage(layers)).sum(entry => entry.firings)
+      == layers.sum(layer => layer.marks.sum(mark => mark.length))
+  }
 }
