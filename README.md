@@ -7,13 +7,26 @@ A web page that fits nozzle checks and alignment patterns to an inkjet head that
     stet prove          # proves the claims
     stet release        # writes the site to site/dist
 
+## Open questions for the owner
+
+The spec doesn't settle these. Each says what the page does today.
+
+1. **Should a growing staircase push other blocks aside?** It runs under them. Nudge the Kestrel's first ruler and set the pitch to 8, and the map shows 163 of 240 nozzles tested. Pushing would keep them all tested, but move blocks that someone placed.
+2. **Should a staircase of one row grow with the head?** Only full ones do. The others warn, and have "Fit to head".
+3. **Should a ruler show an error beyond its reach?** On the standard one, an error of 6 to 14 dots lines nothing up, and one of 16 to the right lines up under -3. The help warns of that. A longer pair of ticks at 0 would show it on the print.
+4. **Should a mark in the blank part of another block count as a test?** It doesn't, though no ink touches it. That can only count too few.
+5. **Is one saved chart enough?** A sample or a file replaces it, and Undo lasts only until a reload or another tab's change. A browser that's killed may lose the last minute, and a reload loses a field that's still being typed in.
+6. **Should very large charts be refused?** With 30 patches or rulers that each fill the largest page, a change takes several seconds.
+
 ## Using it
 
 1. **Head.** Describe the rows, their inks and their spacing, or pick a sample. Until you change the layout, it's made afresh for each change of the head. After that, full staircases grow so as to stay full.
 2. **Layout.** Add staircases, solid patches and alignment rulers, and drag or resize them. The map under the page shows how often each nozzle fires, and which are left untested.
-3. **Trace.** Click the mark that's missing from your print, to see whose it is. Mark that nozzle as missing, and the chart on the screen gets the gaps and streaks that your print should have. Click a ruler's tick to learn what it means if that pair lines up.
+3. **Trace.** Click the mark that's missing from your print, to see whose it is. Mark that nozzle as missing, and the chart on the screen gets the gaps and streaks that your print should have. Click a ruler's tick to learn what it means if that pair lines up. Without a pointer, type the mark's place. A change of the head ends a trace.
 
-**Export** gives CSV files of the dots, of their runs and of the nozzles, and a chart file to open again. The chart is also kept in the browser, and each change can be undone.
+**Export** gives CSV files of the dots, of their runs and of the nozzles, and a chart file to open again. The chart is also kept in the browser, and each change can be undone. A tab that has missed another's save turns down its next edit, and shows the newer chart.
+
+Shift and the arrows move the view, and Help lists the other keys. While a field has the focus, a finger on the chart ends the typing, and picks up no block.
 
 The head travels across the page, and its rows run down it. An exported dot is `x,y,ink,row,nozzle,head_x,head_y`. Coordinates count from 0 at the top left, and nozzles from 1 at the top of their row. The last two columns say where the top of the head is, at its first row, when the dot fires. Where blocks overlap, each fires its own dots. Missing nozzles' dots are exported too, so that the next print tests them again.
 
@@ -36,7 +49,7 @@ A head has up to 8 rows of 512 nozzles, and a page up to 40 blocks and 7,200 dot
 
 **Solid patches and rulers** (solid.stet, ruler.stet, vernier.stet)
 
-- A patch prints each of its dots once, with the right nozzle of its stripe's row. One that has fewer dots of width than rows is still filled, so some rows get no stripe.
+- A patch prints each of its dots once, with the right nozzle of its stripe's row. One that has fewer dots of width than rows is still filled, so some rows get no stripe, and it warns of that.
 - Take a ruler that's at least 56 dots long and 2 deep. For each error within its reach, one pair of ticks lines up, and any dot of that pair reads as that error. Nothing is proved of a larger error.
 
 **Blocks** (chart.stet, block.stet, grip.stet, arranging.stet)
@@ -44,7 +57,9 @@ A head has up to 8 rows of 512 nozzles, and a page up to 40 blocks and 7,200 dot
 - **Blocks are on whole dots, and their marks are generated from where they are now.** Positions are whole numbers by their type, and a chart stores no marks. Every block is on the page, and its marks are inside it and belong to nozzles that the head has.
 - In a drag, the edges that are held move by the distance dragged, until they meet the page's edge or leave one dot. Nothing else in the chart changes.
 - When a row is removed, just its own missing nozzles and the blocks that name it go, and the rest stay with their rows.
-- When a layout of your own is fitted to a changed head, each full staircase stays full, and no other block moves. One that grows may run under another block, and the map then shows those nozzles as untested.
+- When a layout of your own is fitted to a changed head, each full staircase stays full, and no other block changes. It never shrinks, and moves only to stay on the largest page. One that grows may run under another block, and the map then shows those nozzles as untested.
+- A new block touches no other if the largest page has room for it, with a margin, to the right of them all or below them all. Otherwise it may go in the corner, on top of them.
+- Marking a nozzle as missing or working changes nothing else.
 - No chart can crash the generating of its marks, the standard layout, the fitting of a staircase, or the placing of a block on a page that has fewer than 40.
 
 **Tracing** (tracing.stet)
@@ -54,7 +69,7 @@ A head has up to 8 rows of 512 nozzles, and a page up to 40 blocks and 7,200 dot
 
 **Warnings** (wording.stet)
 
-- A staircase has no warning just when each nozzle of its rows has one mark, and no other block touches any. A ruler has none just when it has two different rows, is large enough to measure, and no other block touches its marks.
+- A staircase has no warning just when each nozzle of its rows has one mark, and no other block touches any. A ruler has none just when it has two different rows, is large enough to measure, and no other block touches its marks. A patch has none just when each of its rows prints in it.
 - A traced dash has no warning just when it's separate, and a traced line of a patch always has one.
 
 **Exports** (formats.stet, exported.stet)
@@ -75,14 +90,17 @@ On generated charts:
 - The three CSV files are read back, and agree with each other and with the chart. This covers what the proofs leave out: the names of inks, rows and nozzles, the joining of the dots' lines into a file, and the text of the nozzle report.
 - The words and figures of a staircase's advice, and the list of untested nozzles.
 - A change of the head leads to the fitting that's proved above, or to a new standard layout.
-- A chart file reads back as the same chart.
+- A chart file reads back as the same chart, and one with a damaged number is turned down or works.
 
 On examples:
 
 - The pointer is turned into the right dot, a drag rounds to the nearest dot, and the screen is redrawn as a block moves or resizes. Where marks overlap, the top one is traced.
 - The figures, lists and drawings on the screen, and the downloads, show what the rules worked out.
+- How long a staircase's dashes are, and which step each is on.
+- Each missing nozzle leaves a streak in a patch, even where that's thinner than a pixel.
+- The keyboard traces what a click does. A press on the chart loses nothing that was typed, and a change of the head says how many missing nozzles it dropped.
 - A ruler's numerals, the reach that its length gives it, and the words of its advice and its readings.
-- Saving, opening, Undo, two tabs at once, and drags that are interrupted.
+- Saving, opening, Undo, two tabs at once, a tab that missed a save, and drags that are interrupted.
 
 ## The code
 
