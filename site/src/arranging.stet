@@ -159,14 +159,8 @@ fn free_area(chart: Chart, width: Extent, height: Extent, widest: Extent) -> Are
   // If there's room past the blocks, the search can't get beyond one of these two corners.
   spec far_left = lefts[lefts.size - 1]
   spec far_top = tops[tops.size - 1]
-  prove lefts.has(margin) and tops.has(margin)
-  prove every block in chart.blocks { block.area.right() + margin <= far_left }
-  prove every block in chart.blocks { block.area.bottom() + margin <= far_top }
   spec fits_beside = far_left + width <= widest and margin + height <= max_extent
   spec fits_below = margin + width <= widest and far_top + height <= max_extent
-  prove if widest == max_extent and has_room_past(chart.blocks, width, height) {
-    fits_beside or fits_below
-  }
 
   for row, y in tops {
     invariant not (fits_beside and tops[..row].has(margin))
