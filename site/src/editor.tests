@@ -33,6 +33,18 @@ test "the builder goes on working when nothing can be saved" {
   expect tally(tab) == "254 of 254 nozzles tested"
 }
 
+test "an older save isn't taken for another tab's when the storage has filled up" {
+  tab = open_builder()
+  tab.click("Add a row")
+  tab.set_storage_full(true)
+  for _ in 0..2 { tab.click("Add a row") }
+  expect tally(tab) == "384 of 384 nozzles tested"
+  tab.set_storage_full(false)
+  tab.click("Undo")
+  tab.reload()
+  expect tally(tab) == "336 of 336 nozzles tested"
+}
+
 test "a saved chart that can't be read gives way to the sample, and the page says so" {
   tab = open_blank_tab()
   tab.store(:local, "chart", `{"head":1}`)
