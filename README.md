@@ -7,17 +7,6 @@ A web page that fits nozzle checks and alignment patterns to an inkjet head that
     stet prove          # proves the claims
     stet release        # writes the site to site/dist
 
-## Open questions for the owner
-
-The spec doesn't settle these. Each says what the page does today.
-
-1. **Should a growing staircase push other blocks aside?** It runs under them. Nudge the Kestrel's first ruler and set the pitch to 8, and the map shows 163 of 240 nozzles tested. Pushing would keep them all tested, but move blocks that someone placed.
-2. **Should a staircase of one row grow with the head?** Only full ones do. The others warn, and have "Fit to head".
-3. **Should a ruler show an error beyond its reach?** On the standard one, an error of 6 to 14 dots lines nothing up, and one of 16 to the right lines up under -3. The help warns of that. A longer pair of ticks at 0 would show it on the print.
-4. **Should a mark in the blank part of another block count as a test?** It doesn't, though no ink touches it. That can only count too few.
-5. **Is one saved chart enough?** A sample or a file replaces it, and Undo lasts only until a reload or another tab's change. A browser that's killed may lose the last minute, and a reload loses a field that's still being typed in.
-6. **Should very large charts be refused?** With 30 patches or rulers that each fill the largest page, a change takes several seconds.
-
 ## Using it
 
 1. **Head.** Describe the rows, their inks and their spacing, or pick a sample. Until you change the layout, it's made afresh for each change of the head. After that, full staircases grow so as to stay full.
@@ -30,7 +19,14 @@ Shift and the arrows move the view, and Help lists the other keys. While a field
 
 The head travels across the page, and its rows run down it. An exported dot is `x,y,ink,row,nozzle,head_x,head_y`. Coordinates count from 0 at the top left, and nozzles from 1 at the top of their row. The last two columns say where the top of the head is, at its first row, when the dot fires. Where blocks overlap, each fires its own dots. Missing nozzles' dots are exported too, so that the next print tests them again.
 
-A head has up to 8 rows of 512 nozzles, and a page up to 40 blocks and 7,200 dots each way. A chart of over 4 million dots can be exported as runs, but not dot by dot.
+### Limits
+
+- A head has up to 8 rows of 512 nozzles, and a page up to 40 blocks and 7,200 dots each way.
+- No chart within those limits is refused for its size. With 30 patches or rulers that each fill the largest page, a change takes several seconds. A chart of over 4 million dots can be exported as runs, but not dot by dot.
+- Only full staircases grow by themselves. The others warn when they leave marks out, and have "Fit to head".
+- A mark in the blank part of another block doesn't count as a test, though no ink touches it.
+- A patch that's too narrow for its rows leaves some out, and its warning names them.
+- There's one saved chart. A sample or a file replaces it, and Undo lasts only until a reload or another tab's change. A browser that's killed may lose the last minute, and a reload loses a field that's still being typed in.
 
 ## The rules that it keeps
 
