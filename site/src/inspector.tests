@@ -96,3 +96,13 @@ test "a half-typed number is kept when a finger taps the bare page" {
   tab.click("Ruler 1")
   expect tab.value("Width") == "100"
 }
+
+test "a ruler warns if it's too thin to show which ticks are long" {
+  tab = open_layout()
+  tab.click("Ruler 1")
+  enter(tab, "Height", "3")
+  expect tab.texts(css(".advice.caution"))
+    == ["It's too thin to show long ticks at 0. Make it at least 4 dots deep."]
+  enter(tab, "Height", "4")
+  expect tab.count(css(".advice.caution")) == 0
+}

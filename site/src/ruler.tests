@@ -1,4 +1,6 @@
+import ./arranging { standard_chart }
 import ./helpers { sketch, tiny_head }
+import ./presets
 
 type Length = Int where 1 <= it <= 600
 
@@ -69,4 +71,23 @@ test "each tick has its own numeral beside it" {
   marks = ruler.marks(tiny_head(), area)
   expect marks.filter(mark => if ruler == across { mark.y < 14 } else { mark.x < 18 })
     == fill(tiny_head(), area, numerals)
+}
+
+// The first and last lines on which a row prints in one column of the page.
+fn span_at(marks: [Mark], row: Int, x: Int) -> (Int, Int)? {
+  lines = marks.filter(it => it.nozzle.row == row and it.covers(x, it.y)).map(it => it.y)
+  (try lines.min(), try lines.max())
+}
+
+test "the Kestrel's first ruler has long ticks at 0, so an error of 16 can't pass for -3" {
+  layer = standard_chart(presets.all[0].head).layers()[2]
+  expect layer.block.area == Area { x: 280, y: 247, width: 216, height: 60 }
+  ticks = layer.marks.filter(mark => mark.y >= 247 + numeral_height)
+  for x in [387, 388] {
+    expect span_at(ticks, 0, x) == (261, 283) and span_at(ticks, 1, x) == (284, 306)
+  }
+
+  // With K2 16 dots too far right, its long tick is 4 dots from this one, which has to look short.
+  expect span_at(ticks, 0, 407) == (269, 283)
+  expect span_at(ticks, 1, 406) == (284, 298)
 }
