@@ -43,6 +43,55 @@ test "when a row lands some dots off, just the pair with that number lines up" (
   }
 }
 
+data Tick { start: Int, length: Int }
+
+// A row's ticks as they look on paper, on a ruler that's too thin for numerals.
+fn printed_ticks(ruler: Ruler, area: Area, row: Int) -> List<Tick> {
+  var ink = List.filled(ruler.length(area), 0)
+  for mark in ruler.marks(tiny_head(), area).filter(it => it.nozzle.row == row) {
+    for x in mark.x..mark.end() {
+      ink[if ruler == across { x } else { mark.y }] += 1
+    }
+  }
+
+  var ticks = List<Tick>()
+  for start in 1..ink.size {
+    if ink[start] > ink[start - 1] { ticks.push(Tick { start, length: ink[start] }) }
+  }
+
+  ticks
+}
+
+// The numbers that someone who follows the help could read, when the compared row is off by
+// `error`.
+fn readings(reference: [Tick], compared: [Tick], error: Int) -> List<Int> {
+  longest = reference.map(tick => tick.length).max()
+  counts = compared.filter(tick => tick.length == longest).any(long => {
+    nearest = reference.min_by(tick => ((long.start + error - tick.start).abs(), tick.length))
+    nearest?.length == longest
+  })
+
+  var numbers = List<Int>()
+  for at, tick in reference {
+    if counts and compared.any(other => other.start + error == tick.start) {
+      numbers.push(at - reference.size / 2)
+    }
+  }
+
+  numbers
+}
+
+test "an error of any size reads truly, or is beyond reach and gives no reading" (extra: Length) {
+  (ruler, length, depth) = (each(across, down), 55 + extra, each(4, 29))
+  (width, height) = if ruler == across { (length, depth) } else { (depth, length) }
+  area = Area { x: 0, y: 0, width, height }
+  (reference, compared) = (printed_ticks(ruler, area, 0), printed_ticks(ruler, area, 1))
+  for error in -length..=length {
+    due: List<Int> = if error.abs() <= ruler.reach(area) { [error] } else { [] }
+    expect readings(reference, compared, error) == due
+  }
+}
+
 test "a longer ruler reaches further" {
   reaches = [55, 56, 216, 2000].map(width => across.reach(Area { x: 0, y: 0, width, height: 40 }))
   expect reaches == [0, 1, 5, 9]

@@ -7,32 +7,52 @@ spec fn Ruler.row_of(self, side: Side) -> Int {
   if side == :reference { @reference } else { @compared }
 }
 
-// A dot beside the seam, measured from the ruler's corner.
-spec fn Ruler.seam_dot(self, area: Area, side: Side, along: Int) -> (Int, Int) {
-  depth = @label_depth(area) + @tick_length(area) - if side == :reference { 1 } else { 0 }
+// A dot on one side of the seam, measured from the ruler's corner. Beside the seam, `away` is 0.
+spec fn Ruler.dot(self, area: Area, side: Side, along: Int, away: Int) -> (Int, Int) {
+  seam = @label_depth(area) + @tick_length(area)
+  depth = if side == :reference { seam - 1 - away } else { seam + away }
   if @direction == :across { (along, depth) } else { (depth, along) }
 }
 
-spec fn Ruler.has_ink(self, area: Area, marks: [Mark], side: Side, along: Int) -> Bool {
-  (x, y) = @seam_dot(area, side, along)
+spec fn Ruler.has_ink(self, area: Area, marks: [Mark], side: Side, along: Int, away: Int) -> Bool {
+  (x, y) = @dot(area, side, along, away)
   row_prints_on(marks, @row_of(side), area.x + x, area.y + y)
+}
+
+// Whether a tick begins at `along`.
+spec fn Ruler.has_tick(self, area: Area, marks: [Mark], side: Side, along: Int) -> Bool {
+  @has_ink(area, marks, side, along, 0) and @has_ink(area, marks, side, along + 1, 0)
+}
+
+spec fn Ruler.has_long_tick(self, area: Area, marks: [Mark], side: Side, along: Int) -> Bool {
+  @has_tick(area, marks, side, along) and @has_ink(area, marks, side, along, @tick_length(area) - 1)
 }
 
 // Whether two ticks meet squarely at `along`, on a print where the compared row is off by `error`.
 spec fn Ruler.lines_up(self, area: Area, marks: [Mark], error: Int, along: Int) -> Bool {
-  @has_ink(area, marks, :reference, along)
-    and @has_ink(area, marks, :reference, along + 1)
-    and @has_ink(area, marks, :compared, along - error)
-    and @has_ink(area, marks, :compared, along + 1 - error)
+  @has_tick(area, marks, :reference, along) and @has_tick(area, marks, :compared, along - error)
 }
 
-// For each error within its reach, the ticks with that number line up, and no others do.
-spec fn Ruler.measures(self, area: Area, marks: [Mark]) -> Bool {
-  every error: Numeral {
-    if error.abs() <= @reach(area) {
-      every along: Int {
-        @lines_up(area, marks, error, along) == (along == @tick_at(area, error))
+// Whether, on that print, the compared row's long tick is nearer to the reference row's long tick
+// than to any of that row's others.
+spec fn Ruler.reading_counts(self, area: Area, marks: [Mark], error: Int) -> Bool {
+  any compared: Int {
+    @has_long_tick(area, marks, :compared, compared) and any long: Int {
+      @has_long_tick(area, marks, :reference, long) and every other: Int {
+        if other != long and @has_tick(area, marks, :reference, other) {
+          (compared + error - long).abs() < (compared + error - other).abs()
+        }
       }
+    }
+  }
+}
+
+// Whatever the error, a pair lines up and counts just when it has that error's number.
+spec fn Ruler.measures(self, area: Area, marks: [Mark]) -> Bool {
+  every error: Int {
+    every along: Int {
+      (@lines_up(area, marks, error, along) and @reading_counts(area, marks, error))
+        == (error.abs() <= @reach(area) and along == @tick_at(area, error))
     }
   }
 }
@@ -46,7 +66,7 @@ spec fn Ruler.is_on_tick(self, area: Area, side: Side, number: Numeral, along: I
 spec fn Ruler.draws_ticks(self, area: Area, strokes: [(RowIndex, Stroke)], end: Int) -> Bool {
   every side: Side {
     every along: Int {
-      (x, y) = @seam_dot(area, side, along)
+      (x, y) = @dot(area, side, along, 0)
       is_covered = any (row, stroke) in strokes { row == @row_of(side) and stroke.covers(x, y) }
       is_covered == any number: Numeral { number < end and @is_on_tick(area, side, number, along) }
     }
@@ -63,7 +83,7 @@ spec fn Ruler.is_whole_or_a_label(self, area: Area, stroke: Stroke) -> Bool {
 spec fn Ruler.prints_ticks(self, area: Area, marks: [Mark]) -> Bool {
   every side: Side {
     every along: Int {
-      @has_ink(area, marks, side, along)
+      @has_ink(area, marks, side, along, 0)
         == any number: Numeral { @is_on_tick(area, side, number, along) }
     }
   }
