@@ -13,6 +13,8 @@ A web page that fits nozzle checks and alignment patterns to an inkjet head that
 2. **Layout.** Add staircases, solid patches and alignment rulers, and drag or resize them. The map under the page shows how often each nozzle fires, and which are left untested.
 3. **Trace.** Click the mark that's missing from your print, to see whose it is. Mark that nozzle as missing, and the chart on the screen gets the gaps and streaks that your print should have. Click a ruler's tick to learn what it means if that pair lines up. Without a pointer, type the mark's place. A change of the head ends a trace.
 
+**Reading a ruler.** The number where two ticks line up is the error between their rows, in dots. The ticks at 0 are long, and the others keep the two thirds nearest to where the rows meet, rounded down, and at least one dot. A reading counts only if the compared row's long tick is nearer to the reference row's long tick than to any of that row's others. Otherwise, or if no pair lines up, the error is beyond the ruler's reach, on the side where the compared long tick lies. A ruler under 4 dots deep can't show long ticks, and warns.
+
 **Export** gives CSV files of the dots, of their runs and of the nozzles, and a chart file to open again. The chart is also kept in the browser, and each change can be undone. A tab that has missed another's save turns down its next edit, and shows the newer chart.
 
 Shift and the arrows move the view, and Help lists the other keys. While a field has the focus, a finger on the chart ends the typing, and picks up no block.
@@ -46,7 +48,7 @@ The head travels across the page, and its rows run down it. An exported dot is `
 **Solid patches and rulers** (solid.stet, ruler.stet, vernier.stet)
 
 - A patch prints each of its dots once, with the right nozzle of its stripe's row. One that has fewer dots of width than rows is still filled, so some rows get no stripe, and it warns of that.
-- Take a ruler that's at least 56 dots long and 2 deep. For each error within its reach, one pair of ticks lines up, and any dot of that pair reads as that error. Nothing is proved of a larger error.
+- Take a ruler that's at least 56 dots long and 4 deep, as any with no warning is. **Whatever the size of the error, a reading that counts is the true error, and every error within its reach gives one.** Any dot of that pair of ticks reads as that error. This is about the ruler's own ink, with every nozzle firing, and an error of whole dots along its length.
 
 **Blocks** (chart.stet, block.stet, grip.stet, arranging.stet)
 
@@ -95,7 +97,7 @@ On examples:
 - How long a staircase's dashes are, and which step each is on.
 - Each missing nozzle leaves a streak in a patch, even where that's thinner than a pixel.
 - The keyboard traces what a click does. A press on the chart loses nothing that was typed, and a change of the head says how many missing nozzles it dropped.
-- A ruler's numerals, the reach that its length gives it, and the words of its advice and its readings.
+- A ruler's numerals, the reach that its length gives it, how much shorter its short ticks are, and the words of its advice and its readings.
 - Saving, opening, Undo, two tabs at once, a tab that missed a save, and drags that are interrupted.
 
 ## The code

@@ -35,8 +35,8 @@ test "the sample tests all its nozzles, and their firings are counted" {
   expect tab.texts(css(".coverage h2")) == ["240 of 240 nozzles tested"]
   expect tab.texts(css(".legend li")) == ["Tested 240", "Fires, but untested 0", "Never fires 0"]
 
-  // Cyan has 48 dashes of 19 dots, a stripe of 45 by 148, and 11 ticks of 2 by 23.
-  expect tab.texts(css(".total"))[2] == "8,078"
+  // Cyan has 48 dashes of 19 dots, a stripe of 45 by 148, a tick of 2 by 23, and 10 of 2 by 15.
+  expect tab.texts(css(".total"))[2] == "7,918"
   expect tab.count(css(`[data-tip="C-1: 199 dots. Tested."]`)) == 1
   expect tab.count(css(`[data-tip="C-48: 19 dots. Tested."]`)) == 1
 }
@@ -55,6 +55,10 @@ test "the first screen leads to tracing, and to the help" {
   expect tab.is_visible("Trace a mark")
   tab.click("Help")
   expect tab.is_visible("Mark as missing or working")
+  expect tab.has_text(
+    css(".help"),
+    "A reading counts only if the compared row's long tick is nearer",
+  )
   tab.click("Close")
   expect tab.count(css("dialog")) == 0
 }

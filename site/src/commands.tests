@@ -1,5 +1,5 @@
 import test_tabs { css }
-import ./page_helpers { click_dot, open_builder, open_trace, traced_name }
+import ./page_helpers { click_dot, open_builder, open_trace, traced_name, when_it_counts }
 
 with test_tabs
 
@@ -8,8 +8,10 @@ test "the keyboard can read a ruler's tick" {
   tab.type("Left", "691")
   tab.type("Top", "270")
   tab.press("enter")
-  expect tab.texts(css(".advice"))
-    == ["If the ticks at 3 line up on your print, C lands 3 dots (254 µm) right of K1."]
+  expect tab.texts(css(".advice")) == [
+    "If the ticks at 3 line up on your print, C lands 3 dots (254 µm) right of K1. "
+      + when_it_counts("C"),
+  ]
 }
 
 test "the keyboard can move round an enlarged page" {

@@ -15,11 +15,11 @@ test "every dot is exported, even those of a missing nozzle" {
   click_dot(tab, 578.0, 104.0)
   tab.press("m")
   tab.click("Export")
-  expect tab.is_visible("CSV of 44,704 dots, each with its nozzle")
+  expect tab.is_visible("CSV of 43,256 dots, each with its nozzle")
   tab.press("escape")
 
   dots = exported(tab, "Dot coordinates")
-  expect dots.name == "Kestrel-dots.csv" and dots.text().lines().size == 1 + 44_704
+  expect dots.name == "Kestrel-dots.csv" and dots.text().lines().size == 1 + 43_256
   expect dots.text().contains("\n578,104,magenta,M,20,530,28\n")
   expect exported(tab, "Runs of dots").text().contains("\n568,104,magenta,M,20,520,28,19\n")
   expect exported(tab, "Nozzle report").text().contains("\nmagenta,M,20,199,true,true\n")

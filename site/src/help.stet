@@ -25,8 +25,10 @@ pub view Help(on.close) {
         <h3>"Rulers"</h3>
         <p>
           "Two rows each print a line of ticks. On your print, the number where they line up is "
-          "the error between those rows, in dots. Count from the end to check that they're "
-          "partners: a much larger error lines a tick up with its neighbor's, and reads wrongly."
+          "the error between those rows, in dots. The ticks at 0 are long. A reading counts only "
+          "if the compared row's long tick is nearer to the reference row's long tick than to any "
+          "of that row's others. Otherwise, or if no pair lines up, the error is beyond the "
+          "ruler's reach, on the side where the compared row's long tick lies."
         </p>
         <h3>"Exported dots"</h3>
         <p>

@@ -1,5 +1,5 @@
 import test_tabs { css }
-import ./page_helpers { enter, ink_at, legend, open_layout, selected_area, tap_dot }
+import ./page_helpers { enter, ink_at, legend, open_layout, selected_area, tap_dot, when_it_counts }
 
 with test_tabs
 
@@ -43,9 +43,10 @@ test "a block can print with just one row" {
 test "a ruler says what it can measure" {
   tab = open_layout()
   tab.click("Ruler 2")
-  expect tab.is_visible("It measures an error of up to 5 dots each way.")
+  expect tab.is_visible("It measures an error of up to 5 dots each way. {when_it_counts("C")}")
   enter(tab, "Height", "1")
-  expect tab.texts(css(".advice.caution")) == ["It's too thin to hold both rows' ticks."]
+  expect tab.texts(css(".advice.caution"))
+    == ["It's too thin to show long ticks at 0. Make it at least 4 dots deep."]
   tab.type("Measure", "Down")
   enter(tab, "Height", "50")
   expect tab.is_visible("It's too short to measure anything.")

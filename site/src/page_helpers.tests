@@ -68,3 +68,10 @@ pub fn open_trace() -> BrowserTab {
 
 // The name of the traced nozzle, or nothing.
 pub fn traced_name(tab: BrowserTab) -> Text { tab.texts(css(".identity h2")).join("") }
+
+// What's said of each reading, on a ruler that compares a row with the Kestrel's first.
+pub fn when_it_counts(row: Str) -> Text {
+  "A reading counts only if {row}'s long tick is nearer to K1's long tick than to any of K1's "
+    + "others. Otherwise the error is beyond the ruler's reach, on the side where {row}'s long "
+    + "tick lies."
+}

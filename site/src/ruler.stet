@@ -1,6 +1,7 @@
 // The alignment ruler, which is a vernier. Two rows each print a line of ticks, and the compared
 // row's are one dot closer together. If that row lands 3 dots too far right, or too low, the pair
-// of ticks at 3 lines up.
+// of ticks at 3 lines up. A much larger error lines up ticks that aren't partners, so those at 0
+// are longer than the rest, to show it.
 import json { Json }
 import ./area { Area }
 import ./head { Head, RowIndex }
@@ -21,6 +22,9 @@ const least_spacing = 20
 // The room at each end, for half of a numeral.
 const margin = 8
 
+// A long tick needs two dots to stand out from a short one, and each row has one.
+pub const least_depth = 4
+
 pub type Direction = across | down
 pub Direction is Json
 
@@ -34,23 +38,26 @@ fn Ruler.depth(self, area: Area) -> Int {
   if @direction == :across { area.height } else { area.width }
 }
 
-// Each row's ticks need a dot of the ruler's depth.
-pub fn Ruler.has_room_for_both_rows(self, area: Area) -> Bool { @depth(area) >= 2 }
+pub fn Ruler.shows_long_ticks(self, area: Area) -> Bool { @depth(area) >= least_depth }
 
 // The ticks go from -reach to reach, so a longer ruler can measure a larger error.
 pub fn Ruler.reach(self, area: Area) -> Numeral {
   ((@length(area) - 2 * margin) / (2 * least_spacing)).clamp(0, longest_reach)
 }
 
-// The least ruler that measures has the ticks from -1 to 1, and a line for each row.
+// The least ruler that measures has the ticks from -1 to 1, and two lines for each row.
 pub spec fn Ruler.can_measure(self, area: Area) -> Bool {
-  @length(area) >= 56 and @depth(area) >= 2
+  @length(area) >= 56 and @depth(area) >= 4
+}
+
+// The distance from one of the reference row's ticks to the next.
+fn Ruler.spacing(self, area: Area) -> Int {
+  (@length(area) - 2 * margin) / max(2 * @reach(area), 1)
 }
 
 // Where the reference row's tick begins, along the ruler.
 fn Ruler.tick_at(self, area: Area, number: Int) -> Int {
-  spacing = (@length(area) - 2 * margin) / max(2 * @reach(area), 1)
-  (@length(area) - tick_width) / 2 + number * spacing
+  (@length(area) - tick_width) / 2 + number * @spacing(area)
 }
 
 // The number of the ticks that are nearest to a dot of the page.
@@ -100,7 +107,12 @@ fn Ruler.label_depth(self, area: Area) -> Int {
   if @depth(area) >= needed + 2 * shortest_tick { needed } else { 0 }
 }
 
-fn Ruler.tick_length(self, area: Area) -> Int { max((@depth(area) - @label_depth(area)) / 2, 1) }
+// The depth that each row's ticks have to themselves.
+fn Ruler.row_depth(self, area: Area) -> Int { max((@depth(area) - @label_depth(area)) / 2, 1) }
+
+fn Ruler.tick_length(self, area: Area, number: Int) -> Int {
+  if number == 0 { @row_depth(area) } else { max(@row_depth(area) * 2 / 3, 1) }
+}
 
 // Each stroke comes with the row that prints it.
 fn Ruler.strokes(self, area: Area) -> List<(RowIndex, Stroke)> {
@@ -110,7 +122,7 @@ fn Ruler.strokes(self, area: Area) -> List<(RowIndex, Stroke)> {
     every (_, stroke) in result { @is_whole_or_a_label(area, stroke) }
   }
 
-  (start, length) = (@label_depth(area), @tick_length(area))
+  seam = @label_depth(area) + @row_depth(area)
   var strokes = List<(RowIndex, Stroke)>()
   for number in -@reach(area)..@reach(area) + 1 {
     invariant @draws_ticks(area, strokes, number)
@@ -122,9 +134,10 @@ fn Ruler.strokes(self, area: Area) -> List<(RowIndex, Stroke)> {
       ticks_are_inside(self, area, number)
     }
 
-    strokes.push((@reference, @tick(along, start, length)))
-    strokes.push((@compared, @tick(along - number, start + length, length)))
-    if start == 0 { continue }
+    length = @tick_length(area, number)
+    strokes.push((@reference, @tick(along, seam - length, length)))
+    strokes.push((@compared, @tick(along - number, seam, length)))
+    if @label_depth(area) == 0 { continue }
     for stroke in @label(number, along) {
       invariant @draws_ticks(area, strokes, number + 1)
 
@@ -146,7 +159,7 @@ pub fn Ruler.marks(self, head: Head, area: Area) -> List<Mark> {
 
   marks = fill(head, area, @strokes(area))
 
-  // The seam has every tick and nothing else, so the rest follows from where the ticks are.
+  // Past the numerals are the ticks and nothing else, so the rest follows from where the ticks are.
   prove if @can_measure(area) { @prints_ticks(area, marks) }
   prove if @can_measure(area) { @measures(area, marks) } by { ticks_measure(self, area, marks) }
   marks

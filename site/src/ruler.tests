@@ -140,3 +140,18 @@ test "the Kestrel's first ruler has long ticks at 0, so an error of 16 can't pas
   expect span_at(ticks, 0, 407) == (269, 283)
   expect span_at(ticks, 1, 406) == (284, 298)
 }
+
+test "on the standard ruler, an error of 3 counts, and those of 16 and 19 don't" {
+  area = Area { x: 0, y: 0, width: 216, height: 4 }
+  (reference, compared) = (printed_ticks(across, area, 0), printed_ticks(across, area, 1))
+  expect [3, 16, 19].map(error => readings(reference, compared, error).first())
+    == [some(3), none, none]
+}
+
+test "a short tick is two thirds of a long one, rounded down, and at least a dot" {
+  ruler = each(across, down)
+  (depth, long, short) = each((2, 1, 1), (3, 1, 1), (4, 2, 1), (7, 3, 2), (8, 4, 2), (29, 14, 9))
+  (width, height) = if ruler == across { (56, depth) } else { (depth, 56) }
+  ticks = printed_ticks(ruler, Area { x: 0, y: 0, width, height }, each(0, 1))
+  expect ticks.map(tick => tick.length) == [short, long, short]
+}

@@ -1,6 +1,7 @@
 import test_tabs { css }
 import ./page_helpers {
   click_dot, enter, open_builder, open_layout, open_trace, pixel_of, point_at_dot, traced_name,
+  when_it_counts,
 }
 
 with test_tabs
@@ -58,10 +59,14 @@ test "a ruler's tick says what it means" {
   tab = open_trace()
   click_dot(tab, 691.0, 270.0)
   expect tab.is_visible(
-    "If the ticks at 3 line up on your print, C lands 3 dots (254 µm) right of K1."
+    "If the ticks at 3 line up on your print, C lands 3 dots (254 µm) right of K1. "
+      + when_it_counts("C")
   )
   click_dot(tab, 795.0, 298.0)
-  expect tab.is_visible("If the ticks at -1 line up on your print, Y lands 1 dot (85 µm) above K1.")
+  expect tab.is_visible(
+    "If the ticks at -1 line up on your print, Y lands 1 dot (85 µm) above K1. "
+      + when_it_counts("Y")
+  )
 }
 
 test "the arrows step through the nozzles, and stop at the ends" {

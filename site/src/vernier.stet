@@ -9,7 +9,7 @@ spec fn Ruler.row_of(self, side: Side) -> Int {
 
 // A dot on one side of the seam, measured from the ruler's corner. Beside the seam, `away` is 0.
 spec fn Ruler.dot(self, area: Area, side: Side, along: Int, away: Int) -> (Int, Int) {
-  seam = @label_depth(area) + @tick_length(area)
+  seam = @label_depth(area) + @row_depth(area)
   depth = if side == :reference { seam - 1 - away } else { seam + away }
   if @direction == :across { (along, depth) } else { (depth, along) }
 }
@@ -25,7 +25,7 @@ spec fn Ruler.has_tick(self, area: Area, marks: [Mark], side: Side, along: Int) 
 }
 
 spec fn Ruler.has_long_tick(self, area: Area, marks: [Mark], side: Side, along: Int) -> Bool {
-  @has_tick(area, marks, side, along) and @has_ink(area, marks, side, along, @tick_length(area) - 1)
+  @has_tick(area, marks, side, along) and @has_ink(area, marks, side, along, @row_depth(area) - 1)
 }
 
 // Whether two ticks meet squarely at `along`, on a print where the compared row is off by `error`.
@@ -57,18 +57,31 @@ spec fn Ruler.measures(self, area: Area, marks: [Mark]) -> Bool {
   }
 }
 
+spec fn Ruler.start_of(self, area: Area, side: Side, number: Numeral) -> Int {
+  @tick_at(area, number) - if side == :compared { number } else { 0 }
+}
+
 spec fn Ruler.is_on_tick(self, area: Area, side: Side, number: Numeral, along: Int) -> Bool {
-  start = @tick_at(area, number) - if side == :compared { number } else { 0 }
+  start = @start_of(area, side, number)
   number.abs() <= @reach(area) and start <= along < start + tick_width
 }
 
-// Beside the seam, the strokes cover the ticks that are numbered below `end`, and nothing else.
+// Whether a dot belongs to one of the ticks that are numbered below `end`.
+spec fn Ruler.is_tick_dot(self, area: Area, side: Side, along: Int, away: Int, end: Int) -> Bool {
+  any number: Numeral {
+    number < end and @is_on_tick(area, side, number, along) and away < @tick_length(area, number)
+  }
+}
+
+// Past the numerals, the strokes cover the ticks that are numbered below `end`, and nothing else.
 spec fn Ruler.draws_ticks(self, area: Area, strokes: [(RowIndex, Stroke)], end: Int) -> Bool {
   every side: Side {
     every along: Int {
-      (x, y) = @dot(area, side, along, 0)
-      is_covered = any (row, stroke) in strokes { row == @row_of(side) and stroke.covers(x, y) }
-      is_covered == any number: Numeral { number < end and @is_on_tick(area, side, number, along) }
+      every away in 0..@row_depth(area) {
+        (x, y) = @dot(area, side, along, away)
+        is_covered = any (row, stroke) in strokes { row == @row_of(side) and stroke.covers(x, y) }
+        is_covered == @is_tick_dot(area, side, along, away, end)
+      }
     }
   }
 }
@@ -83,8 +96,10 @@ spec fn Ruler.is_whole_or_a_label(self, area: Area, stroke: Stroke) -> Bool {
 spec fn Ruler.prints_ticks(self, area: Area, marks: [Mark]) -> Bool {
   every side: Side {
     every along: Int {
-      @has_ink(area, marks, side, along, 0)
-        == any number: Numeral { @is_on_tick(area, side, number, along) }
+      every away in 0..@row_depth(area) {
+        @has_ink(area, marks, side, along, away)
+          == @is_tick_dot(area, side, along, away, @reach(area) + 1)
+      }
     }
   }
 }
@@ -95,7 +110,57 @@ proof fn ticks_are_inside(ruler: Ruler, area: Area, number: Numeral) {
   claim margin - 1 <= ruler.tick_at(area, number) - number < ruler.length(area) - margin
 }
 
+// Someone who looks at the print sees each tick and no others, and only those at 0 look long.
+spec fn Ruler.looks_right(self, area: Area, marks: [Mark]) -> Bool {
+  every side: Side {
+    every along: Int {
+      is_start = any number: Numeral {
+        number.abs() <= @reach(area) and along == @start_of(area, side, number)
+      }
+
+      @has_tick(area, marks, side, along) == is_start
+        and @has_long_tick(area, marks, side, along) == (along == @tick_at(area, 0))
+    }
+  }
+}
+
+proof fn ticks_look_right(ruler: Ruler, area: Area, marks: [Mark]) {
+  require ruler.can_measure(area) and ruler.prints_ticks(area, marks)
+  claim ruler.looks_right(area, marks)
+
+  prove ruler.spacing(area) >= least_spacing
+}
+
+proof fn small_errors_count(ruler: Ruler, area: Area, marks: [Mark]) {
+  require ruler.can_measure(area) and ruler.looks_right(area, marks)
+  claim every error: Int {
+    ruler.reading_counts(area, marks, error) == (2 * error.abs() < ruler.spacing(area))
+  }
+
+  prove ruler.spacing(area) >= least_spacing
+  prove ruler.has_long_tick(area, marks, :reference, ruler.tick_at(area, 0))
+  prove ruler.has_long_tick(area, marks, :compared, ruler.tick_at(area, 0))
+  prove ruler.has_tick(area, marks, :reference, ruler.tick_at(area, -1))
+  prove ruler.has_tick(area, marks, :reference, ruler.tick_at(area, 1))
+}
+
+// An error of under half the spacing can only line a tick up with its partner.
+proof fn only_partners_meet(ruler: Ruler, area: Area) {
+  require ruler.can_measure(area)
+  claim every reference: Numeral {
+    every compared: Numeral {
+      error =
+        ruler.start_of(area, :reference, reference) - ruler.start_of(area, :compared, compared)
+      (2 * error.abs() < ruler.spacing(area)) == (reference == compared)
+    }
+  }
+}
+
 proof fn ticks_measure(ruler: Ruler, area: Area, marks: [Mark]) {
-  require 1 <= ruler.reach(area) and ruler.prints_ticks(area, marks)
+  require ruler.can_measure(area) and ruler.prints_ticks(area, marks)
   claim ruler.measures(area, marks)
+
+  ticks_look_right(ruler, area, marks)
+  small_errors_count(ruler, area, marks)
+  only_partners_meet(ruler, area)
 }

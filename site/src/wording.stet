@@ -3,12 +3,12 @@ import ./block { Block, Pattern }
 import ./head { Head }
 import ./layer { Layer, is_clear }
 import ./row_choice { RowChoice }
-import ./ruler { Ruler }
+import ./ruler { Ruler, least_depth }
 import ./staircase { Staircase }
 import ./tracing { Hit, nozzles_at }
 
 const needs_two_rows = "A ruler needs two different rows to compare."
-const too_thin = "It's too thin to hold both rows' ticks."
+const too_thin = "It's too thin to show long ticks at 0. Make it at least {least_depth} dots deep."
 
 pub data Advice { text: Text, is_warning: Bool = false }
 
@@ -73,7 +73,7 @@ pub fn advice(head: Head, layers: [Layer], at: Int) -> Advice {
   match block.pattern {
     :staircase(stairs) => staircase_advice(head, layers, at, stairs)
     :solid(patch) => patch_advice(head, layers[at], patch.rows)
-    :ruler(ruler) => ruler_advice(layers, at, ruler)
+    :ruler(ruler) => ruler_advice(head, layers, at, ruler)
   }
 }
 
@@ -116,20 +116,28 @@ fn patch_advice(head: Head, layer: Layer, rows: RowChoice) -> Advice {
   }
 }
 
-fn ruler_advice(layers: [Layer], at: Int, ruler: Ruler) -> Advice {
+fn ruler_advice(head: Head, layers: [Layer], at: Int, ruler: Ruler) -> Advice {
   area = layers[at].block.area
   reach = ruler.reach(area)
   if ruler.reference == ruler.compared {
     warning(needs_two_rows)
   } else if reach == 0 {
     warning("It's too short to measure anything.")
-  } else if not ruler.has_room_for_both_rows(area) {
+  } else if not ruler.shows_long_ticks(area) {
     warning(too_thin)
   } else if layers[at].marks.any(mark => not is_clear(layers, at, mark)) {
     warning("Another block touches its marks, and may hide them.")
   } else {
-    Advice { text: "It measures an error of up to {reach.with_noun("dot", "dots")} each way." }
+    promise = "It measures an error of up to {reach.with_noun("dot", "dots")} each way."
+    Advice { text: "{promise} {long_tick_rule(head, ruler)}" }
   }
+}
+
+fn long_tick_rule(head: Head, ruler: Ruler) -> Text {
+  (compared, reference) = (head.row_name(ruler.compared), head.row_name(ruler.reference))
+  "A reading counts only if {compared}'s long tick is nearer to {reference}'s long tick than to "
+    + "any of {reference}'s others. Otherwise the error is beyond the ruler's reach, on the side "
+    + "where {compared}'s long tick lies."
 }
 
 // How much a traced dot says about its nozzle. `x` is the dot's place along the mark.
@@ -162,7 +170,7 @@ pub fn trace_advice(head: Head, layers: [Layer], found: Hit?, x: Int) -> Advice 
     :staircase(_) => warning("Another block touches this mark, so it doesn't test its nozzle.")
     :solid(_) => warning("Lines in a solid patch run together. Confirm the nozzle on a staircase.")
     :ruler(ruler) if ruler.reference == ruler.compared => warning(needs_two_rows)
-    :ruler(ruler) if not ruler.has_room_for_both_rows(block.area) => warning(too_thin)
+    :ruler(ruler) if not ruler.shows_long_ticks(block.area) => warning(too_thin)
     :ruler(ruler) => ruler_reading(head, ruler, ruler.reading_at(block.area, x, hit.mark.y))
   }
 }
@@ -177,7 +185,6 @@ fn ruler_reading(head: Head, ruler: Ruler, number: Int) -> Advice {
   error = "lands {number.abs().with_noun("dot", "dots")} ({microns} µm) {way}"
   finding = if number == 0 { "is aligned with" } else { error }
   (compared, reference) = (head.row_name(ruler.compared), head.row_name(ruler.reference))
-  Advice {
-    text: "If the ticks at {number} line up on your print, {compared} {finding} {reference}.",
-  }
+  reading = "If the ticks at {number} line up on your print, {compared} {finding} {reference}."
+  Advice { text: "{reading} {long_tick_rule(head, ruler)}" }
 }

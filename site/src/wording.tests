@@ -3,6 +3,12 @@ import ./helpers { ruler_at, solid_at, staircase_at, tiny_head }
 import ./small_charts { small_chart }
 import ./tracing { nearest_mark }
 
+const thin_warning = "It's too thin to show long ticks at 0. Make it at least 4 dots deep."
+
+const when_it_counts = "A reading counts only if C's long tick is nearer to K's long tick than to "
+  + "any of K's others. Otherwise the error is beyond the ruler's reach, on the side where C's "
+  + "long tick lies."
+
 // What the page says about the first block.
 fn said_of(blocks: [Block]) -> Advice {
   advice(tiny_head(), blocks.map(block => Layer(tiny_head(), block)), 0)
@@ -26,21 +32,22 @@ test "a staircase of one row answers only for that row" {
     == warning("There's no room for 1 mark. Another block touches 2 marks, which can't count.")
 }
 
-test "a ruler that has no room for its compared row's ticks doesn't claim to measure" {
-  expect said_of([ruler_at(0, 0, 216, 1)]) == warning("It's too thin to hold both rows' ticks.")
-  expect said_of([ruler_at(0, 0, 216, 2)])
-    == Advice { text: "It measures an error of up to 5 dots each way." }
+test "a ruler that has no room for long ticks doesn't claim to measure" {
+  depth = each(1, 2, 3)
+  expect said_of([ruler_at(0, 0, 216, depth)]) == warning(thin_warning)
+  expect said_of([ruler_at(0, 0, 216, 4)])
+    == Advice { text: "It measures an error of up to 5 dots each way. {when_it_counts}" }
 
   pattern = Pattern.ruler(Ruler { reference: 0, compared: 1, direction: :down })
-  expect said_of([Block { pattern, area: Area { x: 0, y: 0, width: 1, height: 216 } }])
-    == warning("It's too thin to hold both rows' ticks.")
+  expect said_of([Block { pattern, area: Area { x: 0, y: 0, width: depth, height: 216 } }])
+    == warning(thin_warning)
 }
 
 test "a ruler that another block may hide doesn't claim to measure" {
-  ruler = ruler_at(0, 0, 216, 2)
+  ruler = ruler_at(0, 0, 216, 4)
   expect said_of([ruler, solid_at(0, 0, 216, 2)])
     == warning("Another block touches its marks, and may hide them.")
-  expect not said_of([ruler, solid_at(0, 3, 216, 2)]).is_warning
+  expect not said_of([ruler, solid_at(0, 5, 216, 2)]).is_warning
 }
 
 test "a patch that's too narrow for one of its rows says so" {
@@ -55,22 +62,23 @@ fn traced_at(block: Block, x: Int, y: Int) -> Text {
 }
 
 test "a tick has a reading only if there's another row's to compare it with" {
-  ruler = ruler_at(0, 0, 216, 2)
-  expect traced_at(ruler, 7, 0)
-    == "If the ticks at -5 line up on your print, C lands 5 dots (500 µm) left of K."
-  expect traced_at(ruler, 107, 1) == "If the ticks at 0 line up on your print, C is aligned with K."
-  expect traced_at(ruler_at(0, 0, 216, 1), 7, 0) == "It's too thin to hold both rows' ticks."
-  expect traced_at(Block { ..ruler, pattern: :ruler(Ruler { reference: 1, compared: 1 }) }, 7, 0)
+  ruler = ruler_at(0, 0, 216, 4)
+  expect traced_at(ruler, 7, 1)
+    == "If the ticks at -5 line up on your print, C lands 5 dots (500 µm) left of K. {when_it_counts}"
+  expect traced_at(ruler, 107, 3)
+    == "If the ticks at 0 line up on your print, C is aligned with K. {when_it_counts}"
+  expect traced_at(ruler_at(0, 0, 216, each(1, 2, 3)), 7, 0) == thin_warning
+  expect traced_at(Block { ..ruler, pattern: :ruler(Ruler { reference: 1, compared: 1 }) }, 7, 1)
     == "A ruler needs two different rows to compare."
 }
 
 test "a ruler that measures down reads above and below" {
   pattern = Pattern.ruler(Ruler { reference: 1, compared: 0, direction: :down })
-  ruler = Block { pattern, area: Area { x: 0, y: 0, width: 2, height: 56 } }
-  expect traced_at(ruler, 0, 7)
-    .ends_with("at -1 line up on your print, K lands 1 dot (100 µm) above C.")
-  expect traced_at(ruler, 1, 46)
-    .ends_with("at 1 line up on your print, K lands 1 dot (100 µm) below C.")
+  ruler = Block { pattern, area: Area { x: 0, y: 0, width: 4, height: 56 } }
+  expect traced_at(ruler, 1, 7)
+    .starts_with("If the ticks at -1 line up on your print, K lands 1 dot (100 µm) above C.")
+  expect traced_at(ruler, 2, 46)
+    .starts_with("If the ticks at 1 line up on your print, K lands 1 dot (100 µm) below C.")
 }
 
 test "any staircase's advice has the right figures, and the right row" (seed: u32) {
