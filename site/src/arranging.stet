@@ -5,6 +5,8 @@ import ./chart { Chart, max_blocks }
 import ./head { Head, Nozzle }
 import ./standard_layout { margin, standard_blocks }
 
+part growth
+
 const smallest_paper = Paper { width: 1, height: 1 }
 
 pub fn standard_chart(head: Head) -> Chart {
@@ -101,6 +103,11 @@ pub fn fit_staircase(edit chart: Chart, at: Int, least_height: Extent = 1) {
         fitted.has_room_for(chart.head, chart.blocks[at].area, nozzle)
       }
     }
+  }
+
+  // It spoils no marks, so long as the largest page has as much to spare as it grows by.
+  claim if has_room_to_spare(old chart.blocks, old chart.blocks[at].area, chart.blocks[at].area) {
+    stay_apart(old chart.blocks, chart.blocks)
   }
 
   block = chart.blocks[at]

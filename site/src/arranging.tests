@@ -1,3 +1,4 @@
+import random
 import ./coverage { Coverage }
 import ./head { Row }
 import ./helpers { solid_at, staircase_at, tiny_head }
@@ -101,5 +102,55 @@ test "a new head keeps any chart's full staircases, and its findings" (seed: u32
     } else if not is_standard {
       expect after.blocks[at] == block
     }
+  }
+}
+
+// Small blocks that are close together, from `corner` on. Most of the staircases are full.
+fn crowded_chart(seed: u32, corner: Int) -> Chart {
+  var dice = random.new(seed)
+  var chart = Chart(tiny_head(), Paper { width: corner + 52, height: corner + 52 })
+  for _ in 0..=dice.below(8) {
+    (x, y) = (corner + dice.below(40), corner + dice.below(40))
+    (width, height) = (7 + dice.below(6), 6 + dice.below(7))
+    chart.add(
+      if dice.below(2) == 0 {
+        staircase_at(x, y, width, height)
+      } else {
+        solid_at(x, y, width, height)
+      }
+    )
+  }
+
+  chart
+}
+
+fn larger_head(pitch: Int, more_rows: Int) -> Head {
+  rows = tiny_head().rows + List.filled(more_rows, Row { ink: :yellow, nozzles: 2 })
+  Head { ..tiny_head(), pitch, rows }
+}
+
+fn touching_pairs(blocks: [Block]) -> List<(Int, Int)> {
+  var pairs = List<(Int, Int)>()
+  for first, a in blocks.map(block => block.area) {
+    for second, b in blocks.map(block => block.area) {
+      gap_across = max(a.x, b.x) - min(a.right(), b.right())
+      gap_down = max(a.y, b.y) - min(a.bottom(), b.bottom())
+      if max(gap_across, gap_down) <= 0 { pairs.push((first, second)) }
+    }
+  }
+
+  pairs
+}
+
+test "no blocks come to touch when staircases grow on a page with room to spare" (seed: u32) {
+  var chart = crowded_chart(seed, 0)
+  touching = touching_pairs(chart.blocks)
+  head = larger_head(each(1, 3, 8), each(0, 3))
+  change_head(edit chart, it => it.set_head(head))
+  expect touching_pairs(chart.blocks).all(pair => touching.has(pair))
+
+  for at in 0..chart.blocks.size {
+    fit_staircase(edit chart, at)
+    expect touching_pairs(chart.blocks).all(pair => touching.has(pair))
   }
 }
