@@ -13,6 +13,13 @@ A web page that fits nozzle checks and alignment patterns to an inkjet head that
 2. **Layout.** Add staircases, solid patches and alignment rulers, and drag or resize them. The map under the page shows how often each nozzle fires, and which are left untested.
 3. **Trace.** Click the mark that's missing from your print, to see whose it is. Mark that nozzle as missing, and the chart on the screen gets the gaps and streaks that your print should have. Click a ruler's tick to learn what it means if that pair lines up. Without a pointer, type the mark's place. A change of the head ends a trace.
 
+**A growing staircase.** When a change of the head or "Fit to head" would make a staircase touch a block that it didn't touch before, room is opened for it. Blocks touch unless there's bare paper between them, so one that already meets the staircase, even at an edge or a corner, isn't a reason to open room.
+
+- Every block that was wholly below it moves down by as much as it grew in height, and every block that was wholly to its right moves right by as much as it grew in width. A page that's then too short or too narrow grows that way, to 28 dots past its furthest block, or to its limit.
+- If the largest page can't hold the result, the staircase grows, moves no other block, and a message says that it runs under them. It moves up or left only to stay on the largest page.
+- Several staircases take their turns in the order of the Blocks list, and one Undo takes it all back.
+- Nothing moves if nothing is in the way, or moves back when the head shrinks. Dragging or resizing a block by hand pushes nothing.
+
 **Reading a ruler.** The number where two ticks line up is the error between their rows, in dots. The ticks at 0 are long, and the others keep the two thirds nearest to where the rows meet, rounded down, and at least one dot. A reading counts only if the compared row's long tick is nearer to the reference row's long tick than to any of that row's others. Otherwise, or if no pair lines up, the error is beyond the ruler's reach, on the side where the compared long tick lies. A ruler under 4 dots deep can't show long ticks, and warns.
 
 **Export** gives CSV files of the dots, of their runs and of the nozzles, and a chart file to open again. The chart is also kept in the browser, and each change can be undone. A tab that has missed another's save turns down its next edit, and shows the newer chart.
@@ -50,12 +57,14 @@ The head travels across the page, and its rows run down it. An exported dot is `
 - A patch prints each of its dots once, with the right nozzle of its stripe's row. One that has fewer dots of width than rows is still filled, so some rows get no stripe, and it warns of that.
 - Take a ruler that's at least 56 dots long and 4 deep, as any with no warning is. **Whatever the size of the error, a reading that counts is the true error, and every error within its reach gives one.** Any dot of that pair of ticks reads as that error. This is about the ruler's own ink, with every nozzle firing, and an error of whole dots along its length.
 
-**Blocks** (chart.stet, block.stet, grip.stet, arranging.stet)
+**Blocks** (chart.stet, block.stet, grip.stet, arranging.stet, growth.stet)
 
 - **Blocks are on whole dots, and their marks are generated from where they are now.** Positions are whole numbers by their type, and a chart stores no marks. Every block is on the page, and its marks are inside it and belong to nozzles that the head has.
 - In a drag, the edges that are held move by the distance dragged, until they meet the page's edge or leave one dot. Nothing else in the chart changes.
 - When a row is removed, just its own missing nozzles and the blocks that name it go, and the rest stay with their rows.
-- When a layout of your own is fitted to a changed head, each full staircase stays full, and no other block changes. It never shrinks, and moves only to stay on the largest page. One that grows may run under another block, and the map then shows those nozzles as untested.
+- When a layout of your own is fitted to a changed head, each full staircase stays full and never shrinks. Other blocks keep their sizes and their order, and move only right or down. If no staircase has to grow, nothing changes.
+- When one staircase is fitted, room is opened just if a block is in its way and the largest page can hold the result. The blocks and the page then change exactly as "A growing staircase" says. Otherwise no other block moves.
+- **When room is opened for a staircase, no two blocks touch that didn't touch before.** After several have grown, two blocks newly touch only if one is a staircase that's reported as running under others, and each that's reported does touch a block that it didn't before.
 - A new block touches no other if the largest page has room for it, with a margin, to the right of them all or below them all. Otherwise it may go in the corner, on top of them.
 - Marking a nozzle as missing or working changes nothing else.
 - No chart can crash the generating of its marks, the standard layout, the fitting of a staircase, or the placing of a block on a page that has fewer than 40.
@@ -88,6 +97,7 @@ On generated charts:
 - The three CSV files are read back, and agree with each other and with the chart. This covers what the proofs leave out: the names of inks, rows and nozzles, the joining of the dots' lines into a file, and the text of the nozzle report.
 - The words and figures of a staircase's advice, and the list of untested nozzles.
 - A change of the head leads to the fitting that's proved above, or to a new standard layout.
+- Where blocks end up after several staircases have taken their turns, against a plain model.
 - A chart file reads back as the same chart, and one with a damaged number is turned down or works.
 
 On examples:
@@ -98,6 +108,7 @@ On examples:
 - Each missing nozzle leaves a streak in a patch, even where that's thinner than a pixel.
 - The keyboard traces what a click does. A press on the chart loses nothing that was typed, and a change of the head says how many missing nozzles it dropped.
 - A ruler's numerals, the reach that its length gives it, how much shorter its short ticks are, and the words of its advice and its readings.
+- The message about a staircase that found no room, and Undo of the room that was opened.
 - Saving, opening, Undo, two tabs at once, a tab that missed a save, and drags that are interrupted.
 
 ## The code
@@ -107,7 +118,7 @@ It's all in site/src.
 | | |
 |-|-|
 | The rules, with no state | head, area, mark, row_choice, staircase, solid, ruler, stroke, lettering, block, layer, chart, coverage, tracing, grip, arranging, standard_layout, presets, report, wording, formats |
-| What rulers and exports have to do, for their proofs | vernier, exported |
+| What rulers, growing staircases and exports have to do, for their proofs | vernier, growth, exported |
 | The state, and what changes it | editor, tracer, viewport, mode, pointing, block_actions, commands |
 | The views | app and the rest. painter and brush draw on the canvas |
 

@@ -18,6 +18,12 @@ pub spec fn are_apart(a: Area, b: Area) -> Bool {
   a.x + a.width < b.x or b.x + b.width < a.x or a.y + a.height < b.y or b.y + b.height < a.y
 }
 
+pub fn Area.touches(self, other: Area) -> Bool {
+  claim result == not are_apart(self, other)
+
+  @x <= other.right() and other.x <= @right() and @y <= other.bottom() and other.y <= @bottom()
+}
+
 pub data Paper is Json { width: Extent, height: Extent }
 
 pub const largest_paper = Paper { width: max_extent, height: max_extent }

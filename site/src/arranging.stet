@@ -1,7 +1,7 @@
 // Finding room for blocks, and keeping them fitted to the head.
-import ./area { Area, Extent, Paper, are_apart, max_extent }
+import ./area { Area, Extent, Paper, are_apart, largest_paper, max_extent }
 import ./block { Block, Pattern }
-import ./chart { Chart, max_blocks }
+import ./chart { Chart, max_blocks, smallest_paper_for }
 import ./head { Head, Nozzle }
 import ./standard_layout { margin, standard_blocks }
 
@@ -28,7 +28,7 @@ pub fn lay_out(edit chart: Chart) {
   for at, block in blocks {
     invariant chart.blocks == blocks[..at]
 
-    make_room(edit chart, block.area)
+    make_room(edit chart, block.area.right(), block.area.bottom())
     chart.add(block)
   }
 }
@@ -40,63 +40,84 @@ pub fn has_standard_layout(chart: Chart) -> Bool {
 
 // Makes a change to the head, and has the blocks follow it. The standard layout is made afresh. In
 // any other, each staircase that was full grows if it has to, so that it stays full.
-pub fn change_head(edit chart: Chart, make_change: fn(edit Chart)) {
+//
+// Returns the positions of the staircases that now run under other blocks.
+pub fn change_head(edit chart: Chart, make_change: fn(edit Chart)) -> List<Int> {
   (was_standard, old_head) = (has_standard_layout(chart), copy chart.head)
   make_change(edit chart)
-  if was_standard { lay_out(edit chart) } else { keep_staircases_full(edit chart, old_head) }
+  if not was_standard { return keep_staircases_full(edit chart, old_head) }
+  lay_out(edit chart)
+  []
 }
 
-fn keep_staircases_full(edit chart: Chart, old_head: Head) {
+fn keep_staircases_full(edit chart: Chart, old_head: Head) -> List<Int> {
   claim never panics
   claim chart.head == old chart.head and chart.missing == old chart.missing
   claim chart.blocks.size == old chart.blocks.size
   claim every at, was in old chart.blocks { follows(chart.blocks[at], chart.head, was, old_head) }
+  claim identical(chart, old chart)
+    or any was in old chart.blocks { must_grow(was, old_head, chart.head) }
 
-  for at in 0..chart.blocks.size {
-    invariant every place, was in old chart.blocks {
+  // Two blocks come to touch only if one of them is reported, and each report is true.
+  claim stay_apart_except(old chart.blocks, chart.blocks, result)
+  claim every at in result {
+    0 <= at < chart.blocks.size
+      and must_grow(old chart.blocks[at], old_head, chart.head)
+      and meets_another(old chart.blocks, chart.blocks, at)
+  }
+
+  before = copy chart.blocks
+  var overrunning = List<Int>()
+  for at, block in before {
+    invariant chart.blocks.size == before.size
+    invariant every place, was in before {
       if place < at {
         follows(chart.blocks[place], chart.head, was, old_head)
       } else {
-        chart.blocks[place] == was
+        is_at_most_pushed(chart.blocks[place], was)
       }
     }
 
-    was_full = chart.blocks[at].is_full_staircase(old_head)
-    if was_full and not chart.blocks[at].is_full_staircase(chart.head) {
-      fit_staircase(edit chart, at, least_height: chart.blocks[at].area.height)
+    invariant every place in overrunning {
+      0 <= place < at and must_grow(before[place], old_head, chart.head)
+    }
+
+    invariant stay_apart_except(before, chart.blocks, overrunning)
+
+    if block.is_full_staircase(old_head) and not block.is_full_staircase(chart.head) {
+      has_room = fit_staircase(edit chart, at, least_height: block.area.height)
+      if not has_room { overrunning.push(at) }
     }
   }
+
+  // A later staircase may have pushed away the blocks that an earlier one ran under.
+  overrunning.filter(at => has_met_another(before, chart.blocks, at))
 }
 
-// A staircase that was full still is, and any other block is as it was.
-spec fn follows(block: Block, head: Head, was: Block, old_head: Head) -> Bool {
-  if was.is_full_staircase(old_head) {
-    block.pattern == was.pattern
-      and block.is_full_staircase(head)
-      and if was.is_full_staircase(head) { block == was } else { has_grown(block.area, was.area) }
-  } else {
-    block == was
+fn has_met_another(before: [Block], after: [Block], at: Int) -> Bool {
+  require 0 <= at < before.size and after.size == before.size
+  claim result == meets_another(before, after, at)
+
+  for other, was in before {
+    if after[other].area.touches(after[at].area) and not was.area.touches(before[at].area) {
+      return true
+    }
   }
-}
 
-// It's no smaller either way, and its corner has moved only as far as the largest page demands.
-spec fn has_grown(area: Area, was: Area) -> Bool {
-  area.width >= was.width
-    and area.height >= was.height
-    and area.x == min(was.x, max_extent - area.width)
-    and area.y == min(was.y, max_extent - area.height)
+  false
 }
 
 // Makes a staircase as tall as the head, or else `least_height`, and wide enough for its steps.
-pub fn fit_staircase(edit chart: Chart, at: Int, least_height: Extent = 1) {
+// Returns false if it has run under other blocks, because the largest page had no room to open.
+pub fn fit_staircase(edit chart: Chart, at: Int, least_height: Extent = 1) -> Bool {
   require 0 <= at < chart.blocks.size
   claim never panics
   claim chart.head == old chart.head and chart.missing == old chart.missing
-  claim chart.blocks == (old chart.blocks).with_item_at(at, Block {
-    ..old chart.blocks[at],
-    area: chart.blocks[at].area,
-  })
 
+  spec before = old chart.blocks
+  claim chart.blocks.size == before.size
+  claim every place, was in before { chart.blocks[place].pattern == was.pattern }
+  claim is_fitted(chart.blocks[at].area, before[at], chart.head, least_height)
   claim if chart.blocks[at].pattern is :staircase(fitted) {
     every nozzle: Nozzle {
       if fitted.is_for(chart.head, nozzle) {
@@ -105,19 +126,63 @@ pub fn fit_staircase(edit chart: Chart, at: Int, least_height: Extent = 1) {
     }
   }
 
-  // It spoils no marks, so long as the largest page has as much to spare as it grows by.
-  claim if has_room_to_spare(old chart.blocks, old chart.blocks[at].area, chart.blocks[at].area) {
-    stay_apart(old chart.blocks, chart.blocks)
+  // Room is opened just when a block is in the way, and the largest page can hold the result.
+  claim result
+    == (not is_blocked(before, at, chart.blocks[at].area)
+      or can_open_room(before, at, chart.blocks[at].area))
+  claim every place, was in before {
+    now = chart.blocks[at].area
+    place == at
+      or if result and is_blocked(before, at, now) {
+        is_pushed(chart.blocks[place].area, was.area, before[at].area, now)
+      } else {
+        chart.blocks[place] == was
+      }
   }
 
+  claim page_follows(chart.paper, old chart.paper, chart.blocks)
+
+  // No two blocks come to touch unless it says so, and it doesn't if there's room to spare.
+  claim result == stay_apart(before, chart.blocks)
+  claim result or not has_room_to_spare(before, before[at].area, chart.blocks[at].area)
+
   block = chart.blocks[at]
-  :staircase(stairs) = block.pattern else return
+  :staircase(stairs) = block.pattern else return true
   width = max(block.area.width, stairs.least_width(chart.head))
   height = max(least_height, chart.head.swath())
   (x, y) = (min(block.area.x, max_extent - width), min(block.area.y, max_extent - height))
-  area = Area { x, y, width, height }
-  make_room(edit chart, area)
-  chart.replace(at, Block { ..block, area })
+  var grown = copy chart.blocks
+  grown[at].area = Area { x, y, width, height }
+  with_room = if has_met_another(chart.blocks, grown, at) {
+    open_room(chart.blocks, at, width, height)
+  } else {
+    some(grown)
+  }
+
+  rearrange(edit chart, with_room else grown)
+  with_room is not none
+}
+
+// Resizes a block where it stands, and moves those that are wholly past it by as much as it grows.
+// Returns none if the largest page can't hold them all.
+fn open_room(blocks: [Block], at: Int, width: Extent, height: Extent) -> List<Block>? {
+  claim if result is some(opened) {
+    opened.size == blocks.size and every place, block in opened {
+      block.pattern == blocks[place].pattern and largest_paper.holds(block.area)
+    }
+  }
+
+  was = blocks[at].area
+  var opened = List<Block>()
+  for place, block in blocks {
+    area = if place == at { Area { ..was, width, height } } else { block.area }
+    x = area.x + if area.x >= was.right() { max(width - was.width, 0) } else { 0 }
+    y = area.y + if area.y >= was.bottom() { max(height - was.height, 0) } else { 0 }
+    if x + area.width > max_extent or y + area.height > max_extent { return none }
+    opened.push(Block { ..block, area: Area { ..area, x, y } })
+  }
+
+  opened
 }
 
 // Adds a block in the first free place, and makes the page larger if that's needed.
@@ -140,7 +205,7 @@ pub fn place(edit chart: Chart, pattern: Pattern, width: Extent, height: Extent)
   area = free_area(chart, width, height, min(max(chart.paper.width, margin + width), max_extent))
     else free_area(chart, width, height, max_extent)
     else Area { x: 0, y: 0, width, height }
-  make_room(edit chart, area)
+  make_room(edit chart, area.right(), area.bottom())
   chart.add(Block { pattern, area })
 }
 
@@ -191,9 +256,21 @@ fn is_crowding(a: Area, b: Area) -> Bool {
   is_near_across and a.y < b.bottom() + margin and b.y < a.bottom() + margin
 }
 
-fn make_room(edit chart: Chart, area: Area) {
+// Makes the page larger, if it doesn't reach as far as these edges.
+fn make_room(edit chart: Chart, right: Int, bottom: Int) {
   var paper = copy chart.paper
-  if area.right() > paper.width { paper.width = min(area.right() + margin, max_extent) }
-  if area.bottom() > paper.height { paper.height = min(area.bottom() + margin, max_extent) }
+  if right > paper.width { paper.width = min(right + margin, max_extent) }
+  if bottom > paper.height { paper.height = min(bottom + margin, max_extent) }
   chart.set_paper(paper)
+}
+
+fn rearrange(edit chart: Chart, blocks: [Block]) {
+  proved require blocks.size <= max_blocks
+  proved require every block in blocks {
+    largest_paper.holds(block.area) and block.pattern.suits(chart.head)
+  }
+
+  least = smallest_paper_for(blocks)
+  make_room(edit chart, least.width, least.height)
+  chart.set_blocks(blocks)
 }

@@ -41,13 +41,13 @@ test "the standard chart suits the presets and the largest head, and has no bloc
 
 test "the standard layout follows the head" {
   var chart = standard_chart(tiny_head())
-  change_head(edit chart, it => it.set_head(largest_head()))
+  expect change_head(edit chart, it => it.set_head(largest_head())).is_empty()
   expect chart == standard_chart(largest_head())
 }
 
 test "in a layout of one's own, a full staircase stays full and other blocks are left alone" {
   var chart = chart_of([staircase_at(5, 90, 8, 7), staircase_at(100, 0, 8, 6)])
-  change_head(edit chart, it => it.set_head(largest_head()))
+  expect change_head(edit chart, it => it.set_head(largest_head())).is_empty()
   expect chart.blocks == [staircase_at(5, 90, 32, 5089), staircase_at(100, 0, 8, 6)]
   expect chart.paper == Paper { width: 200, height: 90 + 5089 + 28 }
 }
@@ -55,7 +55,7 @@ test "in a layout of one's own, a full staircase stays full and other blocks are
 test "a staircase that has to get wider keeps the height that it was given" {
   var chart = chart_of([staircase_at(5, 5, 8, 50)]), head = tiny_head()
   head.rows.push(Row { ink: :yellow, nozzles: 2 })
-  change_head(edit chart, it => it.set_head(head))
+  expect change_head(edit chart, it => it.set_head(head)).is_empty()
   expect chart.blocks == [staircase_at(5, 5, 12, 50)]
 }
 
@@ -63,7 +63,7 @@ test "a staircase moves up if even the longest page has no room below it" {
   var chart = chart_of([])
   chart.set_paper(Paper { width: 200, height: 7200 })
   chart.add(staircase_at(0, 7000, 32, 7))
-  change_head(edit chart, it => it.set_head(largest_head()))
+  expect change_head(edit chart, it => it.set_head(largest_head())).is_empty()
   expect chart.blocks == [staircase_at(0, 7200 - 5089, 32, 5089)]
 }
 
@@ -94,13 +94,15 @@ test "a new head keeps any chart's full staircases, and its findings" (seed: u32
   if is_standard { lay_out(edit before) }
 
   var after = copy before
-  change_head(edit after, it => it.set_head(head))
+  expect change_head(edit after, it => it.set_head(head)).is_empty()
   expect after.head == head and after.missing == before.missing.filter(it => head.has(it))
   for at, block in before.blocks.filter(it => it.pattern.suits(head)) {
     if block.is_full_staircase(before.head) {
       expect after.blocks[at].is_full_staircase(head)
     } else if not is_standard {
-      expect after.blocks[at] == block
+      (x, y) = (after.blocks[at].area.x, after.blocks[at].area.y)
+      expect after.blocks[at] == Block { ..block, area: Area { ..block.area, x, y } }
+      expect x >= block.area.x and y >= block.area.y
     }
   }
 }
@@ -146,11 +148,102 @@ test "no blocks come to touch when staircases grow on a page with room to spare"
   var chart = crowded_chart(seed, 0)
   touching = touching_pairs(chart.blocks)
   head = larger_head(each(1, 3, 8), each(0, 3))
-  change_head(edit chart, it => it.set_head(head))
+  expect change_head(edit chart, it => it.set_head(head)).is_empty()
   expect touching_pairs(chart.blocks).all(pair => touching.has(pair))
 
   for at in 0..chart.blocks.size {
-    fit_staircase(edit chart, at)
+    expect fit_staircase(edit chart, at)
     expect touching_pairs(chart.blocks).all(pair => touching.has(pair))
   }
+}
+
+// A block's edges in the model below, where they may be off any page.
+data Edges { left: Int, top: Int, right: Int, bottom: Int }
+
+fn edges_of(block: Block) -> Edges {
+  Edges {
+    left: block.area.x,
+    top: block.area.y,
+    right: block.area.right(),
+    bottom: block.area.bottom(),
+  }
+}
+
+fn Edges.meets(self, other: Edges) -> Bool {
+  max(@left, other.left) <= min(@right, other.right)
+    and max(@top, other.top) <= min(@bottom, other.bottom)
+}
+
+fn Edges.moved(self, across: Int, down: Int) -> Edges {
+  Edges { left: @left + across, top: @top + down, right: @right + across, bottom: @bottom + down }
+}
+
+// One staircase's turn, as README.md tells it.
+fn model_turn(blocks: [Edges], at: Int, across: Int, down: Int) -> List<Edges> {
+  was = blocks[at]
+  grown = Edges { ..was, right: was.right + across, bottom: was.bottom + down }
+  var opened = blocks.map(
+    it => it.moved(
+      if it.left >= was.right { across } else { 0 },
+      if it.top >= was.bottom { down } else { 0 },
+    )
+  )
+  opened[at] = grown
+  is_needed = blocks.any(it => it.meets(grown) and not it.meets(was))
+  if is_needed and opened.all(it => it.right <= 7200 and it.bottom <= 7200) { return opened }
+
+  var unmoved: List<Edges> = blocks
+  unmoved[at] = grown.moved(min(7200 - grown.right, 0), min(7200 - grown.bottom, 0))
+  unmoved
+}
+
+test "staircases grow as a plain model's do, even at the largest page's edge" (seed: u32) {
+  var chart = crowded_chart(seed, each(0, 7125, 7148))
+  (pitch, more_rows) = (each(1, 3, 8), each(0, 3))
+  var model = chart.blocks.map(edges_of), paper = copy chart.paper
+  for at, block in chart.blocks {
+    if not block.is_full_staircase(tiny_head()) { continue }
+    across = max(4 * (2 + more_rows) - block.area.width, 0)
+    model = model_turn(model, at, across, max(3 * pitch + 1 - block.area.height, 0))
+    (right, bottom) =
+      (model.map(it => it.right).max() else 0, model.map(it => it.bottom).max() else 0)
+    if right > paper.width { paper.width = min(right + 28, 7200) }
+    if bottom > paper.height { paper.height = min(bottom + 28, 7200) }
+  }
+
+  _ = change_head(edit chart, it => it.set_head(larger_head(pitch, more_rows)))
+  expect chart.blocks.map(edges_of) == model and chart.paper == paper
+}
+
+test "staircases take their turns in the order of the list, and nothing moves back" {
+  (short, tall) = (staircase_at(0, 0, 8, 7), staircase_at(20, 0, 8, 20))
+  (first, second, top) = each((short, tall, 22 + 18), (tall, short, 22 + 5))
+  var chart = chart_of([first, second, solid_at(0, 22, 40, 5)])
+  for pitch in [8, 2] {
+    expect change_head(edit chart, it => it.set_head(larger_head(pitch, 0))).is_empty()
+    expect chart.blocks[2] == solid_at(0, top, 40, 5)
+  }
+}
+
+test "a staircase that's fitted wider but shorter pulls no block up" {
+  var chart = chart_of([staircase_at(0, 0, 4, 50), solid_at(6, 0, 5, 48), solid_at(0, 52, 30, 5)])
+  expect fit_staircase(edit chart, 0)
+  expect chart.blocks == [staircase_at(0, 0, 8, 7), solid_at(10, 0, 5, 48), solid_at(0, 52, 30, 5)]
+}
+
+test "a block that already touches a staircase, if only at its edge, opens no room" {
+  (top, due) = each((7, 7), (8, 8 + 18))
+  var chart = chart_of([staircase_at(0, 0, 8, 7), solid_at(0, top, 8, 5)])
+  expect change_head(edit chart, it => it.set_head(larger_head(8, 0))).is_empty()
+  expect chart.blocks[1] == solid_at(0, due, 8, 5)
+}
+
+test "a staircase that found no room isn't reported if a later one clears it" {
+  var chart = chart_of([staircase_at(0, 0, 8, 7), solid_at(0, 10, 200, 5)])
+  chart.set_paper(Paper { width: 7200, height: 100 })
+  chart.add(solid_at(7195, 0, 5, 5))
+  is_cleared = each(false, true)
+  if is_cleared { chart.add(staircase_at(50, 0, 12, 7)) }
+  expect change_head(edit chart, it => it.set_head(larger_head(8, 1))).has(0) != is_cleared
+  expect chart.blocks[1].area.y == if is_cleared { 28 } else { 10 }
 }

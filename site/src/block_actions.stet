@@ -1,4 +1,5 @@
 // What can be done to the blocks, by a button or a key.
+import widgets/toasts
 import ./arranging { fit_staircase, place }
 import ./block { Block, Pattern }
 import ./chart { max_blocks }
@@ -9,6 +10,7 @@ import ./solid { Solid }
 import ./staircase { Staircase }
 import ./standard_layout { ruler_depth, ruler_length }
 import ./viewport
+import ./wording { overrun_warning }
 
 // A new block is this wide for each row of the head.
 const panel_width = 96
@@ -70,5 +72,11 @@ pub fn nudge(grip: Grip, dx: Int, dy: Int) {
 
 pub fn fit_to_head() {
   at = editor.selected else return
-  editor.change(chart => fit_staircase(edit chart, at))
+  var has_room = true
+  editor.change(chart => has_room = fit_staircase(edit chart, at))
+  if not has_room { report_overrun([at]) }
+}
+
+pub fn report_overrun(staircases: [Int]) {
+  toasts.show(overrun_warning(editor.current.blocks, staircases), kind: :warning)
 }

@@ -1,7 +1,7 @@
 // The whole document: a head, a page of blocks, and the nozzles that a real print showed to be
 // missing.
 import json { Json }
-import ./area { Extent, Paper, are_apart }
+import ./area { Extent, Paper, are_apart, largest_paper }
 import ./block { Block }
 import ./grip { Grip }
 import ./head { Head, Nozzle, RowIndex, former_row, renumbered }
@@ -85,11 +85,21 @@ pub fn Chart.clear_blocks(edit self) {
   @blocks.clear()
 }
 
-pub fn Chart.smallest_paper(self) -> Paper {
-  claim every block in @blocks { result.holds(block.area) }
+pub fn Chart.set_blocks(edit self, blocks: [Block]) {
+  require blocks.size <= max_blocks and every block in blocks { @accepts(block) }
+  claim @blocks == blocks and @differs_only_in_blocks(old self)
+
+  @blocks = blocks
+}
+
+pub fn smallest_paper_for(blocks: [Block]) -> Paper {
+  require every block in blocks { largest_paper.holds(block.area) }
+  claim every block in blocks { result.holds(block.area) }
+  claim result.width == 1 or any block in blocks { block.area.right() == result.width }
+  claim result.height == 1 or any block in blocks { block.area.bottom() == result.height }
 
   var paper = Paper { width: 1, height: 1 }
-  for block in @blocks {
+  for block in blocks {
     paper.width = max(paper.width, block.area.right())
     paper.height = max(paper.height, block.area.bottom())
   }
@@ -103,7 +113,7 @@ pub fn Chart.set_paper(edit self, wanted: Paper) {
   claim @paper.width >= wanted.width and @paper.height >= wanted.height
   claim if every block in @blocks { wanted.holds(block.area) } { @paper == wanted }
 
-  least = @smallest_paper()
+  least = smallest_paper_for(@blocks)
   @paper = Paper { width: max(wanted.width, least.width), height: max(wanted.height, least.height) }
 }
 

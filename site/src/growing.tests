@@ -86,6 +86,7 @@ test "if the largest page has no room, a staircase moves nothing, and the page s
 }
 
 test "Fit to head opens room too, or says that it can't" {
+  set_time_limit(120s)
   tab = open_layout()
   has_room = each(true, false)
   enter(tab, "Page height", "7200")

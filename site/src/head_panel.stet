@@ -3,6 +3,7 @@ import icons { Icon }
 import widgets/menus
 import widgets/toasts
 import ./arranging { change_head, standard_chart }
+import ./block_actions { report_overrun }
 import ./chart { Chart }
 import ./editor
 import ./head {
@@ -15,7 +16,9 @@ import ./whole_number { WholeNumber }
 // Returns whether the change was made.
 fn refit(make_change: fn(edit Chart)) -> ignorable Bool {
   findings = editor.current.missing.size
-  if not editor.change(chart => change_head(edit chart, make_change)) { return false }
+  var overrunning = List<Int>()
+  if not editor.change(chart => overrunning = change_head(edit chart, make_change)) { return false }
+  if not overrunning.is_empty() { report_overrun(overrunning) }
   report_lost_findings(findings - editor.current.missing.size)
   true
 }

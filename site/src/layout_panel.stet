@@ -3,7 +3,7 @@ import icons { Icon }
 import ./area { Paper, max_extent }
 import ./arranging { has_standard_layout, lay_out }
 import ./block_actions
-import ./chart { max_blocks }
+import ./chart { max_blocks, smallest_paper_for }
 import ./editor
 import ./inspector { Inspector }
 import ./whole_number { WholeNumber }
@@ -94,7 +94,7 @@ view BlockList() {
 view PaperFields() {
   live paper = editor.current.paper
   live head = editor.current.head
-  live least = editor.current.smallest_paper()
+  live least = smallest_paper_for(editor.current.blocks)
 
   fn resize(width: Int, height: Int) { editor.change(it => it.set_paper(Paper { width, height })) }
 

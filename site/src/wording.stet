@@ -43,6 +43,13 @@ fn choice_name(head: Head, rows: RowChoice) -> Text {
   }
 }
 
+// `staircases` has the positions of those that found no room to grow.
+pub fn overrun_warning(blocks: [Block], staircases: [Int]) -> Text {
+  names = staircases.map(at => block_name(blocks, at)).join(" and ")
+  verb = if staircases.size == 1 { "runs" } else { "run" }
+  "{names} now {verb} under other blocks, since the page can't grow enough."
+}
+
 // How well a block does its job.
 pub fn advice(head: Head, layers: [Layer], at: Int) -> Advice {
   spec layer = layers[at]

@@ -100,3 +100,9 @@ test "any staircase's advice has the right figures, and the right row" (seed: u3
     expect said.starts_with("It's full") == (touched == 0 and layer.block.is_full_staircase(head))
   }
 }
+
+test "one warning names all the staircases that found no room" {
+  blocks = [solid_at(0, 0, 1, 1)] + List.filled(3, staircase_at(0, 0, 8, 7))
+  expect overrun_warning(blocks, [1, 3])
+    == "Staircase 1 and Staircase 3 now run under other blocks, since the page can't grow enough."
+}
