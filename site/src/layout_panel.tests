@@ -74,3 +74,12 @@ test "removing a row says how many blocks went with it" {
   expect tab.is_visible("Removed row Y, and 3 blocks that needed it.")
   expect tab.count(css(".frame")) == 5
 }
+
+test "with the Macaw's ten blocks, the chosen row's words are inside its highlight" {
+  tab = open_layout()
+  tab.resize(1280, 800)
+  for target in ["Head", "Samples", "Macaw", "Layout", "Ruler 2"] { tab.click(target) }
+  row = tab.bounding_box(css(".blocks [aria-pressed=true]"))
+  words = tab.bounding_box(css(".blocks [aria-pressed=true] small"))
+  expect row.y <= words.y and words.y + words.height <= row.y + row.height
+}
