@@ -83,3 +83,16 @@ test "with the Macaw's ten blocks, the chosen row's words are inside its highlig
   words = tab.bounding_box(css(".blocks [aria-pressed=true] small"))
   expect row.y <= words.y and words.y + words.height <= row.y + row.height
 }
+
+test "the list's rows keep their height as it gets longer, on a laptop and a phone" {
+  set_time_limit(120s)
+  tab = open_layout()
+  tab.resize(each(1280, 360), 800)
+  for target in ["Clear", "Add a solid patch"] { tab.click(target) }
+  last_row = css(".blocks button:last-child")
+  height = tab.bounding_box(last_row).height
+  for _ in 1..12 {
+    tab.click("Add a solid patch")
+    expect (tab.bounding_box(last_row).height - height).abs() < 0.1
+  }
+}
