@@ -2,7 +2,7 @@
 .tile { flex-direction: column; gap: 0.4rem; height: auto; padding: 0.65rem 0 0.5rem; font-size: 0.8rem; }
 .tile svg { width: 40px; height: 26px; }
 
-.blocks { display: grid; max-height: 14rem; overflow-y: auto; margin-inline: -0.5rem; }
+.blocks { display: grid; grid-auto-rows: max-content; max-height: 14rem; overflow-y: auto; margin-inline: -0.5rem; }
 
 .blocks button {
   display: flex;
