@@ -24,7 +24,7 @@ A web page that fits nozzle checks and alignment patterns to an inkjet head that
 
 **Export** gives CSV files of the dots, of their runs and of the nozzles, and a chart file to open again. The chart is also kept in the browser, and each change can be undone. A tab that has missed another's save turns down its next edit, and shows the newer chart.
 
-Shift and the arrows move the view, and Help lists the other keys. While a field has the focus, a finger on the chart ends the typing, and picks up no block.
+Shift and the arrows move the view, and Help lists the other keys. While a field has the focus, a finger on the chart ends the typing, and picks up no block. A message that's already showing isn't shown twice.
 
 The head travels across the page, and its rows run down it. An exported dot is `x,y,ink,row,nozzle,head_x,head_y`. Coordinates count from 0 at the top left, and nozzles from 1 at the top of their row. The last two columns say where the top of the head is, at its first row, when the dot fires. Where blocks overlap, each fires its own dots. Missing nozzles' dots are exported too, so that the next print tests them again.
 
@@ -109,6 +109,7 @@ On examples:
 - The keyboard traces what a click does. A press on the chart loses nothing that was typed, and a change of the head says how many missing nozzles it dropped.
 - A ruler's numerals, the reach that its length gives it, how much shorter its short ticks are, and the words of its advice and its readings.
 - The message about a staircase that found no room, and Undo of the room that was opened.
+- A message shows once at a time, and the Blocks list's rows keep their height.
 - Saving, opening, Undo, two tabs at once, a tab that missed a save, and drags that are interrupted.
 
 ## The code

@@ -7,8 +7,12 @@ import ./editor
 import ./files { ExportMenu, OpenButton }
 import ./help { Help }
 import ./icon_button { IconButton }
+import ./messages
 import ./sidebar { Sidebar }
 import ./stage { Stage }
+
+// Every message goes through the one function that leaves out repeats.
+claim never uses toasts.show except [messages.show]
 
 view Page() {
   var shows_help = false

@@ -1,10 +1,10 @@
 // What can be done to the blocks, by a button or a key.
-import widgets/toasts
 import ./arranging { fit_staircase, place }
 import ./block { Block, Pattern }
 import ./chart { max_blocks }
 import ./editor
 import ./grip { Grip }
+import ./messages
 import ./ruler { Ruler }
 import ./solid { Solid }
 import ./staircase { Staircase }
@@ -78,5 +78,5 @@ pub fn fit_to_head() {
 }
 
 pub fn report_overrun(staircases: [Int]) {
-  toasts.show(overrun_warning(editor.current.blocks, staircases), kind: :warning)
+  messages.show(overrun_warning(editor.current.blocks, staircases), kind: :warning)
 }

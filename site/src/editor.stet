@@ -1,11 +1,11 @@
 // The chart that's open, and all that follows from it.
 import storage
 import extra/undo as versions
-import widgets/toasts
 import ./arranging { standard_chart }
 import ./chart { Chart }
 import ./coverage { Coverage }
 import ./grip { Grip }
+import ./messages
 import ./presets
 import ./report { list_nozzles }
 
@@ -77,7 +77,7 @@ fn with_drag(take chart: Chart, held: Drag?) -> Chart {
 // An edit names rows and blocks by their positions, so it only suits the chart that's on show.
 fn chart_to_edit() -> Chart? {
   if not catch_up() { return @saved.value }
-  toasts.show(
+  messages.show(
     "Another tab had changed the chart. Here's the new one, so try that again.",
     kind: :warning,
   )
@@ -111,7 +111,7 @@ fn forget() {
 task report_unreadable {
   run while @saved.is_unreadable
 
-  toasts.show(
+  messages.show(
     "The chart that was saved here can't be read, so this is a sample.",
     kind: :error,
     duration: 0s,

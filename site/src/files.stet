@@ -4,10 +4,10 @@ import icons { Icon }
 import json
 import uploads
 import widgets/menus
-import widgets/toasts
 import ./chart { Chart }
 import ./editor
 import ./formats { nozzles_csv, runs_csv, write_dots_csv }
+import ./messages
 
 // A list of this many dots is about 150 MB, and a much longer one could crash the tab.
 const most_dots_listed = 4_000_000
@@ -39,9 +39,9 @@ action open(file: File) {
   text = await Files.read_text(file)
   if text is some(contents) and json.try_decode<Chart>(contents) is some(chart) {
     editor.open(chart)
-    toasts.show("Opened {Files.name(file)}.", kind: :success)
+    messages.show("Opened {Files.name(file)}.", kind: :success)
   } else {
-    toasts.show("{Files.name(file)} isn't a chart file that this page can open.", kind: :error)
+    messages.show("{Files.name(file)} isn't a chart file that this page can open.", kind: :error)
   }
 }
 

@@ -1,7 +1,6 @@
 // The form that describes the head.
 import icons { Icon }
 import widgets/menus
-import widgets/toasts
 import ./arranging { change_head, standard_chart }
 import ./block_actions { report_overrun }
 import ./chart { Chart }
@@ -10,6 +9,7 @@ import ./head {
   Head, Ink, Row, max_dpi, max_nozzles, max_offset, max_pitch, max_row_gap, max_rows, min_dpi,
 }
 import ./head_drawing { HeadDrawing }
+import ./messages
 import ./presets
 import ./whole_number { WholeNumber }
 
@@ -32,7 +32,7 @@ fn open_sample(head: Head) {
 fn report_lost_findings(lost: Int) {
   if lost == 0 { return }
   nozzles = lost.with_noun("nozzle", "nozzles")
-  toasts.show(
+  messages.show(
     "That took {nozzles} off your list of missing ones. Undo restores the list.",
     kind: :warning,
   )
@@ -55,7 +55,7 @@ fn remove_row(row: Int) {
   if not refit(chart => chart.remove_row(row)) { return }
   lost = block_count - editor.current.blocks.size
   if lost > 0 {
-    toasts.show("Removed row {name}, and {lost.with_noun("block", "blocks")} that needed it.")
+    messages.show("Removed row {name}, and {lost.with_noun("block", "blocks")} that needed it.")
   }
 }
 

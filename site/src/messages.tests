@@ -30,7 +30,7 @@ test "each kind of message shows once at a time, and again once it has gone" {
     for _ in 0..2 { provoke(tab, cause) }
     expect tab.count(css(".toast")) == 1
     if is_dismissed { tab.click("Dismiss") } else { wait(6s) }
-    tab.hover("Help")
+    tab.hover(css("h1"))
     expect tab.count(css(".toast")) == 0
   }
 }

@@ -1,4 +1,4 @@
-import widgets/toasts
+import ./messages
 
 // A field that turns down a number outside its limits, and says what they are.
 pub view WholeNumber(
@@ -15,7 +15,7 @@ pub view WholeNumber(
       on.change(typed.to_int_clamped(least, most))
     } else {
       limits = "from {least.with_commas()} to {most.with_commas()}"
-      toasts.show("{name} has to be a whole number {limits}.", kind: :warning)
+      messages.show("{name} has to be a whole number {limits}.", kind: :warning)
     }
   }
 
