@@ -75,3 +75,12 @@ test "any other file is turned down" {
   expect tab.is_visible("notes.json isn't a chart file that this page can open.")
   expect tab.is_disabled("Undo")
 }
+
+test "a file whose page is too narrow says that a block is off it, and changes nothing" {
+  tab = open_layout()
+  text = exported(tab, "Chart file").text().replace(`"width":856`, `"width":800`)
+  tab.add_file("narrow.json", "application/json", text.bytes)
+  tab.type(css("input[type=file]"), "narrow.json")
+  expect tab.is_visible("narrow.json has a block off the page.")
+  expect tab.value("Page width") == "856" and tab.is_disabled("Undo")
+}
