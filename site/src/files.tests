@@ -84,3 +84,19 @@ test "a file whose page is too narrow says that a block is off it, and changes n
   expect tab.is_visible("narrow.json has a block off the page.")
   expect tab.value("Page width") == "856" and tab.is_disabled("Undo")
 }
+
+test "each kind of fault in a file is given as its reason" {
+  tab = open_builder()
+  text = exported(tab, "Chart file").text()
+  for (good, bad, reason) in [
+    (`"paper"`, `"pepper"`, "isn't a chart file that this page can open"),
+    (`"pitch":4`, `"pitch":99`, "breaks a limit: head.pitch must be 1 to 8"),
+    (`"height":423`, `"height":394`, "has a block off the page"),
+    (`"compared":1`, `"compared":5`, "names a row that its head lacks"),
+    (`"missing":[]`, `"missing":[{"row":0,"index":48}]`, "names a nozzle that its head lacks"),
+  ] {
+    tab.add_file("mine.json", "application/json", text.replace(good, bad).bytes)
+    tab.type(css("input[type=file]"), "mine.json")
+    expect tab.is_visible("mine.json {reason}.") and tab.is_disabled("Undo")
+  }
+}
