@@ -87,7 +87,7 @@ The proofs stop at the values that these rules return. None covers a view, a han
 
 ### Checked as it runs
 
-- A chart from a file or from the browser's storage is turned down if it breaks a limit, has a block off the page, or names a row or a nozzle that its head lacks.
+- A chart from a file or from the browser's storage is turned down if it breaks a limit, has a block off the page, or names a row or a nozzle that its head lacks. For a file, the message gives one of those reasons, or says that it isn't a chart.
 - A handler that offered such a block, or removed the last row, would be stopped with the chart unchanged.
 
 ### Only tested
@@ -98,7 +98,7 @@ On generated charts:
 - The words and figures of a staircase's advice, and the list of untested nozzles.
 - A change of the head leads to the fitting that's proved above, or to a new standard layout.
 - Where blocks end up after several staircases have taken their turns, against a plain model.
-- A chart file reads back as the same chart, and one with a damaged number is turned down or works.
+- A chart file reads back as the same chart, and one with a damaged number is turned down with a reason, or works.
 
 On examples:
 
@@ -110,6 +110,7 @@ On examples:
 - A ruler's numerals, the reach that its length gives it, how much shorter its short ticks are, and the words of its advice and its readings.
 - The message about a staircase that found no room, and Undo of the room that was opened.
 - A message shows once at a time, and the Blocks list's rows keep their height.
+- Which reason a refused file is given.
 - Saving, opening, Undo, two tabs at once, a tab that missed a save, and drags that are interrupted.
 
 ## The code
@@ -118,9 +119,9 @@ It's all in site/src.
 
 | | |
 |-|-|
-| The rules, with no state | head, area, mark, row_choice, staircase, solid, ruler, stroke, lettering, block, layer, chart, coverage, tracing, grip, arranging, standard_layout, presets, report, wording, formats |
+| The rules, with no state | head, area, mark, row_choice, staircase, solid, ruler, stroke, lettering, block, layer, chart, coverage, tracing, grip, arranging, standard_layout, presets, report, wording, formats, refusal |
 | What rulers, growing staircases and exports have to do, for their proofs | vernier, growth, exported |
-| The state, and what changes it | editor, tracer, viewport, mode, pointing, block_actions, commands |
+| The state, and what changes it | editor, tracer, viewport, mode, pointing, block_actions, commands, messages |
 | The views | app and the rest. painter and brush draw on the canvas |
 
 It uses Stet's look, tabs, menus, dialog, toasts, tooltips, shortcuts, icons, uploads, data_table, undo and gestures. It leaves two parts that might have fitted:

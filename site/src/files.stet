@@ -8,6 +8,7 @@ import ./chart { Chart }
 import ./editor
 import ./formats { nozzles_csv, runs_csv, write_dots_csv }
 import ./messages
+import ./refusal { not_a_chart, why_refused }
 
 // A list of this many dots is about 150 MB, and a much longer one could crash the tab.
 const most_dots_listed = 4_000_000
@@ -41,7 +42,8 @@ action open(file: File) {
     editor.open(chart)
     messages.show("Opened {Files.name(file)}.", kind: :success)
   } else {
-    messages.show("{Files.name(file)} isn't a chart file that this page can open.", kind: :error)
+    reason = if text is some(contents) { why_refused(contents) } else { not_a_chart }
+    messages.show("{Files.name(file)} {reason}.", kind: :error)
   }
 }
 
