@@ -45,9 +45,10 @@ fn choice_name(head: Head, rows: RowChoice) -> Text {
 
 // `staircases` has the positions of those that found no room to grow.
 pub fn overrun_warning(blocks: [Block], staircases: [Int]) -> Text {
-  names = staircases.map(at => block_name(blocks, at)).join(" and ")
+  names = staircases.map(at => block_name(blocks, at))
+  subject = if names.size <= 2 { names.join(" and ") } else { "{names.size} staircases" }
   verb = if staircases.size == 1 { "runs" } else { "run" }
-  "{names} now {verb} under other blocks, since the page can't grow enough."
+  "{subject} now {verb} under other blocks, since the page can't grow enough."
 }
 
 // How well a block does its job.

@@ -101,8 +101,10 @@ test "any staircase's advice has the right figures, and the right row" (seed: u3
   }
 }
 
-test "one warning names all the staircases that found no room" {
+test "one warning names the staircases that found no room, or counts them if they're many" {
   blocks = [solid_at(0, 0, 1, 1)] + List.filled(3, staircase_at(0, 0, 8, 7))
   expect overrun_warning(blocks, [1, 3])
     == "Staircase 1 and Staircase 3 now run under other blocks, since the page can't grow enough."
+  expect overrun_warning(blocks, [1, 2, 3])
+    == "3 staircases now run under other blocks, since the page can't grow enough."
 }
