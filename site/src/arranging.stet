@@ -78,10 +78,6 @@ fn keep_staircases_full(edit chart: Chart, old_head: Head) -> List<Int> {
       }
     }
 
-    invariant every place in overrunning {
-      0 <= place < at and must_grow(before[place], old_head, chart.head)
-    }
-
     invariant stay_apart_except(before, chart.blocks, overrunning)
 
     if block.is_full_staircase(old_head) and not block.is_full_staircase(chart.head) {

@@ -128,6 +128,7 @@ proof fn ticks_look_right(ruler: Ruler, area: Area, marks: [Mark]) {
   require ruler.can_measure(area) and ruler.prints_ticks(area, marks)
   claim ruler.looks_right(area, marks)
 
+  // So no two ticks run together.
   prove ruler.spacing(area) >= least_spacing
 }
 
@@ -160,6 +161,7 @@ proof fn ticks_measure(ruler: Ruler, area: Area, marks: [Mark]) {
   require ruler.can_measure(area) and ruler.prints_ticks(area, marks)
   claim ruler.measures(area, marks)
 
+  // This goes from the ink to the ticks that are seen, and from those to what they read.
   ticks_look_right(ruler, area, marks)
   small_errors_count(ruler, area, marks)
   only_partners_meet(ruler, area)
