@@ -94,9 +94,17 @@ test "a new head keeps any chart's full staircases, and its findings" (seed: u32
   if is_standard { lay_out(edit before) }
 
   var after = copy before
-  expect change_head(edit after, it => it.set_head(head)).is_empty()
+  overrunning = change_head(edit after, it => it.set_head(head))
+  kept = before.blocks.filter(it => it.pattern.suits(head))
+  if not is_standard {
+    touching = touching_pairs(kept)
+    expect overrunning.is_empty() == touching_pairs(after.blocks).all(pair => touching.has(pair))
+  } else {
+    expect overrunning.is_empty()
+  }
+
   expect after.head == head and after.missing == before.missing.filter(it => head.has(it))
-  for at, block in before.blocks.filter(it => it.pattern.suits(head)) {
+  for at, block in kept {
     if block.is_full_staircase(before.head) {
       expect after.blocks[at].is_full_staircase(head)
     } else if not is_standard {
@@ -246,4 +254,13 @@ test "a staircase that found no room isn't reported if a later one clears it" {
   if is_cleared { chart.add(staircase_at(50, 0, 12, 7)) }
   expect change_head(edit chart, it => it.set_head(larger_head(8, 1))).has(0) != is_cleared
   expect chart.blocks[1].area.y == if is_cleared { 28 } else { 10 }
+}
+
+test "one staircase may use up the room that the next needs" {
+  var chart = chart_of([staircase_at(10, 45, 66, 50), staircase_at(31, 11, 23, 17)])
+  head = Head { ..tiny_head(), pitch: 6, rows: [Row { ink: :cyan, nozzles: 433, offset: 994 }] }
+
+  // The second grows by 3,570 dots, which would push the first's bottom edge to 7,202.
+  expect change_head(edit chart, it => it.set_head(head)) == [1]
+  expect chart.blocks == [staircase_at(10, 45, 66, 3587), staircase_at(31, 11, 23, 3587)]
 }
