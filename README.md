@@ -11,9 +11,20 @@ A web page that fits nozzle checks and alignment patterns to an inkjet head that
 
 1. **Head.** Describe the rows, their inks and their spacing, or pick a sample. Until you change the layout, it's made afresh for each change of the head. After that, full staircases grow so as to stay full.
 2. **Layout.** Add staircases, solid patches and alignment rulers, and drag or resize them. The map under the page shows how often each nozzle fires, and which are left untested.
-3. **Trace.** Click the mark that's missing from your print, to see whose it is. Mark that nozzle as missing, and the chart on the screen gets the gaps and streaks that your print should have. Click a ruler's tick to learn what it means if that pair lines up. Without a pointer, type the mark's place. A change of the head ends a trace.
+3. **Trace.** Click the mark that's missing from your print, to see whose it is. Mark that nozzle as missing, and the chart on the screen gets the gaps and streaks that your print should have. Click a ruler's tick to learn what it means if that pair lines up. Without a pointer, type the mark's place, or type the gaps as the print's labels name them. A change of the head ends a trace.
 
-**A growing staircase.** When a change of the head or "Fit to head" would make a staircase touch a block that it didn't touch before, room is opened for it. Blocks touch unless there's bare paper between them, so one that already meets the staircase, even at an edge or a corner, isn't a reason to open room.
+**Labels.** A staircase with Labels on prints the names of its own nozzles. A flight is one run down the steps, and a gap beside flight 17 and under step 3 is nozzle 20. They're on in the standard layout and in a new staircase, which is 160 dots wide for each row. A chart from before there were labels opens with them off, as a layout of your own.
+
+- Each row's panel is a gutter of 32 dots and then its steps, which share the width that the gutters leave. Dashes sit 28 dots lower, and a full staircase has 10 more beneath the head.
+- The row's name is at its panel's top left corner. Steps are numbered from 0, at their left edges and 14 dots down. A flight has its first nozzle's number in the gutter, with its top level with that dash, and 4 bare dots before the first step.
+- Where flights are under 12 dots apart, or steps under 16, only every second, third or so is numbered. A label that would pass the edge of its panel or block is left out whole, and so is the number of a flight or step with no dash.
+- The first black row prints the labels, or else the first row, as it would a patch. Their dots count as firings, are exported, and drop out with a missing nozzle. They test nothing, and a staircase's warnings count only dashes.
+- Switching labels on fits the block to the head without shrinking it, and opens room, in one Undo. Switching them off keeps its size.
+- A traced dash shows its flight and step, as "17 + 3". A nozzle that you choose is shown by a dash if it has one, and by a label only if it prints nothing else.
+
+**Typing gaps.** Separate them by commas: "K2 17+3", "K2-20", or a rising run such as "C-5 to 7". A space or a hyphen follows the row's name. Capitals, extra spaces, spare commas and repeats don't matter. Enter adds them all to the missing nozzles, in one Undo, and traces the first. If an entry can't be read, or names a row or a nozzle that the head lacks, nothing changes, the text stays, and a message names the first such entry. A run's ends are plain numbers, since "1+3 to 5" could end at a step or at a nozzle.
+
+**A growing staircase.** When a change of the head, "Fit to head" or switching labels on would make a staircase run into a block, room is opened for it. It runs into one that it touches and didn't touch before, or that it overlaps and only met before, at an edge or a corner. Blocks touch unless there's bare paper between them. One that it already overlaps isn't a reason to open room.
 
 - Every block that was wholly below it moves down by as much as it grew in height, and every block that was wholly to its right moves right by as much as it grew in width. A page that's then too short or too narrow grows that way, to 28 dots past its furthest block, or to its limit.
 - If the largest page can't hold the result, the staircase grows, moves no other block, and a message says that it runs under them. It moves up or left only to stay on the largest page.
