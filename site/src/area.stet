@@ -24,6 +24,18 @@ pub fn Area.touches(self, other: Area) -> Bool {
   @x <= other.right() and other.x <= @right() and @y <= other.bottom() and other.y <= @bottom()
 }
 
+// Whether two areas have a dot in common.
+pub spec fn share_a_dot(a: Area, b: Area) -> Bool {
+  max(a.x, b.x) < min(a.x + a.width, b.x + b.width)
+    and max(a.y, b.y) < min(a.y + a.height, b.y + b.height)
+}
+
+pub fn Area.overlaps(self, other: Area) -> Bool {
+  claim result == share_a_dot(self, other)
+
+  @x < other.right() and other.x < @right() and @y < other.bottom() and other.y < @bottom()
+}
+
 pub data Paper is Json { width: Extent, height: Extent }
 
 pub const largest_paper = Paper { width: max_extent, height: max_extent }

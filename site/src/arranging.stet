@@ -1,5 +1,5 @@
 // Finding room for blocks, and keeping them fitted to the head.
-import ./area { Area, Extent, Paper, are_apart, largest_paper, max_extent }
+import ./area { Area, Extent, Paper, are_apart, largest_paper, max_extent, share_a_dot }
 import ./block { Block, Pattern }
 import ./chart { Chart, max_blocks, smallest_paper_for }
 import ./head { Head, Nozzle }
@@ -58,12 +58,12 @@ fn keep_staircases_full(edit chart: Chart, old_head: Head) -> List<Int> {
   claim identical(chart, old chart)
     or any was in old chart.blocks { must_grow(was, old_head, chart.head) }
 
-  // Two blocks come to touch only if one of them is reported, and each report is true.
+  // Two blocks collide only if one of them is reported, and each report is true.
   claim stay_apart_except(old chart.blocks, chart.blocks, result)
   claim every at in result {
     0 <= at < chart.blocks.size
       and must_grow(old chart.blocks[at], old_head, chart.head)
-      and meets_another(old chart.blocks, chart.blocks, at)
+      and hits_another(old chart.blocks, chart.blocks, at)
   }
 
   before = copy chart.blocks
@@ -87,17 +87,17 @@ fn keep_staircases_full(edit chart: Chart, old_head: Head) -> List<Int> {
   }
 
   // A later staircase may have pushed away the blocks that an earlier one ran under.
-  overrunning.filter(at => has_met_another(before, chart.blocks, at))
+  overrunning.filter(at => has_hit_another(before, chart.blocks, at))
 }
 
-fn has_met_another(before: [Block], after: [Block], at: Int) -> Bool {
+fn has_hit_another(before: [Block], after: [Block], at: Int) -> Bool {
   require 0 <= at < before.size and after.size == before.size
-  claim result == meets_another(before, after, at)
+  claim result == hits_another(before, after, at)
 
   for other, was in before {
-    if after[other].area.touches(after[at].area) and not was.area.touches(before[at].area) {
-      return true
-    }
+    now = after[other].area
+    if now.touches(after[at].area) and not was.area.touches(before[at].area) { return true }
+    if now.overlaps(after[at].area) and not was.area.overlaps(before[at].area) { return true }
   }
 
   false
@@ -138,7 +138,7 @@ pub fn fit_staircase(edit chart: Chart, at: Int, least_height: Extent = 1) -> Bo
 
   claim page_follows(chart.paper, old chart.paper, chart.blocks)
 
-  // No two blocks come to touch unless it says so, and it doesn't if there's room to spare.
+  // No two blocks collide unless it says so, and it doesn't if there's room to spare.
   claim result == stay_apart(before, chart.blocks)
   claim result or not has_room_to_spare(before, before[at].area, chart.blocks[at].area)
 
@@ -149,7 +149,7 @@ pub fn fit_staircase(edit chart: Chart, at: Int, least_height: Extent = 1) -> Bo
   (x, y) = (min(block.area.x, max_extent - width), min(block.area.y, max_extent - height))
   var grown = copy chart.blocks
   grown[at].area = Area { x, y, width, height }
-  with_room = if has_met_another(chart.blocks, grown, at) {
+  with_room = if has_hit_another(chart.blocks, grown, at) {
     open_room(chart.blocks, at, width, height)
   } else {
     some(grown)

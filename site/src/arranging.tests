@@ -139,20 +139,24 @@ fn larger_head(pitch: Int, more_rows: Int) -> Head {
   Head { ..tiny_head(), pitch, rows }
 }
 
-fn touching_pairs(blocks: [Block]) -> List<(Int, Int)> {
-  var pairs = List<(Int, Int)>()
+// A pair that overlaps is listed a second time, with true.
+fn touching_pairs(blocks: [Block]) -> List<(Int, Int, Bool)> {
+  var pairs = List<(Int, Int, Bool)>()
   for first, a in blocks.map(block => block.area) {
     for second, b in blocks.map(block => block.area) {
       gap_across = max(a.x, b.x) - min(a.right(), b.right())
       gap_down = max(a.y, b.y) - min(a.bottom(), b.bottom())
-      if max(gap_across, gap_down) <= 0 { pairs.push((first, second)) }
+      if max(gap_across, gap_down) <= 0 { pairs.push((first, second, false)) }
+      if max(gap_across, gap_down) < 0 { pairs.push((first, second, true)) }
     }
   }
 
   pairs
 }
 
-test "no blocks come to touch when staircases grow on a page with room to spare" (seed: u32) {
+test "no blocks come to touch or overlap when staircases grow on a page with room to spare" (
+  seed: u32,
+) {
   var chart = crowded_chart(seed, 0)
   touching = touching_pairs(chart.blocks)
   head = larger_head(each(1, 3, 8), each(0, 3))
@@ -182,6 +186,11 @@ fn Edges.meets(self, other: Edges) -> Bool {
     and max(@top, other.top) <= min(@bottom, other.bottom)
 }
 
+fn Edges.overlaps(self, other: Edges) -> Bool {
+  max(@left, other.left) < min(@right, other.right)
+    and max(@top, other.top) < min(@bottom, other.bottom)
+}
+
 fn Edges.moved(self, across: Int, down: Int) -> Edges {
   Edges { left: @left + across, top: @top + down, right: @right + across, bottom: @bottom + down }
 }
@@ -198,6 +207,7 @@ fn model_turn(blocks: [Edges], at: Int, across: Int, down: Int) -> List<Edges> {
   )
   opened[at] = grown
   is_needed = blocks.any(it => it.meets(grown) and not it.meets(was))
+    or blocks.any(it => it.overlaps(grown) and not it.overlaps(was))
   if is_needed and opened.all(it => it.right <= 7200 and it.bottom <= 7200) { return opened }
 
   var unmoved: List<Edges> = blocks
@@ -239,11 +249,26 @@ test "a staircase that's fitted wider but shorter pulls no block up" {
   expect chart.blocks == [staircase_at(0, 0, 8, 7), solid_at(10, 0, 5, 48), solid_at(0, 52, 30, 5)]
 }
 
-test "a block that already touches a staircase, if only at its edge, opens no room" {
-  (top, due) = each((7, 7), (8, 8 + 18))
+test "a block that only meets a staircase opens room, but one that already overlaps it doesn't" {
+  (top, due) = each((6, 6), (7, 7 + 18), (8, 8 + 18))
   var chart = chart_of([staircase_at(0, 0, 8, 7), solid_at(0, top, 8, 5)])
   expect change_head(edit chart, it => it.set_head(larger_head(8, 0))).is_empty()
   expect chart.blocks[1] == solid_at(0, due, 8, 5)
+}
+
+test "a block at a staircase's corner opens room only if it would be overlapped" {
+  (more_rows, left, top) = each((0, 8, 7), (1, 8 + 4, 7 + 18))
+  var chart = chart_of([staircase_at(0, 0, 8, 7), solid_at(8, 7, 5, 5)])
+  expect change_head(edit chart, it => it.set_head(larger_head(8, more_rows))).is_empty()
+  expect chart.blocks[1] == solid_at(left, top, 5, 5)
+}
+
+test "a staircase is reported if there's no room to push a block that it only met" {
+  var chart = chart_of([staircase_at(0, 0, 8, 7)])
+  chart.set_paper(largest_paper)
+  chart.add(solid_at(0, 7, 8, 7190))
+  expect change_head(edit chart, it => it.set_head(larger_head(8, 0))) == [0]
+  expect chart.blocks == [staircase_at(0, 0, 8, 25), solid_at(0, 7, 8, 7190)]
 }
 
 test "a staircase that found no room isn't reported if a later one clears it" {

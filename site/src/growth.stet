@@ -2,23 +2,27 @@ part of arranging
 
 // What has to hold when a staircase grows.
 
-// Whether the block at `at` touches one that it didn't touch before.
-spec fn meets_another(before: [Block], after: [Block], at: Int) -> Bool {
+// Two blocks collide if they touch and didn't before, or overlap and didn't before.
+spec fn collide(a_was: Area, b_was: Area, a: Area, b: Area) -> Bool {
+  (are_apart(a_was, b_was) and not are_apart(a, b))
+    or (not share_a_dot(a_was, b_was) and share_a_dot(a, b))
+}
+
+spec fn hits_another(before: [Block], after: [Block], at: Int) -> Bool {
   any other in 0..before.size {
-    are_apart(before[at].area, before[other].area)
-      and not are_apart(after[at].area, after[other].area)
+    collide(before[at].area, before[other].area, after[at].area, after[other].area)
   }
 }
 
 spec fn stay_apart(before: [Block], after: [Block]) -> Bool {
-  every at in 0..before.size { not meets_another(before, after, at) }
+  every at in 0..before.size { not hits_another(before, after, at) }
 }
 
 spec fn stay_apart_except(before: [Block], after: [Block], excepted: [Int]) -> Bool {
   every at, a in before {
     every other, b in before {
-      if are_apart(a.area, b.area) and not excepted.has(at) and not excepted.has(other) {
-        are_apart(after[at].area, after[other].area)
+      if not excepted.has(at) and not excepted.has(other) {
+        not collide(a.area, b.area, after[at].area, after[other].area)
       }
     }
   }
@@ -41,9 +45,7 @@ spec fn is_fitted(area: Area, was: Block, head: Head, least_height: Int) -> Bool
 }
 
 spec fn is_blocked(blocks: [Block], at: Int, grown: Area) -> Bool {
-  any block in blocks {
-    are_apart(block.area, blocks[at].area) and not are_apart(block.area, grown)
-  }
+  any block in blocks { collide(block.area, blocks[at].area, block.area, grown) }
 }
 
 // How far right and down an area moves, when room is opened for `stairs` to become `grown`.
