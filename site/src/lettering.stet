@@ -1,4 +1,5 @@
-// The small numerals that the head prints beside a ruler's ticks.
+// The small numerals that the head prints beside a ruler's ticks, and the captions on a staircase.
+import ./area { max_extent }
 import ./stroke { Stroke }
 
 pub type Numeral = Int where -9 <= it <= 9
@@ -48,6 +49,74 @@ fn glyph(picture: Picture, x: Int, y: Int) -> List<Stroke> {
   for at, symbol in picture.bytes {
     if symbol != '#' { continue }
     strokes.push(Stroke { x: x + at % 4 * cell, y: y + at / 4 * cell, width: cell, height: cell })
+  }
+
+  strokes
+}
+
+// A letter may be four or five cells wide, since in three an M looks like an N, and an O like a 0.
+type Shape = Text where it.size is 19 | 24 | 29
+
+// The digits, and the letters of the inks' codes.
+fn has_shape(symbol: u8) -> Bool {
+  symbol is '0'..='9' | 'C' | 'G' | 'K' | 'L' | 'M' | 'N' | 'O' | 'R' | 'V' | 'Y'
+}
+
+fn shape_of(symbol: u8) -> Shape {
+  proved require has_shape(symbol)
+
+  match symbol {
+    'C' => ".### #... #... #... .###"
+    'G' => ".#### #.... #..## #...# .###."
+    'K' => "#..# #.#. ##.. #.#. #..#"
+    'L' => "#.. #.. #.. #.. ###"
+    'M' => "#...# ##.## #.#.# #...# #...#"
+    'N' => "#..# ##.# #.## #..# #..#"
+    'O' => ".##. #..# #..# #..# .##."
+    'R' => "###. #..# ###. #.#. #..#"
+    'V' => "#...# #...# #...# .#.#. ..#.."
+    'Y' => "#...# .#.#. ..#.. ..#.. ..#.."
+    else => digits[symbol - '0']
+  }
+}
+
+// A symbol's width in cells, with the bare one after it.
+fn cells_for(symbol: u8) -> Int {
+  proved require has_shape(symbol)
+  claim 4 <= result <= 6
+
+  (shape_of(symbol).size + 1) / 5
+}
+
+pub type Caption = Text where it.size >= 1 and every symbol in it.bytes { has_shape(symbol) }
+
+pub fn caption_width(text: Caption) -> Int { (text.bytes.sum(cells_for) - 1) * cell }
+
+// The strokes of a caption whose top left corner is at (x, y). A page can have thousands of these,
+// so cells that are side by side share a stroke.
+pub fn caption(text: Caption, x: Int, y: Int) -> List<Stroke> {
+  proved require 0 <= x and x + caption_width(text) <= max_extent and 0 <= y <= max_extent
+  claim every stroke in result {
+    x <= stroke.x and y <= stroke.y and stroke.ends_by(x + caption_width(text), y + numeral_height)
+  }
+
+  var strokes = List<Stroke>(), left = x
+  for symbol in text.bytes {
+    (shape, cells) = (shape_of(symbol), cells_for(symbol))
+    for line in 0..5 {
+      var start = 0
+      for column in 0..cells {
+        if column < cells - 1 and shape[line * cells + column] == '#' { continue }
+        width = (column - start) * cell
+        if width > 0 {
+          strokes.push(Stroke { x: left + start * cell, y: y + line * cell, width, height: cell })
+        }
+
+        start = column + 1
+      }
+    }
+
+    left += cells * cell
   }
 
   strokes
