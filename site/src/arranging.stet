@@ -103,7 +103,7 @@ fn has_hit_another(before: [Block], after: [Block], at: Int) -> Bool {
   false
 }
 
-// Makes a staircase as tall as the head, or else `least_height`, and wide enough for its steps.
+// Makes a staircase as tall as the head needs, or else `least_height`, and wide enough for it.
 // Returns false if it has run under other blocks, because the largest page had no room to open.
 pub fn fit_staircase(edit chart: Chart, at: Int, least_height: Extent = 1) -> Bool {
   require 0 <= at < chart.blocks.size
@@ -145,7 +145,7 @@ pub fn fit_staircase(edit chart: Chart, at: Int, least_height: Extent = 1) -> Bo
   block = chart.blocks[at]
   :staircase(stairs) = block.pattern else return true
   width = max(block.area.width, stairs.least_width(chart.head))
-  height = max(least_height, chart.head.swath())
+  height = max(least_height, stairs.least_height(chart.head))
   (x, y) = (min(block.area.x, max_extent - width), min(block.area.y, max_extent - height))
   var grown = copy chart.blocks
   grown[at].area = Area { x, y, width, height }

@@ -1,7 +1,7 @@
 import random
 import ./coverage { Coverage }
 import ./head { Row }
-import ./helpers { solid_at, staircase_at, tiny_head }
+import ./helpers { labeled_at, solid_at, staircase_at, tiny_head }
 import ./presets
 import ./small_charts { small_chart }
 import ./solid { Solid }
@@ -288,4 +288,11 @@ test "one staircase may use up the room that the next needs" {
   // The second grows by 3,570 dots, which would push the first's bottom edge to 7,202.
   expect change_head(edit chart, it => it.set_head(head)) == [1]
   expect chart.blocks == [staircase_at(10, 45, 66, 3587), staircase_at(31, 11, 23, 3587)]
+}
+
+test "fitting and growing allow for labels" {
+  var chart = chart_of([labeled_at(0, 0, 8, 90)])
+  expect fit_staircase(edit chart, 0) and chart.blocks == [labeled_at(0, 0, 72, 45)]
+  expect change_head(edit chart, it => it.set_head(larger_head(8, 1))).is_empty()
+  expect chart.blocks == [labeled_at(0, 0, 108, 63)]
 }

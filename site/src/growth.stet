@@ -39,7 +39,7 @@ spec fn has_room_to_spare(blocks: [Block], was: Area, grown: Area) -> Bool {
 spec fn is_fitted(area: Area, was: Block, head: Head, least_height: Int) -> Bool {
   :staircase(stairs) = was.pattern else return area == was.area
   area.width == max(was.area.width, stairs.least_width(head))
-    and area.height == max(least_height, head.swath())
+    and area.height == max(least_height, stairs.least_height(head))
     and area.x == min(was.area.x, max_extent - area.width)
     and area.y == min(was.area.y, max_extent - area.height)
 }

@@ -1,4 +1,4 @@
-import ./block { Block }
+import ./block { Block, Pattern }
 import ./solid { Solid }
 import ./staircase { Staircase }
 import ./ruler { Ruler }
@@ -34,6 +34,12 @@ pub fn sketch(marks: [Mark], area: Area) -> Text {
 // For the tiny head, this is full from 8 by 7 dots.
 pub fn staircase_at(x: Int, y: Int, width: Int, height: Int) -> Block {
   Block { pattern: :staircase(Staircase { steps: 2 }), area: Area { x, y, width, height } }
+}
+
+// With labels, it's full from 72 by 45.
+pub fn labeled_at(x: Int, y: Int, width: Int, height: Int) -> Block {
+  pattern = Pattern.staircase(Staircase { steps: 2, has_labels: true })
+  Block { pattern, area: Area { x, y, width, height } }
 }
 
 pub fn solid_at(x: Int, y: Int, width: Int, height: Int) -> Block {

@@ -81,7 +81,7 @@ view AreaFields(area: Area) {
 
 view StaircaseFields(stairs: Staircase, area: Area) {
   live head = editor.current.head
-  live is_fitted = area.height == @head.swath() and area.width >= stairs.least_width(@head)
+  live is_fitted = area.height == stairs.least_height(@head) and area.width >= stairs.least_width(@head)
 
   <RowsField
     rows={stairs.rows}

@@ -9,44 +9,73 @@ import ./row_choice { RowChoice }
 // A step needs one dot for its dash, and one for the gap after it.
 const narrowest_step = 2
 
+// Labels need room at the left of each panel, above the dashes, and beneath the head.
+const gutter_width = 32
+const header_height = 28
+const footer_height = 10
+
 // With a single step, nozzles that are one dot apart would print dashes that touch.
 pub const min_steps = 2
 pub const max_steps = 32
 
 pub type Steps = Int where min_steps <= it <= max_steps
 
-pub data Staircase is Json { rows: RowChoice = :every_row, steps: Steps = 8 }
-
-fn Staircase.column_count(self, head: Head) -> Int { @rows.panel_count(head) * @steps }
-
-fn Staircase.column_of(self, nozzle: Nozzle) -> Int {
-  @rows.panel_of(nozzle.row) * @steps + nozzle.index % @steps
+// Charts that were saved before there were labels have to open without them.
+pub data Staircase is Json {
+  rows: RowChoice = :every_row,
+  steps: Steps = 8,
+  has_labels: Bool = false,
 }
 
-pub fn Staircase.least_width(self, head: Head) -> Int { @column_count(head) * narrowest_step }
+fn Staircase.gutter(self) -> Int {
+  if @has_labels { gutter_width } else { 0 }
+}
+
+fn Staircase.header(self) -> Int {
+  if @has_labels { header_height } else { 0 }
+}
+
+pub fn Staircase.least_width(self, head: Head) -> Int {
+  @rows.panel_count(head) * (@gutter() + @steps * narrowest_step)
+}
+
+pub fn Staircase.least_height(self, head: Head) -> Int {
+  head.swath() + if @has_labels { header_height + footer_height } else { 0 }
+}
 
 // A staircase is full if it uses every row, and has room for the whole head.
 pub fn Staircase.is_full(self, head: Head, area: Area) -> Bool {
-  spec is_wide_enough = area.width >= 2 * @steps * head.rows.size
+  spec is_wide_enough =
+    area.width >= (2 * @steps + if @has_labels { 32 } else { 0 }) * head.rows.size
   spec is_tall_enough = every row in head.rows {
-    row.offset + (row.nozzles - 1) * head.pitch < area.height
+    row.offset + (row.nozzles - 1) * head.pitch + (if @has_labels { 38 } else { 0 }) < area.height
   }
 
   claim result == (@rows is :every_row and is_wide_enough and is_tall_enough)
 
-  @rows is :every_row and area.width >= @least_width(head) and area.height >= head.swath()
+  @rows is :every_row and area.width >= @least_width(head) and area.height >= @least_height(head)
 }
 
 fn Staircase.step_width(self, head: Head, area: Area) -> Int {
-  max(area.width / @column_count(head), narrowest_step)
+  panels = @rows.panel_count(head)
+  max((area.width - panels * @gutter()) / (panels * @steps), narrowest_step)
+}
+
+fn Staircase.panel_width(self, head: Head, area: Area) -> Int {
+  @gutter() + @steps * @step_width(head, area)
+}
+
+// Where a row's panel begins on the page.
+fn Staircase.panel_left(self, head: Head, area: Area, row: Int) -> Int {
+  area.x + @rows.panel_of(row) * @panel_width(head, area)
 }
 
 fn Staircase.dash(self, head: Head, area: Area, nozzle: Nozzle) -> Mark {
   step = @step_width(head, area)
   Mark {
     nozzle,
-    x: area.x + @column_of(nozzle) * step,
-    y: area.y + head.depth_of(nozzle),
+    x: @panel_left(head, area, nozzle.row) + @gutter() + nozzle.index % @steps * step,
+    y: area.y + @header() + head.depth_of(nozzle),
     length: step - 1,
   }
 }
@@ -59,8 +88,9 @@ pub spec fn Staircase.is_for(self, head: Head, nozzle: Nozzle) -> Bool {
 // that is two dots wide.
 pub spec fn Staircase.has_room_for(self, head: Head, area: Area, nozzle: Nozzle) -> Bool {
   panels_before = if @rows == :every_row { nozzle.row } else { 0 }
-  head.rows[nozzle.row].offset + nozzle.index * head.pitch < area.height
-    and 2 * (panels_before * @steps + nozzle.index % @steps) < area.width
+  (gutters, drop) = if @has_labels { (32 * (panels_before + 1), 28) } else { (0, 0) }
+  drop + head.rows[nozzle.row].offset + nozzle.index * head.pitch < area.height
+    and gutters + 2 * (panels_before * @steps + nozzle.index % @steps) < area.width
 }
 
 // Nozzles can't be squeezed together, so a block that's too small leaves out the dashes that don't
@@ -82,9 +112,11 @@ pub fn Staircase.marks(self, head: Head, area: Area) -> List<Mark> {
     result.count(mark => mark.nozzle == nozzle) == if is_due { 1 } else { 0 }
   }
 
-  // Each mark is where its nozzle really is when the top of the head is at the top of the block.
+  // Each mark is where its nozzle really is when the top of the head is at the top of the block,
+  // or 28 dots below that if there are labels.
+  spec top = area.y + if @has_labels { 28 } else { 0 }
   claim every mark in result {
-    mark.y == area.y + head.rows[mark.nozzle.row].offset + mark.nozzle.index * head.pitch
+    mark.y == top + head.rows[mark.nozzle.row].offset + mark.nozzle.index * head.pitch
   }
 
   nozzles = head.nozzles()

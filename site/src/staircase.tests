@@ -45,3 +45,18 @@ test "a staircase of one row that's too small keeps each dash that fits" {
   expect stairs.marks(tiny_head(), area).map(mark => (mark.nozzle.row, mark.x, mark.y, mark.length))
     == [(1, 0, 1, 1), (1, 2, 3, 1)]
 }
+
+test "labels take a gutter from each panel, and put the dashes 28 dots lower" {
+  (stairs, area) =
+    (Staircase { steps: 2, has_labels: true }, Area { x: 5, y: 9, width: 83, height: 31 })
+  expect stairs.marks(tiny_head(), area).map(mark => (mark.x, mark.y, mark.length))
+    == [(37, 37, 3), (41, 39, 3), (77, 38, 3)]
+}
+
+test "a labeled staircase is full once it has its gutters, and 10 dots beneath the head" {
+  (stairs, head) = (Staircase { steps: 3, has_labels: true }, tiny_head())
+  smallest = Area { x: 0, y: 0, width: 76, height: 45 }
+  expect stairs.is_full(head, smallest)
+  expect not stairs.is_full(head, Area { ..smallest, width: 75 })
+  expect not stairs.is_full(head, Area { ..smallest, height: 44 })
+}
