@@ -1,7 +1,7 @@
 import json { Json }
 import ./area { Area }
 import ./head { Head, RowIndex, former_row, renumbered }
-import ./mark { Mark, are_all_separate, have_different_nozzles }
+import ./mark { Mark, dashes_have_different_nozzles, dashes_stand_apart }
 import ./ruler { Ruler }
 import ./solid { Solid }
 import ./staircase { Staircase }
@@ -67,7 +67,7 @@ pub fn Block.marks(self, head: Head) -> List<Mark> {
   require @pattern.suits(head)
   claim never panics
   claim every mark in result { head.has(mark.nozzle) and mark.is_inside(@area) }
-  claim if @pattern is :staircase(_) { are_all_separate(result) and have_different_nozzles(result) }
+  claim if @pattern is :staircase(_) { dashes_stand_apart(result) and dashes_have_different_nozzles(result) }
   claim if @pattern is :staircase(stairs) { result == stairs.marks(head, @area) }
   claim if @pattern is :solid(patch) { result == patch.marks(head, @area) }
   claim if @pattern is :ruler(ruler) { result == ruler.marks(head, @area) }

@@ -2,7 +2,7 @@
 import ./area { are_apart }
 import ./head { Nozzle }
 import ./layer { Layer, has_paper_round_it, is_clear, never_fires, stands_alone }
-import ./mark { Mark }
+import ./mark { Mark, count_dashes }
 
 pub table Standing | label: Str {
   tested           | "Tested"
@@ -58,7 +58,7 @@ pub spec fn dots_of(marks: [Mark], nozzle: Nozzle) -> Int {
 // touches.
 pub spec fn tests(layers: [Layer], at: Int, nozzle: Nozzle) -> Bool {
   layers[at].block.pattern is :staircase(_) and any mark in layers[at].marks {
-    mark.nozzle == nozzle and has_paper_round_it(layers, at, mark)
+    mark.nozzle == nozzle and not mark.is_label and has_paper_round_it(layers, at, mark)
   }
 }
 
@@ -96,11 +96,11 @@ fn find_tested(layers: [Layer]) -> Set<Nozzle> {
       invariant every nozzle: Nozzle {
         tested.has(nozzle)
           == (before.has(nozzle) or any done in layer.marks[..position] {
-            done.nozzle == nozzle and has_paper_round_it(layers, at, done)
+            done.nozzle == nozzle and not done.is_label and has_paper_round_it(layers, at, done)
           })
       }
 
-      if is_clear(layers, at, mark) { tested.add(mark.nozzle) }
+      if not mark.is_label and is_clear(layers, at, mark) { tested.add(mark.nozzle) }
     }
   }
 
@@ -116,6 +116,15 @@ pub proof fn solid_patches_test_nothing(layers: [Layer], nozzle: Nozzle) {
   claim Coverage(layers).standing(nozzle) != :tested
 }
 
+// Nor is one that prints labels, but no dash.
+pub proof fn labels_test_nothing(layers: [Layer], nozzle: Nozzle) {
+  require every layer in layers {
+    layer.block.pattern is not :staircase(_) or count_dashes(layer.marks, nozzle) == 0
+  }
+
+  claim Coverage(layers).standing(nozzle) != :tested
+}
+
 // Every dash counts in a staircase that no other block touches.
 pub proof fn a_clear_staircase_tests_its_nozzles(layers: [Layer], own: Int) {
   require 0 <= own < layers.size and layers[own].block.pattern is :staircase(_)
@@ -123,7 +132,9 @@ pub proof fn a_clear_staircase_tests_its_nozzles(layers: [Layer], own: Int) {
     at == own or are_apart(layers[own].block.area, layer.block.area)
   }
 
-  claim every mark in layers[own].marks { Coverage(layers).standing(mark.nozzle) == :tested }
+  claim every mark in layers[own].marks {
+    mark.is_label or Coverage(layers).standing(mark.nozzle) == :tested
+  }
 }
 
 // Nobody is told that a nozzle is tested when other ink could hide its failure.

@@ -1,5 +1,5 @@
 import ./block { Block }
-import ./helpers { ruler_at, solid_at, staircase_at, tiny_head }
+import ./helpers { labeled_at, ruler_at, solid_at, staircase_at, tiny_head }
 
 fn coverage_of(blocks: [Block]) -> Coverage {
   Coverage(blocks.map(block => Layer(tiny_head(), block)))
@@ -42,4 +42,13 @@ test "one clear dash is enough" {
 test "firings are added up over all the blocks" {
   coverage = coverage_of([staircase_at(0, 0, 16, 5), solid_at(0, 20, 10, 3)])
   expect tiny_head().nozzles().map(nozzle => coverage.firings(nozzle)) == [13, 8, 3, 0, 13, 8, 0]
+}
+
+test "labels fire nozzles without testing them" {
+  // There's room for the names, but for no dash.
+  expect standings([labeled_at(0, 0, 72, 28)]) == "bbbbiii"
+  expect standings([labeled_at(0, 0, 72, 31)]) == "ttbbtii"
+
+  // K-2 prints lines 2 and 3 of the names, where K has two cells and C has one.
+  expect coverage_of([labeled_at(0, 0, 72, 10)]).firings(Nozzle { row: 0, index: 1 }) == 12
 }

@@ -1,12 +1,12 @@
 import ./block { Block }
 import ./head { Head, Nozzle }
-import ./mark { Mark, are_all_separate, are_separate, have_different_nozzles }
+import ./mark { Mark, are_separate, dashes_have_different_nozzles, dashes_stand_apart }
 
 // What one block prints. A page's layers are in the order of its blocks.
 pub type Layer { pub readonly block: Block, pub readonly marks: List<Mark> }
   claim every mark in @marks { mark.is_inside(@block.area) }
-  claim if @block.pattern is :staircase(_) { are_all_separate(@marks) }
-  claim if @block.pattern is :staircase(_) { have_different_nozzles(@marks) }
+  claim if @block.pattern is :staircase(_) { dashes_stand_apart(@marks) }
+  claim if @block.pattern is :staircase(_) { dashes_have_different_nozzles(@marks) }
 
 pub fn Layer.new(head: Head, block: Block) -> Layer {
   require block.pattern.suits(head)

@@ -2,8 +2,10 @@ import ./area { Area }
 import ./head { Nozzle }
 
 // A run of dots that one nozzle prints, starting at (x, y) and going right. Everything on a chart
-// is made of these, so every dot knows its nozzle.
-pub data Mark { nozzle: Nozzle, x: Int, y: Int, length: Int } where length >= 1
+// is made of these, so every dot knows its nozzle. A staircase's marks are dashes, or else are part
+// of its labels.
+pub data Mark { nozzle: Nozzle, x: Int, y: Int, length: Int, is_label: Bool = false }
+  where length >= 1
 
 // This is just past the mark's last dot.
 pub fn Mark.end(self) -> Int { @x + @length }
@@ -52,14 +54,21 @@ pub spec fn are_separate(a: Mark, b: Mark) -> Bool {
   a.y + 1 < b.y or b.y + 1 < a.y or a.x + a.length < b.x or b.x + b.length < a.x
 }
 
-pub spec fn have_different_nozzles(marks: [Mark]) -> Bool {
-  every later in 0..marks.size {
-    every earlier in 0..later { marks[earlier].nozzle != marks[later].nozzle }
+// The rest are about the marks of one staircase.
+
+pub spec fn count_dashes(marks: [Mark], nozzle: Nozzle) -> Int {
+  marks.count(mark => mark.nozzle == nozzle and not mark.is_label)
+}
+
+pub spec fn dashes_have_different_nozzles(marks: [Mark]) -> Bool {
+  every later, b in marks {
+    every earlier in 0..later { marks[earlier].is_label or b.is_label or marks[earlier].nozzle != b.nozzle }
   }
 }
 
-pub spec fn are_all_separate(marks: [Mark]) -> Bool {
-  every later in 0..marks.size {
-    every earlier in 0..later { are_separate(marks[earlier], marks[later]) }
+// No dash touches another, or a label.
+pub spec fn dashes_stand_apart(marks: [Mark]) -> Bool {
+  every later, b in marks {
+    every earlier in 0..later { (marks[earlier].is_label and b.is_label) or are_separate(marks[earlier], b) }
   }
 }

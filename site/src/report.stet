@@ -2,6 +2,7 @@
 import ./chart { Chart }
 import ./coverage { Coverage, Standing, a_clear_staircase_tests_its_nozzles }
 import ./head { Head, Nozzle }
+import ./mark { count_dashes }
 
 pub data Entry { nozzle: Nozzle, firings: Int, standing: Standing, is_missing: Bool }
 
@@ -29,7 +30,7 @@ pub proof fn a_clear_staircase_tests_every_nozzle(chart: Chart, at: Int) {
 
   layers = chart.layers()
   prove every nozzle: Nozzle {
-    if chart.head.has(nozzle) { layers[at].marks.count(mark => mark.nozzle == nozzle) == 1 }
+    if chart.head.has(nozzle) { count_dashes(layers[at].marks, nozzle) == 1 }
   }
 
   a_clear_staircase_tests_its_nozzles(layers, at)

@@ -2,9 +2,15 @@
 // to the right of the nozzle above it.
 import json { Json }
 import ./area { Area }
-import ./head { Head, Nozzle }
-import ./mark { Mark, are_all_separate, are_separate, have_different_nozzles }
+import ./head { Head, Nozzle, RowIndex }
+import ./lettering { Caption, caption, caption_width, numeral_height }
+import ./mark {
+  Mark, are_separate, count_dashes, dashes_have_different_nozzles, dashes_stand_apart,
+}
 import ./row_choice { RowChoice }
+import ./stroke { fill }
+
+part labeling
 
 // A step needs one dot for its dash, and one for the gap after it.
 const narrowest_step = 2
@@ -93,30 +99,49 @@ pub spec fn Staircase.has_room_for(self, head: Head, area: Area, nozzle: Nozzle)
     and gutters + 2 * (panels_before * @steps + nozzle.index % @steps) < area.width
 }
 
-// Nozzles can't be squeezed together, so a block that's too small leaves out the dashes that don't
-// fit in it.
 pub fn Staircase.marks(self, head: Head, area: Area) -> List<Mark> {
-  // A full staircase gives every nozzle exactly one mark, and no two marks ever touch.
+  // A full staircase gives every nozzle exactly one dash, which no other dash or label touches.
   claim if @is_full(head, area) {
     every nozzle: Nozzle {
-      if head.has(nozzle) { result.count(mark => mark.nozzle == nozzle) == 1 }
+      if head.has(nozzle) { count_dashes(result, nozzle) == 1 }
     }
   }
 
-  claim are_all_separate(result) and have_different_nozzles(result)
+  claim dashes_stand_apart(result) and dashes_have_different_nozzles(result)
   claim every mark in result { head.has(mark.nozzle) and mark.is_inside(area) }
 
-  // In any staircase, a nozzle of its rows has one mark if that fits, and no other nozzle has any.
+  // In any staircase, a nozzle of its rows has one dash if that fits, and no other nozzle has any.
   claim every nozzle: Nozzle {
     is_due = @is_for(head, nozzle) and @has_room_for(head, area, nozzle)
-    result.count(mark => mark.nozzle == nozzle) == if is_due { 1 } else { 0 }
+    count_dashes(result, nozzle) == if is_due { 1 } else { 0 }
   }
 
-  // Each mark is where its nozzle really is when the top of the head is at the top of the block,
+  // Each dash is where its nozzle really is when the top of the head is at the top of the block,
   // or 28 dots below that if there are labels.
   spec top = area.y + if @has_labels { 28 } else { 0 }
   claim every mark in result {
-    mark.y == top + head.rows[mark.nozzle.row].offset + mark.nozzle.index * head.pitch
+    mark.is_label
+      or mark.y == top + head.rows[mark.nozzle.row].offset + mark.nozzle.index * head.pitch
+  }
+
+  claim @has_labels or every mark in result { not mark.is_label }
+
+  var marks = @dashes(head, area)
+  for label in @labels(head, area) { marks.append(label.marks(head, area)) }
+  marks
+}
+
+// Nozzles can't be squeezed together, so a block that's too small leaves out the dashes that don't
+// fit in it.
+fn Staircase.dashes(self, head: Head, area: Area) -> List<Mark> {
+  claim dashes_stand_apart(result) and dashes_have_different_nozzles(result)
+  claim every mark in result {
+    @is_for(head, mark.nozzle) and mark == @dash(head, area, mark.nozzle) and mark.is_inside(area)
+  }
+
+  claim every nozzle: Nozzle {
+    is_due = @is_for(head, nozzle) and @has_room_for(head, area, nozzle)
+    count_dashes(result, nozzle) == if is_due { 1 } else { 0 }
   }
 
   nozzles = head.nozzles()
@@ -131,8 +156,7 @@ pub fn Staircase.marks(self, head: Head, area: Area) -> List<Mark> {
 
     invariant every other: Nozzle {
       is_due = @is_for(head, other) and @has_room_for(head, area, other)
-      marks.count(mark => mark.nozzle == other)
-        == if is_due { nozzles[..at].count(it => it == other) } else { 0 }
+      count_dashes(marks, other) == if is_due { nozzles[..at].count(it => it == other) } else { 0 }
     }
 
     if not @rows.has(nozzle.row) { continue }
@@ -148,17 +172,17 @@ pub fn Staircase.marks(self, head: Head, area: Area) -> List<Mark> {
   marks
 }
 
-pub spec fn Staircase.gives_each_one_mark(self, head: Head, marks: [Mark]) -> Bool {
+pub spec fn Staircase.gives_each_one_dash(self, head: Head, marks: [Mark]) -> Bool {
   every nozzle: Nozzle {
-    if @is_for(head, nozzle) { marks.count(mark => mark.nozzle == nozzle) == 1 }
+    if @is_for(head, nozzle) { count_dashes(marks, nozzle) == 1 }
   }
 }
 
-// How many nozzles of its rows get no mark.
+// How many nozzles of its rows get no dash.
 pub fn Staircase.count_left_out(self, head: Head, area: Area) -> Size {
   claim result
     == head.nozzles().count(it => @is_for(head, it) and not @has_room_for(head, area, it))
-  claim (result == 0) == @gives_each_one_mark(head, @marks(head, area))
+  claim (result == 0) == @gives_each_one_dash(head, @marks(head, area))
 
   nozzles = head.nozzles()
   prove every nozzle in nozzles {

@@ -49,7 +49,7 @@ test "a staircase of one row that's too small keeps each dash that fits" {
 test "labels take a gutter from each panel, and put the dashes 28 dots lower" {
   (stairs, area) =
     (Staircase { steps: 2, has_labels: true }, Area { x: 5, y: 9, width: 83, height: 31 })
-  expect stairs.marks(tiny_head(), area).map(mark => (mark.x, mark.y, mark.length))
+  expect stairs.dashes(tiny_head(), area).map(mark => (mark.x, mark.y, mark.length))
     == [(37, 37, 3), (41, 39, 3), (77, 38, 3)]
 }
 

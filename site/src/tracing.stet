@@ -88,7 +88,7 @@ pub proof fn a_separate_mark_traces_to_its_nozzle(
 
 // Whether this is a mark that tests its nozzle.
 pub fn Hit.is_separate(self, layers: [Layer]) -> Bool {
-  layers[@at].block.pattern is :staircase(_) and is_clear(layers, @at, @mark)
+  layers[@at].block.pattern is :staircase(_) and not @mark.is_label and is_clear(layers, @at, @mark)
 }
 
 // The best mark to judge a nozzle by, or none if it never fires.

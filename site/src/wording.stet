@@ -55,11 +55,11 @@ pub fn overrun_warning(blocks: [Block], staircases: [Int]) -> Text {
 pub fn advice(head: Head, layers: [Layer], at: Int) -> Advice {
   spec layer = layers[at]
   spec area = layer.block.area
-  spec is_untouched = every mark in layer.marks { is_clear(layers, at, mark) }
+  spec is_untouched = every mark in layer.marks { mark.is_label or is_clear(layers, at, mark) }
 
   // It says that every nozzle of a staircase's rows has one separate mark just when that's so.
   claim if layer.block.pattern is :staircase(stairs) and layer.marks == stairs.marks(head, area) {
-    result.is_warning != (stairs.gives_each_one_mark(head, layer.marks) and is_untouched)
+    result.is_warning != (stairs.gives_each_one_dash(head, layer.marks) and is_untouched)
   }
 
   // It says that a ruler measures just when that has two rows and room for them, and isn't hidden.
@@ -88,7 +88,7 @@ pub fn advice(head: Head, layers: [Layer], at: Int) -> Advice {
 fn staircase_advice(head: Head, layers: [Layer], at: Int, stairs: Staircase) -> Advice {
   area = layers[at].block.area
   left_out = stairs.count_left_out(head, area)
-  touched = layers[at].marks.count(mark => not is_clear(layers, at, mark))
+  touched = layers[at].marks.count(mark => not mark.is_label and not is_clear(layers, at, mark))
 
   var faults = List<Text>()
   if left_out > 0 {

@@ -1,5 +1,5 @@
 import ./area { Area }
-import ./helpers { ruler_at, solid_at, staircase_at, tiny_head }
+import ./helpers { labeled_at, ruler_at, solid_at, staircase_at, tiny_head }
 import ./small_charts { small_chart }
 import ./tracing { nearest_mark }
 
@@ -30,6 +30,15 @@ test "a staircase of one row answers only for that row" {
     == Advice { text: "Every nozzle of row C has one separate mark." }
   expect said_of([Block { pattern, area: Area { ..area, height: 5 } }, solid_at(0, 2, 2, 1)])
     == warning("There's no room for 1 mark. Another block touches 2 marks, which can't count.")
+}
+
+test "a staircase's warnings count only dashes" {
+  stairs = labeled_at(0, 0, 72, 45)
+  expect said_of([stairs, solid_at(0, 0, 72, 27)])
+    == Advice { text: "It's full: every nozzle has one separate mark." }
+  expect said_of([stairs, solid_at(0, 0, 72, 28)])
+    == warning("Another block touches 1 mark, which can't count.")
+  expect said_of([labeled_at(0, 0, 72, 34)]) == warning("There's no room for 1 mark.")
 }
 
 test "a ruler that has no room for long ticks doesn't claim to measure" {

@@ -1,0 +1,72 @@
+part of staircase
+
+// The labels, by which a print names its own nozzles. A flight is one run down the steps, and a gap
+// beside flight 17 and under step 3 is nozzle 20.
+
+const step_numbers_top = 14
+
+// The bare dots between a flight's number and its first step.
+const flight_number_gap = 4
+
+// Numbers that were any closer than these would run together.
+const least_step_spacing = 16
+const least_flight_spacing = 12
+
+// A flight goes by its first nozzle's number, which counts from 1.
+type Legend = name | step(Size) | flight(Size)
+
+// `row` is the row whose panel it's in, and (x, y) is its top left corner on the page.
+data Label { row: RowIndex, legend: Legend, text: Caption, x: Int, y: Int }
+
+fn Label.right(self) -> Int { @x + caption_width(@text) }
+
+fn Staircase.name_label(self, head: Head, area: Area, row: RowIndex) -> Label {
+  Label { row, legend: :name, text: head.row_name(row), x: @panel_left(head, area, row), y: area.y }
+}
+
+fn step_label(area: Area, dash: Mark) -> Label {
+  (row, number) = (dash.nozzle.row, dash.nozzle.index)
+  Label { row, legend: :step(number), text: "{number}", x: dash.x, y: area.y + step_numbers_top }
+}
+
+fn flight_label(dash: Mark) -> Label {
+  number = dash.nozzle.index + 1
+  text: Caption = "{number}"
+  x = dash.x - flight_number_gap - caption_width(text)
+  Label { row: dash.nozzle.row, legend: :flight(number), text, x, y: dash.y }
+}
+
+fn Staircase.holds(self, head: Head, area: Area, label: Label) -> Bool {
+  left = @panel_left(head, area, label.row)
+  left <= label.x
+    and label.right() <= min(left + @panel_width(head, area), area.right())
+    and label.y + numeral_height <= area.bottom()
+}
+
+// A number goes with the first dash of its step or its flight. If that doesn't fit, no other does.
+fn Staircase.labels(self, head: Head, area: Area) -> List<Label> {
+  if not @has_labels { return [] }
+  steps_apart = least_step_spacing.ceil_div(@step_width(head, area))
+  flights_apart = least_flight_spacing.ceil_div(@steps * head.pitch)
+
+  var labels = List<Label>()
+  for row in 0..head.rows.size {
+    if @rows.has(row) { labels.push(@name_label(head, area, row)) }
+  }
+
+  for dash in @dashes(head, area) {
+    (flight, step) = (dash.nozzle.index / @steps, dash.nozzle.index % @steps)
+    if flight == 0 and step % steps_apart == 0 { labels.push(step_label(area, dash)) }
+    if step == 0 and flight % flights_apart == 0 { labels.push(flight_label(dash)) }
+  }
+
+  labels.filter(label => @holds(head, area, label))
+}
+
+fn labeling_row(head: Head) -> RowIndex { head.rows.find_where(row => row.ink == :black) else 0 }
+
+fn Label.marks(self, head: Head, area: Area) -> List<Mark> {
+  row = labeling_row(head)
+  strokes = caption(@text, @x - area.x, @y - area.y).map(stroke => (row, stroke))
+  fill(head, area, strokes).map(mark => Mark { ..mark, is_label: true })
+}
