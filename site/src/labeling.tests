@@ -1,3 +1,4 @@
+import random
 import ./head { Ink, Row }
 import ./helpers { tiny_head }
 import ./presets
@@ -69,4 +70,105 @@ test "the first black row prints the labels, or else the first row" {
   for mark in marks.filter(it => it.is_label) {
     expect mark.nozzle == Nozzle { row, index: (mark.y - 7) / 2 % 3 }
   }
+}
+
+data Sample { head: Head, stairs: Staircase, area: Area }
+
+// Each way, about half of these are too small.
+fn sample(seed: u32) -> Sample {
+  var dice = random.new(seed)
+  var rows = List<Row>()
+  for _ in 0..=dice.below(4) {
+    nozzles = 1 + dice.below(if dice.below(4) == 0 { 120 } else { 20 })
+    rows.push(Row { ink: Ink.all[dice.below(Ink.all.size)], nozzles, offset: dice.below(12) })
+  }
+
+  head = Head { ..tiny_head(), pitch: 1 + dice.below(4), rows }
+  choice: RowChoice = if dice.below(3) == 0 { :only(dice.below(rows.size)) } else { :every_row }
+  stairs = Staircase {
+    ..labeled(2 + dice.below(if dice.below(2) == 0 { 31 } else { 6 })),
+    rows: choice,
+  }
+
+  width = 1 + dice.below(stairs.least_width(head) * (1 + dice.below(6)))
+  height = 1 + dice.below(2 * stairs.least_height(head))
+  Sample { head, stairs, area: Area { x: dice.below(9), y: dice.below(9), width, height } }
+}
+
+// A dot of the page, and the row and index of the nozzle that prints it.
+type Drop = (Int, Int, Int, Int)
+
+// The dashes' dots and the labels' dots, as README.md tells it.
+fn model_drops(it: Sample) -> (List<Drop>, List<Drop>) {
+  (head, steps, area) = (it.head, it.stairs.steps, it.area)
+  rows: List<Int> = if it.stairs.rows is :only(row) {
+    [row]
+  } else {
+    List.filled_by(head.rows.size, at => at)
+  }
+
+  step = max((area.width - 32 * rows.size) / (rows.size * steps), 2)
+  var every_step = 1, every_flight = 1, printer = 0
+  while every_step * step < 16 { every_step += 1 }
+  while every_flight * steps * head.pitch < 12 { every_flight += 1 }
+  for row in reverse 0..head.rows.size {
+    if head.rows[row].ink == :black { printer = row }
+  }
+
+  var dashes = List<Drop>(), labels = List<Drop>()
+  for panel, row in rows {
+    (left, right) = (panel * (32 + steps * step), (panel + 1) * (32 + steps * step))
+    var texts: List<(Text, Int, Int)> = [(head.row_name(row), left, 0)]
+    var steps_used = Set<Int>(), flights_used = Set<Int>()
+    for index in 0..head.rows[row].nozzles {
+      (x, y) = (left + 32 + index % steps * step, 28 + head.rows[row].offset + index * head.pitch)
+      if x + step - 1 > area.width or y >= area.height { continue }
+      for dot in x..x + step - 1 { dashes.push((area.x + dot, area.y + y, row, index)) }
+      steps_used.add(index % steps)
+      flights_used.add(index / steps)
+    }
+
+    for number in steps_used {
+      if number % every_step == 0 { texts.push(("{number}", left + 32 + number * step, 14)) }
+    }
+
+    for flight in flights_used {
+      text = "{flight * steps + 1}"
+      y = 28 + head.rows[row].offset + flight * steps * head.pitch
+      if flight % every_flight == 0 { texts.push((text, left + 28 - (8 * text.size - 2), y)) }
+    }
+
+    for (text, x, y) in texts {
+      var dots = List<Drop>()
+      for stroke in caption(text, area.x + x, area.y + y) {
+        for line in stroke.y..stroke.y + stroke.height {
+          index = (line - area.y) / head.pitch % head.rows[printer].nozzles
+          for dot in stroke.x..stroke.x + stroke.width { dots.push((dot, line, printer, index)) }
+        }
+      }
+
+      if dots.all(dot => dot.0 - area.x < min(right, area.width) and dot.1 < area.bottom()) {
+        labels.append(dots)
+      }
+    }
+  }
+
+  (dashes.sorted(), labels.sorted())
+}
+
+fn drops_of(marks: [Mark]) -> List<Drop> {
+  var drops = List<Drop>()
+  for mark in marks {
+    for x in mark.x..mark.end() { drops.push((x, mark.y, mark.nozzle.row, mark.nozzle.index)) }
+  }
+
+  drops.sorted()
+}
+
+test "any labeled staircase prints the dots that a plain model does" (seed: u32) {
+  it = sample(seed)
+  marks = it.stairs.marks(it.head, it.area)
+  (dashes, labels) = model_drops(it)
+  expect drops_of(marks.filter(mark => not mark.is_label)) == dashes
+  expect drops_of(marks.filter(mark => mark.is_label)) == labels
 }

@@ -101,8 +101,9 @@ test "any staircase's advice has the right figures, and the right row" (seed: u3
       :only(row) => (head.rows[row].nozzles, "of row {head.row_name(row)} has one separate mark.")
     }
 
-    left_out = due - layer.marks.size
-    touched = layer.marks.count(mark => not is_clear(layers, at, mark))
+    dashes = layer.marks.filter(mark => not mark.is_label)
+    left_out = due - dashes.size
+    touched = dashes.count(mark => not is_clear(layers, at, mark))
     expect said.contains("no room for {left_out} mark") == (left_out > 0)
     expect said.contains("touches {touched} mark") == (touched > 0)
     expect said.ends_with(promise) == (left_out + touched == 0)
