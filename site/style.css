@@ -18,7 +18,7 @@
 .fields { display: grid; grid-template-columns: 1fr 1fr; gap: 0.6rem; }
 .fields label { gap: 0.2rem; font-size: 0.8rem; }
 .wide-field { grid-column: 1 / -1; }
-.group :is(input, select) { width: 100%; min-width: 0; }
+.group :is(input:not([role="switch"]), select) { width: 100%; min-width: 0; }
 .group input[type="number"] { padding-right: 0.15rem; }
 
 .note { margin: 0; font-size: 0.8rem; line-height: 1.4; color: var(--muted-foreground); }

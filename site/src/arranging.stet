@@ -3,6 +3,7 @@ import ./area { Area, Extent, Paper, are_apart, largest_paper, max_extent, share
 import ./block { Block, Pattern }
 import ./chart { Chart, max_blocks, smallest_paper_for }
 import ./head { Head, Nozzle }
+import ./staircase { Staircase }
 import ./standard_layout { margin, standard_blocks }
 
 part growth
@@ -157,6 +158,32 @@ pub fn fit_staircase(edit chart: Chart, at: Int, least_height: Extent = 1) -> Bo
 
   rearrange(edit chart, with_room else grown)
   with_room is not none
+}
+
+// Switching labels on fits the staircase without shrinking it, and switching them off keeps its
+// size. Returns false if it has run under other blocks.
+pub fn switch_labels(edit chart: Chart, at: Int, has_labels: Bool) -> Bool {
+  require 0 <= at < chart.blocks.size
+  spec before = old chart.blocks
+  claim chart.head == old chart.head and chart.missing == old chart.missing
+  claim chart.blocks.size == before.size and result == stay_apart(before, chart.blocks)
+  claim if before[at].pattern is :staircase(was) {
+    now = chart.blocks[at]
+    now.pattern == :staircase(Staircase { ..was, has_labels })
+      and if has_labels {
+        has_grown(now.area, before[at].area)
+          and now.is_full_staircase(chart.head) == (was.rows == :every_row)
+      } else {
+        chart.paper == old chart.paper
+          and every place, block in chart.blocks { block.area == before[place].area }
+      }
+  }
+
+  block = copy chart.blocks[at]
+  :staircase(stairs) = block.pattern else return true
+  chart.replace(at, Block { ..block, pattern: :staircase(Staircase { ..stairs, has_labels }) })
+  if not has_labels { return true }
+  fit_staircase(edit chart, at, least_height: block.area.height)
 }
 
 // Resizes a block where it stands, and moves those that are wholly past it by as much as it grows.

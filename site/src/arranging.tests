@@ -296,3 +296,12 @@ test "fitting and growing allow for labels" {
   expect change_head(edit chart, it => it.set_head(larger_head(8, 1))).is_empty()
   expect chart.blocks == [labeled_at(0, 0, 108, 63)]
 }
+
+test "switching labels on never shrinks a staircase, and switching them off keeps its size" {
+  (width, height, due_width, due_height) = each((8, 7, 72, 45), (90, 60, 90, 60), (90, 3, 90, 45))
+  var chart = chart_of([staircase_at(0, 0, width, height)])
+  expect switch_labels(edit chart, 0, true)
+  expect chart.blocks == [labeled_at(0, 0, due_width, due_height)]
+  expect switch_labels(edit chart, 0, false)
+  expect chart.blocks == [staircase_at(0, 0, due_width, due_height)]
+}

@@ -1,7 +1,7 @@
 // What can be done to the blocks, by a button or a key.
-import ./arranging { fit_staircase, place }
+import ./arranging { fit_staircase, place, switch_labels }
 import ./block { Block, Pattern }
-import ./chart { max_blocks }
+import ./chart { Chart, max_blocks }
 import ./editor
 import ./grip { Grip }
 import ./messages
@@ -70,10 +70,15 @@ pub fn nudge(grip: Grip, dx: Int, dy: Int) {
   editor.change(chart => chart.drag(at, grip, dx, dy))
 }
 
-pub fn fit_to_head() {
+pub fn fit_to_head() { refit((chart, at) => fit_staircase(edit chart, at)) }
+
+pub fn set_labels(is_on: Bool) { refit((chart, at) => switch_labels(edit chart, at, is_on)) }
+
+// `fit` returns whether there was room for the staircase.
+fn refit(fit: fn(edit Chart, Int) -> Bool) {
   at = editor.selected else return
   var has_room = true
-  editor.change(chart => has_room = fit_staircase(edit chart, at))
+  editor.change(chart => has_room = fit(edit chart, at))
   if not has_room { report_overrun([at]) }
 }
 

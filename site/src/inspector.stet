@@ -95,6 +95,10 @@ view StaircaseFields(stairs: Staircase, area: Area) {
     on.change={set_pattern(:staircase(Staircase { ..stairs, steps: value }))}
   />
   <button disabled={@is_fitted} on.click={block_actions.fit_to_head()}>"Fit to head"</button>
+  <label class="wide-field">
+    <input type="checkbox" role="switch" checked={stairs.has_labels} on.change={block_actions.set_labels(checked)}/>
+    "Labels"
+  </label>
 }
 
 view RulerFields(ruler: Ruler) {
