@@ -15,8 +15,8 @@ test "dashes are painted on their own dots, as lines and then as drops" {
   tab = open_builder()
   for _ in 0..each(2, 3) { tab.click("Zoom in") }
 
-  // C-44's dash is from (408, 200) to (426, 200).
-  dots = [(408, 200), (426, 200), (407, 200), (427, 200), (417, 199), (417, 201)]
+  // C-44's dash is from (428, 228) to (442, 228).
+  dots = [(428, 228), (442, 228), (427, 228), (443, 228), (435, 227), (435, 229)]
   expect dots.map(((x, y)) => ink_at(tab, x, y))
     == ["#009fdf", "#009fdf", "paper", "paper", "paper", "paper"]
 }
@@ -35,18 +35,18 @@ test "the sample tests all its nozzles, and their firings are counted" {
   expect tab.texts(css(".coverage h2")) == ["240 of 240 nozzles tested"]
   expect tab.texts(css(".legend li")) == ["Tested 240", "Fires, but untested 0", "Never fires 0"]
 
-  // Cyan has 48 dashes of 19 dots, a stripe of 45 by 148, a tick of 2 by 23, and 10 of 2 by 15.
-  expect tab.texts(css(".total"))[2] == "7,918"
-  expect tab.count(css(`[data-tip="C-1: 199 dots. Tested."]`)) == 1
-  expect tab.count(css(`[data-tip="C-48: 19 dots. Tested."]`)) == 1
+  // Cyan has 48 dashes of 15 dots, a stripe of 45 by 148, a tick of 2 by 23, and 10 of 2 by 15.
+  expect tab.texts(css(".total"))[2] == "7,726"
+  expect tab.count(css(`[data-tip="C-1: 195 dots. Tested."]`)) == 1
+  expect tab.count(css(`[data-tip="C-48: 15 dots. Tested."]`)) == 1
 }
 
 test "a nozzle's bar is in proportion to its firings" {
   tab = open_builder()
 
-  // C-12 fires 199 times like C-1, and 88 more for the ruler's ticks.
+  // C-12 fires 195 times like C-1, and 88 more for the ruler's ticks.
   heights = ["C-12", "C-1"].map(name => tab.bounding_box(css("[data-tip^='{name}:'] i")).height)
-  expect (heights[0] / heights[1] - 287.0 / 199.0).abs() < 0.1
+  expect (heights[0] / heights[1] - 283.0 / 195.0).abs() < 0.1
 }
 
 test "the first screen leads to tracing, and to the help" {

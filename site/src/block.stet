@@ -49,8 +49,8 @@ pub spec fn Pattern.names_row(self, row: RowIndex) -> Bool {
 // Whether this prints what `former` did, with the same rows, before another was removed.
 pub spec fn Pattern.stands_for(self, former: Pattern, removed: Int) -> Bool {
   match (self, former) {
-    (:staircase(now), :staircase(was)) =>
-      (now.steps, now.has_labels) == (was.steps, was.has_labels) and now.rows.stands_for(was.rows, removed)
+    (:staircase(now), :staircase(was)) => (now.steps, now.has_labels) == (was.steps, was.has_labels)
+      and now.rows.stands_for(was.rows, removed)
     (:solid(now), :solid(was)) => now.rows.stands_for(was.rows, removed)
     (:ruler(now), :ruler(was)) => now.direction == was.direction
       and former_row(now.reference, removed) == was.reference
@@ -67,7 +67,10 @@ pub fn Block.marks(self, head: Head) -> List<Mark> {
   require @pattern.suits(head)
   claim never panics
   claim every mark in result { head.has(mark.nozzle) and mark.is_inside(@area) }
-  claim if @pattern is :staircase(_) { dashes_stand_apart(result) and dashes_have_different_nozzles(result) }
+  claim if @pattern is :staircase(_) {
+    dashes_stand_apart(result) and dashes_have_different_nozzles(result)
+  }
+
   claim if @pattern is :staircase(stairs) { result == stairs.marks(head, @area) }
   claim if @pattern is :solid(patch) { result == patch.marks(head, @area) }
   claim if @pattern is :ruler(ruler) { result == ruler.marks(head, @area) }

@@ -7,13 +7,11 @@ import ./grip { Grip }
 import ./messages
 import ./ruler { Ruler }
 import ./solid { Solid }
-import ./staircase { Staircase }
-import ./standard_layout { ruler_depth, ruler_length }
+import ./standard_layout { panel_width, ruler_depth, ruler_length, standard_stairs }
 import ./viewport
 import ./wording { overrun_warning }
 
-// A new block is this wide for each row of the head.
-const panel_width = 96
+// A new patch is this wide for each row of the head.
 const stripe_width = 40
 
 pub live can_add = editor.current.blocks.size < max_blocks
@@ -33,9 +31,9 @@ fn add(pattern: Pattern, width: Int, height: Int) {
 
 pub fn add_staircase() {
   add(
-    :staircase(Staircase {}),
+    :staircase(standard_stairs),
     panel_width * editor.current.head.rows.size,
-    editor.current.head.swath(),
+    standard_stairs.least_height(editor.current.head),
   )
 }
 

@@ -6,7 +6,7 @@ with test_tabs
 test "the keyboard can read a ruler's tick" {
   tab = open_trace()
   tab.type("Left", "691")
-  tab.type("Top", "270")
+  tab.type("Top", "308")
   tab.press("enter")
   expect tab.texts(css(".advice")) == [
     "If the ticks at 3 line up on your print, C lands 3 dots (254 µm) right of K1. "
@@ -25,7 +25,7 @@ test "the keyboard can move round an enlarged page" {
 test "a typed place tells all that a click there does, in each kind of block" {
   set_time_limit(120s)
   tab = open_trace()
-  (x, y) = each((578, 107), (140, 289), (795, 298))
+  (x, y) = each((595, 135), (140, 327), (795, 336))
   answer = css(".identity, .facts, .advice, .callout.chosen")
   tab.type("Left", "{x}")
   tab.type("Top", "{y}")

@@ -16,17 +16,19 @@ fn exported(tab: BrowserTab, title: Str) -> TestFile {
 
 test "every dot is exported, even those of a missing nozzle" {
   tab = open_trace()
-  click_dot(tab, 578.0, 104.0)
+  click_dot(tab, 595.0, 132.0)
   tab.press("m")
   tab.click("Export")
-  expect tab.is_visible("CSV of 43,256 dots, each with its nozzle")
+
+  // Of these, 3,812 are the labels'.
+  expect tab.is_visible("CSV of 46,108 dots, each with its nozzle")
   tab.press("escape")
 
   dots = exported(tab, "Dot coordinates")
-  expect dots.name == "Kestrel-dots.csv" and dots.text().lines().size == 1 + 43_256
-  expect dots.text().contains("\n578,104,magenta,M,20,530,28\n")
-  expect exported(tab, "Runs of dots").text().contains("\n568,104,magenta,M,20,520,28,19\n")
-  expect exported(tab, "Nozzle report").text().contains("\nmagenta,M,20,199,true,true\n")
+  expect dots.name == "Kestrel-dots.csv" and dots.text().lines().size == 1 + 46_108
+  expect dots.text().contains("\n595,132,magenta,M,20,547,56\n")
+  expect exported(tab, "Runs of dots").text().contains("\n588,132,magenta,M,20,540,56,15\n")
+  expect exported(tab, "Nozzle report").text().contains("\nmagenta,M,20,195,true,true\n")
 }
 
 test "the export follows the rows' spacing, and a staircase's place and steps" {
@@ -38,8 +40,8 @@ test "the export follows the rows' spacing, and a staircase's place and steps" {
   enter(tab, "Left", "7")
   enter(tab, "Steps", "4")
 
-  // Magenta's panel is 480 dots in, and M-20 is on the last of its steps of 40.
-  expect exported(tab, "Runs of dots").text().contains("\n607,79,magenta,M,20,577,3,39\n")
+  // Magenta's panel is 480 dots in, and M-20 is on the last of its steps of 32.
+  expect exported(tab, "Runs of dots").text().contains("\n615,107,magenta,M,20,585,31,31\n")
 }
 
 test "the report doesn't count a nozzle in a solid patch as tested" {
@@ -95,7 +97,7 @@ test "each kind of fault in a file is given as its reason" {
   for (good, bad, reason) in [
     (`"paper"`, `"pepper"`, "isn't a chart file that this page can open"),
     (`"pitch":4`, `"pitch":99`, "breaks a limit: head.pitch must be 1 to 8"),
-    (`"height":423`, `"height":394`, "has a block off the page"),
+    (`"height":461`, `"height":432`, "has a block off the page"),
     (`"compared":1`, `"compared":5`, "names a row that its head lacks"),
     (`"missing":[]`, `"missing":[{"row":0,"index":48}]`, "names a nozzle that its head lacks"),
   ] {
@@ -140,6 +142,7 @@ test "an older chart has its old dots until labels are switched on, and again af
 
   for target in ["Layout", "Staircase 1"] { tab.click(target) }
   expect selected_area(tab) == "28 28 800 191" and not tab.is_checked("Labels")
+  expect tab.is_enabled("Standard layout")
   runs = exported(tab, "Runs of dots")
   expect runs.text().contains("\n248,106,black,K2,20,232,28,19\n")
   expect codec.hex(sha256.sha256(runs.body)) == older_runs
@@ -147,6 +150,7 @@ test "an older chart has its old dots until labels are switched on, and again af
   tab.click("Labels")
   expect selected_area(tab) == "28 28 800 229" and tab.is_checked("Labels")
   expect tab.value("Page height") == "461" and tab.is_disabled("Fit to head")
+  expect tab.is_disabled("Standard layout")
   expect exported(tab, "Runs of dots").text().contains("\n268,134,black,K2,20,252,56,15\n")
 
   tab.click("Undo")

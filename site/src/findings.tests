@@ -9,24 +9,24 @@ with test_tabs
 
 test "a missing nozzle is listed, and leaves its streak in the solid patch" {
   tab = open_trace()
-  click_dot(tab, 578.0, 104.0)
+  click_dot(tab, 595.0, 132.0)
   tab.click("Mark as missing")
-  click_dot(tab, 497.0, 216.0)
+  click_dot(tab, 499.0, 244.0)
   tab.press("m")
   tab.reload()
   tab.click("Trace")
   expect tab.texts(css(".findings button")) == ["C-48", "M-20"]
-  expect tab.has_text(css("#losses"), "That's 2 nozzles, and 218 dots of this chart.")
+  expect tab.has_text(css("#losses"), "That's 2 nozzles, and 210 dots of this chart.")
   expect tab.count(css(`.missing[data-tip^="M-20:"]`)) == 1 and tab.count(css(".missing")) == 2
 
-  // M-20 prints the patch's lines 323 to 326.
-  expect [320, 325, 329].map(y => ink_at(tab, 185, y)) == ["#e0218a", "paper", "#e0218a"]
-  expect ink_at(tab, 140, 325) == "#009fdf"
+  // M-20 prints the patch's lines 361 to 364.
+  expect [358, 363, 367].map(y => ink_at(tab, 185, y)) == ["#e0218a", "paper", "#e0218a"]
+  expect ink_at(tab, 140, 363) == "#009fdf"
 }
 
 test "a finding can be taken back, or all of them cleared" {
   tab = open_trace()
-  click_dot(tab, 578.0, 104.0)
+  click_dot(tab, 595.0, 132.0)
   for key in ["m", "down", "m"] { tab.press(key) }
   tab.click(css(".findings button", text: "M-20"))
   expect traced_name(tab) == "M-20"
@@ -80,7 +80,7 @@ test "any change of the head says how many findings it took, if it took any" {
 
 test "the loupe is centered on the traced dot" {
   tab = open_trace()
-  click_dot(tab, 578.0, 107.0)
+  click_dot(tab, 595.0, 135.0)
   wait(50ms)
   loupe = tab.bounding_box(css("#loupe"))
   middle = tab.color_at(css("#loupe"), loupe.width / 2.0, loupe.height / 2.0)
@@ -89,11 +89,11 @@ test "the loupe is centered on the traced dot" {
 
 test "the traced dash is outlined in blue, and a missing one is blank with a red outline" {
   tab = open_trace()
-  click_dot(tab, 417.0, 200.0)
-  expect colors_around(tab, 417.0, 200.0).has((0x3b, 0x5b, 0xdb))
+  click_dot(tab, 435.0, 228.0)
+  expect colors_around(tab, 435.0, 228.0).has((0x3b, 0x5b, 0xdb))
   tab.press("m")
   tab.press("escape")
-  colors = colors_around(tab, 417.0, 200.0)
+  colors = colors_around(tab, 435.0, 228.0)
   expect colors.has((0xe0, 0x31, 0x31)) and not colors.has((0x00, 0x9f, 0xdf))
 }
 
@@ -117,10 +117,10 @@ fn open_macaw_without(indexes: [NozzleIndex]) -> BrowserTab {
   tab
 }
 
-// How many blank lines there are at `x` in the Macaw's patch, which is on lines 415 to 738.
+// How many blank lines there are at `x` in the Macaw's patch, which is on lines 453 to 776.
 fn count_streaks(tab: BrowserTab, x: F64) -> Int {
   wait(100ms)
-  ((left, top), (_, bottom)) = (pixel_of(tab, x, 420.0), pixel_of(tab, x, 730.0))
+  ((left, top), (_, bottom)) = (pixel_of(tab, x, 458.0), pixel_of(tab, x, 768.0))
   height = (bottom - top).to_int() else panic("the patch isn't drawn")
   var streaks = 0, was_blank = false
   for down in 0..height {

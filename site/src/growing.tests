@@ -8,7 +8,7 @@ with test_tabs
 fn open_nudged() -> BrowserTab {
   tab = open_layout()
   tab.click("Ruler 1")
-  enter(tab, "Top", "248")
+  enter(tab, "Top", "286")
   tab
 }
 
@@ -40,11 +40,11 @@ test "a taller staircase pushes the blocks below it down, and one Undo takes tha
   tab = open_nudged()
   change_head(tab, "Nozzle pitch", "8")
   expect tally(tab) == "240 of 240 nozzles tested" and tab.count(css(".toast")) == 0
-  expect area_of(tab, "Staircase 1") == "28 28 800 379"
-  expect tops(tab) == "435 436 435 523 523 435" and page_size(tab) == "856 611"
+  expect area_of(tab, "Staircase 1") == "28 28 800 417"
+  expect tops(tab) == "473 474 473 561 561 473" and page_size(tab) == "856 649"
 
   tab.click("Undo")
-  expect tops(tab) == "247 248 247 335 335 247" and page_size(tab) == "856 423"
+  expect tops(tab) == "285 286 285 373 373 285" and page_size(tab) == "856 461"
   tab.click("Head")
   expect tab.value("Nozzle pitch") == "4"
 }
@@ -53,23 +53,23 @@ test "nothing moves if nothing is in the way" {
   tab = open_nudged()
   change_head(tab, "Nozzles in Y", "52")
   expect tally(tab) == "244 of 244 nozzles tested"
-  expect area_of(tab, "Staircase 1") == "28 28 800 205"
-  expect tops(tab) == "247 248 247 335 335 247"
+  expect area_of(tab, "Staircase 1") == "28 28 800 243"
+  expect tops(tab) == "285 286 285 373 373 285"
 }
 
 test "a wider staircase pushes the block beside it to the right" {
   tab = open_builder()
   for target in ["Samples", "Wren", "Layout", "Clear", "Add a staircase"] { tab.click(target) }
-  enter(tab, "Width", "32")
-  expect selected_area(tab) == "28 28 32 125"
+  enter(tab, "Width", "96")
+  expect selected_area(tab) == "28 28 96 163"
   tab.click("Add a solid patch")
-  enter(tab, "Left", "64")
+  enter(tab, "Left", "128")
   enter(tab, "Width", "100")
 
   for target in ["Head", "Add a row", "Layout"] { tab.click(target) }
   expect tally(tab) == "48 of 48 nozzles tested"
-  expect area_of(tab, "Staircase 1") == "28 28 48 125"
-  expect area_of(tab, "Solid patch 1") == "80 28 100 60"
+  expect area_of(tab, "Staircase 1") == "28 28 144 163"
+  expect area_of(tab, "Solid patch 1") == "176 28 100 60"
 }
 
 test "if the largest page has no room, a staircase moves nothing, and the page says so" {
@@ -81,8 +81,8 @@ test "if the largest page has no room, a staircase moves nothing, and the page s
   expect tab.is_visible(
     "Staircase 1 now runs under other blocks, since the page can't grow enough."
   )
-  expect area_of(tab, "Staircase 1") == "28 28 800 379"
-  expect tops(tab) == "247 248 247 7140 335 247"
+  expect area_of(tab, "Staircase 1") == "28 28 800 417"
+  expect tops(tab) == "285 286 285 7140 373 285"
 }
 
 test "Fit to head opens room too, or says that it can't" {
@@ -93,12 +93,38 @@ test "Fit to head opens room too, or says that it can't" {
   tab.click("Ruler 3")
   enter(tab, "Top", if has_room { "7049" } else { "7050" })
   tab.click("Solid patch 1")
-  enter(tab, "Top", "130")
+  enter(tab, "Top", "168")
   tab.click("Staircase 1")
-  enter(tab, "Height", "100")
+  enter(tab, "Height", "138")
   tab.click("Fit to head")
   expect tab.is_visible(
     "Staircase 1 now runs under other blocks, since the page can't grow enough."
   ) != has_room
-  expect tops(tab) == if has_room { "221 338 338 7140 426 338" } else { "130 247 247 7050 335 247" }
+  expect tops(tab) == if has_room { "259 376 376 7140 464 376" } else { "168 285 285 7050 373 285" }
+}
+
+test "a patch that only meets the staircase is pushed too" {
+  tab = open_layout()
+  tab.click("Solid patch 1")
+  enter(tab, "Top", "257")
+  change_head(tab, "Nozzles in Y", "52")
+  expect area_of(tab, "Staircase 1") == "28 28 800 243"
+  expect tops(tab) == "271 299 299 387 387 299" and page_size(tab) == "856 461"
+  expect tally(tab) == "244 of 244 nozzles tested"
+}
+
+test "switching labels on says so if there's no room for them" {
+  tab = open_layout()
+  enter(tab, "Page height", "7200")
+  tab.click("Ruler 3")
+  enter(tab, "Top", "7140")
+  for target in ["Staircase 1", "Labels"] { tab.click(target) }
+  enter(tab, "Height", "191")
+  tab.click("Solid patch 1")
+  enter(tab, "Top", "219")
+  for target in ["Staircase 1", "Labels"] { tab.click(target) }
+  expect tab.is_visible(
+    "Staircase 1 now runs under other blocks, since the page can't grow enough."
+  )
+  expect selected_area(tab) == "28 28 800 229" and tops(tab) == "219 285 285 7140 373 285"
 }

@@ -81,7 +81,8 @@ view AreaFields(area: Area) {
 
 view StaircaseFields(stairs: Staircase, area: Area) {
   live head = editor.current.head
-  live is_fitted = area.height == stairs.least_height(@head) and area.width >= stairs.least_width(@head)
+  live is_fitted =
+    area.height == stairs.least_height(@head) and area.width >= stairs.least_width(@head)
 
   <RowsField
     rows={stairs.rows}
@@ -96,7 +97,12 @@ view StaircaseFields(stairs: Staircase, area: Area) {
   />
   <button disabled={@is_fitted} on.click={block_actions.fit_to_head()}>"Fit to head"</button>
   <label class="wide-field">
-    <input type="checkbox" role="switch" checked={stairs.has_labels} on.change={block_actions.set_labels(checked)}/>
+    <input
+      type="checkbox"
+      role="switch"
+      checked={stairs.has_labels}
+      on.change={block_actions.set_labels(checked)}
+    />
     "Labels"
   </label>
 }

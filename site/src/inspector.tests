@@ -1,12 +1,14 @@
 import test_tabs { css }
-import ./page_helpers { enter, ink_at, legend, open_layout, selected_area, tap_dot, when_it_counts }
+import ./page_helpers {
+  enter, ink_at, legend, open_layout, selected_area, tally, tap_dot, when_it_counts,
+}
 
 with test_tabs
 
 test "shortening a staircase reveals the nozzles that it leaves out, until it's fitted again" {
   tab = open_layout()
   tab.click("Staircase 1")
-  enter(tab, "Height", "121")
+  enter(tab, "Height", "149")
 
   // That leaves 31 nozzles of each row, but 30 of the staggered one. The patch uses the first 37.
   expect legend(tab) == ["154", "31", "55"]
@@ -14,7 +16,7 @@ test "shortening a staircase reveals the nozzles that it leaves out, until it's 
     == ["Untested: K1-32 to 48, K2-31 to 48, C-32 to 48, M-32 to 48, Y-32 to 48."]
   expect tab.texts(css(".advice")) == ["There's no room for 86 marks."]
   tab.click("Fit to head")
-  expect selected_area(tab) == "28 28 800 191"
+  expect selected_area(tab) == "28 28 800 229"
   expect tab.texts(css(".advice")) == ["It's full: every nozzle has one separate mark."]
 }
 
@@ -22,7 +24,7 @@ test "marks under a solid patch don't count" {
   tab = open_layout()
   tab.click("Solid patch 1")
   enter(tab, "Width", "159")
-  enter(tab, "Top", "200")
+  enter(tab, "Top", "228")
   expect tab.texts(css(".verdict")) == ["Untested: K1-44 to 48."]
   tab.click("Staircase 1")
   expect tab.texts(css(".advice")) == ["Another block touches 5 marks, which can't count."]
@@ -60,9 +62,9 @@ test "keys move, duplicate and delete the selected block, but not from inside a 
   tab = open_layout()
   tab.click("Ruler 1")
   for key in ["right", "right", "up", "left"] { tab.press(key) }
-  expect selected_area(tab) == "281 246 216 60"
+  expect selected_area(tab) == "281 284 216 60"
   tab.press("d")
-  expect selected_area(tab) == "28 423 216 60"
+  expect selected_area(tab) == "28 461 216 60"
   tab.press_in("Page width", "delete")
   expect tab.count(css(".blocks button")) == 8
   tab.click("Ruler 2")
@@ -106,4 +108,33 @@ test "a ruler warns if it's too thin to show which ticks are long" {
     == ["It's too thin to show long ticks at 0. Make it at least 4 dots deep."]
   enter(tab, "Height", "4")
   expect tab.count(css(".advice.caution")) == 0
+}
+
+test "the standard staircase has labels, and keeps its size without them" {
+  tab = open_layout()
+  tab.click("Solid patch 1")
+  expect (tab.value("Top"), tab.value("Page width"), tab.value("Page height"))
+    == ("285", "856", "461")
+  tab.click("Staircase 1")
+  expect selected_area(tab) == "28 28 800 229" and tab.is_checked("Labels")
+  tab.click("Labels")
+  expect selected_area(tab) == "28 28 800 229" and not tab.is_checked("Labels")
+  expect tally(tab) == "240 of 240 nozzles tested"
+}
+
+test "a new staircase has labels, whose nozzles fire without being tested" {
+  tab = open_layout()
+  for target in ["Clear", "Add a staircase"] { tab.click(target) }
+  expect selected_area(tab) == "28 28 800 229" and tab.is_checked("Labels")
+  tab.type("Rows", "C")
+  expect legend(tab) == ["48", "22", "170"]
+  expect tab.count(css(`.blended[data-tip^="K1-"]`)) == 22
+}
+
+test "a short staircase's warning counts its lost dashes, and no labels" {
+  tab = open_layout()
+  tab.click("Staircase 1")
+  enter(tab, "Height", "199")
+  expect tally(tab) == "215 of 240 nozzles tested"
+  expect tab.texts(css(".advice")) == ["There's no room for 25 marks."]
 }

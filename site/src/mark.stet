@@ -62,13 +62,17 @@ pub spec fn count_dashes(marks: [Mark], nozzle: Nozzle) -> Int {
 
 pub spec fn dashes_have_different_nozzles(marks: [Mark]) -> Bool {
   every later, b in marks {
-    every earlier in 0..later { marks[earlier].is_label or b.is_label or marks[earlier].nozzle != b.nozzle }
+    every earlier in 0..later {
+      marks[earlier].is_label or b.is_label or marks[earlier].nozzle != b.nozzle
+    }
   }
 }
 
 // No dash touches another, or a label.
 pub spec fn dashes_stand_apart(marks: [Mark]) -> Bool {
   every later, b in marks {
-    every earlier in 0..later { (marks[earlier].is_label and b.is_label) or are_separate(marks[earlier], b) }
+    every earlier in 0..later {
+      (marks[earlier].is_label and b.is_label) or are_separate(marks[earlier], b)
+    }
   }
 }

@@ -6,13 +6,13 @@ with test_tabs
 test "the table gives a nozzle's figures, and leads to its trace" {
   tab = open_layout()
   tab.click("Staircase 1")
-  enter(tab, "Height", "121")
+  enter(tab, "Height", "149")
   tab.click(css(`[data-tip^="M-32:"]`))
   tab.click("Mark as missing")
   tab.click("List all nozzles")
 
   for line in [
-    "M-31 Magenta 199 Tested",
+    "M-31 Magenta 195 Tested",
     "M-32 Magenta 180 Fires, but untested Missing",
     "M-38 Magenta 0 Never fires",
   ] {

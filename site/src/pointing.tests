@@ -6,7 +6,7 @@ import ./page_helpers {
 
 with test_tabs
 
-const patch_at_rest = "28 247 224 148"
+const patch_at_rest = "28 285 224 148"
 
 // Drags the solid patch about 100 dots right and 200 up, and doesn't let go.
 fn lift_patch(tab: BrowserTab) {
@@ -18,13 +18,13 @@ fn lift_patch(tab: BrowserTab) {
 test "a block snaps to whole dots, and is regenerated while it's dragged" {
   tab = open_builder()
   lift_patch(tab)
-  expect selected_area(tab) == "128 47 224 148"
+  expect selected_area(tab) == "128 85 224 148"
   expect ink_at(tab, 240, 100) == "#009fdf" and ink_at(tab, 140, 300) == "paper"
 
-  // It touches 15 dashes of K1, 38 of K2 and 5 of C.
-  expect tally(tab) == "182 of 240 nozzles tested"
+  // It touches 18 dashes of K1 and 37 of K2.
+  expect tally(tab) == "185 of 240 nozzles tested"
   tab.pointer_up()
-  expect selected_area(tab) == "128 47 224 148"
+  expect selected_area(tab) == "128 85 224 148"
   tab.click("Undo")
   expect selected_area(tab) == patch_at_rest and tab.is_disabled("Undo")
 }
@@ -34,10 +34,10 @@ test "a handle resizes its block, as far as the edge of the page" {
   tab.click("Solid patch 1")
   tab.hover(css(".grip.bottom_left"))
   tab.pointer_down()
-  point_at_dot(tab, -20.0, 450.0)
+  point_at_dot(tab, -20.0, 488.0)
   tab.pointer_up()
-  expect selected_area(tab) == "0 247 252 176"
-  expect ink_at(tab, 105, 415) == "#009fdf"
+  expect selected_area(tab) == "0 285 252 176"
+  expect ink_at(tab, 105, 453) == "#009fdf"
 }
 
 test "Escape puts a dragged block back" {
@@ -56,7 +56,7 @@ test "deleting a block in the middle of its drag moves no other" {
   point_at_dot(tab, 300.0, 100.0)
   tab.pointer_up()
   tab.click("Ruler 1")
-  expect selected_area(tab) == "280 247 216 60" and tab.count(css(".frame")) == 6
+  expect selected_area(tab) == "280 285 216 60" and tab.count(css(".frame")) == 6
 }
 
 test "another tab's change ends a drag" {
@@ -95,7 +95,7 @@ test "wherever the page is pressed, and by whatever, what was typed goes to its 
   (path, field): (List<Text>, Str) = each((["Head"], "Name"), (["Layout", "Ruler 1"], "Width"))
 
   // These are on bare paper, on another block, and on Ruler 1 itself.
-  for at, (x, y) in [(5.0, 5.0), (100.0, 300.0), (300.0, 270.0)] {
+  for at, (x, y) in [(5.0, 5.0), (100.0, 300.0), (300.0, 308.0)] {
     for target in path { tab.click(target) }
     tab.type(field, "10{at}")
     if is_finger { tap_dot(tab, x, y) } else { click_dot(tab, x, y) }

@@ -130,15 +130,15 @@ fn span_at(marks: [Mark], row: Int, x: Int) -> (Int, Int)? {
 
 test "the Kestrel's first ruler has long ticks at 0, so an error of 16 can't pass for -3" {
   layer = standard_chart(presets.all[0].head).layers()[2]
-  expect layer.block.area == Area { x: 280, y: 247, width: 216, height: 60 }
-  ticks = layer.marks.filter(mark => mark.y >= 247 + numeral_height)
+  expect layer.block.area == Area { x: 280, y: 285, width: 216, height: 60 }
+  ticks = layer.marks.filter(mark => mark.y >= 285 + numeral_height)
   for x in [387, 388] {
-    expect span_at(ticks, 0, x) == (261, 283) and span_at(ticks, 1, x) == (284, 306)
+    expect span_at(ticks, 0, x) == (299, 321) and span_at(ticks, 1, x) == (322, 344)
   }
 
   // With K2 16 dots too far right, its long tick is 4 dots from this one, which has to look short.
-  expect span_at(ticks, 0, 407) == (269, 283)
-  expect span_at(ticks, 1, 406) == (284, 298)
+  expect span_at(ticks, 0, 407) == (307, 321)
+  expect span_at(ticks, 1, 406) == (322, 336)
 }
 
 test "on the standard ruler, an error of 3 counts, and those of 16 and 19 don't" {

@@ -30,7 +30,11 @@ pub fn small_chart(seed: u32) -> Chart {
         compared: other,
         direction: Direction.all[dice.below(2)],
       })
-      else => :staircase(Staircase { rows: choice, steps: 2 + dice.below(4), has_labels: dice.below(3) == 0 })
+      else => :staircase(Staircase {
+        rows: choice,
+        steps: 2 + dice.below(4),
+        has_labels: dice.below(3) == 0,
+      })
     }
 
     (x, y) = (dice.below(60), dice.below(60))

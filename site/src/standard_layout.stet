@@ -14,7 +14,10 @@ pub const ruler_length = 216
 pub const ruler_depth = 60
 const narrowest_patch = 224
 const shortest_patch = 2 * ruler_depth + margin
-const panel_width = 160
+
+// A staircase starts with labels, and this wide for each row of the head.
+pub const panel_width = 160
+pub const standard_stairs = Staircase { has_labels: true }
 
 pub fn standard_blocks(head: Head) -> List<Block> {
   claim 2 <= result.size <= 2 + head.rows.size and result[0].is_full_staircase(head)
@@ -25,14 +28,15 @@ pub fn standard_blocks(head: Head) -> List<Block> {
 
   least_width = narrowest_patch + 2 * ruler_length + ruler_depth + 3 * margin
   width = max(least_width, panel_width * head.rows.size)
-  top = head.swath() + 2 * margin
+  height = standard_stairs.least_height(head)
+  top = height + 2 * margin
   rulers = standard_rulers(head, margin + width, top)
   patch_end = if rulers.first() is some(ruler) { ruler.area.x - margin } else { margin + width }
 
-  stairs = Area { x: margin, y: margin, width, height: head.swath() }
+  stairs = Area { x: margin, y: margin, width, height }
   patch = Area { x: margin, y: top, width: patch_end - margin, height: lower_height(head) }
   [
-    Block { pattern: :staircase(Staircase {}), area: stairs },
+    Block { pattern: :staircase(standard_stairs), area: stairs },
     Block { pattern: :solid(Solid {}), area: patch },
   ] + rulers
 }

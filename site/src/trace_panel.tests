@@ -9,15 +9,15 @@ with test_tabs
 test "a click near a dash identifies its nozzle, and one on bare paper lets go" {
   tab = open_trace()
 
-  // Magenta's panel begins at 508, and its 20th nozzle is on the fourth step, 76 dots down.
-  click_dot(tab, 578.0, 107.0)
+  // Magenta's steps begin at 540, and its 20th nozzle is on the fourth, 104 dots down.
+  click_dot(tab, 595.0, 135.0)
   expect tab.texts(css(".identity")) == ["M-20 Magenta, row 4, nozzle 20 of 48"]
   expect tab.texts(css(".facts dd"))
-    == ["6.43 mm from the top", "199 times", "Staircase 1, at 578, 104"]
+    == ["6.43 mm from the top", "195 times", "Staircase 1, at 595, 132"]
   expect tab.is_visible("This mark is separate, so only this nozzle can leave it blank.")
   expect tab.texts(css(".callout.chosen")) == ["M-20"]
   (stage, callout) = (tab.bounding_box(css("#surface")), tab.bounding_box(css(".callout.chosen")))
-  (left, top) = pixel_of(tab, 578.0, 104.0)
+  (left, top) = pixel_of(tab, 595.0, 132.0)
   expect (stage.x + left - callout.x - callout.width / 2.0).abs() < 1.0
   expect 5.0 < stage.y + top - callout.y - callout.height < 15.0
 
@@ -27,7 +27,7 @@ test "a click near a dash identifies its nozzle, and one on bare paper lets go" 
 
 test "the drawing rings the traced nozzle" {
   tab = open_trace()
-  click_dot(tab, 195.0, 30.0)
+  click_dot(tab, 227.0, 58.0)
   expect traced_name(tab) == "K2-1"
   row = css(".head line:nth-of-type(2)")
   expect tab.attribute(css(".ring"), "cx") == tab.attribute(row, "x1")
@@ -42,7 +42,7 @@ test "the pointer names the mark that it's over, at any zoom, and dragging moves
   point_at_dot(tab, 350.0, 260.0)
   tab.pointer_up()
   expect traced_name(tab) == "" and tab.is_disabled("Undo")
-  point_at_dot(tab, 578.0, 104.0)
+  point_at_dot(tab, 595.0, 132.0)
   expect tab.texts(css(".callout")) == ["M-20"]
   tab.hover("Trace")
   expect tab.count(css(".callout")) == 0
@@ -50,19 +50,19 @@ test "the pointer names the mark that it's over, at any zoom, and dragging moves
 
 test "a line of a solid patch is traced, with a warning" {
   tab = open_trace()
-  click_dot(tab, 140.0, 289.0)
+  click_dot(tab, 140.0, 327.0)
   expect traced_name(tab) == "C-11"
   expect tab.is_visible("Lines in a solid patch run together. Confirm the nozzle on a staircase.")
 }
 
 test "a ruler's tick says what it means" {
   tab = open_trace()
-  click_dot(tab, 691.0, 270.0)
+  click_dot(tab, 691.0, 308.0)
   expect tab.is_visible(
     "If the ticks at 3 line up on your print, C lands 3 dots (254 µm) right of K1. "
       + when_it_counts("C")
   )
-  click_dot(tab, 795.0, 298.0)
+  click_dot(tab, 795.0, 336.0)
   expect tab.is_visible(
     "If the ticks at -1 line up on your print, Y lands 1 dot (85 µm) above K1. "
       + when_it_counts("Y")
@@ -71,11 +71,11 @@ test "a ruler's tick says what it means" {
 
 test "the arrows step through the nozzles, and stop at the ends" {
   tab = open_trace()
-  click_dot(tab, 35.0, 28.0)
+  click_dot(tab, 67.0, 56.0)
   for key in ["up", "left", "down", "right", "right"] { tab.press(key) }
   tab.click("Next nozzle")
   expect traced_name(tab) == "C-3"
-  expect tab.is_visible("Staircase 1, at 397, 36")
+  expect tab.is_visible("Staircase 1, at 419, 64")
 }
 
 test "a nozzle that's picked from the map may have no mark" {
@@ -108,7 +108,7 @@ test "any change of the head lets go of a trace, whether it began with a mark or
   set_time_limit(120s)
   tab = open_builder()
   for target in ["Add a row", "Trace"] { tab.click(target) }
-  if each(true, false) { click_dot(tab, 355.0, 60.0) } else { tab.click(css(`[data-tip^="C-9:"]`)) }
+  if each(true, false) { click_dot(tab, 387.0, 88.0) } else { tab.click(css(`[data-tip^="C-9:"]`)) }
   expect traced_name(tab) == "C-9"
 
   tab.click("Head")
@@ -129,7 +129,7 @@ test "a nozzle whose first dash is hidden is shown by its clear one" {
   tab.click("Solid patch 1")
   enter(tab, "Top", "28")
   tab.click(css(`[data-tip^="K1-1:"][data-tip$="Tested."]`))
-  expect tab.texts(css(".facts dd"))[2] == "Staircase 2, at 33, 423"
+  expect tab.texts(css(".facts dd"))[2] == "Staircase 2, at 67, 489"
   expect tab.is_visible("This mark is separate, so only this nozzle can leave it blank.")
 }
 
@@ -137,11 +137,12 @@ test "a trace says when another block spoils the mark" {
   tab = open_layout()
   tab.click("Solid patch 1")
   enter(tab, "Width", "10")
-  enter(tab, "Top", "28")
+  enter(tab, "Left", "60")
+  enter(tab, "Top", "56")
   tab.click("Trace")
-  click_dot(tab, 44.0, 60.0)
+  click_dot(tab, 72.0, 88.0)
   expect traced_name(tab) == "K1-9"
   expect tab.is_visible("Another block touches this mark, so it doesn't test its nozzle.")
-  click_dot(tab, 32.5, 60.0)
+  click_dot(tab, 64.5, 88.0)
   expect tab.is_visible("Blocks overlap here, so K1-9 and C-9 print on the same dot.")
 }
