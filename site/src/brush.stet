@@ -63,10 +63,10 @@ pub fn Brush.draw(self, mark: Mark, pattern: Pattern) {
   length = F64(mark.length) * @place.scale
   match pattern {
     // Dashes are all equally thick, since a thinner one would look like a weak nozzle.
-    :staircase(_) => @pen.fill_rect(left, top.round(), length, @place.scale.ceil())
+    :staircase(_) if not mark.is_label => @pen.fill_rect(left, top.round(), length, @place.scale.ceil())
 
     // Small numerals can't be read if they're rounded to whole pixels.
-    :ruler(_) if @place.scale < 0.8 => @pen.fill_rect(left, top, length, @place.scale)
+    :staircase(_) | :ruler(_) if @place.scale < 0.8 => @pen.fill_rect(left, top, length, @place.scale)
 
     // Other lines meet on whole pixels, so that there are no seams between them.
     else => {

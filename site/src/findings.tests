@@ -145,3 +145,12 @@ test "at any size, each missing nozzle leaves one streak, in its own row's strip
   tab.resize(width, height)
   expect (count_streaks(tab, 70.0), count_streaks(tab, 160.0)) == (9, 0)
 }
+
+test "a missing nozzle drops out of the labels, and hides no other nozzle's part of them" {
+  tab = open_trace()
+  tab.click(css(`[data-tip^="K1-24:"]`))
+  for target in ["Mark as missing", "Zoom in"] { tab.click(target) }
+
+  // K1-24 prints lines 120 to 123, which have the top of the 7 in C's "17".
+  expect ink_at(tab, 374, 122) == "paper" and ink_at(tab, 374, 124) == "#20242c"
+}

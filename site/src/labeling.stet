@@ -36,6 +36,15 @@ fn flight_label(dash: Mark) -> Label {
   Label { row: dash.nozzle.row, legend: :flight(number), text, x, y: dash.y }
 }
 
+// The numbers of a nozzle's flight and of its step.
+pub fn Staircase.flight_and_step(self, nozzle: Nozzle) -> (Int, Int) {
+  claim result.0 + result.1 == nozzle.index + 1
+  claim (result.0 - 1) % @steps == 0 and 0 <= result.1 < @steps
+
+  step = nozzle.index % @steps
+  (nozzle.index - step + 1, step)
+}
+
 fn Staircase.holds(self, head: Head, area: Area, label: Label) -> Bool {
   left = @panel_left(head, area, label.row)
   left <= label.x

@@ -29,12 +29,15 @@ pub fn paint(canvas: HTMLCanvasElement, placement: Placement) {
     }
 
     // A streak in a patch is plain to see, but a gap in a staircase is easily overlooked.
-    if layer.block.pattern is :staircase(_) { brush.outline(gaps, missing_color) }
+    if layer.block.pattern is :staircase(_) {
+      brush.outline(gaps.filter(gap => not gap.is_label), missing_color)
+    }
   }
 
   nozzle = traced else return
   for layer in editor.layers {
-    marks = layer.marks.filter(mark => mark.nozzle == nozzle)
+    // An outline would blot out the label that it's in.
+    marks = layer.marks.filter(mark => mark.nozzle == nozzle and not mark.is_label)
     brush.outline(marks, if missing.has(nozzle) { missing_color } else { traced_color })
     if not missing.has(nozzle) { print(brush, layer, marks) }
   }

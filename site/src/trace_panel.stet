@@ -7,7 +7,7 @@ import ./icon_button { IconButton }
 import ./loupe { Loupe }
 import ./tracer { Answer }
 import ./whole_number { WholeNumber }
-import ./wording { block_name, trace_advice }
+import ./wording { block_name, label_reading, trace_advice }
 
 pub view TracePanel() {
   <section class="group">
@@ -98,6 +98,10 @@ view Facts(answer: Answer) {
     if answer.hit is some(hit) {
       <dt>"Mark"</dt>
       <dd>"{block_name(editor.current.blocks, hit.at)}, at {answer.x}, {hit.mark.y}"</dd>
+      if label_reading(editor.layers, hit) is some(reading) {
+        <dt>"Flight + step"</dt>
+        <dd>{reading}</dd>
+      }
     }
   </dl>
   <p class="advice" class.caution={@said.is_warning}>{@said.text}</p>

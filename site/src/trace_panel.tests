@@ -13,7 +13,7 @@ test "a click near a dash identifies its nozzle, and one on bare paper lets go" 
   click_dot(tab, 595.0, 135.0)
   expect tab.texts(css(".identity")) == ["M-20 Magenta, row 4, nozzle 20 of 48"]
   expect tab.texts(css(".facts dd"))
-    == ["6.43 mm from the top", "195 times", "Staircase 1, at 595, 132"]
+    == ["6.43 mm from the top", "195 times", "Staircase 1, at 595, 132", "17 + 3"]
   expect tab.is_visible("This mark is separate, so only this nozzle can leave it blank.")
   expect tab.texts(css(".callout.chosen")) == ["M-20"]
   (stage, callout) = (tab.bounding_box(css("#surface")), tab.bounding_box(css(".callout.chosen")))
@@ -145,4 +145,19 @@ test "a trace says when another block spoils the mark" {
   expect tab.is_visible("Another block touches this mark, so it doesn't test its nozzle.")
   click_dot(tab, 64.5, 88.0)
   expect tab.is_visible("Blocks overlap here, so K1-9 and C-9 print on the same dot.")
+}
+
+test "a label's dot traces to the nozzle that printed it, which is the first black row's" {
+  tab = open_builder()
+  is_green = each(false, true)
+  if is_green { tab.type("Ink of K1", "Green") }
+  expect tab.texts(css(".map-row b")).join(" ")
+    == if is_green { "GN K C M Y" } else { "K1 K2 C M Y" }
+  tab.click("Trace")
+  tab.type("Left", "212")
+  enter(tab, "Top", "122")
+  expect traced_name(tab) == if is_green { "K-24" } else { "K1-24" }
+  expect tab.texts(css(".facts dd"))[2..] == ["Staircase 1, at 212, 122"]
+  expect tab.texts(css(".advice.caution"))
+    == ["This dot is part of a label, and a label tests nothing."]
 }

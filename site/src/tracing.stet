@@ -86,9 +86,19 @@ pub proof fn a_separate_mark_traces_to_its_nozzle(
   prove gap_squared(layers[at].marks[position], x, y) == 0
 }
 
+fn Hit.is_dash(self, layers: [Layer]) -> Bool {
+  layers[@at].block.pattern is :staircase(_) and not @mark.is_label
+}
+
 // Whether this is a mark that tests its nozzle.
 pub fn Hit.is_separate(self, layers: [Layer]) -> Bool {
-  layers[@at].block.pattern is :staircase(_) and not @mark.is_label and is_clear(layers, @at, @mark)
+  @is_dash(layers) and is_clear(layers, @at, @mark)
+}
+
+// A dash says most about its nozzle, and a label least.
+fn Hit.worth(self, layers: [Layer]) -> Int {
+  if @is_dash(layers) { return 2 }
+  if @mark.is_label { 0 } else { 1 }
 }
 
 // The best mark to judge a nozzle by, or none if it never fires.
@@ -98,19 +108,34 @@ pub fn best_mark(layers: [Layer], nozzle: Nozzle) -> Hit? {
   claim (result is some(hit) and hit.is_separate(layers))
     == any at in 0..layers.size { tests(layers, at, nozzle) }
 
-  var first: Hit? = none
+  // It's a dash if the nozzle has one, and a label only if it has nothing else.
+  claim if result is some(hit) {
+    every layer in layers {
+      every mark in layer.marks {
+        if mark.nozzle == nozzle and not mark.is_label {
+          not hit.mark.is_label
+            and (hit.is_dash(layers) or layer.block.pattern is not :staircase(_))
+        }
+      }
+    }
+  }
+
+  var best: Hit? = none
   for at, layer in layers {
-    invariant if first is some(kept) {
+    invariant if best is some(kept) {
       kept.is_in(layers) and kept.mark.nozzle == nozzle and not kept.is_separate(layers)
     }
 
-    mark = layer.marks.first_where(it => it.nozzle == nozzle) else continue
+    mark = layer.marks.first_where(it => it.nozzle == nozzle and not it.is_label)
+      else layer.marks.first_where(it => it.nozzle == nozzle)
+      else continue
     hit = Hit { at, mark }
     if hit.is_separate(layers) { return hit }
-    if first is none { first = hit }
+    if best is some(kept) and kept.worth(layers) >= hit.worth(layers) { continue }
+    best = hit
   }
 
-  first
+  best
 }
 
 // A trace calls a mark separate only if no other ink touches it, and its nozzle counts as tested.

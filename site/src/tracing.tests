@@ -1,5 +1,5 @@
 import ./block { Block }
-import ./helpers { solid_at, staircase_at, tiny_head }
+import ./helpers { labeled_at, solid_at, staircase_at, tiny_head }
 
 fn layers_of(blocks: [Block]) -> List<Layer> { blocks.map(block => Layer(tiny_head(), block)) }
 
@@ -27,4 +27,14 @@ test "a nozzle's best mark is a separate one, if it has any" {
   layers = layers_of([solid_at(0, 20, 20, 6), staircase_at(0, 0, 40, 3)])
   places = [1, 2, 3].map(index => best_mark(layers, Nozzle { row: 0, index })?.at)
   expect places == [some(1), some(0), none]
+}
+
+test "a nozzle is shown by its dash before any label, even by one that's hidden" {
+  (labels_alone, patch, nozzle) =
+    (labeled_at(0, 0, 72, 10), solid_at(0, 20, 40, 7), Nozzle { row: 0, index: 0 })
+  expect best_mark(layers_of([labels_alone, patch, staircase_at(0, 20, 40, 7)]), nozzle)?.at == 2
+  expect best_mark(layers_of([labels_alone, patch]), nozzle)?.at == 1
+  expect best_mark(layers_of([labels_alone]), nozzle)?.mark.is_label == true
+  expect best_mark(layers_of([labeled_at(0, 0, 72, 45), solid_at(0, 0, 72, 45)]), nozzle)
+    == Hit { at: 0, mark: Mark { nozzle, x: 32, y: 28, length: 1 } }
 }

@@ -8,6 +8,7 @@ import ./staircase { Staircase }
 import ./tracing { Hit, nozzles_at }
 
 const needs_two_rows = "A ruler needs two different rows to compare."
+const only_a_label = "This dot is part of a label, and a label tests nothing."
 const too_thin = "It's too thin to show long ticks at 0. Make it at least {least_depth} dots deep."
 
 pub data Advice { text: Text, is_warning: Bool = false }
@@ -150,14 +151,15 @@ fn long_tick_rule(head: Head, ruler: Ruler) -> Text {
 
 // How much a traced dot says about its nozzle. `x` is the dot's place along the mark.
 pub fn trace_advice(head: Head, layers: [Layer], found: Hit?, x: Int) -> Advice {
-  // For a dot of a dash, it says "This mark is separate" just when that dash tests its nozzle.
+  // For a dot of a staircase, it says "This mark is separate" just when that tests its nozzle.
   claim if found is some(dash) and dash.is_in(layers) and dash.mark.covers(x, dash.mark.y) {
     if layers[dash.at].block.pattern is :staircase(_) {
       result.is_warning != dash.is_separate(layers)
     }
   }
 
-  // A line of a solid patch is never passed off as a test.
+  // Neither a label nor a line of a solid patch is ever passed off as a test.
+  claim if found is some(label) and label.mark.is_label { result.is_warning }
   claim if found is some(line)
       and line.is_in(layers)
       and layers[line.at].block.pattern is :solid(_) {
@@ -167,9 +169,11 @@ pub fn trace_advice(head: Head, layers: [Layer], found: Hit?, x: Int) -> Advice 
   hit = found else return warning("This nozzle never fires, so the chart can't show it failing.")
   sharing = nozzles_at(layers, x, hit.mark.y).map(nozzle => head.nozzle_name(nozzle))
   if sharing.size > 1 {
-    return warning("Blocks overlap here, so {sharing.join(" and ")} print on the same dot.")
+    overlap = "Blocks overlap here, so {sharing.join(" and ")} print on the same dot."
+    return warning(if hit.mark.is_label { "{overlap} {only_a_label}" } else { overlap })
   }
 
+  if hit.mark.is_label { return warning(only_a_label) }
   block = layers[hit.at].block
   match block.pattern {
     :staircase(_) if hit.is_separate(layers) => Advice {
@@ -181,6 +185,14 @@ pub fn trace_advice(head: Head, layers: [Layer], found: Hit?, x: Int) -> Advice 
     :ruler(ruler) if not ruler.shows_long_ticks(block.area) => warning(too_thin)
     :ruler(ruler) => ruler_reading(head, ruler, ruler.reading_at(block.area, x, hit.mark.y))
   }
+}
+
+// How a dash is read off its staircase's labels, as in "17 + 3".
+pub fn label_reading(layers: [Layer], hit: Hit) -> Text? {
+  :staircase(stairs) = layers[hit.at].block.pattern else return none
+  if hit.mark.is_label or not stairs.has_labels { return none }
+  (flight, step) = stairs.flight_and_step(hit.mark.nozzle)
+  "{flight} + {step}"
 }
 
 fn ruler_reading(head: Head, ruler: Ruler, number: Int) -> Advice {

@@ -70,6 +70,23 @@ fn traced_at(block: Block, x: Int, y: Int) -> Text {
   trace_advice(tiny_head(), layers, nearest_mark(layers, x, y, 0), x).text
 }
 
+test "a label's dot warns that it tests nothing, even where blocks overlap" {
+  expect traced_at(labeled_at(0, 0, 72, 45), 0, 0) == only_a_label
+  layers = [solid_at(0, 2, 2, 2), labeled_at(0, 0, 72, 45)].map(it => Layer(tiny_head(), it))
+  expect trace_advice(tiny_head(), layers, nearest_mark(layers, 0, 2, 0), 0)
+    == warning("Blocks overlap here, so K-1 and K-2 print on the same dot. {only_a_label}")
+}
+
+test "only a dash of a labeled staircase has a flight and a step" {
+  layers = [labeled_at(0, 0, 72, 45), staircase_at(0, 50, 8, 7), solid_at(0, 60, 9, 9)].map(
+    it => Layer(tiny_head(), it)
+  )
+  readings = [(32, 28), (34, 34), (68, 33), (0, 0), (0, 50), (0, 60)].map(
+    ((x, y)) => label_reading(layers, nearest_mark(layers, x, y, 0) else panic("no mark")) else ""
+  )
+  expect readings == ["1 + 0", "3 + 1", "3 + 0", "", "", ""]
+}
+
 test "a tick has a reading only if there's another row's to compare it with" {
   ruler = ruler_at(0, 0, 216, 4)
   expect traced_at(ruler, 7, 1)
