@@ -1,4 +1,5 @@
 import random
+import ./gaps { read_gaps }
 import ./head { Ink, Row }
 import ./helpers { tiny_head }
 import ./presets
@@ -171,4 +172,22 @@ test "any labeled staircase prints the dots that a plain model does" (seed: u32)
   (dashes, labels) = model_drops(it)
   expect drops_of(marks.filter(mark => not mark.is_label)) == dashes
   expect drops_of(marks.filter(mark => mark.is_label)) == labels
+}
+
+test "typing a panel's name, a flight's number and a step's marks just the dash there" (seed: u32) {
+  it = sample(seed)
+  labels = it.stairs.labels(it.head, it.area)
+  names = labels.filter(label => label.legend == :name)
+  for dash in it.stairs.dashes(it.head, it.area) {
+    // These are the name to its left, the number over it, and the number of the flight that it's
+    // on.
+    name = names.filter(label => label.x < dash.x).max_by(label => label.x) else panic("no name")
+    numbers = labels.filter(label => name.x <= label.x <= dash.x and label.y > name.y)
+    step = numbers.first_where(label => label.x == dash.x) else continue
+    flight = numbers.first_where(
+      label => label.x < name.x + 32 and 0 <= dash.y - label.y < it.stairs.steps * it.head.pitch
+    ) else continue
+
+    expect read_gaps(it.head, "{name.text} {flight.text}+{step.text}") == [dash.nozzle]
+  }
 }

@@ -1,0 +1,62 @@
+// Reading a print's gaps as they're typed, such as "K2 17+3, K2-20, C-5 to 7".
+import ./head { Head, Nozzle }
+
+pub table Fault | reason: Str {
+  unreadable    | "can't be read. Write a gap like K2 17+3, K2-20 or C-5 to 7"
+  falling       | "can't be read, since a run has to rise"
+  no_row        | "names a row that the head lacks"
+  no_nozzle     | "names a nozzle that the head lacks"
+}
+
+pub data BadEntry { entry: Text, fault: Fault }
+
+const after_name = ascii_set(" \t-")
+
+// Each nozzle comes once, in the order in which it's first named. Fails at the first bad entry.
+pub fn read_gaps(head: Head, text: Str) -> List<Nozzle> {
+  claim if succeeds {
+    every nozzle in result { head.has(nozzle) }
+  }
+
+  var nozzles = Set<Nozzle>()
+  for entry in text.split(',') {
+    if entry.is_blank() { continue }
+    named = read_entry(head, entry.trim().upper_ascii()) catch fault {
+      fail BadEntry { entry: entry.trim(), fault }
+    }
+
+    for nozzle in named { nozzles.add(nozzle) }
+  }
+
+  nozzles.keys()
+}
+
+fn read_entry(head: Head, entry: Str) -> List<Nozzle> {
+  name_end = entry.bytes.find_in(after_name) else fail Fault.unreadable
+  rest = entry[name_end..].trim()
+  (first, last) = read_span(rest.strip_prefix("-") else rest) else fail Fault.unreadable
+  if last < first { fail Fault.falling }
+
+  row = find_row(head, entry[..name_end]) else fail Fault.no_row
+  if first < 1 or last > head.rows[row].nozzles { fail Fault.no_nozzle }
+  List.filled_by(last - first + 1, at => Nozzle { row, index: first - 1 + at })
+}
+
+fn find_row(head: Head, name: Str) -> Int? {
+  for row in 0..head.rows.size {
+    if head.row_name(row) == name { return row }
+  }
+
+  none
+}
+
+// The first and last numbers of "20", "17+3" or "5 TO 7". A run's ends can't be sums, since
+// "1+3 TO 5" could end at a step or at a nozzle.
+fn read_span(text: Str) -> (Int, Int)? {
+  if text.cut_text("TO") is (from, some(to)) { return (try read_number(from), try read_number(to)) }
+  (flight, step) = text.cut('+')
+  number = try (try read_number(flight)).checked_add(try read_number(step else "0"))
+  (number, number)
+}
+
+fn read_number(text: Str) -> Int? { text.trim().parse_digits(10) }
