@@ -172,6 +172,16 @@ pub fn Chart.set_missing(edit self, nozzle: Nozzle, is_missing: Bool) {
   if is_missing { @missing.push(nozzle) }
 }
 
+// Those that were missing already keep their places, so naming them again is no step for Undo.
+pub fn Chart.add_missing(edit self, nozzles: [Nozzle]) {
+  require every nozzle in nozzles { @head.has(nozzle) }
+  claim identical(self, Chart { ..old self, missing: @missing })
+  claim every nozzle: Nozzle { @missing.has(nozzle) == ((old @missing).has(nozzle) or nozzles.has(nozzle)) }
+
+  known = Set.of(@missing)
+  @missing.append(nozzles.filter(nozzle => not known.has(nozzle)))
+}
+
 pub fn Chart.clear_missing(edit self) {
   claim identical(self, Chart { ..old self, missing: [] })
 

@@ -61,7 +61,7 @@ test "a click in a tab that slept through another's save doesn't erase that" {
   expect tally(tab) == "180 of 180 nozzles tested"
 }
 
-type Edit = field | remove_row | add_block | delete_block | mark_missing | undo | redo
+type Edit = field | remove_row | add_block | delete_block | mark_missing | type_gaps | undo | redo
 
 test "whatever is done to a chart that's out of date, the newer one is kept and shown" {
   set_time_limit(120s)
@@ -82,6 +82,11 @@ test "whatever is done to a chart that's out of date, the newer one is kept and 
     :mark_missing => {
       tab.click(css(`[data-tip^="Y-7:"]`))
       tab.click("Mark as missing")
+    }
+    :type_gaps => {
+      tab.click("Trace")
+      enter(tab, "Gaps", "K1-3, Y-7")
+      expect tab.value("Gaps") == "K1-3, Y-7" and tab.is_visible("Trace a mark")
     }
     :undo => tab.click("Undo")
     :redo => tab.click("Redo")

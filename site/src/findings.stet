@@ -16,6 +16,7 @@ pub view Findings() {
         "Clear"
       </button>
     </header>
+    <GapForm/>
     if @missing.is_empty() {
       <p class="note">
         "None yet. A nozzle that you mark as missing drops out of the chart on the screen, so you "
@@ -39,6 +40,20 @@ pub view Findings() {
       </p>
     }
   </section>
+}
+
+view GapForm() {
+  var text = ""
+
+  <form class="fields" on.submit={if tracer.mark_gaps(@text) { @text = "" }}>
+    <label class="wide-field">
+      "Gaps"
+      <input value={edit @text} aria-describedby="gap-forms" autocomplete="off" spellcheck="false"/>
+    </label>
+    <p class="note wide-field" id="gap-forms">
+      "Type them like K2 17+3, K2-20, C-5 to 7, and press Enter."
+    </p>
+  </form>
 }
 
 pub view MissingButton() {

@@ -154,3 +154,39 @@ test "a missing nozzle drops out of the labels, and hides no other nozzle's part
   // K1-24 prints lines 120 to 123, which have the top of the 7 in C's "17".
   expect ink_at(tab, 374, 122) == "paper" and ink_at(tab, 374, 124) == "#20242c"
 }
+
+test "typed gaps are all marked in one Undo, and the first is traced" {
+  tab = open_trace()
+  enter(tab, "Gaps", "k2 17+3, C-5 to 7, K2-20")
+  expect tab.texts(css(".findings button")) == ["K2-20", "C-5", "C-6", "C-7"]
+  expect traced_name(tab) == "K2-20" and tab.texts(css(".facts dd")).last() == "17 + 3"
+  expect tab.value("Gaps") == "" and tab.is_focused("Gaps")
+
+  // This one is missing already, so it's only traced.
+  enter(tab, "Gaps", "c 6")
+  expect traced_name(tab) == "C-6" and tab.count(css(".findings button")) == 4
+  tab.click("Undo")
+  expect tab.count(css(".missing")) == 0 and tab.is_disabled("Undo")
+}
+
+test "one bad entry marks nothing, leaves the text, and is named" {
+  tab = open_trace()
+  enter(tab, "Gaps", "Y-1")
+  for (typed, message) in [
+    ("C-5, K2 41+8", "“K2 41+8” names a nozzle that the head lacks."),
+    ("K-3", "“K-3” names a row that the head lacks."),
+    ("C-7 to 5", "“C-7 to 5” can't be read, since a run has to rise."),
+    ("m5, K-3", "“m5” can't be read. Write a gap like K2 17+3, K2-20 or C-5 to 7."),
+  ] {
+    enter(tab, "Gaps", typed)
+    expect tab.is_visible(message) and tab.value("Gaps") == typed
+    expect tab.texts(css(".findings button")) == ["Y-1"] and traced_name(tab) == "Y-1"
+  }
+}
+
+test "keys in the field for gaps aren't shortcuts" {
+  tab = open_trace()
+  enter(tab, "Gaps", "Y-2")
+  for key in ["m", "left", "up"] { tab.press(key) }
+  expect tab.texts(css(".findings button")) == ["Y-2"] and traced_name(tab) == "Y-2"
+}

@@ -17,6 +17,13 @@ pub view Help(on.close) {
           "Each nozzle prints one dash, with bare paper all round it. Only such a dash counts as "
           "a test, and only while no other block touches it."
         </p>
+        <h3>"Labels"</h3>
+        <p>
+          "Each run down the steps is a flight. Add the number beside a gap's flight to the one "
+          "over its step, so a gap beside 17 and under 3 is nozzle 20. Where they're close "
+          "together, only some have numbers. Type it in Trace after its row's name, as in K2 17+3. "
+          "A label tests nothing."
+        </p>
         <h3>"Solid patches"</h3>
         <p>
           "Each row fills a stripe, in several passes. A dead nozzle leaves a streak, but it's "

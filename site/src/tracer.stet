@@ -1,7 +1,9 @@
 // The nozzle that's being traced. Only the question is stored, so the answer follows the chart.
 import ./area { max_extent }
 import ./editor
+import ./gaps { read_gaps }
 import ./head { Nozzle }
+import ./messages
 import ./mode
 import ./tracing { Hit, Reach, best_mark, nearest_mark }
 import ./viewport
@@ -88,6 +90,19 @@ pub fn step(rows: Int, nozzles: Int) {
 pub fn toggle_missing() {
   nozzle = @traced else return
   editor.change(chart => chart.set_missing(nozzle, not chart.missing.has(nozzle)))
+}
+
+// Marks the typed gaps as missing, and traces the first. Returns false if it has marked none.
+pub fn mark_gaps(text: Str) -> Bool {
+  nozzles = read_gaps(editor.current.head, text) catch bad {
+    messages.show("“{bad.entry}” {bad.fault.reason}.", kind: :warning)
+    return false
+  }
+
+  first = nozzles.first() else return false
+  if not editor.change(chart => chart.add_missing(nozzles)) { return false }
+  show(first)
+  true
 }
 
 // With another head, the same dot or the same position in the head may be another nozzle's.
