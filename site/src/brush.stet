@@ -66,7 +66,8 @@ pub fn Brush.draw(self, mark: Mark, pattern: Pattern) {
     :staircase(_) if not mark.is_label => @pen.fill_rect(left, top.round(), length, @place.scale.ceil())
 
     // Small numerals can't be read if they're rounded to whole pixels.
-    :staircase(_) | :ruler(_) if @place.scale < 0.8 => @pen.fill_rect(left, top, length, @place.scale)
+    :staircase(_) if @place.scale < 1.5 => @pen.fill_rect(left, top, length, @place.scale)
+    :ruler(_) if @place.scale < 0.8 => @pen.fill_rect(left, top, length, @place.scale)
 
     // Other lines meet on whole pixels, so that there are no seams between them.
     else => {
