@@ -63,7 +63,8 @@ pub fn Brush.draw(self, mark: Mark, pattern: Pattern) {
   length = F64(mark.length) * @place.scale
   match pattern {
     // Dashes are all equally thick, since a thinner one would look like a weak nozzle.
-    :staircase(_) if not mark.is_label => @pen.fill_rect(left, top.round(), length, @place.scale.ceil())
+    :staircase(_) if not mark.is_label =>
+      @pen.fill_rect(left, top.round(), length, @place.scale.ceil())
 
     // Small numerals can't be read if they're rounded to whole pixels.
     :staircase(_) if @place.scale < 1.5 => @pen.fill_rect(left, top, length, @place.scale)

@@ -6,6 +6,7 @@ import ./block { Block }
 import ./grip { Grip }
 import ./head { Head, Nozzle, RowIndex, former_row, renumbered }
 import ./layer { Layer }
+import ./mark { has_every_dash }
 
 // Every dash is compared with every block at each step of a drag, which this keeps quick.
 pub const max_blocks = 40
@@ -29,6 +30,10 @@ pub fn Chart.layers(self) -> List<Layer> {
   claim result.size == @blocks.size
   claim every at, layer in result {
     layer.block == @blocks[at] and layer.marks == @blocks[at].marks(@head)
+  }
+
+  claim every layer in result {
+    if layer.block.is_full_staircase(@head) { has_every_dash(layer.marks, @head) }
   }
 
   @blocks.map(block => Layer(@head, block))
@@ -176,7 +181,9 @@ pub fn Chart.set_missing(edit self, nozzle: Nozzle, is_missing: Bool) {
 pub fn Chart.add_missing(edit self, nozzles: [Nozzle]) {
   require every nozzle in nozzles { @head.has(nozzle) }
   claim identical(self, Chart { ..old self, missing: @missing })
-  claim every nozzle: Nozzle { @missing.has(nozzle) == ((old @missing).has(nozzle) or nozzles.has(nozzle)) }
+  claim every nozzle: Nozzle {
+    @missing.has(nozzle) == ((old @missing).has(nozzle) or nozzles.has(nozzle))
+  }
 
   known = Set.of(@missing)
   @missing.append(nozzles.filter(nozzle => not known.has(nozzle)))

@@ -15,21 +15,23 @@ const least_flight_spacing = 12
 // A flight goes by its first nozzle's number, which counts from 1.
 type Legend = name | step(Size) | flight(Size)
 
-// `row` is the row whose panel it's in, and (x, y) is its top left corner on the page.
+// `row` is the row whose panel it's in, and (x, y) is its top left corner on the page. Until
+// `holds` has been asked, that may be off the page.
 data Label { row: RowIndex, legend: Legend, text: Caption, x: Int, y: Int }
+  where text.size <= 3 and -max_extent <= x <= 9 * max_extent and 0 <= y <= 2 * max_extent
 
 fn Label.right(self) -> Int { @x + caption_width(@text) }
 
-fn Staircase.name_label(self, head: Head, area: Area, row: RowIndex) -> Label {
+inline fn Staircase.name_label(self, head: Head, area: Area, row: RowIndex) -> Label {
   Label { row, legend: :name, text: head.row_name(row), x: @panel_left(head, area, row), y: area.y }
 }
 
-fn step_label(area: Area, dash: Mark) -> Label {
+inline fn step_label(area: Area, dash: Mark) -> Label {
   (row, number) = (dash.nozzle.row, dash.nozzle.index)
   Label { row, legend: :step(number), text: "{number}", x: dash.x, y: area.y + step_numbers_top }
 }
 
-fn flight_label(dash: Mark) -> Label {
+inline fn flight_label(dash: Mark) -> Label {
   number = dash.nozzle.index + 1
   text: Caption = "{number}"
   x = dash.x - flight_number_gap - caption_width(text)
@@ -54,6 +56,9 @@ fn Staircase.holds(self, head: Head, area: Area, label: Label) -> Bool {
 
 // A number goes with the first dash of its step or its flight. If that doesn't fit, no other does.
 fn Staircase.labels(self, head: Head, area: Area) -> List<Label> {
+  claim every label in result { @is_placed(head, area, label) and @holds(head, area, label) }
+  claim never panics
+
   if not @has_labels { return [] }
   steps_apart = least_step_spacing.ceil_div(@step_width(head, area))
   flights_apart = least_flight_spacing.ceil_div(@steps * head.pitch)
@@ -64,6 +69,8 @@ fn Staircase.labels(self, head: Head, area: Area) -> List<Label> {
   }
 
   for dash in @dashes(head, area) {
+    invariant every label in labels { @is_placed(head, area, label) }
+
     (flight, step) = (dash.nozzle.index / @steps, dash.nozzle.index % @steps)
     if flight == 0 and step % steps_apart == 0 { labels.push(step_label(area, dash)) }
     if step == 0 and flight % flights_apart == 0 { labels.push(flight_label(dash)) }
@@ -75,6 +82,12 @@ fn Staircase.labels(self, head: Head, area: Area) -> List<Label> {
 fn labeling_row(head: Head) -> RowIndex { head.rows.find_where(row => row.ink == :black) else 0 }
 
 fn Label.marks(self, head: Head, area: Area) -> List<Mark> {
+  require area.x <= @x and @x + caption_width(@text) <= area.right()
+  require area.y <= @y < area.bottom()
+  claim every mark in result {
+    mark.is_label and head.has(mark.nozzle) and mark.is_inside(area) and @encloses(mark)
+  }
+
   row = labeling_row(head)
   strokes = caption(@text, @x - area.x, @y - area.y).map(stroke => (row, stroke))
   fill(head, area, strokes).map(mark => Mark { ..mark, is_label: true })

@@ -1,6 +1,8 @@
 import ./block { Block }
 import ./head { Head, Nozzle }
-import ./mark { Mark, are_separate, dashes_have_different_nozzles, dashes_stand_apart }
+import ./mark {
+  Mark, are_separate, dashes_have_different_nozzles, dashes_stand_apart, has_every_dash,
+}
 
 // What one block prints. A page's layers are in the order of its blocks.
 pub type Layer { pub readonly block: Block, pub readonly marks: List<Mark> }
@@ -11,6 +13,7 @@ pub type Layer { pub readonly block: Block, pub readonly marks: List<Mark> }
 pub fn Layer.new(head: Head, block: Block) -> Layer {
   require block.pattern.suits(head)
   claim result.block == block and result.marks == block.marks(head)
+  claim if block.is_full_staircase(head) { has_every_dash(result.marks, head) }
 
   Layer { block, marks: block.marks(head) }
 }

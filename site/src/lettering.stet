@@ -1,5 +1,5 @@
 // The small numerals that the head prints beside a ruler's ticks, and the captions on a staircase.
-import ./area { max_extent }
+import ./area { Position, max_extent }
 import ./stroke { Stroke }
 
 pub type Numeral = Int where -9 <= it <= 9
@@ -90,33 +90,61 @@ fn cells_for(symbol: u8) -> Int {
 
 pub type Caption = Text where it.size >= 1 and every symbol in it.bytes { has_shape(symbol) }
 
-pub fn caption_width(text: Caption) -> Int { (text.bytes.sum(cells_for) - 1) * cell }
+pub fn caption_width(text: Caption) -> Int {
+  // The proof of `caption` needs the sum spelled out.
+  claim result == (text.bytes.sum(cells_for) - 1) * cell
+  claim 3 * cell <= result <= 6 * cell * text.size
 
-// The strokes of a caption whose top left corner is at (x, y). A page can have thousands of these,
-// so cells that are side by side share a stroke.
-pub fn caption(text: Caption, x: Int, y: Int) -> List<Stroke> {
-  proved require 0 <= x and x + caption_width(text) <= max_extent and 0 <= y <= max_extent
+  (text.bytes.sum(cells_for) - 1) * cell
+}
+
+// The strokes of a caption whose top left corner is at (x, y).
+pub fn caption(text: Caption, x: Position, y: Position) -> List<Stroke> {
+  require x + caption_width(text) <= max_extent
+  spec right = x + caption_width(text)
   claim every stroke in result {
-    x <= stroke.x and y <= stroke.y and stroke.ends_by(x + caption_width(text), y + numeral_height)
+    x <= stroke.x and y <= stroke.y and stroke.ends_by(right, y + numeral_height)
   }
 
   var strokes = List<Stroke>(), left = x
-  for symbol in text.bytes {
-    (shape, cells) = (shape_of(symbol), cells_for(symbol))
-    for line in 0..5 {
-      var start = 0
-      for column in 0..cells {
-        if column < cells - 1 and shape[line * cells + column] == '#' { continue }
-        width = (column - start) * cell
-        if width > 0 {
-          strokes.push(Stroke { x: left + start * cell, y: y + line * cell, width, height: cell })
-        }
-
-        start = column + 1
-      }
+  for at, symbol in text.bytes {
+    invariant left == x + text.bytes[..at].sum(cells_for) * cell
+    invariant left >= x and every stroke in strokes {
+      x <= stroke.x and y <= stroke.y and stroke.ends_by(left - cell, y + numeral_height)
     }
 
-    left += cells * cell
+    prove text.bytes[..at].sum(cells_for) + cells_for(symbol) <= text.bytes.sum(cells_for)
+    strokes.append(symbol_strokes(symbol, left, y))
+    left += cells_for(symbol) * cell
+  }
+
+  prove left == x + text.bytes.sum(cells_for) * cell
+  strokes
+}
+
+// A page can have thousands of these, so cells that are side by side share a stroke.
+fn symbol_strokes(symbol: u8, x: Position, y: Position) -> List<Stroke> {
+  proved require has_shape(symbol)
+  spec right = x + (cells_for(symbol) - 1) * cell
+  claim every stroke in result {
+    x <= stroke.x and y <= stroke.y and stroke.ends_by(right, y + numeral_height)
+  }
+
+  (shape, cells) = (shape_of(symbol), cells_for(symbol))
+  var strokes = List<Stroke>()
+  for line in 0..5 {
+    var start = 0
+    for column in 0..cells {
+      invariant 0 <= start <= column
+
+      if column < cells - 1 and shape[line * cells + column] == '#' { continue }
+      width = (column - start) * cell
+      if width > 0 {
+        strokes.push(Stroke { x: x + start * cell, y: y + line * cell, width, height: cell })
+      }
+
+      start = column + 1
+    }
   }
 
   strokes

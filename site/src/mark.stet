@@ -1,5 +1,5 @@
 import ./area { Area }
-import ./head { Nozzle }
+import ./head { Head, Nozzle }
 
 // A run of dots that one nozzle prints, starting at (x, y) and going right. Everything on a chart
 // is made of these, so every dot knows its nozzle. A staircase's marks are dashes, or else are part
@@ -58,6 +58,12 @@ pub spec fn are_separate(a: Mark, b: Mark) -> Bool {
 
 pub spec fn count_dashes(marks: [Mark], nozzle: Nozzle) -> Int {
   marks.count(mark => mark.nozzle == nozzle and not mark.is_label)
+}
+
+pub spec fn has_every_dash(marks: [Mark], head: Head) -> Bool {
+  every nozzle: Nozzle {
+    if head.has(nozzle) { count_dashes(marks, nozzle) == 1 }
+  }
 }
 
 pub spec fn dashes_have_different_nozzles(marks: [Mark]) -> Bool {

@@ -2,7 +2,7 @@
 import ./chart { Chart }
 import ./coverage { Coverage, Standing, a_clear_staircase_tests_its_nozzles }
 import ./head { Head, Nozzle }
-import ./mark { count_dashes }
+import ./mark { has_every_dash }
 
 pub data Entry { nozzle: Nozzle, firings: Int, standing: Standing, is_missing: Bool }
 
@@ -29,10 +29,7 @@ pub proof fn a_clear_staircase_tests_every_nozzle(chart: Chart, at: Int) {
   claim every entry in list_nozzles(chart, Coverage(chart.layers())) { entry.standing == :tested }
 
   layers = chart.layers()
-  prove every nozzle: Nozzle {
-    if chart.head.has(nozzle) { count_dashes(layers[at].marks, nozzle) == 1 }
-  }
-
+  prove has_every_dash(layers[at].marks, chart.head)
   a_clear_staircase_tests_its_nozzles(layers, at)
 }
 

@@ -1,16 +1,18 @@
 // The nozzle check. In one pass of the head, each nozzle prints a dash at its own depth, one step
 // to the right of the nozzle above it.
 import json { Json }
-import ./area { Area }
+import ./area { Area, max_extent }
 import ./head { Head, Nozzle, RowIndex }
 import ./lettering { Caption, caption, caption_width, numeral_height }
 import ./mark {
   Mark, are_separate, count_dashes, dashes_have_different_nozzles, dashes_stand_apart,
+  has_every_dash,
 }
 import ./row_choice { RowChoice }
 import ./stroke { fill }
 
 part labeling
+part truthful
 
 // A step needs one dot for its dash, and one for the gap after it.
 const narrowest_step = 2
@@ -72,7 +74,7 @@ fn Staircase.panel_width(self, head: Head, area: Area) -> Int {
 }
 
 // Where a row's panel begins on the page.
-fn Staircase.panel_left(self, head: Head, area: Area, row: Int) -> Int {
+fn Staircase.panel_left(self, head: Head, area: Area, row: RowIndex) -> Int {
   area.x + @rows.panel_of(row) * @panel_width(head, area)
 }
 
@@ -101,12 +103,7 @@ pub spec fn Staircase.has_room_for(self, head: Head, area: Area, nozzle: Nozzle)
 
 pub fn Staircase.marks(self, head: Head, area: Area) -> List<Mark> {
   // A full staircase gives every nozzle exactly one dash, which no other dash or label touches.
-  claim if @is_full(head, area) {
-    every nozzle: Nozzle {
-      if head.has(nozzle) { count_dashes(result, nozzle) == 1 }
-    }
-  }
-
+  claim if @is_full(head, area) { has_every_dash(result, head) }
   claim dashes_stand_apart(result) and dashes_have_different_nozzles(result)
   claim every mark in result { head.has(mark.nozzle) and mark.is_inside(area) }
 
@@ -124,11 +121,30 @@ pub fn Staircase.marks(self, head: Head, area: Area) -> List<Mark> {
       or mark.y == top + head.rows[mark.nozzle.row].offset + mark.nozzle.index * head.pitch
   }
 
+  claim never panics
   claim @has_labels or every mark in result { not mark.is_label }
+  claim every mark in result {
+    mark.is_label or (@is_for(head, mark.nozzle) and mark == @dash(head, area, mark.nozzle))
+  }
 
-  var marks = @dashes(head, area)
-  for label in @labels(head, area) { marks.append(label.marks(head, area)) }
-  marks
+  dashes = @dashes(head, area)
+  var lettering = List<Mark>()
+  for label in @labels(head, area) {
+    invariant every mark in lettering {
+      mark.is_label
+        and head.has(mark.nozzle)
+        and mark.is_inside(area)
+        and every dash in dashes { are_separate(dash, mark) }
+    }
+
+    prove every dash in dashes { label.is_apart_from(dash) } by {
+      label_misses_dash(self, head, area, label, dash.nozzle)
+    }
+
+    lettering.append(label.marks(head, area))
+  }
+
+  dashes + lettering
 }
 
 // Nozzles can't be squeezed together, so a block that's too small leaves out the dashes that don't

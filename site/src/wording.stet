@@ -56,11 +56,14 @@ pub fn overrun_warning(blocks: [Block], staircases: [Int]) -> Text {
 pub fn advice(head: Head, layers: [Layer], at: Int) -> Advice {
   spec layer = layers[at]
   spec area = layer.block.area
-  spec is_untouched = every mark in layer.marks { mark.is_label or is_clear(layers, at, mark) }
+  spec is_untouched = every mark in layer.marks { is_clear(layers, at, mark) }
+  spec are_dashes_untouched = every mark in layer.marks {
+    mark.is_label or is_clear(layers, at, mark)
+  }
 
   // It says that every nozzle of a staircase's rows has one separate mark just when that's so.
   claim if layer.block.pattern is :staircase(stairs) and layer.marks == stairs.marks(head, area) {
-    result.is_warning != (stairs.gives_each_one_dash(head, layer.marks) and is_untouched)
+    result.is_warning != (stairs.gives_each_one_dash(head, layer.marks) and are_dashes_untouched)
   }
 
   // It says that a ruler measures just when that has two rows and room for them, and isn't hidden.

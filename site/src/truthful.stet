@@ -1,0 +1,110 @@
+part of staircase
+
+// What has to hold of a staircase's labels.
+
+// Printed labels never lie. Take a panel's name, a flight's number in its gutter, and a step's
+// number. The dash on that flight and under that step is the named row's, and the numbers add up to
+// its nozzle's.
+pub proof fn labels_never_lie(
+  stairs: Staircase,
+  head: Head,
+  area: Area,
+  name: Label,
+  flight: Label,
+  step: Label,
+  dash: Mark,
+) {
+  require stairs.marks(head, area).has(dash) and not dash.is_label
+
+  require every label in [name, flight, step] { stairs.labels(head, area).has(label) }
+  claim stairs.tell_the_truth(head, area, name, flight, step, dash)
+
+  numbers_add_up(stairs, head, area, name, flight, step, dash.nozzle)
+}
+
+// This goes by where the labels are on the paper, as a reader would.
+spec fn Staircase.tell_the_truth(
+  self,
+  head: Head,
+  area: Area,
+  name: Label,
+  flight: Label,
+  step: Label,
+  dash: Mark,
+) -> Bool {
+  (:name, :flight(first), :step(number)) =
+    (name.legend, flight.legend, step.legend) else return true
+  is_in_panel = name.x <= flight.x < dash.x < name.x + @panel_width(head, area)
+  is_on_flight = flight.y <= dash.y < flight.y + @steps * head.pitch
+  if is_in_panel and is_on_flight and dash.x == step.x {
+    (name.text, flight.text, step.text) == (head.row_name(dash.nozzle.row), "{first}", "{number}")
+      and first + number == dash.nozzle.index + 1
+  } else {
+    true
+  }
+}
+
+// Whether a label is where README.md puts it, and says what it should.
+spec fn Staircase.is_placed(self, head: Head, area: Area, label: Label) -> Bool {
+  left = @panel_left(head, area, label.row)
+  @has_labels and label.row < head.rows.size and @rows.has(label.row) and match label.legend {
+    :name => label.text == head.row_name(label.row) and (label.x, label.y) == (left, area.y)
+    :step(number) => label.text == "{number}"
+      and number < @steps
+      and (label.x, label.y) == (left + 32 + number * @step_width(head, area), area.y + 14)
+    :flight(first) => label.text == "{first}"
+      and first >= 1
+      and (first - 1) % @steps == 0
+      and label.right() + 4 == left + 32
+      and label.y == area.y + 28 + head.rows[label.row].offset + (first - 1) * head.pitch
+  }
+}
+
+spec fn Label.encloses(self, mark: Mark) -> Bool {
+  @x <= mark.x and mark.end() <= @right() and @y <= mark.y < @y + numeral_height
+}
+
+spec fn Label.is_apart_from(self, dash: Mark) -> Bool {
+  @right() < dash.x or dash.end() < @x or @y + numeral_height < dash.y
+}
+
+proof fn numbers_add_up(
+  stairs: Staircase,
+  head: Head,
+  area: Area,
+  name: Label,
+  flight: Label,
+  step: Label,
+  nozzle: Nozzle,
+) {
+  require stairs.is_for(head, nozzle) and stairs.is_placed(head, area, name)
+  require stairs.is_placed(head, area, flight) and stairs.is_placed(head, area, step)
+  require stairs.holds(head, area, flight)
+
+  spec dash = stairs.dash(head, area, nozzle)
+  claim stairs.tell_the_truth(head, area, name, flight, step, dash)
+
+  (:name, :flight(first), :step(number)) = (name.legend, flight.legend, step.legend) else return
+  if not name.x <= flight.x < dash.x < name.x + stairs.panel_width(head, area) { return }
+  if not flight.y <= dash.y < flight.y + stairs.steps * head.pitch or dash.x != step.x { return }
+
+  // Panels don't overlap, so all three are in the dash's.
+  prove name.row == nozzle.row
+  prove flight.row == nozzle.row
+  prove step.row == nozzle.row
+  prove number == nozzle.index % stairs.steps
+  prove first - 1 <= nozzle.index < first - 1 + stairs.steps
+}
+
+// Names and steps' numbers are above every dash, and flights' numbers are in the gutters.
+proof fn label_misses_dash(
+  stairs: Staircase,
+  head: Head,
+  area: Area,
+  label: Label,
+  nozzle: Nozzle,
+) {
+  require stairs.is_for(head, nozzle) and stairs.is_placed(head, area, label)
+  require stairs.holds(head, area, label)
+  claim label.is_apart_from(stairs.dash(head, area, nozzle))
+}
