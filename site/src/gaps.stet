@@ -1,6 +1,8 @@
 // Reading a print's gaps as they're typed, such as "K2 17+3, K2-20, C-5 to 7".
 import ./head { Head, Nozzle }
 
+part typed_sums
+
 pub table Fault | reason: Str {
   unreadable    | "can't be read. Write a gap like K2 17+3, K2-20 or C-5 to 7"
   falling       | "can't be read, since a run has to rise"
@@ -14,18 +16,31 @@ const after_name = ascii_set(" \t-")
 
 // Each nozzle comes once, in the order in which it's first named. Fails at the first bad entry.
 pub fn read_gaps(head: Head, text: Str) -> List<Nozzle> {
+  claim succeeds == every entry in text.parts(',') { is_acceptable(head, entry) }
   claim if succeeds {
     every nozzle in result { head.has(nozzle) }
   }
 
+  claim if succeeds {
+    every nozzle: Nozzle {
+      result.has(nozzle) == any entry in text.parts(',') { names(head, entry, nozzle) }
+    }
+  }
+
   var nozzles = Set<Nozzle>()
-  for entry in text.split(',') {
+  entries = text.split(',').list()
+  for at, entry in entries {
+    invariant every done in entries[..at] { is_acceptable(head, done) }
+    invariant every nozzle: Nozzle {
+      nozzles.has(nozzle) == any done in entries[..at] { names(head, done, nozzle) }
+    }
+
     if entry.is_blank() { continue }
     named = read_entry(head, entry.trim().upper_ascii()) catch fault {
       fail BadEntry { entry: entry.trim(), fault }
     }
 
-    for nozzle in named { nozzles.add(nozzle) }
+    nozzles.extend(named)
   }
 
   nozzles.keys()
@@ -43,6 +58,10 @@ fn read_entry(head: Head, entry: Str) -> List<Nozzle> {
 }
 
 fn find_row(head: Head, name: Str) -> Int? {
+  claim if result is some(row) { 0 <= row < head.rows.size and head.row_name(row) == name }
+  claim every row in 0..(result else head.rows.size) { head.row_name(row) != name }
+  claim never panics
+
   for row in 0..head.rows.size {
     if head.row_name(row) == name { return row }
   }

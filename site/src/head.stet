@@ -96,6 +96,9 @@ pub fn Head.swath(self) -> Int {
 
 // A row goes by its ink, as in "M". Rows that share an ink are numbered, as in "K1" and "K2".
 pub fn Head.row_name(self, row: Int) -> Text {
+  require 0 <= row < @rows.size
+  claim never panics
+
   ink = @rows[row].ink
   if @rows.count(other => other.ink == ink) == 1 { return ink.code }
   "{ink.code}{@rows[..row].count(other => other.ink == ink) + 1}"

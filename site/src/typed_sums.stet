@@ -1,0 +1,92 @@
+part of gaps
+
+// What has to hold of the gaps that are typed.
+
+spec fn names(head: Head, entry: Str, nozzle: Nozzle) -> Bool {
+  not entry.is_blank()
+    and read_entry(head, entry.trim().upper_ascii()) returns named
+    and named.has(nozzle)
+}
+
+spec fn is_acceptable(head: Head, entry: Str) -> Bool {
+  entry.is_blank() or read_entry(head, entry.trim().upper_ascii()) succeeds
+}
+
+// Typing a row's name, a flight's number and a step's marks just the nozzle that they add up to.
+pub proof fn a_sum_names_its_nozzle(
+  head: Head,
+  nozzle: Nozzle,
+  flight: u16,
+  step: u16,
+  typed: Str,
+) {
+  require head.has(nozzle) and Int(flight) + step == nozzle.index + 1
+  require typed == "{head.row_name(nozzle.row)} {flight}+{step}"
+  claim read_gaps(head, typed) succeeds
+  claim if read_gaps(head, typed) returns nozzles {
+    every other: Nozzle { nozzles.has(other) == (other == nozzle) }
+  }
+
+  name_is_plain(head, nozzle.row)
+  prove every byte in typed.bytes { byte != ',' and byte is not 'a'..='z' }
+  prove typed.parts(',') == [typed]
+  prove typed.trim() == typed
+  prove typed.upper_ascii() == typed
+  entry_reads(head, nozzle, flight, step, typed)
+}
+
+proof fn entry_reads(head: Head, nozzle: Nozzle, flight: u16, step: u16, typed: Str) {
+  require head.has(nozzle) and Int(flight) + step == nozzle.index + 1
+  require typed == "{head.row_name(nozzle.row)} {flight}+{step}"
+  claim read_entry(head, typed) == [nozzle]
+
+  name = head.row_name(nozzle.row)
+  name_is_plain(head, nozzle.row)
+  prove typed.bytes.find_in(after_name) == name.size
+  prove typed[..name.size] == name
+  prove typed[name.size..].trim() == "{flight}+{step}"
+  sum_reads(flight, step)
+  row_found(head, nozzle.row)
+}
+
+proof fn sum_reads(flight: u16, step: u16) {
+  claim read_span("{flight}+{step}") == some((Int(flight) + step, Int(flight) + step))
+}
+
+proof fn name_is_plain(head: Head, row: Size) {
+  require row < head.rows.size
+  claim head.row_name(row).size >= 1
+  claim every byte in head.row_name(row).bytes { byte is 'A'..='Z' | '0'..='9' }
+}
+
+proof fn letters_name_the_ink(head: Head, row: Size) {
+  require row < head.rows.size
+
+  spec name = head.row_name(row)
+  spec code = head.rows[row].ink.code
+  claim code.size <= name.size <= code.size + 1 and name[0] == code[0]
+  claim if code.size == 2 { name[1] == code[1] } else { name.size == 1 or name[1] is '0'..='9' }
+}
+
+proof fn names_differ(head: Head, earlier: Size, row: Size) {
+  require earlier < row < head.rows.size
+  claim head.row_name(earlier) != head.row_name(row)
+
+  letters_name_the_ink(head, earlier)
+  letters_name_the_ink(head, row)
+  ink = head.rows[row].ink
+  if head.rows[earlier].ink == ink {
+    prove head.rows[..earlier].count(it => it.ink == ink)
+      < head.rows[..row].count(it => it.ink == ink)
+    prove head.rows.count(it => it.ink == ink) >= 2
+  }
+}
+
+proof fn row_found(head: Head, row: Size) {
+  require row < head.rows.size
+  claim find_row(head, head.row_name(row)) == row
+
+  prove every earlier in 0..row { head.row_name(earlier) != head.row_name(row) } by {
+    names_differ(head, earlier, row)
+  }
+}
