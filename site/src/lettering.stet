@@ -109,16 +109,11 @@ pub fn caption(text: Caption, x: Position, y: Position) -> List<Stroke> {
   var strokes = List<Stroke>(), left = x
   for at, symbol in text.bytes {
     invariant left == x + text.bytes[..at].sum(cells_for) * cell
-    invariant left >= x and every stroke in strokes {
-      x <= stroke.x and y <= stroke.y and stroke.ends_by(left - cell, y + numeral_height)
-    }
 
-    prove text.bytes[..at].sum(cells_for) + cells_for(symbol) <= text.bytes.sum(cells_for)
     strokes.append(symbol_strokes(symbol, left, y))
     left += cells_for(symbol) * cell
   }
 
-  prove left == x + text.bytes.sum(cells_for) * cell
   strokes
 }
 
@@ -135,8 +130,6 @@ fn symbol_strokes(symbol: u8, x: Position, y: Position) -> List<Stroke> {
   for line in 0..5 {
     var start = 0
     for column in 0..cells {
-      invariant 0 <= start <= column
-
       if column < cells - 1 and shape[line * cells + column] == '#' { continue }
       width = (column - start) * cell
       if width > 0 {

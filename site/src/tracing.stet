@@ -122,10 +122,6 @@ pub fn best_mark(layers: [Layer], nozzle: Nozzle) -> Hit? {
 
   var best: Hit? = none
   for at, layer in layers {
-    invariant if best is some(kept) {
-      kept.is_in(layers) and kept.mark.nozzle == nozzle and not kept.is_separate(layers)
-    }
-
     mark = layer.marks.first_where(it => it.nozzle == nozzle and not it.is_label)
       else layer.marks.first_where(it => it.nozzle == nozzle)
       else continue

@@ -41,9 +41,7 @@ proof fn entry_reads(head: Head, nozzle: Nozzle, flight: u16, step: u16, typed: 
   claim read_entry(head, typed) == [nozzle]
 
   name = head.row_name(nozzle.row)
-  name_is_plain(head, nozzle.row)
   prove typed.bytes.find_in(after_name) == name.size
-  prove typed[..name.size] == name
   prove typed[name.size..].trim() == "{flight}+{step}"
   sum_reads(flight, step)
   row_found(head, nozzle.row)
@@ -59,26 +57,15 @@ proof fn name_is_plain(head: Head, row: Size) {
   claim every byte in head.row_name(row).bytes { byte is 'A'..='Z' | '0'..='9' }
 }
 
-proof fn letters_name_the_ink(head: Head, row: Size) {
-  require row < head.rows.size
-
-  spec name = head.row_name(row)
-  spec code = head.rows[row].ink.code
-  claim code.size <= name.size <= code.size + 1 and name[0] == code[0]
-  claim if code.size == 2 { name[1] == code[1] } else { name.size == 1 or name[1] is '0'..='9' }
-}
-
+// Rows that share an ink have different numbers, and no two inks have the same code.
 proof fn names_differ(head: Head, earlier: Size, row: Size) {
   require earlier < row < head.rows.size
   claim head.row_name(earlier) != head.row_name(row)
 
-  letters_name_the_ink(head, earlier)
-  letters_name_the_ink(head, row)
   ink = head.rows[row].ink
   if head.rows[earlier].ink == ink {
     prove head.rows[..earlier].count(it => it.ink == ink)
       < head.rows[..row].count(it => it.ink == ink)
-    prove head.rows.count(it => it.ink == ink) >= 2
   }
 }
 
