@@ -42,9 +42,10 @@ The head travels across the page, and its rows run down it. An exported dot is `
 ### Limits
 
 - A head has up to 8 rows of 512 nozzles, and a page up to 40 blocks and 7,200 dots each way.
-- No chart within those limits is refused for its size. With 30 patches or rulers that each fill the largest page, a change takes several seconds. A chart of over 4 million dots can be exported as runs, but not dot by dot.
+- No chart within those limits is refused for its size. With 30 patches or rulers that each fill the largest page, or 40 labeled staircases of the largest head, a change takes several seconds. A chart of over 4 million dots can be exported as runs, but not dot by dot.
 - Only full staircases grow by themselves. The others warn when they leave marks out, and have "Fit to head".
 - A mark in the blank part of another block doesn't count as a test, though no ink touches it.
+- A dead nozzle of the row that prints the labels takes lines out of them, which can make a digit hard to read. Marking it as missing shows the same damage on the screen.
 - A patch that's too narrow for its rows leaves some out, and its warning names them.
 - There's one saved chart. A sample or a file replaces it, and Undo lasts only until a reload or another tab's change. A browser that's killed may lose the last minute, and a reload loses a field that's still being typed in.
 
@@ -54,12 +55,18 @@ The head travels across the page, and its rows run down it. An exported dot is `
 
 **Staircases** (staircase.stet)
 
-- **A full staircase gives every nozzle exactly one separate mark.** Full means that it uses every row, is as tall as the head, and has two dots of width for each step.
-- In any staircase, a nozzle of its rows has one mark if that fits, and no other nozzle has any. No two marks touch, even at a corner, and each is at its nozzle's true height.
+- **A full staircase gives every nozzle exactly one separate dash.** Full means that it uses every row, is as tall as the head, and has two dots of width for each step. With labels, it also has its gutters, and 38 more dots of height.
+- In any staircase, a nozzle of its rows has one dash if that fits, and no other nozzle has any. No two dashes touch, even at a corner, and each is at its nozzle's true height.
+
+**Labels and typed gaps** (labeling.stet, truthful.stet, gaps.stet, typed_sums.stet)
+
+- **Labels never lie.** In a panel, a flight's number plus a step's is the nozzle of the dash on that flight and under that step, in the row that's named. This is about each label's text and its place. Which labels are printed, and the shapes of their letters, are only tested.
+- **Typing that name and those numbers, as in "K2 17+3", names just that nozzle.** A list is accepted just when each of its entries is, and gives the nozzles of them all, which the head has. The other forms of entry are only tested.
+- **No label touches a dash of its staircase, or makes a nozzle count as tested.** A staircase with labels off prints none.
 
 **Coverage** (coverage.stet, report.stet)
 
-- **A nozzle that fires only within solid patches is never counted as individually tested.** A nozzle counts just when it has a staircase mark that no other block's rectangle touches, so rulers don't count either. A tested nozzle therefore has a mark that no other ink on the page touches.
+- **A nozzle that fires only within solid patches is never counted as individually tested.** A nozzle counts just when it has a staircase's dash that no other block's rectangle touches, so rulers and labels don't count either. A tested nozzle therefore has a mark that no other ink on the page touches.
 - On a chart with a full staircase that no other block touches, every nozzle is reported as tested. The standard layout always has one. (arranging.stet)
 - A nozzle's count of firings is the number of dots in its marks, and it "never fires" just when that's 0.
 
@@ -75,20 +82,21 @@ The head travels across the page, and its rows run down it. An exported dot is `
 - When a row is removed, just its own missing nozzles and the blocks that name it go, and the rest stay with their rows.
 - When a layout of your own is fitted to a changed head, each full staircase stays full and never shrinks. Other blocks keep their sizes and their order, and move only right or down. If no staircase has to grow, nothing changes.
 - When one staircase is fitted, room is opened just if a block is in its way and the largest page can hold the result. The blocks and the page then change exactly as "A growing staircase" says. Otherwise no other block moves.
-- **When room is opened for a staircase, no two blocks touch that didn't touch before.** After several have grown, two blocks newly touch only if one is a staircase that's reported as running under others, and each that's reported does touch a block that it didn't before.
+- **When room is opened for a staircase, no two blocks touch that didn't touch before, or overlap that didn't overlap before.** After several have grown, two blocks newly touch or overlap only if one is a staircase that's reported as running under others, and each that's reported has run into a block.
+- Switching labels on never shrinks a staircase, and leaves it full if it uses every row. It's reported just when blocks newly touch or overlap. Switching them off moves and resizes nothing.
 - A new block touches no other if the largest page has room for it, with a margin, to the right of them all or below them all. Otherwise it may go in the corner, on top of them.
-- Marking a nozzle as missing or working changes nothing else.
+- Marking a nozzle as missing or working, or several as missing, changes nothing else.
 - No chart can crash the generating of its marks, the standard layout, the fitting of a staircase, or the placing of a block on a page that has fewer than 40.
 
 **Tracing** (tracing.stet)
 
 - Tracing a dot finds the nearest mark within reach, if there is one. Any dot of a separate mark traces to that mark's nozzle.
-- If a trace calls a mark separate, no other ink touches it, and its nozzle counts as tested. The mark that's shown for a nozzle is its own. It's a separate one just when the nozzle is tested, and there's none just when it never fires.
+- If a trace calls a mark separate, no other ink touches it, and its nozzle counts as tested. The mark that's shown for a nozzle is its own. It's a separate one just when the nozzle is tested, and there's none just when it never fires. It's a dash if the nozzle has one, and a label only if it prints nothing else.
 
 **Warnings** (wording.stet)
 
-- A staircase has no warning just when each nozzle of its rows has one mark, and no other block touches any. A ruler has none just when it has two different rows, is large enough to measure, and no other block touches its marks. A patch has none just when each of its rows prints in it.
-- A traced dash has no warning just when it's separate, and a traced line of a patch always has one.
+- A staircase has no warning just when each nozzle of its rows has one dash, and no other block touches any dash. A ruler has none just when it has two different rows, is large enough to measure, and no other block touches its marks. A patch has none just when each of its rows prints in it.
+- A traced dash has no warning just when it's separate, and a traced label or line of a patch always has one.
 
 **Exports** (formats.stet, exported.stet)
 
@@ -109,13 +117,17 @@ On generated charts:
 - The words and figures of a staircase's advice, and the list of untested nozzles.
 - A change of the head leads to the fitting that's proved above, or to a new standard layout.
 - Where blocks end up after several staircases have taken their turns, against a plain model.
+- Every dot of a labeled staircase and its nozzle, against a plain model. Each nozzle can be typed by its name.
 - A chart file reads back as the same chart, and one with a damaged number is turned down with a reason, or works.
 
 On examples:
 
 - The pointer is turned into the right dot, a drag rounds to the nearest dot, and the screen is redrawn as a block moves or resizes. Where marks overlap, the top one is traced.
 - The figures, lists and drawings on the screen, and the downloads, show what the rules worked out.
-- How long a staircase's dashes are, and which step each is on.
+- How long an unlabeled staircase's dashes are, and which step each is on.
+- The shapes of the labels' digits and letters, their dropping out with a missing nozzle, and a traced dash's flight and step.
+- Typed runs, capitals and spaces, which entry a message names, and Undo of typed gaps or of the Labels switch.
+- A chart from before there were labels exports the same runs as it did.
 - Each missing nozzle leaves a streak in a patch, even where that's thinner than a pixel.
 - The keyboard traces what a click does. A press on the chart loses nothing that was typed, and a change of the head says how many missing nozzles it dropped.
 - A ruler's numerals, the reach that its length gives it, how much shorter its short ticks are, and the words of its advice and its readings.
@@ -130,8 +142,8 @@ It's all in site/src.
 
 | | |
 |-|-|
-| The rules, with no state | head, area, mark, row_choice, staircase, solid, ruler, stroke, lettering, block, layer, chart, coverage, tracing, grip, arranging, standard_layout, presets, report, wording, formats, refusal |
-| What rulers, growing staircases and exports have to do, for their proofs | vernier, growth, exported |
+| The rules, with no state | head, area, mark, row_choice, staircase, labeling, solid, ruler, stroke, lettering, block, layer, chart, coverage, tracing, gaps, grip, arranging, standard_layout, presets, report, wording, formats, refusal |
+| What rulers, labels, typed gaps, growing staircases and exports have to do, for their proofs | vernier, truthful, typed_sums, growth, exported |
 | The state, and what changes it | editor, tracer, viewport, mode, pointing, block_actions, commands, messages |
 | The views | app and the rest. painter and brush draw on the canvas |
 
