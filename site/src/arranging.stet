@@ -195,6 +195,13 @@ fn open_room(blocks: [Block], at: Int, width: Extent, height: Extent) -> List<Bl
     }
   }
 
+  spec grown = Area { ..blocks[at].area, width, height }
+  claim if result is some(opened) {
+    opened[at].area == grown and every place, block in opened {
+      place == at or is_pushed(block.area, blocks[place].area, blocks[at].area, grown)
+    }
+  }
+
   was = blocks[at].area
   var opened = List<Block>()
   for place, block in blocks {
@@ -292,6 +299,8 @@ fn rearrange(edit chart: Chart, blocks: [Block]) {
   proved require every block in blocks {
     largest_paper.holds(block.area) and block.pattern.suits(chart.head)
   }
+
+  claim chart.blocks == blocks and page_follows(chart.paper, old chart.paper, chart.blocks)
 
   least = smallest_paper_for(blocks)
   make_room(edit chart, least.width, least.height)
