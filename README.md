@@ -22,6 +22,14 @@ A web page that fits nozzle checks and alignment patterns to an inkjet head that
 - Switching labels on fits the block to the head without shrinking it, and opens room, in one Undo. Switching them off keeps its size.
 - A traced dash shows its flight and step, as "17 + 3". A nozzle that you choose is shown by a dash if it has one, and by a label only if it prints nothing else.
 
+**Thickness.** A staircase's dashes are 1 to 4 dots thick, so that a pale ink can be seen. That's 1 in the standard layout, in a new staircase, and in a chart from before there was a Thickness. It's saved and duplicated with the block, and changing it is one Undo.
+
+- A dash keeps its left edge, its length and its top line, and thickens downward. Its own nozzle prints the extra lines, in further passes that are each one dot lower, and all its dots count as firings and are exported.
+- It's still one mark. Any of its dots traces to its nozzle, it drops out whole, with one outline, and a warning counts it once. Another block that touches any of its lines spoils it.
+- Changing Thickness moves and resizes nothing. A dash that would pass the bottom of its block is left out whole. The 10 dots beneath the head hold any thickness, but without labels, a full staircase needs one more dot of height for each extra line, which "Fit to head" gives it.
+- **Dashes never get so thick that they touch.** Two on the same step are steps × pitch dots apart. If that's no more than the Thickness, and one of the staircase's rows has more nozzles than there are steps, all its dashes print one dot thinner than that distance, and a note says so. The Thickness is kept, and prints in full once there are more steps or a larger pitch. So the Macaw at 2 steps prints a Thickness of 4 as 3.
+- Labels, patches and rulers don't thicken.
+
 **Typing gaps.** Separate them by commas: "K2 17+3", "K2-20", or a rising run such as "C-5 to 7". A space or a hyphen follows the row's name. Capitals, extra spaces, spare commas and repeats don't matter. Enter adds them all to the missing nozzles, in one Undo, and traces the first. If an entry can't be read, or names a row or a nozzle that the head lacks, nothing changes, the text stays, and a message names the first such entry. A run's ends are plain numbers, since "1+3 to 5" could end at a step or at a nozzle.
 
 **A growing staircase.** When a change of the head, "Fit to head" or switching labels on would make a staircase run into a block, room is opened for it. It runs into one that it touches and didn't touch before, or that it overlaps and only met before, at an edge or a corner. Blocks touch unless there's bare paper between them. One that it already overlaps isn't a reason to open room.
