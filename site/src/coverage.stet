@@ -51,7 +51,7 @@ pub fn Coverage.standing(self, nozzle: Nozzle) -> Standing {
 pub spec fn dots_of(marks: [Mark], nozzle: Nozzle) -> Int {
   claim result >= 0 and (result == 0) == every mark in marks { mark.nozzle != nozzle }
 
-  marks.sum(mark => if mark.nozzle == nozzle { mark.length } else { 0 })
+  marks.sum(mark => if mark.nozzle == nozzle { mark.length * mark.thickness } else { 0 })
 }
 
 // A layer tests a nozzle if it's a staircase, and has a dash of that nozzle's that no other block
@@ -76,7 +76,7 @@ fn count_drops(layers: [Layer]) -> Map<Nozzle, Int> {
           == (before.get(nozzle) else 0) + dots_of(layer.marks[..position], nozzle)
       }
 
-      drops.get_or_insert(mark.nozzle, 0) += mark.length
+      drops.get_or_insert(mark.nozzle, 0) += mark.dot_count()
     }
   }
 

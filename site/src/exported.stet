@@ -3,9 +3,13 @@ part of formats
 // What the exported files have to hold.
 spec data Dot { nozzle: Nozzle, x: Int, y: Int }
 
-spec fn dots_in(mark: Mark) -> List<Dot> {
-  range_list(0, mark.length).map(at => Dot { nozzle: mark.nozzle, x: mark.x + at, y: mark.y })
+spec fn lines_of(mark: Mark) -> List<Int> { range_list(mark.y, mark.y + mark.thickness) }
+
+spec fn dots_along(mark: Mark, y: Int) -> List<Dot> {
+  range_list(0, mark.length).map(at => Dot { nozzle: mark.nozzle, x: mark.x + at, y })
 }
+
+spec fn dots_in(mark: Mark) -> List<Dot> { lines_of(mark).flat_map(y => dots_along(mark, y)) }
 
 spec fn dot_fields(head: Head, dot: Dot) -> [u8] {
   head_x = dot.x - dot.nozzle.row * head.row_gap
@@ -15,8 +19,12 @@ spec fn dot_fields(head: Head, dot: Dot) -> [u8] {
 
 spec fn dot_line(head: Head, dot: Dot) -> [u8] { dot_fields(head, dot) + "\n" }
 
-spec fn run_line(head: Head, mark: Mark) -> [u8] {
-  dot_fields(head, Dot { nozzle: mark.nozzle, x: mark.x, y: mark.y }) + ",{mark.length}\n"
+spec fn run_line(head: Head, mark: Mark, y: Int) -> [u8] {
+  dot_fields(head, Dot { nozzle: mark.nozzle, x: mark.x, y }) + ",{mark.length}\n"
+}
+
+spec fn run_lines(head: Head, mark: Mark) -> [u8] {
+  lines_of(mark).flat_map(y => run_line(head, mark, y))
 }
 
 // A nozzle has as many dots in the runs as it has firings in the report.

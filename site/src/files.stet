@@ -72,7 +72,7 @@ pub view ExportMenu() {
         "CSV of {@dots.with_noun("dot", "dots")}, each with its nozzle"
       }
     </Choice>
-    <Choice kind={:runs} title="Runs of dots">"A shorter CSV, with a line for each mark"</Choice>
+    <Choice kind={:runs} title="Runs of dots">"A shorter CSV, with a line for each run"</Choice>
     <Choice kind={:nozzles} title="Nozzle report">
       "CSV of firings, tests and missing nozzles"
     </Choice>

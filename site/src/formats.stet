@@ -13,13 +13,12 @@ fn nozzle_fields(head: Head, nozzle: Nozzle) -> Text {
   "{head.rows[nozzle.row].ink.name},{head.row_name(nozzle.row)},{nozzle.index + 1}"
 }
 
-// Where the top of the head's first row has to be, for a mark's nozzle to be over its first dot.
-fn head_position(head: Head, mark: Mark) -> (Int, Int) {
-  spec nozzle = mark.nozzle
-  claim result.0 + nozzle.row * head.row_gap == mark.x
-  claim result.1 + head.rows[nozzle.row].offset + nozzle.index * head.pitch == mark.y
+// Where the top of the head's first row has to be, for a nozzle to be over a dot.
+fn head_position(head: Head, nozzle: Nozzle, x: Int, y: Int) -> (Int, Int) {
+  claim result.0 + nozzle.row * head.row_gap == x
+  claim result.1 + head.rows[nozzle.row].offset + nozzle.index * head.pitch == y
 
-  (mark.x - mark.nozzle.row * head.row_gap, mark.y - head.depth_of(mark.nozzle))
+  (x - nozzle.row * head.row_gap, y - head.depth_of(nozzle))
 }
 
 // This has a line for each time that a nozzle fires. That can be millions, so the text is handed
@@ -28,8 +27,8 @@ pub fn write_dots_csv(head: Head, layers: [Layer], write: fn(Str), piece_lines: 
   var piece = "{dot_columns}\n", lines = 0
   for layer in layers {
     for mark in layer.marks {
-      piece.add(dot_lines(head, mark))
-      lines += mark.length
+      for y in mark.y..mark.bottom() { piece.add(dot_lines(head, mark, y)) }
+      lines += mark.dot_count()
       if lines < piece_lines { continue }
       write(replace(edit piece, ""))
       lines = 0
@@ -39,28 +38,31 @@ pub fn write_dots_csv(head: Head, layers: [Layer], write: fn(Str), piece_lines: 
   write(piece)
 }
 
-fn dot_lines(head: Head, mark: Mark) -> Text {
-  claim result == dots_in(mark).map(dot => dot_line(head, dot)).join("")
+// The dots of a mark's run at `y`.
+fn dot_lines(head: Head, mark: Mark, y: Int) -> Text {
+  claim result == dots_along(mark, y).map(dot => dot_line(head, dot)).join("")
 
-  (head_x, head_y) = head_position(head, mark)
-  (middle, end) = (",{mark.y},{nozzle_fields(head, mark.nozzle)},", ",{head_y}\n")
+  (head_x, head_y) = head_position(head, mark.nozzle, mark.x, y)
+  (middle, end) = (",{y},{nozzle_fields(head, mark.nozzle)},", ",{head_y}\n")
   lines = List.filled_by(mark.length, dot => "{mark.x + dot}{middle}{head_x + dot}{end}")
-  prove every at, line in lines { line == dot_line(head, dots_in(mark)[at]) }
+  prove every at, line in lines { line == dot_line(head, dots_along(mark, y)[at]) }
   lines.join("")
 }
 
-// This has a line for each mark, which is that of its first dot and then its length.
+// This has a line for each line of each mark, which is that of its first dot and then its length.
 pub fn runs_csv(head: Head, layers: [Layer]) -> Text {
   claim result
     == "{dot_columns},length\n"
-      + layers.flat_map(layer => layer.marks.flat_map(mark => run_line(head, mark)))
+      + layers.flat_map(layer => layer.marks.flat_map(mark => run_lines(head, mark)))
 
   var csv = "{dot_columns},length\n"
   for layer in layers {
     for mark in layer.marks {
       nozzle = nozzle_fields(head, mark.nozzle)
-      (head_x, head_y) = head_position(head, mark)
-      csv.add("{mark.x},{mark.y},{nozzle},{head_x},{head_y},{mark.length}\n")
+      for y in mark.y..mark.bottom() {
+        (head_x, head_y) = head_position(head, mark.nozzle, mark.x, y)
+        csv.add("{mark.x},{y},{nozzle},{head_x},{head_y},{mark.length}\n")
+      }
     }
   }
 

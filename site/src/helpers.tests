@@ -22,9 +22,11 @@ pub fn tiny_head() -> Head {
 pub fn sketch(marks: [Mark], area: Area) -> Text {
   var lines = List.filled(area.height, List<Text>.filled(area.width, "."))
   for mark in marks {
-    for x in mark.x..mark.end() {
-      edit dot = lines[mark.y - area.y][x - area.x]
-      dot = if dot == "." { "{(mark.nozzle.index + 1) % 10}" } else { "!" }
+    for y in mark.y..mark.bottom() {
+      for x in mark.x..mark.end() {
+        edit dot = lines[y - area.y][x - area.x]
+        dot = if dot == "." { "{(mark.nozzle.index + 1) % 10}" } else { "!" }
+      }
     }
   }
 

@@ -18,17 +18,18 @@ pub spec fn Hit.is_in(self, layers: [Layer]) -> Bool {
 spec fn gap_squared(mark: Mark, x: Int, y: Int) -> Int {
   opaque
 
-  claim result >= 0 and (result == 0) == (y == mark.y and mark.x <= x < mark.x + mark.length)
+  claim result >= 0 and (result == 0) == mark.prints_on(x, y)
 
   across = max(max(mark.x - x, x - (mark.x + mark.length - 1)), 0)
-  across * across + (y - mark.y) * (y - mark.y)
+  down = max(max(mark.y - y, y - (mark.y + mark.thickness - 1)), 0)
+  across * across + down * down
 }
 
 fn distance_squared(mark: Mark, x: Int, y: Int) -> Int {
   claim result >= 0 and (result == 0) == mark.covers(x, y)
   claim result == gap_squared(mark, x, y)
 
-  (across, down) = (x - mark.nearest_x(x), y - mark.y)
+  (across, down) = (x - mark.nearest_x(x), y - mark.nearest_y(y))
   across * across + down * down
 }
 
