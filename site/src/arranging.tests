@@ -1,7 +1,7 @@
 import random
 import ./coverage { Coverage }
 import ./head { Row }
-import ./helpers { labeled_at, solid_at, staircase_at, tiny_head }
+import ./helpers { labeled_at, solid_at, staircase_at, thick_at, tiny_head }
 import ./presets
 import ./small_charts { small_chart }
 import ./solid { Solid }
@@ -304,4 +304,14 @@ test "switching labels on never shrinks a staircase, and switching them off keep
   expect chart.blocks == [labeled_at(0, 0, due_width, due_height)]
   expect switch_labels(edit chart, 0, false)
   expect chart.blocks == [staircase_at(0, 0, due_width, due_height)]
+}
+
+test "fitting and growing allow for the thickness that dashes print at" {
+  var chart = chart_of([thick_at(0, 0, 8, 7, thickness: 4), solid_at(0, 8, 8, 5)])
+  expect fit_staircase(edit chart, 0) and tests_every_nozzle(chart)
+  expect chart.blocks == [thick_at(0, 0, 8, 7 + 2, thickness: 4), solid_at(0, 10, 8, 5)]
+
+  // A larger pitch leaves room for the fourth line.
+  expect change_head(edit chart, it => it.set_head(larger_head(3, 0))).is_empty()
+  expect chart.blocks[0] == thick_at(0, 0, 8, 10 + 3, thickness: 4) and tests_every_nozzle(chart)
 }

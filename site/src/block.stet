@@ -49,8 +49,8 @@ pub spec fn Pattern.names_row(self, row: RowIndex) -> Bool {
 // Whether this prints what `former` did, with the same rows, before another was removed.
 pub spec fn Pattern.stands_for(self, former: Pattern, removed: Int) -> Bool {
   match (self, former) {
-    (:staircase(now), :staircase(was)) => (now.steps, now.has_labels) == (was.steps, was.has_labels)
-      and now.rows.stands_for(was.rows, removed)
+    (:staircase(now), :staircase(was)) =>
+      now == Staircase { ..was, rows: now.rows } and now.rows.stands_for(was.rows, removed)
     (:solid(now), :solid(was)) => now.rows.stands_for(was.rows, removed)
     (:ruler(now), :ruler(was)) => now.direction == was.direction
       and former_row(now.reference, removed) == was.reference

@@ -77,6 +77,9 @@ test "a file that breaks a rule isn't read" {
     (`"compared":1`, `"compared":2`),
     (`"index":3`, `"index":4`),
     (`"steps":2`, `"steps":1`),
+    (`"thickness":1`, `"thickness":0`),
+    (`"thickness":1`, `"thickness":5`),
+    (`"thickness":1`, `"thickness":2.5`),
   )
   expect json.try_decode<Chart>(json.encode(sample()).replace(good, bad)) is none
 }
@@ -104,6 +107,6 @@ test "a file with any digit changed is turned down, or gives a chart that works"
     chart = json.try_decode<Chart>(damaged) else continue
     layers = chart.layers()
     expect list_nozzles(chart, Coverage(layers)).sum(entry => entry.firings)
-      == layers.sum(layer => layer.marks.sum(mark => mark.length))
+      == layers.sum(layer => layer.marks.sum(mark => mark.length * mark.thickness))
   }
 }

@@ -1,5 +1,5 @@
 import ./block { Block }
-import ./helpers { labeled_at, ruler_at, solid_at, staircase_at, tiny_head }
+import ./helpers { labeled_at, ruler_at, solid_at, staircase_at, thick_at, tiny_head }
 
 fn coverage_of(blocks: [Block]) -> Coverage {
   Coverage(blocks.map(block => Layer(tiny_head(), block)))
@@ -51,4 +51,12 @@ test "labels fire nozzles without testing them" {
 
   // K-2 prints lines 2 and 3 of the names, where K has two cells and C has one.
   expect coverage_of([labeled_at(0, 0, 72, 10)]).firings(Nozzle { row: 0, index: 1 }) == 12
+}
+
+test "each dot of a thick dash is a firing, and a block that touches its last line spoils it" {
+  // K-3's dash is from (10, 14) to (12, 16).
+  stairs = thick_at(10, 10, 16, 9)
+  expect tiny_head().nozzles().all(nozzle => coverage_of([stairs]).firings(nozzle) == 9)
+  expect standings([stairs, solid_at(0, 18, 10, 8)]) == "ttttttt"
+  expect standings([stairs, solid_at(0, 17, 10, 8)]) == "ttbtttt"
 }

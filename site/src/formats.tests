@@ -1,4 +1,4 @@
-import ./helpers { solid_at, staircase_at, tiny_head }
+import ./helpers { solid_at, staircase_at, thick_at, tiny_head }
 import ./chart { Chart }
 import ./coverage { Coverage }
 import ./report { list_nozzles }
@@ -34,6 +34,16 @@ test "each run has its first dot and its length" {
     "8,22,black,K,2,8,20,2",
     "11,21,cyan,C,1,1,20,2",
   ]
+}
+
+test "each line of a thick dash is its nozzle's, with the head one dot lower" {
+  layers = [Layer(tiny_head(), thick_at(5, 20, 12, 2, thickness: 2))]
+  var csv = ""
+  write_dots_csv(tiny_head(), layers, piece => csv.add(piece))
+  expect csv.lines()[1..]
+    == ["5,20,black,K,1,5,20", "6,20,black,K,1,6,20", "5,21,black,K,1,5,21", "6,21,black,K,1,6,21"]
+  expect runs_csv(tiny_head(), layers).lines()[1..]
+    == ["5,20,black,K,1,5,20,2", "5,21,black,K,1,5,21,2"]
 }
 
 // The rest read the files back as their user would, from the text alone.
@@ -73,7 +83,7 @@ fn check_exports(chart: Chart, piece_lines: Int) {
   write_dots_csv(head, layers, piece => csv.add(piece), piece_lines: piece_lines)
   drops = records(csv, "x,y,ink,row,nozzle,head_x,head_y").map(fields => read_drop(fields))
 
-  // The runs are the chart's marks, and the dots are the runs' dots.
+  // The runs are the lines of the chart's marks, and the dots are the runs' dots.
   runs = records(runs_csv(head, layers), "x,y,ink,row,nozzle,head_x,head_y,length")
   expect drops
     == runs.flat_map(run => List.filled_by(number(run[7]), at => read_drop(run, steps_right: at)))
@@ -85,9 +95,14 @@ fn check_exports(chart: Chart, piece_lines: Int) {
       number(run[7]),
     )
   )
-    == layers.flat_map(
-      layer => layer.marks.map(mark => (some(mark.nozzle), mark.x, mark.y, mark.length))
-    )
+    == layers
+      .flat_map(layer => layer.marks)
+      .flat_map(
+        mark => List.filled_by(
+          mark.thickness,
+          down => (some(mark.nozzle), mark.x, mark.y + down, mark.length),
+        )
+      )
 
   // The head's position puts the named nozzle over its dot.
   var firings = Map<Text, Int>()

@@ -3,7 +3,7 @@ import ./solid { Solid }
 import ./staircase { Staircase }
 import ./ruler { Ruler }
 import ./area { Area }
-import ./mark { Mark }
+import ./mark { Mark, Thickness }
 import ./head { Head, Row }
 
 // This head is small enough to work out by hand. Its black nozzles are at depths 0, 2, 4 and 6, and
@@ -41,6 +41,12 @@ pub fn staircase_at(x: Int, y: Int, width: Int, height: Int) -> Block {
 // With labels, it's full from 72 by 45.
 pub fn labeled_at(x: Int, y: Int, width: Int, height: Int) -> Block {
   pattern = Pattern.staircase(Staircase { steps: 2, has_labels: true })
+  Block { pattern, area: Area { x, y, width, height } }
+}
+
+// Its dashes can be up to 3 dots thick, and it needs one more dot of height for each extra line.
+pub fn thick_at(x: Int, y: Int, width: Int, height: Int, thickness: Thickness = 3) -> Block {
+  pattern = Pattern.staircase(Staircase { steps: 2, thickness })
   Block { pattern, area: Area { x, y, width, height } }
 }
 

@@ -89,6 +89,7 @@ fn sample(seed: u32) -> Sample {
   stairs = Staircase {
     ..labeled(2 + dice.below(if dice.below(2) == 0 { 31 } else { 6 })),
     rows: choice,
+    thickness: 1 + dice.below(4),
   }
 
   width = 1 + dice.below(stairs.least_width(head) * (1 + dice.below(6)))
@@ -116,6 +117,11 @@ fn model_drops(it: Sample) -> (List<Drop>, List<Drop>) {
     if head.rows[row].ink == :black { printer = row }
   }
 
+  var thickness: Int = it.stairs.thickness
+  if rows.any(row => head.rows[row].nozzles > steps) {
+    while thickness >= steps * head.pitch { thickness -= 1 }
+  }
+
   var dashes = List<Drop>(), labels = List<Drop>()
   for panel, row in rows {
     (left, right) = (panel * (32 + steps * step), (panel + 1) * (32 + steps * step))
@@ -123,8 +129,11 @@ fn model_drops(it: Sample) -> (List<Drop>, List<Drop>) {
     var steps_used = Set<Int>(), flights_used = Set<Int>()
     for index in 0..head.rows[row].nozzles {
       (x, y) = (left + 32 + index % steps * step, 28 + head.rows[row].offset + index * head.pitch)
-      if x + step - 1 > area.width or y >= area.height { continue }
-      for dot in x..x + step - 1 { dashes.push((area.x + dot, area.y + y, row, index)) }
+      if x + step - 1 > area.width or y + thickness > area.height { continue }
+      for line in y..y + thickness {
+        for dot in x..x + step - 1 { dashes.push((area.x + dot, area.y + line, row, index)) }
+      }
+
       steps_used.add(index % steps)
       flights_used.add(index / steps)
     }
@@ -160,7 +169,9 @@ fn model_drops(it: Sample) -> (List<Drop>, List<Drop>) {
 fn drops_of(marks: [Mark]) -> List<Drop> {
   var drops = List<Drop>()
   for mark in marks {
-    for x in mark.x..mark.end() { drops.push((x, mark.y, mark.nozzle.row, mark.nozzle.index)) }
+    for y in mark.y..mark.bottom() {
+      for x in mark.x..mark.end() { drops.push((x, y, mark.nozzle.row, mark.nozzle.index)) }
+    }
   }
 
   drops.sorted()

@@ -16,6 +16,7 @@ test reason_with {
   `"x":50`, `"x":81`                => "has a block off the page"
   `"x":50`, `"x":-1`                => "breaks a limit: blocks[1].area.x must be 0 to 7200"
   `"steps":2`, `"steps":33`         => "breaks a limit: blocks[0].pattern.steps must be 2 to 32"
+  `"thickness":1`, `"thickness":5`  => "breaks a limit: blocks[0].pattern.thickness must be 1 to 4"
   `"rows":[`, `"rows":[],"other":[` => "breaks a limit: a head has 1 to 8 rows"
   `"every_row"`, `{"only":2}`       => "names a row that its head lacks"
   `"reference":0`, `"reference":2`  => "names a row that its head lacks"

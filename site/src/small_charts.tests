@@ -4,13 +4,15 @@ import ./area { Area, Paper }
 import ./block { Block, Pattern }
 import ./chart { Chart }
 import ./head { Head, Ink, Row }
+import ./mark { Thickness }
 import ./row_choice { RowChoice }
 import ./ruler { Direction, Ruler }
 import ./solid { Solid }
 import ./staircase { Staircase }
 
-pub fn small_chart(seed: u32) -> Chart {
-  var dice = random.new(seed)
+pub fn small_chart(seed: u32, thickest: Thickness = 4) -> Chart {
+  // Thicknesses have dice of their own, since thin_charts.tests relies on the rest of each chart.
+  var dice = random.new(seed), thickness_dice = random.new(~seed)
   var rows = List<Row>()
   for _ in 0..=dice.below(8) {
     ink = Ink.all[dice.below(Ink.all.size)]
@@ -34,6 +36,7 @@ pub fn small_chart(seed: u32) -> Chart {
         rows: choice,
         steps: 2 + dice.below(4),
         has_labels: dice.below(3) == 0,
+        thickness: 1 + thickness_dice.below(thickest),
       })
     }
 

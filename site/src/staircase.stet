@@ -1,11 +1,11 @@
 // The nozzle check. In one pass of the head, each nozzle prints a dash at its own depth, one step
-// to the right of the nozzle above it.
+// to the right of the nozzle above it. Further passes, each one dot lower, make the dashes thicker.
 import json { Json }
 import ./area { Area, max_extent }
 import ./head { Head, Nozzle, RowIndex }
 import ./lettering { Caption, caption, caption_width, numeral_height }
 import ./mark {
-  Mark, are_separate, count_dashes, dashes_have_different_nozzles, dashes_stand_apart,
+  Mark, Thickness, are_separate, count_dashes, dashes_have_different_nozzles, dashes_stand_apart,
   has_every_dash,
 }
 import ./row_choice { RowChoice }
@@ -28,11 +28,12 @@ pub const max_steps = 32
 
 pub type Steps = Int where min_steps <= it <= max_steps
 
-// Charts that were saved before there were labels have to open without them.
+// Charts that were saved before there were labels or a thickness have to open as they were.
 pub data Staircase is Json {
   rows: RowChoice = :every_row,
   steps: Steps = 8,
   has_labels: Bool = false,
+  thickness: Thickness = 1,
 }
 
 fn Staircase.gutter(self) -> Int {
@@ -43,20 +44,44 @@ fn Staircase.header(self) -> Int {
   if @has_labels { header_height } else { 0 }
 }
 
+// Dashes on one step are a flight apart. If the thickness that was asked for would run them
+// together, they all print thinner, since a nozzle is only tested by a mark that's separate.
+pub fn Staircase.dash_thickness(self, head: Head) -> Thickness {
+  claim result == @due_thickness(head)
+
+  flight_height = @steps * head.pitch
+  if @thickness < flight_height { return @thickness }
+  for at, row in head.rows {
+    if @rows.has(at) and row.nozzles > @steps { return flight_height - 1 }
+  }
+
+  @thickness
+}
+
+pub spec fn Staircase.due_thickness(self, head: Head) -> Int {
+  shares_a_step = any row in 0..head.rows.size {
+    (@rows == :every_row or @rows == :only(row)) and head.rows[row].nozzles > @steps
+  }
+
+  if shares_a_step { min(@thickness, @steps * head.pitch - 1) } else { @thickness }
+}
+
 pub fn Staircase.least_width(self, head: Head) -> Int {
   @rows.panel_count(head) * (@gutter() + @steps * narrowest_step)
 }
 
+// The footer is deep enough for the thickest dash.
 pub fn Staircase.least_height(self, head: Head) -> Int {
-  head.swath() + if @has_labels { header_height + footer_height } else { 0 }
+  head.swath() + if @has_labels { header_height + footer_height } else { @dash_thickness(head) - 1 }
 }
 
 // A staircase is full if it uses every row, and has room for the whole head.
 pub fn Staircase.is_full(self, head: Head, area: Area) -> Bool {
   spec is_wide_enough =
     area.width >= (2 * @steps + if @has_labels { 32 } else { 0 }) * head.rows.size
+  spec extra_height = if @has_labels { 38 } else { @due_thickness(head) - 1 }
   spec is_tall_enough = every row in head.rows {
-    row.offset + (row.nozzles - 1) * head.pitch + (if @has_labels { 38 } else { 0 }) < area.height
+    row.offset + (row.nozzles - 1) * head.pitch + extra_height < area.height
   }
 
   claim result == (@rows is :every_row and is_wide_enough and is_tall_enough)
@@ -85,6 +110,7 @@ fn Staircase.dash(self, head: Head, area: Area, nozzle: Nozzle) -> Mark {
     x: @panel_left(head, area, nozzle.row) + @gutter() + nozzle.index % @steps * step,
     y: area.y + @header() + head.depth_of(nozzle),
     length: step - 1,
+    thickness: @dash_thickness(head),
   }
 }
 
@@ -92,12 +118,13 @@ pub spec fn Staircase.is_for(self, head: Head, nozzle: Nozzle) -> Bool {
   head.has(nozzle) and (@rows == :every_row or @rows == :only(nozzle.row))
 }
 
-// A dash fits if the block reaches down to its nozzle, and across to its step when each step before
-// that is two dots wide.
+// A dash fits if the block reaches down to its last line, and across to its step when each step
+// before that is two dots wide.
 pub spec fn Staircase.has_room_for(self, head: Head, area: Area, nozzle: Nozzle) -> Bool {
   panels_before = if @rows == :every_row { nozzle.row } else { 0 }
   (gutters, drop) = if @has_labels { (32 * (panels_before + 1), 28) } else { (0, 0) }
-  drop + head.rows[nozzle.row].offset + nozzle.index * head.pitch < area.height
+  drop + head.rows[nozzle.row].offset + nozzle.index * head.pitch + @due_thickness(head)
+      <= area.height
     and gutters + 2 * (panels_before * @steps + nozzle.index % @steps) < area.width
 }
 

@@ -60,3 +60,52 @@ test "a labeled staircase is full once it has its gutters, and 10 dots beneath t
   expect not stairs.is_full(head, Area { ..smallest, width: 75 })
   expect not stairs.is_full(head, Area { ..smallest, height: 44 })
 }
+
+test "dashes thicken downward, and one that would pass the bottom is left out whole" {
+  area = Area { x: 5, y: 9, width: 19, height: 8 }
+  expect sketch(Staircase { steps: 3, thickness: 3 }.marks(tiny_head(), area), area) == """
+    11.................
+    11.......11........
+    11.22....11........
+    ...22....11.22.....
+    ...22.33....22.....
+    ......33....22.33..
+    ......33.......33..
+    ...............33..
+    """
+}
+
+test "thick dashes need a taller block to be full, unless it has labels" {
+  (has_labels, height) = each((false, 7 + 3), (true, 45))
+  stairs = Staircase { steps: 3, has_labels, thickness: 4 }
+  expect stairs.is_full(tiny_head(), Area { x: 0, y: 0, width: 76, height })
+  expect not stairs.is_full(tiny_head(), Area { x: 0, y: 0, width: 76, height: height - 1 })
+}
+
+test "dashes that would touch all print thinner, with one bare line between them" {
+  (stairs, area) = (Staircase { steps: 2, thickness: 4 }, Area { x: 0, y: 0, width: 8, height: 9 })
+  expect stairs.is_full(tiny_head(), area)
+  expect sketch(stairs.marks(tiny_head(), area), area) == """
+    1.......
+    1...1...
+    1.2.1...
+    ..2.1.2.
+    3.2...2.
+    3...3.2.
+    3.4.3...
+    ..4.3...
+    ..4.....
+    """
+}
+
+test "dashes are thinned only if two of them share a step" {
+  head = Head { ..tiny_head(), pitch: 1 }
+  (rows, steps, due): (RowChoice, Int, Int) = each(
+    (:every_row, 2, 1),
+    (:every_row, 3, 2),
+    (:every_row, 4, 4),
+    (:only(0), 3, 2),
+    (:only(1), 3, 4),
+  )
+  expect Staircase { rows, steps, thickness: 4 }.dash_thickness(head) == due
+}

@@ -35,6 +35,6 @@ test "the samples have the dots, counts and warnings that they had" {
 }
 
 test "300 small charts have the dots, counts and warnings that they had" {
-  expect digest(List.filled_by(300, seed => small_chart(u32(seed))))
+  expect digest(List.filled_by(300, seed => small_chart(u32(seed), thickest: 1)))
     == "d4ed588c8d361fc59c506351b479a492593ff45013f67ee2f4d323a3f42e2cf9"
 }

@@ -1,5 +1,5 @@
 import ./area { Area }
-import ./helpers { labeled_at, ruler_at, solid_at, staircase_at, tiny_head }
+import ./helpers { labeled_at, ruler_at, solid_at, staircase_at, thick_at, tiny_head }
 import ./small_charts { small_chart }
 import ./tracing { nearest_mark }
 
@@ -39,6 +39,11 @@ test "a staircase's warnings count only dashes" {
   expect said_of([stairs, solid_at(0, 0, 72, 28)])
     == warning("Another block touches 1 mark, which can't count.")
   expect said_of([labeled_at(0, 0, 72, 34)]) == warning("There's no room for 1 mark.")
+}
+
+test "a staircase's warnings count a thick dash once" {
+  expect said_of([thick_at(0, 0, 8, 8), solid_at(0, 0, 1, 3)])
+    == warning("There's no room for 1 mark. Another block touches 1 mark, which can't count.")
 }
 
 test "a ruler that has no room for long ticks doesn't claim to measure" {
