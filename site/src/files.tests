@@ -1,18 +1,11 @@
 import codec
 import sha256
-import test_tabs { BrowserTab, TestFile, css, wait }
+import test_tabs { css }
 import ./page_helpers {
-  click_dot, enter, open_builder, open_layout, open_trace, selected_area, tally,
+  click_dot, enter, exported, open_builder, open_layout, open_trace, selected_area, tally,
 }
 
 with test_tabs
-
-fn exported(tab: BrowserTab, title: Str) -> TestFile {
-  tab.click("Export")
-  tab.click(title)
-  wait(100ms)
-  tab.downloads().last() else panic("nothing was downloaded")
-}
 
 test "every dot is exported, even those of a missing nozzle" {
   tab = open_trace()
@@ -97,6 +90,11 @@ test "each kind of fault in a file is given as its reason" {
   for (good, bad, reason) in [
     (`"paper"`, `"pepper"`, "isn't a chart file that this page can open"),
     (`"pitch":4`, `"pitch":99`, "breaks a limit: head.pitch must be 1 to 8"),
+    (
+      `"thickness":1`,
+      `"thickness":5`,
+      "breaks a limit: blocks[0].pattern.thickness must be 1 to 4",
+    ),
     (`"height":461`, `"height":432`, "has a block off the page"),
     (`"compared":1`, `"compared":5`, "names a row that its head lacks"),
     (`"missing":[]`, `"missing":[{"row":0,"index":48}]`, "names a nozzle that its head lacks"),
@@ -142,7 +140,7 @@ test "an older chart has its old dots until labels are switched on, and again af
 
   for target in ["Layout", "Staircase 1"] { tab.click(target) }
   expect selected_area(tab) == "28 28 800 191" and not tab.is_checked("Labels")
-  expect tab.is_enabled("Standard layout")
+  expect tab.is_enabled("Standard layout") and tab.value("Thickness") == "1"
   runs = exported(tab, "Runs of dots")
   expect runs.text().contains("\n248,106,black,K2,20,232,28,19\n")
   expect codec.hex(sha256.sha256(runs.body)) == older_runs

@@ -15,7 +15,8 @@ pub view Help(on.close) {
         <h3>"Staircases"</h3>
         <p>
           "Each nozzle prints one dash, with bare paper all round it. Only such a dash counts as "
-          "a test, and only while no other block touches it."
+          "a test, and only while no other block touches it. If a pale ink is hard to see, raise "
+          "Thickness, and each nozzle prints its dash again, one dot lower each time."
         </p>
         <h3>"Labels"</h3>
         <p>

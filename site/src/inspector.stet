@@ -4,6 +4,7 @@ import ./area { Area }
 import ./block_actions { nudge, set_pattern }
 import ./editor
 import ./icon_button { IconButton }
+import ./mark { max_thickness }
 import ./row_choice { RowChoice }
 import ./ruler { Ruler }
 import ./solid { Solid }
@@ -95,8 +96,15 @@ view StaircaseFields(stairs: Staircase, area: Area) {
     most={max_steps}
     on.change={set_pattern(:staircase(Staircase { ..stairs, steps: value }))}
   />
-  <button disabled={@is_fitted} on.click={block_actions.fit_to_head()}>"Fit to head"</button>
-  <label class="wide-field">
+  <WholeNumber
+    name="Thickness"
+    number={stairs.thickness}
+    least={1}
+    most={max_thickness}
+    on.change={set_pattern(:staircase(Staircase { ..stairs, thickness: value }))}
+    data-tip="Dots from the top of a dash to its bottom"
+  />
+  <label class="labels">
     <input
       type="checkbox"
       role="switch"
@@ -105,6 +113,7 @@ view StaircaseFields(stairs: Staircase, area: Area) {
     />
     "Labels"
   </label>
+  <button disabled={@is_fitted} on.click={block_actions.fit_to_head()}>"Fit to head"</button>
 }
 
 view RulerFields(ruler: Ruler) {

@@ -1,4 +1,4 @@
-import test_tabs { BrowserTab, css, open_tab, wait }
+import test_tabs { BrowserTab, TestFile, css, open_tab, wait }
 
 pub fn open_builder() -> BrowserTab {
   tab = open_tab("/")
@@ -31,6 +31,13 @@ pub fn tally(tab: BrowserTab) -> Text { tab.texts(css(".coverage h2")).join("") 
 
 // How many nozzles are tested, fire without being tested, and never fire.
 pub fn legend(tab: BrowserTab) -> List<Text> { tab.texts(css(".legend b")) }
+
+pub fn exported(tab: BrowserTab, title: Str) -> TestFile {
+  tab.click("Export")
+  tab.click(title)
+  wait(100ms)
+  tab.downloads().last() else panic("nothing was downloaded")
+}
 
 pub fn open_layout() -> BrowserTab {
   tab = open_builder()
