@@ -42,9 +42,10 @@ pub fn Brush.on_blank(canvas: HTMLCanvasElement, placement: Placement) -> Brush?
 
 fn Brush.left_of(self, x: F64) -> F64 { @place.x + x * @place.scale }
 fn Brush.top_of(self, y: Int) -> F64 { @place.y + F64(y) * @place.scale }
+fn Brush.height_of(self, mark: Mark) -> F64 { F64(mark.thickness) * @place.scale }
 
 pub fn Brush.can_see(self, mark: Mark) -> Bool {
-  @top_of(mark.y + 1) >= 0.0 and @top_of(mark.y) <= @height
+  @top_of(mark.bottom()) >= 0.0 and @top_of(mark.y) <= @height
 }
 
 // The line of pixels where a mark that can be seen begins.
@@ -62,9 +63,9 @@ pub fn Brush.draw(self, mark: Mark, pattern: Pattern) {
   (left, top) = (@left_of(F64(mark.x)), @top_of(mark.y))
   length = F64(mark.length) * @place.scale
   match pattern {
-    // Dashes are all equally thick, since a thinner one would look like a weak nozzle.
+    // A staircase's dashes are all equally thick, since a thinner one would look like a weak nozzle.
     :staircase(_) if not mark.is_label =>
-      @pen.fill_rect(left, top.round(), length, @place.scale.ceil())
+      @pen.fill_rect(left, top.round(), length, @height_of(mark).ceil())
 
     // Small numerals can't be read if they're rounded to whole pixels.
     :staircase(_) if @place.scale < 1.5 => @pen.fill_rect(left, top, length, @place.scale)
@@ -83,10 +84,13 @@ fn Brush.draw_drops(self, mark: Mark) {
   first = max(F64(mark.x), (-@place.x / @place.scale).floor())
   last = min(F64(mark.end() - 1), ((@width - @place.x) / @place.scale).ceil())
   if first > last { return }
-  y = @top_of(mark.y) + @place.scale / 2.0
   @pen.begin_path()
-  @pen.move_to(@left_of(first + 0.5), y)
-  @pen.line_to(@left_of(last + 1.0), y)
+  for line in mark.y..mark.bottom() {
+    y = @top_of(line) + @place.scale / 2.0
+    @pen.move_to(@left_of(first + 0.5), y)
+    @pen.line_to(@left_of(last + 1.0), y)
+  }
+
   @pen.stroke()
 }
 
@@ -100,6 +104,7 @@ fn Brush.cover(self, marks: [Mark], color: Str, rim: F64) {
   @dip(color)
   for mark in marks {
     (left, top) = (@left_of(F64(mark.x)).round() - rim, @top_of(mark.y).round() - rim)
-    @pen.fill_rect(left, top, F64(mark.length) * @place.scale + 2.0 * rim, @place.scale + 2.0 * rim)
+    (width, height) = (F64(mark.length) * @place.scale, @height_of(mark))
+    @pen.fill_rect(left, top, width + 2.0 * rim, height + 2.0 * rim)
   }
 }

@@ -1,6 +1,8 @@
 // What the page does with a staircase's Thickness.
-import test_tabs { BrowserTab, css }
-import ./page_helpers { enter, exported, open_builder, open_layout, selected_area, tally }
+import test_tabs { BrowserTab, css, wait }
+import ./page_helpers {
+  enter, exported, ink_at, open_builder, open_layout, pixel_of, selected_area, tally,
+}
 
 with test_tabs
 
@@ -90,4 +92,54 @@ test "a duplicate has the same thickness and a new staircase has 1, after a relo
   expect thicknesses(tab, 1) == "1"
   tab.type(css("input[type=file]"), "mine.json")
   expect thicknesses(tab, 3) == "331"
+}
+
+// The Kestrel at Thickness 3, with K2-20 traced and in view. Its dash is from (268, 134) to
+// (282, 136).
+fn open_at_dash(zooms: Int) -> BrowserTab {
+  tab = open_thick("Kestrel", 3)
+  for _ in 0..zooms { tab.click("Zoom in") }
+  tab.click(css(`[data-tip^="K2-20:"]`))
+  tab
+}
+
+test "a thick dash is painted on its own dots, as a bar and then as drops" {
+  tab = open_at_dash(each(2, 3))
+  tab.press("escape")
+  inked = [(268, 134), (282, 134), (275, 135), (268, 136), (282, 136)]
+  expect inked.all(((x, y)) => ink_at(tab, x, y) == "#20242c")
+  bare = [(275, 133), (275, 137), (267, 135), (283, 135)]
+  expect bare.all(((x, y)) => ink_at(tab, x, y) == "paper")
+}
+
+test "the close-up shows each of a dash's lines" {
+  tab = open_at_dash(0)
+  wait(50ms)
+  loupe = tab.bounding_box(css("#loupe"))
+  reds = [-1.0, 0.0, 1.0, 2.0, 3.0].map(
+    down => tab.color_at(css("#loupe"), loupe.width / 2.0, loupe.height / 2.0 + 7.0 * down).r
+  )
+  expect reds.map(red => red == 0x20) == [false, true, true, true, false]
+}
+
+test "a missing nozzle's thick dash drops out whole, with one outline round it" {
+  tab = open_at_dash(3)
+  tab.press("m")
+  if each(false, true) { tab.press("escape") }
+  expect [134, 135, 136].all(y => ink_at(tab, 275, y) == "#ffffff")
+
+  // Going down through the dash, the outline is crossed just twice.
+  (left, top) = pixel_of(tab, 275.0, 135.0)
+  is_red = List.filled_by(41, at => {
+    color = tab.color_at(css("#ink"), left, top + F64(at - 20))
+    color.a > 0 and color.g < 0xc0
+  })
+
+  expect is_red[..20].has(true) and is_red[20..].has(true)
+  var crossings = 0
+  for at in 1..41 {
+    if is_red[at] and not is_red[at - 1] { crossings += 1 }
+  }
+
+  expect crossings == 2
 }
