@@ -1,7 +1,8 @@
 // What the page does with a staircase's Thickness.
 import test_tabs { BrowserTab, css, wait }
 import ./page_helpers {
-  enter, exported, ink_at, open_builder, open_layout, pixel_of, selected_area, tally,
+  click_dot, enter, exported, ink_at, open_builder, open_layout, pixel_of, selected_area, tally,
+  traced_name,
 }
 
 with test_tabs
@@ -142,4 +143,44 @@ test "a missing nozzle's thick dash drops out whole, with one outline round it" 
   }
 
   expect crossings == 2
+}
+
+fn trace_place(tab: BrowserTab, x: Int, y: Int) {
+  tab.type("Left", "{x}")
+  enter(tab, "Top", "{y}")
+}
+
+test "any line of a thick dash traces to its nozzle, with the same flight and step" {
+  tab = open_thick("Kestrel", 3)
+  tab.click("Trace")
+  for (y, nearest) in [(134, 134), (135, 135), (136, 136), (137, 136)] {
+    trace_place(tab, 275, y)
+    expect traced_name(tab) == "K2-20"
+    expect tab.texts(css(".facts dd"))[1..]
+      == ["225 times", "Staircase 1, at 275, {nearest}", "17 + 3"]
+    expect tab.is_visible("This mark is separate, so only this nozzle can leave it blank.")
+  }
+
+  click_dot(tab, 5.0, 5.0)
+  click_dot(tab, 275.0, 136.0)
+  expect traced_name(tab) == "K2-20" and tab.count(css(".advice.caution")) == 0
+}
+
+test "the Macaw's thickest dashes share lines with their neighbors, and are still told apart" {
+  set_time_limit(120s)
+  tab = open_thick("Macaw", 4)
+  expect tally(tab) == "1,440 of 1,440 nozzles tested"
+  runs = exported(tab, "Runs of dots").text().lines()
+  for (number, x, top) in [(1, 1020, 56), (2, 1036, 58)] {
+    expect runs
+        .filter(run => run.starts_with("{x},") and run.contains(",Y,{number},"))
+        .map(run => copy run)
+      == List.filled_by(4, down => "{x},{top + down},yellow,Y,{number},{x - 144},{56 + down},15")
+  }
+
+  tab.click("Trace")
+  for (x, name) in [(1034, "Y-1"), (1036, "Y-2")] {
+    trace_place(tab, x, 59)
+    expect traced_name(tab) == name and tab.is_visible("Staircase 1, at {x}, 59")
+  }
 }

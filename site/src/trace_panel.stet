@@ -14,7 +14,7 @@ pub view TracePanel() {
     if tracer.answer is some(answer) {
       <Identity answer={answer}/>
       <HeadDrawing head={editor.current.head} ringed={answer.nozzle}/>
-      if answer.hit is some(hit) { <Loupe x={answer.x} y={hit.mark.y}/> }
+      if answer.hit is not none { <Loupe x={answer.x} y={answer.y}/> }
       <MissingButton/>
       <Facts answer={answer}/>
     } else {
@@ -88,7 +88,7 @@ view Identity(answer: Answer) {
 
 view Facts(answer: Answer) {
   live head = editor.current.head
-  live said = trace_advice(@head, editor.layers, answer.hit, answer.x)
+  live said = trace_advice(@head, editor.layers, answer.hit, answer.x, answer.y)
 
   <dl class="facts">
     <dt>"On the head"</dt>
@@ -97,7 +97,7 @@ view Facts(answer: Answer) {
     <dd>{editor.counts.firings(answer.nozzle).with_noun("time", "times")}</dd>
     if answer.hit is some(hit) {
       <dt>"Mark"</dt>
-      <dd>"{block_name(editor.current.blocks, hit.at)}, at {answer.x}, {hit.mark.y}"</dd>
+      <dd>"{block_name(editor.current.blocks, hit.at)}, at {answer.x}, {answer.y}"</dd>
       if label_reading(editor.layers, hit) is some(reading) {
         <dt>"Flight + step"</dt>
         <dd>{reading}</dd>

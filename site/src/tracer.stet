@@ -13,8 +13,8 @@ const reach_pixels = 14.0
 
 type Question = nothing | spot(x: Int, y: Int) | nozzle(Nozzle)
 
-// A nozzle that never fires has no mark.
-pub data Answer { nozzle: Nozzle, hit: Hit?, x: Int }
+// (x, y) is a dot of the mark. A nozzle that never fires has no mark.
+pub data Answer { nozzle: Nozzle, hit: Hit?, x: Int, y: Int }
 
 var question = Question.nothing
 var pointer: (F64, F64)? = none
@@ -35,12 +35,13 @@ fn answer_to(asked: Question) -> Answer? {
     :nothing => none
     :spot(x, y) => {
       hit = try nearest_mark(editor.layers, x, y, 0)
-      Answer { nozzle: hit.mark.nozzle, hit, x }
+      Answer { nozzle: hit.mark.nozzle, hit, x, y }
     }
     :nozzle(nozzle) => {
       if not editor.current.head.has(nozzle) { return none }
       hit = best_mark(editor.layers, nozzle)
-      Answer { nozzle, hit, x: hit.map(it => it.mark.middle()) else 0 }
+      (x, y) = hit.map(it => (it.mark.middle(), it.mark.y)) else (0, 0)
+      Answer { nozzle, hit, x, y }
     }
   }
 }
@@ -56,7 +57,7 @@ fn question_at(left: F64, top: F64) -> Question {
 
 fn question_near(x: Int, y: Int, reach: Reach) -> Question {
   hit = nearest_mark(editor.layers, x, y, reach) else return :nothing
-  :spot(hit.mark.nearest_x(x), hit.mark.y)
+  :spot(hit.mark.nearest_x(x), hit.mark.nearest_y(y))
 }
 
 pub fn click(left: F64, top: F64) { @question = question_at(left, top) }

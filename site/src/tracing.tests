@@ -1,5 +1,5 @@
 import ./block { Block }
-import ./helpers { labeled_at, solid_at, staircase_at, tiny_head }
+import ./helpers { labeled_at, solid_at, staircase_at, thick_at, tiny_head }
 
 fn layers_of(blocks: [Block]) -> List<Layer> { blocks.map(block => Layer(tiny_head(), block)) }
 
@@ -15,6 +15,15 @@ test "a click finds the nearest mark within its reach" {
   expect name_near(layers, 20, 6, 9) == "C-3"
   expect name_near(layers, 12, 10, 4) == "K-4"
   expect name_near(layers, 12, 10, 3) is none
+}
+
+test "a thick dash is as near as its nearest line" {
+  // K-1's dash is from (0, 0) to (8, 2), and K-3's from (0, 4) to (8, 6).
+  layers = layers_of([thick_at(0, 0, 40, 9)])
+  expect [2, 3, 4, 6].map(y => name_near(layers, 0, y, 0) else "") == ["K-1", "", "K-3", "K-3"]
+  expect name_near(layers, 0, 2, 9) == "K-1"
+  expect name_near(layers, 0, 9, 3) == "K-3"
+  expect name_near(layers, 0, 9, 2) is none
 }
 
 test "where blocks overlap, the top one is traced and the other's nozzle is known too" {

@@ -152,10 +152,10 @@ fn long_tick_rule(head: Head, ruler: Ruler) -> Text {
     + "where {compared}'s long tick lies."
 }
 
-// How much a traced dot says about its nozzle. `x` is the dot's place along the mark.
-pub fn trace_advice(head: Head, layers: [Layer], found: Hit?, x: Int) -> Advice {
+// How much a traced dot says about its nozzle. (x, y) is the dot's place on the page.
+pub fn trace_advice(head: Head, layers: [Layer], found: Hit?, x: Int, y: Int) -> Advice {
   // For a dot of a staircase, it says "This mark is separate" just when that tests its nozzle.
-  claim if found is some(dash) and dash.is_in(layers) and dash.mark.covers(x, dash.mark.y) {
+  claim if found is some(dash) and dash.is_in(layers) and dash.mark.covers(x, y) {
     if layers[dash.at].block.pattern is :staircase(_) {
       result.is_warning != dash.is_separate(layers)
     }
@@ -170,7 +170,7 @@ pub fn trace_advice(head: Head, layers: [Layer], found: Hit?, x: Int) -> Advice 
   }
 
   hit = found else return warning("This nozzle never fires, so the chart can't show it failing.")
-  sharing = nozzles_at(layers, x, hit.mark.y).map(nozzle => head.nozzle_name(nozzle))
+  sharing = nozzles_at(layers, x, y).map(nozzle => head.nozzle_name(nozzle))
   if sharing.size > 1 {
     overlap = "Blocks overlap here, so {sharing.join(" and ")} print on the same dot."
     return warning(if hit.mark.is_label { "{overlap} {only_a_label}" } else { overlap })
@@ -186,7 +186,7 @@ pub fn trace_advice(head: Head, layers: [Layer], found: Hit?, x: Int) -> Advice 
     :solid(_) => warning("Lines in a solid patch run together. Confirm the nozzle on a staircase.")
     :ruler(ruler) if ruler.reference == ruler.compared => warning(needs_two_rows)
     :ruler(ruler) if not ruler.shows_long_ticks(block.area) => warning(too_thin)
-    :ruler(ruler) => ruler_reading(head, ruler, ruler.reading_at(block.area, x, hit.mark.y))
+    :ruler(ruler) => ruler_reading(head, ruler, ruler.reading_at(block.area, x, y))
   }
 }
 

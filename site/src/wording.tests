@@ -72,14 +72,23 @@ test "a patch that's too narrow for one of its rows says so" {
 // What the page says about a dot of the only block.
 fn traced_at(block: Block, x: Int, y: Int) -> Text {
   layers = [Layer(tiny_head(), block)]
-  trace_advice(tiny_head(), layers, nearest_mark(layers, x, y, 0), x).text
+  trace_advice(tiny_head(), layers, nearest_mark(layers, x, y, 0), x, y).text
 }
 
 test "a label's dot warns that it tests nothing, even where blocks overlap" {
   expect traced_at(labeled_at(0, 0, 72, 45), 0, 0) == only_a_label
   layers = [solid_at(0, 2, 2, 2), labeled_at(0, 0, 72, 45)].map(it => Layer(tiny_head(), it))
-  expect trace_advice(tiny_head(), layers, nearest_mark(layers, 0, 2, 0), 0)
+  expect trace_advice(tiny_head(), layers, nearest_mark(layers, 0, 2, 0), 0, 2)
     == warning("Blocks overlap here, so K-1 and K-2 print on the same dot. {only_a_label}")
+}
+
+test "an overlap is named only on the line of a thick dash where it is" {
+  layers = [solid_at(0, 2, 1, 1), thick_at(0, 0, 8, 9)].map(it => Layer(tiny_head(), it))
+  said = [0, 2].map(y => trace_advice(tiny_head(), layers, nearest_mark(layers, 0, y, 0), 0, y))
+  expect said == [
+    warning("Another block touches this mark, so it doesn't test its nozzle."),
+    warning("Blocks overlap here, so C-1 and K-1 print on the same dot."),
+  ]
 }
 
 test "only a dash of a labeled staircase has a flight and a step" {
