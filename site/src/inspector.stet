@@ -10,7 +10,7 @@ import ./ruler { Ruler }
 import ./solid { Solid }
 import ./staircase { Staircase, max_steps, min_steps }
 import ./whole_number { WholeNumber }
-import ./wording { advice, block_name }
+import ./wording { advice, block_name, thinning_note }
 
 pub view Inspector(at: Int) {
   block = editor.current.blocks.get(at) else return
@@ -42,6 +42,9 @@ pub view Inspector(at: Int) {
       }
     </div>
     <p class="advice" class.caution={said.is_warning} role="status">{said.text}</p>
+    if block.pattern is :staircase(stairs) and thinning_note(editor.current.head, stairs) is some(note) {
+      <p class="advice" role="status">{note}</p>
+    }
   </section>
 }
 

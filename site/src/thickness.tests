@@ -184,3 +184,20 @@ test "the Macaw's thickest dashes share lines with their neighbors, and are stil
     expect traced_name(tab) == name and tab.is_visible("Staircase 1, at {x}, 59")
   }
 }
+
+test "a thickness that would run dashes together prints thinner and says so, until there's room" {
+  set_time_limit(120s)
+  full = "It's full: every nozzle has one separate mark."
+  why = "since thicker ones would touch. More steps would make room."
+  tab = open_thick("Macaw", 4)
+  enter(tab, "Steps", "2")
+  expect tab.texts(css(".advice")) == [full, "Its dashes print 3 dots thick, {why}"]
+  expect tab.value("Thickness") == "4" and tally(tab) == "1,440 of 1,440 nozzles tested"
+
+  tab.click("Head")
+  enter(tab, "Nozzle pitch", "1")
+  tab.click("Layout")
+  expect tab.texts(css(".advice")) == [full, "Its dashes print 1 dot thick, {why}"]
+  enter(tab, "Steps", "5")
+  expect tab.texts(css(".advice")) == [full]
+}

@@ -113,6 +113,16 @@ fn staircase_advice(head: Head, layers: [Layer], at: Int, stairs: Staircase) -> 
   }
 }
 
+// Says so if a staircase's dashes print thinner than its Thickness.
+pub fn thinning_note(head: Head, stairs: Staircase) -> Text? {
+  claim (result is none) == (stairs.due_thickness(head) == stairs.thickness)
+
+  printed = stairs.dash_thickness(head)
+  if printed == stairs.thickness { return none }
+  dots = printed.with_noun("dot", "dots")
+  "Its dashes print {dots} thick, since thicker ones would touch. More steps would make room."
+}
+
 fn patch_advice(head: Head, layer: Layer, rows: RowChoice) -> Advice {
   var left_out = List<Text>()
   for row in 0..head.rows.size {
