@@ -60,3 +60,15 @@ test "the drawing has a dot for each nozzle of a row" {
   )
   expect ((numbers[1] - numbers[0]) / numbers[2]).ceil() == 20.0
 }
+
+test "a long name has a clear space before the box for its ink" {
+  tab = open_builder()
+  for name in ["K1", "K"] { tab.type("Ink of {name}", "Light magenta") }
+  for (width, height) in [(1280, 800), (360, 740)] {
+    tab.resize(width, height)
+    label = css(".head-row b", text: "LM2")
+    (name, box) = (tab.bounding_box(label), tab.bounding_box("Ink of LM2"))
+    expect not tab.overflows_horizontally(label) and box.x - (name.x + name.width) >= 8.0
+    expect tab.bounding_box("Ink of C").x == box.x
+  }
+}
