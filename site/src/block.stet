@@ -71,6 +71,7 @@ pub fn Block.marks(self, head: Head) -> List<Mark> {
     dashes_stand_apart(result) and dashes_have_different_nozzles(result)
   }
 
+  claim @pattern is :staircase(_) or every mark in result { mark.thickness == 1 }
   claim if @pattern is :staircase(stairs) { result == stairs.marks(head, @area) }
   claim if @pattern is :solid(patch) { result == patch.marks(head, @area) }
   claim if @pattern is :ruler(ruler) { result == ruler.marks(head, @area) }

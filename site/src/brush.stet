@@ -63,7 +63,8 @@ pub fn Brush.draw(self, mark: Mark, pattern: Pattern) {
   (left, top) = (@left_of(F64(mark.x)), @top_of(mark.y))
   length = F64(mark.length) * @place.scale
   match pattern {
-    // A staircase's dashes are all equally thick, since a thinner one would look like a weak nozzle.
+    // A staircase's dashes are all equally thick, since a thinner one would look like a weak
+    // nozzle.
     :staircase(_) if not mark.is_label =>
       @pen.fill_rect(left, top.round(), length, @height_of(mark).ceil())
 

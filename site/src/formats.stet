@@ -27,7 +27,7 @@ pub fn write_dots_csv(head: Head, layers: [Layer], write: fn(Str), piece_lines: 
   var piece = "{dot_columns}\n", lines = 0
   for layer in layers {
     for mark in layer.marks {
-      for y in mark.y..mark.bottom() { piece.add(dot_lines(head, mark, y)) }
+      piece.add(dot_lines(head, mark))
       lines += mark.dot_count()
       if lines < piece_lines { continue }
       write(replace(edit piece, ""))
@@ -38,15 +38,26 @@ pub fn write_dots_csv(head: Head, layers: [Layer], write: fn(Str), piece_lines: 
   write(piece)
 }
 
-// The dots of a mark's run at `y`.
-fn dot_lines(head: Head, mark: Mark, y: Int) -> Text {
-  claim result == dots_along(mark, y).map(dot => dot_line(head, dot)).join("")
+fn dot_lines(head: Head, mark: Mark) -> Text {
+  claim result == dots_in(mark).map(dot => dot_line(head, dot)).join("")
+
+  var lines = List<Text>()
+  for y in mark.y..mark.bottom() {
+    invariant spell(lines, head, range_list(mark.y, y).flat_map(done => dots_along(mark, done)))
+
+    lines.append(lines_along(head, mark, y))
+  }
+
+  prove every at, line in lines { line == dot_line(head, dots_in(mark)[at]) }
+  lines.join("")
+}
+
+fn lines_along(head: Head, mark: Mark, y: Int) -> List<Text> {
+  claim spell(result, head, dots_along(mark, y))
 
   (head_x, head_y) = head_position(head, mark.nozzle, mark.x, y)
   (middle, end) = (",{y},{nozzle_fields(head, mark.nozzle)},", ",{head_y}\n")
-  lines = List.filled_by(mark.length, dot => "{mark.x + dot}{middle}{head_x + dot}{end}")
-  prove every at, line in lines { line == dot_line(head, dots_along(mark, y)[at]) }
-  lines.join("")
+  List.filled_by(mark.length, dot => "{mark.x + dot}{middle}{head_x + dot}{end}")
 }
 
 // This has a line for each line of each mark, which is that of its first dot and then its length.
@@ -57,16 +68,22 @@ pub fn runs_csv(head: Head, layers: [Layer]) -> Text {
 
   var csv = "{dot_columns},length\n"
   for layer in layers {
-    for mark in layer.marks {
-      nozzle = nozzle_fields(head, mark.nozzle)
-      for y in mark.y..mark.bottom() {
-        (head_x, head_y) = head_position(head, mark.nozzle, mark.x, y)
-        csv.add("{mark.x},{y},{nozzle},{head_x},{head_y},{mark.length}\n")
-      }
-    }
+    for mark in layer.marks { add_runs(edit csv, head, mark) }
   }
 
   csv
+}
+
+fn add_runs(edit csv: Text, head: Head, mark: Mark) {
+  claim csv == old csv + run_lines(head, mark)
+
+  nozzle = nozzle_fields(head, mark.nozzle)
+  for y in mark.y..mark.bottom() {
+    invariant csv == old csv + range_list(mark.y, y).flat_map(done => run_line(head, mark, done))
+
+    (head_x, head_y) = head_position(head, mark.nozzle, mark.x, y)
+    csv.add("{mark.x},{y},{nozzle},{head_x},{head_y},{mark.length}\n")
+  }
 }
 
 pub fn nozzles_csv(head: Head, entries: [Entry]) -> Text {

@@ -42,7 +42,8 @@ pub view Inspector(at: Int) {
       }
     </div>
     <p class="advice" class.caution={said.is_warning} role="status">{said.text}</p>
-    if block.pattern is :staircase(stairs) and thinning_note(editor.current.head, stairs) is some(note) {
+    if block.pattern is :staircase(stairs)
+        and thinning_note(editor.current.head, stairs) is some(note) {
       <p class="advice" role="status">{note}</p>
     }
   </section>

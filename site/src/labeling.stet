@@ -88,6 +88,8 @@ fn Label.marks(self, head: Head, area: Area) -> List<Mark> {
     mark.is_label and head.has(mark.nozzle) and mark.is_inside(area) and @encloses(mark)
   }
 
+  claim every mark in result { mark.thickness == 1 }
+
   row = labeling_row(head)
   strokes = caption(@text, @x - area.x, @y - area.y).map(stroke => (row, stroke))
   fill(head, area, strokes).map(mark => Mark { ..mark, is_label: true })

@@ -12,6 +12,7 @@ import ./row_choice { RowChoice }
 import ./stroke { fill }
 
 part labeling
+part thickening
 part truthful
 
 // A step needs one dot for its dash, and one for the gap after it.
@@ -56,14 +57,6 @@ pub fn Staircase.dash_thickness(self, head: Head) -> Thickness {
   }
 
   @thickness
-}
-
-pub spec fn Staircase.due_thickness(self, head: Head) -> Int {
-  shares_a_step = any row in 0..head.rows.size {
-    (@rows == :every_row or @rows == :only(row)) and head.rows[row].nozzles > @steps
-  }
-
-  if shares_a_step { min(@thickness, @steps * head.pitch - 1) } else { @thickness }
 }
 
 pub fn Staircase.least_width(self, head: Head) -> Int {
@@ -148,6 +141,11 @@ pub fn Staircase.marks(self, head: Head, area: Area) -> List<Mark> {
       or mark.y == top + head.rows[mark.nozzle.row].offset + mark.nozzle.index * head.pitch
   }
 
+  // All its dashes are equally thick, and its labels don't thicken.
+  claim every mark in result {
+    mark.thickness == if mark.is_label { 1 } else { @due_thickness(head) }
+  }
+
   claim never panics
   claim @has_labels or every mark in result { not mark.is_label }
   claim every mark in result {
@@ -159,6 +157,7 @@ pub fn Staircase.marks(self, head: Head, area: Area) -> List<Mark> {
   for label in @labels(head, area) {
     invariant every mark in lettering {
       mark.is_label
+        and mark.thickness == 1
         and head.has(mark.nozzle)
         and mark.is_inside(area)
         and every dash in dashes { are_separate(dash, mark) }
@@ -245,6 +244,10 @@ proof fn dashes_are_separate(stairs: Staircase, head: Head, area: Area, a: Nozzl
   require head.has(a) and head.has(b) and a != b
   require stairs.rows.has(a.row) and stairs.rows.has(b.row)
   claim are_separate(stairs.dash(head, area, a), stairs.dash(head, area, b))
+
+  if a.row != b.row or a.index % stairs.steps != b.index % stairs.steps { return }
+  prove (a.index - b.index).abs() >= stairs.steps
+  prove stairs.dash_thickness(head) < stairs.steps * head.pitch
 }
 
 proof fn dash_fits(stairs: Staircase, head: Head, area: Area, nozzle: Nozzle) {

@@ -1,6 +1,6 @@
 import ./area { Area, Extent, max_extent }
 import ./head { Head, RowIndex }
-import ./mark { Mark }
+import ./mark { Mark, row_prints_on }
 import ./solid { nozzle_for_line }
 
 // A stroke may stick out of its block, but not far.
@@ -30,6 +30,7 @@ pub fn fill(head: Head, area: Area, strokes: [(RowIndex, Stroke)]) -> List<Mark>
   }
 
   claim every (row, stroke) in strokes { is_filled(result, area, row, stroke) }
+  claim every (row, stroke) in strokes { is_printed(result, area, row, stroke) }
 
   var marks = List<Mark>()
   for (row, stroke) in strokes {
@@ -47,6 +48,7 @@ spec fn is_line_of(mark: Mark, area: Area, row: Int, stroke: Stroke) -> Bool {
   mark.nozzle.row == row
     and mark.x == area.x + stroke.x
     and mark.length == stroke.width
+    and mark.thickness == 1
     and stroke.y <= mark.y - area.y < stroke.y + stroke.height
 }
 
@@ -59,4 +61,14 @@ spec fn is_filled(marks: [Mark], area: Area, row: Int, stroke: Stroke) -> Bool {
         is_line_of(mark, area, row, stroke) and mark.y == area.y + line
       }
     }
+}
+
+// Whether the row prints on each dot of a stroke that's wholly within the area.
+spec fn is_printed(marks: [Mark], area: Area, row: Int, stroke: Stroke) -> Bool {
+  if stroke.x < 0 or stroke.y < 0 or not stroke.ends_by(area.width, area.height) { return true }
+  every x: Int {
+    every y: Int {
+      if stroke.covers(x, y) { row_prints_on(marks, row, area.x + x, area.y + y) }
+    }
+  }
 }

@@ -61,7 +61,7 @@ spec fn Staircase.is_placed(self, head: Head, area: Area, label: Label) -> Bool 
 }
 
 spec fn Label.encloses(self, mark: Mark) -> Bool {
-  @x <= mark.x and mark.end() <= @right() and @y <= mark.y < @y + numeral_height
+  @x <= mark.x and mark.end() <= @right() and @y <= mark.y and mark.bottom() <= @y + numeral_height
 }
 
 spec fn Label.is_apart_from(self, dash: Mark) -> Bool {
