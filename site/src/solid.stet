@@ -47,6 +47,7 @@ pub fn Solid.marks(self, head: Head, area: Area) -> List<Mark> {
   panels = @rows.panel_count(head)
   var marks = List<Mark>()
   for row in 0..head.rows.size {
+    // The stripes to the left are filled, and the rest is bare.
     invariant every x in area.x..area.x + area.width {
       done = match @rows {
         :every_row => row

@@ -247,6 +247,8 @@ proof fn dashes_are_separate(stairs: Staircase, head: Head, area: Area, a: Nozzl
 
   if a.row != b.row or a.index % stairs.steps != b.index % stairs.steps { return }
   prove (a.index - b.index).abs() >= stairs.steps
+
+  // Two nozzles share this step, so their dashes were thinned if they had to be.
   prove stairs.dash_thickness(head) < stairs.steps * head.pitch
 }
 

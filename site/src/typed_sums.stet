@@ -64,6 +64,7 @@ proof fn names_differ(head: Head, earlier: Size, row: Size) {
 
   ink = head.rows[row].ink
   if head.rows[earlier].ink == ink {
+    // Rows that share an ink have different numbers.
     prove head.rows[..earlier].count(it => it.ink == ink)
       < head.rows[..row].count(it => it.ink == ink)
   }
