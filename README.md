@@ -53,6 +53,7 @@ The head travels across the page, and its rows run down it. An exported dot is `
 - No chart within those limits is refused for its size. With 30 patches or rulers that each fill the largest page, or 40 labeled staircases of the largest head, a change takes several seconds. A chart of over 4 million dots can be exported as runs, but not dot by dot.
 - Only full staircases grow by themselves. The others warn when they leave marks out, and have "Fit to head".
 - A mark in the blank part of another block doesn't count as a test, though no ink touches it.
+- Thick dashes that have only a bare line or two between them can look solid on the screen until you zoom in.
 - A dead nozzle of the row that prints the labels takes lines out of them, which can make a digit hard to read. Marking it as missing shows the same damage on the screen.
 - A patch that's too narrow for its rows leaves some out, and its warning names them.
 - There's one saved chart. A sample or a file replaces it, and Undo lasts only until a reload or another tab's change. A browser that's killed may lose the last minute, and a reload loses a field that's still being typed in.
@@ -61,14 +62,16 @@ The head travels across the page, and its rows run down it. An exported dot is `
 
 ### Proved, for every head and layout
 
-**Staircases** (staircase.stet)
+**Staircases** (staircase.stet, thickening.stet)
 
-- **A full staircase gives every nozzle exactly one separate dash.** Full means that it uses every row, is as tall as the head, and has two dots of width for each step. With labels, it also has its gutters, and 38 more dots of height.
-- In any staircase, a nozzle of its rows has one dash if that fits, and no other nozzle has any. No two dashes touch, even at a corner, and each is at its nozzle's true height.
+- **A full staircase gives every nozzle exactly one separate dash.** Full means that it uses every row, is as tall as the head, and has two dots of width for each step. With labels, it also has its gutters, and 38 more dots of height. Without them, it has one more dot of height for each extra line of its dashes.
+- In any staircase, a nozzle of its rows has one dash if that fits whole, and no other nozzle has any. No two dashes touch, even at a corner, at any Thickness, and each one's top line is at its nozzle's true height.
+- A thick dash has the nozzle, left edge, length and top line that it has at Thickness 1. All of a staircase's dashes are as thick as "Thickness" says, and every other mark is one dot thick.
+- Dashes are thinned only if one more line would make two of them touch, in a block that held them all. There's a note just when they're thinned.
 
 **Labels and typed gaps** (labeling.stet, truthful.stet, gaps.stet, typed_sums.stet)
 
-- **Labels never lie.** In a panel, a flight's number plus a step's is the nozzle of the dash on that flight and under that step, in the row that's named. This is about each label's text and its place. Which labels are printed, and the shapes of their letters, are only tested.
+- **Labels never lie.** In a panel, a flight's number plus a step's is the nozzle of the dash whose top line is on that flight and under that step, in the row that's named. This is about each label's text and its place. Which labels are printed, and the shapes of their letters, are only tested.
 - **Typing that name and those numbers, as in "K2 17+3", names just that nozzle.** A list is accepted just when each of its entries is, and gives the nozzles of them all, which the head has. The other forms of entry are only tested.
 - **No label touches a dash of its staircase, or makes a nozzle count as tested.** A staircase with labels off prints none.
 
@@ -76,7 +79,7 @@ The head travels across the page, and its rows run down it. An exported dot is `
 
 - **A nozzle that fires only within solid patches is never counted as individually tested.** A nozzle counts just when it has a staircase's dash that no other block's rectangle touches, so rulers and labels don't count either. A tested nozzle therefore has a mark that no other ink on the page touches.
 - On a chart with a full staircase that no other block touches, every nozzle is reported as tested. The standard layout always has one. (arranging.stet)
-- A nozzle's count of firings is the number of dots in its marks, and it "never fires" just when that's 0.
+- A nozzle's count of firings is the number of dots in its marks, on all their lines, and it "never fires" just when that's 0.
 
 **Solid patches and rulers** (solid.stet, ruler.stet, vernier.stet)
 
@@ -108,7 +111,8 @@ The head travels across the page, and its rows run down it. An exported dot is `
 
 **Exports** (formats.stet, exported.stet)
 
-- The file of runs has one line for each mark, and each mark gives one line for each of its dots. In every line, the head's position puts the nozzle over its dot. A nozzle has as many of those dots as it has firings.
+- The file of runs has one line for each line of each mark, and each mark gives one line for each of its dots. In every line, the head's position puts the nozzle over its dot. A nozzle has as many of those dots as it has firings.
+- So **a thick dash is one nozzle's work, and every dot of it is counted and exported as that nozzle's.**
 
 The proofs stop at the values that these rules return. None covers a view, a handler, or what those pass to a rule.
 
@@ -125,7 +129,8 @@ On generated charts:
 - The words and figures of a staircase's advice, and the list of untested nozzles.
 - A change of the head leads to the fitting that's proved above, or to a new standard layout.
 - Where blocks end up after several staircases have taken their turns, against a plain model.
-- Every dot of a labeled staircase and its nozzle, against a plain model. Each nozzle can be typed by its name.
+- **At Thickness 1, a chart has the dots, counts and warnings that it had before there was a Thickness.** The samples and 300 small charts are compared with what that build gave.
+- Every dot of a labeled staircase and its nozzle, at any Thickness, against a plain model. Each nozzle can be typed by its name.
 - A chart file reads back as the same chart, and one with a damaged number is turned down with a reason, or works.
 
 On examples:
@@ -135,12 +140,13 @@ On examples:
 - How long an unlabeled staircase's dashes are, and which step each is on.
 - The shapes of the labels' digits and letters, their dropping out with a missing nozzle, and a traced dash's flight and step.
 - Typed runs, capitals and spaces, which entry a message names, and Undo of typed gaps or of the Labels switch.
-- A chart from before there were labels exports the same runs as it did.
+- A chart from before there were labels or a Thickness exports the same runs as it did.
+- The Thickness field's limits, its Undo and its copying, the words of its note, and how a thick dash is drawn and outlined.
 - Each missing nozzle leaves a streak in a patch, even where that's thinner than a pixel.
 - The keyboard traces what a click does. A press on the chart loses nothing that was typed, and a change of the head says how many missing nozzles it dropped.
 - A ruler's numerals, the reach that its length gives it, how much shorter its short ticks are, and the words of its advice and its readings.
 - The message about a staircase that found no room, and Undo of the room that was opened.
-- A message shows once at a time, and the Blocks list's rows keep their height.
+- A message shows once at a time, the Blocks list's rows keep their height, and a row's name is clear of the box for its ink.
 - Which reason a refused file is given.
 - Saving, opening, Undo, two tabs at once, a tab that missed a save, and drags that are interrupted.
 
@@ -151,7 +157,7 @@ It's all in site/src.
 | | |
 |-|-|
 | The rules, with no state | head, area, mark, row_choice, staircase, labeling, solid, ruler, stroke, lettering, block, layer, chart, coverage, tracing, gaps, grip, arranging, standard_layout, presets, report, wording, formats, refusal |
-| What rulers, labels, typed gaps, growing staircases and exports have to do, for their proofs | vernier, truthful, typed_sums, growth, exported |
+| What rulers, labels, thick dashes, typed gaps, growing staircases and exports have to do, for their proofs | vernier, truthful, thickening, typed_sums, growth, exported |
 | The state, and what changes it | editor, tracer, viewport, mode, pointing, block_actions, commands, messages |
 | The views | app and the rest. painter and brush draw on the canvas |
 
