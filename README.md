@@ -62,16 +62,20 @@ The head travels across the page, and its rows run down it. An exported dot is `
 
 ### Proved, for every head and layout
 
+The proofs cover what the rules work out, for a print on which every nozzle fires. How the page reads your clicks and keys, and how it shows or downloads the answers, is only tested.
+
+A mark is a dash, or one run of dots in a patch, a ruler or a label. Two marks are separate if there's even one bare dot between them.
+
 **Staircases** (staircase.stet, thickening.stet)
 
-- **A full staircase gives every nozzle exactly one separate dash.** Full means that it uses every row, is as tall as the head, and has two dots of width for each step. With labels, it also has its gutters, and 38 more dots of height. Without them, it has one more dot of height for each extra line of its dashes.
-- In any staircase, a nozzle of its rows has one dash if that fits whole, and no other nozzle has any. No two dashes touch, even at a corner, at any Thickness, and each one's top line is at its nozzle's true height.
-- A thick dash has the nozzle, left edge, length and top line that it has at Thickness 1. All of a staircase's dashes are as thick as "Thickness" says, and every other mark is one dot thick.
-- Dashes are thinned only if one more line would make two of them touch, in a block that held them all. There's a note just when they're thinned.
+- **A full staircase gives every nozzle exactly one separate dash,** though another block can still spoil it. Full means that it uses every row, is as tall as the head, and has two dots of width for each step. With labels, it also has its gutters, and 38 more dots of height. Without them, it has one more dot of height for each extra line of its dashes.
+- In any staircase, a nozzle of its rows has one dash if that fits whole, and no other nozzle has any. No two of its dashes touch, even at a corner, at any Thickness, and each one's top line is at its nozzle's true height.
+- A thick dash has the nozzle, left edge, length and top line that it has at Thickness 1. Every other mark is one dot thick.
+- A staircase's dashes print at its Thickness, unless two on one step would touch. Then they all print as thick as they can without touching, and there's a note. That's so even if the block is too short to hold both.
 
 **Labels and typed gaps** (labeling.stet, truthful.stet, gaps.stet, typed_sums.stet)
 
-- **Labels never lie.** In a panel, a flight's number plus a step's is the nozzle of the dash whose top line is on that flight and under that step, in the row that's named. This is about each label's text and its place. Which labels are printed, and the shapes of their letters, are only tested.
+- **Labels never lie.** In a panel, a flight's number plus a step's is the nozzle of the dash whose top line is on that flight and under that step, in the row that's named. Each label's text and place are proved. Which labels are printed, and that their dots spell that text, are only tested.
 - **Typing that name and those numbers, as in "K2 17+3", names just that nozzle.** A list is accepted just when each of its entries is, and gives the nozzles of them all, which the head has. The other forms of entry are only tested.
 - **No label touches a dash of its staircase, or makes a nozzle count as tested.** A staircase with labels off prints none.
 
@@ -84,17 +88,18 @@ The head travels across the page, and its rows run down it. An exported dot is `
 **Solid patches and rulers** (solid.stet, ruler.stet, vernier.stet)
 
 - A patch prints each of its dots once, with the right nozzle of its stripe's row. One that has fewer dots of width than rows is still filled, so some rows get no stripe, and it warns of that.
-- Take a ruler that's at least 56 dots long and 4 deep, as any with no warning is. **Whatever the size of the error, a reading that counts is the true error, and every error within its reach gives one.** Any dot of that pair of ticks reads as that error. This is about the ruler's own ink, with every nozzle firing, and an error of whole dots along its length.
+- **On a ruler with no warning, whatever the size of the error, a reading that counts is the true error, and every error within its reach gives one.** This is for an error of whole dots along the ruler. It's proved that the right pair of ticks lines up, and that any dot of that pair traces to that error. The numerals beside the ticks, the words "left", "right", "above" and "below", and how far a ruler reaches are only tested.
 
 **Blocks** (chart.stet, block.stet, grip.stet, arranging.stet, growth.stet)
 
 - **Blocks are on whole dots, and their marks are generated from where they are now.** Positions are whole numbers by their type, and a chart stores no marks. Every block is on the page, and its marks are inside it and belong to nozzles that the head has.
 - In a drag, the edges that are held move by the distance dragged, until they meet the page's edge or leave one dot. Nothing else in the chart changes.
-- When a row is removed, just its own missing nozzles and the blocks that name it go, and the rest stay with their rows.
+- When a row is removed, just its own missing nozzles and the blocks that name it go, and the rest stay with their rows. A standard layout is then made afresh.
 - When a layout of your own is fitted to a changed head, each full staircase stays full and never shrinks. Other blocks keep their sizes and their order, and move only right or down. If no staircase has to grow, nothing changes.
 - When one staircase is fitted, room is opened just if a block is in its way and the largest page can hold the result. The blocks and the page then change exactly as "A growing staircase" says. Otherwise no other block moves.
-- **When room is opened for a staircase, no two blocks touch that didn't touch before, or overlap that didn't overlap before.** After several have grown, two blocks newly touch or overlap only if one is a staircase that's reported as running under others, and each that's reported has run into a block.
-- Switching labels on never shrinks a staircase, and leaves it full if it uses every row. It's reported just when blocks newly touch or overlap. Switching them off moves and resizes nothing.
+- **When room is opened for a staircase, no two blocks touch that didn't touch before, or overlap that didn't overlap before.** A block that it already overlapped can come to spoil more of its dashes.
+- After several staircases have grown, two blocks newly touch or overlap only if one of them is reported as running under others. Each staircase that's reported has run into a block.
+- Switching labels on never shrinks a staircase, and leaves it full if it uses every row. It's reported as running under others just when blocks newly touch or overlap. Switching them off moves and resizes nothing.
 - A new block touches no other if the largest page has room for it, with a margin, to the right of them all or below them all. Otherwise it may go in the corner, on top of them.
 - Marking a nozzle as missing or working, or several as missing, changes nothing else.
 - No chart can crash the generating of its marks, the standard layout, the fitting of a staircase, or the placing of a block on a page that has fewer than 40.
@@ -102,7 +107,8 @@ The head travels across the page, and its rows run down it. An exported dot is `
 **Tracing** (tracing.stet)
 
 - Tracing a dot finds the nearest mark within reach, if there is one. Any dot of a separate mark traces to that mark's nozzle.
-- If a trace calls a mark separate, no other ink touches it, and its nozzle counts as tested. The mark that's shown for a nozzle is its own. It's a separate one just when the nozzle is tested, and there's none just when it never fires. It's a dash if the nozzle has one, and a label only if it prints nothing else.
+- If a trace calls a mark separate, no other ink touches it, and its nozzle counts as tested.
+- A nozzle that you choose is shown by one of its own marks, unless it never fires. That's a separate dash just when the nozzle is tested. Otherwise it's a spoiled dash if it has one, and a label only if it prints nothing else.
 
 **Warnings** (wording.stet)
 
@@ -111,10 +117,8 @@ The head travels across the page, and its rows run down it. An exported dot is `
 
 **Exports** (formats.stet, exported.stet)
 
-- The file of runs has one line for each line of each mark, and each mark gives one line for each of its dots. In every line, the head's position puts the nozzle over its dot. A nozzle has as many of those dots as it has firings.
-- So **a thick dash is one nozzle's work, and every dot of it is counted and exported as that nozzle's.**
-
-The proofs stop at the values that these rules return. None covers a view, a handler, or what those pass to a rule.
+- **A thick dash is one nozzle's work, and every dot of it is counted and exported as that nozzle's.** The counts and the numbers that place each dot are proved. How a nozzle's ink, row and number are written, and that the file of dots gathers every mark's lines, are only tested.
+- The file of runs has one entry for each line of each mark, and each mark gives one entry for each of its dots. In every entry, the head's position puts the nozzle over its dot. A nozzle has as many of those dots as it has firings.
 
 ### Checked as it runs
 
