@@ -1,4 +1,4 @@
-import test_tabs { css }
+import test_tabs { BrowserTab, css }
 import ./page_helpers {
   click_dot, enter, open_builder, open_layout, open_trace, pixel_of, point_at_dot, traced_name,
   when_it_counts,
@@ -121,6 +121,40 @@ test "any change of the head lets go of a trace, whether it began with a mark or
 
   tab.click("Trace")
   expect traced_name(tab) == ""
+}
+
+fn move_the_staircase_down(tab: BrowserTab) {
+  for target in ["Layout", "Solid patch 1", "Delete", "Staircase 1"] { tab.click(target) }
+  enter(tab, "Top", "60")
+  tab.click("Trace")
+}
+
+test "moving a block ends the trace of a clicked place, and Undo doesn't bring it back" {
+  tab = open_trace()
+  click_dot(tab, 275.0, 134.0)
+  expect traced_name(tab) == "K2-20"
+  move_the_staircase_down(tab)
+  expect traced_name(tab) == ""
+  for _ in 0..2 {
+    tab.click("Undo")
+    expect traced_name(tab) == "" and tab.is_visible("Trace a mark")
+  }
+}
+
+test "a nozzle that was chosen by name is traced to its dash's new place" {
+  tab = open_trace()
+  enter(tab, "Gaps", "K2-20")
+  move_the_staircase_down(tab)
+  expect traced_name(tab) == "K2-20" and tab.is_visible("Staircase 1, at 275, 166")
+}
+
+test "marking a nozzle, changing tabs and resizing the page end no trace" {
+  tab = open_trace()
+  click_dot(tab, 275.0, 134.0)
+  for target in ["Mark as missing", "Layout"] { tab.click(target) }
+  enter(tab, "Page width", "900")
+  tab.click("Trace")
+  expect traced_name(tab) == "K2-20"
 }
 
 test "a nozzle whose first dash is hidden is shown by its clear one" {
