@@ -1,0 +1,100 @@
+import json
+import random
+import test_tabs { BrowserTab, css, wait }
+import ./arranging { standard_chart }
+import ./chart { Chart }
+import ./page_helpers { enter, open_trace, traced_name }
+import ./presets
+
+with test_tabs
+
+// Each way in which the chart can change under a trace, and some that leave its blocks alone.
+type Step =
+  | change_tabs
+  | mark
+  | resize_page
+  | move_block
+  | add_steps
+  | add_block
+  | delete_block
+  | change_head
+  | undo
+  | redo
+  | open_same_file
+  | open_other_file
+  | mark_elsewhere
+  | move_elsewhere
+  | move_unheard
+
+fn saved_chart(tab: BrowserTab) -> Chart {
+  text = tab.stored(:local, "chart") else return standard_chart(presets.all[0].head)
+  json.decode<Chart>(text)
+}
+
+fn open_file(tab: BrowserTab, chart: Chart) {
+  tab.add_file("mine.json", "application/json", json.encode(chart).bytes)
+  tab.type(css("input[type=file]"), "mine.json")
+}
+
+fn in_panel(tab: BrowserTab, path: [Str], field: Str, number: Int) {
+  for target in path { tab.click(target) }
+  enter(tab, field, "{number}")
+}
+
+fn take_step(tab: BrowserTab, step: Step) {
+  chart = saved_chart(tab)
+  var moved = copy chart, marked = copy chart
+  moved.drag(0, :body, 0, 4)
+  marked.set_missing(Nozzle { row: 4, index: 0 }, not chart.missing.any(it => it.row == 4))
+
+  match step {
+    :change_tabs => for target in ["Head", "Layout"] { tab.click(target) }
+    :mark => tab.press("m")
+    :resize_page => in_panel(tab, ["Layout"], "Page width", chart.paper.width + 1)
+    :move_block => in_panel(tab, ["Layout", "Staircase 1"], "Top", moved.blocks[0].area.y)
+    :add_steps => in_panel(tab, ["Layout", "Staircase 1"], "Steps", 9)
+    :add_block => for target in ["Layout", "Add a ruler"] { tab.click(target) }
+    :delete_block => for target in ["Layout", "Solid patch 1", "Delete"] { tab.click(target) }
+    :change_head => in_panel(tab, ["Head"], "Nozzle pitch", 3)
+    :undo => tab.press("ctrl+z")
+    :redo => tab.press("ctrl+shift+z")
+    :open_same_file => open_file(tab, chart)
+    :open_other_file => open_file(tab, moved)
+    :mark_elsewhere => tab.store(:local, "chart", json.encode(marked))
+    :move_elsewhere => tab.store(:local, "chart", json.encode(moved))
+    :move_unheard => {
+      tab.store(:local, "chart", json.encode(moved), is_heard: false)
+      tab.press("m")
+    }
+  }
+
+  wait(100ms)
+  tab.click("Trace")
+}
+
+test "a trace keeps its nozzle until the head changes, or the blocks do under a place" {
+  set_time_limit(120s)
+  tab = open_trace()
+  is_by_name = each(false, true)
+  var dice = random.new(each(1, 2)), steps: List<Step> = Step.all
+  dice.shuffle(edit steps)
+
+  // The last steps make sure that Undo and Redo have something to do.
+  for step in steps + [:move_block, :undo, :redo, :mark, :undo, :redo] {
+    if traced_name(tab) == "" {
+      if is_by_name {
+        tab.click(css(`[data-tip^="K2-20:"]`))
+      } else {
+        tab.type("Left", "275")
+        enter(tab, "Top", "134")
+        tab.click("Trace")
+      }
+    }
+
+    (name, before) = (traced_name(tab), saved_chart(tab))
+    take_step(tab, step)
+    after = saved_chart(tab)
+    stays = after.head == before.head and (is_by_name or after.blocks == before.blocks)
+    expect name != "" and (step, traced_name(tab)) == (step, if stays { name } else { "" })
+  }
+}
