@@ -11,7 +11,7 @@ A web page that fits nozzle checks and alignment patterns to an inkjet head that
 
 1. **Head.** Describe the rows, their inks and their spacing, or pick a sample. Until you change the layout, it's made afresh for each change of the head. After that, full staircases grow so as to stay full.
 2. **Layout.** Add staircases, solid patches and alignment rulers, and drag or resize them. The map under the page shows how often each nozzle fires, and which are left untested.
-3. **Trace.** Click the mark that's missing from your print, to see whose it is. Mark that nozzle as missing, and the chart on the screen gets the gaps and streaks that your print should have. Click a ruler's tick to learn what it means if that pair lines up. Without a pointer, type the mark's place, or type the gaps as the print's labels name them. A change of the head ends a trace.
+3. **Trace.** Click the mark that's missing from your print, to see whose it is. Mark that nozzle as missing, and the chart on the screen gets the gaps and streaks that your print should have. Click a ruler's tick to learn what it means if that pair lines up. Without a pointer, type the mark's place, or type the gaps as the print's labels name them. A change of the head ends a trace. A trace of a clicked or typed place also ends when the blocks change, even by Undo, a file or another tab, but a nozzle that you chose by name stays traced.
 
 **Labels.** A staircase with Labels on prints the names of its own nozzles. A flight is one run down the steps, and a gap beside flight 17 and under step 3 is nozzle 20. They're on in the standard layout and in a new staircase, which is 160 dots wide for each row. A chart from before there were labels opens with them off, as a layout of your own.
 
@@ -132,6 +132,7 @@ On generated charts:
 - The three CSV files are read back, and agree with each other and with the chart. This covers what the proofs leave out: the names of inks, rows and nozzles, the joining of the dots' lines into a file, and the text of the nozzle report.
 - The words and figures of a staircase's advice, and the list of untested nozzles.
 - A change of the head leads to the fitting that's proved above, or to a new standard layout.
+- A trace keeps its nozzle or ends, through shuffled edits, Undo, Redo, files and other tabs' saves.
 - Where blocks end up after several staircases have taken their turns, against a plain model.
 - **At Thickness 1, a chart has the dots, counts and warnings that it had before there was a Thickness.** The samples and 300 small charts are compared with what that build gave.
 - Every dot of a labeled staircase and its nozzle, at any Thickness, against a plain model. Each nozzle can be typed by its name.

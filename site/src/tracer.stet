@@ -112,3 +112,10 @@ task let_go {
 
   clear()
 }
+
+// With other blocks, the same dot may be another nozzle's.
+task let_go_of_spot {
+  restart on editor.current.blocks
+
+  if @question is :spot(_, _) { clear() }
+}
