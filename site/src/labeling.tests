@@ -47,6 +47,27 @@ test "where steps are close together, only some are numbered" {
   expect numbers(labeled(32).labels(kestrel, area), 4) == ("1 33", "0 4 8 12 16 20 24 28")
 }
 
+// The numbers of K1's steps in the Kestrel's standard staircase, and the left edge of each.
+fn step_numbers(steps: Steps) -> Text {
+  labels = labeled(steps).labels(kestrel, Area { x: 28, y: 28, width: 800, height: 229 })
+  own = labels.filter(label => label.row == 0 and label.legend is :step(_))
+  own.map(label => "{label.text} at {label.x}").join(", ")
+}
+
+test step_numbers {
+  11 => "0 at 60, 2 at 82, 4 at 104, 6 at 126, 8 at 148"
+  12 => "0 at 60, 2 at 80, 4 at 100, 6 at 120, 8 at 140, 10 at 160"
+  16 => "0 at 60, 3 at 84, 6 at 108, 9 at 132, 12 at 156"
+  32 => "0 at 60, 5 at 80, 10 at 100, 15 at 120, 20 at 140, 25 at 160"
+}
+
+test "step numbers are 16 dots apart up to 11 steps, and 20 from 12 on" {
+  // Each step is 4 dots wide.
+  (steps, due) = each((11, "0 4 8"), (12, "0 5"))
+  area = Area { x: 0, y: 0, width: 5 * (32 + 4 * steps), height: 229 }
+  expect numbers(labeled(steps).labels(kestrel, area), 0).1 == due
+}
+
 test "a number that would pass the bottom of the block is left out whole" {
   marks = labeled(8).marks(kestrel, Area { x: 28, y: 28, width: 800, height: 199 })
   expect ink_within(marks, Area { x: 28, y: 200, width: 32, height: 40 }) == (42, 55, 216, 225)
