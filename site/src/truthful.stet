@@ -44,6 +44,20 @@ spec fn Staircase.tell_the_truth(
   }
 }
 
+// Two step numbers of a staircase have at least 6 bare dots between them, where two digits of one
+// number have 2.
+pub proof fn step_numbers_stand_apart(
+  stairs: Staircase,
+  head: Head,
+  area: Area,
+  a: Label,
+  b: Label,
+) {
+  require stairs.labels(head, area).has(a) and stairs.labels(head, area).has(b)
+  require a.legend is :step(_) and b.legend is :step(_) and a != b
+  claim a.right() + 6 <= b.x or b.right() + 6 <= a.x
+}
+
 // Whether a label is where README.md puts it, and says what it should.
 spec fn Staircase.is_placed(self, head: Head, area: Area, label: Label) -> Bool {
   left = @panel_left(head, area, label.row)
