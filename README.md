@@ -17,7 +17,7 @@ A web page that fits nozzle checks and alignment patterns to an inkjet head that
 
 - Each row's panel is a gutter of 32 dots and then its steps, which share the width that the gutters leave. Dashes sit 28 dots lower, and a full staircase has 10 more beneath the head.
 - The row's name is at its panel's top left corner. Steps are numbered from 0, at their left edges and 14 dots down. A flight has its first nozzle's number in the gutter, with its top level with that dash, and 4 bare dots before the first step.
-- Where flights are under 12 dots apart, or steps under 16, only every second, third or so is numbered. A label that would pass the edge of its panel or block is left out whole, and so is the number of a flight or step with no dash.
+- Where flights are under 12 dots apart, or steps under 16, only every second, third or so is numbered. In a staircase of 12 steps or more, numbered steps are at least 20 dots apart. A label that would pass the edge of its panel or block is left out whole, and so is the number of a flight or step with no dash.
 - The first black row prints the labels, or else the first row, as it would a patch. Their dots count as firings, are exported, and drop out with a missing nozzle. They test nothing, and a staircase's warnings count only dashes.
 - Switching labels on fits the block to the head without shrinking it, and opens room, in one Undo. Switching them off keeps its size.
 - A traced dash shows its flight and step, as "17 + 3". A nozzle that you choose is shown by a dash if it has one, and by a label only if it prints nothing else.
@@ -76,6 +76,7 @@ A mark is a dash, or one run of dots in a patch, a ruler or a label. Two marks a
 **Labels and typed gaps** (labeling.stet, truthful.stet, gaps.stet, typed_sums.stet)
 
 - **Labels never lie.** In a panel, a flight's number plus a step's is the nozzle of the dash whose top line is on that flight and under that step, in the row that's named. Each label's text and place are proved. Which labels are printed, and that their dots spell that text, are only tested.
+- **Two step numbers of a staircase have at least 6 bare dots between them.** Another block can still print there.
 - **Typing that name and those numbers, as in "K2 17+3", names just that nozzle.** A list is accepted just when each of its entries is, and gives the nozzles of them all, which the head has. The other forms of entry are only tested.
 - **No label touches a dash of its staircase, or makes a nozzle count as tested.** A staircase with labels off prints none.
 

@@ -10,6 +10,7 @@ const flight_number_gap = 4
 
 // Numbers that were any closer than these would run together.
 const least_step_spacing = 16
+const least_two_digit_spacing = 20
 const least_flight_spacing = 12
 
 // A flight goes by its first nozzle's number, which counts from 1.
@@ -54,13 +55,20 @@ fn Staircase.holds(self, head: Head, area: Area, label: Label) -> Bool {
     and label.y + numeral_height <= area.bottom()
 }
 
+// How many steps it is from one numbered step to the next. It takes 12 steps for a number to come
+// after one that has two digits.
+fn Staircase.steps_apart(self, head: Head, area: Area) -> Int {
+  spacing = if @steps >= 12 { least_two_digit_spacing } else { least_step_spacing }
+  spacing.ceil_div(@step_width(head, area))
+}
+
 // A number goes with the first dash of its step or its flight. If that doesn't fit, no other does.
 fn Staircase.labels(self, head: Head, area: Area) -> List<Label> {
   claim every label in result { @is_placed(head, area, label) and @holds(head, area, label) }
   claim never panics
 
   if not @has_labels { return [] }
-  steps_apart = least_step_spacing.ceil_div(@step_width(head, area))
+  steps_apart = @steps_apart(head, area)
   flights_apart = least_flight_spacing.ceil_div(@steps * head.pitch)
 
   var labels = List<Label>()

@@ -44,7 +44,7 @@ test "where flights are close together, only some are numbered" {
 test "where steps are close together, only some are numbered" {
   area = Area { x: 28, y: 28, width: 800, height: 229 }
   expect labeled(32).dashes(kestrel, area).all(dash => dash.length == 3)
-  expect numbers(labeled(32).labels(kestrel, area), 4) == ("1 33", "0 4 8 12 16 20 24 28")
+  expect numbers(labeled(32).labels(kestrel, area), 4) == ("1 33", "0 5 10 15 20 25")
 }
 
 // The numbers of K1's steps in the Kestrel's standard staircase, and the left edge of each.
@@ -132,7 +132,7 @@ fn model_drops(it: Sample) -> (List<Drop>, List<Drop>) {
 
   step = max((area.width - 32 * rows.size) / (rows.size * steps), 2)
   var every_step = 1, every_flight = 1, printer = 0
-  while every_step * step < 16 { every_step += 1 }
+  while every_step * step < if steps >= 12 { 20 } else { 16 } { every_step += 1 }
   while every_flight * steps * head.pitch < 12 { every_flight += 1 }
   for row in reverse 0..head.rows.size {
     if head.rows[row].ink == :black { printer = row }

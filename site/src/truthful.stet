@@ -56,6 +56,12 @@ pub proof fn step_numbers_stand_apart(
   require stairs.labels(head, area).has(a) and stairs.labels(head, area).has(b)
   require a.legend is :step(_) and b.legend is :step(_) and a != b
   claim a.right() + 6 <= b.x or b.right() + 6 <= a.x
+
+  if a.x <= b.x {
+    number_clears_the_next(stairs, head, area, a, b)
+  } else {
+    number_clears_the_next(stairs, head, area, b, a)
+  }
 }
 
 // Whether a label is where README.md puts it, and says what it should.
@@ -65,6 +71,7 @@ spec fn Staircase.is_placed(self, head: Head, area: Area, label: Label) -> Bool 
     :name => label.text == head.row_name(label.row) and (label.x, label.y) == (left, area.y)
     :step(number) => label.text == "{number}"
       and number < @steps
+      and number % @steps_apart(head, area) == 0
       and (label.x, label.y) == (left + 32 + number * @step_width(head, area), area.y + 14)
     :flight(first) => label.text == "{first}"
       and first >= 1
@@ -108,6 +115,20 @@ proof fn numbers_add_up(
   prove step.row == nozzle.row
   prove number == nozzle.index % stairs.steps
   prove first - 1 <= nozzle.index < first - 1 + stairs.steps
+}
+
+proof fn number_clears_the_next(stairs: Staircase, head: Head, area: Area, a: Label, b: Label) {
+  require stairs.is_placed(head, area, a) and stairs.holds(head, area, a)
+  require stairs.is_placed(head, area, b) and stairs.holds(head, area, b)
+  require a.legend is :step(_) and b.legend is :step(_) and a != b and a.x <= b.x
+  claim a.right() + 6 <= b.x
+
+  (:step(first), :step(next)) = (a.legend, b.legend) else return
+  if a.row != b.row { return }
+  prove first < next
+  prove next - first >= stairs.steps_apart(head, area)
+  prove b.x - a.x >= if stairs.steps >= 12 { 20 } else { 16 }
+  prove caption_width(a.text) == if first < 10 { 6 } else { 14 }
 }
 
 // Names and steps' numbers are above every dash, and flights' numbers are in the gutters.
