@@ -2,7 +2,7 @@
 // a solid patch, and rulers that compare each row with the first.
 import ./area { Area, are_apart, largest_paper }
 import ./block { Block }
-import ./head { Head }
+import ./head { Head, Nozzle }
 import ./ruler { Ruler }
 import ./solid { Solid }
 import ./staircase { Staircase }
@@ -39,6 +39,15 @@ pub fn standard_blocks(head: Head) -> List<Block> {
     Block { pattern: :staircase(standard_stairs), area: stairs },
     Block { pattern: :solid(Solid {}), area: patch },
   ] + rulers
+}
+
+// Any dead nozzle leaves a streak in the standard patch, unless the largest page is too short.
+pub proof fn the_standard_patch_uses_every_nozzle(head: Head, nozzle: Nozzle) {
+  require head.has(nozzle)
+
+  spec patch = standard_blocks(head)[1]
+  claim patch.pattern is :solid(_)
+  claim patch.area.bottom() == 7200 - 28 or any mark in patch.marks(head) { mark.nozzle == nozzle }
 }
 
 // The rulers that measure across are in two columns, and the blocks beside them are as tall.
