@@ -30,6 +30,8 @@ A web page that fits nozzle checks and alignment patterns to an inkjet head that
 - **Dashes never get so thick that they touch.** Two on the same step are steps × pitch dots apart. If that's no more than the Thickness, and one of the staircase's rows has more nozzles than there are steps, all its dashes print one dot thinner than that distance, and a note says so. The Thickness is kept, and prints in full once there are more steps or a larger pitch. So the Macaw at 2 steps prints a Thickness of 4 as 3.
 - Labels, patches and rulers don't thicken.
 
+**Solid patches.** Each nozzle prints as many lines of its row's stripe as the pitch, so the standard patch is as tall as the longest row's nozzles times the pitch. It's never shorter than the rulers beside it, or than 148 dots, and it stops 28 dots from the bottom of the largest page. A saved chart keeps its blocks, so one whose patch is shorter than that is a layout of your own.
+
 **Typing gaps.** Separate them by commas: "K2 17+3", "K2-20", or a rising run such as "C-5 to 7". A space or a hyphen follows the row's name. Capitals, extra spaces, spare commas and repeats don't matter. Enter adds them all to the missing nozzles, in one Undo, and traces the first. If an entry can't be read, or names a row or a nozzle that the head lacks, nothing changes, the text stays, and a message names the first such entry. A run's ends are plain numbers, since "1+3 to 5" could end at a step or at a nozzle.
 
 **A growing staircase.** When a change of the head, "Fit to head" or switching labels on would make a staircase run into a block, room is opened for it. It runs into one that it touches and didn't touch before, or that it overlaps and only met before, at an edge or a corner. Blocks touch unless there's bare paper between them. One that it already overlaps isn't a reason to open room.
@@ -89,6 +91,7 @@ A mark is a dash, or one run of dots in a patch, a ruler or a label. Two marks a
 **Solid patches and rulers** (solid.stet, ruler.stet, vernier.stet)
 
 - A patch prints each of its dots once, with the right nozzle of its stripe's row. One that has fewer dots of width than rows is still filled, so some rows get no stripe, and it warns of that.
+- **Every nozzle prints in the standard patch,** unless that ends 28 dots from the bottom of the largest page.
 - **On a ruler with no warning, whatever the size of the error, a reading that counts is the true error, and every error within its reach gives one.** This is for an error of whole dots along the ruler. It's proved that the right pair of ticks lines up, and that any dot of that pair traces to that error. The numerals beside the ticks, the words "left", "right", "above" and "below", and how far a ruler reaches are only tested.
 
 **Blocks** (chart.stet, block.stet, grip.stet, arranging.stet, growth.stet)

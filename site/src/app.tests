@@ -35,10 +35,10 @@ test "the sample tests all its nozzles, and their firings are counted" {
   expect tab.texts(css(".coverage h2")) == ["240 of 240 nozzles tested"]
   expect tab.texts(css(".legend li")) == ["Tested 240", "Fires, but untested 0", "Never fires 0"]
 
-  // Cyan has 48 dashes of 15 dots, a stripe of 45 by 148, a tick of 2 by 23, and 10 of 2 by 15.
-  expect tab.texts(css(".total"))[2] == "7,726"
+  // Cyan has 48 dashes of 15 dots, a stripe of 45 by 192, a tick of 2 by 23, and 10 of 2 by 15.
+  expect tab.texts(css(".total"))[2] == "9,706"
   expect tab.count(css(`[data-tip="C-1: 195 dots. Tested."]`)) == 1
-  expect tab.count(css(`[data-tip="C-48: 15 dots. Tested."]`)) == 1
+  expect tab.count(css(`[data-tip="C-48: 195 dots. Tested."]`)) == 1
 }
 
 test "a nozzle's bar is in proportion to its firings" {

@@ -39,6 +39,12 @@ test "the standard chart suits the presets and the largest head, and has no bloc
   }
 }
 
+test "the standard patch is as tall as its longest row needs, and the page holds it" {
+  charts = presets.all.map(preset => standard_chart(preset.head))
+  expect charts.map(chart => (chart.blocks[1].area.height, chart.paper.height))
+    == [(192, 505), (148, 395), (270, 660), (360, 841)]
+}
+
 test "the standard layout follows the head" {
   var chart = standard_chart(tiny_head())
   expect change_head(edit chart, it => it.set_head(largest_head())).is_empty()

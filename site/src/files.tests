@@ -14,11 +14,11 @@ test "every dot is exported, even those of a missing nozzle" {
   tab.click("Export")
 
   // Of these, 3,812 are the labels'.
-  expect tab.is_visible("CSV of 46,108 dots, each with its nozzle")
+  expect tab.is_visible("CSV of 55,964 dots, each with its nozzle")
   tab.press("escape")
 
   dots = exported(tab, "Dot coordinates")
-  expect dots.name == "Kestrel-dots.csv" and dots.text().lines().size == 1 + 46_108
+  expect dots.name == "Kestrel-dots.csv" and dots.text().lines().size == 1 + 55_964
   expect dots.text().contains("\n595,132,magenta,M,20,547,56\n")
   expect exported(tab, "Runs of dots").text().contains("\n588,132,magenta,M,20,540,56,15\n")
   expect exported(tab, "Nozzle report").text().contains("\nmagenta,M,20,195,true,true\n")
@@ -95,7 +95,7 @@ test "each kind of fault in a file is given as its reason" {
       `"thickness":5`,
       "breaks a limit: blocks[0].pattern.thickness must be 1 to 4",
     ),
-    (`"height":461`, `"height":432`, "has a block off the page"),
+    (`"height":505`, `"height":476`, "has a block off the page"),
     (`"compared":1`, `"compared":5`, "names a row that its head lacks"),
     (`"missing":[]`, `"missing":[{"row":0,"index":48}]`, "names a nozzle that its head lacks"),
   ] {
@@ -148,7 +148,9 @@ test "an older chart has its old dots until labels are switched on, and again af
   tab.click("Labels")
   expect selected_area(tab) == "28 28 800 229" and tab.is_checked("Labels")
   expect tab.value("Page height") == "461" and tab.is_disabled("Fit to head")
-  expect tab.is_disabled("Standard layout")
+
+  // Its patch is still the shorter one.
+  expect tab.is_enabled("Standard layout")
   expect exported(tab, "Runs of dots").text().contains("\n268,134,black,K2,20,252,56,15\n")
 
   tab.click("Undo")

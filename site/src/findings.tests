@@ -16,7 +16,7 @@ test "a missing nozzle is listed, and leaves its streak in the solid patch" {
   tab.reload()
   tab.click("Trace")
   expect tab.texts(css(".findings button")) == ["C-48", "M-20"]
-  expect tab.has_text(css("#losses"), "That's 2 nozzles, and 210 dots of this chart.")
+  expect tab.has_text(css("#losses"), "That's 2 nozzles, and 390 dots of this chart.")
   expect tab.count(css(`.missing[data-tip^="M-20:"]`)) == 1 and tab.count(css(".missing")) == 2
 
   // M-20 prints the patch's lines 361 to 364.
@@ -117,10 +117,10 @@ fn open_macaw_without(indexes: [NozzleIndex]) -> BrowserTab {
   tab
 }
 
-// How many blank lines there are at `x` in the Macaw's patch, which is on lines 453 to 776.
+// How many blank lines there are at `x` in the Macaw's patch, which is on lines 453 to 812.
 fn count_streaks(tab: BrowserTab, x: F64) -> Int {
   wait(100ms)
-  ((left, top), (_, bottom)) = (pixel_of(tab, x, 458.0), pixel_of(tab, x, 768.0))
+  ((left, top), (_, bottom)) = (pixel_of(tab, x, 458.0), pixel_of(tab, x, 804.0))
   height = (bottom - top).to_int() else panic("the patch isn't drawn")
   var streaks = 0, was_blank = false
   for down in 0..height {
@@ -140,10 +140,10 @@ test "a missing nozzle's streak shows on a phone" {
 
 test "at any size, each missing nozzle leaves one streak, in its own row's stripe" {
   set_time_limit(120s)
-  tab = open_macaw_without([9, 22, 36, 51, 67, 84, 102, 121, 141])
+  tab = open_macaw_without([9, 22, 36, 51, 67, 84, 102, 121, 141, 168])
   (width, height) = each((390, 800), (700, 800), (1280, 800))
   tab.resize(width, height)
-  expect (count_streaks(tab, 70.0), count_streaks(tab, 160.0)) == (9, 0)
+  expect (count_streaks(tab, 70.0), count_streaks(tab, 160.0)) == (10, 0)
 }
 
 test "a missing nozzle drops out of the labels, and hides no other nozzle's part of them" {

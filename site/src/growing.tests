@@ -41,10 +41,10 @@ test "a taller staircase pushes the blocks below it down, and one Undo takes tha
   change_head(tab, "Nozzle pitch", "8")
   expect tally(tab) == "240 of 240 nozzles tested" and tab.count(css(".toast")) == 0
   expect area_of(tab, "Staircase 1") == "28 28 800 417"
-  expect tops(tab) == "473 474 473 561 561 473" and page_size(tab) == "856 649"
+  expect tops(tab) == "473 474 473 561 561 473" and page_size(tab) == "856 693"
 
   tab.click("Undo")
-  expect tops(tab) == "285 286 285 373 373 285" and page_size(tab) == "856 461"
+  expect tops(tab) == "285 286 285 373 373 285" and page_size(tab) == "856 505"
   tab.click("Head")
   expect tab.value("Nozzle pitch") == "4"
 }
@@ -109,7 +109,7 @@ test "a patch that only meets the staircase is pushed too" {
   enter(tab, "Top", "257")
   change_head(tab, "Nozzles in Y", "52")
   expect area_of(tab, "Staircase 1") == "28 28 800 243"
-  expect tops(tab) == "271 299 299 387 387 299" and page_size(tab) == "856 461"
+  expect tops(tab) == "271 299 299 387 387 299" and page_size(tab) == "856 505"
   expect tally(tab) == "244 of 244 nozzles tested"
 }
 

@@ -7,6 +7,8 @@ with test_tabs
 
 test "shortening a staircase reveals the nozzles that it leaves out, until it's fitted again" {
   tab = open_layout()
+  tab.click("Solid patch 1")
+  enter(tab, "Height", "148")
   tab.click("Staircase 1")
   enter(tab, "Height", "149")
 
@@ -64,7 +66,7 @@ test "keys move, duplicate and delete the selected block, but not from inside a 
   for key in ["right", "right", "up", "left"] { tab.press(key) }
   expect selected_area(tab) == "281 284 216 60"
   tab.press("d")
-  expect selected_area(tab) == "28 461 216 60"
+  expect selected_area(tab) == "280 461 216 60"
   tab.press_in("Page width", "delete")
   expect tab.count(css(".blocks button")) == 8
   tab.click("Ruler 2")
@@ -114,7 +116,7 @@ test "the standard staircase has labels, and keeps its size without them" {
   tab = open_layout()
   tab.click("Solid patch 1")
   expect (tab.value("Top"), tab.value("Page width"), tab.value("Page height"))
-    == ("285", "856", "461")
+    == ("285", "856", "505")
   tab.click("Staircase 1")
   expect selected_area(tab) == "28 28 800 229" and tab.is_checked("Labels")
   tab.click("Labels")

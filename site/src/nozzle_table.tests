@@ -5,6 +5,8 @@ with test_tabs
 
 test "the table gives a nozzle's figures, and leads to its trace" {
   tab = open_layout()
+  tab.click("Solid patch 1")
+  enter(tab, "Height", "148")
   tab.click("Staircase 1")
   enter(tab, "Height", "149")
   tab.click(css(`[data-tip^="M-32:"]`))

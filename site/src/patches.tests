@@ -15,6 +15,9 @@ test "the Kestrel's patch has a streak for the last nozzles of a row" {
 
   tab.click("Trace")
   enter(tab, "Gaps", "C-38 to 48")
+
+  // The traced nozzle's lines have an outline, which would hide their neighbors.
+  tab.press_in("Clear", "escape")
   expect [430, 435, 455, 474].map(y => ink_at(tab, 140, y))
     == ["#009fdf", "paper", "paper", "paper"]
   expect ink_at(tab, 185, 474) == "#e0218a"

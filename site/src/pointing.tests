@@ -6,7 +6,7 @@ import ./page_helpers {
 
 with test_tabs
 
-const patch_at_rest = "28 285 224 148"
+const patch_at_rest = "28 285 224 192"
 
 // Drags the solid patch about 100 dots right and 200 up, and doesn't let go.
 fn lift_patch(tab: BrowserTab) {
@@ -18,13 +18,13 @@ fn lift_patch(tab: BrowserTab) {
 test "a block snaps to whole dots, and is regenerated while it's dragged" {
   tab = open_builder()
   lift_patch(tab)
-  expect selected_area(tab) == "128 85 224 148"
+  expect selected_area(tab) == "128 85 224 192"
   expect ink_at(tab, 240, 100) == "#009fdf" and ink_at(tab, 140, 300) == "paper"
 
-  // It touches 18 dashes of K1 and 37 of K2.
-  expect tally(tab) == "185 of 240 nozzles tested"
+  // It touches 21 dashes of K1 and 41 of K2.
+  expect tally(tab) == "178 of 240 nozzles tested"
   tab.pointer_up()
-  expect selected_area(tab) == "128 85 224 148"
+  expect selected_area(tab) == "128 85 224 192"
   tab.click("Undo")
   expect selected_area(tab) == patch_at_rest and tab.is_disabled("Undo")
 }
@@ -34,10 +34,10 @@ test "a handle resizes its block, as far as the edge of the page" {
   tab.click("Solid patch 1")
   tab.hover(css(".grip.bottom_left"))
   tab.pointer_down()
-  point_at_dot(tab, -20.0, 488.0)
+  point_at_dot(tab, -20.0, 532.0)
   tab.pointer_up()
-  expect selected_area(tab) == "0 285 252 176"
-  expect ink_at(tab, 105, 453) == "#009fdf"
+  expect selected_area(tab) == "0 285 252 220"
+  expect ink_at(tab, 105, 497) == "#009fdf"
 }
 
 test "Escape puts a dragged block back" {

@@ -26,6 +26,14 @@ pub fn nozzle_for_line(head: Head, row: Int, line: Int) -> Nozzle {
 // Where a stripe begins, and the one before it ends. The stripes share the width evenly.
 fn stripe_edge(area: Area, panel: Int, panels: Int) -> Int { area.x + area.width * panel / panels }
 
+pub spec fn Solid.uses_nozzle(self, head: Head, area: Area, nozzle: Nozzle) -> Bool {
+  (panel, panels) = (@rows.panel_of(nozzle.row), @rows.panel_count(head))
+  head.has(nozzle)
+    and @rows.has(nozzle.row)
+    and stripe_edge(area, panel, panels) != stripe_edge(area, panel + 1, panels)
+    and nozzle.index * head.pitch < area.height
+}
+
 pub fn Solid.marks(self, head: Head, area: Area) -> List<Mark> {
   require @rows.suits(head)
   claim every mark in result { head.has(mark.nozzle) and mark.is_inside(area) }
@@ -44,6 +52,11 @@ pub fn Solid.marks(self, head: Head, area: Area) -> List<Mark> {
     }
   }
 
+  // A row that has a stripe uses just the nozzles whose first line is in the patch.
+  claim every nozzle: Nozzle {
+    (any mark in result { mark.nozzle == nozzle }) == @uses_nozzle(head, area, nozzle)
+  }
+
   panels = @rows.panel_count(head)
   var marks = List<Mark>()
   for row in 0..head.rows.size {
@@ -59,6 +72,11 @@ pub fn Solid.marks(self, head: Head, area: Area) -> List<Mark> {
       }
     }
 
+    invariant every nozzle: Nozzle {
+      (any mark in marks { mark.nozzle == nozzle })
+        == (nozzle.row < row and @uses_nozzle(head, area, nozzle))
+    }
+
     panel = @rows.panel_of(row)
     (left, right) = (stripe_edge(area, panel, panels), stripe_edge(area, panel + 1, panels))
     if not @rows.has(row) or left == right { continue }
@@ -67,6 +85,12 @@ pub fn Solid.marks(self, head: Head, area: Area) -> List<Mark> {
         every y in area.y..area.y + area.height {
           drops_on(marks, x, y) == if x < left or (x < right and y < area.y + line) { 1 } else { 0 }
         }
+      }
+
+      invariant every other: Nozzle {
+        is_reached = other.row < row or (other.row == row and other.index * head.pitch < line)
+        (any mark in marks { mark.nozzle == other })
+          == (is_reached and @uses_nozzle(head, area, other))
       }
 
       nozzle = nozzle_for_line(head, row, line)

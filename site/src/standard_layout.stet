@@ -1,6 +1,6 @@
 // The chart that the builder proposes for a head. A full staircase runs along the top. Under it are
 // a solid patch, and rulers that compare each row with the first.
-import ./area { Area, are_apart, largest_paper }
+import ./area { Area, are_apart, largest_paper, max_extent }
 import ./block { Block }
 import ./head { Head, Nozzle }
 import ./ruler { Ruler }
@@ -34,7 +34,7 @@ pub fn standard_blocks(head: Head) -> List<Block> {
   patch_end = if rulers.first() is some(ruler) { ruler.area.x - margin } else { margin + width }
 
   stairs = Area { x: margin, y: margin, width, height }
-  patch = Area { x: margin, y: top, width: patch_end - margin, height: lower_height(head) }
+  patch = Area { x: margin, y: top, width: patch_end - margin, height: patch_height(head, top) }
   [
     Block { pattern: :staircase(standard_stairs), area: stairs },
     Block { pattern: :solid(Solid {}), area: patch },
@@ -50,7 +50,14 @@ pub proof fn the_standard_patch_uses_every_nozzle(head: Head, nozzle: Nozzle) {
   claim patch.area.bottom() == 7200 - 28 or any mark in patch.marks(head) { mark.nozzle == nozzle }
 }
 
-// The rulers that measure across are in two columns, and the blocks beside them are as tall.
+// Each nozzle prints `pitch` lines of a patch, so the longest row needs the most.
+fn patch_height(head: Head, top: Int) -> Int {
+  var needed = lower_height(head)
+  for row in head.rows { needed = max(needed, row.nozzles * head.pitch) }
+  min(needed, max_extent - margin - top)
+}
+
+// The rulers that measure across are in two columns, and the blocks beside them are no shorter.
 fn lower_height(head: Head) -> Int {
   max(head.rows.size / 2 * (ruler_depth + margin) - margin, shortest_patch)
 }

@@ -23,7 +23,7 @@ test "thick dashes are counted and exported, move no block, and go in one Undo" 
 
   enter(tab, "Thickness", "3")
   expect exported(tab, "Chart file").text() == file.replace(`"thickness":1`, `"thickness":3`)
-  expect tally(tab) == "240 of 240 nozzles tested" and tab.texts(css(".total"))[1] == "9,166"
+  expect tally(tab) == "240 of 240 nozzles tested" and tab.texts(css(".total"))[1] == "11,146"
   expect tab.count(css(`[data-tip="K2-20: 225 dots. Tested."]`)) == 1
 
   dots = exported(tab, "Dot coordinates").text()

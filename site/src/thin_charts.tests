@@ -29,9 +29,13 @@ fn digest(charts: [Chart]) -> Text {
 
 // Both digests were taken from the last build that had no Thickness.
 
-test "the samples have the dots, counts and warnings that they had" {
-  expect digest(presets.all.map(preset => standard_chart(preset.head)))
-    == "66758cfef887b0c7c72087b4536f3c211103ce336ddd462b93f1e261f9dcad62"
+test "but for the height of their patches, the samples have what they had" {
+  var charts = presets.all.map(preset => standard_chart(preset.head))
+  for at, height in [148, 148, 148, 324] {
+    charts[at].drag(1, :bottom, 0, height - charts[at].blocks[1].area.height)
+  }
+
+  expect digest(charts) == "66758cfef887b0c7c72087b4536f3c211103ce336ddd462b93f1e261f9dcad62"
 }
 
 test "300 small charts have the dots, counts and warnings that they had" {

@@ -163,7 +163,7 @@ test "a nozzle whose first dash is hidden is shown by its clear one" {
   tab.click("Solid patch 1")
   enter(tab, "Top", "28")
   tab.click(css(`[data-tip^="K1-1:"][data-tip$="Tested."]`))
-  expect tab.texts(css(".facts dd"))[2] == "Staircase 2, at 67, 489"
+  expect tab.texts(css(".facts dd"))[2] == "Staircase 2, at 67, 533"
   expect tab.is_visible("This mark is separate, so only this nozzle can leave it blank.")
 }
 
