@@ -30,7 +30,7 @@ A web page that fits nozzle checks and alignment patterns to an inkjet head that
 - **Dashes never get so thick that they touch.** Two on the same step are steps × pitch dots apart. If that's no more than the Thickness, and one of the staircase's rows has more nozzles than there are steps, all its dashes print one dot thinner than that distance, and a note says so. The Thickness is kept, and prints in full once there are more steps or a larger pitch. So the Macaw at 2 steps prints a Thickness of 4 as 3.
 - Labels, patches and rulers don't thicken.
 
-**Solid patches.** Each nozzle prints as many lines of its row's stripe as the pitch, so the standard patch is as tall as the longest row's nozzles times the pitch. It's never shorter than the rulers beside it, or than 148 dots, and it stops 28 dots from the bottom of the largest page. A saved chart keeps its blocks, so one whose patch is shorter than that is a layout of your own.
+**Solid patches.** Each nozzle prints as many lines of its row's stripe as the pitch, so the standard patch is as tall as the longest row's nozzles times the pitch. It's never shorter than the rulers beside it, or than 148 dots, and it stops 28 dots from the bottom of the largest page. A saved chart keeps its blocks, so one whose patch is shorter than that is a layout of your own. Any patch that's too short for some nozzles of its rows has a note that names them, which isn't a warning.
 
 **Typing gaps.** Separate them by commas: "K2 17+3", "K2-20", or a rising run such as "C-5 to 7". A space or a hyphen follows the row's name. Capitals, extra spaces, spare commas and repeats don't matter. Enter adds them all to the missing nozzles, in one Undo, and traces the first. If an entry can't be read, or names a row or a nozzle that the head lacks, nothing changes, the text stays, and a message names the first such entry. A run's ends are plain numbers, since "1+3 to 5" could end at a step or at a nozzle.
 
@@ -91,6 +91,7 @@ A mark is a dash, or one run of dots in a patch, a ruler or a label. Two marks a
 **Solid patches and rulers** (solid.stet, ruler.stet, vernier.stet)
 
 - A patch prints each of its dots once, with the right nozzle of its stripe's row. One that has fewer dots of width than rows is still filled, so some rows get no stripe, and it warns of that.
+- **Every nozzle of a patch's rows prints in it, or the patch has a note or a warning.** The note is for nozzles that don't print, and takes in all of them, apart from rows that have no stripe. How it writes their names is only tested.
 - **Every nozzle prints in the standard patch,** unless that ends 28 dots from the bottom of the largest page.
 - **On a ruler with no warning, whatever the size of the error, a reading that counts is the true error, and every error within its reach gives one.** This is for an error of whole dots along the ruler. It's proved that the right pair of ticks lines up, and that any dot of that pair traces to that error. The numerals beside the ticks, the words "left", "right", "above" and "below", and how far a ruler reaches are only tested.
 
@@ -134,7 +135,7 @@ A mark is a dash, or one run of dots in a patch, a ruler or a label. Two marks a
 On generated charts:
 
 - The three CSV files are read back, and agree with each other and with the chart. This covers what the proofs leave out: the names of inks, rows and nozzles, the joining of the dots' lines into a file, and the text of the nozzle report.
-- The words and figures of a staircase's advice, and the list of untested nozzles.
+- The words and figures of a staircase's advice, the nozzles that a patch's note names, and the list of untested nozzles.
 - A change of the head leads to the fitting that's proved above, or to a new standard layout.
 - A trace keeps its nozzle or ends, through shuffled edits, Undo, Redo, files and other tabs' saves.
 - Where blocks end up after several staircases have taken their turns, against a plain model.
@@ -151,7 +152,7 @@ On examples:
 - Typed runs, capitals and spaces, which entry a message names, and Undo of typed gaps or of the Labels switch.
 - A chart from before there were labels or a Thickness exports the same runs as it did.
 - The Thickness field's limits, its Undo and its copying, the words of its note, and how a thick dash is drawn and outlined.
-- Each missing nozzle leaves a streak in a patch, even where that's thinner than a pixel.
+- Each missing nozzle that a patch uses leaves a streak in it, even where that's thinner than a pixel.
 - The keyboard traces what a click does. A press on the chart loses nothing that was typed, and a change of the head says how many missing nozzles it dropped.
 - A ruler's numerals, the reach that its length gives it, how much shorter its short ticks are, and the words of its advice and its readings.
 - The message about a staircase that found no room, and Undo of the room that was opened.

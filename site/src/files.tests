@@ -156,3 +156,34 @@ test "an older chart has its old dots until labels are switched on, and again af
   tab.click("Undo")
   expect not tab.is_checked("Labels") and exported(tab, "Runs of dots").body == runs.body
 }
+
+// The same chart and its runs, as exported when it had labels and its patch was still 148 high.
+const short_patch_file = older_file
+  .replace(`"steps":8`, `"steps":8,"has_labels":true,"thickness":1`)
+  .replace(`"height":191`, `"height":229`)
+  .replace(`"height":423`, `"height":461`)
+  .replace(`"y":247`, `"y":285`)
+  .replace(`"y":335`, `"y":373`)
+
+const short_patch_runs = "72485e16583ffce0ccb53fa0ecc33f76f44fbb00012b09af85a960f881355990"
+
+test "a chart with the shorter patch keeps it, as a layout of one's own, and gets a note" {
+  set_time_limit(120s)
+  tab = open_layout()
+  if each(true, false) {
+    tab.add_file("older.json", "application/json", short_patch_file.bytes)
+    tab.type(css("input[type=file]"), "older.json")
+  } else {
+    tab.store(:local, "chart", short_patch_file)
+    tab.reload()
+  }
+
+  expect codec.hex(sha256.sha256(exported(tab, "Runs of dots").body)) == short_patch_runs
+  tab.click("Head")
+  enter(tab, "Row spacing", "10")
+  for target in ["Layout", "Solid patch 1"] { tab.click(target) }
+  expect selected_area(tab) == "28 285 224 148" and tab.is_enabled("Standard layout")
+  expect tab.is_visible(
+    "It's too short to show a streak for K1-38 to 48, K2-38 to 48, C-38 to 48, M-38 to 48, Y-38 to 48."
+  )
+}

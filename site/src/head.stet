@@ -108,6 +108,22 @@ pub fn Head.nozzle_name(self, nozzle: Nozzle) -> Text {
   "{@row_name(nozzle.row)}-{nozzle.index + 1}"
 }
 
+// Names the nozzles, with neighbors run together, as in "K-3 to 9".
+pub fn Head.run_names(self, nozzles: [Nozzle]) -> List<Text> {
+  var runs = List<(Nozzle, Int)>()
+  for nozzle in nozzles {
+    if runs.last() is some((first, last)) and first.row == nozzle.row and last + 1 == nozzle.index {
+      runs[runs.size - 1].1 = nozzle.index
+    } else {
+      runs.push((nozzle, nozzle.index))
+    }
+  }
+
+  runs.map(((first, last)) => {
+    if first.index == last { @nozzle_name(first) } else { "{@nozzle_name(first)} to {last + 1}" }
+  })
+}
+
 pub fn Head.millimeters(self, dots: Int) -> F64 { F64(dots) * 25.4 / F64(@dpi) }
 
 // A row's index once another has been removed, or none if it's the one that went.

@@ -28,7 +28,8 @@ pub view Help(on.close) {
         <h3>"Solid patches"</h3>
         <p>
           "Each row fills a stripe, in several passes. A dead nozzle leaves a streak, but it's "
-          "hard to tell whose."
+          "hard to tell whose. A short patch doesn't use a row's last nozzles, and has a note in "
+          "Layout that names them."
         </p>
         <h3>"Rulers"</h3>
         <p>

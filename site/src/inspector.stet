@@ -10,7 +10,7 @@ import ./ruler { Ruler }
 import ./solid { Solid }
 import ./staircase { Staircase, max_steps, min_steps }
 import ./whole_number { WholeNumber }
-import ./wording { advice, block_name, thinning_note }
+import ./wording { advice, block_name, short_patch_note, thinning_note }
 
 pub view Inspector(at: Int) {
   block = editor.current.blocks.get(at) else return
@@ -44,6 +44,10 @@ pub view Inspector(at: Int) {
     <p class="advice" class.caution={said.is_warning} role="status">{said.text}</p>
     if block.pattern is :staircase(stairs)
         and thinning_note(editor.current.head, stairs) is some(note) {
+      <p class="advice" role="status">{note}</p>
+    }
+    if block.pattern is :solid(patch)
+        and short_patch_note(editor.current.head, patch, block.area) is some(note) {
       <p class="advice" role="status">{note}</p>
     }
   </section>

@@ -33,24 +33,6 @@ pub proof fn a_clear_staircase_tests_every_nozzle(chart: Chart, at: Int) {
   a_clear_staircase_tests_its_nozzles(layers, at)
 }
 
-// Names the untested nozzles, with neighbors run together, as in "K-3 to 9".
 pub fn untested_runs(head: Head, entries: [Entry]) -> List<Text> {
-  var runs = List<(Nozzle, Int)>()
-  for entry in entries {
-    if entry.standing == :tested { continue }
-    nozzle = entry.nozzle
-    if runs.last() is some((first, last)) and first.row == nozzle.row and last + 1 == nozzle.index {
-      runs[runs.size - 1].1 = nozzle.index
-    } else {
-      runs.push((nozzle, nozzle.index))
-    }
-  }
-
-  runs.map(((first, last)) => {
-    if first.index == last {
-      head.nozzle_name(first)
-    } else {
-      "{head.nozzle_name(first)} to {last + 1}"
-    }
-  })
+  head.run_names(entries.filter(entry => entry.standing != :tested).map(entry => entry.nozzle))
 }

@@ -26,7 +26,7 @@ pub fn nozzle_for_line(head: Head, row: Int, line: Int) -> Nozzle {
 // Where a stripe begins, and the one before it ends. The stripes share the width evenly.
 fn stripe_edge(area: Area, panel: Int, panels: Int) -> Int { area.x + area.width * panel / panels }
 
-pub spec fn Solid.uses_nozzle(self, head: Head, area: Area, nozzle: Nozzle) -> Bool {
+spec fn Solid.uses_nozzle(self, head: Head, area: Area, nozzle: Nozzle) -> Bool {
   (panel, panels) = (@rows.panel_of(nozzle.row), @rows.panel_count(head))
   head.has(nozzle)
     and @rows.has(nozzle.row)
@@ -99,4 +99,21 @@ pub fn Solid.marks(self, head: Head, area: Area) -> List<Mark> {
   }
 
   marks
+}
+
+// The nozzles of its rows whose lines would be below the patch.
+pub fn Solid.too_short_for(self, head: Head, area: Area) -> List<Nozzle> {
+  require @rows.suits(head)
+  spec marks = @marks(head, area)
+
+  // It blames no nozzle that prints, and misses none, unless its whole row has no stripe.
+  claim every nozzle: Nozzle {
+    is_left_out = head.has(nozzle)
+      and @rows.has(nozzle.row)
+      and every mark in marks { mark.nozzle != nozzle }
+    has_stripe = any mark in marks { mark.nozzle.row == nozzle.row }
+    if result.has(nozzle) { is_left_out } else { not (is_left_out and has_stripe) }
+  }
+
+  head.nozzles().filter(it => @rows.has(it.row) and it.index * head.pitch >= area.height)
 }

@@ -1,9 +1,11 @@
 // What the page calls a block, and says about a block or a mark.
+import ./area { Area }
 import ./block { Block, Pattern }
 import ./head { Head }
 import ./layer { Layer, is_clear }
 import ./row_choice { RowChoice }
 import ./ruler { Ruler, least_depth }
+import ./solid { Solid }
 import ./staircase { Staircase }
 import ./tracing { Hit, nozzles_at }
 
@@ -121,6 +123,16 @@ pub fn thinning_note(head: Head, stairs: Staircase) -> Text? {
   if printed == stairs.thickness { return none }
   dots = printed.with_noun("dot", "dots")
   "Its dashes print {dots} thick, since thicker ones would touch. More steps would make room."
+}
+
+// Says so if a patch is too short for some nozzles of its rows, which could be dead unseen.
+pub fn short_patch_note(head: Head, patch: Solid, area: Area) -> Text? {
+  require patch.rows.suits(head)
+  claim (result is none) == patch.too_short_for(head, area).is_empty()
+
+  left_out = patch.too_short_for(head, area)
+  if left_out.is_empty() { return none }
+  "It's too short to show a streak for {head.run_names(left_out).join(", ")}."
 }
 
 fn patch_advice(head: Head, layer: Layer, rows: RowChoice) -> Advice {

@@ -1,4 +1,4 @@
-import ./area { Area }
+import ./gaps { read_gaps }
 import ./helpers { labeled_at, ruler_at, solid_at, staircase_at, thick_at, tiny_head }
 import ./small_charts { small_chart }
 import ./tracing { nearest_mark }
@@ -67,6 +67,26 @@ test "a ruler that another block may hide doesn't claim to measure" {
 test "a patch that's too narrow for one of its rows says so" {
   expect said_of([solid_at(0, 0, 1, 9)]) == warning("It's too narrow, so there's no stripe for K.")
   expect not said_of([solid_at(0, 0, 2, 9)]).is_warning
+}
+
+test "each nozzle of any patch's rows prints in it, or is named by its note or its warning" (
+  seed: u32,
+) {
+  chart = small_chart(seed)
+  (head, layers) = (chart.head, chart.layers())
+  for at, layer in layers {
+    :solid(patch) = layer.block.pattern else continue
+    note = short_patch_note(head, patch, layer.block.area) else ""
+    named =
+      read_gaps(head, note.replace("It's too short to show a streak for ", "").replace(".", ""))
+    warned = advice(head, layers, at).text.cut_text("no stripe for ").1 else ""
+    stripeless = warned.replace(".", "").split_text(", ").list()
+    for nozzle in head.nozzles() {
+      prints = layer.marks.any(mark => mark.nozzle == nozzle)
+      is_owned_up = named.has(nozzle) or stripeless.has(head.row_name(nozzle.row))
+      expect is_owned_up == (patch.rows.has(nozzle.row) and not prints)
+    }
+  }
 }
 
 // What the page says about a dot of the only block.
