@@ -184,6 +184,32 @@ test "one bad entry marks nothing, leaves the text, and is named" {
   }
 }
 
+fn expect_no_such_sum(tab: BrowserTab, typed: Str, entry: Str) {
+  marked = tab.texts(css(".findings button"))
+  enter(tab, "Gaps", typed)
+  expect tab.texts(css(".findings button")) == marked and tab.value("Gaps") == typed
+  expect tab.is_visible("“{entry}” can't be used, since the chart has no such flight or step.")
+}
+
+test "a sum is turned down unless a staircase has its flight and its step" {
+  set_time_limit(120s)
+  tab = open_trace()
+  for typed in ["K2 18+3", "K2 17+8", "C 3+17"] { expect_no_such_sum(tab, typed, typed) }
+  expect_no_such_sum(tab, "C-5, K2 17+30", "K2 17+30")
+  for typed in ["K2 41+7", "K2-21"] { enter(tab, "Gaps", typed) }
+
+  for target in ["Layout", "Staircase 1"] { tab.click(target) }
+  enter(tab, "Steps", "16")
+  tab.click("Trace")
+  enter(tab, "Gaps", "K2 17+12")
+  expect_no_such_sum(tab, "K2 9+3", "K2 9+3")
+
+  for target in ["Layout", "Clear", "Trace"] { tab.click(target) }
+  expect_no_such_sum(tab, "K2 17+3", "K2 17+3")
+  enter(tab, "Gaps", "K2-20")
+  expect tab.texts(css(".findings button")) == ["K2-20", "K2-21", "K2-29", "K2-48"]
+}
+
 test "keys in the field for gaps aren't shortcuts" {
   tab = open_trace()
   enter(tab, "Gaps", "Y-2")
