@@ -1,4 +1,5 @@
 // Reading a print's gaps as they're typed, such as "K2 17+3, K2-20, C-5 to 7".
+import ./chart { Chart }
 import ./head { Head, Nozzle }
 
 part typed_sums

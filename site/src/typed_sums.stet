@@ -12,17 +12,30 @@ spec fn is_acceptable(head: Head, entry: Str) -> Bool {
   entry.is_blank() or read_entry(head, entry.trim().upper_ascii()) succeeds
 }
 
-// Typing a row's name, a flight's number and a step's marks just the nozzle that they add up to.
+// Whether a staircase of the chart has the nozzle beside that flight and under that step.
+spec fn is_read_as(chart: Chart, nozzle: Nozzle, flight: Int, step: Int) -> Bool {
+  any block in chart.blocks {
+    block.pattern is :staircase(stairs)
+      and stairs.is_for(chart.head, nozzle)
+      and stairs.flight_and_step(nozzle) == (flight, step)
+  }
+}
+
+// A row's name and a sum are accepted just when that's how the chart names a nozzle, and they mark
+// just that one.
 pub proof fn a_sum_names_its_nozzle(
-  head: Head,
+  chart: Chart,
   nozzle: Nozzle,
   flight: u16,
   step: u16,
   typed: Str,
 ) {
+  spec head = chart.head
+
   require head.has(nozzle) and Int(flight) + step == nozzle.index + 1
   require typed == "{head.row_name(nozzle.row)} {flight}+{step}"
-  claim read_gaps(head, typed) succeeds
+
+  claim (read_gaps(head, typed) succeeds) == is_read_as(chart, nozzle, flight, step)
   claim if read_gaps(head, typed) returns nozzles {
     every other: Nozzle { nozzles.has(other) == (other == nozzle) }
   }
