@@ -32,7 +32,7 @@ A web page that fits nozzle checks and alignment patterns to an inkjet head that
 
 **Solid patches.** Each nozzle prints as many lines of its row's stripe as the pitch, so the standard patch is as tall as the longest row's nozzles times the pitch. It's never shorter than the rulers beside it, or than 148 dots, and it stops 28 dots from the bottom of the largest page. A saved chart keeps its blocks, so one whose patch is shorter than that is a layout of your own. Any patch that's too short for some nozzles of its rows has a note that names them, which isn't a warning.
 
-**Typing gaps.** Separate them by commas: "K2 17+3", "K2-20", or a rising run such as "C-5 to 7". A space or a hyphen follows the row's name. Capitals, extra spaces, spare commas and repeats don't matter. Enter adds them all to the missing nozzles, in one Undo, and traces the first. If an entry can't be read, or names a row or a nozzle that the head lacks, nothing changes, the text stays, and a message names the first such entry. A run's ends are plain numbers, since "1+3 to 5" could end at a step or at a nozzle.
+**Typing gaps.** Separate them by commas: "K2 17+3", "K2-20", or a rising run such as "C-5 to 7". A space or a hyphen follows the row's name. Capitals, extra spaces, spare commas and repeats don't matter. Enter adds them all to the missing nozzles, in one Undo, and traces the first. A sum needs a staircase that uses its row, and whose Steps give both its flight and its step. They needn't be numbered or fit in the block, and Labels may be off. If an entry can't be read, is any other sum, or names a row or a nozzle that the head lacks, nothing changes, the text stays, and a message names the first such entry. A run's ends are plain numbers, since "1+3 to 5" could end at a step or at a nozzle.
 
 **A growing staircase.** When a change of the head, "Fit to head" or switching labels on would make a staircase run into a block, room is opened for it. It runs into one that it touches and didn't touch before, or that it overlaps and only met before, at an edge or a corner. Blocks touch unless there's bare paper between them. One that it already overlaps isn't a reason to open room.
 
@@ -79,7 +79,7 @@ A mark is a dash, or one run of dots in a patch, a ruler or a label. Two marks a
 
 - **Labels never lie.** In a panel, a flight's number plus a step's is the nozzle of the dash whose top line is on that flight and under that step, in the row that's named. Each label's text and place are proved. Which labels are printed, and that their dots spell that text, are only tested.
 - **Two step numbers of a staircase have at least 6 bare dots between them.** Another block can still print there.
-- **Typing that name and those numbers, as in "K2 17+3", names just that nozzle.** A list is accepted just when each of its entries is, and gives the nozzles of them all, which the head has. The other forms of entry are only tested.
+- **Typing that name and those numbers, as in "K2 17+3", is always accepted, and names just that nozzle.** A sum that adds up to a nozzle is refused unless one staircase of that row gives it that flight and that step. A list is accepted just when each of its entries is, and gives the nozzles of them all, which the head has. The other forms of entry are only tested.
 - **No label touches a dash of its staircase, or makes a nozzle count as tested.** A staircase with labels off prints none.
 
 **Coverage** (coverage.stet, report.stet)

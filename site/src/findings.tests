@@ -173,7 +173,7 @@ test "one bad entry marks nothing, leaves the text, and is named" {
   tab = open_trace()
   enter(tab, "Gaps", "Y-1")
   for (typed, message) in [
-    ("C-5, K2 41+8", "“K2 41+8” names a nozzle that the head lacks."),
+    ("C-5, K2 49+0", "“K2 49+0” names a nozzle that the head lacks."),
     ("K-3", "“K-3” names a row that the head lacks."),
     ("C-7 to 5", "“C-7 to 5” can't be read, since a run has to rise."),
     ("m5, K-3", "“m5” can't be read. Write a gap like K2 17+3, K2-20 or C-5 to 7."),

@@ -48,6 +48,11 @@ pub fn Staircase.flight_and_step(self, nozzle: Nozzle) -> (Int, Int) {
   (nozzle.index - step + 1, step)
 }
 
+// Whether its Steps give such a flight and such a step, numbered or not.
+pub fn Staircase.has_flight_and_step(self, flight: Int, step: Int) -> Bool {
+  flight >= 1 and (flight - 1) % @steps == 0 and 0 <= step < @steps
+}
+
 fn Staircase.holds(self, head: Head, area: Area, label: Label) -> Bool {
   left = @panel_left(head, area, label.row)
   left <= label.x

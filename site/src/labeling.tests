@@ -1,4 +1,7 @@
 import random
+import ./area { largest_paper }
+import ./block { Block }
+import ./chart { Chart }
 import ./gaps { read_gaps }
 import ./head { Ink, Row }
 import ./helpers { tiny_head }
@@ -210,6 +213,8 @@ test "typing a panel's name, a flight's number and a step's marks just the dash 
   it = sample(seed)
   labels = it.stairs.labels(it.head, it.area)
   names = labels.filter(label => label.legend == :name)
+  var chart = Chart(it.head, largest_paper)
+  chart.add(Block { pattern: :staircase(it.stairs), area: it.area })
   for dash in it.stairs.dashes(it.head, it.area) {
     // These are the name to its left, the number over it, and the number of the flight that it's
     // on.
@@ -220,6 +225,6 @@ test "typing a panel's name, a flight's number and a step's marks just the dash 
       label => label.x < name.x + 32 and 0 <= dash.y - label.y < it.stairs.steps * it.head.pitch
     ) else continue
 
-    expect read_gaps(it.head, "{name.text} {flight.text}+{step.text}") == [dash.nozzle]
+    expect read_gaps(chart, "{name.text} {flight.text}+{step.text}") == [dash.nozzle]
   }
 }

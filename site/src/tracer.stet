@@ -95,7 +95,7 @@ pub fn toggle_missing() {
 
 // Marks the typed gaps as missing, and traces the first. Returns false if it has marked none.
 pub fn mark_gaps(text: Str) -> Bool {
-  nozzles = read_gaps(editor.current.head, text) catch bad {
+  nozzles = read_gaps(editor.current, text) catch bad {
     messages.show("“{bad.entry}” {bad.fault.reason}.", kind: :warning)
     return false
   }

@@ -4,7 +4,8 @@ part of staircase
 
 // Printed labels never lie. Take a panel's name, a flight's number in its gutter, and a step's
 // number. The dash on that flight and under that step is the named row's, and the numbers add up to
-// its nozzle's.
+// its nozzle's. They're that nozzle's flight and step, so typed_sums.stet shows that they can be
+// typed.
 pub proof fn labels_never_lie(
   stairs: Staircase,
   head: Head,
@@ -39,6 +40,7 @@ spec fn Staircase.tell_the_truth(
   if is_in_panel and is_on_flight and dash.x == step.x {
     (name.text, flight.text, step.text) == (head.row_name(dash.nozzle.row), "{first}", "{number}")
       and first + number == dash.nozzle.index + 1
+      and @flight_and_step(dash.nozzle) == (first, number)
   } else {
     true
   }

@@ -2,14 +2,14 @@ part of gaps
 
 // What has to hold of the gaps that are typed.
 
-spec fn names(head: Head, entry: Str, nozzle: Nozzle) -> Bool {
+spec fn names(chart: Chart, entry: Str, nozzle: Nozzle) -> Bool {
   not entry.is_blank()
-    and read_entry(head, entry.trim().upper_ascii()) returns named
+    and read_entry(chart, entry.trim().upper_ascii()) returns named
     and named.has(nozzle)
 }
 
-spec fn is_acceptable(head: Head, entry: Str) -> Bool {
-  entry.is_blank() or read_entry(head, entry.trim().upper_ascii()) succeeds
+spec fn is_acceptable(chart: Chart, entry: Str) -> Bool {
+  entry.is_blank() or read_entry(chart, entry.trim().upper_ascii()) succeeds
 }
 
 // Whether a staircase of the chart has the nozzle beside that flight and under that step.
@@ -35,8 +35,8 @@ pub proof fn a_sum_names_its_nozzle(
   require head.has(nozzle) and Int(flight) + step == nozzle.index + 1
   require typed == "{head.row_name(nozzle.row)} {flight}+{step}"
 
-  claim (read_gaps(head, typed) succeeds) == is_read_as(chart, nozzle, flight, step)
-  claim if read_gaps(head, typed) returns nozzles {
+  claim (read_gaps(chart, typed) succeeds) == is_read_as(chart, nozzle, flight, step)
+  claim if read_gaps(chart, typed) returns nozzles {
     every other: Nozzle { nozzles.has(other) == (other == nozzle) }
   }
 
@@ -45,23 +45,31 @@ pub proof fn a_sum_names_its_nozzle(
   prove typed.parts(',') == [typed]
   prove typed.trim() == typed
   prove typed.upper_ascii() == typed
-  entry_reads(head, nozzle, flight, step, typed)
+  entry_reads(chart, nozzle, flight, step, typed)
 }
 
-proof fn entry_reads(head: Head, nozzle: Nozzle, flight: u16, step: u16, typed: Str) {
+proof fn entry_reads(chart: Chart, nozzle: Nozzle, flight: u16, step: u16, typed: Str) {
+  spec head = chart.head
+
   require head.has(nozzle) and Int(flight) + step == nozzle.index + 1
   require typed == "{head.row_name(nozzle.row)} {flight}+{step}"
-  claim read_entry(head, typed) == [nozzle]
+
+  claim (read_entry(chart, typed) succeeds) == is_read_as(chart, nozzle, flight, step)
+  claim if read_entry(chart, typed) returns named { named == [nozzle] }
 
   name = head.row_name(nozzle.row)
   prove typed.bytes.find_in(after_name) == name.size
   prove typed[name.size..].trim() == "{flight}+{step}"
   sum_reads(flight, step)
   row_found(head, nozzle.row)
+  prove has_sum(chart, nozzle.row, flight, step) == is_read_as(chart, nozzle, flight, step)
 }
 
 proof fn sum_reads(flight: u16, step: u16) {
-  claim read_span("{flight}+{step}") == some((Int(flight) + step, Int(flight) + step))
+  spec total = Int(flight) + step
+  claim read_span("{flight}+{step}") is some(span)
+    and (span.first, span.last) == (total, total)
+    and span.sum == some((Int(flight), Int(step)))
 }
 
 proof fn name_is_plain(head: Head, row: Size) {

@@ -78,7 +78,7 @@ test "each nozzle of any patch's rows prints in it, or is named by its note or i
     :solid(patch) = layer.block.pattern else continue
     note = short_patch_note(head, patch, layer.block.area) else ""
     named =
-      read_gaps(head, note.replace("It's too short to show a streak for ", "").replace(".", ""))
+      read_gaps(chart, note.replace("It's too short to show a streak for ", "").replace(".", ""))
     warned = advice(head, layers, at).text.cut_text("no stripe for ").1 else ""
     stripeless = warned.replace(".", "").split_text(", ").list()
     for nozzle in head.nozzles() {
