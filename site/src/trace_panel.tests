@@ -69,6 +69,26 @@ test "a ruler's tick says what it means" {
   )
 }
 
+test "a ruler that another block touches names its nozzle, and gives no reading" {
+  tab = open_layout()
+  tab.click("Ruler 4")
+  enter(tab, "Top", "285")
+  enter(tab, "Left", "527")
+  tab.click("Trace")
+  tab.type("Left", "688")
+  enter(tab, "Top", "330")
+  expect traced_name(tab) == "C-12" and tab.count(css(".advice.caution")) == 1
+  expect tab.texts(css(".advice"))
+    == ["This ruler can't be read. Another block touches its marks, and may hide them."]
+
+  for target in ["Undo", "Undo", "Find its mark"] { tab.click(target) }
+  expect traced_name(tab) == "C-12" and tab.count(css(".advice.caution")) == 0
+  expect tab.is_visible(
+    "If the ticks at 3 line up on your print, C lands 3 dots (254 µm) right of K1. "
+      + when_it_counts("C")
+  )
+}
+
 test "the arrows step through the nozzles, and stop at the ends" {
   tab = open_trace()
   click_dot(tab, 67.0, 56.0)

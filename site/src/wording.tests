@@ -132,6 +132,11 @@ test "a tick has a reading only if there's another row's to compare it with" {
     == "A ruler needs two different rows to compare."
 }
 
+test "a ruler that's too short to measure gives no reading" {
+  expect traced_at(ruler_at(0, 0, 55, 4), 26, 1)
+    == "This ruler can't be read. It's too short to measure anything."
+}
+
 test "a ruler that measures down reads above and below" {
   pattern = Pattern.ruler(Ruler { reference: 1, compared: 0, direction: :down })
   ruler = Block { pattern, area: Area { x: 0, y: 0, width: 4, height: 56 } }
