@@ -191,6 +191,22 @@ pub fn trace_advice(head: Head, layers: [Layer], found: Hit?, x: Int, y: Int) ->
     result.is_warning
   }
 
+  // A ruler that has a warning in Layout gives that reason here, and no reading. Any other gives a
+  // reading wherever just one nozzle prints.
+  claim if found is some(tick)
+      and tick.is_in(layers)
+      and layers[tick.at].block.pattern is :ruler(_)
+      and not tick.mark.is_label {
+    in_layout = advice(head, layers, tick.at)
+    if in_layout.is_warning {
+      result.is_warning and result.text.ends_with(in_layout.text)
+    } else {
+      result.is_warning == (nozzles_at(layers, x, y).size > 1)
+    }
+  }
+
+  claim if result.is_warning { ruler_reading never called }
+
   hit = found else return warning("This nozzle never fires, so the chart can't show it failing.")
   sharing = nozzles_at(layers, x, y).map(nozzle => head.nozzle_name(nozzle))
   if sharing.size > 1 {
