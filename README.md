@@ -41,7 +41,7 @@ A web page that fits nozzle checks and alignment patterns to an inkjet head that
 - Several staircases take their turns in the order of the Blocks list, and one Undo takes it all back.
 - Nothing moves if nothing is in the way, or moves back when the head shrinks. Dragging or resizing a block by hand pushes nothing.
 
-**Reading a ruler.** The number where two ticks line up is the error between their rows, in dots. The ticks at 0 are long, and the others keep the two thirds nearest to where the rows meet, rounded down, and at least one dot. A reading counts only if the compared row's long tick is nearer to the reference row's long tick than to any of that row's others. Otherwise, or if no pair lines up, the error is beyond the ruler's reach, on the side where the compared long tick lies. A ruler under 4 dots deep can't show long ticks, and warns.
+**Reading a ruler.** The number where two ticks line up is the error between their rows, in dots. The ticks at 0 are long, and the others keep the two thirds nearest to where the rows meet, rounded down, and at least one dot. A reading counts only if the compared row's long tick is nearer to the reference row's long tick than to any of that row's others. Otherwise, or if no pair lines up, the error is beyond the ruler's reach, on the side where the compared long tick lies. A ruler under 4 dots deep can't show long ticks, and warns. On a ruler that has any warning in Layout, a trace names the nozzle and gives that reason, but no reading.
 
 **Export** gives CSV files of the dots, of their runs and of the nozzles, and a chart file to open again. The chart is also kept in the browser, and each change can be undone. A tab that has missed another's save turns down its next edit, and shows the newer chart.
 
@@ -119,6 +119,7 @@ A mark is a dash, or one run of dots in a patch, a ruler or a label. Two marks a
 
 - A staircase has no warning just when each nozzle of its rows has one dash, and no other block touches any dash. A ruler has none just when it has two different rows, is large enough to measure, and no other block touches its marks. A patch has none just when each of its rows prints in it.
 - A traced dash has no warning just when it's separate, and a traced label or line of a patch always has one.
+- **A trace gives a ruler's reading only if that ruler has no warning,** and otherwise gives the warning's reason. On any other ruler, it warns just where several nozzles print on the dot.
 
 **Exports** (formats.stet, exported.stet)
 

@@ -9,9 +9,7 @@ import ./solid { Solid }
 import ./staircase { Staircase }
 import ./tracing { Hit, nozzles_at }
 
-const needs_two_rows = "A ruler needs two different rows to compare."
 const only_a_label = "This dot is part of a label, and a label tests nothing."
-const too_thin = "It's too thin to show long ticks at 0. Make it at least {least_depth} dots deep."
 
 pub data Advice { text: Text, is_warning: Bool = false }
 
@@ -154,11 +152,11 @@ fn ruler_advice(head: Head, layers: [Layer], at: Int, ruler: Ruler) -> Advice {
   area = layers[at].block.area
   reach = ruler.reach(area)
   if ruler.reference == ruler.compared {
-    warning(needs_two_rows)
+    warning("A ruler needs two different rows to compare.")
   } else if reach == 0 {
     warning("It's too short to measure anything.")
   } else if not ruler.shows_long_ticks(area) {
-    warning(too_thin)
+    warning("It's too thin to show long ticks at 0. Make it at least {least_depth} dots deep.")
   } else if layers[at].marks.any(mark => not is_clear(layers, at, mark)) {
     warning("Another block touches its marks, and may hide them.")
   } else {
@@ -208,13 +206,14 @@ pub fn trace_advice(head: Head, layers: [Layer], found: Hit?, x: Int, y: Int) ->
   claim if result.is_warning { ruler_reading never called }
 
   hit = found else return warning("This nozzle never fires, so the chart can't show it failing.")
+  caveat: Text? = if hit.mark.is_label { only_a_label } else { ruler_caveat(head, layers, hit.at) }
   sharing = nozzles_at(layers, x, y).map(nozzle => head.nozzle_name(nozzle))
   if sharing.size > 1 {
     overlap = "Blocks overlap here, so {sharing.join(" and ")} print on the same dot."
-    return warning(if hit.mark.is_label { "{overlap} {only_a_label}" } else { overlap })
+    return warning(if caveat is some(text) { "{overlap} {text}" } else { overlap })
   }
 
-  if hit.mark.is_label { return warning(only_a_label) }
+  if caveat is some(text) { return warning(text) }
   block = layers[hit.at].block
   match block.pattern {
     :staircase(_) if hit.is_separate(layers) => Advice {
@@ -222,10 +221,15 @@ pub fn trace_advice(head: Head, layers: [Layer], found: Hit?, x: Int, y: Int) ->
     }
     :staircase(_) => warning("Another block touches this mark, so it doesn't test its nozzle.")
     :solid(_) => warning("Lines in a solid patch run together. Confirm the nozzle on a staircase.")
-    :ruler(ruler) if ruler.reference == ruler.compared => warning(needs_two_rows)
-    :ruler(ruler) if not ruler.shows_long_ticks(block.area) => warning(too_thin)
     :ruler(ruler) => ruler_reading(head, ruler, ruler.reading_at(block.area, x, y))
   }
+}
+
+// Why the block at `at` gives no reading, if it's a ruler that has a warning.
+fn ruler_caveat(head: Head, layers: [Layer], at: Int) -> Text? {
+  :ruler(ruler) = layers[at].block.pattern else return none
+  said = ruler_advice(head, layers, at, ruler)
+  if said.is_warning { "This ruler can't be read. {said.text}" } else { none }
 }
 
 // How a dash is read off its staircase's labels, as in "17 + 3".

@@ -127,14 +127,23 @@ test "a tick has a reading only if there's another row's to compare it with" {
     == "If the ticks at -5 line up on your print, C lands 5 dots (500 µm) left of K. {when_it_counts}"
   expect traced_at(ruler, 107, 3)
     == "If the ticks at 0 line up on your print, C is aligned with K. {when_it_counts}"
-  expect traced_at(ruler_at(0, 0, 216, each(1, 2, 3)), 7, 0) == thin_warning
+  expect traced_at(ruler_at(0, 0, 216, each(1, 2, 3)), 7, 0)
+    == "This ruler can't be read. {thin_warning}"
   expect traced_at(Block { ..ruler, pattern: :ruler(Ruler { reference: 1, compared: 1 }) }, 7, 1)
-    == "A ruler needs two different rows to compare."
+    == "This ruler can't be read. A ruler needs two different rows to compare."
 }
 
 test "a ruler that's too short to measure gives no reading" {
   expect traced_at(ruler_at(0, 0, 55, 4), 26, 1)
     == "This ruler can't be read. It's too short to measure anything."
+}
+
+test "where a block overlaps a ruler's tick, a trace names both nozzles and the ruler's fault" {
+  layers = [solid_at(7, 1, 1, 1), ruler_at(0, 0, 216, 4)].map(it => Layer(tiny_head(), it))
+  expect trace_advice(tiny_head(), layers, nearest_mark(layers, 7, 1, 0), 7, 1) == warning(
+    "Blocks overlap here, so C-1 and K-1 print on the same dot. This ruler can't be read. "
+      + "Another block touches its marks, and may hide them."
+  )
 }
 
 test "a ruler that measures down reads above and below" {
