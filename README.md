@@ -43,7 +43,7 @@ A web page that fits nozzle checks and alignment patterns to an inkjet head that
 
 **Reading a ruler.** The number where two ticks line up is the error between their rows, in dots. The ticks at 0 are long, and the others keep the two thirds nearest to where the rows meet, rounded down, and at least one dot. A reading counts only if the compared row's long tick is nearer to the reference row's long tick than to any of that row's others. Otherwise, or if no pair lines up, the error is beyond the ruler's reach, on the side where the compared long tick lies. A ruler under 4 dots deep can't show long ticks, and warns. On a ruler that has any warning in Layout, a trace names the nozzle and gives that reason, but no reading.
 
-**Export** gives CSV files of the dots, of their runs and of the nozzles, and a chart file to open again. The chart is also kept in the browser, and each change can be undone. A tab that has missed another's save turns down its next edit, and shows the newer chart.
+**Export** gives CSV files of the dots, of their runs and of the nozzles, and a chart file to open again. The chart is also kept in the browser, and the last 1,000 changes can be undone. A tab that has missed another's save turns down its next edit, and shows the newer chart.
 
 Shift and the arrows move the view, and Help lists the other keys. While a field has the focus, a finger on the chart ends the typing, and picks up no block. A message that's already showing isn't shown twice.
 
@@ -53,12 +53,19 @@ The head travels across the page, and its rows run down it. An exported dot is `
 
 - A head has up to 8 rows of 512 nozzles, and a page up to 40 blocks and 7,200 dots each way.
 - No chart within those limits is refused for its size. With 30 patches or rulers that each fill the largest page, or 40 labeled staircases of the largest head, a change takes several seconds. A chart of over 4 million dots can be exported as runs, but not dot by dot.
-- Only full staircases grow by themselves. The others warn when they leave marks out, and have "Fit to head".
+- Only full staircases grow by themselves. The others warn when they leave marks out, and have "Fit to head". Raising the Thickness of one that has no labels can leave it less than full, and then it stops growing.
+- A growing staircase prints through a block that it already overlapped, with no message.
+- A block's warnings and notes show in Layout, while it's selected. So a change of the head can thin dashes, or leave a patch too short, with no message.
 - A mark in the blank part of another block doesn't count as a test, though no ink touches it.
-- Thick dashes that have only a bare line or two between them can look solid on the screen until you zoom in.
-- A dead nozzle of the row that prints the labels takes lines out of them, which can make a digit hard to read. Marking it as missing shows the same damage on the screen.
+- Thick dashes that have only a bare line or two between them can look solid on the screen until you zoom in. The outlines of missing dashes can hide a working one between them, too.
+- In a dark high-contrast theme the paper turns black, so black dashes all but vanish, and the map of nozzles is blank.
+- A dead nozzle of the row that prints the labels takes lines out of them, and can wipe out every step number, as K1-3 does on the Wren. A dead nozzle can also make a ruler's long tick look short. Marking it as missing shows the same damage on the screen.
+- Another block can cover a staircase's labels with no warning.
 - A patch that's too narrow for its rows leaves some out, and its warning names them.
-- There's one saved chart. A sample or a file replaces it, and Undo lasts only until a reload or another tab's change. A browser that's killed may lose the last minute, and a reload loses a field that's still being typed in.
+- There's one saved chart. A sample or a file replaces it, with its list of missing nozzles, and only a sample says so. A browser that's killed may lose the last minute.
+- Undo keeps 1,000 steps, and each repeat of a held arrow key is one. It lasts only until a reload or another tab's change.
+- A reload loses a field that's still being typed in, and leaving Trace loses gaps that weren't entered. If a typed place's Left or Top is refused, the trace uses the number that was there before.
+- An unknown key in a chart file is passed over, so one whose "blocks" is misspelled opens as a blank page.
 
 ## The rules that it keeps
 

@@ -1,5 +1,7 @@
 # Reviews
 
+Cases 1, 3, 12, 14 and 15 have since been fixed. The others stand, and README.md gives their limits.
+
 ## 2027-01-08, of b2d3851 (thick dashes)
 
 **No bug was found.** Some cases that could hurt a user are listed below, for the owner to decide.
