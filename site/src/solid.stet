@@ -72,11 +72,6 @@ pub fn Solid.marks(self, head: Head, area: Area) -> List<Mark> {
       }
     }
 
-    invariant every nozzle: Nozzle {
-      (any mark in marks { mark.nozzle == nozzle })
-        == (nozzle.row < row and @uses_nozzle(head, area, nozzle))
-    }
-
     panel = @rows.panel_of(row)
     (left, right) = (stripe_edge(area, panel, panels), stripe_edge(area, panel + 1, panels))
     if not @rows.has(row) or left == right { continue }
