@@ -85,8 +85,8 @@ A mark is a dash, or one run of dots in a patch, a ruler or a label. Two marks a
 **Labels and typed gaps** (labeling.stet, truthful.stet, gaps.stet, typed_sums.stet)
 
 - **Labels never lie.** In a panel, a flight's number plus a step's is the nozzle of the dash whose top line is on that flight and under that step, in the row that's named. Each label's text and place are proved. Which labels are printed, and that their dots spell that text, are only tested.
-- **Two step numbers of a staircase have at least 6 bare dots between them.** Another block can still print there.
 - **Typing that name and those numbers, as in "K2 17+3", is always accepted, and names just that nozzle.** A sum that adds up to a nozzle is refused unless one staircase of that row gives it that flight and that step. A list is accepted just when each of its entries is, and gives the nozzles of them all, which the head has. The other forms of entry are only tested.
+- **Two step numbers of a staircase have at least 6 bare dots between them.** Another block can still print there.
 - **No label touches a dash of its staircase, or makes a nozzle count as tested.** A staircase with labels off prints none.
 
 **Coverage** (coverage.stet, report.stet)
