@@ -1,16 +1,15 @@
 import test_tabs { css }
-import ./page_helpers { click_dot, open_builder, open_trace, traced_name, when_it_counts }
+import ./helpers { when_it_counts }
+import ./page_helpers { click_dot, open_builder, open_trace, trace_place, traced_name }
 
 with test_tabs
 
 test "the keyboard can read a ruler's tick" {
   tab = open_trace()
-  tab.type("Left", "691")
-  tab.type("Top", "308")
-  tab.press("enter")
+  trace_place(tab, 691, 308)
   expect tab.texts(css(".advice")) == [
     "If the ticks at 3 line up on your print, C lands 3 dots (254 µm) right of K1. "
-      + when_it_counts("C"),
+      + when_it_counts("C", "K1"),
   ]
 }
 
@@ -27,9 +26,7 @@ test "a typed place tells all that a click there does, in each kind of block" {
   tab = open_trace()
   (x, y) = each((595, 135), (140, 327), (795, 336))
   answer = css(".identity, .facts, .advice, .callout.chosen")
-  tab.type("Left", "{x}")
-  tab.type("Top", "{y}")
-  tab.press("enter")
+  trace_place(tab, x, y)
   typed = tab.texts(answer)
 
   tab.press("escape")

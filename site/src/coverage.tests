@@ -1,9 +1,7 @@
 import ./block { Block }
-import ./helpers { labeled_at, ruler_at, solid_at, staircase_at, thick_at, tiny_head }
+import ./helpers { labeled_at, layers_of, ruler_at, solid_at, staircase_at, thick_at, tiny_head }
 
-fn coverage_of(blocks: [Block]) -> Coverage {
-  Coverage(blocks.map(block => Layer(tiny_head(), block)))
-}
+fn coverage_of(blocks: [Block]) -> Coverage { Coverage(layers_of(blocks)) }
 
 // The first letter of each nozzle's standing, from K-1 to K-4 and then C-1 to C-3.
 fn standings(blocks: [Block]) -> Text {

@@ -12,7 +12,7 @@ import ./report { list_nozzles }
 // A block that's being dragged, and how many dots it has been dragged by.
 data Drag { at: Int, grip: Grip, dx: Int = 0, dy: Int = 0 }
 
-live saved = storage.slot("chart", standard_chart(presets.all[0].head), on.outside_change: forget())
+live saved = storage.slot("chart", standard_chart(presets.kestrel), on.outside_change: forget())
 
 var history = versions.History<Chart>.new()
 

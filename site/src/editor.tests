@@ -1,6 +1,6 @@
 import json
 import test_tabs { css, open_blank_tab, wait }
-import ./page_helpers { click_dot, enter, open_builder, tally }
+import ./page_helpers { click_dot, enter, open_builder, tally, trace_nozzle }
 
 with test_tabs
 
@@ -55,7 +55,7 @@ test "a saved chart that can't be read gives way to the sample, and the page say
 
 test "a click in a tab that slept through another's save doesn't erase that" {
   tab = open_builder()
-  tab.store(:local, "chart", json.encode(standard_chart(presets.all[2].head)), is_heard: false)
+  tab.store(:local, "chart", json.encode(standard_chart(presets.heron)), is_heard: false)
   click_dot(tab, 100.0, 300.0)
   tab.reload()
   expect tally(tab) == "180 of 180 nozzles tested"
@@ -70,7 +70,7 @@ test "whatever is done to a chart that's out of date, the newer one is kept and 
   tab.click("Undo")
 
   // This has none of the rows or blocks that the tab is showing.
-  var newer = standard_chart(presets.all[1].head)
+  var newer = standard_chart(presets.wren)
   newer.clear_blocks()
   tab.store(:local, "chart", json.encode(newer), is_heard: false)
 
@@ -80,7 +80,7 @@ test "whatever is done to a chart that's out of date, the newer one is kept and 
     :add_block => for target in ["Layout", "Add a ruler"] { tab.click(target) }
     :delete_block => for target in ["Layout", "Ruler 5", "Delete"] { tab.click(target) }
     :mark_missing => {
-      tab.click(css(`[data-tip^="Y-7:"]`))
+      trace_nozzle(tab, "Y-7")
       tab.click("Mark as missing")
     }
     :type_gaps => {
@@ -101,7 +101,7 @@ test "whatever is done to a chart that's out of date, the newer one is kept and 
 
 test "opening a chart over a save that was missed can be undone" {
   tab = open_builder()
-  tab.store(:local, "chart", json.encode(standard_chart(presets.all[2].head)), is_heard: false)
+  tab.store(:local, "chart", json.encode(standard_chart(presets.heron)), is_heard: false)
   for target in ["Samples", "Wren", "Undo"] { tab.click(target) }
   expect tally(tab) == "180 of 180 nozzles tested"
 }

@@ -2,7 +2,8 @@ import codec
 import sha256
 import test_tabs { css }
 import ./page_helpers {
-  click_dot, enter, exported, open_builder, open_layout, open_trace, selected_area, tally,
+  click_dot, enter, exported, open_builder, open_file, open_layout, open_trace, selected_area,
+  tally,
 }
 
 with test_tabs
@@ -59,9 +60,9 @@ test "a chart with too many dots to list can still be exported as runs" {
 
 test "a chart file opens again, and opening can be undone" {
   tab = open_layout()
-  tab.add_file("mine.json", "application/json", exported(tab, "Chart file").body)
+  file = exported(tab, "Chart file").text()
   tab.click("Clear")
-  tab.type(css("input[type=file]"), "mine.json")
+  open_file(tab, "mine.json", file)
   expect tally(tab) == "240 of 240 nozzles tested"
   tab.click("Undo")
   expect tally(tab) == "0 of 240 nozzles tested"
@@ -69,8 +70,7 @@ test "a chart file opens again, and opening can be undone" {
 
 test "any other file is turned down" {
   tab = open_builder()
-  tab.add_file("notes.json", "application/json", "[1, 2]".bytes)
-  tab.type(css("input[type=file]"), "notes.json")
+  open_file(tab, "notes.json", "[1, 2]")
   expect tab.is_visible("notes.json isn't a chart file that this page can open.")
   expect tab.is_disabled("Undo")
 }
@@ -78,8 +78,7 @@ test "any other file is turned down" {
 test "a file whose page is too narrow says that a block is off it, and changes nothing" {
   tab = open_layout()
   text = exported(tab, "Chart file").text().replace(`"width":856`, `"width":800`)
-  tab.add_file("narrow.json", "application/json", text.bytes)
-  tab.type(css("input[type=file]"), "narrow.json")
+  open_file(tab, "narrow.json", text)
   expect tab.is_visible("narrow.json has a block off the page.")
   expect tab.value("Page width") == "856" and tab.is_disabled("Undo")
 }
@@ -99,8 +98,7 @@ test "each kind of fault in a file is given as its reason" {
     (`"compared":1`, `"compared":5`, "names a row that its head lacks"),
     (`"missing":[]`, `"missing":[{"row":0,"index":48}]`, "names a nozzle that its head lacks"),
   ] {
-    tab.add_file("mine.json", "application/json", text.replace(good, bad).bytes)
-    tab.type(css("input[type=file]"), "mine.json")
+    open_file(tab, "mine.json", text.replace(good, bad))
     expect tab.is_visible("mine.json {reason}.") and tab.is_disabled("Undo")
   }
 }
@@ -131,8 +129,7 @@ test "an older chart has its old dots until labels are switched on, and again af
   set_time_limit(120s)
   tab = open_layout()
   if each(true, false) {
-    tab.add_file("older.json", "application/json", older_file.bytes)
-    tab.type(css("input[type=file]"), "older.json")
+    open_file(tab, "older.json", older_file)
   } else {
     tab.store(:local, "chart", older_file)
     tab.reload()
@@ -171,8 +168,7 @@ test "a chart with the shorter patch keeps it, as a layout of one's own, and get
   set_time_limit(120s)
   tab = open_layout()
   if each(true, false) {
-    tab.add_file("older.json", "application/json", short_patch_file.bytes)
-    tab.type(css("input[type=file]"), "older.json")
+    open_file(tab, "older.json", short_patch_file)
   } else {
     tab.store(:local, "chart", short_patch_file)
     tab.reload()

@@ -3,7 +3,7 @@ import test_tabs { BrowserTab, css, open_blank_tab, wait }
 import ./arranging { standard_chart }
 import ./head { Nozzle, NozzleIndex }
 import ./presets
-import ./page_helpers { click_dot, enter, ink_at, open_trace, pixel_of, traced_name }
+import ./page_helpers { click_dot, enter, ink_at, open_trace, pixel_of, trace_nozzle, traced_name }
 
 with test_tabs
 
@@ -39,7 +39,7 @@ test "a finding can be taken back, or all of them cleared" {
 test "findings follow their rows when one is removed, in any layout, and Undo brings them back" {
   tab = open_trace()
   for name in ["K2-5", "C-48", "M-20"] {
-    tab.click(css("[data-tip^='{name}:']"))
+    trace_nozzle(tab, name)
     tab.click("Mark as missing")
   }
 
@@ -58,7 +58,7 @@ test "findings follow their rows when one is removed, in any layout, and Undo br
 
 test "a slip in a row's count says that it took a finding" {
   tab = open_trace()
-  tab.click(css(`[data-tip^="C-40:"]`))
+  trace_nozzle(tab, "C-40")
   for target in ["Mark as missing", "Head"] { tab.click(target) }
   enter(tab, "Nozzles in C", "4")
   expect tab.is_visible("That took 1 nozzle off your list of missing ones. Undo restores the list.")
@@ -109,7 +109,7 @@ fn colors_around(tab: BrowserTab, x: F64, y: F64) -> List<(Int, Int, Int)> {
 
 // Opens the Macaw's chart, with these of its black nozzles missing.
 fn open_macaw_without(indexes: [NozzleIndex]) -> BrowserTab {
-  var chart = standard_chart(presets.all[3].head)
+  var chart = standard_chart(presets.macaw)
   for index in indexes { chart.set_missing(Nozzle { row: 0, index }, true) }
   tab = open_blank_tab()
   tab.store(:local, "chart", json.encode(chart))
@@ -148,7 +148,7 @@ test "at any size, each missing nozzle leaves one streak, in its own row's strip
 
 test "a missing nozzle drops out of the labels, and hides no other nozzle's part of them" {
   tab = open_trace()
-  tab.click(css(`[data-tip^="K1-24:"]`))
+  trace_nozzle(tab, "K1-24")
   for target in ["Mark as missing", "Zoom in"] { tab.click(target) }
 
   // K1-24 prints lines 120 to 123, which have the top of the 7 in C's "17".

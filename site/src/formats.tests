@@ -1,4 +1,4 @@
-import ./helpers { solid_at, staircase_at, thick_at, tiny_head }
+import ./helpers { layers_of, solid_at, staircase_at, thick_at, tiny_head }
 import ./chart { Chart }
 import ./coverage { Coverage }
 import ./report { list_nozzles }
@@ -7,10 +7,7 @@ import ./arranging { standard_chart }
 import ./presets
 
 test "each dot has its place, its nozzle, and the head's place" {
-  layers = [
-    Layer(tiny_head(), staircase_at(5, 20, 12, 2)),
-    Layer(tiny_head(), solid_at(40, 0, 2, 2)),
-  ]
+  layers = layers_of([staircase_at(5, 20, 12, 2), solid_at(40, 0, 2, 2)])
   var csv = ""
   piece_lines = each(1, 3, 100)
   write_dots_csv(tiny_head(), layers, piece => csv.add(piece), piece_lines: piece_lines)
@@ -28,7 +25,7 @@ test "each dot has its place, its nozzle, and the head's place" {
 }
 
 test "each run has its first dot and its length" {
-  expect runs_csv(tiny_head(), [Layer(tiny_head(), staircase_at(5, 20, 12, 3))]).lines() == [
+  expect runs_csv(tiny_head(), layers_of([staircase_at(5, 20, 12, 3)])).lines() == [
     "x,y,ink,row,nozzle,head_x,head_y,length",
     "5,20,black,K,1,5,20,2",
     "8,22,black,K,2,8,20,2",
@@ -37,7 +34,7 @@ test "each run has its first dot and its length" {
 }
 
 test "each line of a thick dash is its nozzle's, with the head one dot lower" {
-  layers = [Layer(tiny_head(), thick_at(5, 20, 12, 2, thickness: 2))]
+  layers = layers_of([thick_at(5, 20, 12, 2, thickness: 2)])
   var csv = ""
   write_dots_csv(tiny_head(), layers, piece => csv.add(piece))
   expect csv.lines()[1..]
@@ -131,5 +128,5 @@ test "any chart's dots, runs and nozzle report agree" (seed: u32, piece_lines: u
 }
 
 test "each sample's dots, runs and nozzle report agree" {
-  check_exports(standard_chart(presets.all[each(0..4)].head), 5000)
+  check_exports(standard_chart(each(presets.all).head), 5000)
 }

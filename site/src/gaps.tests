@@ -2,7 +2,7 @@ import ./arranging { standard_chart }
 import ./presets
 import ./small_charts { small_chart }
 
-const kestrel = standard_chart(presets.all[0].head)
+const kestrel = standard_chart(presets.kestrel)
 
 fn read_out(text: Str) -> Text {
   nozzles = read_gaps(kestrel, text) catch bad { return "{bad.fault.name}: {bad.entry}" }

@@ -1,4 +1,5 @@
 import ./block { Block, Pattern }
+import ./layer { Layer }
 import ./solid { Solid }
 import ./staircase { Staircase }
 import ./ruler { Ruler }
@@ -56,4 +57,14 @@ pub fn solid_at(x: Int, y: Int, width: Int, height: Int) -> Block {
 
 pub fn ruler_at(x: Int, y: Int, width: Int, height: Int) -> Block {
   Block { pattern: :ruler(Ruler { reference: 0, compared: 1 }), area: Area { x, y, width, height } }
+}
+
+// What the blocks print with the tiny head.
+pub fn layers_of(blocks: [Block]) -> List<Layer> { blocks.map(block => Layer(tiny_head(), block)) }
+
+// What's said of each reading, on a ruler that compares a row with another.
+pub fn when_it_counts(row: Str, against: Str) -> Text {
+  "A reading counts only if {row}'s long tick is nearer to {against}'s long tick than to any of "
+    + "{against}'s others. Otherwise the error is beyond the ruler's reach, on the side where "
+    + "{row}'s long tick lies."
 }

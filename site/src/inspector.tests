@@ -1,7 +1,6 @@
 import test_tabs { css }
-import ./page_helpers {
-  enter, ink_at, legend, open_layout, selected_area, tally, tap_dot, when_it_counts,
-}
+import ./helpers { when_it_counts }
+import ./page_helpers { enter, ink_at, legend, open_layout, selected_area, tally, tap_dot }
 
 with test_tabs
 
@@ -47,7 +46,9 @@ test "a block can print with just one row" {
 test "a ruler says what it can measure" {
   tab = open_layout()
   tab.click("Ruler 2")
-  expect tab.is_visible("It measures an error of up to 5 dots each way. {when_it_counts("C")}")
+  expect tab.is_visible(
+    "It measures an error of up to 5 dots each way. {when_it_counts("C", "K1")}"
+  )
   enter(tab, "Height", "1")
   expect tab.texts(css(".advice.caution"))
     == ["It's too thin to show long ticks at 0. Make it at least 4 dots deep."]

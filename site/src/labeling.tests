@@ -5,9 +5,7 @@ import ./chart { Chart }
 import ./gaps { read_gaps }
 import ./head { Ink, Row }
 import ./helpers { tiny_head }
-import ./presets
-
-const kestrel = presets.all[0].head
+import ./presets { kestrel, macaw }
 
 fn labeled(steps: Steps) -> Staircase { Staircase { steps, has_labels: true } }
 
@@ -38,7 +36,7 @@ test "the Kestrel's K2-20 is beside 17 and under 3" {
 }
 
 test "where flights are close together, only some are numbered" {
-  labels = labeled(2).labels(presets.all[3].head, Area { x: 28, y: 28, width: 1280, height: 397 })
+  labels = labeled(2).labels(macaw, Area { x: 28, y: 28, width: 1280, height: 397 })
   flights = List.filled_by(30, at => "{1 + 6 * at}").join(" ")
   expect flights.starts_with("1 7 13 ") and flights.ends_with(" 175")
   for row in 0..8 { expect numbers(labels, row) == (flights, "0 1") }

@@ -2,7 +2,7 @@ import json
 import test_tabs { BrowserTab, css, wait }
 import ./arranging { standard_chart }
 import ./helpers { tiny_head }
-import ./page_helpers { enter, open_builder }
+import ./page_helpers { enter, open_builder, open_file }
 
 with test_tabs
 
@@ -18,8 +18,7 @@ type Cause = bad_number | bad_file | good_file
 fn provoke(tab: BrowserTab, cause: Cause) {
   if cause == :bad_number { return enter(tab, "Nozzle pitch", "99") }
   text = if cause == :bad_file { "[]" } else { json.encode(standard_chart(tiny_head())) }
-  tab.add_file("mine.json", "application/json", text.bytes)
-  tab.type(css("input[type=file]"), "mine.json")
+  open_file(tab, "mine.json", text)
 }
 
 test "each kind of message shows once at a time, and again once it has gone" {

@@ -1,5 +1,5 @@
 import test_tabs { css, wait }
-import ./page_helpers { enter, open_layout, traced_name }
+import ./page_helpers { enter, open_layout, trace_nozzle, traced_name }
 
 with test_tabs
 
@@ -9,7 +9,7 @@ test "the table gives a nozzle's figures, and leads to its trace" {
   enter(tab, "Height", "148")
   tab.click("Staircase 1")
   enter(tab, "Height", "149")
-  tab.click(css(`[data-tip^="M-32:"]`))
+  trace_nozzle(tab, "M-32")
   tab.click("Mark as missing")
   tab.click("List all nozzles")
 

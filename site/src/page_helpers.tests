@@ -39,6 +39,11 @@ pub fn exported(tab: BrowserTab, title: Str) -> TestFile {
   tab.downloads().last() else panic("nothing was downloaded")
 }
 
+pub fn open_file(tab: BrowserTab, name: Str, text: Str) {
+  tab.add_file(name, "application/json", text.bytes)
+  tab.type(css("input[type=file]"), name)
+}
+
 pub fn open_layout() -> BrowserTab {
   tab = open_builder()
   tab.click("Layout")
@@ -73,12 +78,14 @@ pub fn open_trace() -> BrowserTab {
   tab
 }
 
+// Types a place into the form in Trace.
+pub fn trace_place(tab: BrowserTab, x: Int, y: Int) {
+  tab.type("Left", "{x}")
+  enter(tab, "Top", "{y}")
+}
+
+// Picks a nozzle from the map under the page.
+pub fn trace_nozzle(tab: BrowserTab, name: Str) { tab.click(css("[data-tip^='{name}:']")) }
+
 // The name of the traced nozzle, or nothing.
 pub fn traced_name(tab: BrowserTab) -> Text { tab.texts(css(".identity h2")).join("") }
-
-// What's said of each reading, on a ruler that compares a row with the Kestrel's first.
-pub fn when_it_counts(row: Str) -> Text {
-  "A reading counts only if {row}'s long tick is nearer to K1's long tick than to any of K1's "
-    + "others. Otherwise the error is beyond the ruler's reach, on the side where {row}'s long "
-    + "tick lies."
-}

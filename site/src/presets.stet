@@ -3,7 +3,7 @@ import ./head { Head, Ink, Row }
 
 pub data Preset { head: Head, summary: Text }
 
-const kestrel = Head {
+pub const kestrel = Head {
   name: "Kestrel",
   dpi: 300,
   pitch: 4,
@@ -17,7 +17,7 @@ const kestrel = Head {
   ],
 }
 
-const wren = Head {
+pub const wren = Head {
   name: "Wren",
   dpi: 150,
   pitch: 8,
@@ -25,7 +25,7 @@ const wren = Head {
   rows: [Row { ink: :black, nozzles: 16 }, Row { ink: :black, nozzles: 16, offset: 4 }],
 }
 
-const heron = Head {
+pub const heron = Head {
   name: "Heron",
   dpi: 360,
   pitch: 3,
@@ -42,7 +42,7 @@ const photo_inks: List<Ink> = [
   :black, :gray, :cyan, :light_cyan, :magenta, :light_magenta, :yellow, :orange,
 ]
 
-const macaw = Head {
+pub const macaw = Head {
   name: "Macaw",
   dpi: 720,
   pitch: 2,

@@ -129,7 +129,7 @@ fn span_at(marks: [Mark], row: Int, x: Int) -> (Int, Int)? {
 }
 
 test "the Kestrel's first ruler has long ticks at 0, so an error of 16 can't pass for -3" {
-  layer = standard_chart(presets.all[0].head).layers()[2]
+  layer = standard_chart(presets.kestrel).layers()[2]
   expect layer.block.area == Area { x: 280, y: 285, width: 216, height: 60 }
   ticks = layer.marks.filter(mark => mark.y >= 285 + numeral_height)
   for x in [387, 388] {

@@ -1,8 +1,8 @@
 // What the page does with a staircase's Thickness.
 import test_tabs { BrowserTab, css, wait }
 import ./page_helpers {
-  click_dot, enter, exported, ink_at, open_builder, open_layout, pixel_of, selected_area, tally,
-  traced_name,
+  click_dot, enter, exported, ink_at, open_builder, open_file, open_layout, pixel_of, selected_area,
+  tally, trace_nozzle, trace_place, traced_name,
 }
 
 with test_tabs
@@ -88,10 +88,10 @@ test "a duplicate has the same thickness and a new staircase has 1, after a relo
   tab.reload()
   expect thicknesses(tab, 3) == "331"
 
-  tab.add_file("mine.json", "application/json", exported(tab, "Chart file").body)
+  file = exported(tab, "Chart file").text()
   tab.click("Standard layout")
   expect thicknesses(tab, 1) == "1"
-  tab.type(css("input[type=file]"), "mine.json")
+  open_file(tab, "mine.json", file)
   expect thicknesses(tab, 3) == "331"
 }
 
@@ -100,7 +100,7 @@ test "a duplicate has the same thickness and a new staircase has 1, after a relo
 fn open_at_dash(zooms: Int) -> BrowserTab {
   tab = open_thick("Kestrel", 3)
   for _ in 0..zooms { tab.click("Zoom in") }
-  tab.click(css(`[data-tip^="K2-20:"]`))
+  trace_nozzle(tab, "K2-20")
   tab
 }
 
@@ -143,11 +143,6 @@ test "a missing nozzle's thick dash drops out whole, with one outline round it" 
   }
 
   expect crossings == 2
-}
-
-fn trace_place(tab: BrowserTab, x: Int, y: Int) {
-  tab.type("Left", "{x}")
-  enter(tab, "Top", "{y}")
 }
 
 test "any line of a thick dash traces to its nozzle, with the same flight and step" {

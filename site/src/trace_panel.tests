@@ -1,7 +1,8 @@
 import test_tabs { BrowserTab, css }
+import ./helpers { when_it_counts }
 import ./page_helpers {
-  click_dot, enter, open_builder, open_layout, open_trace, pixel_of, point_at_dot, traced_name,
-  when_it_counts,
+  click_dot, enter, open_builder, open_layout, open_trace, pixel_of, point_at_dot, trace_nozzle,
+  trace_place, traced_name,
 }
 
 with test_tabs
@@ -60,12 +61,12 @@ test "a ruler's tick says what it means" {
   click_dot(tab, 691.0, 308.0)
   expect tab.is_visible(
     "If the ticks at 3 line up on your print, C lands 3 dots (254 µm) right of K1. "
-      + when_it_counts("C")
+      + when_it_counts("C", "K1")
   )
   click_dot(tab, 795.0, 336.0)
   expect tab.is_visible(
     "If the ticks at -1 line up on your print, Y lands 1 dot (85 µm) above K1. "
-      + when_it_counts("Y")
+      + when_it_counts("Y", "K1")
   )
 }
 
@@ -75,8 +76,7 @@ test "a ruler that another block touches names its nozzle, and gives no reading"
   enter(tab, "Top", "285")
   enter(tab, "Left", "527")
   tab.click("Trace")
-  tab.type("Left", "688")
-  enter(tab, "Top", "330")
+  trace_place(tab, 688, 330)
   expect traced_name(tab) == "C-12" and tab.count(css(".advice.caution")) == 1
   expect tab.texts(css(".advice"))
     == ["This ruler can't be read. Another block touches its marks, and may hide them."]
@@ -85,7 +85,7 @@ test "a ruler that another block touches names its nozzle, and gives no reading"
   expect traced_name(tab) == "C-12" and tab.count(css(".advice.caution")) == 0
   expect tab.is_visible(
     "If the ticks at 3 line up on your print, C lands 3 dots (254 µm) right of K1. "
-      + when_it_counts("C")
+      + when_it_counts("C", "K1")
   )
 }
 
@@ -101,14 +101,14 @@ test "the arrows step through the nozzles, and stop at the ends" {
 test "a nozzle that's picked from the map may have no mark" {
   tab = open_layout()
   tab.click("Clear")
-  tab.click(css(`[data-tip^="Y-7:"]`))
+  trace_nozzle(tab, "Y-7")
   expect traced_name(tab) == "Y-7"
   expect tab.is_visible("This nozzle never fires, so the chart can't show it failing.")
 }
 
 test "a nozzle that has left the head is no longer traced" {
   tab = open_trace()
-  tab.click(css(`[data-tip^="C-48:"]`))
+  trace_nozzle(tab, "C-48")
   tab.click("Head")
   enter(tab, "Nozzles in C", "47")
   tab.click("Trace")
@@ -117,7 +117,7 @@ test "a nozzle that has left the head is no longer traced" {
 
 test "removing a row doesn't turn the traced nozzle into another" {
   tab = open_trace()
-  tab.click(css(`[data-tip^="M-20:"]`))
+  trace_nozzle(tab, "M-20")
   for target in ["Head", "Remove row C", "Trace"] { tab.click(target) }
   expect traced_name(tab) == "" and tab.is_visible("Trace a mark")
 }
@@ -128,7 +128,7 @@ test "any change of the head lets go of a trace, whether it began with a mark or
   set_time_limit(120s)
   tab = open_builder()
   for target in ["Add a row", "Trace"] { tab.click(target) }
-  if each(true, false) { click_dot(tab, 387.0, 88.0) } else { tab.click(css(`[data-tip^="C-9:"]`)) }
+  if each(true, false) { click_dot(tab, 387.0, 88.0) } else { trace_nozzle(tab, "C-9") }
   expect traced_name(tab) == "C-9"
 
   tab.click("Head")
@@ -208,8 +208,7 @@ test "a label's dot traces to the nozzle that printed it, which is the first bla
   expect tab.texts(css(".map-row b")).join(" ")
     == if is_green { "GN K C M Y" } else { "K1 K2 C M Y" }
   tab.click("Trace")
-  tab.type("Left", "212")
-  enter(tab, "Top", "122")
+  trace_place(tab, 212, 122)
   expect traced_name(tab) == if is_green { "K-24" } else { "K1-24" }
   expect tab.texts(css(".facts dd"))[2..] == ["Staircase 1, at 212, 122"]
   expect tab.texts(css(".advice.caution"))

@@ -3,7 +3,7 @@ import random
 import test_tabs { BrowserTab, css, wait }
 import ./arranging { standard_chart }
 import ./chart { Chart }
-import ./page_helpers { enter, open_trace, traced_name }
+import ./page_helpers { enter, open_file, open_trace, trace_nozzle, trace_place, traced_name }
 import ./presets
 
 with test_tabs
@@ -27,13 +27,8 @@ type Step =
   | move_unheard
 
 fn saved_chart(tab: BrowserTab) -> Chart {
-  text = tab.stored(:local, "chart") else return standard_chart(presets.all[0].head)
+  text = tab.stored(:local, "chart") else return standard_chart(presets.kestrel)
   json.decode<Chart>(text)
-}
-
-fn open_file(tab: BrowserTab, chart: Chart) {
-  tab.add_file("mine.json", "application/json", json.encode(chart).bytes)
-  tab.type(css("input[type=file]"), "mine.json")
 }
 
 fn in_panel(tab: BrowserTab, path: [Str], field: Str, number: Int) {
@@ -58,8 +53,8 @@ fn take_step(tab: BrowserTab, step: Step) {
     :change_head => in_panel(tab, ["Head"], "Nozzle pitch", 3)
     :undo => tab.press("ctrl+z")
     :redo => tab.press("ctrl+shift+z")
-    :open_same_file => open_file(tab, chart)
-    :open_other_file => open_file(tab, moved)
+    :open_same_file => open_file(tab, "mine.json", json.encode(chart))
+    :open_other_file => open_file(tab, "mine.json", json.encode(moved))
     :mark_elsewhere => tab.store(:local, "chart", json.encode(marked))
     :move_elsewhere => tab.store(:local, "chart", json.encode(moved))
     :move_unheard => {
@@ -83,10 +78,9 @@ test "a trace keeps its nozzle until the head changes, or the blocks do under a 
   for step in steps + [:move_block, :undo, :redo, :mark, :undo, :redo] {
     if traced_name(tab) == "" {
       if is_by_name {
-        tab.click(css(`[data-tip^="K2-20:"]`))
+        trace_nozzle(tab, "K2-20")
       } else {
-        tab.type("Left", "275")
-        enter(tab, "Top", "134")
+        trace_place(tab, 275, 134)
         tab.click("Trace")
       }
     }

@@ -1,7 +1,4 @@
-import ./block { Block }
-import ./helpers { labeled_at, solid_at, staircase_at, thick_at, tiny_head }
-
-fn layers_of(blocks: [Block]) -> List<Layer> { blocks.map(block => Layer(tiny_head(), block)) }
+import ./helpers { labeled_at, layers_of, solid_at, staircase_at, thick_at, tiny_head }
 
 fn name_near(layers: [Layer], x: Int, y: Int, reach: Int) -> Text? {
   nearest_mark(layers, x, y, reach).map(hit => tiny_head().nozzle_name(hit.mark.nozzle))

@@ -1,18 +1,14 @@
 import ./gaps { read_gaps }
-import ./helpers { labeled_at, ruler_at, solid_at, staircase_at, thick_at, tiny_head }
+import ./helpers {
+  labeled_at, layers_of, ruler_at, solid_at, staircase_at, thick_at, tiny_head, when_it_counts,
+}
 import ./small_charts { small_chart }
 import ./tracing { nearest_mark }
 
 const thin_warning = "It's too thin to show long ticks at 0. Make it at least 4 dots deep."
 
-const when_it_counts = "A reading counts only if C's long tick is nearer to K's long tick than to "
-  + "any of K's others. Otherwise the error is beyond the ruler's reach, on the side where C's "
-  + "long tick lies."
-
 // What the page says about the first block.
-fn said_of(blocks: [Block]) -> Advice {
-  advice(tiny_head(), blocks.map(block => Layer(tiny_head(), block)), 0)
-}
+fn said_of(blocks: [Block]) -> Advice { advice(tiny_head(), layers_of(blocks), 0) }
 
 // Only a full staircase grows with the head, so the word is a promise.
 test "a staircase that holds every mark isn't called full until it is" {
@@ -50,7 +46,7 @@ test "a ruler that has no room for long ticks doesn't claim to measure" {
   depth = each(1, 2, 3)
   expect said_of([ruler_at(0, 0, 216, depth)]) == warning(thin_warning)
   expect said_of([ruler_at(0, 0, 216, 4)])
-    == Advice { text: "It measures an error of up to 5 dots each way. {when_it_counts}" }
+    == Advice { text: "It measures an error of up to 5 dots each way. " + when_it_counts("C", "K") }
 
   pattern = Pattern.ruler(Ruler { reference: 0, compared: 1, direction: :down })
   expect said_of([Block { pattern, area: Area { x: 0, y: 0, width: depth, height: 216 } }])
@@ -91,19 +87,19 @@ test "each nozzle of any patch's rows prints in it, or is named by its note or i
 
 // What the page says about a dot of the only block.
 fn traced_at(block: Block, x: Int, y: Int) -> Text {
-  layers = [Layer(tiny_head(), block)]
+  layers = layers_of([block])
   trace_advice(tiny_head(), layers, nearest_mark(layers, x, y, 0), x, y).text
 }
 
 test "a label's dot warns that it tests nothing, even where blocks overlap" {
   expect traced_at(labeled_at(0, 0, 72, 45), 0, 0) == only_a_label
-  layers = [solid_at(0, 2, 2, 2), labeled_at(0, 0, 72, 45)].map(it => Layer(tiny_head(), it))
+  layers = layers_of([solid_at(0, 2, 2, 2), labeled_at(0, 0, 72, 45)])
   expect trace_advice(tiny_head(), layers, nearest_mark(layers, 0, 2, 0), 0, 2)
     == warning("Blocks overlap here, so K-1 and K-2 print on the same dot. {only_a_label}")
 }
 
 test "an overlap is named only on the line of a thick dash where it is" {
-  layers = [solid_at(0, 2, 1, 1), thick_at(0, 0, 8, 9)].map(it => Layer(tiny_head(), it))
+  layers = layers_of([solid_at(0, 2, 1, 1), thick_at(0, 0, 8, 9)])
   said = [0, 2].map(y => trace_advice(tiny_head(), layers, nearest_mark(layers, 0, y, 0), 0, y))
   expect said == [
     warning("Another block touches this mark, so it doesn't test its nozzle."),
@@ -112,9 +108,7 @@ test "an overlap is named only on the line of a thick dash where it is" {
 }
 
 test "only a dash of a labeled staircase has a flight and a step" {
-  layers = [labeled_at(0, 0, 72, 45), staircase_at(0, 50, 8, 7), solid_at(0, 60, 9, 9)].map(
-    it => Layer(tiny_head(), it)
-  )
+  layers = layers_of([labeled_at(0, 0, 72, 45), staircase_at(0, 50, 8, 7), solid_at(0, 60, 9, 9)])
   readings = [(32, 28), (34, 34), (68, 33), (0, 0), (0, 50), (0, 60)].map(
     ((x, y)) => label_reading(layers, nearest_mark(layers, x, y, 0) else panic("no mark")) else ""
   )
@@ -124,9 +118,10 @@ test "only a dash of a labeled staircase has a flight and a step" {
 test "a tick has a reading only if there's another row's to compare it with" {
   ruler = ruler_at(0, 0, 216, 4)
   expect traced_at(ruler, 7, 1)
-    == "If the ticks at -5 line up on your print, C lands 5 dots (500 µm) left of K. {when_it_counts}"
+    == "If the ticks at -5 line up on your print, C lands 5 dots (500 µm) left of K. "
+      + when_it_counts("C", "K")
   expect traced_at(ruler, 107, 3)
-    == "If the ticks at 0 line up on your print, C is aligned with K. {when_it_counts}"
+    == "If the ticks at 0 line up on your print, C is aligned with K. " + when_it_counts("C", "K")
   expect traced_at(ruler_at(0, 0, 216, each(1, 2, 3)), 7, 0)
     == "This ruler can't be read. {thin_warning}"
   expect traced_at(Block { ..ruler, pattern: :ruler(Ruler { reference: 1, compared: 1 }) }, 7, 1)
@@ -139,7 +134,7 @@ test "a ruler that's too short to measure gives no reading" {
 }
 
 test "where a block overlaps a ruler's tick, a trace names both nozzles and the ruler's fault" {
-  layers = [solid_at(7, 1, 1, 1), ruler_at(0, 0, 216, 4)].map(it => Layer(tiny_head(), it))
+  layers = layers_of([solid_at(7, 1, 1, 1), ruler_at(0, 0, 216, 4)])
   expect trace_advice(tiny_head(), layers, nearest_mark(layers, 7, 1, 0), 7, 1) == warning(
     "Blocks overlap here, so C-1 and K-1 print on the same dot. This ruler can't be read. "
       + "Another block touches its marks, and may hide them."
