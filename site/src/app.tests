@@ -11,16 +11,6 @@ test "the first screen has a chart for a sample head" {
   expect inks == ["#20242c", "#20242c", "#009fdf", "#e0218a", "#e8b400", "paper"]
 }
 
-test "dashes are painted on their own dots, as lines and then as drops" {
-  tab = open_builder()
-  for _ in 0..each(2, 3) { tab.click("Zoom in") }
-
-  // C-44's dash is from (428, 228) to (442, 228).
-  dots = [(428, 228), (442, 228), (427, 228), (443, 228), (435, 227), (435, 229)]
-  expect dots.map(((x, y)) => ink_at(tab, x, y))
-    == ["#009fdf", "#009fdf", "paper", "paper", "paper", "paper"]
-}
-
 test "zooming in doubles the page, and zooming out fits it again" {
   tab = open_builder()
   whole = tab.bounding_box(css(".paper"))

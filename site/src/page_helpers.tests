@@ -1,4 +1,8 @@
-import test_tabs { BrowserTab, TestFile, css, open_tab, wait }
+import json
+import test_tabs { BrowserTab, TestFile, css, open_blank_tab, open_tab, wait }
+import ./arranging { standard_chart }
+import ./head { Nozzle, NozzleIndex }
+import ./presets
 
 pub fn open_builder() -> BrowserTab {
   tab = open_tab("/")
@@ -89,3 +93,13 @@ pub fn trace_nozzle(tab: BrowserTab, name: Str) { tab.click(css("[data-tip^='{na
 
 // The name of the traced nozzle, or nothing.
 pub fn traced_name(tab: BrowserTab) -> Text { tab.texts(css(".identity h2")).join("") }
+
+// Opens the Macaw's chart, with these of its black nozzles missing.
+pub fn open_macaw_without(indexes: [NozzleIndex]) -> BrowserTab {
+  var chart = standard_chart(presets.macaw)
+  for index in indexes { chart.set_missing(Nozzle { row: 0, index }, true) }
+  tab = open_blank_tab()
+  tab.store(:local, "chart", json.encode(chart))
+  tab.visit("/")
+  tab
+}

@@ -11,7 +11,7 @@ import ./solid { Solid }
 import ./staircase { Staircase }
 
 pub fn small_chart(seed: u32, thickest: Thickness = 4) -> Chart {
-  // Thicknesses have dice of their own, since thin_charts.tests relies on the rest of each chart.
+  // Thicknesses have dice of their own, since old_charts.tests relies on the rest of each chart.
   var dice = random.new(seed), thickness_dice = random.new(~seed)
   var rows = List<Row>()
   for _ in 0..=dice.below(8) {
