@@ -22,6 +22,24 @@ test "every dot is exported, even those of a missing nozzle" {
   expect exported(tab, "Nozzle report").text().contains("\nmagenta,M,20,195,true,true\n")
 }
 
+test "a ruler's numerals are exported a cell at a time, and a label's cells are joined" {
+  runs = exported(open_builder(), "Runs of dots").text()
+  expect runs.lines().size == 4883
+
+  // These are the top lines of Ruler 1's "0", and of K1's step number "0".
+  for x in [385, 387, 389] { expect runs.contains("\n{x},285,black,K1,1,{x},285,2\n") }
+  expect runs.contains("\n60,42,black,K1,4,60,30,6\n")
+}
+
+test "a download has the head's name without the spaces round it, or else is called head" {
+  tab = open_builder()
+  enter(tab, "Name", "  ")
+  expect ["Runs of dots", "Nozzle report", "Chart file"].map(title => exported(tab, title).name)
+    == ["head-runs.csv", "head-nozzles.csv", "head-chart.json"]
+  enter(tab, "Name", " Lark ")
+  expect exported(tab, "Runs of dots").name == "Lark-runs.csv"
+}
+
 test "the export follows the rows' spacing, and a staircase's place and steps" {
   tab = open_builder()
   enter(tab, "Row spacing", "10")

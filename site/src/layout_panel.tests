@@ -1,5 +1,5 @@
 import test_tabs { css }
-import ./page_helpers { enter, legend, open_layout, tally }
+import ./page_helpers { enter, legend, open_builder, open_layout, selected_area, tally }
 
 with test_tabs
 
@@ -41,6 +41,19 @@ test "a layout of one's own is kept when the head changes, and its staircase sta
   expect tab.count(css(".blocks button")) == 1
   tab.click("Standard layout")
   expect tab.count(css(".blocks button")) == 7 and tab.is_disabled("Standard layout")
+}
+
+test "a head of one row has no ruler in its standard layout, and one that's added warns" {
+  tab = open_builder()
+  for target in ["Samples", "Wren", "Remove row K2", "Layout", "Solid patch 1"] {
+    tab.click(target)
+  }
+
+  expect tab.texts(css(".blocks button")) == ["Staircase 1 Every row", "Solid patch 1 Every row"]
+  expect selected_area(tab) == "28 215 800 148"
+  expect (tab.value("Page width"), tab.value("Page height")) == ("856", "391")
+  tab.click("Add a ruler")
+  expect tab.texts(css(".advice.caution")) == ["A ruler needs two different rows to compare."]
 }
 
 test "the page can be resized, but not so as to cut off a block" {

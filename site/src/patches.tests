@@ -42,6 +42,19 @@ test "a patch that's too short names the nozzles that it leaves out, without a w
   expect notes(tab) == ["It's too short to show a streak for M-47 to 48."]
 }
 
+test "a patch that's too narrow and too short has its warning first, and then its note" {
+  tab = open_layout()
+  tab.click("Add a solid patch")
+  expect selected_area(tab) == "280 461 200 60"
+  enter(tab, "Width", "3")
+  warning = "It's too narrow, so there's no stripe for K1, C."
+  expect tab.texts(css(".advice")) == [
+    warning,
+    "It's too short to show a streak for K1-16 to 48, K2-16 to 48, C-16 to 48, M-16 to 48, Y-16 to 48.",
+  ]
+  expect tab.texts(css(".advice.caution")) == [warning]
+}
+
 test "the standard patch stops short of the largest page's bottom, and names what that costs" {
   set_time_limit(120s)
   tab = open_builder()

@@ -196,3 +196,20 @@ test "a thickness that would run dashes together prints thinner and says so, unt
   enter(tab, "Steps", "5")
   expect tab.texts(css(".advice")) == [full]
 }
+
+test "a staircase that's too short and thinned has its warning first, and then its note" {
+  tab = open_builder()
+  enter(tab, "Nozzle pitch", "1")
+  for target in ["Layout", "Staircase 1"] { tab.click(target) }
+  for (field, text) in [("Steps", "3"), ("Thickness", "4"), ("Height", "70")] {
+    enter(tab, field, text)
+  }
+
+  expect tally(tab) == "203 of 240 nozzles tested"
+  warning = "There's no room for 37 marks."
+  expect tab.texts(css(".advice")) == [
+    warning,
+    "Its dashes print 2 dots thick, since thicker ones would touch. More steps would make room.",
+  ]
+  expect tab.texts(css(".advice.caution")) == [warning]
+}

@@ -3,7 +3,10 @@ import random
 import test_tabs { BrowserTab, css, wait }
 import ./arranging { standard_chart }
 import ./chart { Chart }
-import ./page_helpers { enter, open_file, open_trace, trace_nozzle, trace_place, traced_name }
+import ./page_helpers {
+  click_dot, enter, open_file, open_trace, point_at_dot, selected_area, trace_nozzle, trace_place,
+  traced_name,
+}
 import ./presets
 
 with test_tabs
@@ -91,4 +94,24 @@ test "a trace keeps its nozzle until the head changes, or the blocks do under a 
     stays = after.head == before.head and (is_by_name or after.blocks == before.blocks)
     expect name != "" and (step, traced_name(tab)) == (step, if stays { name } else { "" })
   }
+}
+
+test "a drag ends the trace of a place once the block moves, even if it's then canceled" {
+  tab = open_trace()
+  click_dot(tab, 275.0, 134.0)
+  tab.click("Layout")
+  click_dot(tab, 100.0, 300.0)
+  tab.click("Trace")
+  expect traced_name(tab) == "K2-20"
+
+  tab.click("Layout")
+  point_at_dot(tab, 100.0, 300.0)
+  tab.pointer_down()
+  point_at_dot(tab, 110.0, 300.0)
+  expect selected_area(tab) == "38 285 224 192"
+  tab.press("escape")
+  tab.pointer_up()
+  expect selected_area(tab) == "28 285 224 192" and tab.is_disabled("Undo")
+  tab.click("Trace")
+  expect traced_name(tab) == ""
 }

@@ -1,6 +1,6 @@
 // What the page does with the field for gaps. gaps.tests has how their text is read.
 import test_tabs { BrowserTab, css }
-import ./page_helpers { enter, open_trace, traced_name }
+import ./page_helpers { enter, open_layout, open_trace, traced_name }
 
 with test_tabs
 
@@ -57,6 +57,18 @@ test "a sum is turned down unless a staircase has its flight and its step" {
   expect_no_such_sum(tab, "K2 17+3", "K2 17+3")
   enter(tab, "Gaps", "K2-20")
   expect tab.texts(css(".findings button")) == ["K2-20", "K2-21", "K2-29", "K2-48"]
+}
+
+test "a sum may come from any one staircase of its row, and is shown as the first names it" {
+  tab = open_layout()
+  tab.click("Add a staircase")
+  tab.type("Rows", "C")
+  enter(tab, "Steps", "12")
+  tab.click("Trace")
+  enter(tab, "Gaps", "C 13+11")
+  expect tab.texts(css(".findings button")) == ["C-24"] and traced_name(tab) == "C-24"
+  expect tab.texts(css(".facts dd"))[2..] == ["Staircase 1, at 499, 148", "17 + 7"]
+  for typed in ["C 9+11", "M 13+3"] { expect_no_such_sum(tab, typed, typed) }
 }
 
 test "keys in the field for gaps aren't shortcuts" {
