@@ -1,7 +1,7 @@
 import json { Json }
 import ./area { Area }
 import ./head { Head, RowIndex, former_row, renumbered }
-import ./mark { Mark, dashes_have_different_nozzles, dashes_stand_apart }
+import ./mark { Kind, Mark, dashes_have_different_nozzles, dashes_stand_apart }
 import ./ruler { Ruler }
 import ./solid { Solid }
 import ./staircase { Staircase }
@@ -59,6 +59,14 @@ pub spec fn Pattern.stands_for(self, former: Pattern, removed: Int) -> Bool {
   }
 }
 
+pub spec fn Pattern.prints(self, kind: Kind) -> Bool {
+  match self {
+    :staircase(_) => kind is :dash | :label
+    :solid(_) => kind == :patch_line
+    :ruler(_) => kind == :ruler_line
+  }
+}
+
 pub fn Block.is_full_staircase(self, head: Head) -> Bool {
   @pattern is :staircase(stairs) and stairs.is_full(head, @area)
 }
@@ -67,6 +75,7 @@ pub fn Block.marks(self, head: Head) -> List<Mark> {
   require @pattern.suits(head)
   claim never panics
   claim every mark in result { head.has(mark.nozzle) and mark.is_inside(@area) }
+  claim every mark in result { @pattern.prints(mark.kind) }
   claim if @pattern is :staircase(_) {
     dashes_stand_apart(result) and dashes_have_different_nozzles(result)
   }

@@ -1,11 +1,16 @@
 // Draws marks on a canvas, at any zoom.
 import browser
 import extra/gestures { Placement }
-import ./block { Pattern }
 import ./mark { Mark }
 
 // From this many pixels for each dot, a mark is drawn as the round drops that it's made of.
 const drop_scale = 5.0
+
+// From these scales on, lines are rounded to whole pixels, which sharpens them but distorts small
+// lettering. A label is all lettering, and has to be legible with a whole page in view. A ruler is
+// mostly ticks, which have to look sharp there, so it's rounded sooner.
+const sharp_label_scale = 1.5
+const sharp_ruler_scale = 0.8
 
 // A drop spreads a little beyond its own dot.
 const drop_size = 1.1
@@ -58,19 +63,19 @@ pub fn Brush.dip(self, color: Str) {
   @pen.stroke_style = color
 }
 
-pub fn Brush.draw(self, mark: Mark, pattern: Pattern) {
+pub fn Brush.draw(self, mark: Mark) {
   if @place.scale >= drop_scale * @ratio { return @draw_drops(mark) }
   (left, top) = (@left_of(F64(mark.x)), @top_of(mark.y))
   length = F64(mark.length) * @place.scale
-  match pattern {
+  match mark.kind {
     // A staircase's dashes are all equally thick, since a thinner one would look like a weak
     // nozzle.
-    :staircase(_) if not mark.is_label =>
-      @pen.fill_rect(left, top.round(), length, @height_of(mark).ceil())
+    :dash => @pen.fill_rect(left, top.round(), length, @height_of(mark).ceil())
 
-    // Small numerals can't be read if they're rounded to whole pixels.
-    :staircase(_) if @place.scale < 1.5 => @pen.fill_rect(left, top, length, @place.scale)
-    :ruler(_) if @place.scale < 0.8 => @pen.fill_rect(left, top, length, @place.scale)
+    // Small lettering can't be read if it's rounded to whole pixels.
+    :label if @place.scale < sharp_label_scale => @pen.fill_rect(left, top, length, @place.scale)
+    :ruler_line if @place.scale < sharp_ruler_scale =>
+      @pen.fill_rect(left, top, length, @place.scale)
 
     // Other lines meet on whole pixels, so that there are no seams between them.
     else => {

@@ -58,7 +58,7 @@ pub spec fn dots_of(marks: [Mark], nozzle: Nozzle) -> Int {
 // touches.
 pub spec fn tests(layers: [Layer], at: Int, nozzle: Nozzle) -> Bool {
   layers[at].block.pattern is :staircase(_) and any mark in layers[at].marks {
-    mark.nozzle == nozzle and not mark.is_label and has_paper_round_it(layers, at, mark)
+    mark.nozzle == nozzle and mark.kind == :dash and has_paper_round_it(layers, at, mark)
   }
 }
 
@@ -90,17 +90,18 @@ fn find_tested(layers: [Layer]) -> Set<Nozzle> {
       tested.has(nozzle) == any done in 0..at { tests(layers, done, nozzle) }
     }
 
+    // This only saves time, since a patch or a ruler can have thousands of lines.
     if layer.block.pattern is not :staircase(_) { continue }
     spec before = tested
     for position, mark in layer.marks {
       invariant every nozzle: Nozzle {
         tested.has(nozzle)
           == (before.has(nozzle) or any done in layer.marks[..position] {
-            done.nozzle == nozzle and not done.is_label and has_paper_round_it(layers, at, done)
+            done.nozzle == nozzle and done.kind == :dash and has_paper_round_it(layers, at, done)
           })
       }
 
-      if not mark.is_label and is_clear(layers, at, mark) { tested.add(mark.nozzle) }
+      if mark.kind == :dash and is_clear(layers, at, mark) { tested.add(mark.nozzle) }
     }
   }
 
@@ -133,7 +134,7 @@ pub proof fn a_clear_staircase_tests_its_nozzles(layers: [Layer], own: Int) {
   }
 
   claim every mark in layers[own].marks {
-    mark.is_label or Coverage(layers).standing(mark.nozzle) == :tested
+    mark.kind == :label or Coverage(layers).standing(mark.nozzle) == :tested
   }
 }
 

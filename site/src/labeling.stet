@@ -98,12 +98,12 @@ fn Label.marks(self, head: Head, area: Area) -> List<Mark> {
   require area.x <= @x and @x + caption_width(@text) <= area.right()
   require area.y <= @y < area.bottom()
   claim every mark in result {
-    mark.is_label and head.has(mark.nozzle) and mark.is_inside(area) and @encloses(mark)
+    mark.kind == :label and head.has(mark.nozzle) and mark.is_inside(area) and @encloses(mark)
   }
 
   claim every mark in result { mark.thickness == 1 }
 
   row = labeling_row(head)
   strokes = caption(@text, @x - area.x, @y - area.y).map(stroke => (row, stroke))
-  fill(head, area, strokes).map(mark => Mark { ..mark, is_label: true })
+  fill(head, area, strokes, :label)
 }

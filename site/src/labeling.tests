@@ -20,7 +20,7 @@ fn numbers(labels: [Label], row: Int) -> (Text, Text) {
 
 // The first and last columns and lines with label ink, within a window of the page.
 fn ink_within(marks: [Mark], window: Area) -> (Int, Int, Int, Int)? {
-  seen = marks.filter(mark => mark.is_label and mark.touches(window))
+  seen = marks.filter(mark => mark.kind == :label and mark.touches(window))
   (left, right) = (try seen.map(it => it.x).min(), try seen.map(it => it.end() - 1).max())
   (left, right, try seen.map(it => it.y).min(), try seen.map(it => it.y).max())
 }
@@ -28,8 +28,10 @@ fn ink_within(marks: [Mark], window: Area) -> (Int, Int, Int, Int)? {
 test "the Kestrel's K2-20 is beside 17 and under 3" {
   area = Area { x: 28, y: 28, width: 800, height: 229 }
   marks = labeled(8).marks(kestrel, area)
-  expect marks.has(Mark { nozzle: Nozzle { row: 0, index: 0 }, x: 60, y: 56, length: 15 })
-  expect marks.has(Mark { nozzle: Nozzle { row: 1, index: 19 }, x: 268, y: 134, length: 15 })
+  for (row, index, x, y) in [(0, 0, 60, 56), (1, 19, 268, 134)] {
+    expect marks.has(Mark { kind: :dash, nozzle: Nozzle { row, index }, x, y, length: 15 })
+  }
+
   expect ink_within(marks, Area { x: 188, y: 110, width: 32, height: 32 }) == (202, 215, 122, 131)
   expect ink_within(marks, Area { x: 264, y: 28, width: 16, height: 28 }) == (268, 273, 42, 51)
   expect numbers(labeled(8).labels(kestrel, area), 1) == ("1 9 17 25 33 41", "0 1 2 3 4 5 6 7")
@@ -89,8 +91,8 @@ test "the first black row prints the labels, or else the first row" {
   (inks, row): (List<Ink>, Int) = each(([:cyan, :black, :black], 1), ([:yellow, :gray], 0))
   head = Head { ..tiny_head(), rows: inks.map(ink => Row { ink, nozzles: 3, offset: 5 }) }
   marks = labeled(2).marks(head, Area { x: 3, y: 7, width: 200, height: 60 })
-  expect marks.any(mark => mark.is_label)
-  for mark in marks.filter(it => it.is_label) {
+  expect marks.any(mark => mark.kind == :label)
+  for mark in marks.filter(it => it.kind == :label) {
     expect mark.nozzle == Nozzle { row, index: (mark.y - 7) / 2 % 3 }
   }
 }
@@ -203,8 +205,8 @@ test "any labeled staircase prints the dots that a plain model does" (seed: u32)
   it = sample(seed)
   marks = it.stairs.marks(it.head, it.area)
   (dashes, labels) = model_drops(it)
-  expect drops_of(marks.filter(mark => not mark.is_label)) == dashes
-  expect drops_of(marks.filter(mark => mark.is_label)) == labels
+  expect drops_of(marks.filter(mark => mark.kind == :dash)) == dashes
+  expect drops_of(marks.filter(mark => mark.kind == :label)) == labels
 }
 
 test "typing a panel's name, a flight's number and a step's marks just the dash there" (seed: u32) {

@@ -6,7 +6,9 @@ import ./mark {
 
 // What one block prints. A page's layers are in the order of its blocks.
 pub type Layer { pub readonly block: Block, pub readonly marks: List<Mark> }
-  claim every mark in @marks { mark.is_inside(@block.area) }
+  claim every mark in @marks {
+    mark.is_inside(@block.area) and @block.pattern.prints(mark.kind)
+  }
   claim if @block.pattern is :staircase(_) { dashes_stand_apart(@marks) }
   claim if @block.pattern is :staircase(_) { dashes_have_different_nozzles(@marks) }
 

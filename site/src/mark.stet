@@ -5,17 +5,15 @@ pub const max_thickness = 4
 
 pub type Thickness = Int where 1 <= it <= max_thickness
 
+// What a mark is part of. A staircase prints dashes and labels, and a ruler's lines make up both
+// its ticks and its numerals.
+pub type Kind = dash | label | patch_line | ruler_line
+
 // A run of dots that one nozzle prints, starting at (x, y) and going right. A thick one repeats
 // that run on the lines below. Everything on a chart is made of these, so every dot knows its
-// nozzle. A staircase's marks are dashes, or else are part of its labels.
-pub data Mark {
-  nozzle: Nozzle,
-  x: Int,
-  y: Int,
-  length: Int,
-  thickness: Thickness = 1,
-  is_label: Bool = false,
-} where length >= 1
+// nozzle.
+pub data Mark { kind: Kind, nozzle: Nozzle, x: Int, y: Int, length: Int, thickness: Thickness = 1 }
+  where length >= 1
 
 // These two are just past the mark's last dot.
 pub fn Mark.end(self) -> Int { @x + @length }
@@ -77,7 +75,7 @@ pub spec fn are_separate(a: Mark, b: Mark) -> Bool {
 // The rest are about the marks of one staircase.
 
 pub spec fn count_dashes(marks: [Mark], nozzle: Nozzle) -> Int {
-  marks.count(mark => mark.nozzle == nozzle and not mark.is_label)
+  marks.count(mark => mark.nozzle == nozzle and mark.kind == :dash)
 }
 
 pub spec fn has_every_dash(marks: [Mark], head: Head) -> Bool {
@@ -89,7 +87,7 @@ pub spec fn has_every_dash(marks: [Mark], head: Head) -> Bool {
 pub spec fn dashes_have_different_nozzles(marks: [Mark]) -> Bool {
   every later, b in marks {
     every earlier in 0..later {
-      marks[earlier].is_label or b.is_label or marks[earlier].nozzle != b.nozzle
+      marks[earlier].kind == :label or b.kind == :label or marks[earlier].nozzle != b.nozzle
     }
   }
 }
@@ -98,7 +96,7 @@ pub spec fn dashes_have_different_nozzles(marks: [Mark]) -> Bool {
 pub spec fn dashes_stand_apart(marks: [Mark]) -> Bool {
   every later, b in marks {
     every earlier in 0..later {
-      (marks[earlier].is_label and b.is_label) or are_separate(marks[earlier], b)
+      (marks[earlier].kind == :label and b.kind == :label) or are_separate(marks[earlier], b)
     }
   }
 }

@@ -1,5 +1,12 @@
 // Its dots are from (10, 20) to (14, 22).
-const thick = Mark { nozzle: Nozzle { row: 0, index: 0 }, x: 10, y: 20, length: 5, thickness: 3 }
+const thick = Mark {
+  kind: :dash,
+  nozzle: Nozzle { row: 0, index: 0 },
+  x: 10,
+  y: 20,
+  length: 5,
+  thickness: 3,
+}
 
 test "a thick mark has each of its lines' dots" {
   expect thick.dot_count() == 15

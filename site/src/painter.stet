@@ -3,7 +3,6 @@ import browser
 import extra/gestures { Placement }
 import ./brush { Brush }
 import ./editor
-import ./layer { Layer }
 import ./mark { Mark }
 import ./tracer
 
@@ -19,35 +18,29 @@ pub fn paint(canvas: HTMLCanvasElement, placement: Placement) {
     if layer.block.pattern is :solid(_) {
       // Several lines can share a line of pixels, and the others mustn't fill in a streak there.
       streaks = Set.of(gaps.map(gap => (gap.nozzle.row, brush.pixel_line(gap))))
-      print(
-        brush,
-        layer,
-        marks.filter(it => not streaks.has((it.nozzle.row, brush.pixel_line(it)))),
-      )
+      print(brush, marks.filter(it => not streaks.has((it.nozzle.row, brush.pixel_line(it)))))
     } else {
-      print(brush, layer, marks.filter(mark => not missing.has(mark.nozzle)))
+      print(brush, marks.filter(mark => not missing.has(mark.nozzle)))
     }
 
     // A streak in a patch is plain to see, but a gap in a staircase is easily overlooked.
-    if layer.block.pattern is :staircase(_) {
-      brush.outline(gaps.filter(gap => not gap.is_label), missing_color)
-    }
+    brush.outline(gaps.filter(gap => gap.kind == :dash), missing_color)
   }
 
   nozzle = traced else return
   for layer in editor.layers {
     // An outline would blot out the label that it's in.
-    marks = layer.marks.filter(mark => mark.nozzle == nozzle and not mark.is_label)
+    marks = layer.marks.filter(mark => mark.nozzle == nozzle and mark.kind != :label)
     brush.outline(marks, if missing.has(nozzle) { missing_color } else { traced_color })
-    if not missing.has(nozzle) { print(brush, layer, marks) }
+    if not missing.has(nozzle) { print(brush, marks) }
   }
 }
 
-fn print(brush: Brush, layer: Layer, marks: [Mark]) {
+fn print(brush: Brush, marks: [Mark]) {
   for at, row in editor.current.head.rows {
     brush.dip(row.ink.color)
     for mark in marks {
-      if mark.nozzle.row == at { brush.draw(mark, layer.block.pattern) }
+      if mark.nozzle.row == at { brush.draw(mark) }
     }
   }
 }

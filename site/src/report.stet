@@ -31,6 +31,9 @@ pub proof fn a_clear_staircase_tests_every_nozzle(chart: Chart, at: Int) {
   layers = chart.layers()
   prove has_every_dash(layers[at].marks, chart.head)
   a_clear_staircase_tests_its_nozzles(layers, at)
+  prove every nozzle in chart.head.nozzles() {
+    any mark in layers[at].marks { mark.nozzle == nozzle and mark.kind == :dash }
+  }
 }
 
 pub fn untested_runs(head: Head, entries: [Entry]) -> List<Text> {

@@ -93,7 +93,7 @@ fn Ruler.tick(self, along: Int, from: Int, length: Int) -> Stroke {
   }
 }
 
-fn Ruler.label(self, number: Numeral, along: Int) -> List<Stroke> {
+fn Ruler.numeral_beside(self, number: Numeral, along: Int) -> List<Stroke> {
   middle = along + tick_width / 2
   match @direction {
     :across => numeral(number, middle - numeral_width(number) / 2, 0)
@@ -102,13 +102,13 @@ fn Ruler.label(self, number: Numeral, along: Int) -> List<Stroke> {
 }
 
 // The depth that the numerals take up. A thin ruler does without them.
-fn Ruler.label_depth(self, area: Area) -> Int {
+fn Ruler.numeral_depth(self, area: Area) -> Int {
   needed = numeral_gap + if @direction == :across { numeral_height } else { widest_numeral }
   if @depth(area) >= needed + 2 * shortest_tick { needed } else { 0 }
 }
 
 // The depth that each row's ticks have to themselves.
-fn Ruler.row_depth(self, area: Area) -> Int { max((@depth(area) - @label_depth(area)) / 2, 1) }
+fn Ruler.row_depth(self, area: Area) -> Int { max((@depth(area) - @numeral_depth(area)) / 2, 1) }
 
 fn Ruler.tick_length(self, area: Area, number: Int) -> Int {
   if number == 0 { @row_depth(area) } else { max(@row_depth(area) * 2 / 3, 1) }
@@ -119,10 +119,10 @@ fn Ruler.strokes(self, area: Area) -> List<(RowIndex, Stroke)> {
   claim every (row, _) in result { row == @reference or row == @compared }
   claim @draws_ticks(area, result, @reach(area) + 1)
   claim if @can_measure(area) {
-    every (_, stroke) in result { @is_whole_or_a_label(area, stroke) }
+    every (_, stroke) in result { @is_whole_or_a_numeral(area, stroke) }
   }
 
-  seam = @label_depth(area) + @row_depth(area)
+  seam = @numeral_depth(area) + @row_depth(area)
   var strokes = List<(RowIndex, Stroke)>()
   for number in -@reach(area)..@reach(area) + 1 {
     invariant @draws_ticks(area, strokes, number)
@@ -137,8 +137,8 @@ fn Ruler.strokes(self, area: Area) -> List<(RowIndex, Stroke)> {
     length = @tick_length(area, number)
     strokes.push((@reference, @tick(along, seam - length, length)))
     strokes.push((@compared, @tick(along - number, seam, length)))
-    if @label_depth(area) == 0 { continue }
-    for stroke in @label(number, along) {
+    if @numeral_depth(area) == 0 { continue }
+    for stroke in @numeral_beside(number, along) {
       invariant @draws_ticks(area, strokes, number + 1)
 
       strokes.push((@reference, stroke))
@@ -150,14 +150,17 @@ fn Ruler.strokes(self, area: Area) -> List<(RowIndex, Stroke)> {
 
 pub fn Ruler.marks(self, head: Head, area: Area) -> List<Mark> {
   require @reference < head.rows.size and @compared < head.rows.size
-  claim every mark in result { head.has(mark.nozzle) and mark.is_inside(area) }
+  claim every mark in result {
+    mark.kind == :ruler_line and head.has(mark.nozzle) and mark.is_inside(area)
+  }
+
   claim every mark in result {
     mark.nozzle.row == @reference or mark.nozzle.row == @compared
   }
 
   claim if @can_measure(area) { @measures(area, result) }
 
-  marks = fill(head, area, @strokes(area))
+  marks = fill(head, area, @strokes(area), :ruler_line)
 
   // Past the numerals are the ticks and nothing else, so the rest follows from where the ticks are.
   prove if @can_measure(area) { @prints_ticks(area, marks) }

@@ -119,7 +119,7 @@ test "each tick has its own numeral beside it" {
 
   marks = ruler.marks(tiny_head(), area)
   expect marks.filter(mark => if ruler == across { mark.y < 14 } else { mark.x < 18 })
-    == fill(tiny_head(), area, numerals)
+    == fill(tiny_head(), area, numerals, :ruler_line)
 }
 
 // The first and last lines on which a row prints in one column of the page.

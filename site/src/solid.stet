@@ -36,7 +36,9 @@ spec fn Solid.uses_nozzle(self, head: Head, area: Area, nozzle: Nozzle) -> Bool 
 
 pub fn Solid.marks(self, head: Head, area: Area) -> List<Mark> {
   require @rows.suits(head)
-  claim every mark in result { head.has(mark.nozzle) and mark.is_inside(area) }
+  claim every mark in result {
+    mark.kind == :patch_line and head.has(mark.nozzle) and mark.is_inside(area)
+  }
 
   // Each dot of the patch is printed exactly once.
   claim every x in area.x..area.x + area.width {
@@ -89,7 +91,13 @@ pub fn Solid.marks(self, head: Head, area: Area) -> List<Mark> {
       }
 
       nozzle = nozzle_for_line(head, row, line)
-      marks.push(Mark { nozzle, x: left, y: area.y + line, length: right - left })
+      marks.push(Mark {
+        kind: :patch_line,
+        nozzle,
+        x: left,
+        y: area.y + line,
+        length: right - left,
+      })
     }
   }
 

@@ -99,6 +99,7 @@ fn Staircase.panel_left(self, head: Head, area: Area, row: RowIndex) -> Int {
 fn Staircase.dash(self, head: Head, area: Area, nozzle: Nozzle) -> Mark {
   step = @step_width(head, area)
   Mark {
+    kind: :dash,
     nozzle,
     x: @panel_left(head, area, nozzle.row) + @gutter() + nozzle.index % @steps * step,
     y: area.y + @header() + head.depth_of(nozzle),
@@ -137,26 +138,26 @@ pub fn Staircase.marks(self, head: Head, area: Area) -> List<Mark> {
   // or 28 dots below that if there are labels.
   spec top = area.y + if @has_labels { 28 } else { 0 }
   claim every mark in result {
-    mark.is_label
+    mark.kind == :label
       or mark.y == top + head.rows[mark.nozzle.row].offset + mark.nozzle.index * head.pitch
   }
 
   // All its dashes are equally thick, and its labels don't thicken.
   claim every mark in result {
-    mark.thickness == if mark.is_label { 1 } else { @due_thickness(head) }
+    mark.thickness == if mark.kind == :label { 1 } else { @due_thickness(head) }
   }
 
   claim never panics
-  claim @has_labels or every mark in result { not mark.is_label }
+  claim @has_labels or every mark in result { mark.kind == :dash }
   claim every mark in result {
-    mark.is_label or (@is_for(head, mark.nozzle) and mark == @dash(head, area, mark.nozzle))
+    mark.kind == :label or (@is_for(head, mark.nozzle) and mark == @dash(head, area, mark.nozzle))
   }
 
   dashes = @dashes(head, area)
   var lettering = List<Mark>()
   for label in @labels(head, area) {
     invariant every mark in lettering {
-      mark.is_label
+      mark.kind == :label
         and mark.thickness == 1
         and head.has(mark.nozzle)
         and mark.is_inside(area)

@@ -1,6 +1,6 @@
 import ./area { Area, Extent, max_extent }
 import ./head { Head, RowIndex }
-import ./mark { Mark, row_prints_on }
+import ./mark { Kind, Mark, row_prints_on }
 import ./solid { nozzle_for_line }
 
 // A stroke may stick out of its block, but not far.
@@ -18,9 +18,12 @@ pub spec fn Stroke.ends_by(self, right: Int, bottom: Int) -> Bool {
 }
 
 // Prints each stroke with its row. One that sticks out at the side of the area is left out.
-pub fn fill(head: Head, area: Area, strokes: [(RowIndex, Stroke)]) -> List<Mark> {
+pub fn fill(head: Head, area: Area, strokes: [(RowIndex, Stroke)], kind: Kind) -> List<Mark> {
   proved require every (row, _) in strokes { row < head.rows.size }
-  claim every mark in result { head.has(mark.nozzle) and mark.is_inside(area) }
+  claim every mark in result {
+    mark.kind == kind and head.has(mark.nozzle) and mark.is_inside(area)
+  }
+
   claim every mark in result {
     mark.nozzle == nozzle_for_line(head, mark.nozzle.row, mark.y - area.y)
   }
@@ -36,7 +39,7 @@ pub fn fill(head: Head, area: Area, strokes: [(RowIndex, Stroke)]) -> List<Mark>
   for (row, stroke) in strokes {
     for line in max(stroke.y, 0)..stroke.y + stroke.height {
       nozzle = nozzle_for_line(head, row, line)
-      mark = Mark { nozzle, x: area.x + stroke.x, y: area.y + line, length: stroke.width }
+      mark = Mark { kind, nozzle, x: area.x + stroke.x, y: area.y + line, length: stroke.width }
       if mark.is_inside(area) { marks.push(mark) }
     }
   }

@@ -14,7 +14,7 @@ pub spec fn Staircase.due_thickness(self, head: Head) -> Int {
 // A thick dash has the nozzle, the left edge, the length and the top line that it has at
 // Thickness 1.
 pub proof fn dashes_thicken_downward(stairs: Staircase, head: Head, area: Area, dash: Mark) {
-  require stairs.marks(head, area).has(dash) and not dash.is_label
+  require stairs.marks(head, area).has(dash) and dash.kind == :dash
   claim Staircase { ..stairs, thickness: 1 }.marks(head, area).has(Mark { ..dash, thickness: 1 })
 }
 

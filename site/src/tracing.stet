@@ -3,7 +3,7 @@ import ./area { max_extent }
 import ./coverage { Coverage, tests }
 import ./head { Nozzle }
 import ./layer { Layer, has_paper_round_it, is_clear, never_fires, stands_alone }
-import ./mark { Mark }
+import ./mark { Kind, Mark }
 
 pub type Reach = Int where 0 <= it <= max_extent
 
@@ -87,19 +87,15 @@ pub proof fn a_separate_mark_traces_to_its_nozzle(
   prove gap_squared(layers[at].marks[position], x, y) == 0
 }
 
-fn Hit.is_dash(self, layers: [Layer]) -> Bool {
-  layers[@at].block.pattern is :staircase(_) and not @mark.is_label
-}
-
 // Whether this is a mark that tests its nozzle.
 pub fn Hit.is_separate(self, layers: [Layer]) -> Bool {
-  @is_dash(layers) and is_clear(layers, @at, @mark)
+  @mark.kind == :dash and is_clear(layers, @at, @mark)
 }
 
-// A dash says most about its nozzle, and a label least.
-fn Hit.worth(self, layers: [Layer]) -> Int {
-  if @is_dash(layers) { return 2 }
-  if @mark.is_label { 0 } else { 1 }
+// A dash says most about its nozzle, and a label least. A patch and a ruler say as much as each
+// other.
+fn says_more(kind: Kind, other: Kind) -> Bool {
+  kind != other and (kind == :dash or other == :label)
 }
 
 // The best mark to judge a nozzle by, or none if it never fires.
@@ -113,9 +109,8 @@ pub fn best_mark(layers: [Layer], nozzle: Nozzle) -> Hit? {
   claim if result is some(hit) {
     every layer in layers {
       every mark in layer.marks {
-        if mark.nozzle == nozzle and not mark.is_label {
-          not hit.mark.is_label
-            and (hit.is_dash(layers) or layer.block.pattern is not :staircase(_))
+        if mark.nozzle == nozzle and mark.kind != :label {
+          hit.mark.kind != :label and (hit.mark.kind == :dash or mark.kind != :dash)
         }
       }
     }
@@ -123,12 +118,12 @@ pub fn best_mark(layers: [Layer], nozzle: Nozzle) -> Hit? {
 
   var best: Hit? = none
   for at, layer in layers {
-    mark = layer.marks.first_where(it => it.nozzle == nozzle and not it.is_label)
+    mark = layer.marks.first_where(it => it.nozzle == nozzle and it.kind != :label)
       else layer.marks.first_where(it => it.nozzle == nozzle)
       else continue
     hit = Hit { at, mark }
     if hit.is_separate(layers) { return hit }
-    if best is some(kept) and kept.worth(layers) >= hit.worth(layers) { continue }
+    if best is some(kept) and not says_more(mark.kind, kept.mark.kind) { continue }
     best = hit
   }
 

@@ -1,4 +1,4 @@
-import ./helpers { labeled_at, layers_of, solid_at, staircase_at, thick_at, tiny_head }
+import ./helpers { labeled_at, layers_of, ruler_at, solid_at, staircase_at, thick_at, tiny_head }
 
 fn name_near(layers: [Layer], x: Int, y: Int, reach: Int) -> Text? {
   nearest_mark(layers, x, y, reach).map(hit => tiny_head().nozzle_name(hit.mark.nozzle))
@@ -35,12 +35,19 @@ test "a nozzle's best mark is a separate one, if it has any" {
   expect places == [some(1), some(0), none]
 }
 
+test "a patch and a ruler say as much as each other, so the first of them is shown" {
+  (patch, ruler) = (solid_at(0, 0, 8, 8), ruler_at(0, 20, 56, 4))
+  for blocks in [[patch, ruler], [ruler, patch]] {
+    expect best_mark(layers_of(blocks), Nozzle { row: 0, index: 0 })?.at == 0
+  }
+}
+
 test "a nozzle is shown by its dash before any label, even by one that's hidden" {
   (labels_alone, patch, nozzle) =
     (labeled_at(0, 0, 72, 10), solid_at(0, 20, 40, 7), Nozzle { row: 0, index: 0 })
   expect best_mark(layers_of([labels_alone, patch, staircase_at(0, 20, 40, 7)]), nozzle)?.at == 2
   expect best_mark(layers_of([labels_alone, patch]), nozzle)?.at == 1
-  expect best_mark(layers_of([labels_alone]), nozzle)?.mark.is_label == true
+  expect best_mark(layers_of([labels_alone]), nozzle)?.mark.kind == :label
   expect best_mark(layers_of([labeled_at(0, 0, 72, 45), solid_at(0, 0, 72, 45)]), nozzle)
-    == Hit { at: 0, mark: Mark { nozzle, x: 32, y: 28, length: 1 } }
+    == Hit { at: 0, mark: Mark { kind: :dash, nozzle, x: 32, y: 28, length: 1 } }
 }

@@ -15,7 +15,7 @@ pub proof fn labels_never_lie(
   step: Label,
   dash: Mark,
 ) {
-  require stairs.marks(head, area).has(dash) and not dash.is_label
+  require stairs.marks(head, area).has(dash) and dash.kind == :dash
 
   require every label in [name, flight, step] { stairs.labels(head, area).has(label) }
   claim stairs.tell_the_truth(head, area, name, flight, step, dash)

@@ -9,7 +9,7 @@ spec fn Ruler.row_of(self, side: Side) -> Int {
 
 // A dot on one side of the seam, measured from the ruler's corner. Beside the seam, `away` is 0.
 spec fn Ruler.dot(self, area: Area, side: Side, along: Int, away: Int) -> (Int, Int) {
-  seam = @label_depth(area) + @row_depth(area)
+  seam = @numeral_depth(area) + @row_depth(area)
   depth = if side == :reference { seam - 1 - away } else { seam + away }
   if @direction == :across { (along, depth) } else { (depth, along) }
 }
@@ -87,9 +87,9 @@ spec fn Ruler.draws_ticks(self, area: Area, strokes: [(RowIndex, Stroke)], end: 
 }
 
 // Only a numeral, which is clear of the seam, can be cut off at the edge of the block.
-spec fn Ruler.is_whole_or_a_label(self, area: Area, stroke: Stroke) -> Bool {
+spec fn Ruler.is_whole_or_a_numeral(self, area: Area, stroke: Stroke) -> Bool {
   far_side = if @direction == :across { stroke.y + stroke.height } else { stroke.x + stroke.width }
-  far_side <= @label_depth(area)
+  far_side <= @numeral_depth(area)
     or (stroke.x >= 0 and stroke.y >= 0 and stroke.ends_by(area.width, area.height))
 }
 

@@ -58,7 +58,7 @@ pub fn advice(head: Head, layers: [Layer], at: Int) -> Advice {
   spec area = layer.block.area
   spec is_untouched = every mark in layer.marks { is_clear(layers, at, mark) }
   spec are_dashes_untouched = every mark in layer.marks {
-    mark.is_label or is_clear(layers, at, mark)
+    mark.kind == :label or is_clear(layers, at, mark)
   }
 
   // It says that every nozzle of a staircase's rows has one separate mark just when that's so.
@@ -92,7 +92,7 @@ pub fn advice(head: Head, layers: [Layer], at: Int) -> Advice {
 fn staircase_advice(head: Head, layers: [Layer], at: Int, stairs: Staircase) -> Advice {
   area = layers[at].block.area
   left_out = stairs.count_left_out(head, area)
-  touched = layers[at].marks.count(mark => not mark.is_label and not is_clear(layers, at, mark))
+  touched = layers[at].marks.count(mark => mark.kind == :dash and not is_clear(layers, at, mark))
 
   var faults = List<Text>()
   if left_out > 0 {
@@ -182,7 +182,7 @@ pub fn trace_advice(head: Head, layers: [Layer], found: Hit?, x: Int, y: Int) ->
   }
 
   // Neither a label nor a line of a solid patch is ever passed off as a test.
-  claim if found is some(label) and label.mark.is_label { result.is_warning }
+  claim if found is some(label) and label.mark.kind == :label { result.is_warning }
   claim if found is some(line)
       and line.is_in(layers)
       and layers[line.at].block.pattern is :solid(_) {
@@ -193,8 +193,7 @@ pub fn trace_advice(head: Head, layers: [Layer], found: Hit?, x: Int, y: Int) ->
   // reading wherever just one nozzle prints.
   claim if found is some(tick)
       and tick.is_in(layers)
-      and layers[tick.at].block.pattern is :ruler(_)
-      and not tick.mark.is_label {
+      and layers[tick.at].block.pattern is :ruler(_) {
     in_layout = advice(head, layers, tick.at)
     if in_layout.is_warning {
       result.is_warning and result.text.ends_with(in_layout.text)
@@ -206,7 +205,12 @@ pub fn trace_advice(head: Head, layers: [Layer], found: Hit?, x: Int, y: Int) ->
   claim if result.is_warning { ruler_reading never called }
 
   hit = found else return warning("This nozzle never fires, so the chart can't show it failing.")
-  caveat: Text? = if hit.mark.is_label { only_a_label } else { ruler_caveat(head, layers, hit.at) }
+  caveat: Text? = if hit.mark.kind == :label {
+    only_a_label
+  } else {
+    ruler_caveat(head, layers, hit.at)
+  }
+
   sharing = nozzles_at(layers, x, y).map(nozzle => head.nozzle_name(nozzle))
   if sharing.size > 1 {
     overlap = "Blocks overlap here, so {sharing.join(" and ")} print on the same dot."
@@ -235,7 +239,7 @@ fn ruler_caveat(head: Head, layers: [Layer], at: Int) -> Text? {
 // How a dash is read off its staircase's labels, as in "17 + 3".
 pub fn label_reading(layers: [Layer], hit: Hit) -> Text? {
   :staircase(stairs) = layers[hit.at].block.pattern else return none
-  if hit.mark.is_label or not stairs.has_labels { return none }
+  if hit.mark.kind != :dash or not stairs.has_labels { return none }
   (flight, step) = stairs.flight_and_step(hit.mark.nozzle)
   "{flight} + {step}"
 }

@@ -161,7 +161,7 @@ test "any staircase's advice has the right figures, and the right row" (seed: u3
       :only(row) => (head.rows[row].nozzles, "of row {head.row_name(row)} has one separate mark.")
     }
 
-    dashes = layer.marks.filter(mark => not mark.is_label)
+    dashes = layer.marks.filter(mark => mark.kind == :dash)
     left_out = due - dashes.size
     touched = dashes.count(mark => not is_clear(layers, at, mark))
     expect said.contains("no room for {left_out} mark") == (left_out > 0)
