@@ -1,4 +1,5 @@
 // What can be done to the blocks, by a button or a key.
+import ./advice { overrun_warning }
 import ./arranging { fit_staircase, place, switch_labels }
 import ./block { Block, Pattern }
 import ./chart { Chart, max_blocks }
@@ -9,7 +10,6 @@ import ./ruler { Ruler }
 import ./solid { Solid }
 import ./standard_layout { panel_width, ruler_depth, ruler_length, standard_stairs }
 import ./viewport
-import ./wording { overrun_warning }
 
 // A new patch is this wide for each row of the head.
 const stripe_width = 40

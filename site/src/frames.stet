@@ -1,8 +1,8 @@
 // The outlines by which blocks are picked up, and the selected one's handles.
 import ./editor
 import ./grip { Grip }
+import ./naming { block_name }
 import ./viewport
-import ./wording { block_name }
 
 pub view Frames(on.grab: (Int, Grip)) {
   live place = viewport.placement

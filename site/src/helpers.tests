@@ -68,3 +68,5 @@ pub fn when_it_counts(row: Str, against: Str) -> Text {
     + "{against}'s others. Otherwise the error is beyond the ruler's reach, on the side where "
     + "{row}'s long tick lies."
 }
+
+pub const thin_warning = "It's too thin to show long ticks at 0. Make it at least 4 dots deep."

@@ -1,16 +1,17 @@
 // The settings of the selected block.
 import icons { Icon }
+import ./advice { advice, short_patch_note, thinning_note }
 import ./area { Area }
 import ./block_actions { nudge, set_pattern }
 import ./editor
 import ./icon_button { IconButton }
 import ./mark { max_thickness }
+import ./naming { block_name }
 import ./row_choice { RowChoice }
 import ./ruler { Ruler }
 import ./solid { Solid }
 import ./staircase { Staircase, max_steps, min_steps }
 import ./whole_number { WholeNumber }
-import ./wording { advice, block_name, short_patch_note, thinning_note }
 
 pub view Inspector(at: Int) {
   block = editor.current.blocks.get(at) else return

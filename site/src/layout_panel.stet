@@ -6,8 +6,8 @@ import ./block_actions
 import ./chart { max_blocks, smallest_paper_for }
 import ./editor
 import ./inspector { Inspector }
+import ./naming { block_name, rows_used }
 import ./whole_number { WholeNumber }
-import ./wording { block_name, rows_used }
 
 pub view LayoutPanel() {
   <Palette/>

@@ -3,6 +3,7 @@
 import codec
 import sha256
 import test_tabs { BrowserTab }
+import ./advice { advice }
 import ./arranging { standard_chart }
 import ./chart { Chart }
 import ./coverage { Coverage }
@@ -11,7 +12,6 @@ import ./page_helpers { enter, exported, open_file, open_layout, selected_area }
 import ./presets
 import ./report { list_nozzles }
 import ./small_charts { small_chart }
-import ./wording { advice }
 
 fn sha256_of(bytes: [u8]) -> Text { codec.hex(sha256.sha256(bytes)) }
 

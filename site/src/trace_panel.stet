@@ -5,9 +5,10 @@ import ./findings { Findings, MissingButton }
 import ./head_drawing { HeadDrawing }
 import ./icon_button { IconButton }
 import ./loupe { Loupe }
+import ./naming { block_name }
+import ./trace_advice { label_reading, trace_advice }
 import ./tracer { Answer }
 import ./whole_number { WholeNumber }
-import ./wording { block_name, label_reading, trace_advice }
 
 pub view TracePanel() {
   <section class="group">

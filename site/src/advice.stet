@@ -1,48 +1,17 @@
-// What the page calls a block, and says about a block or a mark.
+// What Layout says about how well a block does its job.
 import ./area { Area }
-import ./block { Block, Pattern }
+import ./block { Block }
 import ./head { Head }
 import ./layer { Layer, is_clear }
+import ./naming { block_name }
 import ./row_choice { RowChoice }
 import ./ruler { Ruler, least_depth }
 import ./solid { Solid }
 import ./staircase { Staircase }
-import ./tracing { Hit, nozzles_at }
-
-const only_a_label = "This dot is part of a label, and a label tests nothing."
 
 pub data Advice { text: Text, is_warning: Bool = false }
 
-fn warning(text: Str) -> Advice { Advice { text, is_warning: true } }
-
-fn kind_name(pattern: Pattern) -> Str {
-  match pattern {
-    :staircase(_) => "Staircase"
-    :solid(_) => "Solid patch"
-    :ruler(_) => "Ruler"
-  }
-}
-
-// Blocks are numbered among those of their kind, as in "Ruler 2".
-pub fn block_name(blocks: [Block], at: Int) -> Text {
-  kind = kind_name(blocks[at].pattern)
-  "{kind} {blocks[..at].count(block => kind_name(block.pattern) == kind) + 1}"
-}
-
-pub fn rows_used(head: Head, pattern: Pattern) -> Text {
-  match pattern {
-    :staircase(stairs) => choice_name(head, stairs.rows)
-    :solid(patch) => choice_name(head, patch.rows)
-    :ruler(ruler) => "{head.row_name(ruler.compared)} against {head.row_name(ruler.reference)}, {ruler.direction.name}"
-  }
-}
-
-fn choice_name(head: Head, rows: RowChoice) -> Text {
-  match rows {
-    :every_row => "Every row"
-    :only(row) => "Row {head.row_name(row)}"
-  }
-}
+pub fn warning(text: Str) -> Advice { Advice { text, is_warning: true } }
 
 // `staircases` has the positions of those that found no room to grow.
 pub fn overrun_warning(blocks: [Block], staircases: [Int]) -> Text {
@@ -148,7 +117,7 @@ fn patch_advice(head: Head, layer: Layer, rows: RowChoice) -> Advice {
   }
 }
 
-fn ruler_advice(head: Head, layers: [Layer], at: Int, ruler: Ruler) -> Advice {
+pub fn ruler_advice(head: Head, layers: [Layer], at: Int, ruler: Ruler) -> Advice {
   area = layers[at].block.area
   reach = ruler.reach(area)
   if ruler.reference == ruler.compared {
@@ -165,95 +134,9 @@ fn ruler_advice(head: Head, layers: [Layer], at: Int, ruler: Ruler) -> Advice {
   }
 }
 
-fn long_tick_rule(head: Head, ruler: Ruler) -> Text {
+pub fn long_tick_rule(head: Head, ruler: Ruler) -> Text {
   (compared, reference) = (head.row_name(ruler.compared), head.row_name(ruler.reference))
   "A reading counts only if {compared}'s long tick is nearer to {reference}'s long tick than to "
     + "any of {reference}'s others. Otherwise the error is beyond the ruler's reach, on the side "
     + "where {compared}'s long tick lies."
-}
-
-// How much a traced dot says about its nozzle. (x, y) is the dot's place on the page.
-pub fn trace_advice(head: Head, layers: [Layer], found: Hit?, x: Int, y: Int) -> Advice {
-  // For a dot of a staircase, it says "This mark is separate" just when that tests its nozzle.
-  claim if found is some(dash) and dash.is_in(layers) and dash.mark.covers(x, y) {
-    if layers[dash.at].block.pattern is :staircase(_) {
-      result.is_warning != dash.is_separate(layers)
-    }
-  }
-
-  // Neither a label nor a line of a solid patch is ever passed off as a test.
-  claim if found is some(label) and label.mark.kind == :label { result.is_warning }
-  claim if found is some(line)
-      and line.is_in(layers)
-      and layers[line.at].block.pattern is :solid(_) {
-    result.is_warning
-  }
-
-  // A ruler that has a warning in Layout gives that reason here, and no reading. Any other gives a
-  // reading wherever just one nozzle prints.
-  claim if found is some(tick)
-      and tick.is_in(layers)
-      and layers[tick.at].block.pattern is :ruler(_) {
-    in_layout = advice(head, layers, tick.at)
-    if in_layout.is_warning {
-      result.is_warning and result.text.ends_with(in_layout.text)
-    } else {
-      result.is_warning == (nozzles_at(layers, x, y).size > 1)
-    }
-  }
-
-  claim if result.is_warning { ruler_reading never called }
-
-  hit = found else return warning("This nozzle never fires, so the chart can't show it failing.")
-  caveat: Text? = if hit.mark.kind == :label {
-    only_a_label
-  } else {
-    ruler_caveat(head, layers, hit.at)
-  }
-
-  sharing = nozzles_at(layers, x, y).map(nozzle => head.nozzle_name(nozzle))
-  if sharing.size > 1 {
-    overlap = "Blocks overlap here, so {sharing.join(" and ")} print on the same dot."
-    return warning(if caveat is some(text) { "{overlap} {text}" } else { overlap })
-  }
-
-  if caveat is some(text) { return warning(text) }
-  block = layers[hit.at].block
-  match block.pattern {
-    :staircase(_) if hit.is_separate(layers) => Advice {
-      text: "This mark is separate, so only this nozzle can leave it blank.",
-    }
-    :staircase(_) => warning("Another block touches this mark, so it doesn't test its nozzle.")
-    :solid(_) => warning("Lines in a solid patch run together. Confirm the nozzle on a staircase.")
-    :ruler(ruler) => ruler_reading(head, ruler, ruler.reading_at(block.area, x, y))
-  }
-}
-
-// Why the block at `at` gives no reading, if it's a ruler that has a warning.
-fn ruler_caveat(head: Head, layers: [Layer], at: Int) -> Text? {
-  :ruler(ruler) = layers[at].block.pattern else return none
-  said = ruler_advice(head, layers, at, ruler)
-  if said.is_warning { "This ruler can't be read. {said.text}" } else { none }
-}
-
-// How a dash is read off its staircase's labels, as in "17 + 3".
-pub fn label_reading(layers: [Layer], hit: Hit) -> Text? {
-  :staircase(stairs) = layers[hit.at].block.pattern else return none
-  if hit.mark.kind != :dash or not stairs.has_labels { return none }
-  (flight, step) = stairs.flight_and_step(hit.mark.nozzle)
-  "{flight} + {step}"
-}
-
-fn ruler_reading(head: Head, ruler: Ruler, number: Int) -> Advice {
-  way = match ruler.direction {
-    :across => if number < 0 { "left of" } else { "right of" }
-    :down => if number < 0 { "above" } else { "below" }
-  }
-
-  microns = (head.millimeters(number.abs()) * 1000.0).to_fixed(0)
-  error = "lands {number.abs().with_noun("dot", "dots")} ({microns} µm) {way}"
-  finding = if number == 0 { "is aligned with" } else { error }
-  (compared, reference) = (head.row_name(ruler.compared), head.row_name(ruler.reference))
-  reading = "If the ticks at {number} line up on your print, {compared} {finding} {reference}."
-  Advice { text: "{reading} {long_tick_rule(head, ruler)}" }
 }
