@@ -13,16 +13,26 @@ pub data Advice { text: Text, is_warning: Bool = false }
 
 pub fn warning(text: Str) -> Advice { Advice { text, is_warning: true } }
 
-// `staircases` has the positions of those that found no room to grow.
-pub fn overrun_warning(blocks: [Block], staircases: [Int]) -> Text {
-  names = staircases.map(at => block_name(blocks, at))
-  subject = if names.size <= 2 { names.join(" and ") } else { "{names.size} staircases" }
-  verb = if staircases.size == 1 { "runs" } else { "run" }
-  "{subject} now {verb} under other blocks, since the page can't grow enough."
+// All that's said of a block, in the order in which it's shown: its verdict, and then any note.
+pub fn block_advice(head: Head, layers: [Layer], at: Int) -> List<Advice> {
+  spec block = layers[at].block
+  spec has_note = match block.pattern {
+    :staircase(stairs) => stairs.due_thickness(head) != stairs.thickness
+    :solid(patch) => not patch.too_short_for(head, block.area).is_empty()
+    :ruler(_) => false
+  }
+
+  claim result.size == if has_note { 2 } else { 1 }
+  claim result[0] == verdict(head, layers, at)
+  claim every note in result[1..] { not note.is_warning }
+
+  var said: List<Advice> = [verdict(head, layers, at)]
+  if note_on(head, layers[at].block) is some(text) { said.push(Advice { text }) }
+  said
 }
 
-// How well a block does its job.
-pub fn advice(head: Head, layers: [Layer], at: Int) -> Advice {
+// Every block has one verdict, which is a warning if it doesn't do its job.
+pub fn verdict(head: Head, layers: [Layer], at: Int) -> Advice {
   spec layer = layers[at]
   spec area = layer.block.area
   spec is_untouched = every mark in layer.marks { is_clear(layers, at, mark) }
@@ -52,13 +62,13 @@ pub fn advice(head: Head, layers: [Layer], at: Int) -> Advice {
 
   block = layers[at].block
   match block.pattern {
-    :staircase(stairs) => staircase_advice(head, layers, at, stairs)
-    :solid(patch) => patch_advice(head, layers[at], patch.rows)
-    :ruler(ruler) => ruler_advice(head, layers, at, ruler)
+    :staircase(stairs) => staircase_verdict(head, layers, at, stairs)
+    :solid(patch) => patch_verdict(head, layers[at], patch.rows)
+    :ruler(ruler) => ruler_verdict(head, layers, at, ruler)
   }
 }
 
-fn staircase_advice(head: Head, layers: [Layer], at: Int, stairs: Staircase) -> Advice {
+fn staircase_verdict(head: Head, layers: [Layer], at: Int, stairs: Staircase) -> Advice {
   area = layers[at].block.area
   left_out = stairs.count_left_out(head, area)
   touched = layers[at].marks.count(mark => mark.kind == :dash and not is_clear(layers, at, mark))
@@ -82,27 +92,7 @@ fn staircase_advice(head: Head, layers: [Layer], at: Int, stairs: Staircase) -> 
   }
 }
 
-// Says so if a staircase's dashes print thinner than its Thickness.
-pub fn thinning_note(head: Head, stairs: Staircase) -> Text? {
-  claim (result is none) == (stairs.due_thickness(head) == stairs.thickness)
-
-  printed = stairs.dash_thickness(head)
-  if printed == stairs.thickness { return none }
-  dots = printed.with_noun("dot", "dots")
-  "Its dashes print {dots} thick, since thicker ones would touch. More steps would make room."
-}
-
-// Says so if a patch is too short for some nozzles of its rows, which could be dead unseen.
-pub fn short_patch_note(head: Head, patch: Solid, area: Area) -> Text? {
-  require patch.rows.suits(head)
-  claim (result is none) == patch.too_short_for(head, area).is_empty()
-
-  left_out = patch.too_short_for(head, area)
-  if left_out.is_empty() { return none }
-  "It's too short to show a streak for {head.run_names(left_out).join(", ")}."
-}
-
-fn patch_advice(head: Head, layer: Layer, rows: RowChoice) -> Advice {
+fn patch_verdict(head: Head, layer: Layer, rows: RowChoice) -> Advice {
   var left_out = List<Text>()
   for row in 0..head.rows.size {
     if rows.has(row) and not layer.marks.any(mark => mark.nozzle.row == row) {
@@ -117,7 +107,7 @@ fn patch_advice(head: Head, layer: Layer, rows: RowChoice) -> Advice {
   }
 }
 
-pub fn ruler_advice(head: Head, layers: [Layer], at: Int, ruler: Ruler) -> Advice {
+fn ruler_verdict(head: Head, layers: [Layer], at: Int, ruler: Ruler) -> Advice {
   area = layers[at].block.area
   reach = ruler.reach(area)
   if ruler.reference == ruler.compared {
@@ -139,4 +129,41 @@ pub fn long_tick_rule(head: Head, ruler: Ruler) -> Text {
   "A reading counts only if {compared}'s long tick is nearer to {reference}'s long tick than to "
     + "any of {reference}'s others. Otherwise the error is beyond the ruler's reach, on the side "
     + "where {compared}'s long tick lies."
+}
+
+// A note tells of something that a block can't give, and is no warning.
+fn note_on(head: Head, block: Block) -> Text? {
+  match block.pattern {
+    :staircase(stairs) => thinning_note(head, stairs)
+    :solid(patch) => short_patch_note(head, patch, block.area)
+    :ruler(_) => none
+  }
+}
+
+// Says so if a staircase's dashes print thinner than its Thickness.
+fn thinning_note(head: Head, stairs: Staircase) -> Text? {
+  claim (result is none) == (stairs.due_thickness(head) == stairs.thickness)
+
+  printed = stairs.dash_thickness(head)
+  if printed == stairs.thickness { return none }
+  dots = printed.with_noun("dot", "dots")
+  "Its dashes print {dots} thick, since thicker ones would touch. More steps would make room."
+}
+
+// Says so if a patch is too short for some nozzles of its rows, which could be dead unseen.
+fn short_patch_note(head: Head, patch: Solid, area: Area) -> Text? {
+  require patch.rows.suits(head)
+  claim (result is none) == patch.too_short_for(head, area).is_empty()
+
+  left_out = patch.too_short_for(head, area)
+  if left_out.is_empty() { return none }
+  "It's too short to show a streak for {head.run_names(left_out).join(", ")}."
+}
+
+// `staircases` has the positions of those that found no room to grow.
+pub fn overrun_warning(blocks: [Block], staircases: [Int]) -> Text {
+  names = staircases.map(at => block_name(blocks, at))
+  subject = if names.size <= 2 { names.join(" and ") } else { "{names.size} staircases" }
+  verb = if staircases.size == 1 { "runs" } else { "run" }
+  "{subject} now {verb} under other blocks, since the page can't grow enough."
 }

@@ -7,7 +7,7 @@ import ./helpers {
 import ./small_charts { small_chart }
 
 // What the page says about the first block.
-fn said_of(blocks: [Block]) -> Advice { advice(tiny_head(), layers_of(blocks), 0) }
+fn said_of(blocks: [Block]) -> Advice { verdict(tiny_head(), layers_of(blocks), 0) }
 
 // Only a full staircase grows with the head, so the word is a promise.
 test "a staircase that holds every mark isn't called full until it is" {
@@ -74,7 +74,7 @@ test "each nozzle of any patch's rows prints in it, or is named by its note or i
     note = short_patch_note(head, patch, layer.block.area) else ""
     named =
       read_gaps(chart, note.replace("It's too short to show a streak for ", "").replace(".", ""))
-    warned = advice(head, layers, at).text.cut_text("no stripe for ").1 else ""
+    warned = verdict(head, layers, at).text.cut_text("no stripe for ").1 else ""
     stripeless = warned.replace(".", "").split_text(", ").list()
     for nozzle in head.nozzles() {
       prints = layer.marks.any(mark => mark.nozzle == nozzle)
@@ -89,7 +89,7 @@ test "any staircase's advice has the right figures, and the right row" (seed: u3
   (head, layers) = (chart.head, chart.layers())
   for at, layer in layers {
     :staircase(stairs) = layer.block.pattern else continue
-    said = advice(head, layers, at).text
+    said = verdict(head, layers, at).text
     (due, promise) = match stairs.rows {
       :every_row => (head.rows.sum(row => row.nozzles), "nozzle has one separate mark.")
       :only(row) => (head.rows[row].nozzles, "of row {head.row_name(row)} has one separate mark.")

@@ -1,6 +1,6 @@
 // The settings of the selected block.
 import icons { Icon }
-import ./advice { advice, short_patch_note, thinning_note }
+import ./advice { block_advice }
 import ./area { Area }
 import ./block_actions { nudge, set_pattern }
 import ./editor
@@ -15,7 +15,6 @@ import ./whole_number { WholeNumber }
 
 pub view Inspector(at: Int) {
   block = editor.current.blocks.get(at) else return
-  said = advice(editor.current.head, editor.layers, at)
 
   <section class="group inspector">
     <header>
@@ -42,14 +41,8 @@ pub view Inspector(at: Int) {
         :ruler(ruler) => <RulerFields ruler={ruler}/>
       }
     </div>
-    <p class="advice" class.caution={said.is_warning} role="status">{said.text}</p>
-    if block.pattern is :staircase(stairs)
-        and thinning_note(editor.current.head, stairs) is some(note) {
-      <p class="advice" role="status">{note}</p>
-    }
-    if block.pattern is :solid(patch)
-        and short_patch_note(editor.current.head, patch, block.area) is some(note) {
-      <p class="advice" role="status">{note}</p>
+    for place, said in block_advice(editor.current.head, editor.layers, at) key place {
+      <p class="advice" class.caution={said.is_warning} role="status">{said.text}</p>
     }
   </section>
 }

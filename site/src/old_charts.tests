@@ -3,7 +3,7 @@
 import codec
 import sha256
 import test_tabs { BrowserTab }
-import ./advice { advice }
+import ./advice { verdict }
 import ./arranging { standard_chart }
 import ./chart { Chart }
 import ./coverage { Coverage }
@@ -24,7 +24,7 @@ fn digest(charts: [Chart]) -> Text {
     all.add(runs_csv(head, layers))
     all.add(nozzles_csv(head, list_nozzles(chart, Coverage(layers))))
     for at in 0..layers.size {
-      said = advice(head, layers, at)
+      said = verdict(head, layers, at)
       all.add("{said.is_warning} {said.text}\n")
     }
   }

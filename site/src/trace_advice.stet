@@ -1,5 +1,5 @@
 // What Trace says about a dot.
-import ./advice { Advice, advice, long_tick_rule, ruler_advice, warning }
+import ./advice { Advice, long_tick_rule, verdict, warning }
 import ./head { Head }
 import ./layer { Layer }
 import ./ruler { Ruler }
@@ -29,7 +29,7 @@ pub fn trace_advice(head: Head, layers: [Layer], found: Hit?, x: Int, y: Int) ->
   claim if found is some(tick)
       and tick.is_in(layers)
       and layers[tick.at].block.pattern is :ruler(_) {
-    in_layout = advice(head, layers, tick.at)
+    in_layout = verdict(head, layers, tick.at)
     if in_layout.is_warning {
       result.is_warning and result.text.ends_with(in_layout.text)
     } else {
@@ -66,8 +66,8 @@ pub fn trace_advice(head: Head, layers: [Layer], found: Hit?, x: Int, y: Int) ->
 
 // Why the block at `at` gives no reading, if it's a ruler that has a warning.
 fn ruler_caveat(head: Head, layers: [Layer], at: Int) -> Text? {
-  :ruler(ruler) = layers[at].block.pattern else return none
-  said = ruler_advice(head, layers, at, ruler)
+  if layers[at].block.pattern is not :ruler(_) { return none }
+  said = verdict(head, layers, at)
   if said.is_warning { "This ruler can't be read. {said.text}" } else { none }
 }
 
