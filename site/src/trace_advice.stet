@@ -1,8 +1,8 @@
 // What Trace says about a dot.
 import ./advice { Advice, long_tick_rule, verdict, warning }
+import ./block { Block }
 import ./head { Head }
 import ./layer { Layer }
-import ./ruler { Ruler }
 import ./tracing { Hit, nozzles_at }
 
 const only_a_label = "This dot is part of a label, and a label tests nothing."
@@ -40,38 +40,45 @@ pub fn trace_advice(head: Head, layers: [Layer], found: Hit?, x: Int, y: Int) ->
   claim if result.is_warning { ruler_reading never called }
 
   hit = found else return warning("This nozzle never fires, so the chart can't show it failing.")
-  caveat: Text? = if hit.mark.kind == :label {
-    only_a_label
-  } else {
-    ruler_caveat(head, layers, hit.at)
-  }
+  overlap = overlap_at(head, layers, x, y)
 
-  sharing = nozzles_at(layers, x, y).map(nozzle => head.nozzle_name(nozzle))
-  if sharing.size > 1 {
-    overlap = "Blocks overlap here, so {sharing.join(" and ")} print on the same dot."
-    return warning(if caveat is some(text) { "{overlap} {text}" } else { overlap })
-  }
-
-  if caveat is some(text) { return warning(text) }
-  block = layers[hit.at].block
-  match block.pattern {
-    :staircase(_) if hit.is_separate(layers) => Advice {
+  // The first arm that fits wins. So an overlap comes before what's said of a label or of a ruler
+  // that can't be read, and takes the place of anything else.
+  match hit.mark.kind {
+    :label => warning_after(overlap, only_a_label)
+    :ruler_line if fault_of(head, layers, hit.at) is some(fault) =>
+      warning_after(overlap, "This ruler can't be read. {fault}")
+    _ if overlap is some(text) => warning(text)
+    :dash if hit.is_separate(layers) => Advice {
       text: "This mark is separate, so only this nozzle can leave it blank.",
     }
-    :staircase(_) => warning("Another block touches this mark, so it doesn't test its nozzle.")
-    :solid(_) => warning("Lines in a solid patch run together. Confirm the nozzle on a staircase.")
-    :ruler(ruler) => ruler_reading(head, ruler, ruler.reading_at(block.area, x, y))
+    :dash => warning("Another block touches this mark, so it doesn't test its nozzle.")
+    :patch_line =>
+      warning("Lines in a solid patch run together. Confirm the nozzle on a staircase.")
+    :ruler_line => ruler_reading(head, layers[hit.at].block, x, y)
   }
 }
 
-// Why the block at `at` gives no reading, if it's a ruler that has a warning.
-fn ruler_caveat(head: Head, layers: [Layer], at: Int) -> Text? {
-  if layers[at].block.pattern is not :ruler(_) { return none }
-  said = verdict(head, layers, at)
-  if said.is_warning { "This ruler can't be read. {said.text}" } else { none }
+// Says so if several nozzles print on a dot.
+fn overlap_at(head: Head, layers: [Layer], x: Int, y: Int) -> Text? {
+  sharing = nozzles_at(layers, x, y).map(nozzle => head.nozzle_name(nozzle))
+  if sharing.size <= 1 { return none }
+  "Blocks overlap here, so {sharing.join(" and ")} print on the same dot."
 }
 
-fn ruler_reading(head: Head, ruler: Ruler, number: Int) -> Advice {
+fn warning_after(overlap: Text?, text: Str) -> Advice {
+  if overlap is some(first) { warning("{first} {text}") } else { warning(text) }
+}
+
+// The warning that a block has in Layout, if it has one.
+fn fault_of(head: Head, layers: [Layer], at: Int) -> Text? {
+  said = verdict(head, layers, at)
+  if said.is_warning { said.text } else { none }
+}
+
+fn ruler_reading(head: Head, block: Block, x: Int, y: Int) -> Advice {
+  :ruler(ruler) = block.pattern else panic("only a ruler prints a ruler's lines")
+  number = ruler.reading_at(block.area, x, y)
   way = match ruler.direction {
     :across => if number < 0 { "left of" } else { "right of" }
     :down => if number < 0 { "above" } else { "below" }
@@ -79,9 +86,9 @@ fn ruler_reading(head: Head, ruler: Ruler, number: Int) -> Advice {
 
   microns = (head.millimeters(number.abs()) * 1000.0).to_fixed(0)
   error = "lands {number.abs().with_noun("dot", "dots")} ({microns} µm) {way}"
-  finding = if number == 0 { "is aligned with" } else { error }
+  outcome = if number == 0 { "is aligned with" } else { error }
   (compared, reference) = (head.row_name(ruler.compared), head.row_name(ruler.reference))
-  reading = "If the ticks at {number} line up on your print, {compared} {finding} {reference}."
+  reading = "If the ticks at {number} line up on your print, {compared} {outcome} {reference}."
   Advice { text: "{reading} {long_tick_rule(head, ruler)}" }
 }
 

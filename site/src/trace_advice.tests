@@ -1,9 +1,10 @@
 import ./area { Area }
-import ./block { Block, Pattern }
+import ./block { Pattern }
 import ./helpers {
   labeled_at, layers_of, ruler_at, solid_at, staircase_at, thick_at, thin_warning, tiny_head,
   when_it_counts,
 }
+import ./ruler { Ruler }
 import ./tracing { nearest_mark }
 
 // What the page says about a dot of the only block.
