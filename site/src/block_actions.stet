@@ -1,11 +1,12 @@
 // What can be done to the blocks, by a button or a key.
 import ./advice { overrun_warning }
-import ./arranging { fit_staircase, place, switch_labels }
 import ./block { Block, Pattern }
 import ./chart { Chart, max_blocks }
 import ./editor
+import ./fitting { fit_staircase, switch_labels }
 import ./grip { Grip }
 import ./messages
+import ./placing { place }
 import ./ruler { Ruler }
 import ./solid { Solid }
 import ./standard_layout { panel_width, ruler_depth, ruler_length, standard_stairs }

@@ -1,7 +1,7 @@
 // The whole document: a head, a page of blocks, and the nozzles that a real print showed to be
 // missing.
 import json { Json }
-import ./area { Extent, Paper, are_apart, largest_paper }
+import ./area { Extent, Paper, are_apart, largest_paper, max_extent }
 import ./block { Block }
 import ./grip { Grip }
 import ./head { Head, Nozzle, RowIndex, former_row, renumbered }
@@ -10,6 +10,9 @@ import ./mark { has_every_dash }
 
 // Every dash is compared with every block at each step of a drag, which this keeps quick.
 pub const max_blocks = 40
+
+// The bare paper that's left round a block, when the builder chooses its place or the page's size.
+pub const margin = 28
 
 pub type Chart {
   pub readonly head: Head,
@@ -120,6 +123,14 @@ pub fn Chart.set_paper(edit self, wanted: Paper) {
 
   least = smallest_paper_for(@blocks)
   @paper = Paper { width: max(wanted.width, least.width), height: max(wanted.height, least.height) }
+}
+
+// Makes the page larger, if it doesn't reach as far as these edges.
+pub fn Chart.enlarge_paper(edit self, right: Int, bottom: Int) {
+  var paper = copy @paper
+  if right > paper.width { paper.width = min(right + margin, max_extent) }
+  if bottom > paper.height { paper.height = min(bottom + margin, max_extent) }
+  @set_paper(paper)
 }
 
 // Blocks and findings that need a row or a nozzle that the new head lacks are dropped.

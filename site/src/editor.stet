@@ -1,13 +1,13 @@
 // The chart that's open, and all that follows from it.
 import storage
 import extra/undo as versions
-import ./arranging { standard_chart }
 import ./chart { Chart }
 import ./coverage { Coverage }
 import ./grip { Grip }
 import ./messages
 import ./presets
 import ./report { list_nozzles }
+import ./standard_layout { standard_chart }
 
 // A block that's being dragged, and how many dots it has been dragged by.
 data Drag { at: Int, grip: Grip, dx: Int = 0, dy: Int = 0 }

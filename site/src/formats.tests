@@ -3,8 +3,8 @@ import ./chart { Chart }
 import ./coverage { Coverage }
 import ./report { list_nozzles }
 import ./small_charts { small_chart }
-import ./arranging { standard_chart }
 import ./presets
+import ./standard_layout { standard_chart }
 
 test "each dot has its place, its nozzle, and the head's place" {
   layers = layers_of([staircase_at(5, 20, 12, 2), solid_at(40, 0, 2, 2)])

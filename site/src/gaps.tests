@@ -1,6 +1,6 @@
-import ./arranging { standard_chart }
 import ./presets
 import ./small_charts { small_chart }
+import ./standard_layout { standard_chart }
 
 const kestrel = standard_chart(presets.kestrel)
 

@@ -1,4 +1,4 @@
-// What the page does when a staircase grows.
+// What the page does when a staircase grows. fitting.tests has the rules.
 import test_tabs { BrowserTab, css }
 import ./page_helpers { enter, open_builder, open_layout, selected_area, tally }
 

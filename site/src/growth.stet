@@ -1,4 +1,4 @@
-part of arranging
+part of fitting
 
 // What has to hold when a staircase grows.
 

@@ -1,16 +1,17 @@
 // The form that describes the head.
 import icons { Icon }
 import widgets/menus
-import ./arranging { change_head, standard_chart }
 import ./block_actions { report_overrun }
 import ./chart { Chart }
 import ./editor
+import ./fitting { change_head }
 import ./head {
   Head, Ink, Row, max_dpi, max_nozzles, max_offset, max_pitch, max_row_gap, max_rows, min_dpi,
 }
 import ./head_drawing { HeadDrawing }
 import ./messages
 import ./presets
+import ./standard_layout { standard_chart }
 import ./whole_number { WholeNumber }
 
 // Returns whether the change was made.

@@ -1,11 +1,14 @@
+// Heads, blocks and charts for the tests of the rules.
+import ./area { Area, Paper }
 import ./block { Block, Pattern }
+import ./chart { Chart }
+import ./coverage { Coverage }
+import ./head { Head, Row }
 import ./layer { Layer }
+import ./mark { Mark, Thickness }
+import ./ruler { Ruler }
 import ./solid { Solid }
 import ./staircase { Staircase }
-import ./ruler { Ruler }
-import ./area { Area }
-import ./mark { Mark, Thickness }
-import ./head { Head, Row }
 
 // This head is small enough to work out by hand. Its black nozzles are at depths 0, 2, 4 and 6, and
 // its cyan ones at 1, 3 and 5.
@@ -16,6 +19,14 @@ pub fn tiny_head() -> Head {
     pitch: 2,
     row_gap: 10,
     rows: [Row { ink: :black, nozzles: 4 }, Row { ink: :cyan, nozzles: 3, offset: 1 }],
+  }
+}
+
+pub fn largest_head() -> Head {
+  Head {
+    ..tiny_head(),
+    pitch: 8,
+    rows: List.filled(8, Row { ink: :cyan, nozzles: 512, offset: 1000 }),
   }
 }
 
@@ -57,6 +68,18 @@ pub fn solid_at(x: Int, y: Int, width: Int, height: Int) -> Block {
 
 pub fn ruler_at(x: Int, y: Int, width: Int, height: Int) -> Block {
   Block { pattern: :ruler(Ruler { reference: 0, compared: 1 }), area: Area { x, y, width, height } }
+}
+
+// A chart of the tiny head, on a page of 200 by 100.
+pub fn chart_of(blocks: [Block]) -> Chart {
+  var chart = Chart(tiny_head(), Paper { width: 200, height: 100 })
+  for block in blocks { chart.add(block) }
+  chart
+}
+
+pub fn tests_every_nozzle(chart: Chart) -> Bool {
+  coverage = Coverage(chart.layers())
+  chart.head.nozzles().all(nozzle => coverage.standing(nozzle) == :tested)
 }
 
 // What the blocks print with the tiny head.

@@ -1,12 +1,12 @@
 // The blocks on the page, and the buttons that add more.
 import icons { Icon }
 import ./area { Paper, max_extent }
-import ./arranging { has_standard_layout, lay_out }
 import ./block_actions
 import ./chart { max_blocks, smallest_paper_for }
 import ./editor
 import ./inspector { Inspector }
 import ./naming { block_name, rows_used }
+import ./standard_layout { has_standard_layout, lay_out }
 import ./whole_number { WholeNumber }
 
 pub view LayoutPanel() {

@@ -1,8 +1,8 @@
 import json
 import test_tabs { BrowserTab, css, wait }
-import ./arranging { standard_chart }
 import ./helpers { tiny_head }
 import ./page_helpers { enter, open_builder, open_file }
+import ./standard_layout { standard_chart }
 
 with test_tabs
 

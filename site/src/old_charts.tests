@@ -4,7 +4,6 @@ import codec
 import sha256
 import test_tabs { BrowserTab }
 import ./advice { verdict }
-import ./arranging { standard_chart }
 import ./chart { Chart }
 import ./coverage { Coverage }
 import ./formats { nozzles_csv, runs_csv, write_dots_csv }
@@ -12,6 +11,7 @@ import ./page_helpers { enter, exported, open_file, open_layout, selected_area }
 import ./presets
 import ./report { list_nozzles }
 import ./small_charts { small_chart }
+import ./standard_layout { standard_chart }
 
 fn sha256_of(bytes: [u8]) -> Text { codec.hex(sha256.sha256(bytes)) }
 

@@ -1,8 +1,9 @@
+// Steps and questions for the tests that open the page.
 import json
 import test_tabs { BrowserTab, TestFile, css, open_blank_tab, open_tab, wait }
-import ./arranging { standard_chart }
 import ./head { Nozzle, NozzleIndex }
 import ./presets
+import ./standard_layout { standard_chart }
 
 pub fn open_builder() -> BrowserTab {
   tab = open_tab("/")

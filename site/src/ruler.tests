@@ -1,6 +1,6 @@
-import ./arranging { standard_chart }
 import ./helpers { sketch, tiny_head }
 import ./presets
+import ./standard_layout { standard_chart }
 
 type Length = Int where 1 <= it <= 600
 

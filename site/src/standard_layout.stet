@@ -1,14 +1,12 @@
 // The chart that the builder proposes for a head. A full staircase runs along the top. Under it are
 // a solid patch, and rulers that compare each row with the first.
-import ./area { Area, are_apart, largest_paper, max_extent }
+import ./area { Area, Paper, are_apart, largest_paper, max_extent }
 import ./block { Block }
+import ./chart { Chart, margin }
 import ./head { Head, Nozzle }
 import ./ruler { Ruler }
 import ./solid { Solid }
 import ./staircase { Staircase }
-
-// The bare paper that's left round each block.
-pub const margin = 28
 
 pub const ruler_length = 216
 pub const ruler_depth = 60
@@ -19,7 +17,38 @@ const shortest_patch = 2 * ruler_depth + margin
 pub const panel_width = 160
 pub const standard_stairs = Staircase { has_labels: true }
 
-pub fn standard_blocks(head: Head) -> List<Block> {
+const smallest_paper = Paper { width: 1, height: 1 }
+
+pub fn standard_chart(head: Head) -> Chart {
+  var chart = Chart(head, smallest_paper)
+  lay_out(edit chart)
+  chart
+}
+
+// Replaces the blocks with the standard ones, on a page that just holds them.
+pub fn lay_out(edit chart: Chart) {
+  // So it tests every nozzle, as report.stet proves.
+  claim chart.has_clear_staircase_at(0)
+  claim chart.head == old chart.head and chart.missing == old chart.missing
+  claim never panics
+
+  chart.clear_blocks()
+  chart.set_paper(smallest_paper)
+  blocks = standard_blocks(chart.head)
+  for at, block in blocks {
+    invariant chart.blocks == blocks[..at]
+
+    chart.enlarge_paper(block.area.right(), block.area.bottom())
+    chart.add(block)
+  }
+}
+
+pub fn has_standard_layout(chart: Chart) -> Bool {
+  standard = standard_chart(chart.head)
+  chart.blocks == standard.blocks and chart.paper == standard.paper
+}
+
+fn standard_blocks(head: Head) -> List<Block> {
   claim 2 <= result.size <= 2 + head.rows.size and result[0].is_full_staircase(head)
   claim every at, block in result { at == 0 or are_apart(result[0].area, block.area) }
   claim every block in result {

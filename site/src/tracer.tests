@@ -1,13 +1,13 @@
 import json
 import random
 import test_tabs { BrowserTab, css, wait }
-import ./arranging { standard_chart }
 import ./chart { Chart }
 import ./page_helpers {
   click_dot, enter, open_file, open_trace, point_at_dot, selected_area, trace_nozzle, trace_place,
   traced_name,
 }
 import ./presets
+import ./standard_layout { standard_chart }
 
 with test_tabs
 

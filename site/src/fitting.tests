@@ -1,49 +1,11 @@
 import random
-import ./coverage { Coverage }
 import ./head { Row }
-import ./helpers { labeled_at, solid_at, staircase_at, thick_at, tiny_head }
-import ./presets
+import ./helpers {
+  chart_of, labeled_at, largest_head, solid_at, staircase_at, tests_every_nozzle, thick_at,
+  tiny_head,
+}
 import ./small_charts { small_chart }
-import ./solid { Solid }
-
-fn tests_every_nozzle(chart: Chart) -> Bool {
-  coverage = Coverage(chart.layers())
-  chart.head.nozzles().all(nozzle => coverage.standing(nozzle) == :tested)
-}
-
-fn chart_of(blocks: [Block]) -> Chart {
-  var chart = Chart(tiny_head(), Paper { width: 200, height: 100 })
-  for block in blocks { chart.add(block) }
-  chart
-}
-
-fn largest_head() -> Head {
-  Head {
-    ..tiny_head(),
-    pitch: 8,
-    rows: List.filled(8, Row { ink: :cyan, nozzles: 512, offset: 1000 }),
-  }
-}
-
-test "the standard chart tests every nozzle of any head" (head: Head) {
-  expect tests_every_nozzle(standard_chart(head))
-}
-
-test "the standard chart suits the presets and the largest head, and has no blocks that crowd" {
-  for head in presets.all.map(preset => preset.head) + [largest_head()] {
-    chart = standard_chart(head)
-    expect tests_every_nozzle(chart)
-    for at, block in chart.blocks {
-      expect not chart.blocks[..at].any(other => is_crowding(block.area, other.area))
-    }
-  }
-}
-
-test "the standard patch is as tall as its longest row needs, and the page holds it" {
-  charts = presets.all.map(preset => standard_chart(preset.head))
-  expect charts.map(chart => (chart.blocks[1].area.height, chart.paper.height))
-    == [(192, 505), (148, 395), (270, 660), (360, 841)]
-}
+import ./standard_layout { standard_chart }
 
 test "the standard layout follows the head" {
   var chart = standard_chart(tiny_head())
@@ -71,27 +33,6 @@ test "a staircase moves up if even the longest page has no room below it" {
   chart.add(staircase_at(0, 7000, 32, 7))
   expect change_head(edit chart, it => it.set_head(largest_head())).is_empty()
   expect chart.blocks == [staircase_at(0, 7200 - 5089, 32, 5089)]
-}
-
-test "new blocks go beside the others, and then below them on a longer page" {
-  var chart = chart_of([])
-  for _ in 0..3 { place(edit chart, :solid(Solid {}), 60, 40) }
-  expect chart.blocks
-    == [solid_at(28, 28, 60, 40), solid_at(116, 28, 60, 40), solid_at(28, 96, 60, 40)]
-  expect chart.paper == Paper { width: 200, height: 164 }
-}
-
-test "a second staircase for a tall head goes beside the first, on a wider page" {
-  var chart = standard_chart(largest_head())
-  place(edit chart, copy chart.blocks[0].pattern, 768, 5089)
-  expect tests_every_nozzle(chart)
-  expect chart.blocks.last()?.area == Area { x: 1336, y: 28, width: 768, height: 5089 }
-}
-
-test "a block that fits nowhere goes in the corner" {
-  var chart = chart_of([])
-  place(edit chart, :solid(Solid {}), 7200, 7200)
-  expect chart.blocks == [solid_at(0, 0, 7200, 7200)]
 }
 
 test "a new head keeps any chart's full staircases, and its findings" (seed: u32, head: Head) {

@@ -1,43 +1,12 @@
-// Finding room for blocks, and keeping them fitted to the head.
+// Keeping staircases fitted to the head, and moving the blocks that are in their way.
 import ./area { Area, Extent, Paper, are_apart, largest_paper, max_extent, share_a_dot }
-import ./block { Block, Pattern }
+import ./block { Block }
 import ./chart { Chart, max_blocks, smallest_paper_for }
 import ./head { Head, Nozzle }
 import ./staircase { Staircase }
-import ./standard_layout { margin, standard_blocks }
+import ./standard_layout { has_standard_layout, lay_out }
 
 part growth
-
-const smallest_paper = Paper { width: 1, height: 1 }
-
-pub fn standard_chart(head: Head) -> Chart {
-  var chart = Chart(head, smallest_paper)
-  lay_out(edit chart)
-  chart
-}
-
-// Replaces the blocks with the standard ones, on a page that just holds them.
-pub fn lay_out(edit chart: Chart) {
-  // So it tests every nozzle, as report.stet proves.
-  claim chart.has_clear_staircase_at(0)
-  claim chart.head == old chart.head and chart.missing == old chart.missing
-  claim never panics
-
-  chart.clear_blocks()
-  chart.set_paper(smallest_paper)
-  blocks = standard_blocks(chart.head)
-  for at, block in blocks {
-    invariant chart.blocks == blocks[..at]
-
-    make_room(edit chart, block.area.right(), block.area.bottom())
-    chart.add(block)
-  }
-}
-
-pub fn has_standard_layout(chart: Chart) -> Bool {
-  standard = standard_chart(chart.head)
-  chart.blocks == standard.blocks and chart.paper == standard.paper
-}
 
 // Makes a change to the head, and has the blocks follow it. The standard layout is made afresh. In
 // any other, each staircase that was full grows if it has to, so that it stays full.
@@ -215,85 +184,6 @@ fn open_room(blocks: [Block], at: Int, width: Extent, height: Extent) -> List<Bl
   opened
 }
 
-// Adds a block in the first free place, and makes the page larger if that's needed.
-pub fn place(edit chart: Chart, pattern: Pattern, width: Extent, height: Extent) {
-  require chart.blocks.size < max_blocks and pattern.suits(chart.head)
-  claim never panics
-  claim chart.head == old chart.head and chart.missing == old chart.missing
-
-  spec others = old chart.blocks
-  claim chart.blocks.size == others.size + 1 and chart.blocks[..others.size] == others
-  claim chart.blocks.last() is some(added)
-    and (added.pattern, added.area.width, added.area.height) == (pattern, width, height)
-
-  // It spoils no other block's marks, if the largest page has room to their right or below them.
-  claim if has_room_past(others, width, height) {
-    every other in others { are_apart(other.area, chart.blocks[others.size].area) }
-  }
-
-  // The page gets wider only if it can't get long enough.
-  area = free_area(chart, width, height, min(max(chart.paper.width, margin + width), max_extent))
-    else free_area(chart, width, height, max_extent)
-    else Area { x: 0, y: 0, width, height }
-  make_room(edit chart, area.right(), area.bottom())
-  chart.add(Block { pattern, area })
-}
-
-spec fn has_room_past(blocks: [Block], width: Int, height: Int) -> Bool {
-  fits_beside = every block in blocks { block.area.right() + margin + width <= max_extent }
-  fits_below = every block in blocks { block.area.bottom() + margin + height <= max_extent }
-  margin + max(width, height) <= max_extent and (fits_beside or fits_below)
-}
-
-fn free_area(chart: Chart, width: Extent, height: Extent, widest: Extent) -> Area? {
-  // A new block that finds room spoils no other's marks.
-  claim if result is some(area) {
-    every block in chart.blocks { are_apart(block.area, area) }
-  }
-
-  claim if widest == max_extent and has_room_past(chart.blocks, width, height) {
-    result is not none
-  }
-
-  lefts = ([margin] + chart.blocks.map(block => block.area.right() + margin)).sorted()
-  tops = ([margin] + chart.blocks.map(block => block.area.bottom() + margin)).sorted()
-
-  // If there's room past the blocks, the search can't get beyond one of these two corners.
-  spec far_left = lefts[lefts.size - 1]
-  spec far_top = tops[tops.size - 1]
-  spec fits_beside = far_left + width <= widest and margin + height <= max_extent
-  spec fits_below = margin + width <= widest and far_top + height <= max_extent
-
-  for row, y in tops {
-    invariant not (fits_beside and tops[..row].has(margin))
-    invariant not (fits_below and tops[..row].has(far_top))
-
-    for column, x in lefts {
-      invariant not (fits_beside and y == margin and lefts[..column].has(far_left))
-      invariant not (fits_below and y == far_top and lefts[..column].has(margin))
-
-      if x + width > widest or y + height > max_extent { continue }
-      area = Area { x, y, width, height }
-      if not chart.blocks.any(block => is_crowding(block.area, area)) { return area }
-    }
-  }
-
-  none
-}
-
-fn is_crowding(a: Area, b: Area) -> Bool {
-  is_near_across = a.x < b.right() + margin and b.x < a.right() + margin
-  is_near_across and a.y < b.bottom() + margin and b.y < a.bottom() + margin
-}
-
-// Makes the page larger, if it doesn't reach as far as these edges.
-fn make_room(edit chart: Chart, right: Int, bottom: Int) {
-  var paper = copy chart.paper
-  if right > paper.width { paper.width = min(right + margin, max_extent) }
-  if bottom > paper.height { paper.height = min(bottom + margin, max_extent) }
-  chart.set_paper(paper)
-}
-
 fn rearrange(edit chart: Chart, blocks: [Block]) {
   proved require blocks.size <= max_blocks
   proved require every block in blocks {
@@ -303,6 +193,6 @@ fn rearrange(edit chart: Chart, blocks: [Block]) {
   claim chart.blocks == blocks and page_follows(chart.paper, old chart.paper, chart.blocks)
 
   least = smallest_paper_for(blocks)
-  make_room(edit chart, least.width, least.height)
+  chart.enlarge_paper(least.width, least.height)
   chart.set_blocks(blocks)
 }
