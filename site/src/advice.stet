@@ -1,6 +1,7 @@
 // What Layout says about how well a block does its job.
 import ./area { Area }
 import ./block { Block }
+import ./fitting { Overruns }
 import ./head { Head }
 import ./layer { Layer, is_clear }
 import ./naming { block_name }
@@ -160,8 +161,7 @@ fn short_patch_note(head: Head, patch: Solid, area: Area) -> Text? {
   "It's too short to show a streak for {head.run_names(left_out).join(", ")}."
 }
 
-// `staircases` has the positions of those that found no room to grow.
-pub fn overrun_warning(blocks: [Block], staircases: [Int]) -> Text {
+pub fn overrun_warning(blocks: [Block], staircases: Overruns) -> Text {
   names = staircases.map(at => block_name(blocks, at))
   subject = if names.size <= 2 { names.join(" and ") } else { "{names.size} staircases" }
   verb = if staircases.size == 1 { "runs" } else { "run" }

@@ -3,7 +3,7 @@ import ./advice { overrun_warning }
 import ./block { Block, Pattern }
 import ./chart { Chart, max_blocks }
 import ./editor
-import ./fitting { fit_staircase, switch_labels }
+import ./fitting { Overruns, fit_staircase, switch_labels }
 import ./grip { Grip }
 import ./messages
 import ./placing { place }
@@ -47,6 +47,18 @@ pub fn add_ruler() {
   add(:ruler(ruler), ruler_length, ruler_depth)
 }
 
+// Makes a change that may grow staircases, and warns if any then runs under other blocks. Returns
+// whether the change was made.
+pub fn change_and_warn(make_change: fn(edit Chart) -> Overruns) -> ignorable Bool {
+  var overruns: Overruns = []
+  if not editor.change(chart => overruns = make_change(edit chart)) { return false }
+  if not overruns.is_empty() {
+    messages.show(overrun_warning(editor.current.blocks, overruns), kind: :warning)
+  }
+
+  true
+}
+
 // The rest act on the selected block.
 
 pub fn duplicate() {
@@ -69,18 +81,12 @@ pub fn nudge(grip: Grip, dx: Int, dy: Int) {
   editor.change(chart => chart.drag(at, grip, dx, dy))
 }
 
-pub fn fit_to_head() { refit((chart, at) => fit_staircase(edit chart, at)) }
-
-pub fn set_labels(is_on: Bool) { refit((chart, at) => switch_labels(edit chart, at, is_on)) }
-
-// `fit` returns whether there was room for the staircase.
-fn refit(fit: fn(edit Chart, Int) -> Bool) {
+pub fn fit_to_head() {
   at = editor.selected else return
-  var has_room = true
-  editor.change(chart => has_room = fit(edit chart, at))
-  if not has_room { report_overrun([at]) }
+  change_and_warn(chart => fit_staircase(edit chart, at))
 }
 
-pub fn report_overrun(staircases: [Int]) {
-  messages.show(overrun_warning(editor.current.blocks, staircases), kind: :warning)
+pub fn set_labels(is_on: Bool) {
+  at = editor.selected else return
+  change_and_warn(chart => switch_labels(edit chart, at, is_on))
 }

@@ -8,11 +8,13 @@ import ./standard_layout { has_standard_layout, lay_out }
 
 part growth
 
+// The positions of the staircases that a change has run under other blocks, because the largest
+// page had no room to push those aside.
+pub type Overruns = List<Int>
+
 // Makes a change to the head, and has the blocks follow it. The standard layout is made afresh. In
 // any other, each staircase that was full grows if it has to, so that it stays full.
-//
-// Returns the positions of the staircases that now run under other blocks.
-pub fn change_head(edit chart: Chart, make_change: fn(edit Chart)) -> List<Int> {
+pub fn change_head(edit chart: Chart, make_change: fn(edit Chart)) -> Overruns {
   (was_standard, old_head) = (has_standard_layout(chart), copy chart.head)
   make_change(edit chart)
   if not was_standard { return keep_staircases_full(edit chart, old_head) }
@@ -20,7 +22,7 @@ pub fn change_head(edit chart: Chart, make_change: fn(edit Chart)) -> List<Int> 
   []
 }
 
-fn keep_staircases_full(edit chart: Chart, old_head: Head) -> List<Int> {
+fn keep_staircases_full(edit chart: Chart, old_head: Head) -> Overruns {
   claim never panics
   claim chart.head == old chart.head and chart.missing == old chart.missing
   claim chart.blocks.size == old chart.blocks.size
@@ -37,7 +39,7 @@ fn keep_staircases_full(edit chart: Chart, old_head: Head) -> List<Int> {
   }
 
   before = copy chart.blocks
-  var overrunning = List<Int>()
+  var overruns = List<Int>()
   for at, block in before {
     invariant chart.blocks.size == before.size
     invariant every place, was in before {
@@ -48,16 +50,15 @@ fn keep_staircases_full(edit chart: Chart, old_head: Head) -> List<Int> {
       }
     }
 
-    invariant stay_apart_except(before, chart.blocks, overrunning)
+    invariant stay_apart_except(before, chart.blocks, overruns)
 
     if block.is_full_staircase(old_head) and not block.is_full_staircase(chart.head) {
-      has_room = fit_staircase(edit chart, at, least_height: block.area.height)
-      if not has_room { overrunning.push(at) }
+      overruns.append(fit_staircase(edit chart, at, least_height: block.area.height))
     }
   }
 
   // A later staircase may have pushed away the blocks that an earlier one ran under.
-  overrunning.filter(at => has_hit_another(before, chart.blocks, at))
+  overruns.filter(at => has_hit_another(before, chart.blocks, at))
 }
 
 fn has_hit_another(before: [Block], after: [Block], at: Int) -> Bool {
@@ -74,8 +75,7 @@ fn has_hit_another(before: [Block], after: [Block], at: Int) -> Bool {
 }
 
 // Makes a staircase as tall as the head needs, or else `least_height`, and wide enough for it.
-// Returns false if it has run under other blocks, because the largest page had no room to open.
-pub fn fit_staircase(edit chart: Chart, at: Int, least_height: Extent = 1) -> Bool {
+pub fn fit_staircase(edit chart: Chart, at: Int, least_height: Extent = 1) -> Overruns {
   require 0 <= at < chart.blocks.size
   claim never panics
   claim chart.head == old chart.head and chart.missing == old chart.missing
@@ -92,14 +92,15 @@ pub fn fit_staircase(edit chart: Chart, at: Int, least_height: Extent = 1) -> Bo
     }
   }
 
-  // Room is opened just when a block is in the way, and the largest page can hold the result.
-  claim result
+  // Blocks are pushed aside just when one is in the way, and the largest page can hold the result.
+  claim result.is_empty() or result == [at]
+  claim result.is_empty()
     == (not is_blocked(before, at, chart.blocks[at].area)
-      or can_open_room(before, at, chart.blocks[at].area))
+      or can_push_aside(before, at, chart.blocks[at].area))
   claim every place, was in before {
     now = chart.blocks[at].area
     place == at
-      or if result and is_blocked(before, at, now) {
+      or if result.is_empty() and is_blocked(before, at, now) {
         is_pushed(chart.blocks[place].area, was.area, before[at].area, now)
       } else {
         chart.blocks[place] == was
@@ -108,34 +109,34 @@ pub fn fit_staircase(edit chart: Chart, at: Int, least_height: Extent = 1) -> Bo
 
   claim page_follows(chart.paper, old chart.paper, chart.blocks)
 
-  // No two blocks collide unless it says so, and it doesn't if there's room to spare.
-  claim result == stay_apart(before, chart.blocks)
-  claim result or not has_room_to_spare(before, before[at].area, chart.blocks[at].area)
+  // No two blocks collide unless it says so.
+  claim result.is_empty() == stay_apart(before, chart.blocks)
 
   block = chart.blocks[at]
-  :staircase(stairs) = block.pattern else return true
+  :staircase(stairs) = block.pattern else return []
   width = max(block.area.width, stairs.least_width(chart.head))
   height = max(least_height, stairs.least_height(chart.head))
   (x, y) = (min(block.area.x, max_extent - width), min(block.area.y, max_extent - height))
   var grown = copy chart.blocks
   grown[at].area = Area { x, y, width, height }
   with_room = if has_hit_another(chart.blocks, grown, at) {
-    open_room(chart.blocks, at, width, height)
+    push_aside(chart.blocks, at, width, height)
   } else {
     some(grown)
   }
 
   rearrange(edit chart, with_room else grown)
-  with_room is not none
+  if with_room is none { [at] } else { [] }
 }
 
 // Switching labels on fits the staircase without shrinking it, and switching them off keeps its
-// size. Returns false if it has run under other blocks.
-pub fn switch_labels(edit chart: Chart, at: Int, has_labels: Bool) -> Bool {
+// size.
+pub fn switch_labels(edit chart: Chart, at: Int, has_labels: Bool) -> Overruns {
   require 0 <= at < chart.blocks.size
   spec before = old chart.blocks
   claim chart.head == old chart.head and chart.missing == old chart.missing
-  claim chart.blocks.size == before.size and result == stay_apart(before, chart.blocks)
+  claim chart.blocks.size == before.size and result.is_empty() == stay_apart(before, chart.blocks)
+  claim result.is_empty() or result == [at]
   claim if before[at].pattern is :staircase(was) {
     now = chart.blocks[at]
     now.pattern == :staircase(Staircase { ..was, has_labels })
@@ -149,15 +150,15 @@ pub fn switch_labels(edit chart: Chart, at: Int, has_labels: Bool) -> Bool {
   }
 
   block = copy chart.blocks[at]
-  :staircase(stairs) = block.pattern else return true
+  :staircase(stairs) = block.pattern else return []
   chart.replace(at, Block { ..block, pattern: :staircase(Staircase { ..stairs, has_labels }) })
-  if not has_labels { return true }
+  if not has_labels { return [] }
   fit_staircase(edit chart, at, least_height: block.area.height)
 }
 
 // Resizes a block where it stands, and moves those that are wholly past it by as much as it grows.
 // Returns none if the largest page can't hold them all.
-fn open_room(blocks: [Block], at: Int, width: Extent, height: Extent) -> List<Block>? {
+fn push_aside(blocks: [Block], at: Int, width: Extent, height: Extent) -> List<Block>? {
   claim if result is some(opened) {
     opened.size == blocks.size and every place, block in opened {
       block.pattern == blocks[place].pattern and largest_paper.holds(block.area)

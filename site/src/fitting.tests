@@ -41,13 +41,13 @@ test "a new head keeps any chart's full staircases, and its findings" (seed: u32
   if is_standard { lay_out(edit before) }
 
   var after = copy before
-  overrunning = change_head(edit after, it => it.set_head(head))
+  overruns = change_head(edit after, it => it.set_head(head))
   kept = before.blocks.filter(it => it.pattern.suits(head))
   if not is_standard {
     touching = touching_pairs(kept)
-    expect overrunning.is_empty() == touching_pairs(after.blocks).all(pair => touching.has(pair))
+    expect overruns.is_empty() == touching_pairs(after.blocks).all(pair => touching.has(pair))
   } else {
-    expect overrunning.is_empty()
+    expect overruns.is_empty()
   }
 
   expect after.head == head and after.missing == before.missing.filter(it => head.has(it))
@@ -111,7 +111,7 @@ test "no blocks come to touch or overlap when staircases grow on a page with roo
   expect touching_pairs(chart.blocks).all(pair => touching.has(pair))
 
   for at in 0..chart.blocks.size {
-    expect fit_staircase(edit chart, at)
+    expect fit_staircase(edit chart, at).is_empty()
     expect touching_pairs(chart.blocks).all(pair => touching.has(pair))
   }
 }
@@ -192,7 +192,7 @@ test "staircases take their turns in the order of the list, and nothing moves ba
 
 test "a staircase that's fitted wider but shorter pulls no block up" {
   var chart = chart_of([staircase_at(0, 0, 4, 50), solid_at(6, 0, 5, 48), solid_at(0, 52, 30, 5)])
-  expect fit_staircase(edit chart, 0)
+  expect fit_staircase(edit chart, 0).is_empty()
   expect chart.blocks == [staircase_at(0, 0, 8, 7), solid_at(10, 0, 5, 48), solid_at(0, 52, 30, 5)]
 }
 
@@ -218,6 +218,14 @@ test "a staircase is reported if there's no room to push a block that it only me
   expect chart.blocks == [staircase_at(0, 0, 8, 25), solid_at(0, 7, 8, 7190)]
 }
 
+test "fitting a staircase or switching its labels on reports it too, if there's no room" {
+  var chart = chart_of([solid_at(100, 0, 5, 5), staircase_at(0, 0, 8, 6)])
+  chart.set_paper(largest_paper)
+  chart.add(solid_at(0, 7, 8, 7193))
+  expect fit_staircase(edit chart, 1) == [1]
+  expect switch_labels(edit chart, 1, true) == [1]
+}
+
 test "a staircase that found no room isn't reported if a later one clears it" {
   var chart = chart_of([staircase_at(0, 0, 8, 7), solid_at(0, 10, 200, 5)])
   chart.set_paper(Paper { width: 7200, height: 100 })
@@ -239,7 +247,7 @@ test "one staircase may use up the room that the next needs" {
 
 test "fitting and growing allow for labels" {
   var chart = chart_of([labeled_at(0, 0, 8, 90)])
-  expect fit_staircase(edit chart, 0) and chart.blocks == [labeled_at(0, 0, 72, 45)]
+  expect fit_staircase(edit chart, 0).is_empty() and chart.blocks == [labeled_at(0, 0, 72, 45)]
   expect change_head(edit chart, it => it.set_head(larger_head(8, 1))).is_empty()
   expect chart.blocks == [labeled_at(0, 0, 108, 63)]
 }
@@ -247,15 +255,15 @@ test "fitting and growing allow for labels" {
 test "switching labels on never shrinks a staircase, and switching them off keeps its size" {
   (width, height, due_width, due_height) = each((8, 7, 72, 45), (90, 60, 90, 60), (90, 3, 90, 45))
   var chart = chart_of([staircase_at(0, 0, width, height)])
-  expect switch_labels(edit chart, 0, true)
+  expect switch_labels(edit chart, 0, true).is_empty()
   expect chart.blocks == [labeled_at(0, 0, due_width, due_height)]
-  expect switch_labels(edit chart, 0, false)
+  expect switch_labels(edit chart, 0, false).is_empty()
   expect chart.blocks == [staircase_at(0, 0, due_width, due_height)]
 }
 
 test "fitting and growing allow for the thickness that dashes print at" {
   var chart = chart_of([thick_at(0, 0, 8, 7, thickness: 4), solid_at(0, 8, 8, 5)])
-  expect fit_staircase(edit chart, 0) and tests_every_nozzle(chart)
+  expect fit_staircase(edit chart, 0).is_empty() and tests_every_nozzle(chart)
   expect chart.blocks == [thick_at(0, 0, 8, 7 + 2, thickness: 4), solid_at(0, 10, 8, 5)]
 
   // A larger pitch leaves room for the fourth line.

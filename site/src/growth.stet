@@ -28,13 +28,6 @@ spec fn stay_apart_except(before: [Block], after: [Block], excepted: [Int]) -> B
   }
 }
 
-spec fn has_room_to_spare(blocks: [Block], was: Area, grown: Area) -> Bool {
-  every block in blocks {
-    block.area.right() + grown.width - was.width <= max_extent
-      and block.area.bottom() + grown.height - was.height <= max_extent
-  }
-}
-
 // A staircase's corner moves only as far as the largest page demands. Other kinds aren't fitted.
 spec fn is_fitted(area: Area, was: Block, head: Head, least_height: Int) -> Bool {
   :staircase(stairs) = was.pattern else return area == was.area
@@ -48,7 +41,7 @@ spec fn is_blocked(blocks: [Block], at: Int, grown: Area) -> Bool {
   any block in blocks { collide(block.area, blocks[at].area, block.area, grown) }
 }
 
-// How far right and down an area moves, when room is opened for `stairs` to become `grown`.
+// How far right and down an area moves, when it's pushed aside for `stairs` to become `grown`.
 spec fn push_on(area: Area, stairs: Area, grown: Area) -> (Int, Int) {
   (
     if area.x >= stairs.right() { max(grown.width - stairs.width, 0) } else { 0 },
@@ -61,7 +54,7 @@ spec fn is_pushed(area: Area, was: Area, stairs: Area, grown: Area) -> Bool {
     and (area.width, area.height) == (was.width, was.height)
 }
 
-spec fn can_open_room(blocks: [Block], at: Int, grown: Area) -> Bool {
+spec fn can_push_aside(blocks: [Block], at: Int, grown: Area) -> Bool {
   stairs = blocks[at].area
   max(stairs.x + grown.width, stairs.y + grown.height) <= max_extent and every block in blocks {
     (across, down) = push_on(block.area, stairs, grown)

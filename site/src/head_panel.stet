@@ -1,7 +1,7 @@
 // The form that describes the head.
 import icons { Icon }
 import widgets/menus
-import ./block_actions { report_overrun }
+import ./block_actions { change_and_warn }
 import ./chart { Chart }
 import ./editor
 import ./fitting { change_head }
@@ -17,9 +17,7 @@ import ./whole_number { WholeNumber }
 // Returns whether the change was made.
 fn refit(make_change: fn(edit Chart)) -> ignorable Bool {
   findings = editor.current.missing.size
-  var overrunning = List<Int>()
-  if not editor.change(chart => overrunning = change_head(edit chart, make_change)) { return false }
-  if not overrunning.is_empty() { report_overrun(overrunning) }
+  if not change_and_warn(chart => change_head(edit chart, make_change)) { return false }
   report_lost_findings(findings - editor.current.missing.size)
   true
 }
