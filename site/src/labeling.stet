@@ -57,7 +57,7 @@ fn Staircase.holds(self, head: Head, area: Area, label: Label) -> Bool {
   left = @panel_left(head, area, label.row)
   left <= label.x
     and label.right() <= min(left + @panel_width(head, area), area.right())
-    and label.y + numeral_height <= area.bottom()
+    and label.y + caption_height <= area.bottom()
 }
 
 // How many steps it is from one numbered step to the next. It takes 12 steps for a number to come
@@ -104,6 +104,6 @@ fn Label.marks(self, head: Head, area: Area) -> List<Mark> {
   claim every mark in result { mark.thickness == 1 }
 
   row = labeling_row(head)
-  strokes = caption(@text, @x - area.x, @y - area.y).map(stroke => (row, stroke))
+  strokes = caption(@text, @x - area.x, @y - area.y, :joined).map(stroke => (row, stroke))
   fill(head, area, strokes, :label)
 }

@@ -174,7 +174,7 @@ fn model_drops(it: Sample) -> (List<Drop>, List<Drop>) {
 
     for (text, x, y) in texts {
       var dots = List<Drop>()
-      for stroke in caption(text, area.x + x, area.y + y) {
+      for stroke in caption(text, area.x + x, area.y + y, :joined) {
         for line in stroke.y..stroke.y + stroke.height {
           index = (line - area.y) / head.pitch % head.rows[printer].nozzles
           for dot in stroke.x..stroke.x + stroke.width { dots.push((dot, line, printer, index)) }

@@ -1,21 +1,23 @@
-// The small numerals that the head prints beside a ruler's ticks, and the captions on a staircase.
-import ./area { Position, max_extent }
+// The font in which the head prints a staircase's labels and a ruler's numerals.
+import ./area { max_extent }
 import ./stroke { Stroke }
 
-pub type Numeral = Int where -9 <= it <= 9
-
-// A glyph is three cells wide and five high, and a cell is this many dots each way.
+// A symbol is five cells high, and a cell is this many dots each way.
 const cell = 2
 
-pub const numeral_height = 5 * cell
-pub const widest_numeral = 7 * cell
+pub const caption_height = 5 * cell
 
-// Five lines of three cells, with spaces between them.
-type Picture = Text where it.size == 19
+// Whether cells that are side by side share a stroke. The dots are the same either way, but each
+// line of a stroke is exported as a run, so the top of a 0 is one run of 6 dots or three of 2.
+// Labels are joined, since a page can have thousands, and a ruler's numerals aren't. Changing
+// either would change the runs of charts that people already have.
+pub type Joining = joined | cell_by_cell
 
-const minus: Picture = "... ... ### ... ..."
+// Five lines of cells, with spaces between them. A digit is three cells wide. A letter may be four
+// or five, since in three an M looks like an N, and an O like a 0.
+type Shape = Text where it.size is 19 | 24 | 29
 
-const digits: List<Picture> = [
+const digits: List<Shape> = [
   "### #.# #.# #.# ###",
   ".#. ##. .#. .#. ###",
   "### ..# ### #.. ###",
@@ -28,44 +30,16 @@ const digits: List<Picture> = [
   "### #.# ### ..# ###",
 ]
 
-pub fn numeral_width(number: Numeral) -> Int {
-  if number < 0 { widest_numeral } else { 3 * cell }
-}
-
-// The strokes of a number whose top left corner is at (x, y).
-pub fn numeral(number: Numeral, x: Int, y: Int) -> List<Stroke> {
-  claim every stroke in result {
-    stroke.ends_by(x + numeral_width(number) + cell, y + numeral_height)
-  }
-
-  if number >= 0 { return glyph(digits[number], x, y) }
-  glyph(minus, x, y) + glyph(digits[-number], x + 4 * cell, y)
-}
-
-fn glyph(picture: Picture, x: Int, y: Int) -> List<Stroke> {
-  claim every stroke in result { stroke.ends_by(x + 4 * cell, y + numeral_height) }
-
-  var strokes = List<Stroke>()
-  for at, symbol in picture.bytes {
-    if symbol != '#' { continue }
-    strokes.push(Stroke { x: x + at % 4 * cell, y: y + at / 4 * cell, width: cell, height: cell })
-  }
-
-  strokes
-}
-
-// A letter may be four or five cells wide, since in three an M looks like an N, and an O like a 0.
-type Shape = Text where it.size is 19 | 24 | 29
-
-// The digits, and the letters of the inks' codes.
+// The digits, a minus sign, and the letters of the inks' codes.
 fn has_shape(symbol: u8) -> Bool {
-  symbol is '0'..='9' | 'C' | 'G' | 'K' | 'L' | 'M' | 'N' | 'O' | 'R' | 'V' | 'Y'
+  symbol is '0'..='9' | '-' | 'C' | 'G' | 'K' | 'L' | 'M' | 'N' | 'O' | 'R' | 'V' | 'Y'
 }
 
 fn shape_of(symbol: u8) -> Shape {
   proved require has_shape(symbol)
 
   match symbol {
+    '-' => "... ... ### ... ..."
     'C' => ".### #... #... #... .###"
     'G' => ".#### #.... #..## #...# .###."
     'K' => "#..# #.#. ##.. #.#. #..#"
@@ -98,45 +72,50 @@ pub fn caption_width(text: Caption) -> Int {
   (text.bytes.sum(cells_for) - 1) * cell
 }
 
+// A caption may begin a little before the edge of its block.
+pub type Corner = Int where -max_extent <= it <= max_extent
+
 // The strokes of a caption whose top left corner is at (x, y).
-pub fn caption(text: Caption, x: Position, y: Position) -> List<Stroke> {
+pub fn caption(text: Caption, x: Corner, y: Corner, joining: Joining) -> List<Stroke> {
   require x + caption_width(text) <= max_extent
   spec right = x + caption_width(text)
   claim every stroke in result {
-    x <= stroke.x and y <= stroke.y and stroke.ends_by(right, y + numeral_height)
+    x <= stroke.x and y <= stroke.y and stroke.ends_by(right, y + caption_height)
   }
 
   var strokes = List<Stroke>(), left = x
   for at, symbol in text.bytes {
     invariant left == x + text.bytes[..at].sum(cells_for) * cell
 
-    strokes.append(symbol_strokes(symbol, left, y))
+    strokes.append(symbol_strokes(symbol, left, y, joining))
     left += cells_for(symbol) * cell
   }
 
   strokes
 }
 
-// A page can have thousands of these, so cells that are side by side share a stroke.
-fn symbol_strokes(symbol: u8, x: Position, y: Position) -> List<Stroke> {
+fn symbol_strokes(symbol: u8, x: Corner, y: Corner, joining: Joining) -> List<Stroke> {
   proved require has_shape(symbol)
   spec right = x + (cells_for(symbol) - 1) * cell
   claim every stroke in result {
-    x <= stroke.x and y <= stroke.y and stroke.ends_by(right, y + numeral_height)
+    x <= stroke.x and y <= stroke.y and stroke.ends_by(right, y + caption_height)
   }
 
   (shape, cells) = (shape_of(symbol), cells_for(symbol))
   var strokes = List<Stroke>()
   for line in 0..5 {
     var start = 0
-    for column in 0..cells {
-      if column < cells - 1 and shape[line * cells + column] == '#' { continue }
-      width = (column - start) * cell
-      if width > 0 {
+    for end in 1..cells {
+      // The stroke ends here, unless the next cell is to join it.
+      is_inked = shape[line * cells + end - 1] == '#'
+      is_next_inked = end < cells - 1 and shape[line * cells + end] == '#'
+      if is_inked and is_next_inked and joining == :joined { continue }
+      if is_inked {
+        width = (end - start) * cell
         strokes.push(Stroke { x: x + start * cell, y: y + line * cell, width, height: cell })
       }
 
-      start = column + 1
+      start = end
     }
   }
 

@@ -3,7 +3,9 @@ import ./head { Ink }
 test "the numerals can be read" {
   var cells = List.filled(5, List<Text>.filled(47, "."))
   for at, number in [0, 1, 2, 3, 4, 5, 6, 7, 8, 9, -4] {
-    for stroke in numeral(number, 8 * at, 0) { cells[stroke.y / 2][stroke.x / 2] = "#" }
+    for stroke in caption("{number}", 8 * at, 0, :cell_by_cell) {
+      cells[stroke.y / 2][stroke.x / 2] = "#"
+    }
   }
 
   expect cells.map(line => line.join("")).join("\n") == """
@@ -25,7 +27,7 @@ fn cells_of(strokes: [Stroke], width: Int) -> Text {
 }
 
 test "the letters can be read, and none looks like another or like a digit" {
-  expect cells_of(caption("CGKLMNORVY0", 0, 0), caption_width("CGKLMNORVY0")) == """
+  expect cells_of(caption("CGKLMNORVY0", 0, 0, :joined), caption_width("CGKLMNORVY0")) == """
     .###..####.#..#.#...#...#.#..#..##..###..#...#.#...#.###
     #....#.....#.#..#...##.##.##.#.#..#.#..#.#...#..#.#..#.#
     #....#..##.##...#...#.#.#.#.##.#..#.###..#...#...#...#.#
@@ -34,10 +36,23 @@ test "the letters can be read, and none looks like another or like a digit" {
     """
 }
 
-test "a caption's digits are the rulers', 2 dots apart" {
-  numerals = List.filled_by(10, number => numeral(number, 8 * number, 0)).flat_map(it => it)
+test "digits are 2 dots apart, and have the same dots whether or not their cells are joined" {
+  numerals = List
+    .filled_by(10, number => caption("{number}", 8 * number, 0, :cell_by_cell))
+    .flat_map(it => it)
   expect caption_width("0123456789") == 78
-  expect cells_of(caption("0123456789", 0, 0), 78) == cells_of(numerals, 78)
+  expect cells_of(caption("0123456789", 0, 0, :joined), 78) == cells_of(numerals, 78)
+}
+
+// The width and the left edge of each stroke along the top of a 0.
+fn top_of_zero(joining: Joining) -> Text {
+  top = caption("0", 0, 0, joining).filter(stroke => stroke.y == 0)
+  top.map(stroke => "{stroke.width} at {stroke.x}").join(", ")
+}
+
+test top_of_zero {
+  :joined       => "6 at 0"
+  :cell_by_cell => "2 at 0, 2 at 2, 2 at 4"
 }
 
 test "any row's name is at most 30 dots wide" {

@@ -5,7 +5,7 @@
 import json { Json }
 import ./area { Area }
 import ./head { Head, RowIndex }
-import ./lettering { Numeral, numeral, numeral_height, numeral_width, widest_numeral }
+import ./lettering { Caption, caption, caption_height, caption_width }
 import ./mark { Mark, row_prints_on }
 import ./stroke { Stroke, fill }
 
@@ -15,6 +15,7 @@ const longest_reach = 9
 const tick_width = 2
 const shortest_tick = 8
 const numeral_gap = 4
+const widest_numeral = caption_width("-9")
 
 // This is over twice the longest reach, so that two pairs of ticks can't line up at once.
 const least_spacing = 20
@@ -24,6 +25,9 @@ const margin = 8
 
 // A long tick needs two dots to stand out from a short one, and each row has one.
 pub const least_depth = 4
+
+// The number of a pair of ticks.
+pub type Numeral = Int where -longest_reach <= it <= longest_reach
 
 pub type Direction = across | down
 pub Direction is Json
@@ -94,16 +98,17 @@ fn Ruler.tick(self, along: Int, from: Int, length: Int) -> Stroke {
 }
 
 fn Ruler.numeral_beside(self, number: Numeral, along: Int) -> List<Stroke> {
-  middle = along + tick_width / 2
+  text: Caption = "{number}"
+  (middle, width) = (along + tick_width / 2, caption_width(text))
   match @direction {
-    :across => numeral(number, middle - numeral_width(number) / 2, 0)
-    :down => numeral(number, widest_numeral - numeral_width(number), middle - numeral_height / 2)
+    :across => caption(text, middle - width / 2, 0, :cell_by_cell)
+    :down => caption(text, widest_numeral - width, middle - caption_height / 2, :cell_by_cell)
   }
 }
 
 // The depth that the numerals take up. A thin ruler does without them.
 fn Ruler.numeral_depth(self, area: Area) -> Int {
-  needed = numeral_gap + if @direction == :across { numeral_height } else { widest_numeral }
+  needed = numeral_gap + if @direction == :across { caption_height } else { widest_numeral }
   if @depth(area) >= needed + 2 * shortest_tick { needed } else { 0 }
 }
 

@@ -114,7 +114,7 @@ test "each tick has its own numeral beside it" {
   for number in -9..=9 {
     (middle, width) = (188 + 20 * number, if number < 0 { 14 } else { 6 })
     (x, y) = if ruler == across { (middle - width / 2, 0) } else { (14 - width, middle - 5) }
-    for stroke in numeral(number, x, y) { numerals.push((0, stroke)) }
+    for stroke in caption("{number}", x, y, :cell_by_cell) { numerals.push((0, stroke)) }
   }
 
   marks = ruler.marks(tiny_head(), area)
@@ -131,7 +131,7 @@ fn span_at(marks: [Mark], row: Int, x: Int) -> (Int, Int)? {
 test "the Kestrel's first ruler has long ticks at 0, so an error of 16 can't pass for -3" {
   layer = standard_chart(presets.kestrel).layers()[2]
   expect layer.block.area == Area { x: 280, y: 285, width: 216, height: 60 }
-  ticks = layer.marks.filter(mark => mark.y >= 285 + numeral_height)
+  ticks = layer.marks.filter(mark => mark.y >= 285 + caption_height)
   for x in [387, 388] {
     expect span_at(ticks, 0, x) == (299, 321) and span_at(ticks, 1, x) == (322, 344)
   }

@@ -3,7 +3,7 @@
 import json { Json }
 import ./area { Area, max_extent }
 import ./head { Head, Nozzle, RowIndex }
-import ./lettering { Caption, caption, caption_width, numeral_height }
+import ./lettering { Caption, caption, caption_height, caption_width }
 import ./mark {
   Mark, Thickness, are_separate, count_dashes, dashes_have_different_nozzles, dashes_stand_apart,
   has_every_dash,

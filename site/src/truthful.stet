@@ -84,11 +84,11 @@ spec fn Staircase.is_placed(self, head: Head, area: Area, label: Label) -> Bool 
 }
 
 spec fn Label.encloses(self, mark: Mark) -> Bool {
-  @x <= mark.x and mark.end() <= @right() and @y <= mark.y and mark.bottom() <= @y + numeral_height
+  @x <= mark.x and mark.end() <= @right() and @y <= mark.y and mark.bottom() <= @y + caption_height
 }
 
 spec fn Label.is_apart_from(self, dash: Mark) -> Bool {
-  @right() < dash.x or dash.end() < @x or @y + numeral_height < dash.y
+  @right() < dash.x or dash.end() < @x or @y + caption_height < dash.y
 }
 
 proof fn numbers_add_up(
