@@ -9,7 +9,7 @@ import ./messages
 import ./placing { place }
 import ./ruler { Ruler }
 import ./solid { Solid }
-import ./standard_layout { panel_width, ruler_depth, ruler_length, standard_stairs }
+import ./standard_layout { ruler_depth, ruler_length, stairs_width_per_row, standard_stairs }
 import ./viewport
 
 // A new patch is this wide for each row of the head.
@@ -33,7 +33,7 @@ fn add(pattern: Pattern, width: Int, height: Int) {
 pub fn add_staircase() {
   add(
     :staircase(standard_stairs),
-    panel_width * editor.current.head.rows.size,
+    stairs_width_per_row * editor.current.head.rows.size,
     standard_stairs.least_height(editor.current.head),
   )
 }

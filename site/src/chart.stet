@@ -133,7 +133,7 @@ pub fn Chart.enlarge_paper(edit self, right: Int, bottom: Int) {
   @set_paper(paper)
 }
 
-// Blocks and findings that need a row or a nozzle that the new head lacks are dropped.
+// Blocks and missing nozzles that need a row or a nozzle that the new head lacks are dropped.
 pub fn Chart.set_head(edit self, head: Head) {
   claim @head == head and @paper == old @paper
   claim @blocks == (old @blocks).filter(block => block.pattern.suits(head))
@@ -146,7 +146,7 @@ pub fn Chart.set_head(edit self, head: Head) {
   @head = head
 }
 
-// The blocks and findings of the other rows stay with those rows.
+// The blocks and missing nozzles of the other rows stay with those rows.
 pub fn Chart.remove_row(edit self, row: RowIndex) {
   require row < @head.rows.size and @head.rows.size > 1
   claim never panics

@@ -30,7 +30,7 @@ test "a nozzle that the head no longer has isn't missing" {
   expect chart.missing.is_empty() and chart.blocks.size == 3
 }
 
-test "removing a row takes its own blocks and findings, and the rest follow their rows" {
+test "removing a row takes its own blocks and missing nozzles, and the rest follow their rows" {
   var head = tiny_head()
   head.rows.push(Row { ink: :yellow, nozzles: 2 })
   var chart = Chart(head, Paper { width: 9, height: 9 })

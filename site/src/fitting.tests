@@ -35,7 +35,10 @@ test "a staircase moves up if even the longest page has no room below it" {
   expect chart.blocks == [staircase_at(0, 7200 - 5089, 32, 5089)]
 }
 
-test "a new head keeps any chart's full staircases, and its findings" (seed: u32, head: Head) {
+test "a new head keeps any chart's full staircases, and its missing nozzles" (
+  seed: u32,
+  head: Head,
+) {
   var before = small_chart(seed)
   is_standard = each(false, true)
   if is_standard { lay_out(edit before) }
@@ -196,14 +199,14 @@ test "a staircase that's fitted wider but shorter pulls no block up" {
   expect chart.blocks == [staircase_at(0, 0, 8, 7), solid_at(10, 0, 5, 48), solid_at(0, 52, 30, 5)]
 }
 
-test "a block that only meets a staircase opens room, but one that already overlaps it doesn't" {
+test "a block that only meets a staircase is pushed, but one that already overlaps it isn't" {
   (top, due) = each((6, 6), (7, 7 + 18), (8, 8 + 18))
   var chart = chart_of([staircase_at(0, 0, 8, 7), solid_at(0, top, 8, 5)])
   expect change_head(edit chart, it => it.set_head(larger_head(8, 0))).is_empty()
   expect chart.blocks[1] == solid_at(0, due, 8, 5)
 }
 
-test "a block at a staircase's corner opens room only if it would be overlapped" {
+test "a block at a staircase's corner is pushed only if it would be overlapped" {
   (more_rows, left, top) = each((0, 8, 7), (1, 8 + 4, 7 + 18))
   var chart = chart_of([staircase_at(0, 0, 8, 7), solid_at(8, 7, 5, 5)])
   expect change_head(edit chart, it => it.set_head(larger_head(8, more_rows))).is_empty()

@@ -85,7 +85,7 @@ test "if the largest page has no room, a staircase moves nothing, and the page s
   expect tops(tab) == "285 286 285 7140 373 285"
 }
 
-test "Fit to head opens room too, or says that it can't" {
+test "Fit to head pushes blocks aside too, or says that it can't" {
   set_time_limit(120s)
   tab = open_layout()
   has_room = each(true, false)

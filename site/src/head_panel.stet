@@ -14,21 +14,22 @@ import ./presets
 import ./standard_layout { standard_chart }
 import ./whole_number { WholeNumber }
 
-// Returns whether the change was made.
-fn refit(make_change: fn(edit Chart)) -> ignorable Bool {
-  findings = editor.current.missing.size
+// Changes the head, has the blocks follow it, and says what that cost. Returns whether the change
+// was made.
+fn edit_head(make_change: fn(edit Chart)) -> ignorable Bool {
+  missing_before = editor.current.missing.size
   if not change_and_warn(chart => change_head(edit chart, make_change)) { return false }
-  report_lost_findings(findings - editor.current.missing.size)
+  report_dropped_nozzles(missing_before - editor.current.missing.size)
   true
 }
 
 fn open_sample(head: Head) {
-  report_lost_findings(editor.current.missing.size)
+  report_dropped_nozzles(editor.current.missing.size)
   editor.open(standard_chart(head))
 }
 
-// Their list is on another panel, where nobody would see them go.
-fn report_lost_findings(lost: Int) {
+// The list of missing nozzles is on another panel, where nobody would see them go.
+fn report_dropped_nozzles(lost: Int) {
   if lost == 0 { return }
   nozzles = lost.with_noun("nozzle", "nozzles")
   messages.show(
@@ -40,7 +41,7 @@ fn report_lost_findings(lost: Int) {
 fn describe(make_change: fn(edit Head)) {
   var head = copy editor.current.head
   make_change(edit head)
-  refit(chart => chart.set_head(head))
+  edit_head(chart => chart.set_head(head))
 }
 
 // The new row is like the last, but has an ink that the head hasn't got yet.
@@ -51,7 +52,7 @@ fn add_row(edit head: Head) {
 
 fn remove_row(row: Int) {
   (name, block_count) = (editor.current.head.row_name(row), editor.current.blocks.size)
-  if not refit(chart => chart.remove_row(row)) { return }
+  if not edit_head(chart => chart.remove_row(row)) { return }
   lost = block_count - editor.current.blocks.size
   if lost > 0 {
     messages.show("Removed row {name}, and {lost.with_noun("block", "blocks")} that needed it.")

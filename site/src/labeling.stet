@@ -84,9 +84,9 @@ fn Staircase.labels(self, head: Head, area: Area) -> List<Label> {
   for dash in @dashes(head, area) {
     invariant every label in labels { @is_placed(head, area, label) }
 
-    (flight, step) = (dash.nozzle.index / @steps, dash.nozzle.index % @steps)
-    if flight == 0 and step % steps_apart == 0 { labels.push(step_label(area, dash)) }
-    if step == 0 and flight % flights_apart == 0 { labels.push(flight_label(dash)) }
+    (flights_above, step) = (dash.nozzle.index / @steps, dash.nozzle.index % @steps)
+    if flights_above == 0 and step % steps_apart == 0 { labels.push(step_label(area, dash)) }
+    if step == 0 and flights_above % flights_apart == 0 { labels.push(flight_label(dash)) }
   }
 
   labels.filter(label => @holds(head, area, label))

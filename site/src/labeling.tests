@@ -166,10 +166,10 @@ fn model_drops(it: Sample) -> (List<Drop>, List<Drop>) {
       if number % every_step == 0 { texts.push(("{number}", left + 32 + number * step, 14)) }
     }
 
-    for flight in flights_used {
-      text = "{flight * steps + 1}"
-      y = 28 + head.rows[row].offset + flight * steps * head.pitch
-      if flight % every_flight == 0 { texts.push((text, left + 28 - (8 * text.size - 2), y)) }
+    for above in flights_used {
+      text = "{above * steps + 1}"
+      y = 28 + head.rows[row].offset + above * steps * head.pitch
+      if above % every_flight == 0 { texts.push((text, left + 28 - (8 * text.size - 2), y)) }
     }
 
     for (text, x, y) in texts {

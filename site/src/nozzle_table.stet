@@ -14,7 +14,7 @@ data Line {
   ink: Text,
   firings: Int,
   standing: Text,
-  finding: Text,
+  on_print: Text,
 }
 
 pub Line is fields.Fields
@@ -27,7 +27,7 @@ fn line_for(head: Head, entry: Entry) -> Line {
     ink: head.rows[entry.nozzle.row].ink.label,
     firings: entry.firings,
     standing: entry.standing.label,
-    finding: if entry.is_missing { "Missing" } else { "" },
+    on_print: if entry.is_missing { "Missing" } else { "" },
   }
 }
 
@@ -38,7 +38,7 @@ pub view NozzleTable(on.close) {
     column("ink", "Ink", filter: true),
     column("firings", "Firings", numeric: true),
     column("standing", "Coverage", filter: true),
-    column("finding", "On the print"),
+    column("on_print", "On the print"),
   ]
   live table = data_table.table(@lines, line => line.name, @columns, is_paged: false)
 

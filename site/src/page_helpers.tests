@@ -95,6 +95,8 @@ pub fn trace_nozzle(tab: BrowserTab, name: Str) { tab.click(css("[data-tip^='{na
 // The name of the traced nozzle, or nothing.
 pub fn traced_name(tab: BrowserTab) -> Text { tab.texts(css(".identity h2")).join("") }
 
+pub fn missing_names(tab: BrowserTab) -> List<Text> { tab.texts(css(".missing-list button")) }
+
 // Opens the Macaw's chart, with these of its black nozzles missing.
 pub fn open_macaw_without(indexes: [NozzleIndex]) -> BrowserTab {
   var chart = standard_chart(presets.macaw)

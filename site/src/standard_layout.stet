@@ -14,7 +14,7 @@ const narrowest_patch = 224
 const shortest_patch = 2 * ruler_depth + margin
 
 // A staircase starts with labels, and this wide for each row of the head.
-pub const panel_width = 160
+pub const stairs_width_per_row = 160
 pub const standard_stairs = Staircase { has_labels: true }
 
 const smallest_paper = Paper { width: 1, height: 1 }
@@ -56,7 +56,7 @@ fn standard_blocks(head: Head) -> List<Block> {
   }
 
   least_width = narrowest_patch + 2 * ruler_length + ruler_depth + 3 * margin
-  width = max(least_width, panel_width * head.rows.size)
+  width = max(least_width, stairs_width_per_row * head.rows.size)
   height = standard_stairs.least_height(head)
   top = height + 2 * margin
   rulers = standard_rulers(head, margin + width, top)

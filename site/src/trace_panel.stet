@@ -1,10 +1,10 @@
 // What's known about the traced nozzle.
 import icons { Icon }
 import ./editor
-import ./findings { Findings, MissingButton }
 import ./head_drawing { HeadDrawing }
 import ./icon_button { IconButton }
 import ./loupe { Loupe }
+import ./missing_list { MissingButton, MissingList }
 import ./naming { block_name }
 import ./trace_advice { label_reading, trace_advice }
 import ./tracer { Answer }
@@ -27,7 +27,7 @@ pub view TracePanel() {
       <HeadDrawing head={editor.current.head}/>
     }
   </section>
-  <Findings/>
+  <MissingList/>
   <PlaceForm/>
 }
 

@@ -1,4 +1,6 @@
-// The nozzle that's being traced. Only the question is stored, so the answer follows the chart.
+// The nozzle that's being traced. Only the question is stored. A nozzle that was chosen by name is
+// followed as its marks move, but the trace of a place ends when the blocks change. A change of the
+// head ends either.
 import ./area { max_extent }
 import ./editor
 import ./gaps { read_gaps }

@@ -66,7 +66,7 @@ pub fn bring_into_view(x: Int, y: Int) {
 }
 
 // A page that has changed its size may no longer reach the part that was in view.
-task refit {
+task show_resized_page {
   restart on editor.current.paper
 
   show_whole_page()

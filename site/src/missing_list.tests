@@ -1,6 +1,7 @@
 import test_tabs { css }
 import ./page_helpers {
-  click_dot, enter, ink_at, open_macaw_without, open_trace, trace_nozzle, traced_name,
+  click_dot, enter, ink_at, missing_names, open_macaw_without, open_trace, trace_nozzle,
+  traced_name,
 }
 
 with test_tabs
@@ -13,7 +14,7 @@ test "a missing nozzle is listed, and leaves its streak in the solid patch" {
   tab.press("m")
   tab.reload()
   tab.click("Trace")
-  expect tab.texts(css(".findings button")) == ["C-48", "M-20"]
+  expect missing_names(tab) == ["C-48", "M-20"]
   expect tab.has_text(css("#losses"), "That's 2 nozzles, and 390 dots of this chart.")
   expect tab.count(css(`.missing[data-tip^="M-20:"]`)) == 1 and tab.count(css(".missing")) == 2
 
@@ -22,19 +23,19 @@ test "a missing nozzle is listed, and leaves its streak in the solid patch" {
   expect ink_at(tab, 140, 363) == "#009fdf"
 }
 
-test "a finding can be taken back, or all of them cleared" {
+test "a missing nozzle can be taken back, or all of them cleared" {
   tab = open_trace()
   click_dot(tab, 595.0, 132.0)
   for key in ["m", "down", "m"] { tab.press(key) }
-  tab.click(css(".findings button", text: "M-20"))
+  tab.click(css(".missing-list button", text: "M-20"))
   expect traced_name(tab) == "M-20"
   tab.click("Mark as working")
-  expect tab.texts(css(".findings button")) == ["M-21"]
+  expect missing_names(tab) == ["M-21"]
   tab.click("Clear")
   expect tab.count(css(".missing")) == 0
 }
 
-test "findings follow their rows when one is removed, in any layout, and Undo brings them back" {
+test "the list follows its rows when one is removed, in any layout, and Undo brings it back" {
   tab = open_trace()
   for name in ["K2-5", "C-48", "M-20"] {
     trace_nozzle(tab, name)
@@ -49,12 +50,12 @@ test "findings follow their rows when one is removed, in any layout, and Undo br
   tab.click("Head")
   tab.click("Remove row C")
   tab.click("Trace")
-  expect tab.texts(css(".findings button")) == ["K2-5", "M-20"]
+  expect missing_names(tab) == ["K2-5", "M-20"]
   tab.press("ctrl+z")
-  expect tab.texts(css(".findings button")) == ["K2-5", "C-48", "M-20"]
+  expect missing_names(tab) == ["K2-5", "C-48", "M-20"]
 }
 
-test "a slip in a row's count says that it took a finding" {
+test "a slip in a row's count says that it took a missing nozzle" {
   tab = open_trace()
   trace_nozzle(tab, "C-40")
   for target in ["Mark as missing", "Head"] { tab.click(target) }
@@ -62,7 +63,7 @@ test "a slip in a row's count says that it took a finding" {
   expect tab.is_visible("That took 1 nozzle off your list of missing ones. Undo restores the list.")
 }
 
-test "any change of the head says how many findings it took, if it took any" {
+test "any change of the head says how many missing nozzles it took, if it took any" {
   set_time_limit(120s)
   tab = open_macaw_without([3, 100, 179])
   steps: List<Text> = each(["Remove row K"], ["Remove row C"], ["Samples", "Wren"], [])
@@ -71,7 +72,7 @@ test "any change of the head says how many findings it took, if it took any" {
 
   warnings = tab.texts(css(`[data-kind="warning"]`))
   tab.click("Trace")
-  lost = 3 - tab.count(css(".findings button"))
+  lost = 3 - missing_names(tab).size
   expect warnings.size == min(lost, 1)
   expect warnings.all(text => text.contains("That took {lost} nozzles off"))
 }

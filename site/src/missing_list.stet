@@ -1,8 +1,8 @@
-// The nozzles that a print showed to be missing.
+// The list of nozzles that a print showed to be missing, and the controls that change it.
 import ./editor
 import ./tracer
 
-pub view Findings() {
+pub view MissingList() {
   live missing = editor.entries.filter(entry => entry.is_missing)
 
   <section class="group">
@@ -23,7 +23,7 @@ pub view Findings() {
         "can check that it matches your print."
       </p>
     } else {
-      <div class="row findings" style.gap="0.3rem">
+      <div class="row missing-list" style.gap="0.3rem">
         for entry in @missing key editor.current.head.nozzle_name(entry.nozzle) {
           <button
             class="small"
