@@ -1,5 +1,5 @@
 // The font in which the head prints a staircase's labels and a ruler's numerals.
-import ./area { max_extent }
+import ./area { Position, max_extent }
 import ./stroke { Stroke }
 
 // A symbol is five cells high, and a cell is this many dots each way.
@@ -72,11 +72,8 @@ pub fn caption_width(text: Caption) -> Int {
   (text.bytes.sum(cells_for) - 1) * cell
 }
 
-// A caption may begin a little before the edge of its block.
-pub type Corner = Int where -max_extent <= it <= max_extent
-
 // The strokes of a caption whose top left corner is at (x, y).
-pub fn caption(text: Caption, x: Corner, y: Corner, joining: Joining) -> List<Stroke> {
+pub fn caption(text: Caption, x: Position, y: Position, joining: Joining) -> List<Stroke> {
   require x + caption_width(text) <= max_extent
   spec right = x + caption_width(text)
   claim every stroke in result {
@@ -94,7 +91,7 @@ pub fn caption(text: Caption, x: Corner, y: Corner, joining: Joining) -> List<St
   strokes
 }
 
-fn symbol_strokes(symbol: u8, x: Corner, y: Corner, joining: Joining) -> List<Stroke> {
+fn symbol_strokes(symbol: u8, x: Position, y: Position, joining: Joining) -> List<Stroke> {
   proved require has_shape(symbol)
   spec right = x + (cells_for(symbol) - 1) * cell
   claim every stroke in result {

@@ -29,6 +29,13 @@ pub const least_depth = 4
 // The number of a pair of ticks.
 pub type Numeral = Int where -longest_reach <= it <= longest_reach
 
+// The width and the strokes of each, from the lowest. They're lettered just once, since every step
+// of a drag makes every ruler again.
+const numerals = List.filled_by(2 * longest_reach + 1, at => {
+  text: Caption = "{at - longest_reach}"
+  (caption_width(text), caption(text, 0, 0, :cell_by_cell))
+})
+
 pub type Direction = across | down
 pub Direction is Json
 
@@ -98,12 +105,22 @@ fn Ruler.tick(self, along: Int, from: Int, length: Int) -> Stroke {
 }
 
 fn Ruler.numeral_beside(self, number: Numeral, along: Int) -> List<Stroke> {
-  text: Caption = "{number}"
-  (middle, width) = (along + tick_width / 2, caption_width(text))
-  match @direction {
-    :across => caption(text, middle - width / 2, 0, :cell_by_cell)
-    :down => caption(text, widest_numeral - width, middle - caption_height / 2, :cell_by_cell)
+  claim every stroke in result {
+    if @direction == :across {
+      stroke.y + stroke.height <= caption_height
+    } else {
+      stroke.x + stroke.width <= widest_numeral
+    }
   }
+
+  (width, strokes) = numerals[number + longest_reach]
+  middle = along + tick_width / 2
+  (x, y) = match @direction {
+    :across => (middle - width / 2, 0)
+    :down => (widest_numeral - width, middle - caption_height / 2)
+  }
+
+  strokes.map(stroke => Stroke { ..stroke, x: x + stroke.x, y: y + stroke.y })
 }
 
 // The depth that the numerals take up. A thin ruler does without them.

@@ -110,16 +110,16 @@ test "each tick has its own numeral beside it" {
   )
 
   // The tick for 0 is on dots 187 and 188, and the ticks are 20 apart.
-  var numerals = List<(RowIndex, Stroke)>()
+  var due = List<(RowIndex, Stroke)>()
   for number in -9..=9 {
     (middle, width) = (188 + 20 * number, if number < 0 { 14 } else { 6 })
     (x, y) = if ruler == across { (middle - width / 2, 0) } else { (14 - width, middle - 5) }
-    for stroke in caption("{number}", x, y, :cell_by_cell) { numerals.push((0, stroke)) }
+    for stroke in caption("{number}", x, y, :cell_by_cell) { due.push((0, stroke)) }
   }
 
   marks = ruler.marks(tiny_head(), area)
   expect marks.filter(mark => if ruler == across { mark.y < 14 } else { mark.x < 18 })
-    == fill(tiny_head(), area, numerals, :ruler_line)
+    == fill(tiny_head(), area, due, :ruler_line)
 }
 
 // The first and last lines on which a row prints in one column of the page.
