@@ -1,185 +1,146 @@
 # Printhead Test Page Builder
 
-A web page that fits nozzle checks and alignment patterns to an inkjet head that you describe, and traces any mark on the chart back to its nozzle. It has no server. It's written in Stet, whose pages are experimental, and has been tried only in Chromium.
+This web page makes test charts for an inkjet head, so that an engineer can find the nozzles that don't fire. You describe the head, export its chart as dot coordinates and print it. The page then names the nozzle behind each gap in the print.
 
-    stet run --watch    # serves it at http://127.0.0.1:8080
-    stet test           # runs the tests, which need Node 22.15 or later, and Chromium
-    stet prove          # proves the claims
-    stet release        # writes the site to site/dist
+A **head** travels across the paper, and has **rows** of **nozzles** that run down it, so a nozzle that keeps firing draws a level line. Each row has one ink and is named for it, so K2-20 is the 20th nozzle down the second black row. Distances are in **dots**, and the **pitch** is the distance from one nozzle to the next in its row. The Kestrel, the Wren, the Heron and the Macaw are invented sample heads.
 
-## Using it
+A **chart** is a page of three kinds of **block**:
 
-1. **Head.** Describe the rows, their inks and their spacing, or pick a sample. Until you change the layout, it's made afresh for each change of the head. After that, full staircases grow so as to stay full.
-2. **Layout.** Add staircases, solid patches and alignment rulers, and drag or resize them. The map under the page shows how often each nozzle fires, and which are left untested.
-3. **Trace.** Click the mark that's missing from your print, to see whose it is. Mark that nozzle as missing, and the chart on the screen gets the gaps and streaks that your print should have. Click a ruler's tick to learn what it means if that pair lines up. Without a pointer, type the mark's place, or type the gaps as the print's labels name them. A change of the head ends a trace. A trace of a clicked or typed place also ends when the blocks change, even by Undo, a file or another tab, but a nozzle that you chose by name stays traced.
+- A **staircase** has each nozzle print one **dash**, a **step** to the right of the one above. A **flight** is one run down the steps, and **labels** name the rows, flights and steps.
+- A **solid patch** has a stripe for each row, where a dead nozzle leaves a streak.
+- A **ruler** has two rows print ticks, to show how far one is out of line with the other.
 
-**Labels.** A staircase with Labels on prints the names of its own nozzles. A flight is one run down the steps, and a gap beside flight 17 and under step 3 is nozzle 20. They're on in the standard layout and in a new staircase, which is 160 dots wide for each row. A chart from before there were labels opens with them off, as a layout of your own.
+A **mark** is a dash, or one level run of dots in a label, a patch or a ruler. Two things **touch** unless there's a bare dot between them, even at a corner, and a mark that touches no other is **separate**.
 
-- Each row's panel is a gutter of 32 dots and then its steps, which share the width that the gutters leave. Dashes sit 28 dots lower, and a full staircase has 10 more beneath the head.
+## Find a dead nozzle
+
+The page is written in Stet, and needs Node 22.15 or later to run. It has no server of its own, and has been tried only in Chromium. Run this in the project's folder, and open http://127.0.0.1:8080.
+
+    stet run --watch
+
+1. In **Head**, press **Samples** and pick the **Kestrel**. Its chart appears, and under that it says "240 of 240 nozzles tested".
+2. Press **Export** and pick **Dot coordinates**. That downloads Kestrel-dots.csv, with 55,964 dots for your printer to fire. One of its lines is `268,134,black,K2,20,252,56`.
+3. Suppose that your print lacks a dash in the staircase's part named K2, beside the 17 and under the 3. Open **Trace**, type `K2 17+3` in **Gaps**, and press Enter. The answer is **K2-20**, "Black, row 2, nozzle 20 of 48". Clicking that dash on the screen names it too.
+
+K2-20 is now marked as **missing**, so the chart on the screen has the gap and the streak that your print should have. To make a chart of your own, describe the rows in Head, and add, drag and resize blocks in **Layout**. Help lists the keys.
+
+## Rules and limits
+
+### Heads and blocks
+
+- A head has 1 to 8 rows of up to 512 nozzles, and a page has up to 40 blocks and 7,200 dots each way. No chart within those limits is refused for its size, but with 30 patches or rulers that each fill the largest page, or 40 labeled staircases of the largest head, a change takes several seconds.
+- Blocks sit on whole dots, and their marks are made afresh as they move or resize. A dragged edge stops at the page's edge or leaves one dot, pushes nothing, and goes back if you press Escape.
+- A new block, or a duplicate with all its settings, goes in the first free place, and the page grows to hold it. If there's no room, it goes in the corner, on top of the others.
+- The **standard layout** has a staircase, a patch and, if the head has several rows, rulers. It's made afresh for each change of the head. Once you change its blocks or its page, it's a **layout of your own**.
+- Removing a row removes the blocks that name it, and the others stay with their rows. Missing nozzles that the head no longer has are dropped. A message counts each loss.
+- A block has a verdict in Layout, which is a **warning** if it can't do its job, and may have a **note** under that. They show only while it's selected, so a change of the head can thin dashes or leave a patch too short with no message.
+
+### Which nozzles are tested
+
+A nozzle is **tested** just when it has a dash that no other block's rectangle touches, even a blank part of it. So patches, rulers and labels test nothing, though each of their dots counts as a firing. The map under the page shows how often each nozzle fires, and the summary names the first six runs of untested ones.
+
+### Staircases
+
+- A staircase uses one row or all of them, and gives each a **panel**. A dash's top line is at its nozzle's true height, and a dash that doesn't fit is left out whole. The warning counts the dashes that are left out and those that another block touches.
+- A staircase is **full** if it uses every row, is as tall as the head, and has 2 dots of width for each step. With labels, it also needs 32 dots of width for each panel and 38 of height. Without them, it needs a dot of height for each extra line of its dashes. A full staircase gives every nozzle exactly one separate dash, unless another block spoils it.
+- A standard or new staircase has labels and a Thickness of 1, and a new one is 160 dots wide for each row.
+- **Thickness** makes dashes 1 to 4 dots thick, so that a pale ink can be seen. A dash thickens downward, as its own nozzle prints it again one dot lower, and it's still one mark. Nothing else thickens, moves or resizes, so a staircase without labels may stop being full.
+- Dashes never get so thick that they touch. Two on the same step are steps × pitch dots apart. If that's no more than the Thickness, and one of the staircase's rows has more nozzles than there are steps, all its dashes print one dot thinner than that distance, and a note says so. The Thickness is kept, for when there's room.
+
+### Labels
+
+- Each panel is a gutter of 32 dots and then its steps, which share the width that the gutters leave. Dashes sit 28 dots lower than they do without labels.
 - The row's name is at its panel's top left corner. Steps are numbered from 0, at their left edges and 14 dots down. A flight has its first nozzle's number in the gutter, with its top level with that dash, and 4 bare dots before the first step.
-- Where flights are under 12 dots apart, or steps under 16, only every second, third or so is numbered. In a staircase of 12 steps or more, numbered steps are at least 20 dots apart. A label that would pass the edge of its panel or block is left out whole, and so is the number of a flight or step with no dash.
-- The first black row prints the labels, or else the first row, as it would a patch. Their dots count as firings, are exported, and drop out with a missing nozzle. They test nothing, and a staircase's warnings count only dashes.
-- Switching labels on fits the block to the head without shrinking it, and opens room, in one Undo. Switching them off keeps its size.
-- A traced dash shows its flight and step, as "17 + 3". A nozzle that you choose is shown by a dash if it has one, and by a label only if it prints nothing else.
+- Only every second, third or so is numbered where that's needed to keep flights' numbers 12 dots apart and steps' 16, or 20 with 12 steps or more. A label that would pass the edge of its panel or block is left out whole, and so is the number of a flight or step with no dash.
+- The first black row prints the labels, or else the first row, as it would a patch. So one dead nozzle can wipe out every step number, as K1-3 does on the Wren. Another block can also cover labels with no warning.
 
-**Thickness.** A staircase's dashes are 1 to 4 dots thick, so that a pale ink can be seen. That's 1 in the standard layout, in a new staircase, and in a chart from before there was a Thickness. It's saved and duplicated with the block, and changing it is one Undo.
+### When a staircase grows
 
-- A dash keeps its left edge, its length and its top line, and thickens downward. Its own nozzle prints the extra lines, in further passes that are each one dot lower, and all its dots count as firings and are exported.
-- It's still one mark. Any of its dots traces to its nozzle, it drops out whole, with one outline, and a warning counts it once. Another block that touches any of its lines spoils it.
-- Changing Thickness moves and resizes nothing. A dash that would pass the bottom of its block is left out whole. The 10 dots beneath the head hold any thickness, but without labels, a full staircase needs one more dot of height for each extra line, which "Fit to head" gives it.
-- **Dashes never get so thick that they touch.** Two on the same step are steps × pitch dots apart. If that's no more than the Thickness, and one of the staircase's rows has more nozzles than there are steps, all its dashes print one dot thinner than that distance, and a note says so. The Thickness is kept, and prints in full once there are more steps or a larger pitch. So the Macaw at 2 steps prints a Thickness of 4 as 3.
-- Labels, patches and rulers don't thicken.
+"Fit to head" makes a staircase just tall enough for the head, and wide enough. Switching its labels on fits it too, and so does a change of the head that would stop it being full, but those never shrink it. Switching labels off keeps its size. A staircase **runs into** a block if it newly touches or newly overlaps it, so it prints through one that it already overlapped, with no message.
 
-**Solid patches.** Each nozzle prints as many lines of its row's stripe as the pitch, so the standard patch is as tall as the longest row's nozzles times the pitch. It's never shorter than the rulers beside it, or than 148 dots, and it stops 28 dots from the bottom of the largest page. A saved chart keeps its blocks, so one whose patch is shorter than that is a layout of your own. Any patch that's too short for some nozzles of its rows has a note that names them, which isn't a warning.
+- If it would run into a block, every block that was wholly below it moves down by as much as it grew in height, and every block wholly to its right moves right by as much as it grew in width. Otherwise nothing else moves, and nothing ever moves back.
+- A page that's then too small grows that way, to 28 dots past its furthest block, or to its limit.
+- If the largest page can't hold the result, the staircase grows and moves no other block, and a message says that it runs under them. It moves up or left only to stay on the largest page.
+- Several staircases take their turns in the order of the Blocks list.
 
-**Typing gaps.** Separate them by commas: "K2 17+3", "K2-20", or a rising run such as "C-5 to 7". A space or a hyphen follows the row's name. Capitals, extra spaces, spare commas and repeats don't matter. Enter adds them all to the missing nozzles, in one Undo, and traces the first. A sum needs a staircase that uses its row, and whose Steps give both its flight and its step. They needn't be numbered or fit in the block, and Labels may be off. If an entry can't be read, is any other sum, or names a row or a nozzle that the head lacks, nothing changes, the text stays, and a message names the first such entry. A run's ends are plain numbers, since "1+3 to 5" could end at a step or at a nozzle.
+### Patches and rulers
 
-**A growing staircase.** When a change of the head, "Fit to head" or switching labels on would make a staircase run into a block, room is opened for it. It runs into one that it touches and didn't touch before, or that it overlaps and only met before, at an edge or a corner. Blocks touch unless there's bare paper between them. One that it already overlaps isn't a reason to open room.
+- Each nozzle prints as many lines of its row's stripe as the pitch. A patch that's too narrow for its rows is still filled, and its warning names those with no stripe. One that's too short for some nozzles has a note that names them.
+- The standard patch is as tall as the longest row's nozzles times the pitch, and no shorter than 148 dots or the rulers beside it. It stops 28 dots from the bottom of the largest page.
+- On a ruler, the number where two ticks line up is the error between their rows, in dots. The ticks at 0 are long. The others keep the two thirds nearest to where the rows meet, rounded down, and at least one dot.
+- A reading counts only if the compared row's long tick is nearer to the reference row's long tick than to any of that row's others. Otherwise, or if no pair lines up, the error is beyond the ruler's reach, on the side where the compared long tick lies. A dead nozzle can make a long tick look short.
+- A ruler warns if its two rows are the same, it's under 56 dots long or 4 deep, or another block touches its marks.
 
-- Every block that was wholly below it moves down by as much as it grew in height, and every block that was wholly to its right moves right by as much as it grew in width. A page that's then too short or too narrow grows that way, to 28 dots past its furthest block, or to its limit.
-- If the largest page can't hold the result, the staircase grows, moves no other block, and a message says that it runs under them. It moves up or left only to stay on the largest page.
-- Several staircases take their turns in the order of the Blocks list, and one Undo takes it all back.
-- Nothing moves if nothing is in the way, or moves back when the head shrinks. Dragging or resizing a block by hand pushes nothing.
+### Tracing
 
-**Reading a ruler.** The number where two ticks line up is the error between their rows, in dots. The ticks at 0 are long, and the others keep the two thirds nearest to where the rows meet, rounded down, and at least one dot. A reading counts only if the compared row's long tick is nearer to the reference row's long tick than to any of that row's others. Otherwise, or if no pair lines up, the error is beyond the ruler's reach, on the side where the compared long tick lies. A ruler under 4 dots deep can't show long ticks, and warns. On a ruler that has any warning in Layout, a trace names the nozzle and gives that reason, but no reading.
+- Clicking or typing a place traces the nearest mark, or the top one where marks overlap. A nozzle that you choose by name, as from the map or in Gaps, is shown by its first separate dash, or else by a spoiled one, and by a label only if it prints nothing else.
+- A labeled staircase's dash shows its flight and step, and a ruler's tick shows what it means if that pair lines up. A trace warns of a spoiled dash, a label, a patch, or a dot that several nozzles print. If a ruler has a warning, a trace gives that in place of a reading.
+- A change of the head ends any trace. A trace of a place also ends when the blocks change, even by Undo, a file, another tab, or a drag that's then canceled. Clicking a block without moving it ends nothing.
+- **Gaps** takes entries such as "K2 17+3", "K2-20" or the rising run "C-5 to 7", with commas between them. A space or a hyphen follows the row's name, and a run's ends are plain numbers. Capitals, extra spaces, spare commas and repeats don't matter. Enter marks them all as missing, and traces the first.
+- A sum needs one staircase that uses its row, and whose Steps give both its flight and its step. They needn't be numbered or fit in the block, and its labels may be off.
+- If an entry can't be read, is any other sum, or names a row or a nozzle that the head lacks, nothing changes, the text stays, and a message names the first such entry.
 
-**Export** gives CSV files of the dots, of their runs and of the nozzles, and a chart file to open again. The chart is also kept in the browser, and the last 1,000 changes can be undone. A tab that has missed another's save turns down its next edit, and shows the newer chart.
+### Exporting and saving
 
-Shift and the arrows move the view, and Help lists the other keys. While a field has the focus, a finger on the chart ends the typing, and picks up no block. A message that's already showing isn't shown twice.
+- Export gives CSV files of the dots, their runs and the nozzles, and a chart file to open again. Each begins with the head's name, without the spaces round it, or with "head" if that's blank. A chart of over 4 million dots can't be exported dot by dot.
+- A dot is `x,y,ink,row,nozzle,head_x,head_y`, counted from 0 at the page's top left. The last two say where the top of the head's first row is when it fires. A run adds a length, and is one line of a mark. A ruler's numerals are cut into runs of 2 dots, and labels aren't.
+- Where blocks overlap, each fires its own dots. Missing nozzles' dots are exported too, so that the next print tests them again.
+- The browser keeps one chart, and may lose the last minute if it's killed. A sample or a file replaces the chart and its missing nozzles, and only a sample says so. A tab that has missed another's save turns down its next edit, and shows the newer chart.
+- An older chart keeps its blocks and its dots. If it's from before there were labels or a Thickness, it opens with labels off or at Thickness 1. Without labels, or with a patch that's shorter than today's standard one, it's a layout of your own.
+- A saved chart or a file is turned down if it breaks a limit, has a block off the page, or names a row or a nozzle that its head lacks. For a file, the message gives one reason, or says that it isn't a chart. An unknown key is passed over, so a file whose "blocks" is misspelled opens as a blank page.
+- Each change is one step for Undo, with all that it pushes or marks, and so is each repeat of a held arrow key. Undo keeps 1,000 steps, until a reload or another tab's change.
 
-The head travels across the page, and its rows run down it. An exported dot is `x,y,ink,row,nozzle,head_x,head_y`. Coordinates count from 0 at the top left, and nozzles from 1 at the top of their row. The last two columns say where the top of the head is, at its first row, when the dot fires. Where blocks overlap, each fires its own dots. Missing nozzles' dots are exported too, so that the next print tests them again.
+### On the screen
 
-### Limits
-
-- A head has up to 8 rows of 512 nozzles, and a page up to 40 blocks and 7,200 dots each way.
-- No chart within those limits is refused for its size. With 30 patches or rulers that each fill the largest page, or 40 labeled staircases of the largest head, a change takes several seconds. A chart of over 4 million dots can be exported as runs, but not dot by dot.
-- Only full staircases grow by themselves. The others warn when they leave marks out, and have "Fit to head". Raising the Thickness of one that has no labels can leave it less than full, and then it stops growing.
-- A growing staircase prints through a block that it already overlapped, with no message.
-- A block's warnings and notes show in Layout, while it's selected. So a change of the head can thin dashes, or leave a patch too short, with no message.
-- A mark in the blank part of another block doesn't count as a test, though no ink touches it.
-- Thick dashes that have only a bare line or two between them can look solid on the screen until you zoom in. The outlines of missing dashes can hide a working one between them, too.
-- In a dark high-contrast theme the paper turns black, so black dashes all but vanish, and the map of nozzles is blank.
-- A dead nozzle of the row that prints the labels takes lines out of them, and can wipe out every step number, as K1-3 does on the Wren. A dead nozzle can also make a ruler's long tick look short. Marking it as missing shows the same damage on the screen.
-- Another block can cover a staircase's labels with no warning.
-- A patch that's too narrow for its rows leaves some out, and its warning names them.
-- There's one saved chart. A sample or a file replaces it, with its list of missing nozzles, and only a sample says so. A browser that's killed may lose the last minute.
-- Undo keeps 1,000 steps, and each repeat of a held arrow key is one. It lasts only until a reload or another tab's change.
+- Shift and the arrows move the view. A press on the chart loses nothing that was typed, and while a field has the focus, a finger there picks up no block. A message that's already showing isn't shown twice.
 - A reload loses a field that's still being typed in, and leaving Trace loses gaps that weren't entered. If a typed place's Left or Top is refused, the trace uses the number that was there before.
-- An unknown key in a chart file is passed over, so one whose "blocks" is misspelled opens as a blank page.
+- All of a missing nozzle's marks drop out, and each of its dashes leaves one outline. Its streak shows even where it's thinner than a pixel. But until you zoom in, thick dashes can look solid, and the outlines of missing dashes can hide a working one between them.
+- In a dark high-contrast theme the paper turns black, so black dashes all but vanish, and the map is blank.
 
-## The rules that it keeps
+## What's proved, and what's only tested
 
-### Proved, for every head and layout
+`stet prove` proves the following for every head and layout, on a print where every nozzle fires. A proof covers calls that finish. Making a chart's marks, making the standard layout, fitting a staircase, and placing a block on a page with fewer than 40 are also proved never to crash.
 
-The proofs cover what the rules work out, for a print on which every nozzle fires. How the page reads your clicks and keys, and how it shows or downloads the answers, is only tested.
+| Subject | What's proved | What's only tested |
+|-|-|-|
+| Staircases | Each nozzle of its rows gets one dash if that fits, at the right height and thickness, and no other gets any. In a full staircase, they all fit. No dash touches another, or a label, of its staircase. | How long a dash is, and which step it's on without labels. |
+| Labels | A flight's number plus a step's is the nozzle of the dash there, in the row that's named. Each label has the right text and place. Two step numbers of one staircase have 6 bare dots or more between them. | Which labels print, and that their dots spell their text. |
+| Tested nozzles | Firings are counted rightly, and nozzles are tested just as the rule says, so a tested nozzle has a mark that no other ink touches. The standard layout tests every nozzle. | The summary's list of untested nozzles. |
+| Patches | Each dot is printed once, by the right nozzle. Every nozzle of its rows prints, or it has a note or a warning. Every nozzle prints in the standard patch, unless the largest page cuts that short. | The standard patch's exact height. |
+| Rulers | With no warning, and for an error of whole dots, a reading that counts is the true error, and every error within reach gives one. Any dot of a tick reads as that tick's number. | The numerals, the reach, how short a short tick is, and words such as "left" and "above". |
+| Blocks | Blocks stay on the page, and their marks stay inside them. Dragging, removing a row and marking nozzles as missing do what the rules say, and nothing else. A new block touches no other if there's room, with a margin, to the right of them all or below them all. | Which free place a new block takes. |
+| Growing | One staircase pushes blocks exactly as the rules say. When the head changes, full staircases stay full, and other blocks keep their sizes and move only right or down. Blocks newly touch or overlap only if one of them is reported, and each that's reported has run into a block. | Just where blocks end up after several turns, and that a change of the head leads to this or to a new standard layout. |
+| Verdicts | A block has a warning just when the rules say. A staircase has a note just when its dashes are thinned, and a patch's is only for nozzles that don't print. | Their words, names and figures. |
+| Tracing | The nearest mark within reach is found, so any dot of a separate mark gives its nozzle. A chosen nozzle is shown by the best kind of mark that it has. A dash has no warning just when it tests its nozzle, and a label or a patch always has one. A ruler with a warning gives that, and no reading. | Which of two equal marks is shown, and when a trace ends. |
+| Gaps | A row's name and a sum that adds up to a nozzle, typed as in "K2 17+3", are accepted just when a staircase names it that way, and give only that nozzle. A list is accepted just when each entry is, and gives all their nozzles. | The other forms of entry, and the messages. |
+| Exports | The file of runs has each line of each mark, and each mark gives an entry for each of its dots, with the head over that dot. A nozzle has as many dots as firings. | The names of inks, rows and nozzles, joining the dots into a file, and the nozzle report. |
 
-A mark is a dash, or one run of dots in a patch, a ruler or a label. Two marks are separate if there's even one bare dot between them.
+The rules for turning down a chart are checked on every load. So is every block that's added or changed, and a handler that broke those rules or removed the last row would be stopped with the chart unchanged.
 
-**Staircases** (staircase.stet, thickening.stet)
-
-- **A full staircase gives every nozzle exactly one separate dash,** though another block can still spoil it. Full means that it uses every row, is as tall as the head, and has two dots of width for each step. With labels, it also has its gutters, and 38 more dots of height. Without them, it has one more dot of height for each extra line of its dashes.
-- In any staircase, a nozzle of its rows has one dash if that fits whole, and no other nozzle has any. No two of its dashes touch, even at a corner, at any Thickness, and each one's top line is at its nozzle's true height.
-- A thick dash has the nozzle, left edge, length and top line that it has at Thickness 1. Every other mark is one dot thick.
-- A staircase's dashes print at its Thickness, unless two on one step would touch. Then they all print as thick as they can without touching, and there's a note. That's so even if the block is too short to hold both.
-
-**Labels and typed gaps** (labeling.stet, truthful.stet, gaps.stet, typed_sums.stet)
-
-- **Labels never lie.** In a panel, a flight's number plus a step's is the nozzle of the dash whose top line is on that flight and under that step, in the row that's named. Each label's text and place are proved. Which labels are printed, and that their dots spell that text, are only tested.
-- **Typing that name and those numbers, as in "K2 17+3", is always accepted, and names just that nozzle.** A sum that adds up to a nozzle is refused unless one staircase of that row gives it that flight and that step. A list is accepted just when each of its entries is, and gives the nozzles of them all, which the head has. The other forms of entry are only tested.
-- **Two step numbers of a staircase have at least 6 bare dots between them.** Another block can still print there.
-- **No label touches a dash of its staircase, or makes a nozzle count as tested.** A staircase with labels off prints none.
-
-**Coverage** (coverage.stet, report.stet)
-
-- **A nozzle that fires only within solid patches is never counted as individually tested.** A nozzle counts just when it has a staircase's dash that no other block's rectangle touches, so rulers and labels don't count either. A tested nozzle therefore has a mark that no other ink on the page touches.
-- On a chart with a full staircase that no other block touches, every nozzle is reported as tested. The standard layout always has one. (arranging.stet)
-- A nozzle's count of firings is the number of dots in its marks, on all their lines, and it "never fires" just when that's 0.
-
-**Solid patches and rulers** (solid.stet, ruler.stet, vernier.stet)
-
-- A patch prints each of its dots once, with the right nozzle of its stripe's row. One that has fewer dots of width than rows is still filled, so some rows get no stripe, and it warns of that.
-- **Every nozzle of a patch's rows prints in it, or the patch has a note or a warning.** The note is for nozzles that don't print, and takes in all of them, apart from rows that have no stripe. How it writes their names is only tested.
-- **Every nozzle prints in the standard patch,** unless that ends 28 dots from the bottom of the largest page.
-- **On a ruler with no warning, whatever the size of the error, a reading that counts is the true error, and every error within its reach gives one.** This is for an error of whole dots along the ruler. It's proved that the right pair of ticks lines up, and that any dot of that pair traces to that error. The numerals beside the ticks, the words "left", "right", "above" and "below", and how far a ruler reaches are only tested.
-
-**Blocks** (chart.stet, block.stet, grip.stet, arranging.stet, growth.stet)
-
-- **Blocks are on whole dots, and their marks are generated from where they are now.** Positions are whole numbers by their type, and a chart stores no marks. Every block is on the page, and its marks are inside it and belong to nozzles that the head has.
-- In a drag, the edges that are held move by the distance dragged, until they meet the page's edge or leave one dot. Nothing else in the chart changes.
-- When a row is removed, just its own missing nozzles and the blocks that name it go, and the rest stay with their rows. A standard layout is then made afresh.
-- When a layout of your own is fitted to a changed head, each full staircase stays full and never shrinks. Other blocks keep their sizes and their order, and move only right or down. If no staircase has to grow, nothing changes.
-- When one staircase is fitted, room is opened just if a block is in its way and the largest page can hold the result. The blocks and the page then change exactly as "A growing staircase" says. Otherwise no other block moves.
-- **When room is opened for a staircase, no two blocks touch that didn't touch before, or overlap that didn't overlap before.** A block that it already overlapped can come to spoil more of its dashes.
-- After several staircases have grown, two blocks newly touch or overlap only if one of them is reported as running under others. Each staircase that's reported has run into a block.
-- Switching labels on never shrinks a staircase, and leaves it full if it uses every row. It's reported as running under others just when blocks newly touch or overlap. Switching them off moves and resizes nothing.
-- A new block touches no other if the largest page has room for it, with a margin, to the right of them all or below them all. Otherwise it may go in the corner, on top of them.
-- Marking a nozzle as missing or working, or several as missing, changes nothing else.
-- No chart can crash the generating of its marks, the standard layout, the fitting of a staircase, or the placing of a block on a page that has fewer than 40.
-
-**Tracing** (tracing.stet)
-
-- Tracing a dot finds the nearest mark within reach, if there is one. Any dot of a separate mark traces to that mark's nozzle.
-- If a trace calls a mark separate, no other ink touches it, and its nozzle counts as tested.
-- A nozzle that you choose is shown by one of its own marks, unless it never fires. That's a separate dash just when the nozzle is tested. Otherwise it's a spoiled dash if it has one, and a label only if it prints nothing else.
-
-**Warnings** (wording.stet)
-
-- A staircase has no warning just when each nozzle of its rows has one dash, and no other block touches any dash. A ruler has none just when it has two different rows, is large enough to measure, and no other block touches its marks. A patch has none just when each of its rows prints in it.
-- A traced dash has no warning just when it's separate, and a traced label or line of a patch always has one.
-- **A trace gives a ruler's reading only if that ruler has no warning,** and otherwise gives the warning's reason. On any other ruler, it warns just where several nozzles print on the dot.
-
-**Exports** (formats.stet, exported.stet)
-
-- **A thick dash is one nozzle's work, and every dot of it is counted and exported as that nozzle's.** The counts and the numbers that place each dot are proved. How a nozzle's ink, row and number are written, and that the file of dots gathers every mark's lines, are only tested.
-- The file of runs has one entry for each line of each mark, and each mark gives one entry for each of its dots. In every entry, the head's position puts the nozzle over its dot. A nozzle has as many of those dots as it has firings.
-
-### Checked as it runs
-
-- A chart from a file or from the browser's storage is turned down if it breaks a limit, has a block off the page, or names a row or a nozzle that its head lacks. For a file, the message gives one of those reasons, or says that it isn't a chart.
-- A handler that offered such a block, or removed the last row, would be stopped with the chart unchanged.
-
-### Only tested
-
-On generated charts:
-
-- The three CSV files are read back, and agree with each other and with the chart. This covers what the proofs leave out: the names of inks, rows and nozzles, the joining of the dots' lines into a file, and the text of the nozzle report.
-- The words and figures of a staircase's advice, the nozzles that a patch's note names, and the list of untested nozzles.
-- A change of the head leads to the fitting that's proved above, or to a new standard layout.
-- A trace keeps its nozzle or ends, through shuffled edits, Undo, Redo, files and other tabs' saves.
-- Where blocks end up after several staircases have taken their turns, against a plain model.
-- **At Thickness 1, a chart has the dots, counts and warnings that it had before there was a Thickness.** The samples and 300 small charts are compared with what that build gave.
-- Every dot of a labeled staircase and its nozzle, at any Thickness, against a plain model. Each nozzle can be typed by its name.
-- A chart file reads back as the same chart, and one with a damaged number is turned down with a reason, or works.
-
-On examples:
-
-- The pointer is turned into the right dot, a drag rounds to the nearest dot, and the screen is redrawn as a block moves or resizes. Where marks overlap, the top one is traced.
-- The figures, lists and drawings on the screen, and the downloads, show what the rules worked out.
-- How long an unlabeled staircase's dashes are, and which step each is on.
-- The shapes of the labels' digits and letters, their dropping out with a missing nozzle, and a traced dash's flight and step.
-- Typed runs, capitals and spaces, which entry a message names, and Undo of typed gaps or of the Labels switch.
-- A chart from before there were labels or a Thickness exports the same runs as it did.
-- The Thickness field's limits, its Undo and its copying, the words of its note, and how a thick dash is drawn and outlined.
-- Each missing nozzle that a patch uses leaves a streak in it, even where that's thinner than a pixel.
-- The keyboard traces what a click does. A press on the chart loses nothing that was typed, and a change of the head says how many missing nozzles it dropped.
-- A ruler's numerals, the reach that its length gives it, how much shorter its short ticks are, and the words of its advice and its readings.
-- The message about a staircase that found no room, and Undo of the room that was opened.
-- A message shows once at a time, the Blocks list's rows keep their height, and a row's name is clear of the box for its ink.
-- Which reason a refused file is given.
-- Saving, opening, Undo, two tabs at once, a tab that missed a save, and drags that are interrupted.
+All that the page does with clicks, keys, drawing, downloads, saving, Undo and other tabs is only tested. `stet test`, which needs Chromium, uses the page as a person would, and runs the example above. It also compares generated charts with plain models, reads their exports back, and checks old charts against digests from earlier builds.
 
 ## The code
 
-It's all in site/src.
+It's all in site/src, and `stet release` builds it into site/dist.
 
-| | |
+| Job | Modules |
 |-|-|
-| The rules, with no state | head, area, mark, row_choice, staircase, labeling, solid, ruler, stroke, lettering, block, layer, chart, coverage, tracing, gaps, grip, arranging, standard_layout, presets, report, wording, formats, refusal |
-| What rulers, labels, thick dashes, typed gaps, growing staircases and exports have to do, for their proofs | vernier, truthful, thickening, typed_sums, growth, exported |
+| The head and the chart | head, presets, area, row_choice, block, chart |
+| Turning blocks into marks | mark, staircase, labeling, solid, ruler, lettering, stroke, layer |
+| Moving and arranging blocks | grip, placing, fitting, standard_layout |
+| Counting and tracing | coverage, report, tracing, gaps |
+| What the page says | naming, advice, trace_advice, refusal |
+| The CSV files | formats |
+| What the proofs demand | thickening and truthful for staircase, vernier for ruler, growth for fitting, typed_sums for gaps, exported for formats |
 | The state, and what changes it | editor, tracer, viewport, mode, pointing, block_actions, commands, messages |
-| The views | app and the rest. painter and brush draw on the canvas |
+| The canvas | painter, brush |
+| The views | app and the rest |
 
-It uses Stet's look, tabs, menus, dialog, toasts, tooltips, shortcuts, icons, uploads, data_table, undo and gestures. It leaves two parts that might have fitted:
+A rule's claims are in its module. Spec functions and the tests' plain models look like copies of the code on purpose, so keep them apart from it.
 
-- extra/zoomable, apart from its buttons. That enlarges a finished picture and takes every drag, but here the dots are repainted for each zoom, and a drag may move a block. The stage uses extra/gestures instead.
-- extra/panes, since the panels take their size from their contents, and become one scrolling column on a phone.
+A module's tests are in the .tests file of its name. Those that span the page are in growing, patches, thickness and typing_gaps, and old_charts has the digests. The tests share helpers, page_helpers and small_charts.
+
+The page uses Stet's look, tabs, menus, dialog, toasts, tooltips, shortcuts, icons, uploads, data_table, undo and gestures. It leaves two parts that might have fitted:
+
+- extra/zoomable enlarges a finished picture and takes every drag, but here the dots are repainted for each zoom, and a drag may move a block. Only its buttons are used.
+- extra/panes isn't needed, since the panels take their size from their contents, and become one scrolling column on a phone.

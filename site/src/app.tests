@@ -1,5 +1,7 @@
 import test_tabs { css }
-import ./page_helpers { ink_at, open_builder }
+import ./page_helpers {
+  click_dot, enter, exported, ink_at, missing_names, open_builder, tally, traced_name,
+}
 
 with test_tabs
 
@@ -9,6 +11,27 @@ test "the first screen has a chart for a sample head" {
   // The patch is 224 dots wide, and has stripes of black, black, cyan, magenta and yellow.
   inks = [50, 95, 140, 185, 230, 260].map(x => ink_at(tab, x, 300))
   expect inks == ["#20242c", "#20242c", "#009fdf", "#e0218a", "#e8b400", "paper"]
+}
+
+test "README.md's example runs as shown" {
+  tab = open_builder()
+  for target in ["Head", "Samples", "Kestrel"] { tab.click(target) }
+  expect tally(tab) == "240 of 240 nozzles tested"
+
+  dots = exported(tab, "Dot coordinates")
+  expect dots.name == "Kestrel-dots.csv" and dots.text().lines().size == 1 + 55_964
+  expect dots.text().contains("\n268,134,black,K2,20,252,56\n")
+
+  tab.click("Trace")
+  enter(tab, "Gaps", "K2 17+3")
+  expect tab.texts(css(".identity")) == ["K2-20 Black, row 2, nozzle 20 of 48"]
+  expect missing_names(tab) == ["K2-20"]
+
+  // The first click is on bare paper, and lets go.
+  for (x, y, name) in [(5.0, 5.0, ""), (275.0, 134.0, "K2-20")] {
+    click_dot(tab, x, y)
+    expect traced_name(tab) == name
+  }
 }
 
 test "zooming in doubles the page, and zooming out fits it again" {
