@@ -51,6 +51,9 @@ fn keep_staircases_full(edit chart: Chart, old_head: Head) -> Overruns {
     }
 
     invariant stay_apart_except(before, chart.blocks, overruns)
+    invariant every place in overruns {
+      0 <= place < at and must_grow(before[place], old_head, chart.head)
+    }
 
     if block.is_full_staircase(old_head) and not block.is_full_staircase(chart.head) {
       overruns.append(fit_staircase(edit chart, at, least_height: block.area.height))
